@@ -1,0 +1,69 @@
+// The times for which the audit trail is declared complete.
+
+// Microseconds, including both ends. They're Ints because arithmetic on a Moment is clamped.
+pub data Span { first: Int, last: Int }
+
+pub fn Span.has(self, time: Int) -> Bool { @first <= time <= @last }
+
+// The declarations for one scope, merged into spans that are in order and apart.
+pub type Layer { spans: List<Span> }
+
+pub fn Layer.of(declared: [Span]) -> Layer {
+  var spans = List<Span>()
+  for span in declared.sorted_by(each => each.first) {
+    if not spans.is_empty() and span.first <= spans[spans.size - 1].last {
+      edit latest = spans[spans.size - 1]
+      latest.last = max(latest.last, span.last)
+    } else {
+      spans.push(span)
+    }
+  }
+
+  Layer { spans }
+}
+
+// Returns the first span that isn't over by this time.
+fn Layer.span_from(self, time: Int) -> Span? {
+  @spans.get(@spans.partition_point(span => span.last < time))
+}
+
+// The layers that apply to one field. They're shared, and not merged, since one layer can have
+// thousands of spans and apply to every field.
+pub data Coverage { layers: List<Frozen<Layer>> }
+
+// Returns the first time in a span that isn't covered.
+fn Coverage.first_hole(self, span: Span) -> Int? {
+  var time = span.first
+  while time <= span.last {
+    covered = @span_at(time) else return time
+    time = covered.last + 1
+  }
+
+  none
+}
+
+fn Coverage.span_at(self, time: Int) -> Span? {
+  for layer in @layers {
+    if layer.span_from(time) is some(span) and span.has(time) { return span }
+  }
+
+  none
+}
+
+pub fn Coverage.covers(self, span: Span) -> Bool { @first_hole(span) is none }
+
+// Returns the parts of a span that aren't covered, in order.
+pub fn Coverage.holes(self, span: Span) -> List<Span> {
+  var holes = List<Span>(), rest = span
+  while @first_hole(rest) is some(first) {
+    var last = span.last
+    for layer in @layers {
+      if layer.span_from(first) is some(next) { last = min(last, next.first - 1) }
+    }
+
+    holes.push(Span { first, last })
+    rest.first = last + 1
+  }
+
+  holes
+}
