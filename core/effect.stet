@@ -1,0 +1,68 @@
+// How the value before a step of a history relates to the value after it.
+
+import ./facts { Fact, Value }
+import ./possible { Possible }
+
+// Any of the values before can lead to any of the values after.
+pub data Route { before: Possible, after: Possible }
+
+// What facts that share a timestamp still say if changes are missing between them: one of them came
+// first, and one came last.
+pub fn Route.around(facts: [Fact]) -> Route {
+  var route = Route { before: Possible {}, after: Possible {} }
+  for fact in facts {
+    route.before.add_all(allowed(fact, fact.old_value()))
+    route.after.add_all(allowed(fact, fact.new_value()))
+  }
+
+  route
+}
+
+fn allowed(fact: Fact, stated: Value?) -> Possible {
+  if stated is some(value) { return Possible.one_of([value]) }
+  Possible { unlisted: if fact is :added(_) { :any_number } else { :anything } }
+}
+
+// `shift` adds to a number, and can't be applied to anything else.
+pub type Effect = unchanged | shift(i128) | routes(List<Route>)
+
+// Returns the values that these can lead to.
+pub fn Effect.forward(self, before: Possible) -> Possible {
+  match self {
+    :unchanged => before
+    :shift(amount) => shifted(before, amount)
+    :routes(routes) => {
+      var after = Possible {}
+      for route in routes {
+        if route.before.overlaps(before) { after.add_all(route.after) }
+      }
+
+      after
+    }
+  }
+}
+
+// Returns the values that can lead to these.
+pub fn Effect.backward(self, after: Possible) -> Possible {
+  match self {
+    :unchanged => after
+    :shift(amount) => shifted(after, -amount)
+    :routes(routes) => {
+      var before = Possible {}
+      for route in routes {
+        if route.after.overlaps(after) { before.add_all(route.before) }
+      }
+
+      before
+    }
+  }
+}
+
+fn shifted(values: Possible, amount: i128) -> Possible {
+  var listed = Set<Value>()
+  for value in values.listed {
+    if value is :number(number) { listed.add(:number(number + amount)) }
+  }
+
+  Possible { listed, unlisted: if values.is_finite() { :nothing } else { :any_number } }
+}
