@@ -1,0 +1,86 @@
+// Works out what every order of a tie can do, when it mixes amounts with other entries.
+//
+// That includes the subset sum problem, so no method is always fast, and the search has a budget.
+
+import ./effect { Route }
+import ./facts { Fact, Value }
+import ./possible { Possible }
+
+pub data Budget { steps: Size }
+pub data OverBudget {}
+
+pub fn Budget.spend(edit self, steps: Size) {
+  if steps > @steps { fail OverBudget {} }
+  @steps -= steps
+}
+
+// What an order needs of the value before the tie.
+type Start = anything | any_number | exactly(Value)
+
+// An order's values are open until it comes to an entry that states one.
+type Progress = not_begun | only_added(i128) | reached(Start, Value)
+
+// Orders that have used the same entries and come to the same value are followed as one.
+// `left` counts the unused copies of each distinct entry.
+data State { left: List<Int>, progress: Progress }
+
+pub fn routes(entries: [Fact], edit budget: Budget) -> List<Route> {
+  var copies = Map<Fact, Int>()
+  for entry in entries { copies.increment(entry) }
+  kinds = copies.keys()
+  if is_hopeless(kinds, budget) { fail OverBudget {} }
+
+  var states = Set.of([State { left: copies.values(), progress: :not_begun }])
+  for _ in entries { states = next_states(states, kinds, edit budget) }
+  states.map(state => route_of(state.progress))
+}
+
+// Any subset of the amounts can come first, which is often enough to use up the budget.
+fn is_hopeless(kinds: [Fact], budget: Budget) -> Bool {
+  subsets = 2.checked_pow(kinds.count(kind => kind is :added(_))) else return true
+  i128(subsets - 1) * kinds.size > budget.steps
+}
+
+fn next_states(states: Set<State>, kinds: [Fact], edit budget: Budget) -> Set<State> {
+  var next = Set<State>()
+  for state in states {
+    for index, kind in kinds {
+      if state.left[index] == 0 { continue }
+      progress = advance(state.progress, kind) else continue
+      budget.spend(kinds.size)
+      var left = copy state.left
+      left[index] -= 1
+      next.put(State { left, progress })
+    }
+  }
+
+  next
+}
+
+// Returns none if the entry can't come next.
+fn advance(progress: Progress, entry: Fact) -> Progress? {
+  match (progress, entry) {
+    (:not_begun, :added(amount)) => :only_added(amount)
+    (:not_begun, :set(after)) => :reached(:anything, after)
+    (:not_begun, :changed(before, after)) => :reached(:exactly(before), after)
+    (:only_added(sum), :added(amount)) => :only_added(sum + amount)
+    (:only_added(_), :set(after)) => :reached(:any_number, after)
+    (:only_added(sum), :changed(:number(before), after)) =>
+      :reached(:exactly(:number(before - sum)), after)
+    (:reached(start, :number(number)), :added(amount)) => :reached(start, :number(number + amount))
+    (:reached(start, _), :set(after)) => :reached(start, after)
+    (:reached(start, value), :changed(before, after)) if value == before => :reached(start, after)
+    else => none
+  }
+}
+
+fn route_of(progress: Progress) -> Route {
+  :reached(start, end) = progress else panic("a tie that's searched states a value")
+  before = match start {
+    :anything => Possible.anything()
+    :any_number => Possible { unlisted: :any_number }
+    :exactly(value) => Possible.one_of([value])
+  }
+
+  Route { before, after: Possible.one_of([end]) }
+}
