@@ -1,0 +1,106 @@
+// Lays out a field's fragments as a row of steps.
+
+import ./coverage { Span }
+import ./effect { Effect, Route }
+import ./facts { Fact, Fragment }
+import ./matching
+import ./possible { Possible }
+import ./search { Budget }
+
+// The entries that share a timestamp are one step, and the values held then are the next. There's
+// a lull before and after each of those, even if it takes no time.
+pub type Kind = lull | entries | held
+
+// Why values that depend on a step can't be taken as they stand, from the mildest reason up.
+// `unsearched` means that the effect may allow too much, and `disputed` that backups disagree.
+pub type Caveat = clear | unsearched | disputed
+
+// `effect` holds if nothing is missing during `span`, and `bounds` holds whatever is missing. The
+// step's fragments are those in `start..end`.
+pub data Step {
+  kind: Kind,
+  span: Span,
+  start: Size,
+  end: Size,
+  effect: Effect,
+  bounds: Route,
+  caveat: Caveat = :clear,
+}
+
+// Puts fragments in the order that `lay_out` needs. Their ids only make it repeatable, since
+// nothing is concluded from the order within a step.
+pub fn sort(edit fragments: List<Fragment>) {
+  fragments.sort_by(fragment => (place(fragment), fragment.id[..]))
+}
+
+fn place(fragment: Fragment) -> (Int, Bool) { (fragment.at.micros(), fragment.fact is :held(_)) }
+
+pub fn lay_out(fragments: [Fragment], search_limit: Size) -> List<Step> {
+  var steps = List<Step>(), quiet_from = Int.min_value(), start = 0
+  for group in fragments.chunks_by(place) {
+    step = step_of(group, start, search_limit)
+    steps.push(lull(Span { first: quiet_from, last: step.span.first }, start))
+
+    // A missing change can follow an entry with its own timestamp, but a held value includes it.
+    quiet_from = if step.kind == :held { step.span.last + 1 } else { step.span.last }
+    start = step.end
+    steps.push(step)
+  }
+
+  steps.push(lull(Span { first: quiet_from, last: Int.max_value() }, start))
+  steps
+}
+
+fn lull(span: Span, position: Size) -> Step {
+  bounds = Route { before: Possible.anything(), after: Possible.anything() }
+  Step { kind: :lull, span, start: position, end: position, effect: :unchanged, bounds }
+}
+
+fn step_of(group: [Fragment], start: Size, search_limit: Size) -> Step {
+  (time, is_held) = place(group[0])
+  facts = group.map(fragment => fragment.fact)
+  bounds = Route.around(facts)
+  (effect, caveat) = if is_held { held_effect(bounds) } else { tie_effect(facts, search_limit) }
+  kind: Kind = if is_held { :held } else { :entries }
+  span = Span { first: time, last: time }
+  Step { kind, span, start, end: start + group.size, effect, bounds, caveat }
+}
+
+fn held_effect(bounds: Route) -> (Effect, Caveat) {
+  (:routes([bounds]), if bounds.after.listed.size > 1 { :disputed } else { :clear })
+}
+
+fn tie_effect(entries: [Fact], search_limit: Size) -> (Effect, Caveat) {
+  var budget = Budget { steps: search_limit }
+  effect = exact_effect(entries, edit budget) catch search.OverBudget {} {
+    return (rough_effect(entries), :unsearched)
+  }
+
+  (effect, :clear)
+}
+
+// What these entries do, over all the orders in which they connect.
+pub fn exact_effect(entries: [Fact], edit budget: Budget) -> Effect {
+  if entries.is_empty() { return :unchanged }
+  amounts = entries.count(entry => entry is :added(_))
+
+  // Order makes no difference to these, so there's nothing that a rough effect leaves out.
+  if entries.size == 1 or amounts == entries.size { return rough_effect(entries) }
+  :routes(if amounts == 0 { matching.routes(entries) } else { search.routes(entries, edit budget) })
+}
+
+// Allows all that the entries do in any order, without asking whether that order connects.
+fn rough_effect(entries: [Fact]) -> Effect {
+  if total_amount(entries) is some(total) {
+    :shift(total)
+  } else {
+    :routes([Route.around(entries)])
+  }
+}
+
+// How far these entries move a counter, if each of them tells.
+pub fn total_amount(entries: [Fact]) -> i128? {
+  var total: i128 = 0
+  for entry in entries { total += try entry.amount() }
+  total
+}
