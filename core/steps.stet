@@ -82,10 +82,11 @@ fn tie_effect(entries: [Fact], search_limit: Size) -> (Effect, Caveat) {
 // What these entries do, over all the orders in which they connect.
 pub fn exact_effect(entries: [Fact], edit budget: Budget) -> Effect {
   if entries.is_empty() { return :unchanged }
+  if entries is [:changed(_, _) | :set(_)] { return :routes([Route.around(entries)]) }
   amounts = entries.count(entry => entry is :added(_))
 
-  // Order makes no difference to these, so there's nothing that a rough effect leaves out.
-  if entries.size == 1 or amounts == entries.size { return rough_effect(entries) }
+  // Order makes no difference to amounts alone, so their rough effect is exact.
+  if amounts == entries.size { return rough_effect(entries) }
   :routes(if amounts == 0 { matching.routes(entries) } else { search.routes(entries, edit budget) })
 }
 

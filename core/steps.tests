@@ -20,3 +20,9 @@ test "a tie that's too large to search still has its total" {
   step = steps_at_once([:added(1), :changed(:number(5), :number(9))], search_limit: 0)[1]
   expect step.caveat == :unsearched and step.effect == :shift(5)
 }
+
+test "a lone entry between two numbers fixes both, and not just their difference" {
+  effect = steps_at_once([:changed(:number(5), :number(9))], search_limit: 0)[1].effect
+  expect effect.forward(Possible.anything()).only() == :number(9)
+  expect effect.backward(Possible.anything()).only() == :number(5)
+}

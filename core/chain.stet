@@ -1,0 +1,131 @@
+// Carries values along a row of steps, and finds where they fail to connect.
+
+import ./possible { Possible }
+import ./steps { Caveat, Step }
+
+// What the evidence on one side of a point says of the value there. It rests on the fragments
+// between that point and `origin`.
+pub data Carried { values: Possible, origin: Size, caveat: Caveat = :clear }
+
+// Returns what the earlier steps say before each step, and after the last. A step that isn't
+// trusted may have changes missing, so only its bounds count.
+pub fn forward(steps: [Step], is_trusted: [Bool]) -> List<Carried> {
+  var carried: List<Carried> = [Carried { values: Possible.anything(), origin: 0 }]
+  for index, step in steps {
+    carried.push(
+      if is_trusted[index] {
+        carry_forward(step, carried[index])
+      } else {
+        Carried { values: step.bounds.after, origin: step.start, caveat: untrusted_caveat(step) }
+      }
+    )
+  }
+
+  carried
+}
+
+// Returns what the later steps say, at the same points.
+pub fn backward(steps: [Step], is_trusted: [Bool]) -> List<Carried> {
+  open_end = Carried { values: Possible.anything(), origin: steps.last()?.end else 0 }
+  var carried = List.filled(steps.size + 1, open_end)
+  for index, step in reverse steps {
+    carried[index] = if is_trusted[index] {
+      carry_backward(step, carried[index + 1])
+    } else {
+      Carried { values: step.bounds.before, origin: step.end, caveat: untrusted_caveat(step) }
+    }
+  }
+
+  carried
+}
+
+fn carry_forward(step: Step, earlier: Carried) -> Carried {
+  values = step.effect.forward(earlier.values)
+  if step.effect is :routes(_) and values == step.effect.forward(Possible.anything()) {
+    return Carried { values, origin: step.start, caveat: step.caveat }
+  }
+
+  Carried { values, origin: earlier.origin, caveat: worse(earlier.caveat, step.caveat) }
+}
+
+fn carry_backward(step: Step, later: Carried) -> Carried {
+  values = step.effect.backward(later.values)
+  if step.effect is :routes(_) and values == step.effect.backward(Possible.anything()) {
+    return Carried { values, origin: step.end, caveat: step.caveat }
+  }
+
+  Carried { values, origin: later.origin, caveat: worse(later.caveat, step.caveat) }
+}
+
+// A step's bounds don't depend on the search.
+fn untrusted_caveat(step: Step) -> Caveat {
+  if step.caveat == :unsearched { :clear } else { step.caveat }
+}
+
+pub fn worse(a: Caveat, b: Caveat) -> Caveat {
+  if Int(a) > Int(b) { a } else { b }
+}
+
+// The steps in `start..end`.
+pub data Run { start: Size, end: Size }
+
+// Returns each run that must have a change missing, and has no shorter such run inside it. They're
+// in order, and may overlap.
+pub fn breaks(steps: [Step]) -> List<Run> {
+  var found = List<Run>(), resume_at = 0
+  while end_of_break(steps, resume_at) is some(end) {
+    start = start_of_break(steps, end)
+    found.push(Run { start, end })
+    resume_at = start + 1
+  }
+
+  found
+}
+
+fn end_of_break(steps: [Step], start: Size) -> Size? {
+  var values = allowed_before(steps, start)
+  for index in start..steps.size {
+    values = steps[index].effect.forward(values)
+    if not values.overlaps(allowed_after(steps, index)) { return index + 1 }
+  }
+
+  none
+}
+
+fn start_of_break(steps: [Step], end: Size) -> Size {
+  var values = allowed_after(steps, end - 1)
+  for index in reverse 0..end {
+    values = steps[index].effect.backward(values)
+    if not values.overlaps(allowed_before(steps, index)) { return index }
+  }
+
+  panic("steps that fail to connect going forward also fail going backward")
+}
+
+fn allowed_before(steps: [Step], index: Size) -> Possible {
+  if index == 0 { Possible.anything() } else { steps[index - 1].bounds.after }
+}
+
+fn allowed_after(steps: [Step], index: Size) -> Possible {
+  if index + 1 == steps.size { Possible.anything() } else { steps[index + 1].bounds.before }
+}
+
+// Joins the breaks that overlap or touch, since no single value between them can be relied on.
+pub fn joined(runs: [Run]) -> List<Run> {
+  var found = List<Run>()
+  for run in runs {
+    if edit found.last() is some(latest) and run.start <= latest.end {
+      latest.end = run.end
+    } else {
+      found.push(run)
+    }
+  }
+
+  found
+}
+
+pub fn distrust(edit is_trusted: [Bool], runs: [Run]) {
+  for run in runs {
+    for index in run.start..run.end { is_trusted[index] = false }
+  }
+}
