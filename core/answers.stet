@@ -1,0 +1,42 @@
+// What the evidence says about a field's value at one moment.
+
+import ./chain { Carried }
+import ./facts { Fragment, Value }
+import ./possible { Possible }
+
+// - `out_of_reach`: no stated value reaches the moment across stretches declared complete.
+// - `depends_on_order`: it's one of these, by the order of entries that share a timestamp.
+// - `search_limit_reached`: the orders of some such entries were too many to search.
+pub type Doubt = out_of_reach | depends_on_order(List<Value>) | search_limit_reached
+
+// The values that working forward and working backward each come to. A list is empty if that side
+// comes to no particular value.
+pub data Conflict { forward: List<Value>, backward: List<Value> }
+
+pub type Verdict = known(Value) | unknown(Doubt) | contradicted(Conflict)
+
+// The evidence is in order of time. It's what a known value follows from, what a contradiction is
+// between, or the nearest there is to an unknown value. Entries that share a timestamp are listed
+// by id, which says nothing of their order.
+pub data Answer { verdict: Verdict, evidence: [Fragment] }
+
+// Weighs what the two sides of a moment say of it.
+pub fn judge(earlier: Carried, later: Carried) -> Verdict {
+  caveat = chain.worse(earlier.caveat, later.caveat)
+  values = earlier.values.intersection(later.values)
+  if caveat == :disputed or values.is_empty() {
+    return :contradicted(conflict_between(earlier.values, later.values))
+  }
+
+  if values.only() is some(value) { return :known(value) }
+  if caveat == :unsearched { return :unknown(:search_limit_reached) }
+  :unknown(if values.is_finite() { :depends_on_order(values.sorted()) } else { :out_of_reach })
+}
+
+pub fn conflict_between(forward: Possible, backward: Possible) -> Conflict {
+  Conflict { forward: particular(forward), backward: particular(backward) }
+}
+
+fn particular(values: Possible) -> List<Value> {
+  if values.is_finite() { values.sorted() } else { [] }
+}
