@@ -7,9 +7,15 @@ import ./steps { Caveat, Step }
 // between that point and `origin`.
 pub data Carried { values: Possible, origin: Size, caveat: Caveat = :clear }
 
-// Returns what the earlier steps say before each step, and after the last. A step that isn't
-// trusted may have changes missing, so only its bounds count.
-pub fn forward(steps: [Step], is_trusted: [Bool]) -> List<Carried> {
+// What the earlier and the later steps say at the point before each step, and after the last.
+pub data Reading { earlier: List<Carried>, later: List<Carried> }
+
+// A step that isn't trusted may have changes missing, so only its bounds count.
+pub fn Reading.of(steps: [Step], is_trusted: [Bool]) -> Reading {
+  Reading { earlier: forward(steps, is_trusted), later: backward(steps, is_trusted) }
+}
+
+fn forward(steps: [Step], is_trusted: [Bool]) -> List<Carried> {
   var carried: List<Carried> = [Carried { values: Possible.anything(), origin: 0 }]
   for index, step in steps {
     carried.push(
@@ -24,8 +30,7 @@ pub fn forward(steps: [Step], is_trusted: [Bool]) -> List<Carried> {
   carried
 }
 
-// Returns what the later steps say, at the same points.
-pub fn backward(steps: [Step], is_trusted: [Bool]) -> List<Carried> {
+fn backward(steps: [Step], is_trusted: [Bool]) -> List<Carried> {
   open_end = Carried { values: Possible.anything(), origin: steps.last()?.end else 0 }
   var carried = List.filled(steps.size + 1, open_end)
   for index, step in reverse steps {
@@ -124,8 +129,11 @@ pub fn joined(runs: [Run]) -> List<Run> {
   found
 }
 
-pub fn distrust(edit is_trusted: [Bool], runs: [Run]) {
+// Stops trusting the steps in these runs.
+pub fn without(take is_trusted: List<Bool>, runs: [Run]) -> List<Bool> {
   for run in runs {
     for index in run.start..run.end { is_trusted[index] = false }
   }
+
+  is_trusted
 }

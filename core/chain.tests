@@ -20,7 +20,7 @@ test "a value is carried both ways, as far as the steps are trusted" {
   expect forward(laid_out, is_trusted)[7].values.only() == :number(12)
   expect backward(laid_out, is_trusted)[0].values.only() == :number(9)
 
-  distrust(edit is_trusted, [Run { start: 2, end: 5 }])
+  is_trusted = without(is_trusted, [Run { start: 2, end: 5 }])
   expect not forward(laid_out, is_trusted)[7].values.is_finite()
   expect not backward(laid_out, is_trusted)[0].values.is_finite()
 }

@@ -1,0 +1,118 @@
+// One field's history, worked out once so that each question is a binary search.
+
+import ./answers { Answer, Conflict }
+import ./chain { Carried, Reading, Run }
+import ./coverage { Coverage, Span }
+import ./facts { Fragment }
+import ./possible { Possible }
+import ./steps { Step }
+
+// `earlier` is the value at the lull's start, `later` is the value at its end, and `position`
+// counts the fragments before it.
+data Lull { span: Span, position: Size, earlier: Carried, later: Carried }
+
+// Moments that are declared complete, where the fragments in `start..end` fail to connect.
+data Clash { moments: Span, conflict: Conflict, start: Size, end: Size }
+
+pub type Timeline {
+  fragments: List<Fragment>,
+  coverage: Coverage,
+  lulls: List<Lull>,
+  clashes: List<Clash>,
+}
+
+pub fn Timeline.of(
+  take fragments: List<Fragment>,
+  take coverage: Coverage,
+  search_limit: Size,
+) -> Timeline {
+  steps.sort(edit fragments)
+  row = steps.lay_out(fragments, search_limit)
+  breaks = chain.breaks(row)
+
+  // A break that's declared complete shows that the declaration is wrong there.
+  is_declared = row.map(step => coverage.covers(step.span))
+  refuted = chain.joined(breaks.filter(run => not is_declared[run.start..run.end].has(false)))
+  reading = Reading.of(row, chain.without(is_declared, refuted))
+
+  clashes = refuted.flat_map(run => clashes_in(run, row, reading))
+  Timeline { fragments, coverage, lulls: lulls_of(row, reading), clashes }
+}
+
+fn lulls_of(row: [Step], reading: Reading) -> List<Lull> {
+  var lulls = List<Lull>()
+  for index, step in row {
+    if step.kind != :lull { continue }
+    (earlier, later) = (reading.earlier[index], reading.later[index + 1])
+    lulls.push(Lull { span: step.span, position: step.start, earlier, later })
+  }
+
+  lulls
+}
+
+// Works through a run from each of its ends, as if the declaration were right.
+fn clashes_in(run: Run, row: [Step], reading: Reading) -> List<Clash> {
+  earlier = reading.earlier[run.start]
+  later = reading.later[run.end]
+  var backward: List<Possible> = [later.values]
+  for step in reverse row[run.start + 1..run.end] {
+    backward.push(step.effect.backward(backward[backward.size - 1]))
+  }
+
+  var clashes = List<Clash>(), forward = earlier.values
+  for index in run.start..run.end {
+    forward = row[index].effect.forward(forward)
+    conflict = answers.conflict_between(forward, backward[run.end - 1 - index])
+
+    // The moment at which a lull ends belongs to the next step, unless the lull takes no time.
+    span = row[index].span
+    moments = Span { first: span.first, last: max(span.last - 1, row[index - 1].span.last) }
+    clashes.push(Clash { moments, conflict, start: earlier.origin, end: later.origin })
+  }
+
+  clashes
+}
+
+pub fn Timeline.value_at(self, at: Moment) -> Answer {
+  time = at.micros()
+  if @clash_at(time) is some(clash) {
+    evidence = @fragments[clash.start..clash.end]
+    return Answer { verdict: :contradicted(clash.conflict), evidence }
+  }
+
+  lull = @lulls[@lulls.partition_point(each => each.span.last <= time)]
+  (earlier, later) = lull.sides_of(time, @coverage)
+  verdict = answers.judge(earlier, later)
+  (start, end) = match verdict {
+    :unknown(_) => (lull.earlier.origin, lull.later.origin)
+    :known(_) | :contradicted(_) => (
+      if is_needed(earlier, later) { earlier.origin } else { lull.position },
+      if is_needed(later, earlier) { later.origin } else { lull.position },
+    )
+  }
+
+  Answer { verdict, evidence: @fragments[start..end] }
+}
+
+fn Timeline.clash_at(self, time: Int) -> read Clash? {
+  clash = try @clashes.get(@clashes.partition_point(each => each.moments.last < time))
+  if clash.moments.has(time) { clash } else { none }
+}
+
+// Returns what reaches a moment from each end of the lull, across time that's declared complete.
+fn Lull.sides_of(self, time: Int, coverage: Coverage) -> (Carried, Carried) {
+  silent = Carried { values: Possible.anything(), origin: @position }
+
+  // A value that was held at this very moment stands, whatever went wrong after it.
+  if time < @span.first { return (@earlier, silent) }
+
+  (
+    if coverage.covers(Span { first: @span.first, last: time }) { @earlier } else { silent },
+    if coverage.covers(Span { first: time + 1, last: @span.last }) { @later } else { silent },
+  )
+}
+
+// A side that comes to no particular value adds nothing when the other has settled it.
+fn is_needed(side: Carried, other: Carried) -> Bool {
+  side.values.is_finite() or other.values.only() is none
+}
