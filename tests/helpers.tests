@@ -1,0 +1,38 @@
+// Short ways to write evidence about one field.
+
+import fragments { Answer, Evidence, Fact, Field, Past, Verdict }
+
+pub const stock = Field { record: "bolts", name: "stock" }
+
+pub fn at(second: Int) -> Moment { Moment.from_seconds(second) }
+
+pub fn held(number: Int) -> Fact { :held(:number(number)) }
+
+pub fn set(number: Int) -> Fact { :set(:number(number)) }
+
+pub fn changed(before: Int, after: Int) -> Fact { :changed(:number(before), :number(after)) }
+
+pub fn known(number: Int) -> Verdict { :known(:number(number)) }
+
+// Each fact comes with its second, and its position is its id.
+pub fn evidence_of(facts: [(Int, Fact)]) -> Evidence {
+  var evidence = Evidence()
+  for index, (second, fact) in facts { evidence.add("{index}", at(second), stock, fact) }
+  evidence
+}
+
+pub fn past_of(
+  facts: [(Int, Fact)],
+  complete: [(Int, Int)] = [(0, 99)],
+  search_limit: Size = fragments.default_search_limit,
+) -> Past {
+  var evidence = evidence_of(facts)
+  for (first, last) in complete { evidence.declare_complete(at(first), at(last)) }
+  evidence.reconstruct(search_limit)
+}
+
+pub fn verdict(past: Past, second: Int) -> Verdict { past.value_at(stock, at(second)).verdict }
+
+pub fn cited(past: Past, second: Int) -> Text {
+  past.value_at(stock, at(second)).evidence.map(fragment => fragment.id).join(" ")
+}
