@@ -8,7 +8,8 @@ pub module
 import ./core/answers
 import ./core/coverage { Coverage, Layer, Span }
 import ./core/facts
-import ./core/timeline { Timeline }
+import ./core/gaps
+import ./core/timeline { Findings, Timeline }
 
 pub type Value = facts.Value
 pub type Field = facts.Field
@@ -20,6 +21,9 @@ pub type Answer = answers.Answer
 pub type Verdict = answers.Verdict
 pub type Doubt = answers.Doubt
 pub type Conflict = answers.Conflict
+
+pub type Gap = gaps.Gap
+pub type Missing = gaps.Missing
 
 // The steps that may be spent on the orders of one tie, which take some tens of milliseconds.
 pub const default_search_limit = 1_000_000
@@ -71,9 +75,10 @@ pub fn Evidence.declare_complete(edit self, from: Moment, to: Moment, scope: Sco
 
 // Works out the past from the evidence so far. You can add more, and call this again.
 pub fn Evidence.reconstruct(self, search_limit: Size = default_search_limit) -> Past {
-  var layers = Map<Scope, Frozen<Layer>>(), timelines = Map<Field, Timeline>()
+  var layers = Map<Scope, Frozen<Layer>>()
   for scope, spans in @declared { layers[scope] = Frozen.of(Layer.of(spans)) }
 
+  var timelines = Map<Field, Timeline>(), findings = Findings {}
   fields = @fragments.keys().sorted()
   for field in fields {
     scopes: List<Scope> = [
@@ -83,14 +88,20 @@ pub fn Evidence.reconstruct(self, search_limit: Size = default_search_limit) -> 
       :field(field),
     ]
     coverage = Coverage { layers: scopes.filter_map(scope => copy layers.get(scope)) }
-    timelines[field] = Timeline.of(@fragments[field].values(), coverage, search_limit)
+    fragments = @fragments[field].values()
+    timelines[field] = Timeline.of(field, fragments, coverage, search_limit, edit findings)
   }
 
-  Past { fields, timelines }
+  Past { fields, gaps: findings.gaps, timelines }
 }
 
-// `fields` has every field that there's evidence about, in order of record and then name.
-pub type Past { pub readonly fields: List<Field>, timelines: Map<Field, Timeline> }
+// `fields` has every field that there's evidence about, in order of record and then name. What's
+// found in them is in the same order, and then in order of time.
+pub type Past {
+  pub readonly fields: List<Field>,
+  pub readonly gaps: List<Gap>,
+  timelines: Map<Field, Timeline>,
+}
 
 // Says what a field held after every change that's stamped at or before a moment.
 pub fn Past.value_at(self, field: Field, at: Moment) -> Answer {

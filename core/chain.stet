@@ -15,6 +15,10 @@ pub fn Reading.of(steps: [Step], is_trusted: [Bool]) -> Reading {
   Reading { earlier: forward(steps, is_trusted), later: backward(steps, is_trusted) }
 }
 
+pub fn Reading.values_at(self, point: Size) -> Possible {
+  @earlier[point].values.intersection(@later[point].values)
+}
+
 fn forward(steps: [Step], is_trusted: [Bool]) -> List<Carried> {
   var carried: List<Carried> = [Carried { values: Possible.anything(), origin: 0 }]
   for index, step in steps {

@@ -3,7 +3,8 @@
 import ./answers { Answer, Conflict }
 import ./chain { Carried, Reading, Run }
 import ./coverage { Coverage, Span }
-import ./facts { Fragment }
+import ./facts { Field, Fragment }
+import ./gaps { Gap }
 import ./possible { Possible }
 import ./steps { Step }
 
@@ -21,10 +22,15 @@ pub type Timeline {
   clashes: List<Clash>,
 }
 
+// What the fields' histories show to be missing or in doubt.
+pub data Findings { gaps: List<Gap> = [] }
+
 pub fn Timeline.of(
+  field: Field,
   take fragments: List<Fragment>,
   take coverage: Coverage,
   search_limit: Size,
+  edit findings: Findings,
 ) -> Timeline {
   steps.sort(edit fragments)
   row = steps.lay_out(fragments, search_limit)
@@ -34,6 +40,8 @@ pub fn Timeline.of(
   is_declared = row.map(step => coverage.covers(step.span))
   refuted = chain.joined(breaks.filter(run => not is_declared[run.start..run.end].has(false)))
   reading = Reading.of(row, chain.without(is_declared, refuted))
+
+  findings.gaps += gaps.describe(field, fragments, row, breaks, refuted, coverage)
 
   clashes = refuted.flat_map(run => clashes_in(run, row, reading))
   Timeline { fragments, coverage, lulls: lulls_of(row, reading), clashes }

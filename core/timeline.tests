@@ -6,7 +6,9 @@ fn at(second: Int) -> Moment { Moment.from_seconds(second) }
 fn complete_between(first: Int, last: Int, facts: [(Int, Fact)]) -> Timeline {
   layer = Layer.of([Span { first: at(first).micros(), last: at(last).micros() }])
   fragments = facts.map(((second, fact)) => Fragment { id: "{second}", at: at(second), fact })
-  Timeline.of(fragments, Coverage { layers: [Frozen.of(layer)] }, 1000)
+  coverage = Coverage { layers: [Frozen.of(layer)] }
+  var findings = Findings {}
+  Timeline.of(Field { record: "a", name: "b" }, fragments, coverage, 1000, edit findings)
 }
 
 test "a value reaches to the very ends of the complete stretch, and no further" {

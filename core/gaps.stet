@@ -1,0 +1,100 @@
+// Places where changes must be missing from the trail.
+
+import ./chain { Reading, Run }
+import ./coverage { Coverage, Span }
+import ./facts { Fact, Field, Fragment, Stretch, Value }
+import ./possible { Possible }
+import ./steps { Step }
+
+// `amount` is the sum of the missing changes. It's `ambiguous` if it depends on the order of
+// entries that share a timestamp, or on which of two backups is right.
+pub type Missing = amount(i128) | ambiguous | not_a_counter
+
+// Fragments that don't connect in any order, so at least one change is missing during `stretch`.
+pub data Gap {
+  field: Field,
+  stretch: Stretch,
+
+  // The values as the gap opens and closes, if the evidence settles them. Like `missing`, they
+  // suppose that nothing is missing from the ties beside the gap.
+  before: Value?,
+  after: Value?,
+  missing: Missing,
+
+  // Whether a change must be missing where the trail is declared complete.
+  is_contradiction: Bool,
+
+  // The parts of the stretch that lie between declarations, or all of it in a contradiction.
+  look_in: List<Stretch>,
+  evidence: List<Fragment>,
+}
+
+// Describes the gaps that these breaks make. `refuted` has the ones that are declared complete.
+pub fn describe(
+  field: Field,
+  fragments: [Fragment],
+  row: [Step],
+  breaks: [Run],
+  refuted: [Run],
+  coverage: Coverage,
+) -> List<Gap> {
+  if breaks.is_empty() { return [] }
+  runs = chain.joined(breaks)
+  reading = Reading.of(row, chain.without(List.filled(row.size, true), runs))
+  runs.map(run => {
+    (first, last) = (row[run.start], row[run.end - 1])
+    stretch = stretch_of(row[run.start - 1].span.last, last.span.last)
+    (before, after) = (reading.values_at(run.start), reading.values_at(run.end))
+    is_contradiction = starts_within(refuted, run)
+    holes = coverage.holes(Span { first: first.span.first, last: last.span.last })
+    Gap {
+      field,
+      stretch,
+      before: before.only(),
+      after: after.only(),
+      missing: missing_between(
+        before,
+        fragments[first.start..last.end].map(each => each.fact),
+        after,
+      ),
+      is_contradiction,
+      look_in: if is_contradiction { [stretch] } else { holes.map(hole => widened(hole, stretch)) },
+      evidence: fragments[reading.earlier[run.start].origin..reading.later[run.end].origin],
+    }
+  })
+}
+
+fn starts_within(runs: [Run], outer: Run) -> Bool {
+  runs.get(runs.partition_point(run => run.start < outer.start)) is some(next)
+    and next.start < outer.end
+}
+
+fn missing_between(before: Possible, entries: [Fact], after: Possible) -> Missing {
+  if before.only() is some(:number(first))
+      and after.only() is some(:number(last))
+      and steps.total_amount(entries) is some(total) {
+    return :amount(last - first - total)
+  }
+
+  is_counter = may_be_number(before) and may_be_number(after) and entries.all(is_about_numbers)
+  if is_counter { :ambiguous } else { :not_a_counter }
+}
+
+fn may_be_number(values: Possible) -> Bool { values.overlaps(Possible { unlisted: :any_number }) }
+
+fn is_about_numbers(entry: Fact) -> Bool {
+  entry is :added(_) | :set(:number(_)) | :changed(:number(_), :number(_))
+}
+
+// Takes in the moment on each side of a hole, so that its ends are times that the caller gave.
+fn widened(hole: Span, gap: Stretch) -> Stretch {
+  stretch_of(max(hole.first - 1, gap.from.micros()), min(hole.last + 1, gap.to.micros()))
+}
+
+fn stretch_of(first: Int, last: Int) -> Stretch {
+  Stretch { from: moment(first), to: moment(last) }
+}
+
+fn moment(time: Int) -> Moment {
+  Moment.checked_from_micros(time) else panic("a gap lies between the times of two fragments")
+}

@@ -1,0 +1,78 @@
+import fragments { Fact, Gap, Stretch }
+import ./helpers { at, changed, held, known, past_of, set, stock, verdict }
+
+fn between(first: Int, last: Int) -> Stretch { Stretch { from: at(first), to: at(last) } }
+
+fn only_gap(facts: [(Int, Fact)], complete: [(Int, Int)] = []) -> Gap {
+  past = past_of(facts, complete)
+  expect past.gaps.size == 1
+  past.gaps[0]
+}
+
+test "entries that connect leave no gap" {
+  expect past_of([(1, held(1)), (2, :added(2)), (3, changed(3, 9)), (4, set(0))], []).gaps
+    .is_empty()
+}
+
+test "a counter's gap has its exact amount" {
+  gap = only_gap([
+    (0, set(7)),
+    (10, held(7)),
+    (20, :added(5)),
+    (30, :added(-2)),
+    (40, changed(4, 9)),
+  ])
+  expect gap.field == stock and gap.stretch == between(10, 40) and gap.look_in == [gap.stretch]
+  expect gap.before == :number(7) and gap.after == :number(4) and gap.missing == :amount(-6)
+  expect gap.evidence.map(fragment => fragment.id) == ["1", "2", "3", "4"]
+  expect not gap.is_contradiction
+}
+
+test "the amount can be more than an Int holds" {
+  gap = only_gap([(1, held(Int.min_value())), (2, held(Int.max_value()))])
+  expect gap.missing == :amount(i128(Int.max_value()) * 2 + 1)
+}
+
+test "other gaps give the values on each side" {
+  gap = only_gap([(1, :set(:text("draft"))), (2, :changed(:text("sent"), :absent))])
+  expect gap.before == :text("draft") and gap.after == :text("sent")
+  expect gap.missing == :not_a_counter
+  expect only_gap([(1, :held(:absent)), (2, :added(1))]).missing == :not_a_counter
+}
+
+test "declarations narrow down where to look" {
+  facts: List<(Int, Fact)> = [(10, held(1)), (50, held(3))]
+  gap = only_gap(facts, [(0, 20), (30, 40)])
+  expect gap.look_in == [between(20, 30), between(40, 50)] and not gap.is_contradiction
+
+  contradiction = only_gap(facts, [(0, 30), (30, 50)])
+  expect contradiction.look_in == [between(10, 50)] and contradiction.is_contradiction
+}
+
+test "each gap of a field is reported by itself" {
+  past = past_of([(10, held(1)), (20, changed(2, 3)), (30, held(5)), (40, held(9))], [(20, 30)])
+  expect past.gaps.map(gap => gap.missing) == [:amount(1), :amount(2), :amount(4)]
+  expect past.gaps.map(gap => gap.is_contradiction) == [false, true, false]
+}
+
+test "matching values settle the amount beside a tie" {
+  gap = only_gap([(1, held(100)), (2, changed(125, 130)), (2, changed(120, 125))])
+  expect gap.missing == :amount(20) and gap.stretch == between(1, 2)
+}
+
+test "a gap can be inside a tie" {
+  gap = only_gap([(1, held(100)), (2, changed(100, 110)), (2, changed(115, 120)), (3, held(120))])
+  expect gap.missing == :amount(5) and gap.stretch == between(2, 2)
+}
+
+test "an amount that depends on the order of a tie isn't guessed" {
+  gap = only_gap([(1, set(1)), (1, set(2)), (2, held(10))])
+  expect gap.missing == :ambiguous and gap.before is none and gap.after == :number(10)
+}
+
+test "a tie that may hide the missing change isn't trusted" {
+  // Either 2 became 1 before the tie, or the tie went from 2 to 3, unrecorded to 1, and back to 2.
+  past = past_of([(1, held(2)), (2, changed(1, 2)), (2, changed(2, 3))])
+  expect past.gaps.map(gap => gap.missing) == [:ambiguous]
+  expect verdict(past, 3) == :unknown(:depends_on_order([:number(2), :number(3)]))
+}
