@@ -9,6 +9,7 @@ import ./core/answers
 import ./core/coverage { Coverage, Layer, Span }
 import ./core/facts
 import ./core/gaps
+import ./core/ties
 import ./core/timeline { Findings, Timeline }
 
 pub type Value = facts.Value
@@ -24,6 +25,8 @@ pub type Conflict = answers.Conflict
 
 pub type Gap = gaps.Gap
 pub type Missing = gaps.Missing
+pub type Tie = ties.Tie
+pub type Order = ties.Order
 
 // The steps that may be spent on the orders of one tie, which take some tens of milliseconds.
 pub const default_search_limit = 1_000_000
@@ -92,7 +95,7 @@ pub fn Evidence.reconstruct(self, search_limit: Size = default_search_limit) -> 
     timelines[field] = Timeline.of(field, fragments, coverage, search_limit, edit findings)
   }
 
-  Past { fields, gaps: findings.gaps, timelines }
+  Past { fields, gaps: findings.gaps, ties: findings.ties, timelines }
 }
 
 // `fields` has every field that there's evidence about, in order of record and then name. What's
@@ -100,6 +103,7 @@ pub fn Evidence.reconstruct(self, search_limit: Size = default_search_limit) -> 
 pub type Past {
   pub readonly fields: List<Field>,
   pub readonly gaps: List<Gap>,
+  pub readonly ties: List<Tie>,
   timelines: Map<Field, Timeline>,
 }
 

@@ -7,6 +7,7 @@ import ./facts { Field, Fragment }
 import ./gaps { Gap }
 import ./possible { Possible }
 import ./steps { Step }
+import ./ties { Tie }
 
 // `earlier` is the value at the lull's start, `later` is the value at its end, and `position`
 // counts the fragments before it.
@@ -23,7 +24,7 @@ pub type Timeline {
 }
 
 // What the fields' histories show to be missing or in doubt.
-pub data Findings { gaps: List<Gap> = [] }
+pub data Findings { gaps: List<Gap> = [], ties: List<Tie> = [] }
 
 pub fn Timeline.of(
   field: Field,
@@ -39,9 +40,25 @@ pub fn Timeline.of(
   // A break that's declared complete shows that the declaration is wrong there.
   is_declared = row.map(step => coverage.covers(step.span))
   refuted = chain.joined(breaks.filter(run => not is_declared[run.start..run.end].has(false)))
-  reading = Reading.of(row, chain.without(is_declared, refuted))
+  is_trusted = chain.without(is_declared, refuted)
+  reading = Reading.of(row, is_trusted)
 
   findings.gaps += gaps.describe(field, fragments, row, breaks, refuted, coverage)
+  for index, step in row {
+    group = fragments[step.start..step.end]
+    if step.kind == :entries and group.size > 1 {
+      (before, after) = (reading.earlier[index].values, reading.later[index + 1].values)
+      order = if is_trusted[index] {
+        ties.order_of(group, before, after, search_limit)
+      } else if is_declared[index] {
+        :none_fits
+      } else {
+        ties.order_if_complete(group, search_limit)
+      }
+
+      findings.ties.push(Tie { field, at: group[0].at, entries: group, order })
+    }
+  }
 
   clashes = refuted.flat_map(run => clashes_in(run, row, reading))
   Timeline { fragments, coverage, lulls: lulls_of(row, reading), clashes }
