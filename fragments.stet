@@ -27,6 +27,7 @@ pub type Gap = gaps.Gap
 pub type Missing = gaps.Missing
 pub type Tie = ties.Tie
 pub type Order = ties.Order
+pub type Dispute = timeline.Dispute
 
 // The steps that may be spent on the orders of one tie, which take some tens of milliseconds.
 pub const default_search_limit = 1_000_000
@@ -95,7 +96,7 @@ pub fn Evidence.reconstruct(self, search_limit: Size = default_search_limit) -> 
     timelines[field] = Timeline.of(field, fragments, coverage, search_limit, edit findings)
   }
 
-  Past { fields, gaps: findings.gaps, ties: findings.ties, timelines }
+  Past { fields, gaps: findings.gaps, ties: findings.ties, disputes: findings.disputes, timelines }
 }
 
 // `fields` has every field that there's evidence about, in order of record and then name. What's
@@ -104,6 +105,7 @@ pub type Past {
   pub readonly fields: List<Field>,
   pub readonly gaps: List<Gap>,
   pub readonly ties: List<Tie>,
+  pub readonly disputes: List<Dispute>,
   timelines: Map<Field, Timeline>,
 }
 

@@ -23,8 +23,12 @@ pub type Timeline {
   clashes: List<Clash>,
 }
 
+// Backups that give one field different values at the same moment, which no missing change
+// explains.
+pub data Dispute { field: Field, at: Moment, evidence: List<Fragment> }
+
 // What the fields' histories show to be missing or in doubt.
-pub data Findings { gaps: List<Gap> = [], ties: List<Tie> = [] }
+pub data Findings { gaps: List<Gap> = [], ties: List<Tie> = [], disputes: List<Dispute> = [] }
 
 pub fn Timeline.of(
   field: Field,
@@ -57,6 +61,8 @@ pub fn Timeline.of(
       }
 
       findings.ties.push(Tie { field, at: group[0].at, entries: group, order })
+    } else if step.caveat == :disputed {
+      findings.disputes.push(Dispute { field, at: group[0].at, evidence: group })
     }
   }
 

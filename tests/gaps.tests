@@ -76,3 +76,10 @@ test "a tie that may hide the missing change isn't trusted" {
   expect past.gaps.map(gap => gap.missing) == [:ambiguous]
   expect verdict(past, 3) == :unknown(:depends_on_order([:number(2), :number(3)]))
 }
+
+test "backups that disagree are a dispute, and not a gap" {
+  past = past_of([(1, held(1)), (1, held(1)), (2, held(1)), (2, held(2))], [])
+  expect past.gaps.is_empty() and past.disputes.size == 1
+  expect past.disputes[0].field == stock and past.disputes[0].at == at(2)
+  expect past.disputes[0].evidence.map(fragment => fragment.id) == ["2", "3"]
+}
