@@ -7,10 +7,12 @@ import ./steps { Caveat, Step }
 // between that point and `origin`.
 pub data Carried { values: Possible, origin: Size, caveat: Caveat = :clear }
 
+pub fn Carried.silent(origin: Size) -> Carried { Carried { values: Possible.anything(), origin } }
+
 // What the earlier and the later steps say at the point before each step, and after the last.
 pub data Reading { earlier: List<Carried>, later: List<Carried> }
 
-// A step that isn't trusted may have changes missing, so only its bounds count.
+// A step that isn't trusted may have changes missing, so nothing is carried over it.
 pub fn Reading.of(steps: [Step], is_trusted: [Bool]) -> Reading {
   Reading { earlier: forward(steps, is_trusted), later: backward(steps, is_trusted) }
 }
@@ -20,28 +22,27 @@ pub fn Reading.values_at(self, point: Size) -> Possible {
 }
 
 fn forward(steps: [Step], is_trusted: [Bool]) -> List<Carried> {
-  var carried: List<Carried> = [Carried { values: Possible.anything(), origin: 0 }]
+  var carried: List<Carried> = [Carried.silent(0)]
   for index, step in steps {
-    carried.push(
-      if is_trusted[index] {
-        carry_forward(step, carried[index])
-      } else {
-        Carried { values: step.bounds.after, origin: step.start, caveat: untrusted_caveat(step) }
-      }
-    )
+    next = if is_trusted[index] {
+      carry_forward(step, carried[index])
+    } else {
+      Carried.silent(step.end)
+    }
+
+    carried.push(next)
   }
 
   carried
 }
 
 fn backward(steps: [Step], is_trusted: [Bool]) -> List<Carried> {
-  open_end = Carried { values: Possible.anything(), origin: steps.last()?.end else 0 }
-  var carried = List.filled(steps.size + 1, open_end)
+  var carried = List.filled(steps.size + 1, Carried.silent(steps.last()?.end else 0))
   for index, step in reverse steps {
     carried[index] = if is_trusted[index] {
       carry_backward(step, carried[index + 1])
     } else {
-      Carried { values: step.bounds.before, origin: step.end, caveat: untrusted_caveat(step) }
+      Carried.silent(step.start)
     }
   }
 
@@ -64,11 +65,6 @@ fn carry_backward(step: Step, later: Carried) -> Carried {
   }
 
   Carried { values, origin: later.origin, caveat: worse(later.caveat, step.caveat) }
-}
-
-// A step's bounds don't depend on the search.
-fn untrusted_caveat(step: Step) -> Caveat {
-  if step.caveat == :unsearched { :clear } else { step.caveat }
 }
 
 pub fn worse(a: Caveat, b: Caveat) -> Caveat {

@@ -41,8 +41,10 @@ pub fn Timeline.of(
   row = steps.lay_out(fragments, search_limit)
   breaks = chain.breaks(row)
 
+  // A held value needs no declaration, since no change can be missing from inside it.
+  is_declared = row.map(step => step.kind == :held or coverage.covers(step.span))
+
   // A break that's declared complete shows that the declaration is wrong there.
-  is_declared = row.map(step => coverage.covers(step.span))
   refuted = chain.joined(breaks.filter(run => not is_declared[run.start..run.end].has(false)))
   is_trusted = chain.without(is_declared, refuted)
   reading = Reading.of(row, is_trusted)
@@ -95,9 +97,9 @@ fn clashes_in(run: Run, row: [Step], reading: Reading) -> List<Clash> {
     forward = row[index].effect.forward(forward)
     conflict = answers.conflict_between(forward, backward[run.end - 1 - index])
 
-    // The moment at which a lull ends belongs to the next step, unless the lull takes no time.
+    // The moment at which a lull ends belongs to the next step, unless it's the lull's only one.
     span = row[index].span
-    moments = Span { first: span.first, last: max(span.last - 1, row[index - 1].span.last) }
+    moments = Span { first: span.first, last: max(span.last - 1, span.first) }
     clashes.push(Clash { moments, conflict, start: earlier.origin, end: later.origin })
   }
 
@@ -111,11 +113,12 @@ pub fn Timeline.value_at(self, at: Moment) -> Answer {
     return Answer { verdict: :contradicted(clash.conflict), evidence }
   }
 
-  lull = @lulls[@lulls.partition_point(each => each.span.last <= time)]
+  index = @lulls.partition_point(each => each.span.last <= time)
+  lull = @lulls[index]
   (earlier, later) = lull.sides_of(time, @coverage)
   verdict = answers.judge(earlier, later)
   (start, end) = match verdict {
-    :unknown(_) => (lull.earlier.origin, lull.later.origin)
+    :unknown(_) => @nearest_evidence(index)
     :known(_) | :contradicted(_) => (
       if is_needed(earlier, later) { earlier.origin } else { lull.position },
       if is_needed(later, earlier) { later.origin } else { lull.position },
@@ -125,6 +128,14 @@ pub fn Timeline.value_at(self, at: Moment) -> Answer {
   Answer { verdict, evidence: @fragments[start..end] }
 }
 
+// What reaches a lull's ends, and at least the step on each side of it.
+fn Timeline.nearest_evidence(self, index: Size) -> (Size, Size) {
+  var start = @lulls[index].earlier.origin, end = @lulls[index].later.origin
+  if @lulls.get(index - 1) is some(previous) { start = min(start, previous.position) }
+  if @lulls.get(index + 1) is some(next) { end = max(end, next.position) }
+  (start, end)
+}
+
 fn Timeline.clash_at(self, time: Int) -> read Clash? {
   clash = try @clashes.get(@clashes.partition_point(each => each.moments.last < time))
   if clash.moments.has(time) { clash } else { none }
@@ -132,7 +143,7 @@ fn Timeline.clash_at(self, time: Int) -> read Clash? {
 
 // Returns what reaches a moment from each end of the lull, across time that's declared complete.
 fn Lull.sides_of(self, time: Int, coverage: Coverage) -> (Carried, Carried) {
-  silent = Carried { values: Possible.anything(), origin: @position }
+  silent = Carried.silent(@position)
 
   // A value that was held at this very moment stands, whatever went wrong after it.
   if time < @span.first { return (@earlier, silent) }

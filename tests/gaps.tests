@@ -74,7 +74,7 @@ test "a tie that may hide the missing change isn't trusted" {
   // Either 2 became 1 before the tie, or the tie went from 2 to 3, unrecorded to 1, and back to 2.
   past = past_of([(1, held(2)), (2, changed(1, 2)), (2, changed(2, 3))])
   expect past.gaps.map(gap => gap.missing) == [:ambiguous]
-  expect verdict(past, 3) == :unknown(:depends_on_order([:number(2), :number(3)]))
+  expect verdict(past, 3) == :unknown(:out_of_reach)
 }
 
 test "backups that disagree are a dispute, and not a gap" {

@@ -43,6 +43,18 @@ test "a contradiction can take no time" {
   expect verdict(past_of([(10, changed(1, 2)), (10, changed(5, 6))]), 10) is :contradicted(_)
 }
 
+test "a contradiction shows even between neighboring microseconds" {
+  var evidence = evidence_of([(0, held(2))])
+  evidence.add("next", at(0) + 1us, stock, changed(3, 0))
+  evidence.declare_complete(at(0), at(1))
+  expect evidence.reconstruct().value_at(stock, at(0) + 1us).verdict is :contradicted(_)
+}
+
+test "nothing is known from a tie that must have a change missing" {
+  past = past_of([(10, changed(1, 0)), (10, changed(2, 0))])
+  expect verdict(past, 11) == :unknown(:out_of_reach) and cited(past, 11) == "0 1"
+}
+
 test "backups that disagree contradict every moment that they reach" {
   past = past_of([(5, set(1)), (10, held(1)), (10, held(2)), (20, :added(5)), (30, set(0))])
   expect verdict(past, each(7, 10, 15)) is :contradicted(_)

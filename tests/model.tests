@@ -1,0 +1,164 @@
+// Each rule in NOTES.md, tried on random histories.
+
+import fragments { Order, Past, Stretch }
+import random
+import ../core/by_hand
+import ./helpers { stock }
+import ./worlds { World, damaged_world, moment, ticks, true_world }
+
+const rounds = 5000
+
+fn damaged_worlds(seed: u64) -> List<World> {
+  var rng = random.new(seed)
+  List.filled_by(rounds, _ => damaged_world(edit rng))
+}
+
+fn includes(stretch: Stretch, tick: Int) -> Bool { stretch.from <= moment(tick) <= stretch.to }
+
+fn complete_where(world: World, is_complete: fn(Int) -> Bool) -> World {
+  World { ..world, is_complete: List.filled_by(ticks, tick => is_complete(tick)) }
+}
+
+fn is_ever_contradicted(past: Past) -> Bool {
+  for tick in -1..ticks {
+    if past.value_at(stock, moment(tick)).verdict is :contradicted(_) { return true }
+  }
+
+  false
+}
+
+test "a value is known exactly when every history that fits the evidence has it" {
+  for world in damaged_worlds(1).filter(each => each.is_consistent()) {
+    past = world.past()
+    for index, values in world.possible() {
+      match past.value_at(stock, moment(index - 1)).verdict {
+        :known(value) => expect values.keys() == [value]
+        :unknown(:depends_on_order(listed)) => expect Set.of(listed) == values and values.size > 1
+        other => expect other == :unknown(:out_of_reach) and values.size > 20
+      }
+    }
+  }
+}
+
+test "a low search limit never makes a wrong value known, or a false contradiction" {
+  for world in damaged_worlds(2).filter(each => each.is_consistent()) {
+    for limit in [0, 20] {
+      past = world.past(limit)
+      expect not is_ever_contradicted(past)
+      for index, values in world.possible() {
+        if past.value_at(stock, moment(index - 1)).verdict is :known(value) {
+          expect values.keys() == [value]
+        }
+      }
+    }
+  }
+}
+
+test "the evidence that's cited is enough to show a value or a contradiction" {
+  for world in damaged_worlds(3) {
+    past = world.past()
+    for tick in -1..ticks {
+      answer = past.value_at(stock, moment(tick))
+      cited = World { ..world, fragments: answer.evidence }
+      match answer.verdict {
+        :known(value) => expect cited.possible()[tick + 1].keys() == [value]
+        :contradicted(_) => expect not cited.is_consistent()
+        :unknown(_) => {}
+      }
+    }
+  }
+}
+
+test "there's a contradiction exactly when no history fits" {
+  for world in damaged_worlds(4) {
+    past = world.past()
+    expect past.gaps.any(gap => gap.is_contradiction) == not world.is_consistent()
+    expect is_ever_contradicted(past) == not world.is_consistent()
+  }
+}
+
+test "each gap needs a missing change, and none is needed outside the places to look" {
+  for world in damaged_worlds(5) {
+    gaps = world.past().gaps
+    for gap in gaps {
+      cited = World { ..world, fragments: gap.evidence }
+      expect not complete_where(cited, tick => includes(gap.stretch, tick)).is_consistent()
+    }
+
+    places = gaps.flat_map(gap => gap.look_in)
+    expect complete_where(world, tick => not places.any(each => includes(each, tick)))
+      .is_consistent()
+  }
+}
+
+test "when one entry is lost, a gap has its time and its amount" {
+  var rng = random.new(6), amounts_found = 0
+  for _ in 0..rounds * 5 {
+    var world = true_world(edit rng)
+    expect world.past().gaps.is_empty()
+    index = world.fragments.find_where(fragment => fragment.fact is not :held(_)) else continue
+    lost = world.fragments.remove(index)
+    world.is_complete[lost.at.micros()] = false
+
+    gaps = world.past().gaps
+    expect gaps.size <= 1
+    gap = gaps.first() else continue
+    expect not gap.is_contradiction and gap.look_in.any(each => includes(each, lost.at.micros()))
+    :amount(amount) = gap.missing else continue
+    if lost.fact is :added(added) { expect amount == added }
+    if lost.fact is :changed(:number(before), :number(after)) { expect amount == after - before }
+    amounts_found += 1
+  }
+
+  expect amounts_found > rounds / 2
+}
+
+test "a tie is ordered exactly when one order fits" {
+  for world in damaged_worlds(7).filter(each => each.is_consistent()) {
+    possible = world.possible()
+    anything = Set.of(world.universe())
+    for tie in world.past().ties {
+      tick = tie.at.micros()
+      is_complete = world.is_complete[tick]
+      (before, after) = if is_complete {
+        (possible[tick], possible[tick + 1])
+      } else {
+        (anything, anything)
+      }
+
+      var orders = Set<List<Text>>()
+      for start in before {
+        for replay in by_hand.replays(tie.entries.map(entry => entry.fact), start) {
+          if after.has(replay.end) { orders.put(replay.order.map(index => tie.entries[index].id)) }
+        }
+      }
+
+      expected: Order = match orders.keys() {
+        [] => :none_fits
+        [ids] => if is_complete { :settled(ids) } else { :settled_if_complete(ids) }
+        else => :ambiguous
+      }
+
+      expect tie.order == expected
+    }
+  }
+}
+
+test "no answer depends on the ids, or on the order in which evidence is added" {
+  var rng = random.new(8)
+  for world in damaged_worlds(8) {
+    var other = copy world
+    rng.shuffle(edit other.fragments)
+    past = world.past()
+    expect other.past().gaps == past.gaps and other.past().ties == past.ties
+
+    for index, edit fragment in other.fragments { fragment.id = "renamed {index}" }
+    renamed = other.past()
+    expect renamed.gaps.map(gap => (gap.stretch, gap.missing))
+      == past.gaps.map(gap => (gap.stretch, gap.missing))
+    for tick in -1..ticks {
+      expect renamed.value_at(stock, moment(tick)).verdict
+        == past.value_at(stock, moment(tick)).verdict
+    }
+  }
+}
