@@ -15,6 +15,23 @@ pub data Conflict { forward: List<Value>, backward: List<Value> }
 
 pub type Verdict = known(Value) | unknown(Doubt) | contradicted(Conflict)
 
+pub Verdict is Shown {
+  fn text(self) -> Text {
+    match self {
+      :known(value) => "known to be {value}"
+      :unknown(:out_of_reach) => "unknown"
+      :unknown(:depends_on_order(values)) =>
+        "unknown: {alternatives(values)}, by the order of a tie"
+      :unknown(:search_limit_reached) => "unknown: a tie needs a higher search_limit"
+      :contradicted(Conflict { forward, backward }) => "contradicted: {alternatives(forward)} going forward, {alternatives(backward)} going backward"
+    }
+  }
+}
+
+fn alternatives(values: [Value]) -> Text {
+  if values.is_empty() { "no value" } else { values.map(value => "{value}").join(" or ") }
+}
+
 // The evidence is in order of time. It's what a known value follows from, what a contradiction is
 // between, or the nearest there is to an unknown value. Entries that share a timestamp are listed
 // by id, which says nothing of their order.

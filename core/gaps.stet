@@ -29,6 +29,25 @@ pub data Gap {
   evidence: List<Fragment>,
 }
 
+pub Gap is Shown {
+  fn text(self) -> Text {
+    what = match @missing {
+      :amount(amount) => "a net change of {amount}"
+      :ambiguous => "a change of an ambiguous amount"
+      :not_a_counter => "a change"
+    }
+
+    var text = "{@field} is missing {what}"
+    if @missing == :not_a_counter and @before is some(before) and @after is some(after) {
+      text += " between {before} and {after}"
+    }
+
+    text += ", from " + @look_in.map(stretch => "{stretch}").join(" or ")
+    if @is_contradiction { text += ", though the trail is declared complete" }
+    text
+  }
+}
+
 // Describes the gaps that these breaks make. `refuted` has the ones that are declared complete.
 pub fn describe(
   field: Field,

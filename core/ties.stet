@@ -21,6 +21,21 @@ pub type Order =
 // Two or more entries for one field with the same timestamp. They're listed by id.
 pub data Tie { field: Field, at: Moment, entries: List<Fragment>, order: Order }
 
+pub Tie is Shown {
+  fn text(self) -> Text {
+    ids = @entries.map(entry => entry.id).join(", ")
+    finding = match @order {
+      :settled(order) => order.join(", then ")
+      :settled_if_complete(order) => order.join(", then ") + ", if nothing is missing"
+      :ambiguous => "{ids} fit in more than one order"
+      :none_fits => "{ids} fit in no order"
+      :search_limit_reached => "ordering {ids} needs a higher search_limit"
+    }
+
+    "{@field} at {@at}: {finding}"
+  }
+}
+
 // Looks for the orders that lead from one of the values before to one of the values after.
 pub fn order_of(
   entries: [Fragment],

@@ -27,6 +27,13 @@ pub type Timeline {
 // explains.
 pub data Dispute { field: Field, at: Moment, evidence: List<Fragment> }
 
+pub Dispute is Shown {
+  fn text(self) -> Text {
+    "{@field} at {@at}: "
+      + @evidence.map(fragment => "{fragment.id} {fragment.fact}").join(", but ")
+  }
+}
+
 // What the fields' histories show to be missing or in doubt.
 pub data Findings { gaps: List<Gap> = [], ties: List<Tie> = [], disputes: List<Dispute> = [] }
 

@@ -83,3 +83,10 @@ test "backups that disagree are a dispute, and not a gap" {
   expect past.disputes[0].field == stock and past.disputes[0].at == at(2)
   expect past.disputes[0].evidence.map(fragment => fragment.id) == ["2", "3"]
 }
+
+test "a dispute and a gap in text can be printed" {
+  past = past_of([(1, held(1)), (1, held(2)), (2, :set(:text("draft"))), (3, :held(:absent))], [])
+  expect "{past.disputes[0]}" == "bolts.stock at {at(1)}: 0 held 1, but 1 held 2"
+  expect "{past.gaps[0]}"
+    == "bolts.stock is missing a change between \"draft\" and absent, from {at(2)} to {at(3)}"
+}
