@@ -29,7 +29,7 @@ pub type Tie = ties.Tie
 pub type Order = ties.Order
 pub type Dispute = timeline.Dispute
 
-// The steps that may be spent on the orders of one tie, which take some tens of milliseconds.
+// The steps that a search of one tie's orders may take. This many last a few milliseconds.
 pub const default_search_limit = 1_000_000
 
 // The fields that a declaration is about. `fields_named` means that field of every record.

@@ -61,10 +61,12 @@ pub fn Timeline.of(
     group = fragments[step.start..step.end]
     if step.kind == :entries and group.size > 1 {
       (before, after) = (reading.earlier[index].values, reading.later[index + 1].values)
-      order = if is_trusted[index] {
-        ties.order_of(group, before, after, search_limit)
-      } else if is_declared[index] {
+      order = if is_declared[index] and not is_trusted[index] {
         :none_fits
+      } else if step.caveat == :unsearched {
+        :search_limit_reached
+      } else if is_declared[index] {
+        ties.order_of(group, before, after, search_limit)
       } else {
         ties.order_if_complete(group, search_limit)
       }
