@@ -163,7 +163,8 @@ fn Lull.sides_of(self, time: Int, coverage: Coverage) -> (Carried, Carried) {
   )
 }
 
-// A side that comes to no particular value adds nothing when the other has settled it.
+// A side that comes to no particular value adds nothing when the other has settled it, unless
+// it's the reason for a contradiction.
 fn is_needed(side: Carried, other: Carried) -> Bool {
-  side.values.is_finite() or other.values.only() is none
+  side.values.is_finite() or other.values.only() is none or side.caveat == :disputed
 }

@@ -72,7 +72,8 @@ test "the evidence that's cited is enough to show a value or a contradiction" {
 test "there's a contradiction exactly when no history fits" {
   for world in damaged_worlds(4) {
     past = world.past()
-    expect past.gaps.any(gap => gap.is_contradiction) == not world.is_consistent()
+    is_reported = past.gaps.any(gap => gap.is_contradiction) or not past.disputes.is_empty()
+    expect is_reported == not world.is_consistent()
     expect is_ever_contradicted(past) == not world.is_consistent()
   }
 }
@@ -85,6 +86,8 @@ test "each gap needs a missing change, and none is needed outside the places to 
       expect not complete_where(cited, tick => includes(gap.stretch, tick)).is_consistent()
     }
 
+    // No missing change can reconcile backups that disagree.
+    if not complete_where(world, _ => false).is_consistent() { continue }
     places = gaps.flat_map(gap => gap.look_in)
     expect complete_where(world, tick => not places.any(each => includes(each, tick)))
       .is_consistent()

@@ -37,11 +37,17 @@ pub fn true_world(edit rng: Rng) -> World {
   }
 }
 
-// The same with some fragments lost, perhaps from ticks that are declared complete.
+// The same with some fragments lost, perhaps from ticks that are declared complete, and now and
+// then a backup that's wrong.
 pub fn damaged_world(edit rng: Rng) -> World {
   var world = true_world(edit rng)
   losses = rng.below(4)
   world.fragments.retain(_ => rng.below(8) >= losses)
+  if rng.below(5) == 0 {
+    fact = Fact.held(any_value(edit rng))
+    world.fragments.push(Fragment { id: "stray", at: moment(rng.below(ticks)), fact })
+  }
+
   world
 }
 
