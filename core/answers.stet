@@ -39,6 +39,15 @@ pub data Answer { verdict: Verdict, evidence: [Fragment] }
 
 // Weighs what the two sides of a moment say of it.
 pub fn judge(earlier: Carried, later: Carried) -> Verdict {
+  // A value is only known if it's the one value that both sides allow, and neither is disputed.
+  claim if result is :known(known) {
+    every value: Value {
+      (earlier.values.has(value) and later.values.has(value)) == (value == known)
+    }
+  }
+
+  claim if earlier.caveat == :disputed or later.caveat == :disputed { result is :contradicted(_) }
+
   caveat = chain.worse(earlier.caveat, later.caveat)
   values = earlier.values.intersection(later.values)
   if caveat == :disputed or values.is_empty() {

@@ -1,5 +1,6 @@
 // Carries values along a row of steps, and finds where they fail to connect.
 
+import ./facts { Value }
 import ./possible { Possible }
 import ./steps { Caveat, Step }
 
@@ -9,11 +10,32 @@ pub data Carried { values: Possible, origin: Size, caveat: Caveat = :clear }
 
 pub fn Carried.silent(origin: Size) -> Carried { Carried { values: Possible.anything(), origin } }
 
+// Whether the field could have had these values before each step, and after the last.
+pub spec fn fits(history: [Value], steps: [Step], is_trusted: [Bool]) -> Bool {
+  history.size == steps.size + 1
+    and is_trusted.size == steps.size
+    and every index in 0..steps.size {
+      if is_trusted[index] {
+        steps[index].effect.allows(history[index], history[index + 1])
+      }
+    }
+}
+
 // What the earlier and the later steps say at the point before each step, and after the last.
 pub data Reading { earlier: List<Carried>, later: List<Carried> }
 
 // A step that isn't trusted may have changes missing, so nothing is carried over it.
 pub fn Reading.of(steps: [Step], is_trusted: [Bool]) -> Reading {
+  // No history that fits the trusted steps is ruled out.
+  claim result.earlier.size == steps.size + 1 and result.later.size == steps.size + 1
+  claim every history: List<Value> {
+    if fits(history, steps, is_trusted) {
+      every point, value in history {
+        result.earlier[point].values.has(value) and result.later[point].values.has(value)
+      }
+    }
+  }
+
   Reading { earlier: forward(steps, is_trusted), later: backward(steps, is_trusted) }
 }
 
@@ -22,8 +44,22 @@ pub fn Reading.values_at(self, point: Size) -> Possible {
 }
 
 fn forward(steps: [Step], is_trusted: [Bool]) -> List<Carried> {
+  claim result.size == steps.size + 1
+  claim every history: List<Value> {
+    if fits(history, steps, is_trusted) {
+      every point, value in history { result[point].values.has(value) }
+    }
+  }
+
   var carried: List<Carried> = [Carried.silent(0)]
   for index, step in steps {
+    invariant carried.size == index + 1
+    invariant every history: List<Value> {
+      if fits(history, steps, is_trusted) {
+        every point in 0..=index { carried[point].values.has(history[point]) }
+      }
+    }
+
     next = if is_trusted[index] {
       carry_forward(step, carried[index])
     } else {
@@ -37,8 +73,22 @@ fn forward(steps: [Step], is_trusted: [Bool]) -> List<Carried> {
 }
 
 fn backward(steps: [Step], is_trusted: [Bool]) -> List<Carried> {
+  claim result.size == steps.size + 1
+  claim every history: List<Value> {
+    if fits(history, steps, is_trusted) {
+      every point, value in history { result[point].values.has(value) }
+    }
+  }
+
   var carried = List.filled(steps.size + 1, Carried.silent(steps.last()?.end else 0))
   for index, step in reverse steps {
+    invariant carried.size == steps.size + 1
+    invariant every history: List<Value> {
+      if fits(history, steps, is_trusted) {
+        every point in index..=steps.size { carried[point].values.has(history[point]) }
+      }
+    }
+
     carried[index] = if is_trusted[index] {
       carry_backward(step, carried[index + 1])
     } else {

@@ -5,10 +5,19 @@ pub data Span { first: Int, last: Int }
 
 pub fn Span.has(self, time: Int) -> Bool { @first <= time <= @last }
 
+spec fn includes(spans: [Span], time: Int) -> Bool {
+  any span in spans { span.first <= time <= span.last }
+}
+
 // The declarations for one scope, merged into spans that are in order and apart.
 pub type Layer { spans: List<Span> }
 
 pub fn Layer.of(declared: [Span]) -> Layer {
+  // Merging covers no time that wasn't declared.
+  claim every time: Int {
+    if includes(result.spans, time) { includes(declared, time) }
+  }
+
   var spans = List<Span>()
   for span in declared.sorted_by(each => each.first) {
     if not spans.is_empty() and span.first <= spans[spans.size - 1].last {
@@ -31,10 +40,16 @@ fn Layer.span_from(self, time: Int) -> Span? {
 // thousands of spans and apply to every field.
 pub data Coverage { layers: List<Frozen<Layer>> }
 
+pub spec fn Coverage.has(self, time: Int) -> Bool {
+  any layer in @layers { includes(layer.spans, time) }
+}
+
 // Returns the first time in a span that isn't covered.
 fn Coverage.first_hole(self, span: Span) -> Int? {
   var time = span.first
   while time <= span.last {
+    invariant every passed in span.first..time { @has(passed) }
+
     covered = @span_at(time) else return time
     time = covered.last + 1
   }
@@ -50,7 +65,13 @@ fn Coverage.span_at(self, time: Int) -> Span? {
   none
 }
 
-pub fn Coverage.covers(self, span: Span) -> Bool { @first_hole(span) is none }
+pub fn Coverage.covers(self, span: Span) -> Bool {
+  claim if result {
+    every time in span.first..=span.last { @has(time) }
+  }
+
+  @first_hole(span) is none
+}
 
 // Returns the parts of a span that aren't covered, in order.
 pub fn Coverage.holes(self, span: Span) -> List<Span> {

@@ -26,14 +26,42 @@ fn allowed(fact: Fact, stated: Value?) -> Possible {
 // `shift` adds to a number, and can't be applied to anything else.
 pub type Effect = unchanged | shift(i128) | routes(List<Route>)
 
+pub spec fn Effect.allows(self, before: Value, after: Value) -> Bool {
+  match self {
+    :unchanged => after == before
+    :shift(amount) => is_shifted(before, amount, after)
+    :routes(routes) => is_routed(before, routes, after)
+  }
+}
+
+spec fn is_routed(before: Value, routes: [Route], after: Value) -> Bool {
+  any route in routes { route.before.has(before) and route.after.has(after) }
+}
+
+spec fn is_shifted(before: Value, amount: i128, after: Value) -> Bool {
+  before is :number(first) and after is :number(last) and last == first + amount
+}
+
 // Returns the values that these can lead to.
 pub fn Effect.forward(self, before: Possible) -> Possible {
+  claim every first: Value {
+    every last: Value {
+      if before.has(first) and @allows(first, last) { result.has(last) }
+    }
+  }
+
   match self {
     :unchanged => before
     :shift(amount) => shifted(before, amount)
     :routes(routes) => {
       var after = Possible {}
-      for route in routes {
+      for index, route in routes {
+        invariant every first: Value {
+          every last: Value {
+            if before.has(first) and is_routed(first, routes[..index], last) { after.has(last) }
+          }
+        }
+
         if route.before.overlaps(before) { after.add_all(route.after) }
       }
 
@@ -44,12 +72,24 @@ pub fn Effect.forward(self, before: Possible) -> Possible {
 
 // Returns the values that can lead to these.
 pub fn Effect.backward(self, after: Possible) -> Possible {
+  claim every first: Value {
+    every last: Value {
+      if after.has(last) and @allows(first, last) { result.has(first) }
+    }
+  }
+
   match self {
     :unchanged => after
     :shift(amount) => shifted(after, -amount)
     :routes(routes) => {
       var before = Possible {}
-      for route in routes {
+      for index, route in routes {
+        invariant every first: Value {
+          every last: Value {
+            if after.has(last) and is_routed(first, routes[..index], last) { before.has(first) }
+          }
+        }
+
         if route.after.overlaps(after) { before.add_all(route.before) }
       }
 
@@ -59,6 +99,12 @@ pub fn Effect.backward(self, after: Possible) -> Possible {
 }
 
 fn shifted(values: Possible, amount: i128) -> Possible {
+  claim every first: Value {
+    every last: Value {
+      if values.has(first) and is_shifted(first, amount, last) { result.has(last) }
+    }
+  }
+
   var listed = Set<Value>()
   for value in values.listed {
     if value is :number(number) { listed.add(:number(number + amount)) }

@@ -89,6 +89,19 @@ fn starts_within(runs: [Run], outer: Run) -> Bool {
 }
 
 fn missing_between(before: Possible, entries: [Fact], after: Possible) -> Missing {
+  // With the missing amount, the books balance whichever values the counter really had.
+  claim if result is :amount(amount) {
+    every first: Value {
+      every last: Value {
+        if before.has(first) and after.has(last) {
+          first is :number(opening)
+            and last is :number(closing)
+            and opening + entries.sum(entry => steps.movement(entry)) + amount == closing
+        }
+      }
+    }
+  }
+
   if before.only() is some(:number(first))
       and after.only() is some(:number(last))
       and steps.total_amount(entries) is some(total) {

@@ -26,6 +26,10 @@ pub fn Possible.is_empty(self) -> Bool { @is_finite() and @listed.is_empty() }
 
 // Returns the value, if there's exactly one.
 pub fn Possible.only(self) -> Value? {
+  claim if result is some(only) {
+    every value: Value { @has(value) == (value == only) }
+  }
+
   if @is_finite() and @listed.size == 1 { @listed.key_at(0) } else { none }
 }
 
@@ -33,11 +37,15 @@ pub fn Possible.only(self) -> Value? {
 pub fn Possible.sorted(self) -> List<Value> { @listed.keys().sorted_by(value => value.sort_key()) }
 
 pub fn Possible.add_all(edit self, other: Possible) {
+  claim every value: Value { @has(value) == ((old self).has(value) or other.has(value)) }
+
   @listed.add_all(other.listed)
   if Int(other.unlisted) > Int(@unlisted) { @unlisted = other.unlisted }
 }
 
 pub fn Possible.intersection(self, other: Possible) -> Possible {
+  claim every value: Value { result.has(value) == (@has(value) and other.has(value)) }
+
   var listed = @listed.filter(value => other.has(value))
   if not @is_finite() { listed.add_all(other.listed.filter(value => @has(value))) }
   unlisted = if Int(other.unlisted) < Int(@unlisted) { other.unlisted } else { @unlisted }
@@ -45,6 +53,10 @@ pub fn Possible.intersection(self, other: Possible) -> Possible {
 }
 
 pub fn Possible.overlaps(self, other: Possible) -> Bool {
+  claim every value: Value {
+    if @has(value) and other.has(value) { result }
+  }
+
   if @listed.any(value => other.has(value)) { return true }
   not @is_finite() and (not other.is_finite() or other.listed.any(value => @has(value)))
 }

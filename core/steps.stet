@@ -101,7 +101,19 @@ fn rough_effect(entries: [Fact]) -> Effect {
 
 // How far these entries move a counter, if each of them tells.
 pub fn total_amount(entries: [Fact]) -> i128? {
+  claim (result is not none)
+    == entries.all(entry => entry is :added(_) | :changed(:number(_), :number(_)))
+  claim if result is some(sum) { sum == entries.sum(entry => movement(entry)) }
+
   var total: i128 = 0
   for entry in entries { total += try entry.amount() }
   total
+}
+
+pub spec fn movement(entry: Fact) -> Int {
+  match entry {
+    :added(amount) => amount
+    :changed(:number(before), :number(after)) => after - before
+    else => 0
+  }
 }

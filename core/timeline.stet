@@ -152,6 +152,14 @@ fn Timeline.clash_at(self, time: Int) -> read Clash? {
 
 // Returns what reaches a moment from each end of the lull, across time that's declared complete.
 fn Lull.sides_of(self, time: Int, coverage: Coverage) -> (Carried, Carried) {
+  // A side says nothing unless every microsecond between it and the moment is declared complete.
+  claim result.0.values.unlisted == :anything
+    or (identical(result.0, @earlier)
+      and every passed in @span.first..=time { coverage.has(passed) })
+  claim result.1.values.unlisted == :anything
+    or (identical(result.1, @later)
+      and every passed in time + 1..=@span.last { coverage.has(passed) })
+
   silent = Carried.silent(@position)
 
   // A value that was held at this very moment stands, whatever went wrong after it.
