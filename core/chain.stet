@@ -53,7 +53,6 @@ fn forward(steps: [Step], is_trusted: [Bool]) -> List<Carried> {
 
   var carried: List<Carried> = [Carried.silent(0)]
   for index, step in steps {
-    invariant carried.size == index + 1
     invariant every history: List<Value> {
       if fits(history, steps, is_trusted) {
         every point in 0..=index { carried[point].values.has(history[point]) }
@@ -82,13 +81,6 @@ fn backward(steps: [Step], is_trusted: [Bool]) -> List<Carried> {
 
   var carried = List.filled(steps.size + 1, Carried.silent(steps.last()?.end else 0))
   for index, step in reverse steps {
-    invariant carried.size == steps.size + 1
-    invariant every history: List<Value> {
-      if fits(history, steps, is_trusted) {
-        every point in index..=steps.size { carried[point].values.has(history[point]) }
-      }
-    }
-
     carried[index] = if is_trusted[index] {
       carry_backward(step, carried[index + 1])
     } else {

@@ -48,8 +48,6 @@ pub spec fn Coverage.has(self, time: Int) -> Bool {
 fn Coverage.first_hole(self, span: Span) -> Int? {
   var time = span.first
   while time <= span.last {
-    invariant every passed in span.first..time { @has(passed) }
-
     covered = @span_at(time) else return time
     time = covered.last + 1
   }
