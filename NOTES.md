@@ -17,3 +17,16 @@
 5. Entries whose order is ambiguous are never silently ordered. The order in which I hand over the
    evidence changes no answer.
 6. Evidence that can't all be true is called contradicted, and no side is picked for me.
+
+## Other rules that a user would notice
+- Stated values are believed before declarations. A backup is still known at its own moment, and on
+  its far side, when the trail that leads to it is contradicted. It isn't known at that moment if
+  another backup disagrees, or if the missing change could be among entries with its timestamp.
+- Backups that disagree contradict the moments that they reach across complete stretches, up to the
+  next stated value on each side.
+- No value is carried over a tie that may hide a contradiction's missing change.
+- Gaps that overlap or touch are reported as one, with their net amount.
+- Two identical entries in a tie make its order ambiguous, since their ids could be swapped.
+- Each field has its own history. A backup that leaves a field out says nothing about it, and the
+  order of one field's tie isn't used for another's, even if they share ids.
+- Gaps, ties and disputes are listed by record, then field name, then time.

@@ -1,4 +1,128 @@
 # fragments
 
-A Stet package that reconstructs earlier states from present values, backups and an incomplete audit
-trail. SPEC.md describes it.
+A Stet package that reconstructs earlier states from today's records, a few backups and an audit
+trail with holes in it. It works forward and backward from known points, answers questions about the
+past as known, unknown or contradicted, and points out where changes must be missing.
+
+## Start here
+
+Add it to your program with `stet add PATH/TO/THIS/FOLDER audit/fragments`. Then:
+
+```stet
+import audit/fragments { Evidence, Field }
+
+fn day(number: Int) -> Moment { Moment.epoch() + 24h * number }
+
+fn main() {
+  stock = Field { record: "bolts", name: "stock" }
+  var evidence = Evidence()
+  evidence.add("backup", day(1), stock, :held(:number(100)))
+  evidence.add("row 1", day(3), stock, :added(20))
+  evidence.add("row 2", day(8), stock, :added(-5))
+  evidence.add("today", day(9), stock, :held(:number(145)))
+
+  // Logging was off between days 4 and 6.
+  evidence.declare_complete(day(1), day(4))
+  evidence.declare_complete(day(6), day(9))
+
+  past = evidence.reconstruct()
+  for number in [3, 5, 7] {
+    answer = past.value_at(stock, day(number))
+    ids = answer.evidence.map(fragment => fragment.id).join(", ")
+    match answer.verdict {
+      :known(value) => Console.print("day {number}: {value}, from {ids}")
+      :unknown(_) | :contradicted(_) => Console.print("day {number}: {answer.verdict}")
+    }
+  }
+
+  for gap in past.gaps {
+    if gap.missing is :amount(amount) { Console.print("{gap.field} is missing {amount}") }
+  }
+}
+```
+
+```text
+day 3: 120, from backup, row 1
+day 5: unknown
+day 7: 150, from row 2, today
+bolts.stock is missing 30
+```
+
+demo/main.stet is a longer example, with ties and a contradiction. To build it, use
+`stet build demo/main.stet -o tmp/demo`.
+
+## Giving evidence
+
+A value is `:number(n)`, `:text(t)` or `:absent`, which stands for a null or a record that doesn't
+exist. Give money in its smallest unit. Call `evidence.add(id, at, field, fact)` in any order:
+
+| Fact | What it says |
+|-|-|
+| `:held(value)` | A backup or today's record had this, after every change stamped at or before `at`. |
+| `:changed(old, new)` | An entry with both values. |
+| `:set(new)` | An entry with only the new value. |
+| `:added(amount)` | An entry with only the amount added to a number. |
+
+`add` fails if the field already has that id, or a number doesn't fit in an Int. If you can't tell
+whether a backup came before the entries with its timestamp, give it as `:changed(value, value)`.
+
+`evidence.declare_complete(from, to)` says that no change is missing from that stretch, including
+both ends. A third argument narrows it to `:record(id)`, `:fields_named(name)` or `:field(field)`.
+Time is counted in microseconds, so let stretches that are meant to join share an end.
+**Without a declaration, a value is only known at the moment of a backup.**
+
+## Reading the past
+
+`past.value_at(field, at)` is about the value after every change stamped at or before `at`.
+`past.record_at(record, at)` answers for each of a record's fields, and `past.fields` lists them all.
+
+| `answer.verdict` | Meaning | `answer.evidence` |
+|-|-|-|
+| `:known(value)` | It follows across stretches declared complete. | What it follows from |
+| `:unknown(:out_of_reach)` | No stated value reaches this moment. | The nearest on each side |
+| `:unknown(:depends_on_order(values))` | It's one of these, by the order of a tie. | The same |
+| `:unknown(:search_limit_reached)` | A tie had too many orders to search. | The same |
+| `:contradicted(conflict)` | The evidence can't all be true. `conflict.forward` and `conflict.backward` are what each direction comes to. | What conflicts |
+
+These lists say what's missing or in doubt, and each item prints as a line of text.
+
+- **`past.gaps`** has each place where the evidence fails to connect. `missing` is `:amount(n)` for a
+  counter, `:ambiguous` if the amount depends on a tie's order or a dispute, or `:not_a_counter`.
+  `look_in` has the stretches where the missing changes must be, and `is_contradiction` says whether
+  one is missing where the trail is declared complete. Lost changes that cancel out, or were
+  overwritten by a `:set`, leave no gap.
+- **`past.ties`** has each *tie*: entries for one field that share a timestamp. Its `order` is
+  `:settled(ids)`, `:settled_if_complete(ids)` where that timestamp isn't declared complete,
+  `:ambiguous`, `:none_fits` or `:search_limit_reached`.
+- **`past.disputes`** has backups of the same moment that disagree.
+
+## Size and speed
+
+A million entries take a second or two and up to 1.5 GB to reconstruct, and then a question takes
+under a microsecond (bench/main.stet).
+
+A tie that mixes `:added` with other entries has to be searched, which can take exponential time. So
+`reconstruct(search_limit: n)` bounds the work on each tie. The default is a few milliseconds, and is
+enough for about nine different amounts in one tie. A million entries in ties of a hundred, which
+all reach it, take 40 seconds. Past the limit, a counter is still carried over the tie by its total,
+but a gap that only shows in the tie's order can go unnoticed. `past.ties` marks those ties
+`:search_limit_reached`.
+
+## What's proved, and what's tested
+
+These are proved, for calls that return:
+
+- Merging declarations covers no moment that wasn't declared, and a stretch only counts as complete
+  if every microsecond of it is covered.
+- Working forward and backward never rules out a value of a history that fits the trusted steps,
+  given what each step can do.
+- A value only reaches a moment from the evidence beside it if all the time between is covered.
+- Weighing a moment's two sides only says known if exactly one value fits both, and says contradicted
+  if either is marked as disputed.
+- A missing amount, with the recorded amounts, is exactly the difference between a gap's two sides.
+
+The rest is only tested: what a tie's entries can do, which steps to trust, finding gaps and their
+sides, ordering ties, choosing the evidence, and how the proved parts are joined. Small ties are
+compared with trying every order. The package as a whole is compared with a slow model on some 60,000
+small random histories, which also checks that a value is known whenever it can be. Indexes and sums
+are checked at run time.
