@@ -4,23 +4,24 @@ import fragments { Order, Past, Stretch }
 import random
 import ../core/by_hand
 import ./helpers { stock }
-import ./worlds { World, damaged_world, moment, ticks, true_world }
+import ./worlds { Shape, World, damaged_world, moment, true_world }
 
 const rounds = 5000
 
 fn damaged_worlds(seed: u64) -> List<World> {
   var rng = random.new(seed)
-  List.filled_by(rounds, _ => damaged_world(edit rng))
+  List.filled_by(rounds, _ => damaged_world(:busy, edit rng))
+    + List.filled_by(rounds / 10, _ => damaged_world(:long, edit rng))
 }
 
 fn includes(stretch: Stretch, tick: Int) -> Bool { stretch.from <= moment(tick) <= stretch.to }
 
 fn complete_where(world: World, is_complete: fn(Int) -> Bool) -> World {
-  World { ..world, is_complete: List.filled_by(ticks, tick => is_complete(tick)) }
+  World { ..world, is_complete: List.filled_by(world.ticks(), tick => is_complete(tick)) }
 }
 
 fn is_ever_contradicted(past: Past) -> Bool {
-  for tick in -1..ticks {
+  for tick in -1..Shape.long.ticks {
     if past.value_at(stock, moment(tick)).verdict is :contradicted(_) { return true }
   }
 
@@ -57,7 +58,7 @@ test "a low search limit never makes a wrong value known, or a false contradicti
 test "the evidence that's cited is enough to show a value or a contradiction" {
   for world in damaged_worlds(3) {
     past = world.past()
-    for tick in -1..ticks {
+    for tick in -1..world.ticks() {
       answer = past.value_at(stock, moment(tick))
       cited = World { ..world, fragments: answer.evidence }
       match answer.verdict {
@@ -96,8 +97,8 @@ test "each gap needs a missing change, and none is needed outside the places to 
 
 test "when one entry is lost, a gap has its time and its amount" {
   var rng = random.new(6), amounts_found = 0
-  for _ in 0..rounds * 5 {
-    var world = true_world(edit rng)
+  for round in 0..rounds * 6 {
+    var world = true_world(if round < rounds * 5 { :busy } else { :long }, edit rng)
     expect world.past().gaps.is_empty()
     index = world.fragments.find_where(fragment => fragment.fact is not :held(_)) else continue
     lost = world.fragments.remove(index)
@@ -159,7 +160,7 @@ test "no answer depends on the ids, or on the order in which evidence is added" 
     renamed = other.past()
     expect renamed.gaps.map(gap => (gap.stretch, gap.missing))
       == past.gaps.map(gap => (gap.stretch, gap.missing))
-    for tick in -1..ticks {
+    for tick in -1..world.ticks() {
       expect renamed.value_at(stock, moment(tick)).verdict
         == past.value_at(stock, moment(tick)).verdict
     }
