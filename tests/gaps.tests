@@ -70,6 +70,11 @@ test "an amount that depends on the order of a tie isn't guessed" {
   expect gap.missing == :ambiguous and gap.before is none and gap.after == :number(10)
 }
 
+test "a counter is still a counter, however many entries its ambiguous gap has" {
+  amounts = List.filled_by(each(0..6), index => (2 + index, Fact.added(1)))
+  expect only_gap([(1, set(1)), (1, set(2)), (9, held(50))].list() + amounts).missing == :ambiguous
+}
+
 test "a tie that may hide the missing change isn't trusted" {
   // Either 2 became 1 before the tie, or the tie went from 2 to 3, unrecorded to 1, and back to 2.
   past = past_of([(1, held(2)), (2, changed(1, 2)), (2, changed(2, 3))])

@@ -1,6 +1,6 @@
 // Each rule in NOTES.md, tried on random histories.
 
-import fragments { Order, Past, Stretch }
+import fragments { Fact, Fragment, Order, Past, Stretch }
 import random
 import ../core/by_hand
 import ./helpers { stock }
@@ -19,6 +19,13 @@ fn includes(stretch: Stretch, tick: Int) -> Bool { stretch.from <= moment(tick) 
 fn complete_where(world: World, is_complete: fn(Int) -> Bool) -> World {
   World { ..world, is_complete: List.filled_by(world.ticks(), tick => is_complete(tick)) }
 }
+
+fn is_about_numbers(fact: Fact) -> Bool {
+  fact is :added(_) | :held(:number(_)) | :set(:number(_)) | :changed(:number(_), :number(_))
+}
+
+// A backup comes after the entries with its timestamp.
+fn place(fragment: Fragment) -> (Int, Bool) { (fragment.at.micros(), fragment.fact is :held(_)) }
 
 fn is_ever_contradicted(past: Past) -> Bool {
   for tick in -1..Shape.long.ticks {
@@ -115,6 +122,40 @@ test "when one entry is lost, a gap has its time and its amount" {
   }
 
   expect amounts_found > rounds / 2
+}
+
+test "a gap among numbers is a counter's, and one beside a text isn't" {
+  for gap in damaged_worlds(9).flat_map(world => world.past().gaps) {
+    if gap.evidence.all(fragment => is_about_numbers(fragment.fact)) {
+      expect gap.missing != :not_a_counter
+    }
+
+    if gap.before is some(:text(_)) or gap.after is some(:text(_)) {
+      expect gap.missing == :not_a_counter
+    }
+
+    if gap.missing is :amount(_) {
+      expect gap.before is some(:number(_)) and gap.after is some(:number(_))
+    }
+  }
+}
+
+test "an unknown value cites the whole of the nearest step on each side" {
+  for world in damaged_worlds(10) {
+    past = world.past()
+    for tick in -1..world.ticks() {
+      answer = past.value_at(stock, moment(tick))
+      if answer.verdict is not :unknown(_) { continue }
+      places = world.fragments.map(place)
+      previous = places.filter(each => each.0 <= tick).max()
+      next = places.filter(each => each.0 > tick).min()
+      for fragment in world.fragments {
+        if previous == place(fragment) or next == place(fragment) {
+          expect answer.evidence.has(fragment)
+        }
+      }
+    }
+  }
 }
 
 test "a tie is ordered exactly when one order fits" {
