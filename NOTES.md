@@ -1,6 +1,9 @@
 # Notes
 
 ## Open questions
+- **What should happen when a tie is too large to tell whether it connects?** That's a subset sum
+  problem, so rules 3 and 6 can take exponential time to decide. Taken as: say that it's undecided
+  (rule 7), and answer the rest. The other choice is for `reconstruct` to fail.
 - **Does a backup include the entries that share its timestamp?** Taken as yes. A caller who can't
   tell gives it as `:changed(value, value)`, which is ordered like any other entry.
 - **Does an entry make its new value known at its own timestamp?** Only if that moment is declared
@@ -17,6 +20,9 @@
 5. Entries whose order is ambiguous are never silently ordered. The order in which I hand over the
    evidence changes no answer.
 6. Evidence that can't all be true is called contradicted, and no side is picked for me.
+7. The search limit never makes an answer wrong. If it stops before it can tell whether rule 3 or 6
+   applies to a tie, that tie is marked `:search_limit_reached`, and no value that a full search
+   could overturn is called known.
 
 ## Other rules that a user would notice
 - Stated values are believed before declarations. A backup is still known at its own moment, and on
@@ -25,6 +31,10 @@
 - Backups that disagree contradict the moments that they reach across complete stretches, up to the
   next stated value on each side.
 - No value is carried over a tie that may hide a contradiction's missing change.
+- An undecided tie puts in doubt the moments and the other ties around it, as far as the trail is
+  declared complete, up to the nearest backup or lone entry with a new value on each side. It's
+  decided if the evidence fixes the values on both its sides, and one order is found between them.
+- A contradiction that a full search would pin on one tie may be reported over a longer stretch.
 - Gaps that overlap or touch are reported as one, with their net amount.
 - Two identical entries in a tie make its order ambiguous, since their ids could be swapped.
 - Each field has its own history. A backup that leaves a field out says nothing about it, and the

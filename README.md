@@ -81,7 +81,7 @@ Time is counted in microseconds, so let stretches that are meant to join share a
 | `:known(value)` | It follows across stretches declared complete. | What it follows from |
 | `:unknown(:out_of_reach)` | No stated value reaches this moment. | The nearest on each side |
 | `:unknown(:depends_on_order(values))` | It's one of these, by the order of a tie. | The same |
-| `:unknown(:search_limit_reached)` | A tie had too many orders to search. | The same |
+| `:unknown(:search_limit_reached)` | A tie nearby had too many orders to tell whether it connects. | The same, and that tie |
 | `:contradicted(conflict)` | The evidence can't all be true. `conflict.forward` and `conflict.backward` are what each direction comes to. | What conflicts |
 
 These lists say what's missing or in doubt, and each item prints as a line of text.
@@ -104,9 +104,12 @@ under a microsecond (bench/main.stet).
 A tie that mixes `:added` with other entries has to be searched, which can take exponential time. So
 `reconstruct(search_limit: n)` bounds the work on each tie. The default is a few milliseconds, and is
 enough for about nine different amounts in one tie. A million entries in ties of a hundred, which
-all reach it, take 40 seconds. Past the limit, a counter is still carried over the tie by its total,
-but a gap that only shows in the tie's order can go unnoticed. `past.ties` marks those ties
-`:search_limit_reached`.
+all reach it, take 40 seconds.
+
+Past the limit, `past.ties` marks the tie `:search_limit_reached`. A counter is still carried over it
+if one order is found that connects. Otherwise the values around it are
+`:unknown(:search_limit_reached)`, since it may hide a gap that only shows in its order. **So an
+empty `past.gaps` only means that everything connects if no tie has that mark.**
 
 ## What's proved, and what's tested
 

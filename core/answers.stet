@@ -6,7 +6,7 @@ import ./possible { Possible }
 
 // - `out_of_reach`: no stated value reaches the moment across stretches declared complete.
 // - `depends_on_order`: it's one of these, by the order of entries that share a timestamp.
-// - `search_limit_reached`: the orders of some such entries were too many to search.
+// - `search_limit_reached`: some such entries had too many orders to tell whether they connect.
 pub type Doubt = out_of_reach | depends_on_order(List<Value>) | search_limit_reached
 
 // The values that working forward and working backward each come to. A list is empty if that side
@@ -46,16 +46,14 @@ pub fn judge(earlier: Carried, later: Carried) -> Verdict {
     }
   }
 
-  claim if earlier.caveat == :disputed or later.caveat == :disputed { result is :contradicted(_) }
+  claim if earlier.is_disputed or later.is_disputed { result is :contradicted(_) }
 
-  caveat = chain.worse(earlier.caveat, later.caveat)
   values = earlier.values.intersection(later.values)
-  if caveat == :disputed or values.is_empty() {
+  if earlier.is_disputed or later.is_disputed or values.is_empty() {
     return :contradicted(conflict_between(earlier.values, later.values))
   }
 
   if values.only() is some(value) { return :known(value) }
-  if caveat == :unsearched { return :unknown(:search_limit_reached) }
   :unknown(if values.is_finite() { :depends_on_order(values.sorted()) } else { :out_of_reach })
 }
 

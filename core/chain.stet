@@ -2,11 +2,11 @@
 
 import ./facts { Value }
 import ./possible { Possible }
-import ./steps { Caveat, Step }
+import ./steps { Step }
 
 // What the evidence on one side of a point says of the value there. It rests on the fragments
-// between that point and `origin`.
-pub data Carried { values: Possible, origin: Size, caveat: Caveat = :clear }
+// between that point and `origin`, and is disputed if those have backups that disagree.
+pub data Carried { values: Possible, origin: Size, is_disputed: Bool = false }
 
 pub fn Carried.silent(origin: Size) -> Carried { Carried { values: Possible.anything(), origin } }
 
@@ -94,23 +94,27 @@ fn backward(steps: [Step], is_trusted: [Bool]) -> List<Carried> {
 fn carry_forward(step: Step, earlier: Carried) -> Carried {
   values = step.effect.forward(earlier.values)
   if step.effect is :routes(_) and values == step.effect.forward(Possible.anything()) {
-    return Carried { values, origin: step.start, caveat: step.caveat }
+    return Carried { values, origin: step.start, is_disputed: step.caveat == :disputed }
   }
 
-  Carried { values, origin: earlier.origin, caveat: worse(earlier.caveat, step.caveat) }
+  Carried {
+    values,
+    origin: earlier.origin,
+    is_disputed: earlier.is_disputed or step.caveat == :disputed,
+  }
 }
 
 fn carry_backward(step: Step, later: Carried) -> Carried {
   values = step.effect.backward(later.values)
   if step.effect is :routes(_) and values == step.effect.backward(Possible.anything()) {
-    return Carried { values, origin: step.end, caveat: step.caveat }
+    return Carried { values, origin: step.end, is_disputed: step.caveat == :disputed }
   }
 
-  Carried { values, origin: later.origin, caveat: worse(later.caveat, step.caveat) }
-}
-
-pub fn worse(a: Caveat, b: Caveat) -> Caveat {
-  if Int(a) > Int(b) { a } else { b }
+  Carried {
+    values,
+    origin: later.origin,
+    is_disputed: later.is_disputed or step.caveat == :disputed,
+  }
 }
 
 // The steps in `start..end`.

@@ -45,11 +45,22 @@ pub spec fn Coverage.has(self, time: Int) -> Bool {
 }
 
 // Returns the first time in a span that isn't covered.
-fn Coverage.first_hole(self, span: Span) -> Int? {
+pub fn Coverage.first_hole(self, span: Span) -> Int? {
   var time = span.first
   while time <= span.last {
     covered = @span_at(time) else return time
     time = covered.last + 1
+  }
+
+  none
+}
+
+// Returns the last time in a span that isn't covered.
+pub fn Coverage.last_hole(self, span: Span) -> Int? {
+  var time = span.last
+  while time >= span.first {
+    covered = @span_at(time) else return time
+    time = covered.first - 1
   }
 
   none

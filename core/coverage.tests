@@ -17,6 +17,8 @@ test "the holes are exactly the times that no declaration includes" (
 
   for index in 1..holes.size { expect holes[index - 1].last + 1 < holes[index].first }
   expect coverage.covers(Span { first, last }) == holes.is_empty()
+  expect coverage.first_hole(Span { first, last }) == holes.first()?.first
+  expect coverage.last_hole(Span { first, last }) == holes.last()?.last
 }
 
 test "spans from different scopes join up, unless a microsecond is left out" {

@@ -11,8 +11,8 @@ import ./search { Budget }
 // a lull before and after each of those, even if it takes no time.
 pub type Kind = lull | entries | held
 
-// Why values that depend on a step can't be taken as they stand, from the mildest reason up.
-// `unsearched` means that the effect may allow too much, and `disputed` that backups disagree.
+// Why values that depend on a step can't be taken as they stand. `unsearched` means that the effect
+// may allow too much, and `disputed` that backups disagree.
 pub type Caveat = clear | unsearched | disputed
 
 // `effect` holds if nothing is missing during `span`, and `bounds` holds whatever is missing. The
@@ -25,6 +25,11 @@ pub data Step {
   effect: Effect,
   bounds: Route,
   caveat: Caveat = :clear,
+}
+
+// The moment at which a lull ends belongs to the next step, unless it's the lull's only one.
+pub fn Step.moments(self) -> Span {
+  Span { first: @span.first, last: max(@span.last - 1, @span.first) }
 }
 
 // Puts fragments in the order that `lay_out` needs. Their ids only make it repeatable, since

@@ -8,6 +8,7 @@ import ./gaps { Gap }
 import ./possible { Possible }
 import ./steps { Step }
 import ./ties { Tie }
+import ./undecided { Undecided }
 
 // `earlier` is the value at the lull's start, `later` is the value at its end, and `position`
 // counts the fragments before it.
@@ -21,6 +22,7 @@ pub type Timeline {
   coverage: Coverage,
   lulls: List<Lull>,
   clashes: List<Clash>,
+  doubts: List<Undecided>,
 }
 
 // Backups that give one field different values at the same moment, which no missing change
@@ -55,6 +57,7 @@ pub fn Timeline.of(
   refuted = chain.joined(breaks.filter(run => not is_declared[run.start..run.end].has(false)))
   is_trusted = chain.without(is_declared, refuted)
   reading = Reading.of(row, is_trusted)
+  doubts = undecided.find(fragments, row, is_declared, is_trusted, reading, coverage, search_limit)
 
   findings.gaps += gaps.describe(field, fragments, row, breaks, refuted, coverage)
   for index, step in row {
@@ -63,7 +66,7 @@ pub fn Timeline.of(
       (before, after) = (reading.earlier[index].values, reading.later[index + 1].values)
       order = if is_declared[index] and not is_trusted[index] {
         :none_fits
-      } else if step.caveat == :unsearched {
+      } else if step.caveat == :unsearched or undecided.has_step(doubts, index) {
         :search_limit_reached
       } else if is_declared[index] {
         ties.order_of(group, before, after, search_limit)
@@ -78,7 +81,7 @@ pub fn Timeline.of(
   }
 
   clashes = refuted.flat_map(run => clashes_in(run, row, reading))
-  Timeline { fragments, coverage, lulls: lulls_of(row, reading), clashes }
+  Timeline { fragments, coverage, lulls: lulls_of(row, reading), clashes, doubts }
 }
 
 fn lulls_of(row: [Step], reading: Reading) -> List<Lull> {
@@ -105,10 +108,7 @@ fn clashes_in(run: Run, row: [Step], reading: Reading) -> List<Clash> {
   for index in run.start..run.end {
     forward = row[index].effect.forward(forward)
     conflict = answers.conflict_between(forward, backward[run.end - 1 - index])
-
-    // The moment at which a lull ends belongs to the next step, unless it's the lull's only one.
-    span = row[index].span
-    moments = Span { first: span.first, last: max(span.last - 1, span.first) }
+    moments = row[index].moments()
     clashes.push(Clash { moments, conflict, start: earlier.origin, end: later.origin })
   }
 
@@ -126,6 +126,12 @@ pub fn Timeline.value_at(self, at: Moment) -> Answer {
   lull = @lulls[index]
   (earlier, later) = lull.sides_of(time, @coverage)
   verdict = answers.judge(earlier, later)
+  if verdict is not :contradicted(_) and undecided.at(@doubts, time) is some(doubt) {
+    (start, end) = @nearest_evidence(index)
+    evidence = @fragments[min(start, doubt.start)..max(end, doubt.end)]
+    return Answer { verdict: :unknown(:search_limit_reached), evidence }
+  }
+
   (start, end) = match verdict {
     :unknown(_) => @nearest_evidence(index)
     :known(_) | :contradicted(_) => (
@@ -174,5 +180,5 @@ fn Lull.sides_of(self, time: Int, coverage: Coverage) -> (Carried, Carried) {
 // A side that comes to no particular value adds nothing when the other has settled it, unless
 // it's the reason for a contradiction.
 fn is_needed(side: Carried, other: Carried) -> Bool {
-  side.values.is_finite() or other.values.only() is none or side.caveat == :disputed
+  side.values.is_finite() or other.values.only() is none or side.is_disputed
 }

@@ -4,15 +4,7 @@ import fragments { Fact, Fragment, Order, Past, Stretch }
 import random
 import ../core/by_hand
 import ./helpers { stock }
-import ./worlds { Shape, World, damaged_world, moment, true_world }
-
-const rounds = 5000
-
-fn damaged_worlds(seed: u64) -> List<World> {
-  var rng = random.new(seed)
-  List.filled_by(rounds, _ => damaged_world(:busy, edit rng))
-    + List.filled_by(rounds / 10, _ => damaged_world(:long, edit rng))
-}
+import ./worlds { Shape, World, damaged_worlds, moment, rounds, true_world }
 
 fn includes(stretch: Stretch, tick: Int) -> Bool { stretch.from <= moment(tick) <= stretch.to }
 
@@ -104,14 +96,15 @@ test "each gap needs a missing change, and none is needed outside the places to 
 
 test "when one entry is lost, a gap has its time and its amount" {
   var rng = random.new(6), amounts_found = 0
+  limit = each(0, 20, fragments.default_search_limit)
   for round in 0..rounds * 6 {
     var world = true_world(if round < rounds * 5 { :busy } else { :long }, edit rng)
-    expect world.past().gaps.is_empty()
+    expect world.past(limit).gaps.is_empty()
     index = world.fragments.find_where(fragment => fragment.fact is not :held(_)) else continue
     lost = world.fragments.remove(index)
     world.is_complete[lost.at.micros()] = false
 
-    gaps = world.past().gaps
+    gaps = world.past(limit).gaps
     expect gaps.size <= 1
     gap = gaps.first() else continue
     expect not gap.is_contradiction and gap.look_in.any(each => includes(each, lost.at.micros()))
@@ -191,14 +184,15 @@ test "a tie is ordered exactly when one order fits" {
 
 test "no answer depends on the ids, or on the order in which evidence is added" {
   var rng = random.new(8)
+  limit = each(5, 20, fragments.default_search_limit)
   for world in damaged_worlds(8) {
     var other = copy world
     rng.shuffle(edit other.fragments)
-    past = world.past()
-    expect other.past().gaps == past.gaps and other.past().ties == past.ties
+    past = world.past(limit)
+    expect other.past(limit).gaps == past.gaps and other.past(limit).ties == past.ties
 
     for index, edit fragment in other.fragments { fragment.id = "renamed {index}" }
-    renamed = other.past()
+    renamed = other.past(limit)
     expect renamed.gaps.map(gap => (gap.stretch, gap.missing))
       == past.gaps.map(gap => (gap.stretch, gap.missing))
     for tick in -1..world.ticks() {

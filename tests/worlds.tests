@@ -56,6 +56,14 @@ pub fn damaged_world(shape: Shape, edit rng: Rng) -> World {
   world
 }
 
+pub const rounds = 5000
+
+pub fn damaged_worlds(seed: u64) -> List<World> {
+  var rng = random.new(seed)
+  List.filled_by(rounds, _ => damaged_world(:busy, edit rng))
+    + List.filled_by(rounds / 10, _ => damaged_world(:long, edit rng))
+}
+
 fn any_value(edit rng: Rng) -> Value { by_hand.stated[rng.below(by_hand.stated.size)] }
 
 fn entry_from(value: Value, shape: Shape, edit rng: Rng) -> Fact {

@@ -1,0 +1,90 @@
+// Finds where a tie that's beyond the search limit may hide a contradiction.
+//
+// Such a tie's effect allows more than its orders do, so values may only seem to connect over it.
+
+import ./chain { Reading, Run }
+import ./coverage { Coverage, Span }
+import ./facts { Fragment }
+import ./search { Budget }
+import ./steps { Step }
+import ./walk
+
+// Steps whose answers a higher search limit could overturn. `moments` are those that they reach,
+// and their fragments are those in `start..end`.
+pub data Undecided { run: Run, moments: Span, start: Size, end: Size }
+
+pub fn find(
+  fragments: [Fragment],
+  row: [Step],
+  is_declared: [Bool],
+  is_trusted: [Bool],
+  reading: Reading,
+  coverage: Coverage,
+  search_limit: Size,
+) -> List<Undecided> {
+  var found = List<Undecided>()
+  for run in around_unsearched(row, is_declared) {
+    is_confirmed = every index in run.start..run.end {
+      is_trusted[index]
+        and (row[index].caveat != :unsearched
+          or has_order(fragments[row[index].start..row[index].end], reading, index, search_limit))
+    }
+
+    if is_confirmed { continue }
+    moments = moments_of(run, row, coverage)
+    found.push(Undecided { run, moments, start: row[run.start].start, end: row[run.end - 1].end })
+  }
+
+  found
+}
+
+// Returns the longest runs that a contradiction with an unsearched tie could take in.
+fn around_unsearched(row: [Step], is_declared: [Bool]) -> List<Run> {
+  var runs = List<Run>(), start = 0
+  for end in 0..=row.size {
+    if end < row.size and is_declared[end] and not is_anchor(row[end]) { continue }
+    if row[start..end].any(step => step.caveat == :unsearched) { runs.push(Run { start, end }) }
+    start = end + 1
+  }
+
+  runs
+}
+
+// No break includes a backup or a lone entry that states its new value, since the value that
+// follows one doesn't depend on the value before it.
+fn is_anchor(step: Step) -> Bool {
+  step.kind == :held or (step.end - step.start == 1 and step.effect is :routes(_))
+}
+
+// If every history has the same values on either side of a tie, one order between those shows that
+// its effect has let in no history too many.
+fn has_order(tie: [Fragment], reading: Reading, index: Size, search_limit: Size) -> Bool {
+  first = reading.values_at(index).only() else return false
+  last = reading.values_at(index + 1).only() else return false
+  var budget = Budget { steps: search_limit }
+  walk.connects(tie.map(entry => entry.fact), first, last, edit budget) catch search.OverBudget {} {
+    false
+  }
+}
+
+// A run reaches into a lull beside it as far as that's declared complete.
+fn moments_of(run: Run, row: [Step], coverage: Coverage) -> Span {
+  var moments = Span { first: row[run.start].span.first, last: row[run.end - 1].moments().last }
+  (previous, next) = (row[run.start - 1], row[run.end])
+  if previous.kind == :lull and coverage.last_hole(previous.span) is some(hole) {
+    moments.first = hole
+  }
+
+  if next.kind == :lull and coverage.first_hole(next.span) is some(hole) { moments.last = hole - 1 }
+  moments
+}
+
+pub fn has_step(undecided: [Undecided], index: Size) -> Bool {
+  undecided.get(undecided.partition_point(each => each.run.end <= index)) is some(next)
+    and next.run.start <= index
+}
+
+pub fn at(undecided: [Undecided], time: Int) -> Undecided? {
+  next = try undecided.get(undecided.partition_point(each => each.moments.last < time))
+  if next.moments.has(time) { next } else { none }
+}

@@ -1,0 +1,96 @@
+// What happens when a tie is beyond the search limit, whether or not the evidence is consistent.
+
+import fragments { Fact, Past, Verdict }
+import ./helpers { changed, cited, held, known, past_of, set, stock, verdict }
+import ./worlds { World, damaged_worlds, moment }
+
+const limit_reached: Verdict = :unknown(:search_limit_reached)
+
+// A tie at second 10 with these changes, and twelve amounts that add up to 546.
+fn large_tie(changes: [Fact]) -> List<(Int, Fact)> {
+  List.filled_by(12, index => (10, Fact.added(7 * (index + 1)))) + changes.map(each => (10, each))
+}
+
+test "no value is known from a large tie that may not connect" {
+  // No amounts add up to 90, so no order fits.
+  facts = large_tie([changed(100, 110), changed(200, 210)]) + [(20, held(700))]
+  past = past_of(facts, search_limit: 10_000)
+  expect past.ties.map(tie => tie.order) == [:search_limit_reached]
+  expect verdict(past, each(0, 9, 10, 19)) == limit_reached
+  expect verdict(past, 20) == known(700) and verdict(past, -1) == :unknown(:out_of_reach)
+}
+
+test "a counter is carried over a large tie once an order is found" {
+  facts = large_tie([changed(155, 165), changed(200, 210)]) + [(20, held(700))]
+  past = past_of(facts, search_limit: 10_000)
+  expect past.ties.map(tie => tie.order) == [:search_limit_reached] and past.gaps.is_empty()
+  expect verdict(past, 9) == known(134) and verdict(past, 10) == known(700)
+}
+
+test "the doubt stops at the nearest stated values, and cites the tie" {
+  facts: List<(Int, Fact)> = [
+    (5, set(1)),
+    (10, set(0)),
+    (10, :added(1)),
+    (15, set(3)),
+    (15, set(4)),
+    (17, :added(0)),
+    (20, changed(3, 9)),
+  ]
+  past = past_of(facts, search_limit: 0)
+  expect verdict(past, each(5, 10, 19)) == limit_reached and cited(past, 19) == "1 2 3 4 5 6"
+  expect verdict(past, 4) == :unknown(:out_of_reach) and verdict(past, 20) == known(9)
+}
+
+fn each_limit(seed: u64, check: fn(World, Past, Past)) {
+  for world in damaged_worlds(seed) {
+    exact = world.past()
+    for limit in [0, 5, 20, 100] { check(world, world.past(limit), exact) }
+  }
+}
+
+test "a low limit gives the full search's verdict, or says why not, or finds a contradiction" {
+  set_time_limit(120s)
+  each_limit(1, (world, past, exact) => {
+    for tick in -1..world.ticks() {
+      found = past.value_at(stock, moment(tick)).verdict
+      if found is :contradicted(_) {
+        expect not world.is_consistent()
+      } else if found != limit_reached {
+        expect found == exact.value_at(stock, moment(tick)).verdict
+      }
+    }
+  })
+}
+
+test "a low limit gives each tie the full search's order, or says why not" {
+  set_time_limit(120s)
+  each_limit(2, (_world, past, exact) => {
+    for index, tie in past.ties {
+      if tie.order == :search_limit_reached or tie.order == exact.ties[index].order { continue }
+
+      // A contradiction that a full search would narrow down takes in the ties that it spans.
+      expect tie.order == :none_fits
+      expect past.gaps.any(
+        gap => gap.is_contradiction and gap.stretch.from <= tie.at <= gap.stretch.to
+      )
+    }
+  })
+}
+
+test "a low limit makes up no gap, and loses none except at a tie that it marks" {
+  set_time_limit(120s)
+  each_limit(3, (_world, past, exact) => {
+    for gap in past.gaps {
+      expect exact.gaps.any(
+        each => each.stretch.from <= gap.stretch.to and gap.stretch.from <= each.stretch.to
+      )
+    }
+
+    for gap in exact.gaps {
+      (from, to) = (gap.stretch.from, gap.stretch.to)
+      expect past.gaps.any(each => each.stretch.from <= to and from <= each.stretch.to)
+        or past.ties.any(tie => tie.order == :search_limit_reached and from <= tie.at <= to)
+    }
+  })
+}
