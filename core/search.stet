@@ -25,6 +25,7 @@ type Progress = not_begun | only_added(i128) | reached(Start, Value)
 data State { left: List<Int>, progress: Progress }
 
 pub fn routes(entries: [Fact], edit budget: Budget) -> List<Route> {
+  if is_too_far_apart(entries) { return [] }
   var copies = Map<Fact, Int>()
   for entry in entries { copies.increment(entry) }
   kinds = copies.keys()
@@ -33,6 +34,19 @@ pub fn routes(entries: [Fact], edit budget: Budget) -> List<Route> {
   var states = Set.of([State { left: copies.values(), progress: :not_begun }])
   for _ in entries { states = next_states(states, kinds, edit budget) }
   states.map(state => route_of(state.progress))
+}
+
+// Whether a counter's entries state two values that are further apart than all of them can move it.
+// No order fits then, however large the tie is.
+fn is_too_far_apart(entries: [Fact]) -> Bool {
+  var travel: i128 = 0, stated = List<i128>()
+  for entry in entries {
+    amount = entry.amount() else return false
+    travel += max(amount, -amount)
+    if entry is :changed(:number(before), :number(after)) { stated.extend([before, after]) }
+  }
+
+  stated.max() is some(highest) and stated.min() is some(lowest) and highest - lowest > travel
 }
 
 // Any subset of the amounts can come first, which is often enough to use up the budget.

@@ -20,6 +20,14 @@ test "no value is known from a large tie that may not connect" {
   expect verdict(past, 20) == known(700) and verdict(past, -1) == :unknown(:out_of_reach)
 }
 
+test "a large tie whose values are too far apart to connect is a contradiction at any limit" {
+  facts = large_tie([changed(100, 110), changed(5000, 5010)]) + [(20, held(700))]
+  past = past_of(facts, search_limit: each(0, fragments.default_search_limit))
+  expect past.gaps.map(gap => gap.is_contradiction) == [true]
+  expect past.ties.map(tie => tie.order) == [:none_fits]
+  expect verdict(past, 9) == :unknown(:out_of_reach) and verdict(past, 10) is :contradicted(_)
+}
+
 test "a counter is carried over a large tie once an order is found" {
   facts = large_tie([changed(155, 165), changed(200, 210)]) + [(20, held(700))]
   past = past_of(facts, search_limit: 10_000)
