@@ -39,14 +39,22 @@ pub data Answer { verdict: Verdict, evidence: [Fragment] }
 
 // Weighs what the two sides of a moment say of it.
 pub fn judge(earlier: Carried, later: Carried) -> Verdict {
-  // A value is only known if it's the one value that both sides allow, and neither is disputed.
-  claim if result is :known(known) {
-    every value: Value {
-      (earlier.values.has(value) and later.values.has(value)) == (value == known)
-    }
+  spec is_disputed = earlier.is_disputed or later.is_disputed
+
+  // It's contradicted exactly when a side is disputed, or no value fits both.
+  claim (result is :contradicted(_))
+    == (is_disputed or every value: Value { not fits_both(value, earlier, later) })
+
+  // Otherwise a value is known exactly when it's the one value that fits both.
+  claim every known: Value {
+    (result == :known(known))
+      == (not is_disputed
+        and every value: Value { fits_both(value, earlier, later) == (value == known) })
   }
 
-  claim if earlier.is_disputed or later.is_disputed { result is :contradicted(_) }
+  claim if result is :unknown(:depends_on_order(listed)) {
+    every value: Value { listed.has(value) == fits_both(value, earlier, later) }
+  }
 
   values = earlier.values.intersection(later.values)
   if earlier.is_disputed or later.is_disputed or values.is_empty() {
@@ -55,6 +63,10 @@ pub fn judge(earlier: Carried, later: Carried) -> Verdict {
 
   if values.only() is some(value) { return :known(value) }
   :unknown(if values.is_finite() { :depends_on_order(values.sorted()) } else { :out_of_reach })
+}
+
+spec fn fits_both(value: Value, earlier: Carried, later: Carried) -> Bool {
+  earlier.values.has(value) and later.values.has(value)
 }
 
 pub fn conflict_between(forward: Possible, backward: Possible) -> Conflict {

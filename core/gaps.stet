@@ -102,6 +102,25 @@ fn missing_between(before: Possible, entries: [Fact], after: Possible) -> Missin
     }
   }
 
+  // An amount is given whenever each side is one number, and every entry tells how far it moved.
+  claim every opening: i128 {
+    every closing: i128 {
+      if before.is_exactly(:number(opening))
+          and after.is_exactly(:number(closing))
+          and entries.all(entry => entry is :added(_) | :changed(:number(_), :number(_))) {
+        result is :amount(_)
+      }
+    }
+  }
+
+  // It's not a counter exactly when a side can't be a number, or an entry states something else.
+  claim (result == :not_a_counter)
+    == ((every number: i128 { not before.has(:number(number)) })
+      or (every number: i128 { not after.has(:number(number)) })
+      or entries.any(
+        entry => entry is not (:added(_) | :set(:number(_)) | :changed(:number(_), :number(_)))
+      ))
+
   if before.only() is some(:number(first))
       and after.only() is some(:number(last))
       and steps.total_amount(entries) is some(total) {

@@ -22,19 +22,34 @@ pub fn Possible.has(self, value: Value) -> Bool {
 
 pub fn Possible.is_finite(self) -> Bool { @unlisted == :nothing }
 
-pub fn Possible.is_empty(self) -> Bool { @is_finite() and @listed.is_empty() }
+pub fn Possible.is_empty(self) -> Bool {
+  claim result == every value: Value { not @has(value) }
+
+  prove @is_finite() or @has(:number(0))
+  prove @listed.is_empty() or @has(@listed.key_at(0))
+  @is_finite() and @listed.is_empty()
+}
+
+pub spec fn Possible.is_exactly(self, only: Value) -> Bool {
+  every value: Value { @has(value) == (value == only) }
+}
 
 // Returns the value, if there's exactly one.
 pub fn Possible.only(self) -> Value? {
-  claim if result is some(only) {
-    every value: Value { @has(value) == (value == only) }
-  }
+  claim every value: Value { (result == value) == @is_exactly(value) }
 
+  prove @is_finite() or (@has(:number(0)) and @has(:number(1)))
+  prove every index in 0..@listed.size { @has(@listed.key_at(index)) }
+  prove @listed.size < 2 or @listed.key_at(0) != @listed.key_at(1)
   if @is_finite() and @listed.size == 1 { @listed.key_at(0) } else { none }
 }
 
 // The listed values, in an order that doesn't depend on how they were found.
-pub fn Possible.sorted(self) -> List<Value> { @listed.keys().sorted_by(value => value.sort_key()) }
+pub fn Possible.sorted(self) -> List<Value> {
+  claim every value: Value { result.has(value) == @listed.has(value) }
+
+  @listed.keys().sorted_by(value => value.sort_key())
+}
 
 pub fn Possible.add_all(edit self, other: Possible) {
   claim every value: Value { @has(value) == ((old self).has(value) or other.has(value)) }
@@ -53,10 +68,9 @@ pub fn Possible.intersection(self, other: Possible) -> Possible {
 }
 
 pub fn Possible.overlaps(self, other: Possible) -> Bool {
-  claim every value: Value {
-    if @has(value) and other.has(value) { result }
-  }
+  claim result == any value: Value { @has(value) and other.has(value) }
 
+  prove @is_finite() or other.is_finite() or (@has(:number(0)) and other.has(:number(0)))
   if @listed.any(value => other.has(value)) { return true }
   not @is_finite() and (not other.is_finite() or other.listed.any(value => @has(value)))
 }
