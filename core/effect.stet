@@ -34,11 +34,11 @@ pub spec fn Effect.allows(self, before: Value, after: Value) -> Bool {
   }
 }
 
-spec fn is_routed(before: Value, routes: [Route], after: Value) -> Bool {
+pub spec fn is_routed(before: Value, routes: [Route], after: Value) -> Bool {
   any route in routes { route.before.has(before) and route.after.has(after) }
 }
 
-spec fn is_shifted(before: Value, amount: i128, after: Value) -> Bool {
+pub spec fn is_shifted(before: Value, amount: i128, after: Value) -> Bool {
   before is :number(first) and after is :number(last) and last == first + amount
 }
 

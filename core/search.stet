@@ -2,9 +2,13 @@
 //
 // That includes the subset sum problem, so no method is always fast, and the search has a budget.
 
+part proofs/search
+
 import ./effect { Route }
 import ./facts { Fact, Value }
 import ./possible { Possible }
+import ./replay { Replay }
+import ./steps
 
 pub data Budget { steps: Size }
 pub data OverBudget {}
@@ -25,28 +29,62 @@ type Progress = not_begun | only_added(i128) | reached(Start, Value)
 data State { left: List<Int>, progress: Progress }
 
 pub fn routes(entries: [Fact], edit budget: Budget) -> List<Route> {
+  // No order that connects is left out.
+  claim if succeeds {
+    every order: Replay {
+      if order.is_of(entries) { effect.is_routed(order.first(), result, order.last()) }
+    }
+  }
+
   if is_too_far_apart(entries) { return [] }
   var copies = Map<Fact, Int>()
-  for entry in entries { copies.increment(entry) }
+  for index, entry in entries {
+    invariant every kind: Fact { (copies.get(kind) else 0) == entries[..index].count_of(kind) }
+
+    copies.increment(entry)
+  }
+
   kinds = copies.keys()
   if is_hopeless(kinds, budget) { fail OverBudget {} }
 
   var states = Set.of([State { left: copies.values(), progress: :not_begun }])
-  for _ in entries { states = next_states(states, kinds, edit budget) }
+  for placed, _ in entries {
+    invariant every order: Replay {
+      if order.is_of(entries) { is_tracked(states, kinds, order, placed) }
+    }
+
+    states = next_states(states, kinds, edit budget)
+  }
+
   states.map(state => route_of(state.progress))
 }
 
 // Whether a counter's entries state two values that are further apart than all of them can move it.
 // No order fits then, however large the tie is.
 fn is_too_far_apart(entries: [Fact]) -> Bool {
+  claim if result {
+    every order: Replay { not order.is_of(entries) }
+  }
+
   var travel: i128 = 0, stated = List<i128>()
-  for entry in entries {
+  for index, entry in entries {
+    invariant is_counter(entries[..index]) and travel == entries[..index].sum(distance)
+    invariant every number in stated { is_stated(number, entries) }
+
     amount = entry.amount() else return false
     travel += max(amount, -amount)
     if entry is :changed(:number(before), :number(after)) { stated.extend([before, after]) }
   }
 
-  stated.max() is some(highest) and stated.min() is some(lowest) and highest - lowest > travel
+  highest = stated.max() else return false
+  lowest = stated.min() else return false
+  prove every order: Replay {
+    if order.is_of(entries) { highest - lowest <= travel }
+  } by {
+    stated_values_are_near(order, entries, highest, lowest)
+  }
+
+  highest - lowest > travel
 }
 
 // Any subset of the amounts can come first, which is often enough to use up the budget.
@@ -56,15 +94,55 @@ fn is_hopeless(kinds: [Fact], budget: Budget) -> Bool {
 }
 
 fn next_states(states: Set<State>, kinds: [Fact], edit budget: Budget) -> Set<State> {
+  proved require is_distinct(kinds)
+  claim if succeeds {
+    every order: Replay {
+      every placed, entry in order.entries {
+        if kinds.has(entry) and is_tracked(states, kinds, order, placed) {
+          is_tracked(result, kinds, order, placed + 1)
+        }
+      }
+    }
+  }
+
   var next = Set<State>()
   for state in states {
+    invariant every order: Replay {
+      every placed, entry in order.entries {
+        every done in states {
+          if not _rest.has(done) and kinds.has(entry) and done.tracks(kinds, order, placed) {
+            is_tracked(next, kinds, order, placed + 1)
+          }
+        }
+      }
+    }
+
+    spec earlier = next
     for index, kind in kinds {
+      invariant every each in earlier { next.has(each) }
+      invariant every order: Replay {
+        every placed, entry in order.entries {
+          if kinds[..index].has(entry) and state.tracks(kinds, order, placed) {
+            is_tracked(next, kinds, order, placed + 1)
+          }
+        }
+      }
+
       if state.left[index] == 0 { continue }
       progress = advance(state.progress, kind) else continue
       budget.spend(kinds.size)
       var left = copy state.left
       left[index] -= 1
-      next.put(State { left, progress })
+      successor = State { left, progress }
+      prove every order: Replay {
+        every placed, entry in order.entries {
+          if kind == entry and state.tracks(kinds, order, placed) {
+            successor.tracks(kinds, order, placed + 1)
+          }
+        }
+      }
+
+      next.put(successor)
     }
   }
 
@@ -73,6 +151,16 @@ fn next_states(states: Set<State>, kinds: [Fact], edit budget: Budget) -> Set<St
 
 // Returns none if the entry can't come next.
 fn advance(progress: Progress, entry: Fact) -> Progress? {
+  claim every first: Value {
+    every current: Value {
+      every after: Value {
+        if progress.describes(first, current) and replay.follows(entry, current, after) {
+          result is some(next) and next.describes(first, after)
+        }
+      }
+    }
+  }
+
   match (progress, entry) {
     (:not_begun, :added(amount)) => :only_added(amount)
     (:not_begun, :set(after)) => :reached(:anything, after)
@@ -89,6 +177,12 @@ fn advance(progress: Progress, entry: Fact) -> Progress? {
 }
 
 fn route_of(progress: Progress) -> Route {
+  claim every first: Value {
+    every last: Value {
+      if progress.describes(first, last) { result.before.has(first) and result.after.has(last) }
+    }
+  }
+
   :reached(start, end) = progress else panic("a tie that's searched states a value")
   before = match start {
     :anything => Possible.anything()
