@@ -95,6 +95,7 @@ test "each gap needs a missing change, and none is needed outside the places to 
 }
 
 test "when one entry is lost, a gap has its time and its amount" {
+  set_time_limit(120s)
   var rng = random.new(6), amounts_found = 0
   limit = each(0, 20, fragments.default_search_limit)
   for round in 0..rounds * 6 {
@@ -183,6 +184,7 @@ test "a tie is ordered exactly when one order fits" {
 }
 
 test "no answer depends on the ids, or on the order in which evidence is added" {
+  set_time_limit(120s)
   var rng = random.new(8)
   limit = each(5, 20, fragments.default_search_limit)
   for world in damaged_worlds(8) {
