@@ -2,6 +2,7 @@
 
 import ./facts { Fact, Value }
 import ./possible { Possible }
+import ./replay { Replay }
 
 // Any of the values before can lead to any of the values after.
 pub data Route { before: Possible, after: Possible }
@@ -9,13 +10,50 @@ pub data Route { before: Possible, after: Possible }
 // What facts that share a timestamp still say if changes are missing between them: one of them came
 // first, and one came last.
 pub fn Route.around(facts: [Fact]) -> Route {
+  claim every fact in facts { result.takes_in(fact) }
+  claim every order: Replay {
+    if facts.size > 0 and order.is_of(facts) {
+      result.before.has(order.first()) and result.after.has(order.last())
+    }
+  }
+
+  claim every value in result.after.listed {
+    any fact in facts { fact.new_value() == value }
+  }
+
   var route = Route { before: Possible {}, after: Possible {} }
-  for fact in facts {
+  for index, fact in facts {
+    invariant every done in facts[..index] { route.takes_in(done) }
+    invariant every value in route.after.listed {
+      any done in facts { done.new_value() == value }
+    }
+
     route.before.add_all(allowed(fact, fact.old_value()))
     route.after.add_all(allowed(fact, fact.new_value()))
   }
 
+  prove every order: Replay {
+    if facts.size > 0 and order.is_of(facts) {
+      route.before.has(order.first()) and route.after.has(order.last())
+    }
+  } by {
+    permutation_size(order.entries, facts)
+    prove facts.has(order.entries[0]) and facts.has(order.entries[facts.size - 1])
+    prove route.takes_in(order.entries[0]) and route.takes_in(order.entries[facts.size - 1])
+  }
+
   route
+}
+
+// Whether it has every value that could come just before a fact, and just after.
+pub spec fn Route.takes_in(self, fact: Fact) -> Bool {
+  every before: Value {
+    every after: Value {
+      if replay.follows(fact, before, after) or (fact == :held(before) and after == before) {
+        @before.has(before) and @after.has(after)
+      }
+    }
+  }
 }
 
 fn allowed(fact: Fact, stated: Value?) -> Possible {
@@ -31,6 +69,13 @@ pub spec fn Effect.allows(self, before: Value, after: Value) -> Bool {
     :unchanged => after == before
     :shift(amount) => is_shifted(before, amount, after)
     :routes(routes) => is_routed(before, routes, after)
+  }
+}
+
+// Whether it allows what these entries do, in each order in which they connect.
+pub spec fn Effect.allows_all(self, entries: [Fact]) -> Bool {
+  every order: Replay {
+    if order.is_of(entries) { @allows(order.first(), order.last()) }
   }
 }
 

@@ -53,6 +53,7 @@ pub fn Possible.sorted(self) -> List<Value> {
 
 pub fn Possible.add_all(edit self, other: Possible) {
   claim every value: Value { @has(value) == ((old self).has(value) or other.has(value)) }
+  claim every value in @listed { (old @listed).has(value) or other.listed.has(value) }
 
   @listed.add_all(other.listed)
   if Int(other.unlisted) > Int(@unlisted) { @unlisted = other.unlisted }

@@ -1,10 +1,13 @@
 // Lays out a field's fragments as a row of steps.
 
+part proofs/steps
+
 import ./coverage { Span }
 import ./effect { Effect, Route }
-import ./facts { Fact, Fragment }
+import ./facts { Fact, Fragment, Value }
 import ./matching
 import ./possible { Possible }
+import ./replay { Replay }
 import ./search { Budget }
 
 // The entries that share a timestamp are one step, and the values held then are the next. There's
@@ -76,6 +79,9 @@ fn held_effect(bounds: Route) -> (Effect, Caveat) {
 }
 
 fn tie_effect(entries: [Fact], search_limit: Size) -> (Effect, Caveat) {
+  // Whether or not the search runs out, no order that connects is left out.
+  claim result.0.allows_all(entries) and result.1 != :disputed
+
   var budget = Budget { steps: search_limit }
   effect = exact_effect(entries, edit budget) catch search.OverBudget {} {
     return (rough_effect(entries), :unsearched)
@@ -86,6 +92,9 @@ fn tie_effect(entries: [Fact], search_limit: Size) -> (Effect, Caveat) {
 
 // What these entries do, over all the orders in which they connect.
 pub fn exact_effect(entries: [Fact], edit budget: Budget) -> Effect {
+  claim if succeeds { result.allows_all(entries) }
+
+  proof orders_have_every_entry(entries)
   if entries.is_empty() { return :unchanged }
   if entries is [:changed(_, _) | :set(_)] { return :routes([Route.around(entries)]) }
   amounts = entries.count(entry => entry is :added(_))
@@ -97,7 +106,17 @@ pub fn exact_effect(entries: [Fact], edit budget: Budget) -> Effect {
 
 // Allows all that the entries do in any order, without asking whether that order connects.
 fn rough_effect(entries: [Fact]) -> Effect {
+  claim entries.is_empty() or result.allows_all(entries)
+
   if total_amount(entries) is some(total) {
+    prove every order: Replay {
+      if entries.size > 0 and order.is_of(entries) {
+        effect.is_shifted(order.first(), total, order.last())
+      }
+    } by {
+      counter_moves_by_total(order, entries)
+    }
+
     :shift(total)
   } else {
     :routes([Route.around(entries)])
