@@ -1,7 +1,11 @@
 // Says whether the values settle the order of entries that share a timestamp.
 
+part proofs/ties
+
+import ./effect { Effect }
 import ./facts { Fact, Field, Fragment, Value }
 import ./possible { Possible }
+import ./replay { Replay }
 import ./search { Budget }
 import ./steps
 
@@ -36,6 +40,36 @@ pub Tie is Shown {
   }
 }
 
+// One order of a tie, as positions among its entries, with the value before each and after the
+// last. Unlike a `Replay`, it tells identical entries apart.
+pub spec data Arrangement { positions: List<Int>, values: List<Value> }
+
+pub spec fn Arrangement.connects(self, facts: [Fact]) -> Bool {
+  @positions.size == facts.size
+    and @values.size == facts.size + 1
+    and is_distinct(@positions)
+    and (every index in 0..facts.size { @positions.has(index) })
+    and every turn, index in @positions {
+      0 <= index < facts.size and replay.follows(facts[index], @values[turn], @values[turn + 1])
+    }
+}
+
+pub spec fn Arrangement.first(self) -> Value { @values.first() else :absent }
+
+pub spec fn Arrangement.last(self) -> Value { @values.last() else :absent }
+
+// Whether a finding leaves room for an arrangement: it names no other, and doesn't deny them all.
+pub spec fn admits(order: Order, plan: Arrangement, entries: [Fragment]) -> Bool {
+  match order {
+    :settled(ids) | :settled_if_complete(ids) => ids.size == plan.positions.size
+      and every turn, index in plan.positions {
+        0 <= index < entries.size and ids[turn] == entries[index].id
+      }
+    :none_fits => false
+    :ambiguous | :search_limit_reached => true
+  }
+}
+
 // Looks for the orders that lead from one of the values before to one of the values after.
 pub fn order_of(
   entries: [Fragment],
@@ -43,29 +77,81 @@ pub fn order_of(
   after: Possible,
   search_limit: Size,
 ) -> Order {
+  // No order that fits is passed over.
+  claim every plan: Arrangement {
+    if plan.connects(entries.map(entry => entry.fact))
+        and before.has(plan.first())
+        and after.has(plan.last()) {
+      admits(result, plan, entries)
+    }
+  }
+
+  claim result is not :settled_if_complete(_)
+
   var budget = Budget { steps: search_limit }
   settle(entries, before, after, edit budget) catch search.OverBudget {} { :search_limit_reached }
 }
 
 // The same, where changes may be missing on either side of the entries, or between them.
 pub fn order_if_complete(entries: [Fragment], search_limit: Size) -> Order {
+  claim every plan: Arrangement {
+    if plan.connects(entries.map(entry => entry.fact)) { admits(result, plan, entries) }
+  }
+
+  claim result is not :settled(_)
+
   order = order_of(entries, Possible.anything(), Possible.anything(), search_limit)
   if order is :settled(ids) { :settled_if_complete(ids) } else { order }
 }
 
 // The order is settled if, at each turn, just one entry can come next.
 fn settle(entries: [Fragment], before: Possible, after: Possible, edit budget: Budget) -> Order {
+  spec facts = entries.map(entry => entry.fact)
+  claim if succeeds {
+    every plan: Arrangement {
+      if plan.connects(facts) and before.has(plan.first()) and after.has(plan.last()) {
+        admits(result, plan, entries)
+      }
+    }
+  }
+
+  claim if succeeds { result is not :settled_if_complete(_) }
+
   var left = Unplaced.of(entries.map(entry => entry.fact))
-  var values = before.intersection(steps.exact_effect(left.facts, edit budget).backward(after))
+  whole = steps.exact_effect(left.facts, edit budget)
+  prove every plan: Arrangement {
+    if plan.connects(facts) { whole.allows(plan.first(), plan.last()) }
+  } by {
+    spec every_index = range_list(0, facts.size)
+    prove is_distinct(every_index)
+    prove plan.positions[0..facts.size] == plan.positions
+    prove every index in every_index { plan.positions.has(index) }
+    prove every index in plan.positions { every_index[index] == index and every_index.has(index) }
+    part_is_allowed(plan, facts, 0, facts.size, every_index, facts)
+  }
+
+  var values = before.intersection(whole.backward(after))
   if values.is_empty() { return :none_fits }
 
   // Amounts fit in every order if they fit in one, however many there are.
   if left.facts.all(fact => fact is :added(_)) { return :ambiguous }
 
   var order = List<Text>()
-  for _ in entries {
+  for placed, _ in entries {
+    invariant left.is_indexed() and left.facts == facts and order.size == placed
+    invariant every plan: Arrangement {
+      if plan.connects(facts) and before.has(plan.first()) and after.has(plan.last()) {
+        plan.goes_on(left, placed, values, after)
+          and every turn in 0..placed { order[turn] == entries[plan.positions[turn]].id }
+      }
+    }
+
     next = left.only_next(values, after, edit budget) else return :ambiguous
-    values = steps.exact_effect([left.facts[next]], edit budget).forward(values)
+    prove every plan: Arrangement {
+      if plan.goes_on(left, placed, values, after) { plan.positions[placed] == next }
+    }
+
+    values = left.after_placing(next, values, edit budget)
     left.indexes.swap_remove(next)
     order.push(entries[next].id)
   }
@@ -78,8 +164,18 @@ fn settle(entries: [Fragment], before: Possible, after: Possible, edit budget: B
 type Unplaced { facts: List<Fact>, indexes: Set<Int>, by_old_value: Map<Value?, List<Int>> }
 
 fn Unplaced.of(take facts: List<Fact>) -> Unplaced {
+  claim result.facts == old facts and result.is_indexed()
+  claim every index: Int {
+    result.indexes.has(index) == (0 <= index < result.facts.size)
+  }
+
   var indexes = Set<Int>(), by_old_value = Map<Value?, List<Int>>()
   for index, fact in facts {
+    invariant every other: Int { indexes.has(other) == (0 <= other < index) }
+    invariant every done in 0..index {
+      by_old_value.get(facts[done].old_value()) is some(listed) and listed.has(done)
+    }
+
     indexes.add(index)
     by_old_value.get_or_insert(fact.old_value(), []).push(index)
   }
@@ -89,11 +185,37 @@ fn Unplaced.of(take facts: List<Fact>) -> Unplaced {
 
 // Returns the entry that comes next, or none if several can. Some order is known to fit.
 fn Unplaced.only_next(self, values: Possible, after: Possible, edit budget: Budget) -> Int? {
+  proved require @is_indexed()
+  claim if succeeds and result is some(next) {
+    every plan: Arrangement {
+      every placed, index in plan.positions {
+        if plan.goes_on(self, placed, values, after) { index == next }
+      }
+    }
+  }
+
   candidates = @candidates(values)
+  prove every plan: Arrangement {
+    every placed, index in plan.positions {
+      if plan.goes_on(self, placed, values, after) { candidates.has(index) }
+    }
+  } by {
+    prove @indexes.has(index)
+      and replay.follows(@facts[index], plan.values[placed], plan.values[placed + 1])
+  }
+
   if candidates is [only] { return only }
 
   var found: Int? = none
-  for index in candidates {
+  for tried, index in candidates {
+    invariant every plan: Arrangement {
+      every placed, next in plan.positions {
+        if plan.goes_on(self, placed, values, after) and candidates[..tried].has(next) {
+          found == next
+        }
+      }
+    }
+
     if not @can_lead(index, values, after, edit budget) { continue }
     if found is not none { return none }
     found = index
@@ -103,10 +225,22 @@ fn Unplaced.only_next(self, values: Possible, after: Possible, edit budget: Budg
 }
 
 fn Unplaced.candidates(self, values: Possible) -> List<Int> {
+  proved require @is_indexed()
+  claim every index, fact in @facts {
+    if @indexes.has(index) and (fact.old_value() is not some(value) or values.has(value)) {
+      result.has(index)
+    }
+  }
+
   if not values.is_finite() { return @indexes.keys() }
 
   var found = List<Int>()
-  for old_value in values.listed.map(value => some(value)) + [none] {
+  old_values = values.listed.map(value => some(value)) + [none]
+  for done, old_value in old_values {
+    invariant every index, fact in @facts {
+      if old_values[..done].has(fact.old_value()) { found.has(index) }
+    }
+
     if @by_old_value.get(old_value) is some(indexes) { found.extend(indexes) }
   }
 
@@ -120,8 +254,58 @@ fn Unplaced.can_lead(
   after: Possible,
   edit budget: Budget,
 ) -> Bool {
+  claim if succeeds {
+    every plan: Arrangement {
+      every placed, index in plan.positions {
+        if index == first and plan.goes_on(self, placed, values, after) { result }
+      }
+    }
+  }
+
   budget.spend(@indexes.size)
-  rest = @indexes.keys().filter(index => index != first).map(index => @facts[index])
-  next_values = steps.exact_effect([@facts[first]], edit budget).forward(values)
-  steps.exact_effect(rest, edit budget).forward(next_values).overlaps(after)
+  others = @indexes.keys().filter(index => index != first)
+  rest = others.map(index => @facts[index])
+  next_values = @after_placing(first, values, edit budget)
+  remainder = steps.exact_effect(rest, edit budget)
+  prove is_distinct(others)
+  prove every plan: Arrangement {
+    every placed, index in plan.positions {
+      if index == first and plan.goes_on(self, placed, values, after) {
+        remainder.allows(plan.values[placed + 1], plan.last())
+      }
+    }
+  } by {
+    spec later = plan.positions[placed + 1..plan.positions.size]
+    prove plan.positions[placed..] == [first] + later and not later.has(first)
+    prove every other in others { other != first and @indexes.has(other) and later.has(other) }
+    prove every other in later { other != first and @indexes.has(other) and others.has(other) }
+    part_is_allowed(plan, @facts, placed + 1, plan.positions.size, others, rest)
+  }
+
+  remainder.forward(next_values).overlaps(after)
+}
+
+fn Unplaced.after_placing(self, next: Int, values: Possible, edit budget: Budget) -> Possible {
+  claim if succeeds {
+    every plan: Arrangement {
+      every placed, index in plan.positions {
+        if index == next and plan.connects(@facts) and values.has(plan.values[placed]) {
+          result.has(plan.values[placed + 1])
+        }
+      }
+    }
+  }
+
+  alone = steps.exact_effect([@facts[next]], edit budget)
+  prove every plan: Arrangement {
+    every placed, index in plan.positions {
+      if index == next and plan.connects(@facts) {
+        alone.allows(plan.values[placed], plan.values[placed + 1])
+      }
+    }
+  } by {
+    part_is_allowed(plan, @facts, placed, placed + 1, [next], [@facts[next]])
+  }
+
+  alone.forward(values)
 }
