@@ -5,6 +5,7 @@ part proofs/steps
 import ./coverage { Span }
 import ./effect { Effect, Route }
 import ./facts { Fact, Fragment, Value }
+import ./history { History }
 import ./matching
 import ./possible { Possible }
 import ./replay { Replay }
@@ -19,10 +20,12 @@ pub type Kind = lull | entries | held
 pub type Caveat = clear | unsearched | disputed
 
 // `effect` holds if nothing is missing during `span`, and `bounds` holds whatever is missing. The
-// step's fragments are those in `start..end`.
+// step's fragments are those in `start..end`. It leads from the value at the first of `instants` to
+// the value at the last.
 pub data Step {
   kind: Kind,
   span: Span,
+  instants: ProofOnly<Span>,
   start: Size,
   end: Size,
   effect: Effect,
@@ -38,40 +41,88 @@ pub fn Step.moments(self) -> Span {
 // Puts fragments in the order that `lay_out` needs. Their ids only make it repeatable, since
 // nothing is concluded from the order within a step.
 pub fn sort(edit fragments: List<Fragment>) {
+  claim is_permutation(fragments, old fragments) and is_in_order(fragments)
+
   fragments.sort_by(fragment => (place(fragment), fragment.id[..]))
 }
 
 fn place(fragment: Fragment) -> (Int, Bool) { (fragment.at.micros(), fragment.fact is :held(_)) }
 
 pub fn lay_out(fragments: [Fragment], search_limit: Size) -> List<Step> {
+  claim if is_in_order(fragments) { is_row(result, fragments) }
+
   var steps = List<Step>(), quiet_from = Int.min_value(), start = 0
-  for group in fragments.chunks_by(place) {
-    step = step_of(group, start, search_limit)
-    steps.push(lull(Span { first: quiet_from, last: step.span.first }, start))
+  spec var since = Int.min_value()
+  while start < fragments.size {
+    invariant 0 <= start <= fragments.size
+    invariant if is_in_order(fragments) { is_begun(steps, fragments, start, quiet_from, since) }
+
+    step = step_of(fragments, start, end_of_group(fragments, start), search_limit)
+    span = Span { first: quiet_from, last: step.span.first }
+    quiet = lull(span, proof_only(Span { first: since, last: step.instants.first }), start)
+    prove if is_in_order(fragments) { step.is_group_in(fragments) }
+    prove if is_in_order(fragments) { quiet.is_lull_in(fragments) }
+    steps.push(quiet)
 
     // A missing change can follow an entry with its own timestamp, but a held value includes it.
     quiet_from = if step.kind == :held { step.span.last + 1 } else { step.span.last }
     start = step.end
+    spec since = step.span.last
     steps.push(step)
   }
 
-  steps.push(lull(Span { first: quiet_from, last: Int.max_value() }, start))
+  prove if is_in_order(fragments) and steps.size > 0 {
+    every fragment in fragments { fragment.at.micros() <= since }
+  } by {
+    spec latest = steps[steps.size - 1]
+    prove latest.is_in(fragments)
+    prove rank(fragments[start - 1]) == latest.rank()
+  }
+
+  span = Span { first: quiet_from, last: Int.max_value() }
+  steps.push(lull(span, proof_only(Span { first: since, last: Int.max_value() }), start))
   steps
 }
 
-fn lull(span: Span, position: Size) -> Step {
-  bounds = Route { before: Possible.anything(), after: Possible.anything() }
-  Step { kind: :lull, span, start: position, end: position, effect: :unchanged, bounds }
+fn end_of_group(fragments: [Fragment], start: Size) -> Size {
+  require start < fragments.size
+  claim start < result <= fragments.size
+  claim every index in start..result { rank(fragments[index]) == rank(fragments[start]) }
+  claim result == fragments.size or rank(fragments[result]) != rank(fragments[start])
+
+  var end = start + 1
+  while end < fragments.size and place(fragments[end]) == place(fragments[start]) { end += 1 }
+  end
 }
 
-fn step_of(group: [Fragment], start: Size, search_limit: Size) -> Step {
+fn lull(span: Span, instants: ProofOnly<Span>, position: Size) -> Step {
+  bounds = Route { before: Possible.anything(), after: Possible.anything() }
+  Step { kind: :lull, span, instants, start: position, end: position, effect: :unchanged, bounds }
+}
+
+fn step_of(fragments: [Fragment], start: Size, end: Size, search_limit: Size) -> Step {
+  require start < end <= fragments.size
+  claim result.start == start and result.end == end and result.kind != :lull
+  claim rank(fragments[start]) == result.rank()
+  claim if every index in start..end { rank(fragments[index]) == rank(fragments[start]) } {
+    result.is_made_of(fragments[start..end])
+  }
+
+  group = fragments[start..end]
   (time, is_held) = place(group[0])
   facts = group.map(fragment => fragment.fact)
   bounds = Route.around(facts)
   (effect, caveat) = if is_held { held_effect(bounds) } else { tie_effect(facts, search_limit) }
   kind: Kind = if is_held { :held } else { :entries }
   span = Span { first: time, last: time }
-  Step { kind, span, start, end: start + group.size, effect, bounds, caveat }
+  spec instants = Span { first: if is_held { time } else { time - 1 }, last: time }
+  prove if is_held and caveat == :disputed { states_two_values(facts) } by {
+    spec one = bounds.after.listed.key_at(0)
+    spec other = bounds.after.listed.key_at(1)
+    prove one != other and bounds.after.listed.has(one) and bounds.after.listed.has(other)
+  }
+
+  Step { kind, span, instants: proof_only(instants), start, end, effect, bounds, caveat }
 }
 
 fn held_effect(bounds: Route) -> (Effect, Caveat) {

@@ -31,3 +31,164 @@ proof fn counter_moves(order: Replay, placed: Int) {
 
   if placed > 1 { counter_moves(order, placed - 1) }
 }
+
+// A fragment's place, as one number.
+pub spec fn rank(fragment: Fragment) -> Int {
+  2 * fragment.at.micros() + Int(fragment.fact is :held(_))
+}
+
+pub spec fn Step.rank(self) -> Int { 2 * @span.first + Int(@kind == :held) }
+
+pub spec fn is_in_order(fragments: [Fragment]) -> Bool {
+  every later in 0..fragments.size {
+    every index in 0..later { rank(fragments[index]) <= rank(fragments[later]) }
+  }
+}
+
+spec fn states_two_values(facts: [Fact]) -> Bool {
+  any one in facts {
+    any other in facts { one.new_value() != other.new_value() }
+  }
+}
+
+// Whether it says no more than this group of entries, or of backups, does.
+pub spec fn Step.is_made_of(self, group: [Fragment]) -> Bool {
+  facts = group.map(fragment => fragment.fact)
+  @span.first == @span.last
+    and @instants.last == @span.last
+    and @instants.first == @span.first - Int(@kind == :entries)
+    and if @kind == :held {
+      (every fact in facts { @bounds.takes_in(fact) })
+        and (every value: Value {
+          if @bounds.before.has(value) and @bounds.after.has(value) { @effect.allows(value, value) }
+        })
+        and (@caveat != :disputed or states_two_values(facts))
+    } else {
+      @effect.allows_all(facts) and @caveat != :disputed and every order: Replay {
+        if order.is_of(facts) {
+          @bounds.before.has(order.first()) and @bounds.after.has(order.last())
+        }
+      }
+    }
+}
+
+pub spec fn Step.is_lull_in(self, fragments: [Fragment]) -> Bool {
+  @start == @end <= fragments.size
+    and @effect is :unchanged
+    and @caveat == :clear
+    and @bounds.before.unlisted == :anything
+    and @bounds.after.unlisted == :anything
+    and @span.first - 1 <= @instants.first <= @span.first <= @span.last
+    and @span.last - 1 <= @instants.last <= @span.last
+    and @instants.first <= @instants.last
+    and history.is_quiet(fragments, @instants.first, @instants.last)
+}
+
+pub spec fn Step.is_group_in(self, fragments: [Fragment]) -> Bool {
+  @start < @end <= fragments.size
+    and (every index, fragment in fragments {
+      (@start <= index < @end) == (rank(fragment) == @rank())
+    })
+    and @is_made_of(fragments[@start..@end])
+}
+
+pub spec fn Step.is_in(self, fragments: [Fragment]) -> Bool {
+  if @kind == :lull { @is_lull_in(fragments) } else { @is_group_in(fragments) }
+}
+
+pub spec fn Step.precedes(self, next: Step) -> Bool {
+  (@kind == :lull) != (next.kind == :lull)
+    and next.start == @end
+    and next.instants.first == @instants.last
+    and next.span.first == @span.last + Int(@kind == :held)
+}
+
+spec fn is_chain(steps: [Step], fragments: [Fragment]) -> Bool {
+  (every step in steps { step.is_in(fragments) })
+    and (every index in 1..steps.size { steps[index - 1].precedes(steps[index]) })
+    and if steps.size > 0 {
+      steps[0].kind == :lull and steps[0].start == 0 and steps[0].instants.first == Int.min_value()
+    }
+}
+
+// Whether these steps are the fragments, laid out with a lull around each group.
+pub spec fn is_row(steps: [Step], fragments: [Fragment]) -> Bool {
+  is_chain(steps, fragments)
+    and steps.size > 0
+    and steps[steps.size - 1].kind == :lull
+    and steps[steps.size - 1].end == fragments.size
+}
+
+// The same for the fragments before `start`, without the lull that follows them.
+spec fn is_begun(
+  steps: [Step],
+  fragments: [Fragment],
+  start: Int,
+  quiet_from: Int,
+  since: Int,
+) -> Bool {
+  is_chain(steps, fragments)
+    and if steps.size == 0 {
+      start == 0 and quiet_from == Int.min_value() and since == quiet_from
+    } else {
+      latest = steps[steps.size - 1]
+      latest.kind != :lull
+        and latest.end == start
+        and since == latest.span.last
+        and quiet_from == since + Int(latest.kind == :held)
+    }
+}
+
+pub spec fn Step.is_bounded(self, past: History) -> Bool {
+  @bounds.before.has(past.at(@instants.first)) and @bounds.after.has(past.at(@instants.last))
+}
+
+// Whether it allows what a history did.
+pub spec fn Step.allows(self, past: History) -> Bool {
+  @effect.allows(past.at(@instants.first), past.at(@instants.last))
+    and @is_bounded(past)
+    and @caveat != :disputed
+}
+
+pub proof fn step_allows_history(step: Step, fragments: [Fragment], past: History) {
+  require step.is_in(fragments), past.matches_backups(fragments)
+  require step.kind == :held or past.is_recorded_during(fragments, step.span)
+  claim step.allows(past)
+
+  spec time = step.span.last
+  spec group = fragments[step.start..step.end]
+  spec facts = group.map(fragment => fragment.fact)
+  match step.kind {
+    :lull => history.stays_while_quiet(past, fragments, step.instants.first, step.instants.last)
+    :entries => {
+      group_is_entries(step, fragments)
+      prove past.is_recorded(fragments, time)
+    }
+    :held => {
+      prove every fragment in group {
+        fragment.at.micros() == time and fragment.fact == :held(past.at(time))
+      }
+
+      prove every fact in facts { fact == :held(past.at(time)) }
+      prove step.bounds.takes_in(facts[0])
+    }
+  }
+}
+
+pub proof fn group_is_entries(step: Step, fragments: [Fragment]) {
+  require step.is_in(fragments), step.kind == :entries
+
+  spec time = step.span.last
+  spec group = fragments[step.start..step.end]
+  claim fragments.filter(fragment => history.is_entry_at(fragment, time)) == group
+  claim history.entries_at(fragments, time) == group.map(fragment => fragment.fact)
+
+  prove every index, fragment in fragments {
+    history.is_entry_at(fragment, time) == (step.start <= index < step.end)
+  }
+
+  prove fragments == fragments[..step.start] + group + fragments[step.end..]
+  prove fragments[..step.start].filter(fragment => history.is_entry_at(fragment, time)).size == 0
+  prove fragments[step.end..].filter(fragment => history.is_entry_at(fragment, time)).size == 0
+  filter_all(group, fragment => history.is_entry_at(fragment, time))
+}

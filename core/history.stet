@@ -1,0 +1,96 @@
+// What could really have happened to a field. Claims are stated in these terms, and no code uses
+// them.
+
+import ./coverage { Coverage, Span }
+import ./facts { Fact, Fragment, Value }
+import ./replay { Replay }
+
+// Any way at all that a field's value could have varied: how it began, and when it became what.
+pub spec data History { first: Value, changes: List<(Int, Value)> }
+
+// The value after every change at or before a microsecond.
+pub spec fn History.at(self, time: Int) -> Value {
+  opaque
+  if @changes.last_where(change => change.0 <= time) is some((_, value)) { value } else { @first }
+}
+
+pub spec fn History.matches_backups(self, fragments: [Fragment]) -> Bool {
+  every fragment in fragments {
+    if fragment.fact is :held(value) { @at(fragment.at.micros()) == value }
+  }
+}
+
+pub spec fn is_entry_at(fragment: Fragment, time: Int) -> Bool {
+  fragment.at.micros() == time and fragment.fact is not :held(_)
+}
+
+pub spec fn entries_at(fragments: [Fragment], time: Int) -> [Fact] {
+  fragments.filter(fragment => is_entry_at(fragment, time)).map(fragment => fragment.fact)
+}
+
+// Whether nothing is missing from a microsecond: its entries, in some order, are all that changed.
+pub spec fn History.is_recorded(self, fragments: [Fragment], time: Int) -> Bool {
+  opaque
+  any order: Replay {
+    order.is_of(entries_at(fragments, time))
+      and order.first() == @at(time - 1)
+      and order.last() == @at(time)
+  }
+}
+
+pub spec fn History.is_recorded_during(self, fragments: [Fragment], span: Span) -> Bool {
+  every time in span.first..=span.last { @is_recorded(fragments, time) }
+}
+
+// Whether it has the backups' values, and nothing is missing where the trail is declared complete.
+pub spec fn History.fits(self, fragments: [Fragment], coverage: Coverage) -> Bool {
+  @matches_backups(fragments) and every time: Int {
+    if coverage.has(time) { @is_recorded(fragments, time) }
+  }
+}
+
+pub spec fn is_quiet(fragments: [Fragment], after: Int, until: Int) -> Bool {
+  every fragment in fragments {
+    fragment.fact is :held(_) or not (after < fragment.at.micros() <= until)
+  }
+}
+
+// A value stays as it is while there are no entries, and none is missing.
+pub proof fn stays_while_quiet(history: History, fragments: [Fragment], after: Int, until: Int) {
+  require after <= until, is_quiet(fragments, after, until)
+  require every time in after + 1..=until { history.is_recorded(fragments, time) }
+  claim history.at(after) == history.at(until)
+
+  decreases until - after
+
+  if after < until {
+    stays_while_quiet(history, fragments, after, until - 1)
+    prove entries_at(fragments, until).size == 0
+    prove history.is_recorded(fragments, until)
+    prove every order: Replay {
+      if order.is_of(entries_at(fragments, until)) { order.first() == order.last() }
+    }
+  }
+}
+
+// The order in which fragments are listed makes no difference to which histories fit them.
+pub proof fn listing_is_ignored(history: History, given: [Fragment], listed: [Fragment]) {
+  require is_permutation(listed, given)
+  claim if history.matches_backups(given) { history.matches_backups(listed) }
+  claim every time: Int {
+    if history.is_recorded(given, time) { history.is_recorded(listed, time) }
+  } by {
+    permutation_filter(given, listed, fragment => is_entry_at(fragment, time))
+    permutation_map(
+      given.filter(fragment => is_entry_at(fragment, time)),
+      listed.filter(fragment => is_entry_at(fragment, time)),
+      fragment => fragment.fact,
+    )
+    prove is_permutation(entries_at(given, time), entries_at(listed, time))
+    prove every order: Replay {
+      if order.is_of(entries_at(given, time)) { order.is_of(entries_at(listed, time)) }
+    } by {
+      permutation_transitive(order.entries, entries_at(given, time), entries_at(listed, time))
+    }
+  }
+}
