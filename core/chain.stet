@@ -1,6 +1,9 @@
 // Carries values along a row of steps, and finds where they fail to connect.
 
-import ./facts { Value }
+part proofs/chain
+
+import ./facts { Fragment, Value }
+import ./history { History }
 import ./possible { Possible }
 import ./steps { Step }
 
@@ -120,9 +123,21 @@ fn carry_backward(step: Step, later: Carried) -> Carried {
 // The steps in `start..end`.
 pub data Run { start: Size, end: Size }
 
+// Whether no history goes through these steps, from the values that the step before them leaves to
+// those that the step after them needs.
+pub spec fn Run.is_broken(self, row: [Step]) -> Bool {
+  @start < @end <= row.size and every past: History { not is_crossed(past, row, @start, @end) }
+}
+
+pub spec fn Run.contains(self, other: Run) -> Bool { @start <= other.start and other.end <= @end }
+
 // Returns each run that must have a change missing, and has no shorter such run inside it. They're
 // in order, and may overlap.
 pub fn breaks(steps: [Step]) -> List<Run> {
+  claim if is_linked(steps) {
+    every run in result { run.is_broken(steps) }
+  }
+
   var found = List<Run>(), resume_at = 0
   while end_of_break(steps, resume_at) is some(end) {
     start = start_of_break(steps, end)
@@ -144,8 +159,20 @@ fn end_of_break(steps: [Step], start: Size) -> Size? {
 }
 
 fn start_of_break(steps: [Step], end: Size) -> Size {
+  require 0 < end <= steps.size
+  claim result < end
+  claim if is_linked(steps) {
+    every past: History { not is_crossed(past, steps, result, end) }
+  }
+
   var values = allowed_after(steps, end - 1)
   for index in reverse 0..end {
+    invariant if is_linked(steps) {
+      every past: History {
+        if is_finished(past, steps, index, end) { values.has(past.at(instant(steps, index))) }
+      }
+    }
+
     values = steps[index].effect.backward(values)
     if not values.overlaps(allowed_before(steps, index)) { return index }
   }
@@ -163,10 +190,19 @@ fn allowed_after(steps: [Step], index: Size) -> Possible {
 
 // Joins the breaks that overlap or touch, since no single value between them can be relied on.
 pub fn joined(runs: [Run]) -> List<Run> {
+  // No break is lost, and none is made up.
+  claim every run in runs {
+    any outer in result { outer.contains(run) }
+  }
+
+  claim every outer in result {
+    any run in runs { outer.contains(run) }
+  }
+
   var found = List<Run>()
   for run in runs {
     if edit found.last() is some(latest) and run.start <= latest.end {
-      latest.end = run.end
+      latest = Run { start: min(latest.start, run.start), end: max(latest.end, run.end) }
     } else {
       found.push(run)
     }
@@ -177,6 +213,9 @@ pub fn joined(runs: [Run]) -> List<Run> {
 
 // Stops trusting the steps in these runs.
 pub fn without(take is_trusted: List<Bool>, runs: [Run]) -> List<Bool> {
+  claim result.size == (old is_trusted).size
+  claim every index, is_kept in result { not is_kept or (old is_trusted)[index] }
+
   for run in runs {
     for index in run.start..run.end { is_trusted[index] = false }
   }

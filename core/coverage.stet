@@ -5,7 +5,7 @@ pub data Span { first: Int, last: Int }
 
 pub fn Span.has(self, time: Int) -> Bool { @first <= time <= @last }
 
-spec fn includes(spans: [Span], time: Int) -> Bool {
+pub spec fn includes(spans: [Span], time: Int) -> Bool {
   any span in spans { span.first <= time <= span.last }
 }
 
@@ -46,6 +46,10 @@ pub spec fn Coverage.has(self, time: Int) -> Bool {
 
 // Returns the first time in a span that isn't covered.
 pub fn Coverage.first_hole(self, span: Span) -> Int? {
+  claim every time in span.first..=span.last {
+    @has(time) or (result is some(hole) and hole <= time)
+  }
+
   var time = span.first
   while time <= span.last {
     covered = @span_at(time) else return time
@@ -84,8 +88,13 @@ pub fn Coverage.covers(self, span: Span) -> Bool {
 
 // Returns the parts of a span that aren't covered, in order.
 pub fn Coverage.holes(self, span: Span) -> List<Span> {
+  claim every time in span.first..=span.last { @has(time) or includes(result, time) }
+
   var holes = List<Span>(), rest = span
   while @first_hole(rest) is some(first) {
+    invariant rest.last == span.last
+    invariant every time in span.first..rest.first { @has(time) or includes(holes, time) }
+
     var last = span.last
     for layer in @layers {
       if layer.span_from(first) is some(next) { last = min(last, next.first - 1) }

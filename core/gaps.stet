@@ -1,8 +1,11 @@
 // Places where changes must be missing from the trail.
 
+part proofs/gaps
+
 import ./chain { Reading, Run }
 import ./coverage { Coverage, Span }
 import ./facts { Fact, Field, Fragment, Stretch, Value }
+import ./history { History }
 import ./possible { Possible }
 import ./steps { Step }
 
@@ -48,6 +51,27 @@ pub Gap is Shown {
   }
 }
 
+pub spec fn is_missing_change(past: History, fragments: [Fragment], stretch: Stretch) -> Bool {
+  any time in stretch.from.micros()..=stretch.to.micros() { not past.is_recorded(fragments, time) }
+}
+
+// Whether what a gap says is true of a history that has the backups' values. A change is missing
+// from its stretch. If the declarations are right as well, then it's no contradiction, and a change
+// is missing from one of the places to look.
+pub spec fn is_true_of(gap: Gap, past: History, fragments: [Fragment], coverage: Coverage) -> Bool {
+  is_missing_change(past, fragments, gap.stretch)
+    and if past.fits(fragments, coverage) {
+      not gap.is_contradiction
+        and any place in gap.look_in { is_missing_change(past, fragments, place) }
+    }
+}
+
+pub spec fn is_real(gap: Gap, fragments: [Fragment], coverage: Coverage) -> Bool {
+  every past: History {
+    if past.matches_backups(fragments) { is_true_of(gap, past, fragments, coverage) }
+  }
+}
+
 // Describes the gaps that these breaks make. `refuted` has the ones that are declared complete.
 pub fn describe(
   field: Field,
@@ -57,30 +81,65 @@ pub fn describe(
   refuted: [Run],
   coverage: Coverage,
 ) -> List<Gap> {
+  proved require steps.is_row(row, fragments), every run in breaks { run.is_broken(row) }
+  proved require refuted.is_empty() or every past: History { not past.fits(fragments, coverage) }
+  claim every gap in result { gap.field == field and is_real(gap, fragments, coverage) }
+
   if breaks.is_empty() { return [] }
   runs = chain.joined(breaks)
   reading = Reading.of(row, chain.without(List.filled(row.size, true), runs))
-  runs.map(run => {
-    (first, last) = (row[run.start], row[run.end - 1])
-    stretch = stretch_of(row[run.start - 1].span.last, last.span.last)
-    (before, after) = (reading.values_at(run.start), reading.values_at(run.end))
-    is_contradiction = starts_within(refuted, run)
-    holes = coverage.holes(Span { first: first.span.first, last: last.span.last })
-    Gap {
-      field,
-      stretch,
-      before: before.only(),
-      after: after.only(),
-      missing: missing_between(
-        before,
-        fragments[first.start..last.end].map(each => each.fact),
-        after,
-      ),
-      is_contradiction,
-      look_in: if is_contradiction { [stretch] } else { holes.map(hole => widened(hole, stretch)) },
-      evidence: fragments[reading.earlier[run.start].origin..reading.later[run.end].origin],
+  runs.map(
+    run => gap_of(field, fragments, row, run, reading, starts_within(refuted, run), coverage)
+  )
+}
+
+fn gap_of(
+  field: Field,
+  fragments: [Fragment],
+  row: [Step],
+  run: Run,
+  reading: Reading,
+  is_contradiction: Bool,
+  coverage: Coverage,
+) -> Gap {
+  proved require steps.is_row(row, fragments),
+    any inner: Run { run.contains(inner) and inner.is_broken(row) }
+  proved require not is_contradiction or every past: History { not past.fits(fragments, coverage) }
+  claim result.field == field and is_real(result, fragments, coverage)
+
+  (first, last) = (row[run.start], row[run.end - 1])
+  stretch = stretch_of(row[run.start - 1].span.last, last.span.last)
+  (before, after) = (reading.values_at(run.start), reading.values_at(run.end))
+  holes = coverage.holes(Span { first: first.span.first, last: last.span.last })
+  look_in: List<Stretch> = if is_contradiction {
+    [stretch]
+  } else {
+    holes.map(hole => widened(hole, stretch))
+  }
+
+  proof run_has_change_missing(fragments, row, run)
+  prove row[run.start - 1].precedes(first)
+  prove every time in first.span.first..=last.span.last {
+    is_contradiction
+      or coverage.has(time)
+      or any place in look_in { place.from.micros() <= time <= place.to.micros() }
+  } by {
+    if holes.find_where(hole => hole.first <= time <= hole.last) is some(index) {
+      prove is_contradiction or look_in[index].from.micros() <= time <= look_in[index].to.micros()
     }
-  })
+  }
+
+  entries = fragments[first.start..last.end].map(each => each.fact)
+  Gap {
+    field,
+    stretch,
+    before: before.only(),
+    after: after.only(),
+    missing: missing_between(before, entries, after),
+    is_contradiction,
+    look_in,
+    evidence: fragments[reading.earlier[run.start].origin..reading.later[run.end].origin],
+  }
 }
 
 fn starts_within(runs: [Run], outer: Run) -> Bool {

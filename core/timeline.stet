@@ -1,10 +1,13 @@
 // One field's history, worked out once so that each question is a binary search.
 
+part proofs/timeline
+
 import ./answers { Answer, Conflict }
 import ./chain { Carried, Reading, Run }
 import ./coverage { Coverage, Span }
 import ./facts { Field, Fragment }
 import ./gaps { Gap }
+import ./history { History }
 import ./possible { Possible }
 import ./steps { Step }
 import ./ties { Tie }
@@ -48,13 +51,24 @@ pub fn Timeline.of(
 ) -> Timeline {
   steps.sort(edit fragments)
   row = steps.lay_out(fragments, search_limit)
+  proof chain.row_is_linked(row, fragments)
   breaks = chain.breaks(row)
 
   // A held value needs no declaration, since no change can be missing from inside it.
   is_declared = row.map(step => step.kind == :held or coverage.covers(step.span))
 
   // A break that's declared complete shows that the declaration is wrong there.
-  refuted = chain.joined(breaks.filter(run => not is_declared[run.start..run.end].has(false)))
+  declared_breaks = breaks.filter(run => not is_declared[run.start..run.end].has(false))
+  refuted = chain.joined(declared_breaks)
+  prove every past: History {
+    if past.fits(fragments, coverage) { refuted.is_empty() }
+  } by {
+    declared_steps_are_recorded(past, fragments, coverage, row, is_declared)
+    if declared_breaks.first() is some(run) {
+      chain.break_has_change_missing(past, fragments, row, run)
+    }
+  }
+
   is_trusted = chain.without(is_declared, refuted)
   reading = Reading.of(row, is_trusted)
   doubts = undecided.find(fragments, row, is_declared, is_trusted, reading, coverage, search_limit)

@@ -1,0 +1,81 @@
+// Why a break shows that a change is missing.
+
+part of chain
+
+pub spec fn is_linked(row: [Step]) -> Bool {
+  every index in 1..row.size { row[index].instants.first == row[index - 1].instants.last }
+}
+
+// The time of the value before a step, or after the last.
+pub spec fn instant(row: [Step], point: Int) -> Int {
+  if row.get(point) is some(step) {
+    step.instants.first
+  } else if row.last() is some(last) {
+    last.instants.last
+  } else {
+    0
+  }
+}
+
+spec fn is_finished(past: History, row: [Step], start: Int, end: Int) -> Bool {
+  0 <= start <= end <= row.size
+    and (every index in start..end { row[index].allows(past) })
+    and (end == row.size or row[end].is_bounded(past))
+}
+
+spec fn is_crossed(past: History, row: [Step], start: Int, end: Int) -> Bool {
+  is_finished(past, row, start, end) and (start == 0 or row[start - 1].is_bounded(past))
+}
+
+pub spec fn is_recorded(past: History, fragments: [Fragment], step: Step) -> Bool {
+  step.kind == :held or past.is_recorded_during(fragments, step.span)
+}
+
+pub proof fn row_is_linked(row: [Step], fragments: [Fragment]) {
+  require steps.is_row(row, fragments)
+  claim is_linked(row)
+}
+
+pub proof fn break_has_change_missing(past: History, fragments: [Fragment], row: [Step], run: Run) {
+  require steps.is_row(row, fragments), run.is_broken(row), past.matches_backups(fragments)
+  claim any index in run.start..run.end { not is_recorded(past, fragments, row[index]) }
+
+  if every index in run.start..run.end { is_recorded(past, fragments, row[index]) } {
+    prove every index in run.start..run.end { row[index].allows(past) } by {
+      steps.step_allows_history(row[index], fragments, past)
+    }
+
+    if run.start > 0 {
+      neighbor_is_bounded(past, fragments, row[run.start - 1], row[run.start])
+    }
+
+    if run.end < row.size {
+      neighbor_is_bounded(past, fragments, row[run.end], row[run.end - 1])
+    }
+
+    prove is_crossed(past, row, run.start, run.end)
+  }
+}
+
+// A lull shares a moment with the entries on each side of it.
+proof fn neighbor_is_bounded(past: History, fragments: [Fragment], neighbor: Step, step: Step) {
+  require neighbor.is_in(fragments),
+    step.is_in(fragments),
+    neighbor.precedes(step) or step.precedes(neighbor)
+  require past.matches_backups(fragments), is_recorded(past, fragments, step)
+  claim neighbor.is_bounded(past)
+
+  if neighbor.kind != :lull { steps.step_allows_history(neighbor, fragments, past) }
+}
+
+pub proof fn spans_are_in_order(row: [Step], fragments: [Fragment], first: Int, last: Int) {
+  require steps.is_row(row, fragments), 0 <= first < last < row.size
+  claim row[first].span.first <= row[first].span.last <= row[last].span.first <= row[last].span.last
+
+  decreases last
+  prove row[last - 1].precedes(row[last])
+    and row[last].is_in(fragments)
+    and row[first].is_in(fragments)
+
+  if first < last - 1 { spans_are_in_order(row, fragments, first, last - 1) }
+}
