@@ -9,6 +9,7 @@ import ./core/answers
 import ./core/coverage { Coverage, Layer, Span }
 import ./core/facts
 import ./core/gaps
+import ./core/history { History }
 import ./core/ties
 import ./core/timeline { Findings, Timeline }
 
@@ -53,13 +54,56 @@ pub Refusal is Shown {
 
 pub type Evidence { fragments: Map<Field, Map<Text, Fragment>>, declared: Map<Scope, List<Span>> }
 
-pub fn Evidence.new() -> Evidence { Evidence { fragments: Map(), declared: Map() } }
+spec fn Evidence.about(self, field: Field) -> [Fragment] {
+  if @fragments.get(field) is some(by_id) {
+    by_id.entry_list().map(entry => entry.value)
+  } else {
+    []
+  }
+}
+
+spec fn is_in_scope(field: Field, scope: Scope) -> Bool {
+  match scope {
+    :everything => true
+    :record(record) => record == field.record
+    :fields_named(name) => name == field.name
+    :field(only) => only == field
+  }
+}
+
+spec fn Evidence.is_declared(self, field: Field, time: Int) -> Bool {
+  any scope, spans in @declared { is_in_scope(field, scope) and coverage.includes(spans, time) }
+}
+
+// Whether a field could really have had this history: it has the backups' values, and nothing is
+// missing from the trail where that's declared complete.
+spec fn Evidence.allows(self, field: Field, real: History) -> Bool {
+  real.matches_backups(@about(field)) and every time: Int {
+    if @is_declared(field, time) { real.is_recorded(@about(field), time) }
+  }
+}
+
+pub fn Evidence.new() -> Evidence {
+  claim every field: Field {
+    result.about(field).is_empty() and every time: Int { not result.is_declared(field, time) }
+  }
+
+  Evidence { fragments: Map(), declared: Map() }
+}
 
 // Adds an entry of the trail, or a value from a backup or today's records, in any order.
 //
 // Fields may share an id, as those of one backup do. One field can't have it twice, since an amount
 // that was imported twice would be counted twice.
 pub fn Evidence.add(edit self, id: Str, at: Moment, field: Field, take fact: Fact) fails Refusal {
+  claim if succeeds {
+    @about(field) == (old self).about(field) + [Fragment { id, at, fact: old fact }]
+      and every other: Field { other == field or @about(other) == (old self).about(other) }
+  }
+
+  claim identical(@declared, old @declared)
+  claim if fails { identical(self, old self) }
+
   if is_too_large(fact.old_value()) or is_too_large(fact.new_value()) {
     fail :number_too_large(field, id)
   }
@@ -73,30 +117,80 @@ fn is_too_large(value: Value?) -> Bool { value is some(:number(number)) and Int.
 // Declares that every change stamped from `from` to `to`, including both, is in the trail.
 pub fn Evidence.declare_complete(edit self, from: Moment, to: Moment, scope: Scope = :everything)
     fails Refusal {
+  claim fails == (to < from)
+  claim identical(@fragments, old @fragments)
+  claim every field: Field {
+    every time: Int {
+      @is_declared(field, time)
+        == ((old self).is_declared(field, time)
+          or (is_in_scope(field, scope) and from.micros() <= time <= to.micros()))
+    }
+  }
+
   if to < from { fail :ends_before_start(Stretch { from, to }) }
   @declared.get_or_insert(scope, []).push(Span { first: from.micros(), last: to.micros() })
 }
 
 // Works out the past from the evidence so far. You can add more, and call this again.
 pub fn Evidence.reconstruct(self, search_limit: Size = default_search_limit) -> Past {
+  // In every history that the evidence allows, a known value is the real one, a value that depends
+  // on an order is among those listed, and nothing is called contradicted.
+  claim every field: Field {
+    every real: History {
+      every at: Moment {
+        if result.value_at(field, at) returns answer {
+          if @allows(field, real) { answers.admits(answer.verdict, real.at(at.micros())) }
+        }
+      }
+    }
+  }
+
   var layers = Map<Scope, Frozen<Layer>>()
-  for scope, spans in @declared { layers[scope] = Frozen.of(Layer.of(spans)) }
+  for scope, spans in @declared {
+    invariant every each: Scope {
+      layers.has(each) == (@declared.has(each) and not _rest.has(each))
+    }
+
+    invariant every each, layer in layers {
+      every time: Int { layer.has(time) == coverage.includes(@declared[each], time) }
+    }
+
+    layers[scope] = Frozen.of(Layer.of(spans))
+  }
 
   var timelines = Map<Field, Timeline>(), findings = Findings {}
   fields = @fragments.keys().sorted()
   for field in fields {
-    scopes: List<Scope> = [
-      :everything,
-      :record(field.record),
-      :fields_named(field.name),
-      :field(field),
-    ]
-    coverage = Coverage { layers: scopes.filter_map(scope => copy layers.get(scope)) }
+    invariant every done, timeline in timelines {
+      every real: History {
+        if @allows(done, real) { timeline.allows(real) }
+      }
+    }
+
+    covered = coverage_of(field, layers)
+    prove every time: Int { covered.has(time) == @is_declared(field, time) }
     fragments = @fragments[field].values()
-    timelines[field] = Timeline.of(field, fragments, coverage, search_limit, edit findings)
+    prove fragments == @about(field)
+    timelines[field] = Timeline.of(field, fragments, covered, search_limit, edit findings)
   }
 
   Past { fields, gaps: findings.gaps, ties: findings.ties, disputes: findings.disputes, timelines }
+}
+
+fn coverage_of(field: Field, layers: Map<Scope, Frozen<Layer>>) -> Coverage {
+  // Every declaration that's about the field counts, and no other does.
+  claim every time: Int {
+    result.has(time) == any scope, layer in layers { is_in_scope(field, scope) and layer.has(time) }
+  }
+
+  scopes: List<Scope> = [
+    :everything,
+    :record(field.record),
+    :fields_named(field.name),
+    :field(field),
+  ]
+  prove every scope: Scope { scopes.has(scope) == is_in_scope(field, scope) }
+  Coverage { layers: scopes.filter_map(scope => copy layers.get(scope)) }
 }
 
 // `fields` has every field that there's evidence about, in order of record and then name. What's
@@ -109,9 +203,16 @@ pub type Past {
   timelines: Map<Field, Timeline>,
 }
 
+spec fn Past.allows(self, field: Field, real: History) -> Bool {
+  if @timelines.get(field) is some(timeline) { timeline.allows(real) } else { true }
+}
+
 // Says what a field held after every change that's stamped at or before a moment.
 pub fn Past.value_at(self, field: Field, at: Moment) -> Answer {
   from self
+  claim every real: History {
+    if @allows(field, real) { answers.admits(result.verdict, real.at(at.micros())) }
+  }
 
   timeline = @timelines.get(field)
     else return Answer { verdict: :unknown(:out_of_reach), evidence: [] }

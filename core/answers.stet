@@ -37,6 +37,16 @@ fn alternatives(values: [Value]) -> Text {
 // by id, which says nothing of their order.
 pub data Answer { verdict: Verdict, evidence: [Fragment] }
 
+// Whether a verdict can be right, if this is the value that the field really had.
+pub spec fn admits(verdict: Verdict, real: Value) -> Bool {
+  match verdict {
+    :known(value) => value == real
+    :unknown(:depends_on_order(values)) => values.has(real)
+    :unknown(:out_of_reach | :search_limit_reached) => true
+    :contradicted(_) => false
+  }
+}
+
 // Weighs what the two sides of a moment say of it.
 pub fn judge(earlier: Carried, later: Carried) -> Verdict {
   spec is_disputed = earlier.is_disputed or later.is_disputed

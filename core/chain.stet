@@ -39,7 +39,31 @@ pub fn Reading.of(steps: [Step], is_trusted: [Bool]) -> Reading {
     }
   }
 
-  Reading { earlier: forward(steps, is_trusted), later: backward(steps, is_trusted) }
+  claim every past: History {
+    if is_linked(steps) and trusted_steps_allow(past, steps, is_trusted) {
+      result.allows(past, steps)
+    }
+  }
+
+  reading = Reading { earlier: forward(steps, is_trusted), later: backward(steps, is_trusted) }
+  prove every past: History {
+    if is_linked(steps) and trusted_steps_allow(past, steps, is_trusted) {
+      reading.allows(past, steps)
+    }
+  } by {
+    spec values = range_list(0, steps.size + 1).map(point => past.at(instant(steps, point)))
+    prove every index, step in steps {
+      values[index] == past.at(step.instants.first)
+        and values[index + 1] == past.at(step.instants.last)
+    }
+
+    prove fits(values, steps, is_trusted) and not is_disputed(steps, is_trusted)
+    prove every point in 0..=steps.size {
+      reading.earlier[point].allows(values[point]) and reading.later[point].allows(values[point])
+    }
+  }
+
+  reading
 }
 
 pub fn Reading.values_at(self, point: Size) -> Possible {
@@ -48,6 +72,7 @@ pub fn Reading.values_at(self, point: Size) -> Possible {
 
 fn forward(steps: [Step], is_trusted: [Bool]) -> List<Carried> {
   claim result.size == steps.size + 1
+  claim is_disputed(steps, is_trusted) or every each in result { not each.is_disputed }
   claim every history: List<Value> {
     if fits(history, steps, is_trusted) {
       every point, value in history { result[point].values.has(value) }
@@ -76,6 +101,7 @@ fn forward(steps: [Step], is_trusted: [Bool]) -> List<Carried> {
 
 fn backward(steps: [Step], is_trusted: [Bool]) -> List<Carried> {
   claim result.size == steps.size + 1
+  claim is_disputed(steps, is_trusted) or every each in result { not each.is_disputed }
   claim every history: List<Value> {
     if fits(history, steps, is_trusted) {
       every point, value in history { result[point].values.has(value) }

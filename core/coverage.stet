@@ -12,14 +12,19 @@ pub spec fn includes(spans: [Span], time: Int) -> Bool {
 // The declarations for one scope, merged into spans that are in order and apart.
 pub type Layer { spans: List<Span> }
 
+pub spec fn Layer.has(self, time: Int) -> Bool { includes(@spans, time) }
+
 pub fn Layer.of(declared: [Span]) -> Layer {
-  // Merging covers no time that wasn't declared.
-  claim every time: Int {
-    if includes(result.spans, time) { includes(declared, time) }
-  }
+  // Merging covers exactly the times that were declared.
+  claim every time: Int { result.has(time) == includes(declared, time) }
 
   var spans = List<Span>()
-  for span in declared.sorted_by(each => each.first) {
+  in_order = declared.sorted_by(each => each.first)
+  for index, span in in_order {
+    invariant every time: Int { includes(spans, time) == includes(in_order[..index], time) }
+    invariant spans.is_empty()
+      or every later in in_order[index..] { spans[spans.size - 1].first <= later.first }
+
     if not spans.is_empty() and span.first <= spans[spans.size - 1].last {
       edit latest = spans[spans.size - 1]
       latest.last = max(latest.last, span.last)
@@ -41,7 +46,7 @@ fn Layer.span_from(self, time: Int) -> Span? {
 pub data Coverage { layers: List<Frozen<Layer>> }
 
 pub spec fn Coverage.has(self, time: Int) -> Bool {
-  any layer in @layers { includes(layer.spans, time) }
+  any layer in @layers { layer.has(time) }
 }
 
 // Returns the first time in a span that isn't covered.

@@ -15,7 +15,13 @@ import ./undecided { Undecided }
 
 // `earlier` is the value at the lull's start, `later` is the value at its end, and `position`
 // counts the fragments before it.
-data Lull { span: Span, position: Size, earlier: Carried, later: Carried }
+data Lull {
+  span: Span,
+  instants: ProofOnly<Span>,
+  position: Size,
+  earlier: Carried,
+  later: Carried,
+}
 
 // Moments that are declared complete, where the fragments in `start..end` fail to connect.
 data Clash { moments: Span, conflict: Conflict, start: Size, end: Size }
@@ -49,7 +55,18 @@ pub fn Timeline.of(
   search_limit: Size,
   edit findings: Findings,
 ) -> Timeline {
+  claim every past: History {
+    if past.fits(old fragments, old coverage) { result.allows(past) }
+  }
+
+  spec given = fragments
   steps.sort(edit fragments)
+  prove every past: History {
+    if past.fits(given, coverage) { past.fits(fragments, coverage) }
+  } by {
+    history.listing_is_ignored(past, given, fragments)
+  }
+
   row = steps.lay_out(fragments, search_limit)
   proof chain.row_is_linked(row, fragments)
   breaks = chain.breaks(row)
@@ -71,6 +88,17 @@ pub fn Timeline.of(
 
   is_trusted = chain.without(is_declared, refuted)
   reading = Reading.of(row, is_trusted)
+  prove every past: History {
+    if past.fits(fragments, coverage) { reading.allows(past, row) }
+  } by {
+    declared_steps_are_recorded(past, fragments, coverage, row, is_declared)
+    prove every index, step in row {
+      if is_trusted[index] { step.allows(past) }
+    } by {
+      steps.step_allows_history(step, fragments, past)
+    }
+  }
+
   doubts = undecided.find(fragments, row, is_declared, is_trusted, reading, coverage, search_limit)
 
   findings.gaps += gaps.describe(field, fragments, row, breaks, refuted, coverage)
@@ -95,15 +123,50 @@ pub fn Timeline.of(
   }
 
   clashes = refuted.flat_map(run => clashes_in(run, row, reading))
-  Timeline { fragments, coverage, lulls: lulls_of(row, reading), clashes, doubts }
+  Timeline {
+    fragments,
+    coverage,
+    lulls: lulls_of(row, reading, proof_only(fragments)),
+    clashes,
+    doubts,
+  }
 }
 
-fn lulls_of(row: [Step], reading: Reading) -> List<Lull> {
+fn lulls_of(row: [Step], reading: Reading, fragments: ProofOnly<List<Fragment>>) -> List<Lull> {
+  proved require steps.is_row(row, fragments)
+  claim are_lulls_in(result, fragments)
+  claim every past: History {
+    if reading.allows(past, row) {
+      every lull in result { lull.allows(past) }
+    }
+  }
+
   var lulls = List<Lull>()
   for index, step in row {
+    invariant are_lulls_in(lulls, fragments)
+    invariant if index == 0 {
+      lulls.is_empty()
+    } else {
+      lulls.size > 0 and lulls[lulls.size - 1].span.last == row[index - 1].span.last
+    }
+
+    invariant every past: History {
+      if reading.allows(past, row) {
+        every lull in lulls { lull.allows(past) }
+      }
+    }
+
+    prove step.is_in(fragments)
+    prove index == 0 or (row[index - 1].precedes(step) and row[index - 1].is_in(fragments))
     if step.kind != :lull { continue }
     (earlier, later) = (reading.earlier[index], reading.later[index + 1])
-    lulls.push(Lull { span: step.span, position: step.start, earlier, later })
+    lulls.push(Lull {
+      span: step.span,
+      instants: step.instants,
+      position: step.start,
+      earlier,
+      later,
+    })
   }
 
   lulls
@@ -130,6 +193,10 @@ fn clashes_in(run: Run, row: [Step], reading: Reading) -> List<Clash> {
 }
 
 pub fn Timeline.value_at(self, at: Moment) -> Answer {
+  claim every past: History {
+    if @allows(past) { answers.admits(result.verdict, past.at(at.micros())) }
+  }
+
   time = at.micros()
   if @clash_at(time) is some(clash) {
     evidence = @fragments[clash.start..clash.end]
@@ -139,6 +206,18 @@ pub fn Timeline.value_at(self, at: Moment) -> Answer {
   index = @lulls.partition_point(each => each.span.last <= time)
   lull = @lulls[index]
   (earlier, later) = lull.sides_of(time, @coverage)
+  prove every past: History {
+    if @allows(past) {
+      earlier.values.has(past.at(time))
+        and later.values.has(past.at(time))
+        and not earlier.is_disputed
+        and not later.is_disputed
+    }
+  } by {
+    prove lull.instants.first <= time <= lull.instants.last
+    reaches_across_declared(past, self, lull, time)
+  }
+
   verdict = answers.judge(earlier, later)
   if verdict is not :contradicted(_) and undecided.at(@doubts, time) is some(doubt) {
     (start, end) = @nearest_evidence(index)
@@ -179,6 +258,9 @@ fn Lull.sides_of(self, time: Int, coverage: Coverage) -> (Carried, Carried) {
   claim result.1.values.unlisted == :anything
     or (identical(result.1, @later)
       and every passed in time + 1..=@span.last { coverage.has(passed) })
+
+  claim (@earlier.is_disputed or not result.0.is_disputed)
+    and (@later.is_disputed or not result.1.is_disputed)
 
   silent = Carried.silent(@position)
 

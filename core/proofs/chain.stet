@@ -79,3 +79,22 @@ pub proof fn spans_are_in_order(row: [Step], fragments: [Fragment], first: Int, 
 
   if first < last - 1 { spans_are_in_order(row, fragments, first, last - 1) }
 }
+
+spec fn is_disputed(steps: [Step], is_trusted: [Bool]) -> Bool {
+  any index, step in steps { step.caveat == :disputed and is_trusted.get(index) == true }
+}
+
+pub spec fn trusted_steps_allow(past: History, row: [Step], is_trusted: [Bool]) -> Bool {
+  is_trusted.size == row.size and every index, step in row {
+    if is_trusted[index] { step.allows(past) }
+  }
+}
+
+pub spec fn Carried.allows(self, value: Value) -> Bool { @values.has(value) and not @is_disputed }
+
+pub spec fn Reading.allows(self, past: History, row: [Step]) -> Bool {
+  @earlier.size == row.size + 1 and @later.size == row.size + 1 and every index, step in row {
+    @earlier[index].allows(past.at(step.instants.first))
+      and @later[index + 1].allows(past.at(step.instants.last))
+  }
+}

@@ -22,3 +22,50 @@ proof fn declared_steps_are_recorded(
     if is_declared[index] { chain.is_recorded(past, fragments, step) }
   }
 }
+
+spec fn Lull.allows(self, past: History) -> Bool {
+  @earlier.allows(past.at(@instants.first)) and @later.allows(past.at(@instants.last))
+}
+
+spec fn Lull.is_in(self, fragments: [Fragment]) -> Bool {
+  @span.first - 1 <= @instants.first
+    and @span.last - 1 <= @instants.last <= @span.last
+    and history.is_quiet(fragments, @instants.first, @instants.last)
+}
+
+spec fn are_lulls_in(lulls: [Lull], fragments: [Fragment]) -> Bool {
+  every index, lull in lulls {
+    lull.is_in(fragments)
+      and lull.instants.first
+        == if index == 0 { Int.min_value() } else { lulls[index - 1].span.last }
+  }
+}
+
+// Whether a history fits the evidence, and nothing that was worked out rules it out.
+pub spec fn Timeline.allows(self, past: History) -> Bool {
+  past.fits(@fragments, @coverage)
+    and @clashes.is_empty()
+    and are_lulls_in(@lulls, @fragments)
+    and every lull in @lulls { lull.allows(past) }
+}
+
+proof fn reaches_across_declared(past: History, timeline: Timeline, lull: Lull, time: Int) {
+  require past.fits(timeline.fragments, timeline.coverage), lull.is_in(timeline.fragments)
+  require lull.instants.first <= time <= lull.instants.last
+
+  spec is_declared_since = every passed in lull.span.first..=time { timeline.coverage.has(passed) }
+  spec is_declared_until = every passed in time + 1..=lull.span.last {
+    timeline.coverage.has(passed)
+  }
+
+  claim if is_declared_since { past.at(time) == past.at(lull.instants.first) }
+  claim if is_declared_until { past.at(time) == past.at(lull.instants.last) }
+
+  if is_declared_since {
+    history.stays_while_quiet(past, timeline.fragments, lull.instants.first, time)
+  }
+
+  if is_declared_until {
+    history.stays_while_quiet(past, timeline.fragments, time, lull.instants.last)
+  }
+}
