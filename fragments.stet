@@ -161,9 +161,9 @@ pub fn Evidence.reconstruct(self, search_limit: Size = default_search_limit) -> 
   var timelines = Map<Field, Timeline>(), findings = Findings {}
   fields = @fragments.keys().sorted()
   for field in fields {
-    invariant every done, timeline in timelines {
+    invariant every done, built in timelines {
       every real: History {
-        if @allows(done, real) { timeline.allows(real) }
+        if @allows(done, real) { built.allows(real) }
       }
     }
 
@@ -171,7 +171,11 @@ pub fn Evidence.reconstruct(self, search_limit: Size = default_search_limit) -> 
     prove every time: Int { covered.has(time) == @is_declared(field, time) }
     fragments = @fragments[field].values()
     prove fragments == @about(field)
-    timelines[field] = Timeline.of(field, fragments, covered, search_limit, edit findings)
+    (timeline, found) = Timeline.of(field, fragments, covered, search_limit)
+    timelines[field] = timeline
+    findings.gaps += found.gaps
+    findings.ties += found.ties
+    findings.disputes += found.disputes
   }
 
   Past { fields, gaps: findings.gaps, ties: findings.ties, disputes: findings.disputes, timelines }

@@ -241,6 +241,7 @@ pub fn joined(runs: [Run]) -> List<Run> {
 pub fn without(take is_trusted: List<Bool>, runs: [Run]) -> List<Bool> {
   claim result.size == (old is_trusted).size
   claim every index, is_kept in result { not is_kept or (old is_trusted)[index] }
+  claim if runs.is_empty() { result == old is_trusted }
 
   for run in runs {
     for index in run.start..run.end { is_trusted[index] = false }

@@ -8,6 +8,7 @@ import ./facts { Fact, Field, Fragment, Stretch, Value }
 import ./history { History }
 import ./possible { Possible }
 import ./steps { Step }
+import ./survey { Survey }
 
 // `amount` is the sum of the missing changes. It's `ambiguous` if it depends on the order of
 // entries that share a timestamp, or on which of two backups is right.
@@ -72,25 +73,23 @@ pub spec fn is_real(gap: Gap, fragments: [Fragment], coverage: Coverage) -> Bool
   }
 }
 
-// Describes the gaps that these breaks make. `refuted` has the ones that are declared complete.
+// Describes the gaps that a survey's breaks make.
 pub fn describe(
   field: Field,
   fragments: [Fragment],
-  row: [Step],
-  breaks: [Run],
-  refuted: [Run],
+  survey: Survey,
   coverage: Coverage,
 ) -> List<Gap> {
-  proved require steps.is_row(row, fragments), every run in breaks { run.is_broken(row) }
-  proved require refuted.is_empty() or every past: History { not past.fits(fragments, coverage) }
+  proved require survey.is_of(fragments, coverage)
   claim every gap in result { gap.field == field and is_real(gap, fragments, coverage) }
 
-  if breaks.is_empty() { return [] }
-  runs = chain.joined(breaks)
+  if survey.breaks.is_empty() { return [] }
+  row = survey.row
+  runs = chain.joined(survey.breaks)
   reading = Reading.of(row, chain.without(List.filled(row.size, true), runs))
-  runs.map(
-    run => gap_of(field, fragments, row, run, reading, starts_within(refuted, run), coverage)
-  )
+  runs.map(run => {
+    gap_of(field, fragments, row, run, reading, starts_within(survey.refuted, run), coverage)
+  })
 }
 
 fn gap_of(

@@ -10,6 +10,7 @@ import ./gaps { Gap }
 import ./history { History }
 import ./possible { Possible }
 import ./steps { Step }
+import ./survey { Survey }
 import ./ties { Tie }
 import ./undecided { Undecided }
 
@@ -53,10 +54,9 @@ pub fn Timeline.of(
   take fragments: List<Fragment>,
   take coverage: Coverage,
   search_limit: Size,
-  edit findings: Findings,
-) -> Timeline {
+) -> (Timeline, Findings) {
   claim every past: History {
-    if past.fits(old fragments, old coverage) { result.allows(past) }
+    if past.fits(old fragments, old coverage) { result.0.allows(past) }
   }
 
   spec given = fragments
@@ -67,69 +67,52 @@ pub fn Timeline.of(
     history.listing_is_ignored(past, given, fragments)
   }
 
-  row = steps.lay_out(fragments, search_limit)
-  proof chain.row_is_linked(row, fragments)
-  breaks = chain.breaks(row)
-
-  // A held value needs no declaration, since no change can be missing from inside it.
-  is_declared = row.map(step => step.kind == :held or coverage.covers(step.span))
-
-  // A break that's declared complete shows that the declaration is wrong there.
-  declared_breaks = breaks.filter(run => not is_declared[run.start..run.end].has(false))
-  refuted = chain.joined(declared_breaks)
-  prove every past: History {
-    if past.fits(fragments, coverage) { refuted.is_empty() }
-  } by {
-    declared_steps_are_recorded(past, fragments, coverage, row, is_declared)
-    if declared_breaks.first() is some(run) {
-      chain.break_has_change_missing(past, fragments, row, run)
-    }
+  survey = Survey.of(fragments, coverage, search_limit)
+  doubts = undecided.find(fragments, survey, coverage, search_limit)
+  findings = Findings {
+    gaps: gaps.describe(field, fragments, survey, coverage),
+    ties: ties_in(field, fragments, survey, doubts, search_limit),
+    disputes: disputes_in(field, fragments, survey.row),
   }
 
-  is_trusted = chain.without(is_declared, refuted)
-  reading = Reading.of(row, is_trusted)
-  prove every past: History {
-    if past.fits(fragments, coverage) { reading.allows(past, row) }
-  } by {
-    declared_steps_are_recorded(past, fragments, coverage, row, is_declared)
-    prove every index, step in row {
-      if is_trusted[index] { step.allows(past) }
-    } by {
-      steps.step_allows_history(step, fragments, past)
-    }
-  }
+  lulls = lulls_of(survey.row, survey.reading, proof_only(fragments))
+  clashes = survey.refuted.flat_map(run => clashes_in(run, survey.row, survey.reading))
+  (Timeline { fragments, coverage, lulls, clashes, doubts }, findings)
+}
 
-  doubts = undecided.find(fragments, row, is_declared, is_trusted, reading, coverage, search_limit)
-
-  findings.gaps += gaps.describe(field, fragments, row, breaks, refuted, coverage)
-  for index, step in row {
+fn ties_in(
+  field: Field,
+  fragments: [Fragment],
+  survey: Survey,
+  doubts: [Undecided],
+  search_limit: Size,
+) -> List<Tie> {
+  var found = List<Tie>()
+  for index, step in survey.row {
     group = fragments[step.start..step.end]
-    if step.kind == :entries and group.size > 1 {
-      (before, after) = (reading.earlier[index].values, reading.later[index + 1].values)
-      order = if is_declared[index] and not is_trusted[index] {
-        :none_fits
-      } else if step.caveat == :unsearched or undecided.has_step(doubts, index) {
-        :search_limit_reached
-      } else if is_declared[index] {
-        ties.order_of(group, before, after, search_limit)
-      } else {
-        ties.order_if_complete(group, search_limit)
-      }
-
-      findings.ties.push(Tie { field, at: group[0].at, entries: group, order })
-    } else if step.caveat == :disputed {
-      findings.disputes.push(Dispute { field, at: group[0].at, evidence: group })
+    if step.kind != :entries or group.size == 1 { continue }
+    order = if survey.is_declared[index] and not survey.is_trusted[index] {
+      :none_fits
+    } else if step.caveat == :unsearched or undecided.has_step(doubts, index) {
+      :search_limit_reached
+    } else if survey.is_declared[index] {
+      (before, after) = (survey.reading.earlier[index], survey.reading.later[index + 1])
+      ties.order_of(group, before.values, after.values, search_limit)
+    } else {
+      ties.order_if_complete(group, search_limit)
     }
+
+    found.push(Tie { field, at: group[0].at, entries: group, order })
   }
 
-  clashes = refuted.flat_map(run => clashes_in(run, row, reading))
-  Timeline {
-    fragments,
-    coverage,
-    lulls: lulls_of(row, reading, proof_only(fragments)),
-    clashes,
-    doubts,
-  }
+  found
+}
+
+fn disputes_in(field: Field, fragments: [Fragment], row: [Step]) -> List<Dispute> {
+  row.filter_map(step => {
+    if step.caveat != :disputed { return none }
+    Dispute { field, at: fragments[step.start].at, evidence: fragments[step.start..step.end] }
+  })
 }
 
 fn lulls_of(row: [Step], reading: Reading, fragments: ProofOnly<List<Fragment>>) -> List<Lull> {

@@ -7,8 +7,7 @@ fn complete_between(first: Int, last: Int, facts: [(Int, Fact)]) -> Timeline {
   layer = Layer.of([Span { first: at(first).micros(), last: at(last).micros() }])
   fragments = facts.map(((second, fact)) => Fragment { id: "{second}", at: at(second), fact })
   coverage = Coverage { layers: [Frozen.of(layer)] }
-  var findings = Findings {}
-  Timeline.of(Field { record: "a", name: "b" }, fragments, coverage, 1000, edit findings)
+  Timeline.of(Field { record: "a", name: "b" }, fragments, coverage, 1000).0
 }
 
 test "a value reaches to the very ends of the complete stretch, and no further" {

@@ -2,11 +2,12 @@
 //
 // Such a tie's effect allows more than its orders do, so values may only seem to connect over it.
 
-import ./chain { Reading, Run }
+import ./chain { Run }
 import ./coverage { Coverage, Span }
 import ./facts { Fragment }
 import ./search { Budget }
 import ./steps { Step }
+import ./survey { Survey }
 import ./walk
 
 // Steps whose answers a higher search limit could overturn. `moments` are those that they reach,
@@ -15,19 +16,16 @@ pub data Undecided { run: Run, moments: Span, start: Size, end: Size }
 
 pub fn find(
   fragments: [Fragment],
-  row: [Step],
-  is_declared: [Bool],
-  is_trusted: [Bool],
-  reading: Reading,
+  survey: Survey,
   coverage: Coverage,
   search_limit: Size,
 ) -> List<Undecided> {
+  row = survey.row
   var found = List<Undecided>()
-  for run in around_unsearched(row, is_declared) {
+  for run in around_unsearched(row, survey.is_declared) {
     is_confirmed = every index in run.start..run.end {
-      is_trusted[index]
-        and (row[index].caveat != :unsearched
-          or has_order(fragments[row[index].start..row[index].end], reading, index, search_limit))
+      survey.is_trusted[index]
+        and (row[index].caveat != :unsearched or has_order(fragments, survey, index, search_limit))
     }
 
     if is_confirmed { continue }
@@ -58,13 +56,12 @@ fn is_anchor(step: Step) -> Bool {
 
 // If every history has the same values on either side of a tie, one order between those shows that
 // its effect has let in no history too many.
-fn has_order(tie: [Fragment], reading: Reading, index: Size, search_limit: Size) -> Bool {
-  first = reading.values_at(index).only() else return false
-  last = reading.values_at(index + 1).only() else return false
+fn has_order(fragments: [Fragment], survey: Survey, index: Size, search_limit: Size) -> Bool {
+  first = survey.reading.values_at(index).only() else return false
+  last = survey.reading.values_at(index + 1).only() else return false
+  entries = fragments[survey.row[index].start..survey.row[index].end].map(entry => entry.fact)
   var budget = Budget { steps: search_limit }
-  walk.connects(tie.map(entry => entry.fact), first, last, edit budget) catch search.OverBudget {} {
-    false
-  }
+  walk.connects(entries, first, last, edit budget) catch search.OverBudget {} { false }
 }
 
 // A run reaches into a lull beside it as far as that's declared complete.

@@ -1,0 +1,76 @@
+// One field's steps, which of them to trust, and what the trusted ones say.
+
+import ./chain { Reading, Run }
+import ./coverage { Coverage }
+import ./facts { Fragment }
+import ./history { History }
+import ./steps { Step }
+
+// `refuted` has the breaks that are declared complete, which show that the declaration is wrong
+// there. A step is trusted if it's declared complete and isn't in one of those.
+pub data Survey {
+  row: List<Step>,
+  breaks: List<Run>,
+  refuted: List<Run>,
+  is_declared: List<Bool>,
+  is_trusted: List<Bool>,
+  reading: Reading,
+}
+
+pub spec fn Survey.is_of(self, fragments: [Fragment], coverage: Coverage) -> Bool {
+  steps.is_row(@row, fragments)
+    and marks_declared(@is_declared, @row, coverage)
+    and (every run in @breaks { run.is_broken(@row) })
+    and every past: History {
+      if past.fits(fragments, coverage) {
+        @refuted.is_empty() and @is_trusted == @is_declared and @reading.allows(past, @row)
+      }
+    }
+}
+
+spec fn marks_declared(is_declared: [Bool], row: [Step], coverage: Coverage) -> Bool {
+  is_declared.size == row.size and every index, step in row {
+    if is_declared[index] {
+      step.kind == :held or every time in step.span.first..=step.span.last { coverage.has(time) }
+    }
+  }
+}
+
+pub fn Survey.of(fragments: [Fragment], coverage: Coverage, search_limit: Size) -> Survey {
+  proved require steps.is_in_order(fragments)
+  claim result.is_of(fragments, coverage)
+
+  row = steps.lay_out(fragments, search_limit)
+  proof chain.row_is_linked(row, fragments)
+  breaks = chain.breaks(row)
+
+  // A held value needs no declaration, since no change can be missing from inside it.
+  is_declared = row.map(step => step.kind == :held or coverage.covers(step.span))
+  declared_breaks = breaks.filter(run => not is_declared[run.start..run.end].has(false))
+  refuted = chain.joined(declared_breaks)
+  is_trusted = chain.without(is_declared, refuted)
+  reading = Reading.of(row, is_trusted)
+
+  prove every past: History {
+    if past.fits(fragments, coverage) {
+      refuted.is_empty() and is_trusted == is_declared and reading.allows(past, row)
+    }
+  } by {
+    prove every index, step in row {
+      if is_declared[index] { chain.is_recorded(past, fragments, step) }
+    }
+
+    if declared_breaks.first() is some(run) {
+      chain.break_has_change_missing(past, fragments, row, run)
+    }
+
+    prove refuted.is_empty()
+    prove every index, step in row {
+      if is_trusted[index] { step.allows(past) }
+    } by {
+      steps.step_allows_history(step, fragments, past)
+    }
+  }
+
+  Survey { row, breaks, refuted, is_declared, is_trusted, reading }
+}
