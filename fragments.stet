@@ -131,6 +131,30 @@ pub fn Evidence.declare_complete(edit self, from: Moment, to: Moment, scope: Sco
   @declared.get_or_insert(scope, []).push(Span { first: from.micros(), last: to.micros() })
 }
 
+// No gap is false. Every history that has the backups' values has a change missing from its
+// stretch. If the declarations are right too, it's no contradiction, and one is missing where it
+// says to look.
+spec fn Evidence.bears_out_gap(self, gap: Gap) -> Bool {
+  given = @about(gap.field)
+  every real: History {
+    (if real.matches_backups(given) { gaps.is_missing_change(real, given, gap.stretch) })
+      and if @allows(gap.field, real) {
+        not gap.is_contradiction
+          and any place in gap.look_in { gaps.is_missing_change(real, given, place) }
+      }
+  }
+}
+
+// No tie is silently ordered. It's only settled if its timestamp is declared complete, and no
+// history that the evidence allows has another order.
+spec fn Evidence.bears_out_tie(self, tie: Tie) -> Bool {
+  ties.has_all_entries(tie, @about(tie.field))
+    and (tie.order is not :settled(_) or @is_declared(tie.field, tie.at.micros()))
+    and every real: History {
+      if @allows(tie.field, real) { ties.is_true_of(tie, real) }
+    }
+}
+
 // Works out the past from the evidence so far. You can add more, and call this again.
 pub fn Evidence.reconstruct(self, search_limit: Size = default_search_limit) -> Past {
   // In every history that the evidence allows, a known value is the real one, a value that depends
@@ -144,6 +168,12 @@ pub fn Evidence.reconstruct(self, search_limit: Size = default_search_limit) -> 
       }
     }
   }
+
+  claim every gap in result.gaps { @bears_out_gap(gap) }
+  claim every tie in result.ties { @bears_out_tie(tie) }
+
+  // Entries that share a timestamp are always reported as a tie.
+  claim every field: Field { ties.are_all_listed(result.ties, field, @about(field)) }
 
   var layers = Map<Scope, Frozen<Layer>>()
   for scope, spans in @declared {
@@ -160,7 +190,13 @@ pub fn Evidence.reconstruct(self, search_limit: Size = default_search_limit) -> 
 
   var timelines = Map<Field, Timeline>(), findings = Findings {}
   fields = @fragments.keys().sorted()
-  for field in fields {
+  for index, field in fields {
+    invariant every gap in findings.gaps { @bears_out_gap(gap) }
+    invariant every tie in findings.ties { @bears_out_tie(tie) }
+    invariant every done in fields[..index] {
+      ties.are_all_listed(findings.ties, done, @about(done))
+    }
+
     invariant every done, built in timelines {
       every real: History {
         if @allows(done, real) { built.allows(real) }
@@ -171,7 +207,10 @@ pub fn Evidence.reconstruct(self, search_limit: Size = default_search_limit) -> 
     prove every time: Int { covered.has(time) == @is_declared(field, time) }
     fragments = @fragments[field].values()
     prove fragments == @about(field)
+    prove every real: History { @allows(field, real) == real.fits(fragments, covered) }
     (timeline, found) = Timeline.of(field, fragments, covered, search_limit)
+    prove every gap in found.gaps { @bears_out_gap(gap) }
+    prove every tie in found.ties { @bears_out_tie(tie) }
     timelines[field] = timeline
     findings.gaps += found.gaps
     findings.ties += found.ties

@@ -2,8 +2,10 @@
 
 part proofs/ties
 
+import ./coverage { Coverage }
 import ./effect { Effect }
 import ./facts { Fact, Field, Fragment, Value }
+import ./history { History }
 import ./possible { Possible }
 import ./replay { Replay }
 import ./search { Budget }
@@ -67,6 +69,38 @@ pub spec fn admits(order: Order, plan: Arrangement, entries: [Fragment]) -> Bool
       }
     :none_fits => false
     :ambiguous | :search_limit_reached => true
+  }
+}
+
+// Whether a tie's finding leaves room for each order that takes a history over its timestamp.
+pub spec fn is_true_of(tie: Tie, past: History) -> Bool {
+  every plan: Arrangement {
+    if plan.connects(tie.entries.map(entry => entry.fact))
+        and plan.first() == past.at(tie.at.micros() - 1)
+        and plan.last() == past.at(tie.at.micros()) {
+      admits(tie.order, plan, tie.entries)
+    }
+  }
+}
+
+pub spec fn has_all_entries(tie: Tie, fragments: [Fragment]) -> Bool {
+  is_permutation(tie.entries, fragments.filter(each => history.is_entry_at(each, tie.at.micros())))
+}
+
+pub spec fn is_real(tie: Tie, fragments: [Fragment], coverage: Coverage) -> Bool {
+  has_all_entries(tie, fragments)
+    and (tie.order is not :settled(_) or coverage.has(tie.at.micros()))
+    and every past: History {
+      if past.fits(fragments, coverage) { is_true_of(tie, past) }
+    }
+}
+
+// Whether there's a tie for each timestamp that entries share.
+pub spec fn are_all_listed(found: [Tie], field: Field, fragments: [Fragment]) -> Bool {
+  every time: Int {
+    if history.entries_at(fragments, time).size > 1 {
+      any tie in found { tie.field == field and tie.at.micros() == time }
+    }
   }
 }
 

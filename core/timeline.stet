@@ -49,6 +49,21 @@ pub Dispute is Shown {
 // What the fields' histories show to be missing or in doubt.
 pub data Findings { gaps: List<Gap> = [], ties: List<Tie> = [], disputes: List<Dispute> = [] }
 
+pub spec fn Findings.is_true_to(
+  self,
+  field: Field,
+  fragments: [Fragment],
+  coverage: Coverage,
+) -> Bool {
+  (every gap in @gaps {
+    gap.field == field and gaps.is_real(gap, fragments, coverage)
+  })
+    and (every tie in @ties {
+      tie.field == field and ties.is_real(tie, fragments, coverage)
+    })
+    and ties.are_all_listed(@ties, field, fragments)
+}
+
 pub fn Timeline.of(
   field: Field,
   take fragments: List<Fragment>,
@@ -58,6 +73,8 @@ pub fn Timeline.of(
   claim every past: History {
     if past.fits(old fragments, old coverage) { result.0.allows(past) }
   }
+
+  claim result.1.is_true_to(field, old fragments, old coverage)
 
   spec given = fragments
   steps.sort(edit fragments)
@@ -71,10 +88,11 @@ pub fn Timeline.of(
   doubts = undecided.find(fragments, survey, coverage, search_limit)
   findings = Findings {
     gaps: gaps.describe(field, fragments, survey, coverage),
-    ties: ties_in(field, fragments, survey, doubts, search_limit),
+    ties: ties_in(field, fragments, survey, proof_only(coverage), doubts, search_limit),
     disputes: disputes_in(field, fragments, survey.row),
   }
 
+  proof listing_changes_no_finding(findings, field, given, fragments, coverage)
   lulls = lulls_of(survey.row, survey.reading, proof_only(fragments))
   clashes = survey.refuted.flat_map(run => clashes_in(run, survey.row, survey.reading))
   (Timeline { fragments, coverage, lulls, clashes, doubts }, findings)
@@ -84,11 +102,29 @@ fn ties_in(
   field: Field,
   fragments: [Fragment],
   survey: Survey,
+  coverage: ProofOnly<Coverage>,
   doubts: [Undecided],
   search_limit: Size,
 ) -> List<Tie> {
+  proved require survey.is_of(fragments, coverage)
+  claim every tie in result {
+    tie.field == field and ties.is_real(tie, fragments, coverage)
+  }
+
+  claim ties.are_all_listed(result, field, fragments)
+
   var found = List<Tie>()
   for index, step in survey.row {
+    invariant every tie in found {
+      tie.field == field and ties.is_real(tie, fragments, coverage)
+    }
+
+    invariant every done in survey.row[..index] {
+      if done.kind == :entries and done.end - done.start > 1 {
+        any tie in found { tie.at.micros() == done.span.last }
+      }
+    }
+
     group = fragments[step.start..step.end]
     if step.kind != :entries or group.size == 1 { continue }
     order = if survey.is_declared[index] and not survey.is_trusted[index] {
@@ -102,7 +138,25 @@ fn ties_in(
       ties.order_if_complete(group, search_limit)
     }
 
-    found.push(Tie { field, at: group[0].at, entries: group, order })
+    tie = Tie { field, at: group[0].at, entries: group, order }
+    proof steps.group_is_entries(step, fragments)
+    prove tie.at.micros() == step.span.last == step.instants.last == step.instants.first + 1
+    prove ties.has_all_entries(tie, fragments)
+    prove every past: History {
+      if past.fits(fragments, coverage) { ties.is_true_of(tie, past) }
+    }
+
+    found.push(tie)
+  }
+
+  prove every time: Int {
+    if history.entries_at(fragments, time).size > 1 {
+      any step in survey.row {
+        step.kind == :entries and step.end - step.start > 1 and step.span.last == time
+      }
+    }
+  } by {
+    steps.entries_have_step(survey.row, fragments, time)
   }
 
   found

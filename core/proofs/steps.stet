@@ -192,3 +192,45 @@ pub proof fn group_is_entries(step: Step, fragments: [Fragment]) {
   prove fragments[step.end..].filter(fragment => history.is_entry_at(fragment, time)).size == 0
   filter_all(group, fragment => history.is_entry_at(fragment, time))
 }
+
+// Returns the index of the step that has a fragment, among those up to `last`.
+pub spec fn step_with(row: [Step], position: Int, last: Int) -> Int {
+  decreases last
+
+  if last <= 0 or last >= row.size or row[last].start <= position {
+    last
+  } else {
+    step_with(row, position, last - 1)
+  }
+}
+
+pub proof fn fragment_has_step(row: [Step], fragments: [Fragment], position: Int, last: Int) {
+  require is_row(row, fragments), 0 <= last < row.size, 0 <= position < row[last].end
+
+  spec index = step_with(row, position, last)
+  claim 0 <= index <= last and row[index].start <= position < row[index].end
+
+  decreases last
+
+  if row[last].start > position {
+    prove row[last - 1].precedes(row[last])
+    fragment_has_step(row, fragments, position, last - 1)
+  }
+}
+
+pub proof fn entries_have_step(row: [Step], fragments: [Fragment], time: Int) {
+  require is_row(row, fragments), history.entries_at(fragments, time).size > 0
+  claim any step in row {
+    step.kind == :entries
+      and step.span.last == time
+      and step.end - step.start == history.entries_at(fragments, time).size
+  }
+
+  if fragments.find_where(fragment => history.is_entry_at(fragment, time)) is some(position) {
+    fragment_has_step(row, fragments, position, row.size - 1)
+    spec step = row[step_with(row, position, row.size - 1)]
+    prove step.is_in(fragments)
+    prove rank(fragments[position]) == step.rank()
+    group_is_entries(step, fragments)
+  }
+}

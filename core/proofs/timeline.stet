@@ -48,3 +48,50 @@ proof fn reaches_across_declared(past: History, timeline: Timeline, lull: Lull, 
     history.stays_while_quiet(past, timeline.fragments, time, lull.instants.last)
   }
 }
+
+proof fn listing_changes_no_finding(
+  findings: Findings,
+  field: Field,
+  given: [Fragment],
+  listed: [Fragment],
+  coverage: Coverage,
+) {
+  require is_permutation(listed, given), findings.is_true_to(field, listed, coverage)
+  claim findings.is_true_to(field, given, coverage)
+
+  prove every gap in findings.gaps {
+    every past: History {
+      if past.matches_backups(given) { gaps.is_true_of(gap, past, given, coverage) }
+    }
+  } by {
+    history.listing_is_ignored(past, given, listed)
+    prove gaps.is_true_of(gap, past, listed, coverage)
+    prove if past.fits(given, coverage) { past.fits(listed, coverage) }
+  }
+
+  prove every tie in findings.ties { ties.is_real(tie, given, coverage) } by {
+    spec time = tie.at.micros()
+    prove ties.is_real(tie, listed, coverage)
+    permutation_filter(listed, given, each => history.is_entry_at(each, time))
+    permutation_transitive(
+      tie.entries,
+      listed.filter(each => history.is_entry_at(each, time)),
+      given.filter(each => history.is_entry_at(each, time)),
+    )
+    prove every past: History {
+      if past.fits(given, coverage) { past.fits(listed, coverage) }
+    } by {
+      history.listing_is_ignored(past, given, listed)
+    }
+  }
+
+  prove every time: Int {
+    history.entries_at(given, time).size == history.entries_at(listed, time).size
+  } by {
+    permutation_filter(listed, given, each => history.is_entry_at(each, time))
+    permutation_size(
+      listed.filter(each => history.is_entry_at(each, time)),
+      given.filter(each => history.is_entry_at(each, time)),
+    )
+  }
+}
