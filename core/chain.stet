@@ -157,6 +157,9 @@ pub spec fn Run.is_broken(self, row: [Step]) -> Bool {
 
 pub spec fn Run.contains(self, other: Run) -> Bool { @start <= other.start and other.end <= @end }
 
+// Two steps that state values, which the amounts between them don't lead from one to the other.
+pub spec data Mismatch { opening: Int, closing: Int, first: Value, last: Value }
+
 // Returns each run that must have a change missing, and has no shorter such run inside it. They're
 // in order, and may overlap.
 pub fn breaks(steps: [Step]) -> List<Run> {
@@ -164,8 +167,18 @@ pub fn breaks(steps: [Step]) -> List<Run> {
     every run in result { run.is_broken(steps) }
   }
 
+  claim every mismatch: Mismatch {
+    if mismatch.is_in(steps) { mismatch.is_found(result) }
+  }
+
   var found = List<Run>(), resume_at = 0
   while end_of_break(steps, resume_at) is some(end) {
+    invariant every mismatch: Mismatch {
+      if mismatch.is_in(steps) {
+        mismatch.is_found(found) or resume_at <= mismatch.opening + 1
+      }
+    }
+
     start = start_of_break(steps, end)
     found.push(Run { start, end })
     resume_at = start + 1
@@ -175,9 +188,31 @@ pub fn breaks(steps: [Step]) -> List<Run> {
 }
 
 fn end_of_break(steps: [Step], start: Size) -> Size? {
+  claim every mismatch: Mismatch {
+    if mismatch.is_in(steps) and start <= mismatch.opening + 1 {
+      result is some(end) and end <= mismatch.closing
+    }
+  }
+
   var values = allowed_before(steps, start)
   for index in start..steps.size {
+    invariant every mismatch: Mismatch {
+      if mismatch.is_in(steps) and start <= mismatch.opening + 1 {
+        index < mismatch.closing
+          and (index <= mismatch.opening or mismatch.bounds(steps, index, values))
+      }
+    }
+
+    spec before = values
     values = steps[index].effect.forward(values)
+    prove every mismatch: Mismatch {
+      if mismatch.is_in(steps) and start <= mismatch.opening + 1 and index >= mismatch.opening {
+        mismatch.bounds(steps, index + 1, values)
+      }
+    } by {
+      one_step_on(mismatch, steps, index, before, values)
+    }
+
     if not values.overlaps(allowed_after(steps, index)) { return index + 1 }
   }
 

@@ -21,12 +21,16 @@ pub fn Route.around(facts: [Fact]) -> Route {
     any fact in facts { fact.new_value() == value }
   }
 
+  claim if facts is [only] { result.is_tight(only) }
+
   var route = Route { before: Possible {}, after: Possible {} }
   for index, fact in facts {
     invariant every done in facts[..index] { route.takes_in(done) }
     invariant every value in route.after.listed {
       any done in facts { done.new_value() == value }
     }
+
+    invariant if facts is [only] { route.is_tight(only) }
 
     route.before.add_all(allowed(fact, fact.old_value()))
     route.after.add_all(allowed(fact, fact.new_value()))
@@ -53,6 +57,14 @@ pub spec fn Route.takes_in(self, fact: Fact) -> Bool {
         @before.has(before) and @after.has(after)
       }
     }
+  }
+}
+
+// Whether it has no value but the one that a fact states, on each side where it states one.
+pub spec fn Route.is_tight(self, fact: Fact) -> Bool {
+  every value: Value {
+    (fact.old_value() is none or not @before.has(value) or fact.old_value() == value)
+      and (fact.new_value() is none or not @after.has(value) or fact.new_value() == value)
   }
 }
 
@@ -95,6 +107,15 @@ pub fn Effect.forward(self, before: Possible) -> Possible {
     }
   }
 
+  // Nothing else gets in, unless any number at all is shifted.
+  claim if before.is_finite() or self is :routes(_) {
+    every last: Value {
+      if result.has(last) {
+        any first: Value { before.has(first) and @allows(first, last) }
+      }
+    }
+  }
+
   match self {
     :unchanged => before
     :shift(amount) => shifted(before, amount)
@@ -104,6 +125,12 @@ pub fn Effect.forward(self, before: Possible) -> Possible {
         invariant every first: Value {
           every last: Value {
             if before.has(first) and is_routed(first, routes[..index], last) { after.has(last) }
+          }
+        }
+
+        invariant every last: Value {
+          if after.has(last) {
+            any first: Value { before.has(first) and is_routed(first, routes, last) }
           }
         }
 
@@ -147,6 +174,14 @@ fn shifted(values: Possible, amount: i128) -> Possible {
   claim every first: Value {
     every last: Value {
       if values.has(first) and is_shifted(first, amount, last) { result.has(last) }
+    }
+  }
+
+  claim if values.is_finite() {
+    every last: Value {
+      if result.has(last) {
+        any first in values.listed { is_shifted(first, amount, last) }
+      }
     }
   }
 

@@ -132,6 +132,7 @@ fn held_effect(bounds: Route) -> (Effect, Caveat) {
 fn tie_effect(entries: [Fact], search_limit: Size) -> (Effect, Caveat) {
   // Whether or not the search runs out, no order that connects is left out.
   claim result.0.allows_all(entries) and result.1 != :disputed
+  claim is_tight(result.0, entries)
 
   var budget = Budget { steps: search_limit }
   effect = exact_effect(entries, edit budget) catch search.OverBudget {} {
@@ -143,7 +144,8 @@ fn tie_effect(entries: [Fact], search_limit: Size) -> (Effect, Caveat) {
 
 // What these entries do, over all the orders in which they connect.
 pub fn exact_effect(entries: [Fact], edit budget: Budget) -> Effect {
-  claim if succeeds { result.allows_all(entries) }
+  claim if succeeds { result.allows_all(entries) and is_tight(result, entries) }
+  claim if entries is [:changed(_, _) | :set(_)] { succeeds }
 
   proof orders_have_every_entry(entries)
   if entries.is_empty() { return :unchanged }
@@ -158,6 +160,7 @@ pub fn exact_effect(entries: [Fact], edit budget: Budget) -> Effect {
 // Allows all that the entries do in any order, without asking whether that order connects.
 fn rough_effect(entries: [Fact]) -> Effect {
   claim entries.is_empty() or result.allows_all(entries)
+  claim is_tight(result, entries) or entries is [:changed(_, _) | :set(_) | :held(_)]
 
   if total_amount(entries) is some(total) {
     prove every order: Replay {

@@ -98,3 +98,75 @@ pub spec fn Reading.allows(self, past: History, row: [Step]) -> Bool {
       and @later[index + 1].allows(past.at(step.instants.last))
   }
 }
+
+spec fn shift_of(step: Step) -> Int {
+  if step.effect is :shift(amount) { amount } else { 0 }
+}
+
+// Whether steps that only add lead from one value to the other.
+spec fn adds_up(first: Value, between: [Step], last: Value) -> Bool {
+  (first is :number(opening)
+      and last is :number(closing)
+      and closing == opening + between.sum(shift_of))
+    or (first == last and every step in between { step.effect is :unchanged })
+}
+
+pub spec fn Mismatch.is_in(self, row: [Step]) -> Bool {
+  0 <= @opening
+    and @opening + 1 < @closing < row.size
+    and steps.only_leads_to(row[@opening].effect, @first)
+    and (every value: Value {
+      if row[@opening].bounds.after.has(value) { value == @first }
+    })
+    and (every value: Value {
+      if row[@closing].bounds.before.has(value) { value == @last }
+    })
+    and (every index in @opening + 1..@closing { row[index].effect is not :routes(_) })
+    and not adds_up(@first, row[@opening + 1..@closing], @last)
+}
+
+pub spec fn Mismatch.is_found(self, runs: [Run]) -> Bool {
+  any run in runs { run.start < @closing and @opening + 1 < run.end }
+}
+
+// Whether there's no value before a step but the one that the amounts so far lead to.
+spec fn Mismatch.bounds(self, row: [Step], point: Int, values: Possible) -> Bool {
+  0 <= @opening < point <= row.size and every value: Value {
+    if values.has(value) { adds_up(@first, row[@opening + 1..point], value) }
+  }
+}
+
+proof fn one_step_on(
+  mismatch: Mismatch,
+  row: [Step],
+  index: Int,
+  before: Possible,
+  after: Possible,
+) {
+  require mismatch.is_in(row), mismatch.opening <= index < mismatch.closing
+  require index == mismatch.opening or mismatch.bounds(row, index, before)
+  require if before.is_finite() or row[index].effect is :routes(_) {
+    every last: Value {
+      if after.has(last) {
+        any first: Value { before.has(first) and row[index].effect.allows(first, last) }
+      }
+    }
+  }
+
+  claim mismatch.bounds(row, index + 1, after)
+
+  if index > mismatch.opening {
+    spec done = row[mismatch.opening + 1..index]
+    prove row[mismatch.opening + 1..index + 1] == done + [row[index]]
+    prove before.is_finite() or (before.has(:number(0)) and before.has(:number(1)))
+    prove if every step in done { step.effect is :unchanged } { done.sum(shift_of) == 0 }
+    prove before.is_finite()
+    prove every first: Value {
+      every last: Value {
+        if adds_up(mismatch.first, done, first) and row[index].effect.allows(first, last) {
+          adds_up(mismatch.first, done + [row[index]], last)
+        }
+      }
+    }
+  }
+}

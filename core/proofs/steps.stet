@@ -51,11 +51,29 @@ spec fn states_two_values(facts: [Fact]) -> Bool {
   }
 }
 
+// Whether amounts alone only shift a number, and a lone entry only leads to the value it states.
+spec fn is_tight(effect: Effect, entries: [Fact]) -> Bool {
+  (if entries.size > 0 and every entry in entries { entry is :added(_) } {
+    effect is :shift(total) and total == entries.sum(entry => movement(entry))
+  }) and if entries is [:changed(_, value) | :set(value)] { only_leads_to(effect, value) }
+}
+
+pub spec fn only_leads_to(effect: Effect, value: Value) -> Bool {
+  effect is :routes(routes) and every route in routes {
+    every after: Value {
+      if route.after.has(after) { after == value }
+    }
+  }
+}
+
 // Whether it says no more than this group of entries, or of backups, does.
 pub spec fn Step.is_made_of(self, group: [Fragment]) -> Bool {
   facts = group.map(fragment => fragment.fact)
   @span.first == @span.last
     and @instants.last == @span.last
+    and (if facts is [only] { @bounds.is_tight(only) })
+    and (if facts is [:held(value)] { only_leads_to(@effect, value) })
+    and (@kind == :held or is_tight(@effect, facts))
     and @instants.first == @span.first - Int(@kind == :entries)
     and if @kind == :held {
       (every fact in facts { @bounds.takes_in(fact) })
