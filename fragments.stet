@@ -172,6 +172,10 @@ pub fn Evidence.reconstruct(self, search_limit: Size = default_search_limit) -> 
   claim every gap in result.gaps { @bears_out_gap(gap) }
   claim every tie in result.ties { @bears_out_tie(tie) }
 
+  // Two stated values that the amounts between them don't connect are always reported as a gap.
+  // - Where either value is stated in a tie, or by several backups, that's only tested.
+  claim every field: Field { gaps.are_all_listed(result.gaps, field, @about(field)) }
+
   // Entries that share a timestamp are always reported as a tie.
   claim every field: Field { ties.are_all_listed(result.ties, field, @about(field)) }
 
@@ -192,6 +196,10 @@ pub fn Evidence.reconstruct(self, search_limit: Size = default_search_limit) -> 
   fields = @fragments.keys().sorted()
   for index, field in fields {
     invariant every gap in findings.gaps { @bears_out_gap(gap) }
+    invariant every done in fields[..index] {
+      gaps.are_all_listed(findings.gaps, done, @about(done))
+    }
+
     invariant every tie in findings.ties { @bears_out_tie(tie) }
     invariant every done in fields[..index] {
       ties.are_all_listed(findings.ties, done, @about(done))

@@ -2,7 +2,7 @@
 
 part proofs/gaps
 
-import ./chain { Reading, Run }
+import ./chain { Mismatch, Reading, Run }
 import ./coverage { Coverage, Span }
 import ./facts { Fact, Field, Fragment, Stretch, Value }
 import ./history { History }
@@ -73,6 +73,44 @@ pub spec fn is_real(gap: Gap, fragments: [Fragment], coverage: Coverage) -> Bool
   }
 }
 
+spec fn is_alone(fragment: Fragment, fragments: [Fragment]) -> Bool {
+  fragments.has(fragment)
+    and fragments.count(other => steps.rank(other) == steps.rank(fragment)) == 1
+}
+
+spec fn is_between(fragment: Fragment, opening: Fragment, closing: Fragment) -> Bool {
+  steps.rank(opening) < steps.rank(fragment) < steps.rank(closing)
+}
+
+// Whether two fragments state values, with only amounts between them, and those don't lead from the
+// one to the other. Neither may be in a tie, or share its moment with another backup.
+pub spec fn fail_to_connect(opening: Fragment, closing: Fragment, fragments: [Fragment]) -> Bool {
+  between = fragments.filter(fragment => is_between(fragment, opening, closing))
+  first = opening.fact.new_value() else return false
+  last = closing.fact.old_value() else return false
+  adds_up = first is :number(start)
+    and last is :number(end)
+    and end == start + between.sum(fragment => steps.movement(fragment.fact))
+  steps.rank(opening) < steps.rank(closing)
+    and is_alone(opening, fragments)
+    and is_alone(closing, fragments)
+    and (every fragment in between { fragment.fact is :added(_) })
+    and not (adds_up or (between.is_empty() and first == last))
+}
+
+// Whether each two such fragments have a gap whose stretch meets the time between them.
+pub spec fn are_all_listed(found: [Gap], field: Field, fragments: [Fragment]) -> Bool {
+  every opening in fragments {
+    every closing in fragments {
+      if fail_to_connect(opening, closing, fragments) {
+        any gap in found {
+          gap.field == field and gap.stretch.from <= closing.at and opening.at <= gap.stretch.to
+        }
+      }
+    }
+  }
+}
+
 // Describes the gaps that a survey's breaks make.
 pub fn describe(
   field: Field,
@@ -82,14 +120,35 @@ pub fn describe(
 ) -> List<Gap> {
   proved require survey.is_of(fragments, coverage)
   claim every gap in result { gap.field == field and is_real(gap, fragments, coverage) }
+  claim are_all_listed(result, field, fragments)
 
+  proof mismatches_are_breaks(fragments, survey.row, survey.breaks)
   if survey.breaks.is_empty() { return [] }
   row = survey.row
   runs = chain.joined(survey.breaks)
   reading = Reading.of(row, chain.without(List.filled(row.size, true), runs))
-  runs.map(run => {
+  found = runs.map(run => {
     gap_of(field, fragments, row, run, reading, starts_within(survey.refuted, run), coverage)
   })
+
+  prove every opening in fragments {
+    every closing in fragments {
+      every run in survey.breaks {
+        if meets(run, row, opening, closing) {
+          any gap in found {
+            gap.field == field and gap.stretch.from <= closing.at and opening.at <= gap.stretch.to
+          }
+        }
+      }
+    }
+  } by {
+    if runs.find_where(outer => outer.contains(run)) is some(index) {
+      prove spans(found[index], runs[index], row)
+      wider_run_meets(fragments, row, run, runs[index], found[index])
+    }
+  }
+
+  found
 }
 
 fn gap_of(
@@ -104,7 +163,7 @@ fn gap_of(
   proved require steps.is_row(row, fragments),
     any inner: Run { run.contains(inner) and inner.is_broken(row) }
   proved require not is_contradiction or every past: History { not past.fits(fragments, coverage) }
-  claim result.field == field and is_real(result, fragments, coverage)
+  claim result.field == field and is_real(result, fragments, coverage) and spans(result, run, row)
 
   (first, last) = (row[run.start], row[run.end - 1])
   stretch = stretch_of(row[run.start - 1].span.last, last.span.last)

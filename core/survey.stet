@@ -1,6 +1,6 @@
 // One field's steps, which of them to trust, and what the trusted ones say.
 
-import ./chain { Reading, Run }
+import ./chain { Mismatch, Reading, Run }
 import ./coverage { Coverage }
 import ./facts { Fragment }
 import ./history { History }
@@ -18,9 +18,13 @@ pub data Survey {
 }
 
 pub spec fn Survey.is_of(self, fragments: [Fragment], coverage: Coverage) -> Bool {
-  steps.is_row(@row, fragments)
+  steps.is_in_order(fragments)
+    and steps.is_row(@row, fragments)
     and marks_declared(@is_declared, @row, coverage)
     and (every run in @breaks { run.is_broken(@row) })
+    and (every mismatch: Mismatch {
+      if mismatch.is_in(@row) { mismatch.is_found(@breaks) }
+    })
     and every past: History {
       if past.fits(fragments, coverage) {
         @refuted.is_empty() and @is_trusted == @is_declared and @reading.allows(past, @row)

@@ -61,6 +61,7 @@ pub spec fn Findings.is_true_to(
     and (every tie in @ties {
       tie.field == field and ties.is_real(tie, fragments, coverage)
     })
+    and gaps.are_all_listed(@gaps, field, fragments)
     and ties.are_all_listed(@ties, field, fragments)
 }
 

@@ -170,3 +170,49 @@ proof fn one_step_on(
     }
   }
 }
+
+pub proof fn positions_are_in_order(row: [Step], fragments: [Fragment], first: Int, last: Int) {
+  require steps.is_row(row, fragments), 0 <= first < last < row.size
+  claim row[first].end <= row[last].start <= row[last].end <= fragments.size
+
+  decreases last
+  prove row[last - 1].precedes(row[last]) and row[last].is_in(fragments)
+
+  if first < last - 1 { positions_are_in_order(row, fragments, first, last - 1) }
+}
+
+// Where there are only amounts between two steps, the steps between shift a number by their sum.
+pub proof fn amounts_are_shifts(row: [Step], fragments: [Fragment], first: Int, last: Int) {
+  require steps.is_row(row, fragments), 0 <= first < last < row.size
+
+  spec start = row[first].end
+  spec end = row[last].start
+
+  require every index, fragment in fragments {
+    if start <= index < end { fragment.fact is :added(_) }
+  }
+
+  claim start <= end <= fragments.size
+  claim every index in first + 1..last { row[index].effect is not :routes(_) }
+  claim row[first + 1..last].sum(shift_of)
+    == fragments[start..end].sum(each => steps.movement(each.fact))
+  claim start == end or any step in row[first + 1..last] { step.effect is not :unchanged }
+
+  decreases last
+
+  positions_are_in_order(row, fragments, first, last)
+  spec step = row[last - 1]
+  prove step.precedes(row[last]) and step.is_in(fragments)
+  if first < last - 1 {
+    positions_are_in_order(row, fragments, first, last - 1)
+    amounts_are_shifts(row, fragments, first, last - 1)
+    spec group = fragments[step.start..step.end]
+    prove row[first + 1..last] == row[first + 1..last - 1] + [step]
+    prove fragments[start..end] == fragments[start..step.start] + group
+    if step.kind != :lull {
+      prove steps.rank(fragments[step.start]) == step.rank()
+      prove every fact in group.map(each => each.fact) { fact is :added(_) }
+      prove step.effect is :shift(total) and total == group.sum(each => steps.movement(each.fact))
+    }
+  }
+}

@@ -69,6 +69,18 @@ proof fn listing_changes_no_finding(
     prove if past.fits(given, coverage) { past.fits(listed, coverage) }
   }
 
+  prove every opening in given {
+    every closing in given {
+      if gaps.fail_to_connect(opening, closing, given) {
+        gaps.fail_to_connect(opening, closing, listed)
+          and listed.has(opening)
+          and listed.has(closing)
+      }
+    }
+  } by {
+    gaps.listing_is_ignored(opening, closing, given, listed)
+  }
+
   prove every tie in findings.ties { ties.is_real(tie, given, coverage) } by {
     spec time = tie.at.micros()
     prove ties.is_real(tie, listed, coverage)
