@@ -96,6 +96,10 @@ pub fn Evidence.new() -> Evidence {
 // Fields may share an id, as those of one backup do. One field can't have it twice, since an amount
 // that was imported twice would be counted twice.
 pub fn Evidence.add(edit self, id: Str, at: Moment, field: Field, take fact: Fact) fails Refusal {
+  claim fails
+    == (is_too_large((old fact).old_value())
+      or is_too_large((old fact).new_value())
+      or ((old @fragments).get(field) is some(by_id) and by_id.has(id)))
   claim if succeeds {
     @about(field) == (old self).about(field) + [Fragment { id, at, fact: old fact }]
       and every other: Field { other == field or @about(other) == (old self).about(other) }

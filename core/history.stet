@@ -94,3 +94,32 @@ pub proof fn listing_is_ignored(history: History, given: [Fragment], listed: [Fr
     }
   }
 }
+
+// Claims about every history that fits would be empty if none did. So here is one that does: a
+// counter that had one amount added, and was then backed up.
+pub proof fn some_history_fits(
+  entry: Fragment,
+  backup: Fragment,
+  opening: i128,
+  amount: Int,
+  closing: i128,
+) {
+  require entry.fact == :added(amount), backup.fact == :held(:number(closing))
+  require entry.at <= backup.at, opening + amount == closing
+
+  spec real = History { first: :number(opening), changes: [(entry.at.micros(), :number(closing))] }
+  claim real.matches_backups([entry, backup])
+  claim every time: Int { real.is_recorded([entry, backup], time) } by {
+    spec entries = entries_at([entry, backup], time)
+    spec values: List<Value> = if time == entry.at.micros() {
+      [:number(opening), :number(closing)]
+    } else {
+      [real.at(time)]
+    }
+
+    spec order = Replay { entries, values }
+    prove order.is_of(entries)
+      and order.first() == real.at(time - 1)
+      and order.last() == real.at(time)
+  }
+}
