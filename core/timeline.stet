@@ -282,8 +282,9 @@ fn Timeline.nearest_evidence(self, index: Size) -> (Size, Size) {
   (start, end)
 }
 
+// Steps can share a moment, and then the last of them has the values after all its changes.
 fn Timeline.clash_at(self, time: Int) -> read Clash? {
-  clash = try @clashes.get(@clashes.partition_point(each => each.moments.last < time))
+  clash = try @clashes.get(@clashes.partition_point(each => each.moments.first <= time) - 1)
   if clash.moments.has(time) { clash } else { none }
 }
 

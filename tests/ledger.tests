@@ -1,7 +1,7 @@
 // Long histories of a counter, with one fragment to a tick. Without ties, a walk down the ledger
 // tells exactly what each gap should say, and what each unknown value should cite.
 
-import fragments { Fact, Fragment, Gap, Stretch, Value }
+import fragments { Conflict, Fact, Fragment, Gap, Stretch, Value }
 import random { Rng }
 import ./helpers { changed, held, set, stock }
 import ./worlds { World, moment }
@@ -109,6 +109,30 @@ test "every part of every gap is what a walk down the ledger finds" {
   }
 
   expect long_gaps > 100
+}
+
+test "a contradiction gives what the ledger comes to from each of its ends" {
+  for world in ledgers(3) {
+    past = world.past()
+    for gap in expected_gaps(world).filter(each => each.is_contradiction) {
+      (opening, closing) = (gap.evidence[0], gap.evidence[gap.evidence.size - 1])
+      var forward = number_after(opening) else panic("a gap opens with a stated value")
+      :amount(missing) = gap.missing else panic("a ledger's gaps have amounts")
+      for tick in opening.at.micros() + 1..closing.at.micros() {
+        for fragment in gap.evidence {
+          if fragment.at == moment(tick) and fragment.fact is :added(amount) { forward += amount }
+        }
+
+        answer = past.value_at(stock, moment(tick))
+        expect answer.verdict == :contradicted(Conflict {
+          forward: [:number(forward)],
+          backward: [:number(forward + missing)],
+        })
+
+        expect answer.evidence == gap.evidence
+      }
+    }
+  }
 }
 
 test "an unknown value cites the nearest fragment on each side, and skips none between" {

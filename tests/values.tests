@@ -50,6 +50,14 @@ test "a contradiction shows even between neighboring microseconds" {
   expect evidence.reconstruct().value_at(stock, at(0) + 1us).verdict is :contradicted(_)
 }
 
+test "a contradiction includes an amount that comes a microsecond after a backup" {
+  var evidence = evidence_of([(0, held(2)), (1, held(50))])
+  evidence.add("next", at(0) + 1us, stock, :added(10))
+  evidence.declare_complete(at(0), at(1))
+  expect evidence.reconstruct().value_at(stock, at(0) + 1us).verdict
+    == :contradicted(Conflict { forward: [:number(12)], backward: [:number(50)] })
+}
+
 test "nothing is known from a tie that must have a change missing" {
   past = past_of([(10, changed(1, 0)), (10, changed(2, 0))])
   expect verdict(past, 11) == :unknown(:out_of_reach) and cited(past, 11) == "0 1"
