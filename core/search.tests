@@ -29,3 +29,9 @@ test "a search that outgrows its budget says so" {
   distinct_amounts = List.filled_by(each(30, 100), index => Fact.added(index))
   expect search(distinct_amounts + [:set(:number(0))], 1_000_000) fails OverBudget {}
 }
+
+test "values are only too far apart if all of the entries can't span them" {
+  entries: List<Fact> = [:changed(:number(0), :number(1)), :added(5), :added(3)]
+  expect search(entries + [:changed(:number(9), :number(10))], 0) fails OverBudget {}
+  expect search(entries + [:changed(:number(10), :number(11))], 0) == :routes([])
+}

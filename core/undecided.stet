@@ -24,8 +24,7 @@ pub fn find(
   var found = List<Undecided>()
   for run in around_unsearched(row, survey.is_declared) {
     is_confirmed = every index in run.start..run.end {
-      survey.is_trusted[index]
-        and (row[index].caveat != :unsearched or has_order(fragments, survey, index, search_limit))
+      row[index].caveat != :unsearched or has_order(fragments, survey, index, search_limit)
     }
 
     if is_confirmed { continue }

@@ -1,7 +1,7 @@
 // What happens when a tie is beyond the search limit, whether or not the evidence is consistent.
 
 import fragments { Fact, Past, Verdict }
-import ./helpers { changed, cited, held, known, past_of, set, stock, verdict }
+import ./helpers { at, changed, cited, held, known, past_of, set, stock, verdict }
 import ./worlds { World, damaged_worlds, moment }
 
 const limit_reached: Verdict = :unknown(:search_limit_reached)
@@ -48,6 +48,37 @@ test "the doubt stops at the nearest stated values, and cites the tie" {
   past = past_of(facts, search_limit: 0)
   expect verdict(past, each(5, 10, 19)) == limit_reached and cited(past, 19) == "1 2 3 4 5 6"
   expect verdict(past, 4) == :unknown(:out_of_reach) and verdict(past, 20) == known(9)
+}
+
+test "the doubt reaches as far as the trail is declared complete, and no further" {
+  far_ties: List<(Int, Fact)> = [
+    (1, changed(1, 2)),
+    (1, changed(2, 3)),
+    (30, changed(4, 5)),
+    (30, changed(4, 6)),
+  ]
+  past = past_of(far_ties + [(10, set(0)), (10, :added(1))], [(1, 1), (5, 20), (30, 30)], 0)
+  expect past.ties.map(tie => tie.order)
+    == [:settled(["0", "1"]), :search_limit_reached, :none_fits]
+  for moment in [at(5) - 1us, at(20)] {
+    expect past.value_at(stock, moment).verdict == limit_reached
+  }
+
+  for moment in [at(5) - 2us, at(20) + 1us] {
+    expect past.value_at(stock, moment).verdict == :unknown(:out_of_reach)
+  }
+}
+
+test "the doubt doesn't hide backups that disagree" {
+  past = past_of([(5, held(1)), (5, held(2)), (10, set(0)), (10, :added(1))], search_limit: 0)
+  expect verdict(past, 7) is :contradicted(_) and verdict(past, 10) == limit_reached
+}
+
+test "a contradiction elsewhere doesn't put a tie in doubt once its order is found" {
+  chained: List<(Int, Fact)> = [(20, changed(700, 1)), (20, changed(1, 2)), (30, held(3))]
+  past = past_of(large_tie([changed(165, 175)]) + [(0, held(144))] + chained, search_limit: 10_000)
+  expect past.gaps.map(gap => gap.is_contradiction) == [true]
+  expect verdict(past, 10) == known(700) and verdict(past, 25) is :contradicted(_)
 }
 
 fn each_limit(seed: u64, check: fn(World, Past, Past)) {

@@ -55,8 +55,10 @@ test "a low search limit never makes a wrong value known, or a false contradicti
 }
 
 test "the evidence that's cited is enough to show a value or a contradiction" {
+  set_time_limit(120s)
+  limit = each(20, fragments.default_search_limit)
   for world in damaged_worlds(3) {
-    past = world.past()
+    past = world.past(limit)
     for tick in -1..world.ticks() {
       answer = past.value_at(stock, moment(tick))
       cited = World { ..world, fragments: answer.evidence }
@@ -75,6 +77,20 @@ test "there's a contradiction exactly when no history fits" {
     is_reported = past.gaps.any(gap => gap.is_contradiction) or not past.disputes.is_empty()
     expect is_reported == not world.is_consistent()
     expect is_ever_contradicted(past) == not world.is_consistent()
+  }
+}
+
+test "there's a dispute exactly where backups of one moment differ" {
+  for world in damaged_worlds(11) {
+    var expected = List<(Moment, Set<Fragment>)>()
+    for tick in 0..world.ticks() {
+      backups = world.fragments.filter(fragment => place(fragment) == (tick, true))
+      if backups.any(backup => backup.fact != backups[0].fact) {
+        expected.push((moment(tick), Set.of(backups)))
+      }
+    }
+
+    expect world.past().disputes.map(each => (each.at, Set.of(each.evidence))) == expected
   }
 }
 
