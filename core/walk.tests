@@ -31,10 +31,17 @@ test "a walk finds which of sixteen amounts came before a change" {
   ) fails search.OverBudget {}
 }
 
-test "a long chain with a few amounts in it takes about one step for each entry" {
+test "a long chain with a few amounts in it takes one turn for each entry" {
   entries = List.filled_by(50_000, index => {
     if index % 100 == 0 { Fact.added(1) } else { :changed(:number(index), :number(index + 1)) }
   })
 
-  expect leads(entries.reversed(), :number(0), :number(50_000), 50_000)
+  expect leads(entries.reversed(), :number(0), :number(50_000), 50_000 * turn_cost)
+}
+
+test "a walk finds which of a thousand different amounts came before a change" {
+  amounts = List.filled_by(1000, index => index * 7919 % 20_011 - 10_000)
+  (before, total) = (amounts[..300].sum(), amounts.sum())
+  change = Fact.changed(:number(before), :number(before + 1))
+  expect leads(amounts.map(amount => Fact.added(amount)) + [change], :number(0), :number(total + 1))
 }
