@@ -97,9 +97,6 @@ pub fn Coverage.holes(self, span: Span) -> List<Span> {
 
   var holes = List<Span>(), rest = span
   while @first_hole(rest) is some(first) {
-    invariant rest.last == span.last
-    invariant every time in span.first..rest.first { @has(time) or includes(holes, time) }
-
     var last = span.last
     for layer in @layers {
       if layer.span_from(first) is some(next) { last = min(last, next.first - 1) }

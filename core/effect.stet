@@ -26,11 +26,6 @@ pub fn Route.around(facts: [Fact]) -> Route {
   var route = Route { before: Possible {}, after: Possible {} }
   for index, fact in facts {
     invariant every done in facts[..index] { route.takes_in(done) }
-    invariant every value in route.after.listed {
-      any done in facts { done.new_value() == value }
-    }
-
-    invariant if facts is [only] { route.is_tight(only) }
 
     route.before.add_all(allowed(fact, fact.old_value()))
     route.after.add_all(allowed(fact, fact.new_value()))
@@ -125,12 +120,6 @@ pub fn Effect.forward(self, before: Possible) -> Possible {
         invariant every first: Value {
           every last: Value {
             if before.has(first) and is_routed(first, routes[..index], last) { after.has(last) }
-          }
-        }
-
-        invariant every last: Value {
-          if after.has(last) {
-            any first: Value { before.has(first) and is_routed(first, routes, last) }
           }
         }
 

@@ -143,7 +143,6 @@ pub fn describe(
     }
   } by {
     if runs.find_where(outer => outer.contains(run)) is some(index) {
-      prove spans(found[index], runs[index], row)
       wider_run_meets(fragments, row, run, runs[index], found[index])
     }
   }
@@ -176,15 +175,10 @@ fn gap_of(
   }
 
   proof run_has_change_missing(fragments, row, run)
-  prove row[run.start - 1].precedes(first)
   prove every time in first.span.first..=last.span.last {
     is_contradiction
       or coverage.has(time)
       or any place in look_in { place.from.micros() <= time <= place.to.micros() }
-  } by {
-    if holes.find_where(hole => hole.first <= time <= hole.last) is some(index) {
-      prove is_contradiction or look_in[index].from.micros() <= time <= look_in[index].to.micros()
-    }
   }
 
   entries = fragments[first.start..last.end].map(each => each.fact)

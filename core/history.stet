@@ -63,14 +63,7 @@ pub proof fn stays_while_quiet(history: History, fragments: [Fragment], after: I
 
   decreases until - after
 
-  if after < until {
-    stays_while_quiet(history, fragments, after, until - 1)
-    prove entries_at(fragments, until).size == 0
-    prove history.is_recorded(fragments, until)
-    prove every order: Replay {
-      if order.is_of(entries_at(fragments, until)) { order.first() == order.last() }
-    }
-  }
+  if after < until { stays_while_quiet(history, fragments, after, until - 1) }
 }
 
 // The order in which fragments are listed makes no difference to which histories fit them.
@@ -80,18 +73,11 @@ pub proof fn listing_is_ignored(history: History, given: [Fragment], listed: [Fr
   claim every time: Int {
     if history.is_recorded(given, time) { history.is_recorded(listed, time) }
   } by {
-    permutation_filter(given, listed, fragment => is_entry_at(fragment, time))
     permutation_map(
       given.filter(fragment => is_entry_at(fragment, time)),
       listed.filter(fragment => is_entry_at(fragment, time)),
       fragment => fragment.fact,
     )
-    prove is_permutation(entries_at(given, time), entries_at(listed, time))
-    prove every order: Replay {
-      if order.is_of(entries_at(given, time)) { order.is_of(entries_at(listed, time)) }
-    } by {
-      permutation_transitive(order.entries, entries_at(given, time), entries_at(listed, time))
-    }
   }
 }
 

@@ -26,7 +26,6 @@ pub fn Possible.is_empty(self) -> Bool {
   claim result == every value: Value { not @has(value) }
 
   prove @is_finite() or @has(:number(0))
-  prove @listed.is_empty() or @has(@listed.key_at(0))
   @is_finite() and @listed.is_empty()
 }
 
@@ -39,8 +38,6 @@ pub fn Possible.only(self) -> Value? {
   claim every value: Value { (result == value) == @is_exactly(value) }
 
   prove @is_finite() or (@has(:number(0)) and @has(:number(1)))
-  prove every index in 0..@listed.size { @has(@listed.key_at(index)) }
-  prove @listed.size < 2 or @listed.key_at(0) != @listed.key_at(1)
   if @is_finite() and @listed.size == 1 { @listed.key_at(0) } else { none }
 }
 

@@ -76,7 +76,6 @@ pub fn lay_out(fragments: [Fragment], search_limit: Size) -> List<Step> {
   } by {
     spec latest = steps[steps.size - 1]
     prove latest.is_in(fragments)
-    prove rank(fragments[start - 1]) == latest.rank()
   }
 
   span = Span { first: quiet_from, last: Int.max_value() }
@@ -116,11 +115,7 @@ fn step_of(fragments: [Fragment], start: Size, end: Size, search_limit: Size) ->
   kind: Kind = if is_held { :held } else { :entries }
   span = Span { first: time, last: time }
   spec instants = Span { first: if is_held { time } else { time - 1 }, last: time }
-  prove if is_held and caveat == :disputed { states_two_values(facts) } by {
-    spec one = bounds.after.listed.key_at(0)
-    spec other = bounds.after.listed.key_at(1)
-    prove one != other and bounds.after.listed.has(one) and bounds.after.listed.has(other)
-  }
+  prove if is_held and caveat == :disputed { states_two_values(facts) }
 
   Step { kind, span, instants: proof_only(instants), start, end, effect, bounds, caveat }
 }
@@ -147,7 +142,6 @@ pub fn exact_effect(entries: [Fact], edit budget: Budget) -> Effect {
   claim if succeeds { result.allows_all(entries) and is_tight(result, entries) }
   claim if entries is [:changed(_, _) | :set(_)] { succeeds }
 
-  proof orders_have_every_entry(entries)
   if entries.is_empty() { return :unchanged }
   if entries is [:changed(_, _) | :set(_)] { return :routes([Route.around(entries)]) }
   amounts = entries.count(entry => entry is :added(_))

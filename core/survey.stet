@@ -45,7 +45,6 @@ pub fn Survey.of(fragments: [Fragment], coverage: Coverage, search_limit: Size) 
   claim result.is_of(fragments, coverage)
 
   row = steps.lay_out(fragments, search_limit)
-  proof chain.row_is_linked(row, fragments)
   breaks = chain.breaks(row)
 
   // A held value needs no declaration, since no change can be missing from inside it.
@@ -60,10 +59,6 @@ pub fn Survey.of(fragments: [Fragment], coverage: Coverage, search_limit: Size) 
       refuted.is_empty() and is_trusted == is_declared and reading.allows(past, row)
     }
   } by {
-    prove every index, step in row {
-      if is_declared[index] { chain.is_recorded(past, fragments, step) }
-    }
-
     if declared_breaks.first() is some(run) {
       chain.break_has_change_missing(past, fragments, row, run)
     }

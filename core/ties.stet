@@ -233,9 +233,6 @@ fn Unplaced.only_next(self, values: Possible, after: Possible, edit budget: Budg
     every placed, index in plan.positions {
       if plan.goes_on(self, placed, values, after) { candidates.has(index) }
     }
-  } by {
-    prove @indexes.has(index)
-      and replay.follows(@facts[index], plan.values[placed], plan.values[placed + 1])
   }
 
   if candidates is [only] { return only }
@@ -331,15 +328,6 @@ fn Unplaced.after_placing(self, next: Int, values: Possible, edit budget: Budget
   }
 
   alone = steps.exact_effect([@facts[next]], edit budget)
-  prove every plan: Arrangement {
-    every placed, index in plan.positions {
-      if index == next and plan.connects(@facts) {
-        alone.allows(plan.values[placed], plan.values[placed + 1])
-      }
-    }
-  } by {
-    part_is_allowed(plan, @facts, placed, placed + 1, [next], [@facts[next]])
-  }
 
   alone.forward(values)
 }

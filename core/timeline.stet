@@ -116,10 +116,6 @@ fn ties_in(
 
   var found = List<Tie>()
   for index, step in survey.row {
-    invariant every tie in found {
-      tie.field == field and ties.is_real(tie, fragments, coverage)
-    }
-
     invariant every done in survey.row[..index] {
       if done.kind == :entries and done.end - done.start > 1 {
         any tie in found { tie.at.micros() == done.span.last }
@@ -141,8 +137,6 @@ fn ties_in(
 
     tie = Tie { field, at: group[0].at, entries: group, order }
     proof steps.group_is_entries(step, fragments)
-    prove tie.at.micros() == step.span.last == step.instants.last == step.instants.first + 1
-    prove ties.has_all_entries(tie, fragments)
     prove every past: History {
       if past.fits(fragments, coverage) { ties.is_true_of(tie, past) }
     }
@@ -181,21 +175,12 @@ fn lulls_of(row: [Step], reading: Reading, fragments: ProofOnly<List<Fragment>>)
 
   var lulls = List<Lull>()
   for index, step in row {
-    invariant are_lulls_in(lulls, fragments)
     invariant if index == 0 {
       lulls.is_empty()
     } else {
       lulls.size > 0 and lulls[lulls.size - 1].span.last == row[index - 1].span.last
     }
 
-    invariant every past: History {
-      if reading.allows(past, row) {
-        every lull in lulls { lull.allows(past) }
-      }
-    }
-
-    prove step.is_in(fragments)
-    prove index == 0 or (row[index - 1].precedes(step) and row[index - 1].is_in(fragments))
     if step.kind != :lull { continue }
     (earlier, later) = (reading.earlier[index], reading.later[index + 1])
     lulls.push(Lull {
@@ -252,7 +237,6 @@ pub fn Timeline.value_at(self, at: Moment) -> Answer {
         and not later.is_disputed
     }
   } by {
-    prove lull.instants.first <= time <= lull.instants.last
     reaches_across_declared(past, self, lull, time)
   }
 

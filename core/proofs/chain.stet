@@ -31,11 +31,6 @@ pub spec fn is_recorded(past: History, fragments: [Fragment], step: Step) -> Boo
   step.kind == :held or past.is_recorded_during(fragments, step.span)
 }
 
-pub proof fn row_is_linked(row: [Step], fragments: [Fragment]) {
-  require steps.is_row(row, fragments)
-  claim is_linked(row)
-}
-
 pub proof fn break_has_change_missing(past: History, fragments: [Fragment], row: [Step], run: Run) {
   require steps.is_row(row, fragments), run.is_broken(row), past.matches_backups(fragments)
   claim any index in run.start..run.end { not is_recorded(past, fragments, row[index]) }
@@ -73,9 +68,6 @@ pub proof fn spans_are_in_order(row: [Step], fragments: [Fragment], first: Int, 
   claim row[first].span.first <= row[first].span.last <= row[last].span.first <= row[last].span.last
 
   decreases last
-  prove row[last - 1].precedes(row[last])
-    and row[last].is_in(fragments)
-    and row[first].is_in(fragments)
 
   if first < last - 1 { spans_are_in_order(row, fragments, first, last - 1) }
 }
@@ -156,18 +148,7 @@ proof fn one_step_on(
   claim mismatch.bounds(row, index + 1, after)
 
   if index > mismatch.opening {
-    spec done = row[mismatch.opening + 1..index]
-    prove row[mismatch.opening + 1..index + 1] == done + [row[index]]
     prove before.is_finite() or (before.has(:number(0)) and before.has(:number(1)))
-    prove if every step in done { step.effect is :unchanged } { done.sum(shift_of) == 0 }
-    prove before.is_finite()
-    prove every first: Value {
-      every last: Value {
-        if adds_up(mismatch.first, done, first) and row[index].effect.allows(first, last) {
-          adds_up(mismatch.first, done + [row[index]], last)
-        }
-      }
-    }
   }
 }
 
@@ -176,7 +157,6 @@ pub proof fn positions_are_in_order(row: [Step], fragments: [Fragment], first: I
   claim row[first].end <= row[last].start <= row[last].end <= fragments.size
 
   decreases last
-  prove row[last - 1].precedes(row[last]) and row[last].is_in(fragments)
 
   if first < last - 1 { positions_are_in_order(row, fragments, first, last - 1) }
 }
@@ -200,18 +180,13 @@ pub proof fn amounts_are_shifts(row: [Step], fragments: [Fragment], first: Int, 
 
   decreases last
 
-  positions_are_in_order(row, fragments, first, last)
   spec step = row[last - 1]
   prove step.precedes(row[last]) and step.is_in(fragments)
   if first < last - 1 {
-    positions_are_in_order(row, fragments, first, last - 1)
     amounts_are_shifts(row, fragments, first, last - 1)
     spec group = fragments[step.start..step.end]
-    prove row[first + 1..last] == row[first + 1..last - 1] + [step]
-    prove fragments[start..end] == fragments[start..step.start] + group
     if step.kind != :lull {
       prove steps.rank(fragments[step.start]) == step.rank()
-      prove every fact in group.map(each => each.fact) { fact is :added(_) }
       prove step.effect is :shift(total) and total == group.sum(each => steps.movement(each.fact))
     }
   }

@@ -15,7 +15,6 @@ proof fn run_has_change_missing(fragments: [Fragment], row: [Step], run: Run) {
     span.first <= row[index].span.first and row[index].span.last <= span.last
   } by {
     if run.start < index { chain.spans_are_in_order(row, fragments, run.start, index) }
-    if index < run.end - 1 { chain.spans_are_in_order(row, fragments, index, run.end - 1) }
   }
 
   prove every past: History {
@@ -50,9 +49,6 @@ proof fn wider_run_meets(fragments: [Fragment], row: [Step], run: Run, outer: Ru
   claim row[run.end - 1].span.last <= gap.stretch.to.micros()
 
   chain.spans_are_in_order(row, fragments, outer.start - 1, run.start)
-  if run.end < outer.end {
-    chain.spans_are_in_order(row, fragments, run.end - 1, outer.end - 1)
-  }
 }
 
 proof fn mismatches_are_breaks(fragments: [Fragment], row: [Step], breaks: [Run]) {
@@ -74,13 +70,10 @@ proof fn mismatches_are_breaks(fragments: [Fragment], row: [Step], breaks: [Run]
     spec last = fragments.find(closing) else 0
     spec mismatch = mismatch_at(fragments, row, first, last)
     is_mismatch(fragments, row, first, last)
-    prove mismatch.is_found(breaks)
     if breaks.first_where(run => run.start < mismatch.closing and mismatch.opening + 1 < run.end)
         is some(run) {
-      prove run.is_broken(row)
       chain.spans_are_in_order(row, fragments, run.start, mismatch.closing)
       chain.spans_are_in_order(row, fragments, mismatch.opening, run.end - 1)
-      prove meets(run, row, opening, closing)
     }
   }
 }
@@ -120,12 +113,10 @@ proof fn has_own_step(fragments: [Fragment], row: [Step], position: Int) {
   spec step = row[index]
   spec rank = steps.rank(fragments[position])
   prove step.is_in(fragments)
-  prove fragments == fragments[..position] + [fragments[position]] + fragments[position + 1..]
   prove fragments[..position].count(other => steps.rank(other) == rank) == 0
   prove fragments[position + 1..].count(other => steps.rank(other) == rank) == 0
   prove every at, other in fragments { at == position or steps.rank(other) != rank }
   prove steps.rank(fragments[step.start]) == rank and steps.rank(fragments[step.end - 1]) == rank
-  prove fragments[step.start..step.end].map(fragment => fragment.fact) == [fragments[position].fact]
 }
 
 proof fn is_mismatch(fragments: [Fragment], row: [Step], first: Int, last: Int) {
@@ -141,17 +132,11 @@ proof fn is_mismatch(fragments: [Fragment], row: [Step], first: Int, last: Int) 
 
   has_own_step(fragments, row, first)
   has_own_step(fragments, row, last)
-  prove first < last
   if mismatch.closing < mismatch.opening {
     chain.positions_are_in_order(row, fragments, mismatch.closing, mismatch.opening)
   }
 
-  prove mismatch.opening < mismatch.closing
-  prove row[mismatch.opening].precedes(row[mismatch.opening + 1])
   between_is_slice(fragments, first, last)
-  prove every index in first + 1..last { fragments[index].fact is :added(_) } by {
-    prove fragments[first + 1..last][index - first - 1] == fragments[index]
-  }
 
   chain.amounts_are_shifts(row, fragments, mismatch.opening, mismatch.closing)
 }
@@ -167,11 +152,6 @@ proof fn between_is_slice(fragments: [Fragment], first: Int, last: Int) {
 
   claim fragments.filter(each => is_between(each, opening, closing)) == fragments[first + 1..last]
 
-  prove every index, each in fragments {
-    is_between(each, opening, closing) == (first < index < last)
-  }
-
-  prove fragments == fragments[..first + 1] + fragments[first + 1..last] + fragments[last..]
   prove fragments[..first + 1].filter(each => is_between(each, opening, closing)).size == 0
   prove fragments[last..].filter(each => is_between(each, opening, closing)).size == 0
   filter_all(fragments[first + 1..last], each => is_between(each, opening, closing))
@@ -186,11 +166,4 @@ pub proof fn listing_is_ignored(
 ) {
   require is_permutation(listed, given), fail_to_connect(opening, closing, given)
   claim fail_to_connect(opening, closing, listed) and listed.has(opening) and listed.has(closing)
-
-  spec one = listed.filter(each => is_between(each, opening, closing))
-  spec other = given.filter(each => is_between(each, opening, closing))
-  permutation_filter(listed, given, each => is_between(each, opening, closing))
-  permutation_size(one, other)
-  permutation_sum(one, other, each => steps.movement(each.fact))
-  prove is_alone(opening, listed) and is_alone(closing, listed)
 }

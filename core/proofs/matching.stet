@@ -85,33 +85,13 @@ proof fn stays_on_islands(nodes: [Node], order: Replay, placed: Int) {
   if placed > 0 {
     stays_on_islands(nodes, order, placed - 1)
     spec entry = order.entries[placed - 1]
-    prove replay.follows(entry, order.values[placed - 1], order.values[placed])
-    prove sets_any(order.entries[..placed])
-      == (sets_any(order.entries[..placed - 1]) or entry is :set(_))
-    if entry is :changed(before, after) {
-      prove mentions(order.entries, before)
-      prove has_node(nodes, before)
-      prove order.entries.has(:changed(before, after))
-    }
+    if entry is :changed(before, after) { prove mentions(order.entries, before) }
   }
 }
 
 proof fn same_graph(nodes: [Node], entries: [Fact], order: Replay) {
   require is_graph(nodes, entries), order.is_of(entries)
   claim is_graph(nodes, order.entries)
-
-  prove every value: Value {
-    surplus_of(order.entries, value) == surplus_of(entries, value)
-  } by {
-    permutation_sum(
-      order.entries,
-      entries,
-      entry => Int(enters(entry, value)) - Int(leaves(entry, value)),
-    )
-  }
-
-  prove every entry: Fact { order.entries.has(entry) == entries.has(entry) }
-  prove every value: Value { mentions(order.entries, value) == mentions(entries, value) }
 }
 
 proof fn one_shortfall(nodes: [Node], first: Value) {
@@ -146,13 +126,8 @@ proof fn graph_shows_ends(nodes: [Node], entries: [Fact], order: Replay) {
   same_graph(nodes, entries, order)
   permutation_size(order.entries, entries)
   spec size = order.entries.size
-  prove order.entries[..size] == order.entries
-  prove enters(order.entries[size - 1], order.last())
-  prove mentions(order.entries, order.last())
-  prove has_node(nodes, order.last())
   prove sets_any(order.entries) == any node in nodes { node.is_set } by {
     if order.entries.first_where(entry => entry is :set(_)) is some(:set(value)) {
-      prove mentions(order.entries, value)
       prove has_node(nodes, value)
     }
   }
@@ -171,7 +146,6 @@ proof fn graph_shows_ends(nodes: [Node], entries: [Fact], order: Replay) {
       or any start in nodes { start.value == order.first() and start.island == node.island }
   } by {
     prove has_node(nodes, node.value)
-    prove mentions(order.entries, node.value)
     if order.entries.find_where(entry => enters(entry, node.value) or leaves(entry, node.value))
         is some(index) {
       stays_on_islands(nodes, order, index)

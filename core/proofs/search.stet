@@ -72,6 +72,4 @@ proof fn stated_values_are_near(order: Replay, entries: [Fact], one: Int, other:
   claim one - other <= entries.sum(distance)
 
   stays_near(order, order.entries.size)
-  permutation_sum(order.entries, entries, distance)
-  prove is_stated(one, order.entries) and is_stated(other, order.entries)
 }

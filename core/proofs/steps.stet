@@ -2,12 +2,6 @@
 
 part of steps
 
-proof fn orders_have_every_entry(entries: [Fact]) {
-  claim every order: Replay {
-    if order.is_of(entries) { order.entries.size == entries.size }
-  }
-}
-
 proof fn counter_moves_by_total(order: Replay, entries: [Fact]) {
   require order.is_of(entries), entries.size > 0
   require every entry in entries { entry is :added(_) | :changed(:number(_), :number(_)) }
@@ -15,8 +9,6 @@ proof fn counter_moves_by_total(order: Replay, entries: [Fact]) {
     and order.last() is :number(last)
     and last == first + entries.sum(entry => movement(entry))
 
-  permutation_size(order.entries, entries)
-  permutation_sum(order.entries, entries, entry => movement(entry))
   counter_moves(order, entries.size)
 }
 
@@ -173,23 +165,10 @@ pub proof fn step_allows_history(step: Step, fragments: [Fragment], past: Histor
   require step.kind == :held or past.is_recorded_during(fragments, step.span)
   claim step.allows(past)
 
-  spec time = step.span.last
-  spec group = fragments[step.start..step.end]
-  spec facts = group.map(fragment => fragment.fact)
   match step.kind {
     :lull => history.stays_while_quiet(past, fragments, step.instants.first, step.instants.last)
-    :entries => {
-      group_is_entries(step, fragments)
-      prove past.is_recorded(fragments, time)
-    }
-    :held => {
-      prove every fragment in group {
-        fragment.at.micros() == time and fragment.fact == :held(past.at(time))
-      }
-
-      prove every fact in facts { fact == :held(past.at(time)) }
-      prove step.bounds.takes_in(facts[0])
-    }
+    :entries => { group_is_entries(step, fragments) }
+    :held => {}
   }
 }
 
@@ -201,11 +180,6 @@ pub proof fn group_is_entries(step: Step, fragments: [Fragment]) {
   claim fragments.filter(fragment => history.is_entry_at(fragment, time)) == group
   claim history.entries_at(fragments, time) == group.map(fragment => fragment.fact)
 
-  prove every index, fragment in fragments {
-    history.is_entry_at(fragment, time) == (step.start <= index < step.end)
-  }
-
-  prove fragments == fragments[..step.start] + group + fragments[step.end..]
   prove fragments[..step.start].filter(fragment => history.is_entry_at(fragment, time)).size == 0
   prove fragments[step.end..].filter(fragment => history.is_entry_at(fragment, time)).size == 0
   filter_all(group, fragment => history.is_entry_at(fragment, time))
@@ -230,10 +204,7 @@ pub proof fn fragment_has_step(row: [Step], fragments: [Fragment], position: Int
 
   decreases last
 
-  if row[last].start > position {
-    prove row[last - 1].precedes(row[last])
-    fragment_has_step(row, fragments, position, last - 1)
-  }
+  if row[last].start > position { fragment_has_step(row, fragments, position, last - 1) }
 }
 
 pub proof fn entries_have_step(row: [Step], fragments: [Fragment], time: Int) {
@@ -247,8 +218,6 @@ pub proof fn entries_have_step(row: [Step], fragments: [Fragment], time: Int) {
   if fragments.find_where(fragment => history.is_entry_at(fragment, time)) is some(position) {
     fragment_has_step(row, fragments, position, row.size - 1)
     spec step = row[step_with(row, position, row.size - 1)]
-    prove step.is_in(fragments)
-    prove rank(fragments[position]) == step.rank()
     group_is_entries(step, fragments)
   }
 }

@@ -69,15 +69,11 @@ proof fn part_is_allowed(
     positions.count_of(index) == indexes.count_of(index)
   } by {
     counted_once(positions, index)
-    counted_once(indexes, index)
   }
 
   permutation_map(positions, indexes, index => fact_at(facts, index))
   prove entries == indexes.map(index => fact_at(facts, index))
   prove order.connects()
-  prove order.is_of(entries)
-    and order.first() == plan.values[start]
-    and order.last() == plan.values[end]
 }
 
 spec fn fact_at(facts: [Fact], index: Int) -> Fact { facts.get(index) else :held(:absent) }

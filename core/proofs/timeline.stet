@@ -65,8 +65,6 @@ proof fn listing_changes_no_finding(
     }
   } by {
     history.listing_is_ignored(past, given, listed)
-    prove gaps.is_true_of(gap, past, listed, coverage)
-    prove if past.fits(given, coverage) { past.fits(listed, coverage) }
   }
 
   prove every opening in given {
@@ -83,27 +81,11 @@ proof fn listing_changes_no_finding(
 
   prove every tie in findings.ties { ties.is_real(tie, given, coverage) } by {
     spec time = tie.at.micros()
-    prove ties.is_real(tie, listed, coverage)
     permutation_filter(listed, given, each => history.is_entry_at(each, time))
-    permutation_transitive(
-      tie.entries,
-      listed.filter(each => history.is_entry_at(each, time)),
-      given.filter(each => history.is_entry_at(each, time)),
-    )
     prove every past: History {
       if past.fits(given, coverage) { past.fits(listed, coverage) }
     } by {
       history.listing_is_ignored(past, given, listed)
     }
-  }
-
-  prove every time: Int {
-    history.entries_at(given, time).size == history.entries_at(listed, time).size
-  } by {
-    permutation_filter(listed, given, each => history.is_entry_at(each, time))
-    permutation_size(
-      listed.filter(each => history.is_entry_at(each, time)),
-      given.filter(each => history.is_entry_at(each, time)),
-    )
   }
 }
