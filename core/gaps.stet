@@ -86,8 +86,8 @@ spec fn is_between(fragment: Fragment, opening: Fragment, closing: Fragment) -> 
 // one to the other. Neither may be in a tie, or share its moment with another backup.
 pub spec fn fail_to_connect(opening: Fragment, closing: Fragment, fragments: [Fragment]) -> Bool {
   between = fragments.filter(fragment => is_between(fragment, opening, closing))
-  first = opening.fact.new_value() else return false
-  last = closing.fact.old_value() else return false
+  :held(first) | :changed(_, first) | :set(first) = opening.fact else return false
+  :held(last) | :changed(last, _) = closing.fact else return false
   adds_up = first is :number(start)
     and last is :number(end)
     and end == start + between.sum(fragment => steps.movement(fragment.fact))
