@@ -15,14 +15,14 @@
 ## Rules that must always hold
 1. A value is called known only when it follows from the evidence across stretches declared complete.
 2. A known value comes with evidence that's enough to work it out again.
-3. Entries that fail to connect are reported as a gap, and entries that connect never are.
+3. Entries that fail to connect are reported as a gap, and entries that connect never are (see 7).
 4. The missing amount that's given for a counter is exact.
 5. Entries whose order is ambiguous are never silently ordered. The order in which I hand over the
    evidence changes no answer.
-6. Evidence that can't all be true is called contradicted, and no side is picked for me.
-7. The search limit never makes an answer wrong. If it stops before it can tell whether rule 3 or 6
-   applies to a tie, that tie is marked `:search_limit_reached`, and no value that a full search
-   could overturn is called known.
+6. Evidence that can't all be true is called contradicted, and no side is picked for me (see 7).
+7. Rules 3 and 6 are only ever left undecided by the search limit, and never silently. If it stops
+   before it can tell whether a tie connects, that tie is marked `:search_limit_reached`, and no
+   value that a full search could overturn is called known. It makes up no gap or contradiction.
 
 ## Other rules that a user would notice
 - Stated values are believed before declarations. A backup is still known at its own moment, and on
@@ -34,7 +34,8 @@
 - An undecided tie puts in doubt the moments and the other ties around it, as far as the trail is
   declared complete, up to the nearest backup or lone entry with a new value on each side. It's
   decided if the evidence fixes the values on both its sides, and one order is found between them.
-- A contradiction that a full search would pin on one tie may be reported over a longer stretch.
+- Past the search limit, a gap that a full search would pin on one tie may be reported over a longer
+  stretch, and then all of that is contradicted if it's declared complete.
 - Gaps that overlap or touch are reported as one, with their net amount.
 - Two identical entries in a tie make its order ambiguous, since their ids could be swapped.
 - Each field has its own history. A backup that leaves a field out says nothing about it, and the

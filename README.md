@@ -104,28 +104,55 @@ under a microsecond (bench/main.stet).
 A tie that mixes `:added` with other entries has to be searched, which can take exponential time. So
 `reconstruct(search_limit: n)` bounds the work on each tie. The default is a few milliseconds, and is
 enough for about nine different amounts in one tie. A million entries in ties of a hundred, which
-all reach it, take 40 seconds.
+all reach it, take 45 seconds.
 
-Past the limit, `past.ties` marks the tie `:search_limit_reached`. A counter is still carried over it
-if one order is found that connects. Otherwise the values around it are
+Past the limit, `past.ties` marks the tie `:search_limit_reached`. A value is still carried over it
+if one order is found that connects. That usually works for twenty different amounts, and for many
+more if they're small and the tie has only one `:changed`. Otherwise the values around it are
 `:unknown(:search_limit_reached)`, since it may hide a gap that only shows in its order. **So an
 empty `past.gaps` only means that everything connects if no tie has that mark.**
 
 ## What's proved, and what's tested
 
-These are proved, for calls that return:
+The proofs are about every *history* that a field's evidence allows: any values at all, so long as
+they match the backups, and the entries account for each microsecond that's declared complete.
+core/history.stet defines that, and the claims are on `Evidence.reconstruct` in fragments.stet.
 
-- Merging declarations covers no moment that wasn't declared, and a stretch only counts as complete
-  if every microsecond of it is covered.
-- Working forward and backward never rules out a value of a history that fits the trusted steps,
-  given what each step can do.
-- A value only reaches a moment from the evidence beside it if all the time between is covered.
-- Weighing a moment's two sides only says known if exactly one value fits both, and says contradicted
-  if either is marked as disputed.
-- A missing amount, with the recorded amounts, is exactly the difference between a gap's two sides.
+These are proved for calls that return, at every search limit:
 
-The rest is only tested: what a tie's entries can do, which steps to trust, finding gaps and their
-sides, ordering ties, choosing the evidence, and how the proved parts are joined. Small ties are
-compared with trying every order. The package as a whole is compared with a slow model on some 60,000
-small random histories, which also checks that a value is known whenever it can be. Indexes and sums
-are checked at run time.
+- **A known value is the real one.** If `past.value_at` says known, every such history has that
+  value. If it depends on an order, the real value is among those listed. And if any history fits,
+  nothing is called contradicted.
+- **No gap is false.** Every history that matches the backups has a change missing from the gap's
+  stretch. If it fits the declarations too, one is missing from `look_in`, and the gap isn't called
+  a contradiction.
+- **A gap is found** wherever two fragments state values, with only amounts between them, and those
+  don't add up. Some gap's stretch then overlaps or touches theirs. This leaves out a value that's
+  stated in a tie, or by several backups of one moment.
+- **No tie is silently ordered.** Entries that share a timestamp are always listed as a tie, with
+  all of them in it. If it's given an order, no such history has another, and it's only `:settled`
+  if its timestamp is declared complete.
+- **Evidence is kept as it's given.** `add` stores its fragment or changes nothing, and a
+  declaration covers exactly its stretch, for exactly the fields in its scope.
+- Given a moment's two sides, it's contradicted exactly when one is disputed or they share no value.
+  Otherwise it's known exactly when they share just one.
+- Given a gap's two sides, it has an amount whenever each is one number and the entries between
+  tell how far they moved, and that amount balances them exactly.
+
+The proofs stop there, and assume the claims of Stet's own libraries. These are only tested:
+
+- **A field whose evidence can't all be true.** No history fits it, so the claims about its values
+  and its ties' orders say nothing. That it's called contradicted, where, and what's still known
+  around it are all tested.
+- That a value is known, and a tie settled, whenever it can be. Always answering "unknown" or
+  "ambiguous" would meet the claims about them.
+- Finding the gaps that the claim leaves out, and each gap's two sides, and so its amount. That its
+  `stretch` and `look_in` are no wider than they need to be.
+- Which answers a tie beyond the search limit puts in doubt. Low limits are compared with a full
+  search, on consistent and contradictory evidence alike.
+- The evidence that's cited, disputes, `record_at`, and that no answer depends on ids or on the
+  order in which evidence is added.
+
+Small ties are compared with trying every order. The package as a whole is compared with slow models
+on some 90,000 random histories, of 6 to 60 ticks, some with several fields under declarations of
+every scope. Indexes and sums are checked at run time.
