@@ -89,6 +89,13 @@ test "backups that disagree are a dispute, and not a gap" {
   expect past.disputes[0].evidence.map(fragment => fragment.id) == ["2", "3"]
 }
 
+test "entries that fail to connect are a gap, even if each matches a backup between them" {
+  facts = [(0, changed(0, 1)), (5, held(1)), (5, held(7)), (9, changed(7, 8))]
+  gap = only_gap(facts)
+  expect gap.missing == :amount(6) and gap.stretch == between(0, 9) and not gap.is_contradiction
+  expect only_gap(facts, [(0, 9)]).is_contradiction
+}
+
 test "a dispute and a gap in text can be printed" {
   past = past_of([(1, held(1)), (1, held(2)), (2, :set(:text("draft"))), (3, :held(:absent))], [])
   expect "{past.disputes[0]}" == "bolts.stock at {at(1)}: 0 held 1, but 1 held 2"
