@@ -4,13 +4,16 @@ import fragments { Fact, Fragment, Order, Past, Stretch }
 import random
 import ../core/by_hand
 import ./helpers { stock }
-import ./worlds { Shape, World, damaged_worlds, moment, rounds, true_world }
+import ./worlds { Shape, World, damaged_worlds, disputed_worlds, moment, rounds, true_world }
 
 fn includes(stretch: Stretch, tick: Int) -> Bool { stretch.from <= moment(tick) <= stretch.to }
 
 fn complete_where(world: World, is_complete: fn(Int) -> Bool) -> World {
   World { ..world, is_complete: List.filled_by(world.ticks(), tick => is_complete(tick)) }
 }
+
+// No missing change can reconcile backups that disagree, so one of them is believed.
+fn can_connect(world: World) -> Bool { world.resolutions().any(each => each.is_consistent()) }
 
 fn is_about_numbers(fact: Fact) -> Bool {
   fact is :added(_) | :held(:number(_)) | :set(:number(_)) | :changed(:number(_), :number(_))
@@ -95,18 +98,16 @@ test "there's a dispute exactly where backups of one moment differ" {
 }
 
 test "each gap needs a missing change, and none is needed outside the places to look" {
-  for world in damaged_worlds(5) {
+  set_time_limit(120s)
+  for world in damaged_worlds(5) + disputed_worlds(5) {
     gaps = world.past().gaps
     for gap in gaps {
       cited = World { ..world, fragments: gap.evidence }
-      expect not complete_where(cited, tick => includes(gap.stretch, tick)).is_consistent()
+      expect not can_connect(complete_where(cited, tick => includes(gap.stretch, tick)))
     }
 
-    // No missing change can reconcile backups that disagree.
-    if not complete_where(world, _ => false).is_consistent() { continue }
     places = gaps.flat_map(gap => gap.look_in)
-    expect complete_where(world, tick => not places.any(each => includes(each, tick)))
-      .is_consistent()
+    expect can_connect(complete_where(world, tick => not places.any(each => includes(each, tick))))
   }
 }
 

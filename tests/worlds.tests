@@ -64,6 +64,19 @@ pub fn damaged_worlds(seed: u64) -> List<World> {
     + List.filled_by(rounds / 10, _ => damaged_world(:long, edit rng))
 }
 
+// The same, where half of the backups have a second one that may disagree.
+pub fn disputed_worlds(seed: u64) -> List<World> {
+  var rng = random.new(seed), found = damaged_worlds(seed)
+  for edit world in found {
+    for backup in world.fragments.filter(each => each.fact is :held(_) and rng.below(2) == 0) {
+      fact = Fact.held(any_value(edit rng))
+      world.fragments.push(Fragment { id: "beside {backup.id}", at: backup.at, fact })
+    }
+  }
+
+  found
+}
+
 fn any_value(edit rng: Rng) -> Value { by_hand.stated[rng.below(by_hand.stated.size)] }
 
 fn entry_from(value: Value, shape: Shape, edit rng: Rng) -> Fact {
@@ -106,6 +119,22 @@ pub fn World.possible(self) -> List<Set<Value>> {
 }
 
 pub fn World.is_consistent(self) -> Bool { not @possible()[0].is_empty() }
+
+// Each way to settle the disputes, by believing one backup of each moment.
+pub fn World.resolutions(self) -> List<World> {
+  var found: List<World> = [self]
+  for tick in 0..@ticks() {
+    backups = @fragments.filter(each => each.at == moment(tick) and each.fact is :held(_))
+    stated = Set.of(backups.map(backup => backup.fact))
+    if stated.size < 2 { continue }
+    found = found.flat_map(world => stated.map(believed => World {
+      ..world,
+      fragments: world.fragments.filter(each => each.fact == believed or not backups.has(each)),
+    }))
+  }
+
+  found
+}
 
 // This is wide enough that the amounts can't carry any stated number out of it.
 pub fn World.universe(self) -> List<Value> {
