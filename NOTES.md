@@ -29,11 +29,12 @@
   its far side, when the trail that leads to it is contradicted. It isn't known at that moment if
   another backup disagrees, or if the missing change could be among entries with its timestamp.
 - Backups that disagree contradict the moments that they reach across complete stretches, up to the
-  next stated value on each side.
+  next stated value on each side. There's a gap as well only if the trail connects with none of them.
 - No value is carried over a tie that may hide a contradiction's missing change.
 - An undecided tie puts in doubt the moments and the other ties around it, as far as the trail is
-  declared complete, up to the nearest backup or lone entry with a new value on each side. It's
-  decided if the evidence fixes the values on both its sides, and one order is found between them.
+  declared complete, up to the nearest undisputed backup or lone entry with a new value on each
+  side. It's decided if the evidence fixes the values on both its sides, and one order is found
+  between them.
 - Past the search limit, a gap that a full search would pin on one tie may be reported over a longer
   stretch, and then all of that is contradicted if it's declared complete.
 - Gaps that overlap or touch are reported as one, with their net amount.

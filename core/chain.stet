@@ -120,30 +120,30 @@ fn backward(steps: [Step], is_trusted: [Bool]) -> List<Carried> {
   carried
 }
 
+// A step starts afresh if what leads up to it makes no difference. So does a dispute, since that
+// would otherwise have a side picked.
 fn carry_forward(step: Step, earlier: Carried) -> Carried {
   values = step.effect.forward(earlier.values)
-  if step.effect is :routes(_) and values == step.effect.forward(Possible.anything()) {
-    return Carried { values, origin: step.start, is_disputed: step.caveat == :disputed }
+  if step.effect is :routes(_) {
+    (alone, is_dispute) = (step.effect.forward(Possible.anything()), step.caveat == :disputed)
+    if is_dispute or values == alone {
+      return Carried { values: alone, origin: step.start, is_disputed: is_dispute }
+    }
   }
 
-  Carried {
-    values,
-    origin: earlier.origin,
-    is_disputed: earlier.is_disputed or step.caveat == :disputed,
-  }
+  Carried { values, origin: earlier.origin, is_disputed: earlier.is_disputed }
 }
 
 fn carry_backward(step: Step, later: Carried) -> Carried {
   values = step.effect.backward(later.values)
-  if step.effect is :routes(_) and values == step.effect.backward(Possible.anything()) {
-    return Carried { values, origin: step.end, is_disputed: step.caveat == :disputed }
+  if step.effect is :routes(_) {
+    (alone, is_dispute) = (step.effect.backward(Possible.anything()), step.caveat == :disputed)
+    if is_dispute or values == alone {
+      return Carried { values: alone, origin: step.end, is_disputed: is_dispute }
+    }
   }
 
-  Carried {
-    values,
-    origin: later.origin,
-    is_disputed: later.is_disputed or step.caveat == :disputed,
-  }
+  Carried { values, origin: later.origin, is_disputed: later.is_disputed }
 }
 
 // The steps in `start..end`.

@@ -7,6 +7,10 @@ import ./replay { Replay }
 // Any of the values before can lead to any of the values after.
 pub data Route { before: Possible, after: Possible }
 
+pub fn Route.staying_at(value: Value) -> Route {
+  Route { before: Possible.one_of([value]), after: Possible.one_of([value]) }
+}
+
 // What facts that share a timestamp still say if changes are missing between them: one of them came
 // first, and one came last.
 pub fn Route.around(facts: [Fact]) -> Route {

@@ -181,7 +181,8 @@ fn gap_of(
       or any place in look_in { place.from.micros() <= time <= place.to.micros() }
   }
 
-  entries = fragments[first.start..last.end].map(each => each.fact)
+  facts = fragments[first.start..last.end].map(each => each.fact)
+  entries = facts.filter(fact => fact is not :held(_))
   Gap {
     field,
     stretch,

@@ -111,17 +111,26 @@ fn step_of(fragments: [Fragment], start: Size, end: Size, search_limit: Size) ->
   (time, is_held) = place(group[0])
   facts = group.map(fragment => fragment.fact)
   bounds = Route.around(facts)
-  (effect, caveat) = if is_held { held_effect(bounds) } else { tie_effect(facts, search_limit) }
+  (effect, caveat) = if is_held { held_effect(facts) } else { tie_effect(facts, search_limit) }
   kind: Kind = if is_held { :held } else { :entries }
   span = Span { first: time, last: time }
   spec instants = Span { first: if is_held { time } else { time - 1 }, last: time }
-  prove if is_held and caveat == :disputed { states_two_values(facts) }
 
   Step { kind, span, instants: proof_only(instants), start, end, effect, bounds, caveat }
 }
 
-fn held_effect(bounds: Route) -> (Effect, Caveat) {
-  (:routes([bounds]), if bounds.after.listed.size > 1 { :disputed } else { :clear })
+// Whichever backup is right, taking it changed nothing.
+fn held_effect(backups: [Fact]) -> (Effect, Caveat) {
+  claim every value: Value {
+    if backups.has(:held(value)) { result.0.allows(value, value) }
+  }
+
+  claim if backups is [:held(value)] { only_leads_to(result.0, value) }
+  claim result.1 != :disputed or states_two_values(backups)
+
+  stated = Set.of(backups.filter_map(backup => backup.new_value()))
+  routes = stated.map(value => Route.staying_at(value))
+  (:routes(routes), if stated.size > 1 { :disputed } else { :clear })
 }
 
 fn tie_effect(entries: [Fact], search_limit: Size) -> (Effect, Caveat) {

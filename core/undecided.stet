@@ -47,10 +47,11 @@ fn around_unsearched(row: [Step], is_declared: [Bool]) -> List<Run> {
   runs
 }
 
-// No break includes a backup or a lone entry that states its new value, since the value that
-// follows one doesn't depend on the value before it.
+// No break includes an undisputed backup or a lone entry that states its new value, since the value
+// that follows one doesn't depend on the value before it.
 fn is_anchor(step: Step) -> Bool {
-  step.kind == :held or (step.end - step.start == 1 and step.effect is :routes(_))
+  if step.kind == :held { return step.caveat != :disputed }
+  step.end - step.start == 1 and step.effect is :routes(_)
 }
 
 // If every history has the same values on either side of a tie, one order between those shows that

@@ -70,7 +70,7 @@ pub spec fn Step.is_made_of(self, group: [Fragment]) -> Bool {
     and if @kind == :held {
       (every fact in facts { @bounds.takes_in(fact) })
         and (every value: Value {
-          if @bounds.before.has(value) and @bounds.after.has(value) { @effect.allows(value, value) }
+          if facts.has(:held(value)) { @effect.allows(value, value) }
         })
         and (@caveat != :disputed or states_two_values(facts))
     } else {
