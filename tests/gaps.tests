@@ -70,6 +70,28 @@ test "an amount that depends on the order of a tie isn't guessed" {
   expect gap.missing == :ambiguous and gap.before is none and gap.after == :number(10)
 }
 
+test "an amount that rests on a value beyond a hole is for a stretch that takes the hole in" {
+  // The tie goes from 10 to 25, or from 5 to 20. So either 90 or 95 went missing before it.
+  facts: List<(Int, Fact)> = [(0, held(100)), (5, changed(10, 20)), (5, :added(5)), (9, held(25))]
+  gap = only_gap(facts, [(4, 6)])
+  expect gap.missing == :amount(-90) and gap.look_in == [between(0, 4), between(6, 9)]
+
+  narrow = only_gap(facts, [(4, 9)])
+  expect narrow.missing == :amount(-90) and narrow.stretch == between(0, 5)
+}
+
+test "a value beyond a hole doesn't order a tie to give an amount" {
+  // If 7 became 1 in the hole, the tie may have ended at either 1 or 2.
+  gap = only_gap([(0, held(7)), (5, changed(1, 2)), (5, set(1)), (9, held(10))], [(5, 9)])
+  expect gap.missing == :ambiguous and gap.before is none
+}
+
+test "a backup in dispute doesn't order a tie to give an amount" {
+  facts = [(0, held(1)), (0, held(5)), (5, changed(1, 2)), (5, changed(2, 1)), (9, held(10))]
+  gap = only_gap(facts, [(0, 9)])
+  expect gap.missing == :ambiguous and gap.before is none
+}
+
 test "a counter is still a counter, however many entries its ambiguous gap has" {
   amounts = List.filled_by(each(0..6), index => (2 + index, Fact.added(1)))
   expect only_gap([(1, set(1)), (1, set(2)), (9, held(50))].list() + amounts).missing == :ambiguous
