@@ -37,7 +37,10 @@
   between them.
 - Past the search limit, a gap that a full search would pin on one tie may be reported over a longer
   stretch, and then all of that is contradicted if it's declared complete.
-- Gaps that overlap or touch are reported as one, with their net amount.
+- Gaps that overlap are reported as one, with their net amount, as are those that meet inside a tie
+  that doesn't connect. Two that only share a stated value at their ends stay apart.
+- Where a tie or a dispute leaves a gap's side open, its stretch reaches out to the nearest settled
+  value, if that gives it an exact amount and takes in no other gap. Otherwise it's `:ambiguous`.
 - Two identical entries in a tie make its order ambiguous, since their ids could be swapped.
 - Each field has its own history. A backup that leaves a field out says nothing about it, and the
   order of one field's tie isn't used for another's, even if they share ids.

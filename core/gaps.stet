@@ -125,8 +125,21 @@ pub fn describe(
   proof mismatches_are_breaks(fragments, survey.row, survey.breaks)
   if survey.breaks.is_empty() { return [] }
   row = survey.row
-  runs = chain.joined(survey.breaks)
-  reading = Reading.of(row, chain.without(List.filled(row.size, true), runs))
+  broken = chain.joined(survey.breaks)
+  connects = chain.without(List.filled(row.size, true), broken)
+  is_trusted = List.filled_by(row.size, index => connects[index] and can_settle_side(survey, index))
+  reading = Reading.of(row, is_trusted)
+
+  // An amount that depends on a tie's order can still be exact over a longer stretch.
+  runs = broken.map(run => {
+    wider = out_to_settled(run, connects, reading)
+    if wider != run and missing_over(wider, fragments, row, reading) is :amount(_) {
+      wider
+    } else {
+      run
+    }
+  })
+
   found = runs.map(run => {
     gap_of(field, fragments, row, run, reading, starts_within(survey.refuted, run), coverage)
   })
@@ -150,6 +163,23 @@ pub fn describe(
   found
 }
 
+// A gap's sides rest on nothing from beyond a hole, or from backups that disagree.
+fn can_settle_side(survey: Survey, index: Size) -> Bool {
+  if survey.row[index].kind != :lull { return true }
+  survey.is_declared[index]
+    and [index - 1, index + 1].all(beside => survey.row.get(beside)?.caveat != :disputed)
+}
+
+// Takes in the steps that connect on each side of a run, up to the nearest settled value.
+fn out_to_settled(run: Run, connects: [Bool], reading: Reading) -> Run {
+  claim result.contains(run)
+
+  var start = run.start, end = run.end
+  while connects.get(start - 1) == true and reading.values_at(start).only() is none { start -= 1 }
+  while connects.get(end) == true and reading.values_at(end).only() is none { end += 1 }
+  Run { start, end }
+}
+
 fn gap_of(
   field: Field,
   fragments: [Fragment],
@@ -166,7 +196,6 @@ fn gap_of(
 
   (first, last) = (row[run.start], row[run.end - 1])
   stretch = stretch_of(row[run.start - 1].span.last, last.span.last)
-  (before, after) = (reading.values_at(run.start), reading.values_at(run.end))
   holes = coverage.holes(Span { first: first.span.first, last: last.span.last })
   look_in: List<Stretch> = if is_contradiction {
     [stretch]
@@ -181,14 +210,12 @@ fn gap_of(
       or any place in look_in { place.from.micros() <= time <= place.to.micros() }
   }
 
-  facts = fragments[first.start..last.end].map(each => each.fact)
-  entries = facts.filter(fact => fact is not :held(_))
   Gap {
     field,
     stretch,
-    before: before.only(),
-    after: after.only(),
-    missing: missing_between(before, entries, after),
+    before: reading.values_at(run.start).only(),
+    after: reading.values_at(run.end).only(),
+    missing: missing_over(run, fragments, row, reading),
     is_contradiction,
     look_in,
     evidence: fragments[reading.earlier[run.start].origin..reading.later[run.end].origin],
@@ -198,6 +225,12 @@ fn gap_of(
 fn starts_within(runs: [Run], outer: Run) -> Bool {
   runs.get(runs.partition_point(run => run.start < outer.start)) is some(next)
     and next.start < outer.end
+}
+
+fn missing_over(run: Run, fragments: [Fragment], row: [Step], reading: Reading) -> Missing {
+  facts = fragments[row[run.start].start..row[run.end - 1].end].map(each => each.fact)
+  entries = facts.filter(fact => fact is not :held(_))
+  missing_between(reading.values_at(run.start), entries, reading.values_at(run.end))
 }
 
 fn missing_between(before: Possible, entries: [Fact], after: Possible) -> Missing {

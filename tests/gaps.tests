@@ -61,8 +61,13 @@ test "matching values settle the amount beside a tie" {
 }
 
 test "a gap can be inside a tie" {
-  gap = only_gap([(1, held(100)), (2, changed(100, 110)), (2, changed(115, 120)), (3, held(120))])
+  facts = [(1, held(100)), (2, changed(100, 110)), (2, changed(115, 120)), (3, held(120))]
+  gap = only_gap(facts, [(1, 3)])
   expect gap.missing == :amount(5) and gap.stretch == between(2, 2)
+
+  // Without the declaration, the tie could have gone from 115 to 110.
+  undeclared = only_gap(facts)
+  expect undeclared.missing == :amount(5) and undeclared.stretch == between(1, 3)
 }
 
 test "an amount that depends on the order of a tie isn't guessed" {
