@@ -23,6 +23,12 @@ test "a round trip is ordered only by a value that reaches it" {
   expect orders(past_of(round_trip + [(9, held(2))], [(0, 8)])) == [:ambiguous]
 }
 
+test "a backup in dispute doesn't order a round trip" {
+  second = each(0, 9)
+  facts = [(second, held(1)), (second, held(7)), (5, changed(1, 2)), (5, changed(2, 1))]
+  expect orders(past_of(facts)) == [:ambiguous]
+}
+
 test "amounts have no order, though their sum is known" {
   past = past_of([(0, held(1)), (5, :added(2)), (5, :added(3))])
   expect orders(past) == [:ambiguous] and verdict(past, 5) == known(6)
