@@ -200,6 +200,25 @@ test "a tie is ordered exactly when one order fits" {
   }
 }
 
+test "a tie is only settled by evidence that nothing disputes" {
+  set_time_limit(120s)
+  var rng = random.new(12), settled = 0
+  for _ in 0..rounds * 2 {
+    var world = true_world(:busy, edit rng)
+    index = world.fragments.find_where(fragment => fragment.fact is :held(_)) else continue
+    backup = world.fragments.remove(index)
+    undisputed = world.past()
+    world.fragments += [backup, Fragment { id: "rival", at: backup.at, fact: :held(:number(99)) }]
+    for position, tie in world.past().ties {
+      if tie.order is not :settled(_) { continue }
+      expect tie.order == undisputed.ties[position].order
+      settled += 1
+    }
+  }
+
+  expect settled > rounds
+}
+
 test "no answer depends on the ids, or on the order in which evidence is added" {
   set_time_limit(120s)
   var rng = random.new(8)
