@@ -29,7 +29,8 @@
   its far side, when the trail that leads to it is contradicted. It isn't known at that moment if
   another backup disagrees, or if the missing change could be among entries with its timestamp.
 - Backups that disagree contradict the moments that they reach across complete stretches, up to the
-  next stated value on each side. There's a gap as well only if the trail connects with none of them.
+  next stated value on each side, and they order no tie. There's a gap as well only if the trail
+  connects with none of them.
 - No value is carried over a tie that may hide a contradiction's missing change.
 - An undecided tie puts in doubt the moments and the other ties around it, as far as the trail is
   declared complete, up to the nearest undisputed backup or lone entry with a new value on each

@@ -13,6 +13,11 @@ pub data Carried { values: Possible, origin: Size, is_disputed: Bool = false }
 
 pub fn Carried.silent(origin: Size) -> Carried { Carried { values: Possible.anything(), origin } }
 
+// What it says without taking a side in a dispute.
+pub fn Carried.undisputed(self) -> Possible {
+  if @is_disputed { Possible.anything() } else { @values }
+}
+
 // Whether the field could have had these values before each step, and after the last.
 pub spec fn fits(history: [Value], steps: [Step], is_trusted: [Bool]) -> Bool {
   history.size == steps.size + 1

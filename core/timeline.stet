@@ -130,7 +130,7 @@ fn ties_in(
       :search_limit_reached
     } else if survey.is_declared[index] {
       (before, after) = (survey.reading.earlier[index], survey.reading.later[index + 1])
-      ties.order_of(group, before.values, after.values, search_limit)
+      ties.order_of(group, before.undisputed(), after.undisputed(), search_limit)
     } else {
       ties.order_if_complete(group, search_limit)
     }
