@@ -74,6 +74,14 @@ test "the doubt doesn't hide backups that disagree" {
   expect verdict(past, 7) is :contradicted(_) and verdict(past, 10) == limit_reached
 }
 
+test "one order of a tie doesn't stop a dispute that a full search carries over it" {
+  dispute: List<(Int, Fact)> = [(0, held(1)), (0, :held(:absent)), (5, :added(0))]
+  tie = [set(5), changed(5, 2), :added(10), :added(20), :added(30)].map(entry => (10, entry))
+  facts = dispute + tie + [(20, held(62))]
+  expect verdict(past_of(facts), 15) is :contradicted(_)
+  expect verdict(past_of(facts, search_limit: 100), 15) == limit_reached
+}
+
 test "a contradiction elsewhere doesn't put a tie in doubt once its order is found" {
   chained: List<(Int, Fact)> = [(20, changed(700, 1)), (20, changed(1, 2)), (30, held(3))]
   past = past_of(large_tie([changed(165, 175)]) + [(0, held(144))] + chained, search_limit: 10_000)
