@@ -2,7 +2,7 @@
 
 import fragments { Fact, Past, Verdict }
 import ./helpers { at, changed, cited, held, known, past_of, set, stock, verdict }
-import ./worlds { World, damaged_worlds, moment }
+import ./worlds { World, damaged_worlds, disputed_worlds, moment }
 
 const limit_reached: Verdict = :unknown(:search_limit_reached)
 
@@ -90,9 +90,9 @@ test "a contradiction elsewhere doesn't put a tie in doubt once its order is fou
 }
 
 fn each_limit(seed: u64, check: fn(World, Past, Past)) {
-  for world in damaged_worlds(seed) {
+  for world in damaged_worlds(seed) + disputed_worlds(seed) {
     exact = world.past()
-    for limit in [0, 5, 20, 100] { check(world, world.past(limit), exact) }
+    for limit in [0, 5, 20, 50, 100] { check(world, world.past(limit), exact) }
   }
 }
 
