@@ -34,8 +34,8 @@
 - No value is carried over a tie that may hide a contradiction's missing change.
 - An undecided tie puts in doubt the moments and the other ties around it, as far as the trail is
   declared complete, up to the nearest undisputed backup or lone entry with a new value on each
-  side. It's decided if the evidence fixes the values on both its sides, and one order is found
-  between them.
+  side. It's decided if the evidence fixes the values on both its sides, no dispute reaches it, and
+  one order is found between them.
 - Past the search limit, a gap that a full search would pin on one tie may be reported over a longer
   stretch, and then all of that is contradicted if it's declared complete.
 - Gaps that overlap are reported as one, with their net amount, as are those that meet inside a tie

@@ -57,6 +57,11 @@ fn is_anchor(step: Step) -> Bool {
 // If every history has the same values on either side of a tie, one order between those shows that
 // its effect has let in no history too many.
 fn has_order(fragments: [Fragment], survey: Survey, index: Size, search_limit: Size) -> Bool {
+  // Whether a dispute reaches over the tie depends on all of its orders.
+  if survey.reading.earlier[index].is_disputed or survey.reading.later[index + 1].is_disputed {
+    return false
+  }
+
   first = survey.reading.values_at(index).only() else return false
   last = survey.reading.values_at(index + 1).only() else return false
   entries = fragments[survey.row[index].start..survey.row[index].end].map(entry => entry.fact)
