@@ -45,6 +45,13 @@ test "no order is given where none fits" {
   expect orders(past_of([(0, held(2)), (5, changed(1, 2)), (5, changed(2, 3))])) == [:none_fits]
 }
 
+test "ids make no difference to whether a tie's order is within the limit" {
+  facts = [(5, set(1)), (5, set(2)), (5, set(3)), (9, held(3))]
+  limit = each(0..12)
+  expect orders(past_of(facts, search_limit: limit))
+    == orders(past_of(facts.reversed(), search_limit: limit))
+}
+
 test "a long chain needs no search" {
   past = past_of(List.filled_by(3000, index => (5, changed(index, index + 1))), search_limit: 0)
   expect orders(past) == [:settled(List.filled_by(3000, index => "{index}"))]
