@@ -219,18 +219,30 @@ test "a tie is only settled by evidence that nothing disputes" {
   expect settled > rounds
 }
 
+// A fragment is renamed by putting a word before its id.
+fn old_id(id: Str) -> Text { id.cut(' ').1 else panic("every fragment was renamed") }
+
+fn with_old_ids(order: Order) -> Order {
+  match order {
+    :settled(ids) => :settled(ids.map(id => old_id(id)))
+    :settled_if_complete(ids) => :settled_if_complete(ids.map(id => old_id(id)))
+    else => order
+  }
+}
+
 test "no answer depends on the ids, or on the order in which evidence is added" {
   set_time_limit(120s)
   var rng = random.new(8)
-  limit = each(5, 20, fragments.default_search_limit)
+  limit = each(5, 8, 20, fragments.default_search_limit)
   for world in damaged_worlds(8) {
     var other = copy world
     rng.shuffle(edit other.fragments)
     past = world.past(limit)
     expect other.past(limit).gaps == past.gaps and other.past(limit).ties == past.ties
 
-    for index, edit fragment in other.fragments { fragment.id = "renamed {index}" }
+    for index, edit fragment in other.fragments { fragment.id = "{index} {fragment.id}" }
     renamed = other.past(limit)
+    expect renamed.ties.map(tie => with_old_ids(tie.order)) == past.ties.map(tie => tie.order)
     expect renamed.gaps.map(gap => (gap.stretch, gap.missing))
       == past.gaps.map(gap => (gap.stretch, gap.missing))
     for tick in -1..world.ticks() {
