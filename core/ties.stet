@@ -10,6 +10,7 @@ import ./possible { Possible }
 import ./replay { Replay }
 import ./search { Budget }
 import ./steps
+import ./walk
 
 // - `settled`: only this order fits the evidence. It has the entries' ids, from first to last.
 // - `settled_if_complete`: only this order connects, but the timestamp isn't declared complete, so
@@ -228,7 +229,7 @@ fn Unplaced.only_next(self, values: Possible, after: Possible, edit budget: Budg
     }
   }
 
-  candidates = @candidates(values)
+  candidates = @candidates(values).sorted_by(index => walk.sort_key(@facts[index]))
   prove every plan: Arrangement {
     every placed, index in plan.positions {
       if plan.goes_on(self, placed, values, after) { candidates.has(index) }

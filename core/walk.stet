@@ -74,7 +74,8 @@ fn Walk.of(entries: [Fact], take value: Value) -> Walk {
   }
 }
 
-fn sort_key(entry: Fact) -> (Int, (Int, i128, Str), (Int, i128, Str)) {
+// An order to try entries in that doesn't depend on their ids.
+pub fn sort_key(entry: Fact) -> (Int, (Int, i128, Str), (Int, i128, Str)) {
   match entry {
     :changed(before, after) => (0, before.sort_key(), after.sort_key())
     :set(after) => (1, after.sort_key(), after.sort_key())
