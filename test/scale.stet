@@ -1,0 +1,54 @@
+// Checks that awkward evidence takes about as long to reconstruct as plain evidence of its size.
+// That only shows on a real clock, which tests don't have.
+
+import fragments { Evidence, Fact, Field }
+
+const size = 10_000
+
+// Each shape takes a few times as long as the plain one at most, so this leaves room for noise.
+const slowdown_limit = 12
+
+data TooSlow { shapes: List<Text> }
+
+fn at(second: Int) -> Moment { Moment.from_seconds(second) }
+
+fn held(number: Int) -> Fact { :held(:number(number)) }
+
+// A counter that goes up by one at a time, between some facts that open it and some that close it.
+fn counter(opening: [Fact], closing: [Fact]) -> Evidence {
+  var evidence = Evidence()
+  field = Field { record: "bolts", name: "stock" }
+  for index, fact in opening { evidence.add("opening {index}", at(-1), field, fact) }
+  for index in 0..size { evidence.add("{index}", at(index), field, :added(1)) }
+  for index, fact in closing { evidence.add("closing {index}", at(size), field, fact) }
+  evidence.declare_complete(at(-1), at(size))
+  evidence
+}
+
+fn shapes() -> List<(Text, Evidence)> {
+  // This tie can end at any number from 0 to 255.
+  reset = List.filled_by(8, index => Fact.added(1 << index)) + [:set(:number(0))]
+  [("amounts after a reset", counter(reset, [held(size)]))]
+}
+
+fn best_time(evidence: Evidence) -> Duration {
+  times = List.filled_by(5, _ => {
+    started = Clock.monotonic()
+    _ = evidence.reconstruct()
+    Clock.monotonic() - started
+  })
+
+  times.sorted()[0]
+}
+
+fn main() {
+  plain = counter([held(0)], [held(size)])
+  var slow = List<Text>()
+  for (name, evidence) in shapes() {
+    (usual, taken) = (best_time(plain), best_time(evidence))
+    Console.print("{name}: {taken}, against {usual}")
+    if taken > usual * slowdown_limit { slow.push(name) }
+  }
+
+  if not slow.is_empty() { fail TooSlow { shapes: slow } }
+}
