@@ -15,11 +15,14 @@ fn at(second: Int) -> Moment { Moment.from_seconds(second) }
 fn held(number: Int) -> Fact { :held(:number(number)) }
 
 // A counter that goes up by one at a time, between some facts that open it and some that close it.
-fn counter(opening: [Fact], closing: [Fact]) -> Evidence {
+fn counter(opening: [Fact], closing: [Fact], tie_size: Int = 1) -> Evidence {
   var evidence = Evidence()
   field = Field { record: "bolts", name: "stock" }
   for index, fact in opening { evidence.add("opening {index}", at(-1), field, fact) }
-  for index in 0..size { evidence.add("{index}", at(index), field, :added(1)) }
+  for index in 0..size {
+    evidence.add("{index}", at(index / tie_size), field, :added(1))
+  }
+
   for index, fact in closing { evidence.add("closing {index}", at(size), field, fact) }
   evidence.declare_complete(at(-1), at(size))
   evidence
@@ -28,7 +31,18 @@ fn counter(opening: [Fact], closing: [Fact]) -> Evidence {
 fn shapes() -> List<(Text, Evidence)> {
   // This tie can end at any number from 0 to 255.
   reset = List.filled_by(8, index => Fact.added(1 << index)) + [:set(:number(0))]
-  [("amounts after a reset", counter(reset, [held(size)]))]
+  sets = List.filled_by(500, index => Fact.set(:number(index)))
+  cycle = List.filled_by(500, index => Fact.changed(:number(index), :number((index + 1) % 500)))
+  [
+    ("amounts after a reset", counter(reset, [held(size)])),
+    ("amounts after many sets", counter(sets, [])),
+    ("tied amounts after many sets", counter(sets, [held(size + 499)], tie_size: 2)),
+    ("tied amounts with no end", counter(sets, [], tie_size: 2)),
+    ("a contradiction after many sets", counter(sets, [held(-1)])),
+    ("amounts before a cycle", counter([held(0)], cycle)),
+    ("a gap before amounts and a cycle", counter([:held(:absent)], cycle)),
+    ("amounts after a dispute", counter(List.filled_by(500, index => held(index)), [held(size)])),
+  ]
 }
 
 fn best_time(evidence: Evidence) -> Duration {
