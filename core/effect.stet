@@ -21,8 +21,10 @@ pub fn Route.around(facts: [Fact]) -> Route {
     }
   }
 
-  claim every value in result.after.listed {
-    any fact in facts { fact.new_value() == value }
+  claim every value: Value {
+    if result.after.listed.has(value) {
+      any fact in facts { fact.new_value() == value }
+    }
   }
 
   claim if facts is [only] { result.is_tight(only) }
@@ -173,15 +175,11 @@ fn shifted(values: Possible, amount: i128) -> Possible {
   claim if values.is_finite() {
     every last: Value {
       if result.has(last) {
-        any first in values.listed { is_shifted(first, amount, last) }
+        any first: Value { values.has(first) and is_shifted(first, amount, last) }
       }
     }
   }
 
-  var listed = Set<Value>()
-  for value in values.listed {
-    if value is :number(number) { listed.add(:number(number + amount)) }
-  }
-
-  Possible { listed, unlisted: if values.is_finite() { :nothing } else { :any_number } }
+  if not values.is_finite() { return Possible { unlisted: :any_number } }
+  Possible { listed: values.listed.plus(amount) }
 }

@@ -1,8 +1,12 @@
 fn numbers(values: [Int]) -> Possible { Possible.one_of(values.map(value => Value.number(value))) }
 
+fn are_same(a: Possible, b: Possible) -> Bool {
+  a.sorted() == b.sorted() and a.unlisted == b.unlisted
+}
+
 test "an amount is added going forward, and taken off going backward" {
-  expect Effect.shift(5).forward(numbers([1, 2])) == numbers([6, 7])
-  expect Effect.shift(5).backward(numbers([1, 2])) == numbers([-4, -3])
+  expect are_same(Effect.shift(5).forward(numbers([1, 2])), numbers([6, 7]))
+  expect are_same(Effect.shift(5).backward(numbers([1, 2])), numbers([-4, -3]))
 }
 
 test "an amount can only be added to a number" {

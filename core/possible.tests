@@ -1,10 +1,15 @@
 // With so few values, generated sets often overlap.
 const samples: List<Value> = [:absent, :number(0), :number(1), :text("a")]
 
-data Sample { picks: List<u8>, unlisted: Unlisted }
+data Sample { picks: List<u8>, shift: Bool?, unlisted: Unlisted }
 
 fn Sample.possible(self) -> Possible {
-  listed = Set.of(@picks.first_items(3).map(pick => samples[Int(pick) % samples.size]))
+  picked = @picks.first_items(3).map(pick => samples[Int(pick) % samples.size])
+  var listed = Listed.stated(Set.of(picked))
+  if @shift is some(is_up) {
+    listed = listed.plus(if is_up { 1 } else { -1 })
+  }
+
   Possible { listed, unlisted: @unlisted }
 }
 
@@ -13,7 +18,7 @@ test "sets combine as their members do" (first: Sample, second: Sample) {
   b = second.possible()
   var union = copy a
   union.add_all(b)
-  for value in samples + [:number(9), :text("z")] {
+  for value in samples + [:number(-1), :number(2), :number(9), :text("z")] {
     expect a.intersection(b).has(value) == (a.has(value) and b.has(value))
     expect union.has(value) == (a.has(value) or b.has(value))
   }

@@ -21,7 +21,7 @@ test "the search agrees with trying every order, for every tie of up to four ent
 
 test "equal amounts are cheap to search" {
   entries = List.filled(200, Fact.added(1)) + [:set(:number(0))]
-  expect search(entries, 100_000).forward(Possible.anything()).listed.size == 201
+  expect search(entries, 100_000).forward(Possible.anything()).listed.count() == 201
 }
 
 test "a search that outgrows its budget says so" {

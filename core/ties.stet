@@ -267,7 +267,7 @@ fn Unplaced.candidates(self, values: Possible) -> List<Int> {
   if not values.is_finite() { return @indexes.keys() }
 
   var found = List<Int>()
-  old_values = values.listed.map(value => some(value)) + [none]
+  old_values = values.listed.values().map(value => some(value)) + [none]
   for done, old_value in old_values {
     invariant every index, fact in @facts {
       if old_values[..done].has(fact.old_value()) { found.has(index) }

@@ -2,7 +2,7 @@
 
 part proofs/timeline
 
-import ./answers { Answer, Conflict }
+import ./answers { Answer }
 import ./chain { Carried, Reading, Run }
 import ./coverage { Coverage, Span }
 import ./facts { Field, Fragment }
@@ -25,7 +25,7 @@ data Lull {
 }
 
 // Moments that are declared complete, where the fragments in `start..end` fail to connect.
-data Clash { moments: Span, conflict: Conflict, start: Size, end: Size }
+data Clash { moments: Span, forward: Possible, backward: Possible, start: Size, end: Size }
 
 pub type Timeline {
   fragments: List<Fragment>,
@@ -207,9 +207,13 @@ fn clashes_in(run: Run, row: [Step], reading: Reading) -> List<Clash> {
   var clashes = List<Clash>(), forward = earlier.values
   for index in run.start..run.end {
     forward = row[index].effect.forward(forward)
-    conflict = answers.conflict_between(forward, backward[run.end - 1 - index])
-    moments = row[index].moments()
-    clashes.push(Clash { moments, conflict, start: earlier.origin, end: later.origin })
+    clashes.push(Clash {
+      moments: row[index].moments(),
+      forward,
+      backward: backward[run.end - 1 - index],
+      start: earlier.origin,
+      end: later.origin,
+    })
   }
 
   clashes
@@ -222,8 +226,8 @@ pub fn Timeline.value_at(self, at: Moment) -> Answer {
 
   time = at.micros()
   if @clash_at(time) is some(clash) {
-    evidence = @fragments[clash.start..clash.end]
-    return Answer { verdict: :contradicted(clash.conflict), evidence }
+    conflict = answers.conflict_between(clash.forward, clash.backward)
+    return Answer { verdict: :contradicted(conflict), evidence: @fragments[clash.start..clash.end] }
   }
 
   index = @lulls.partition_point(each => each.span.last <= time)

@@ -1,3 +1,4 @@
+import ./answers { Conflict }
 import ./coverage { Layer }
 import ./facts { Fact }
 
