@@ -28,6 +28,19 @@ fn counter(opening: [Fact], closing: [Fact], tie_size: Int = 1) -> Evidence {
   evidence
 }
 
+// Many records, under declarations that each end a microsecond before the next one starts.
+fn back_to_back() -> Evidence {
+  var evidence = Evidence()
+  for index in 0..size / 2 {
+    evidence.declare_complete(at(index), at(index + 1) - 1us)
+    field = Field { record: "{index}", name: "stock" }
+    evidence.add("backup", at(0), field, held(1))
+    evidence.add("today", at(size / 2), field, held(1))
+  }
+
+  evidence
+}
+
 fn shapes() -> List<(Text, Evidence)> {
   // This tie can end at any number from 0 to 255.
   reset = List.filled_by(8, index => Fact.added(1 << index)) + [:set(:number(0))]
@@ -42,6 +55,7 @@ fn shapes() -> List<(Text, Evidence)> {
     ("amounts before a cycle", counter([held(0)], cycle)),
     ("a gap before amounts and a cycle", counter([:held(:absent)], cycle)),
     ("amounts after a dispute", counter(List.filled_by(500, index => held(index)), [held(size)])),
+    ("declarations back to back", back_to_back()),
   ]
 }
 
