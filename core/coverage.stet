@@ -18,6 +18,11 @@ pub fn Layer.of(declared: [Span]) -> Layer {
   // Merging covers exactly the times that were declared.
   claim every time: Int { result.has(time) == includes(declared, time) }
 
+  // There's a hole after each span, so an unbroken stretch is crossed in one step.
+  claim every index in 1..result.spans.size {
+    result.spans[index - 1].last + 1 < result.spans[index].first
+  }
+
   var spans = List<Span>()
   in_order = declared.sorted_by(each => each.first)
   for index, span in in_order {
