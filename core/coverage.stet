@@ -30,7 +30,7 @@ pub fn Layer.of(declared: [Span]) -> Layer {
     invariant spans.is_empty()
       or every later in in_order[index..] { spans[spans.size - 1].first <= later.first }
 
-    if not spans.is_empty() and span.first <= spans[spans.size - 1].last {
+    if not spans.is_empty() and span.first <= spans[spans.size - 1].last + 1 {
       edit latest = spans[spans.size - 1]
       latest.last = max(latest.last, span.last)
     } else {
