@@ -1,4 +1,4 @@
-import fragments { Fact, Gap, Stretch }
+import fragments { Evidence, Fact, Field, Gap, Refusal, Stretch }
 import ./helpers { at, changed, held, known, past_of, set, stock, verdict }
 
 fn between(first: Int, last: Int) -> Stretch { Stretch { from: at(first), to: at(last) } }
@@ -128,4 +128,28 @@ test "a dispute and a gap in text can be printed" {
   expect "{past.disputes[0]}" == "bolts.stock at {at(1)}: 0 held 1, but 1 held 2"
   expect "{past.gaps[0]}"
     == "bolts.stock is missing a change between \"draft\" and absent, from {at(2)} to {at(3)}"
+}
+
+test "a text's line breaks and quotes are escaped" {
+  gap = only_gap([(2, :set(:text("1 High St\n\"Elms\""))), (3, :held(:absent))])
+  expect "{gap}".contains(`between "1 High St\n\"Elms\"" and absent`)
+}
+
+test "each finding prints as one line, whatever is in its ids, names and values" {
+  odd = each("a\nb", "a\rb", "a\u{1b}[2K")
+  field = Field { record: odd, name: odd }
+  facts: List<Fact> = [set(1), set(2), :held(:text(odd)), :held(:absent)]
+  var evidence = Evidence()
+  for index, fact in facts { evidence.add("{odd}{index}", at(1), field, fact) }
+  past = evidence.reconstruct()
+  lines = [
+    "{past.gaps[0]}",
+    "{past.ties[0]}",
+    "{past.disputes[0]}",
+    "{past.disputes[0].evidence[0]}",
+    "{past.value_at(field, at(1)).verdict}",
+    "{Refusal.duplicate_id(field, odd)}",
+    "{Refusal.number_too_large(field, odd)}",
+  ]
+  for line in lines { expect line.bytes.all(byte => byte >= ' ') }
 }
