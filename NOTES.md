@@ -46,3 +46,4 @@
 - Each field has its own history. A backup that leaves a field out says nothing about it, and the
   order of one field's tie isn't used for another's, even if they share ids.
 - Gaps, ties and disputes are listed by record, then field name, then time.
+- A text value prints as a JSON string. In an id or a field, a control character prints as U+FFFD.

@@ -5,6 +5,7 @@
 
 pub module
 
+import printf { replace_control_chars }
 import ./core/answers
 import ./core/coverage { Coverage, Layer, Span }
 import ./core/facts
@@ -45,8 +46,10 @@ pub type Refusal =
 pub Refusal is Shown {
   fn text(self) -> Text {
     match self {
-      :duplicate_id(field, id) => "{field} already has evidence with the id {id}"
-      :number_too_large(field, id) => "{id} gives {field} a number that doesn't fit in an Int"
+      :duplicate_id(field, id) =>
+        "{field} already has evidence with the id {replace_control_chars(id)}"
+      :number_too_large(field, id) =>
+        "{replace_control_chars(id)} gives {field} a number that doesn't fit in an Int"
       :ends_before_start(stretch) => "the stretch from {stretch} ends before it starts"
     }
   }

@@ -1,5 +1,8 @@
 // The evidence that an old system left behind.
 
+import json
+import printf { replace_control_chars }
+
 // `absent` stands for a null, or for a field of a record that doesn't exist. Numbers are wider than
 // those that evidence may state, so that no sum of entries overflows.
 pub type Value = absent | number(i128) | text(Text)
@@ -18,7 +21,7 @@ pub Value is Shown {
     match self {
       :absent => "absent"
       :number(number) => "{number}"
-      :text(text) => "\"{text}\""
+      :text(text) => json.quote(text)
     }
   }
 }
@@ -29,7 +32,7 @@ pub data Field { record: Text, name: Text }
 pub Field is Ordered
 
 pub Field is Shown {
-  fn text(self) -> Text { "{@record}.{@name}" }
+  fn text(self) -> Text { replace_control_chars("{@record}.{@name}") }
 }
 
 // `held` comes from a backup or today's records, and is the value after every change that's stamped
@@ -77,7 +80,7 @@ pub fn Fact.amount(self) -> i128? {
 pub data Fragment { id: Text, at: Moment, fact: Fact }
 
 pub Fragment is Shown {
-  fn text(self) -> Text { "{@id}: {@fact} at {@at}" }
+  fn text(self) -> Text { "{replace_control_chars(@id)}: {@fact} at {@at}" }
 }
 
 // A stretch of time, which includes both of its ends.

@@ -2,6 +2,7 @@
 
 part proofs/ties
 
+import printf { replace_control_chars }
 import ./coverage { Coverage }
 import ./effect { Effect }
 import ./facts { Fact, Field, Fragment, Value }
@@ -39,7 +40,7 @@ pub Tie is Shown {
       :search_limit_reached => "ordering {ids} needs a higher search_limit"
     }
 
-    "{@field} at {@at}: {finding}"
+    "{@field} at {@at}: {replace_control_chars(finding)}"
   }
 }
 

@@ -2,6 +2,7 @@
 
 part proofs/timeline
 
+import printf { replace_control_chars }
 import ./answers { Answer }
 import ./chain { Carried, Reading, Run }
 import ./coverage { Coverage, Span }
@@ -41,8 +42,8 @@ pub data Dispute { field: Field, at: Moment, evidence: List<Fragment> }
 
 pub Dispute is Shown {
   fn text(self) -> Text {
-    "{@field} at {@at}: "
-      + @evidence.map(fragment => "{fragment.id} {fragment.fact}").join(", but ")
+    sides = @evidence.map(fragment => "{replace_control_chars(fragment.id)} {fragment.fact}")
+    "{@field} at {@at}: " + sides.join(", but ")
   }
 }
 
