@@ -1,6 +1,11 @@
 # Notes
 
 ## Open questions
+- **Is an amount exact beside a tie whose timestamp isn't declared complete?** After a backup of 100,
+  a tie of 120 to 125 and 125 to 130 is said to be missing 20. It would be 15 if they came in the
+  other order, with a second lost change between them. Taken as: matching values order the tie, and
+  it's listed as `:settled_if_complete`. The other choice is `:ambiguous`, which would withhold most
+  amounts beside a tie where nothing is declared.
 - **What should happen when a tie is too large to tell whether it connects?** That's a subset sum
   problem, so rules 3 and 6 can take exponential time to decide. Taken as: say that it's undecided
   (rule 7), and answer the rest. The other choice is for `reconstruct` to fail.

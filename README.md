@@ -88,9 +88,11 @@ These lists say what's missing or in doubt, and each item prints as a line of te
 
 - **`past.gaps`** has each place where the evidence fails to connect. `missing` is `:amount(n)` for a
   counter, `:ambiguous` if the amount depends on a tie's order or a dispute, or `:not_a_counter`.
-  `look_in` has the stretches where the missing changes must be, and `is_contradiction` says whether
-  one is missing where the trail is declared complete. Lost changes that cancel out, or were
-  overwritten by a `:set`, leave no gap.
+  `look_in` has the stretches where the missing changes must be, and the amount is their sum over
+  all of those. Beside a tie whose timestamp isn't declared complete, it supposes that nothing is
+  missing between that tie's entries. `is_contradiction` says whether a change is missing where the
+  trail is declared complete. Lost changes that cancel out, or were overwritten by a `:set`, leave
+  no gap.
 - **`past.ties`** has each *tie*: entries for one field that share a timestamp. Its `order` is
   `:settled(ids)`, `:settled_if_complete(ids)` where that timestamp isn't declared complete,
   `:ambiguous`, `:none_fits` or `:search_limit_reached`.
@@ -99,12 +101,15 @@ These lists say what's missing or in doubt, and each item prints as a line of te
 ## Size and speed
 
 A million entries take a second or two and up to 1.5 GB to reconstruct, and then a question takes
-under a microsecond (bench/main.stet).
+about a microsecond or less (bench/main.stet), unless its answer lists many values. Declarations of
+one scope are merged. Where a stretch is pieced together from different scopes in turn, each field
+has to cross every piece, so 5,000 pieces and 5,000 fields take a second.
 
 A tie that mixes `:added` with other entries has to be searched, which can take exponential time. So
 `reconstruct(search_limit: n)` bounds the work on each tie. The default is a few milliseconds, and is
 enough for about nine different amounts in one tie. A million entries in ties of a hundred, which
-all reach it, take 45 seconds.
+all reach it, take 45 seconds. A tie with no amounts can reach it too, at about a thousand entries
+and a tenth of a second, and then only its order is left open.
 
 Past the limit, `past.ties` marks the tie `:search_limit_reached`. A value is still carried over it
 if one order is found that connects. That usually works for twenty different amounts, and for many
@@ -127,8 +132,8 @@ These are proved for calls that return, at every search limit:
   stretch. If it fits the declarations too, one is missing from `look_in`, and the gap isn't called
   a contradiction.
 - **A gap is found** wherever two fragments state values, with only amounts between them, and those
-  don't add up. Some gap's stretch then overlaps or touches theirs. This leaves out a value that's
-  stated in a tie, or by several backups of one moment.
+  don't add up. Some gap's stretch then overlaps or touches theirs, so a neighboring gap would meet
+  the claim. This leaves out a value that's stated in a tie, or by several backups of one moment.
 - **No tie is silently ordered.** Entries that share a timestamp are always listed as a tie, with
   all of them in it. If it's given an order, no such history has another, and it's only `:settled`
   if its timestamp is declared complete.
@@ -142,17 +147,18 @@ These are proved for calls that return, at every search limit:
 The proofs stop there, and assume the claims of Stet's own libraries. These are only tested:
 
 - **A field whose evidence can't all be true.** No history fits it, so the claims about its values
-  and its ties' orders say nothing. That it's called contradicted, where, and what's still known
-  around it are all tested.
+  and its ties' orders say nothing. If its backups disagree, nor does "no gap is false". That it's
+  called contradicted, where, and what's still known around it are all tested.
 - That a value is known, and a tie settled, whenever it can be. Always answering "unknown" or
   "ambiguous" would meet the claims about them.
 - Finding the gaps that the claim leaves out, and each gap's two sides, and so its amount. That its
   `stretch` and `look_in` are no wider than they need to be.
 - Which answers a tie beyond the search limit puts in doubt. Low limits are compared with a full
   search, on consistent and contradictory evidence alike.
-- The evidence that's cited, disputes, `record_at`, and that no answer depends on ids or on the
-  order in which evidence is added.
+- The evidence that's cited, disputes, `record_at`, printing, and that no answer depends on ids or
+  on the order in which evidence is added.
 
 Small ties are compared with trying every order. The package as a whole is compared with slow models
-on some 90,000 random histories, of 6 to 60 ticks, some with several fields under declarations of
-every scope. Indexes and sums are checked at run time.
+on over 100,000 random histories, of 6 to 60 ticks, some with many disputes, and some with several
+fields under declarations of every scope. Gaps' amounts are compared with what was really lost, and
+test/scale.stet times awkward evidence against plain. Indexes and sums are checked at run time.
