@@ -72,7 +72,6 @@ pub fn Possible.intersection(self, other: Possible) -> Possible {
 pub fn Possible.overlaps(self, other: Possible) -> Bool {
   claim result == any value: Value { @has(value) and other.has(value) }
 
-  prove @is_finite() or other.is_finite() or (@has(:number(0)) and other.has(:number(0)))
   if not @is_finite() and not other.is_finite() { return true }
   if @is_plainly_within(other) { return not @is_empty() }
   if other.is_plainly_within(self) { return not other.is_empty() }

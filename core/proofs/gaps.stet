@@ -113,8 +113,6 @@ proof fn has_own_step(fragments: [Fragment], row: [Step], position: Int) {
   spec step = row[index]
   spec rank = steps.rank(fragments[position])
   prove step.is_in(fragments)
-  prove fragments[..position].count(other => steps.rank(other) == rank) == 0
-  prove fragments[position + 1..].count(other => steps.rank(other) == rank) == 0
   prove every at, other in fragments { at == position or steps.rank(other) != rank }
   prove steps.rank(fragments[step.start]) == rank and steps.rank(fragments[step.end - 1]) == rank
 }
@@ -154,7 +152,6 @@ proof fn between_is_slice(fragments: [Fragment], first: Int, last: Int) {
 
   prove fragments[..first + 1].filter(each => is_between(each, opening, closing)).size == 0
   prove fragments[last..].filter(each => is_between(each, opening, closing)).size == 0
-  filter_all(fragments[first + 1..last], each => is_between(each, opening, closing))
 }
 
 // The order in which fragments are listed makes no difference to which fail to connect.

@@ -124,13 +124,8 @@ proof fn graph_shows_ends(nodes: [Node], entries: [Fact], order: Replay) {
   claim has_ends(nodes, order.first(), order.last())
 
   same_graph(nodes, entries, order)
-  permutation_size(order.entries, entries)
   spec size = order.entries.size
-  prove sets_any(order.entries) == any node in nodes { node.is_set } by {
-    if order.entries.first_where(entry => entry is :set(_)) is some(:set(value)) {
-      prove has_node(nodes, value)
-    }
-  }
+  prove sets_any(order.entries) == any node in nodes { node.is_set }
 
   prove every node in nodes {
     ends = Int(node.value == order.last()) - Int(node.value == order.first())

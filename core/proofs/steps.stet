@@ -182,7 +182,6 @@ pub proof fn group_is_entries(step: Step, fragments: [Fragment]) {
 
   prove fragments[..step.start].filter(fragment => history.is_entry_at(fragment, time)).size == 0
   prove fragments[step.end..].filter(fragment => history.is_entry_at(fragment, time)).size == 0
-  filter_all(group, fragment => history.is_entry_at(fragment, time))
 }
 
 // Returns the index of the step that has a fragment, among those up to `last`.
