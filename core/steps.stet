@@ -61,6 +61,14 @@ pub fn lay_out(fragments: [Fragment], search_limit: Size) -> List<Step> {
     span = Span { first: quiet_from, last: step.span.first }
     quiet = lull(span, proof_only(Span { first: since, last: step.instants.first }), start)
     prove if is_in_order(fragments) { step.is_group_in(fragments) }
+
+    // The lull is quiet because each fragment is either before it or after it.
+    prove if is_in_order(fragments) {
+      every index, fragment in fragments {
+        if index < start { fragment.at.micros() <= since } else { rank(fragment) >= step.rank() }
+      }
+    }
+
     prove if is_in_order(fragments) { quiet.is_lull_in(fragments) }
     steps.push(quiet)
 
