@@ -1,35 +1,37 @@
 # Notes
 
 ## Open questions
-- **Is an amount exact beside a tie whose timestamp isn't declared complete?** After a backup of 100,
-  a tie of 120 to 125 and 125 to 130 is said to be missing 20. It would be 15 if they came in the
-  other order, with a second lost change between them. Taken as: matching values order the tie, and
-  it's listed as `:settled_if_complete`. The other choice is `:ambiguous`, which would withhold most
-  amounts beside a tie where nothing is declared.
-- **What should happen when a tie is too large to tell whether it connects?** That's a subset sum
-  problem, so rules 3 and 6 can take exponential time to decide. Taken as: say that it's undecided
-  (rule 7), and answer the rest. The other choice is for `reconstruct` to fail.
-- **Does a backup include the entries that share its timestamp?** Taken as yes. A caller who can't
-  tell gives it as `:changed(value, value)`, which is ordered like any other entry.
-- **Does an entry make its new value known at its own timestamp?** Only if that moment is declared
-  complete, since a lost entry could share the timestamp and come after it.
-- **When a stretch that's declared complete has a gap, is all of it in doubt?** Taken as no. Only the
-  part between the fragments that fail to connect is contradicted, and only for that field. The rest
-  of the declaration is still believed.
+- **Is an `:if_consistent` value carried over a contradiction that's already been found?** Its net
+  change could be added up, but the declaration is known to be wrong there, and the sum would pick a
+  side (rule 6). Taken as no: like a known value, it has to come from this side of the contradiction.
 
 ## Rules that must always hold
 1. A value is called known only when it follows from the evidence across stretches declared complete.
 2. A known value comes with evidence that's enough to work it out again.
 3. Entries that fail to connect are reported as a gap, and entries that connect never are (see 7).
-4. The missing amount that's given for a counter is exact.
+4. The missing amount that's given for a counter is exact, and picks no side in a dispute. Beside a
+   tie whose timestamp isn't declared complete, it supposes that nothing was lost inside the tie, so
+   matching values order it (`:settled_if_complete`). After a backup of 100, a tie of 120 to 125 and
+   125 to 130 is missing 20, though the other order, with a second loss inside it, would make it 15.
 5. Entries whose order is ambiguous are never silently ordered. The order in which I hand over the
    evidence changes no answer.
-6. Evidence that can't all be true is called contradicted, and no side is picked for me (see 7).
+6. Evidence that can't all be true is called contradicted, and no side is picked for me (see 7). A
+   contradiction cites what conflicts, enough to work out both its sides.
 7. Rules 3 and 6 are only ever left undecided by the search limit, and never silently. If it stops
    before it can tell whether a tie connects, that tie is marked `:search_limit_reached`, and no
    value that a full search could overturn is called known. It makes up no gap or contradiction.
+   `reconstruct` doesn't fail for such a tie, and answers the rest.
+8. If a field's evidence and declarations are all true, a value given as `:if_consistent` is the real
+   one. Its evidence is enough to work it out, and includes the undecided tie.
+9. A gap's stretch takes in no other gap, so no loss is reported twice.
 
 ## Other rules that a user would notice
+- A backup includes the entries that share its timestamp. A caller who can't tell gives it as
+  `:changed(value, value)`, which is ordered like any other entry.
+- An entry makes its new value known at its own timestamp only if that moment is declared complete,
+  since a lost entry could share the timestamp and come after it.
+- When a stretch that's declared complete has a gap, only the part between the fragments that fail to
+  connect is contradicted, and only for that field. The rest of the declaration is still believed.
 - Stated values are believed before declarations. A backup is still known at its own moment, and on
   its far side, when the trail that leads to it is contradicted. It isn't known at that moment if
   another backup disagrees, or if the missing change could be among entries with its timestamp.
@@ -41,6 +43,10 @@
   declared complete, up to the nearest undisputed backup or lone entry with a new value on each
   side. It's decided if the evidence fixes the values on both its sides, no dispute reaches it, and
   one order is found between them.
+- A moment in such doubt is `:if_consistent` wherever a single value follows without searching the
+  tie, and otherwise `:search_limit_reached`. One follows at least where an undisputed backup or a
+  lone entry's stated value reaches the moment, either way, across stretches declared complete, over
+  nothing but amounts and entries with old and new numbers.
 - Past the search limit, a gap that a full search would pin on one tie may be reported over a longer
   stretch, and then all of that is contradicted if it's declared complete.
 - Gaps that overlap are reported as one, with their net amount, as are those that meet inside a tie
