@@ -81,7 +81,8 @@ Time is counted in microseconds, so let stretches that are meant to join share a
 | `:known(value)` | It follows across stretches declared complete. | What it follows from |
 | `:unknown(:out_of_reach)` | No stated value reaches this moment. | The nearest on each side |
 | `:unknown(:depends_on_order(values))` | It's one of these, by the order of a tie. | The same |
-| `:unknown(:search_limit_reached)` | A tie nearby had too many orders to tell whether it connects. | The same, and that tie |
+| `:unknown(:if_consistent(value))` | It's this if all the field's evidence and declarations are true, but a tie nearby had too many orders to tell whether it connects. | Enough to work it out, and that tie |
+| `:unknown(:search_limit_reached)` | There's such a tie, and no single value follows without searching it. | The nearest on each side, and that tie |
 | `:contradicted(conflict)` | The evidence can't all be true. `conflict.forward` and `conflict.backward` are what each direction comes to. | What conflicts |
 
 These lists say what's missing or in doubt, and each item prints as a line of text.
@@ -113,9 +114,17 @@ and a tenth of a second, and then only its order is left open.
 
 Past the limit, `past.ties` marks the tie `:search_limit_reached`. A value is still carried over it
 if one order is found that connects. That usually works for twenty different amounts, and for many
-more if they're small and the tie has only one `:changed`. Otherwise the values around it are
-`:unknown(:search_limit_reached)`, since it may hide a gap that only shows in its order. **So an
+more if they're small and the tie has only one `:changed`. Otherwise the tie is *undecided*, and the
+values around it aren't called known, since it may hide a gap that only shows in its order. **So an
 empty `past.gaps` only means that everything connects if no tie has that mark.**
+
+You still get the number wherever it follows without searching the tie, as
+`:unknown(:if_consistent(value))`, which prints as `unknown: 127 if the evidence is consistent`.
+Amounts and entries with old and new numbers have the same net change in any order. So an undisputed
+backup or a lone entry's stated value is carried over them, forward or backward, as far as the trail
+is declared complete and isn't contradicted. A higher limit may make that value known, or show that
+the evidence can't all be true. Where no single value follows, as after a tie of a `:set` and some
+amounts, the answer is `:unknown(:search_limit_reached)`.
 
 ## What's proved, and what's tested
 

@@ -164,8 +164,8 @@ spec fn Evidence.bears_out_tie(self, tie: Tie) -> Bool {
 
 // Works out the past from the evidence so far. You can add more, and call this again.
 pub fn Evidence.reconstruct(self, search_limit: Size = default_search_limit) -> Past {
-  // In every history that the evidence allows, a known value is the real one, a value that depends
-  // on an order is among those listed, and nothing is called contradicted.
+  // In every history that the evidence allows, a known or `if_consistent` value is the real one, a
+  // value that depends on an order is among those listed, and nothing is called contradicted.
   claim every field: Field {
     every real: History {
       every at: Moment {

@@ -6,8 +6,14 @@ import ./possible { Possible }
 
 // - `out_of_reach`: no stated value reaches the moment across stretches declared complete.
 // - `depends_on_order`: it's one of these, by the order of entries that share a timestamp.
-// - `search_limit_reached`: some such entries had too many orders to tell whether they connect.
-pub type Doubt = out_of_reach | depends_on_order(List<Value>) | search_limit_reached
+// - `if_consistent`: it's this if all the field's evidence and declarations are true, but a tie
+//   nearby had too many orders to tell whether it connects.
+// - `search_limit_reached`: there's such a tie, and no single value follows without searching it.
+pub type Doubt =
+  | out_of_reach
+  | depends_on_order(List<Value>)
+  | if_consistent(Value)
+  | search_limit_reached
 
 // The values that working forward and working backward each come to. A list is empty if that side
 // comes to no particular value.
@@ -22,6 +28,7 @@ pub Verdict is Shown {
       :unknown(:out_of_reach) => "unknown"
       :unknown(:depends_on_order(values)) =>
         "unknown: {alternatives(values)}, by the order of a tie"
+      :unknown(:if_consistent(value)) => "unknown: {value} if the evidence is consistent"
       :unknown(:search_limit_reached) => "unknown: a tie needs a higher search_limit"
       :contradicted(Conflict { forward, backward }) => "contradicted: {alternatives(forward)} going forward, {alternatives(backward)} going backward"
     }
@@ -33,14 +40,15 @@ fn alternatives(values: [Value]) -> Text {
 }
 
 // The evidence is in order of time. It's what a known value follows from, what a contradiction is
-// between, or the nearest there is to an unknown value. Entries that share a timestamp are listed
-// by id, which says nothing of their order.
+// between, or the nearest there is to an unknown value. An `if_consistent` value has what it
+// follows from, and the undecided tie. Entries that share a timestamp are listed by id, which says
+// nothing of their order.
 pub data Answer { verdict: Verdict, evidence: [Fragment] }
 
 // Whether a verdict can be right, if this is the value that the field really had.
 pub spec fn admits(verdict: Verdict, real: Value) -> Bool {
   match verdict {
-    :known(value) => value == real
+    :known(value) | :unknown(:if_consistent(value)) => value == real
     :unknown(:depends_on_order(values)) => values.has(real)
     :unknown(:out_of_reach | :search_limit_reached) => true
     :contradicted(_) => false

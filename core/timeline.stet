@@ -249,6 +249,12 @@ pub fn Timeline.value_at(self, at: Moment) -> Answer {
   if verdict is not :contradicted(_) and undecided.at(@doubts, time) is some(doubt) {
     (start, end) = @nearest_evidence(index)
     evidence = @fragments[min(start, doubt.start)..max(end, doubt.end)]
+
+    // The tie's effect allows all that its orders do, so a value can only be wrong if none fits.
+    if verdict is :known(value) {
+      return Answer { verdict: :unknown(:if_consistent(value)), evidence }
+    }
+
     return Answer { verdict: :unknown(:search_limit_reached), evidence }
   }
 

@@ -14,6 +14,8 @@ pub fn changed(before: Int, after: Int) -> Fact { :changed(:number(before), :num
 
 pub fn known(number: Int) -> Verdict { :known(:number(number)) }
 
+pub fn if_consistent(number: Int) -> Verdict { :unknown(:if_consistent(:number(number))) }
+
 // Each fact comes with its second, and its position is its id.
 pub fn evidence_of(facts: [(Int, Fact)]) -> Evidence {
   var evidence = Evidence()

@@ -1,7 +1,7 @@
 // What happens when a tie is beyond the search limit, whether or not the evidence is consistent.
 
 import fragments { Fact, Past, Verdict }
-import ./helpers { at, changed, cited, held, known, past_of, set, stock, verdict }
+import ./helpers { at, changed, cited, held, if_consistent, known, past_of, set, stock, verdict }
 import ./worlds { World, damaged_worlds, disputed_worlds, moment }
 
 const limit_reached: Verdict = :unknown(:search_limit_reached)
@@ -16,7 +16,8 @@ test "no value is known from a large tie that may not connect" {
   facts = large_tie([changed(100, 110), changed(200, 210)]) + [(20, held(700))]
   past = past_of(facts, search_limit: 10_000)
   expect past.ties.map(tie => tie.order) == [:search_limit_reached]
-  expect verdict(past, each(0, 9, 10, 19)) == limit_reached
+  expect [0, 9].all(second => verdict(past, second) == if_consistent(134))
+  expect [10, 19].all(second => verdict(past, second) == if_consistent(700))
   expect verdict(past, 20) == known(700) and verdict(past, -1) == :unknown(:out_of_reach)
 }
 
@@ -46,7 +47,8 @@ test "the doubt stops at the nearest stated values, and cites the tie" {
     (20, changed(3, 9)),
   ]
   past = past_of(facts, search_limit: 0)
-  expect verdict(past, each(5, 10, 19)) == limit_reached and cited(past, 19) == "1 2 3 4 5 6"
+  expect verdict(past, 5) == if_consistent(1) and verdict(past, 10) == limit_reached
+  expect verdict(past, 19) == if_consistent(3) and cited(past, 19) == "1 2 3 4 5 6"
   expect verdict(past, 4) == :unknown(:out_of_reach) and verdict(past, 20) == known(9)
 }
 
@@ -79,7 +81,7 @@ test "one order of a tie doesn't stop a dispute that a full search carries over 
   tie = [set(5), changed(5, 2), :added(10), :added(20), :added(30)].map(entry => (10, entry))
   facts = dispute + tie + [(20, held(62))]
   expect verdict(past_of(facts), 15) is :contradicted(_)
-  expect verdict(past_of(facts, search_limit: 100), 15) == limit_reached
+  expect verdict(past_of(facts, search_limit: 100), 15) == if_consistent(62)
 }
 
 test "a contradiction elsewhere doesn't put a tie in doubt once its order is found" {
@@ -100,11 +102,13 @@ test "a low limit gives the full search's verdict, or says why not, or finds a c
   set_time_limit(120s)
   each_limit(1, (world, past, exact) => {
     for tick in -1..world.ticks() {
-      found = past.value_at(stock, moment(tick)).verdict
-      if found is :contradicted(_) {
-        expect not world.is_consistent()
-      } else if found != limit_reached {
-        expect found == exact.value_at(stock, moment(tick)).verdict
+      searched = exact.value_at(stock, moment(tick)).verdict
+      match past.value_at(stock, moment(tick)).verdict {
+        :contradicted(_) => expect not world.is_consistent()
+        :unknown(:if_consistent(value)) =>
+          expect searched == :known(value) or not world.is_consistent()
+        :unknown(:search_limit_reached) => {}
+        found => expect found == searched
       }
     }
   })

@@ -43,13 +43,14 @@ test "a value is known exactly when every history that fits the evidence has it"
   }
 }
 
-test "a low search limit never makes a wrong value known, or a false contradiction" {
+test "a low search limit never gives a wrong value, or a false contradiction" {
   for world in damaged_worlds(2).filter(each => each.is_consistent()) {
     for limit in [0, 20] {
       past = world.past(limit)
       expect not is_ever_contradicted(past)
       for index, values in world.possible() {
-        if past.value_at(stock, moment(index - 1)).verdict is :known(value) {
+        verdict = past.value_at(stock, moment(index - 1)).verdict
+        if verdict is :known(value) | :unknown(:if_consistent(value)) {
           expect values.keys() == [value]
         }
       }
