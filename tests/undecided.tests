@@ -1,7 +1,8 @@
 // The values that are given beside a tie that's beyond the search limit.
 
-import fragments { Fact, Past, Verdict }
+import fragments { Fact, Past, Tie, Verdict }
 import ./helpers { at, changed, cited, held, if_consistent, known, past_of, set, stock, verdict }
+import ./worlds { World, damaged_worlds, disputed_worlds, moment, rounds }
 
 const limit_reached: Verdict = :unknown(:search_limit_reached)
 
@@ -72,4 +73,60 @@ test "forty entries in one day don't hide the balance" {
 
   expect daily(past_of(facts, [(1, 5)]))[1..4]
     == [if_consistent(10_000), if_consistent(24_167), if_consistent(24_167)]
+}
+
+// The same evidence, without the declarations that a contradiction has shown to be wrong.
+fn still_believed(world: World, past: Past) -> World {
+  var believed = copy world
+  for gap in past.gaps.filter(each => each.is_contradiction) {
+    for tick in gap.stretch.from.micros()..=gap.stretch.to.micros() {
+      believed.is_complete[tick] = false
+    }
+  }
+
+  believed
+}
+
+test "an undecided tie holds back no value that net changes add up to" {
+  set_time_limit(120s)
+  limit = each(0, 20)
+  var given = 0
+  for world in damaged_worlds(1) + disputed_worlds(1) {
+    past = world.past(limit)
+    for point, values in still_believed(world, past).added_up() {
+      answer = past.value_at(stock, moment(point - 1))
+      if answer.verdict == limit_reached { expect values.is_empty() }
+      :unknown(:if_consistent(value)) = answer.verdict else continue
+      if values.is_empty() { continue }
+      expect values.keys() == [value]
+      given += 1
+    }
+  }
+
+  expect given > rounds / 2
+}
+
+// A contradiction marks each tie in it `:none_fits`, even one that's beyond the limit.
+fn may_be_undecided(tie: Tie, past: Past) -> Bool {
+  if tie.order != :none_fits { return tie.order == :search_limit_reached }
+  past.gaps.any(gap => gap.is_contradiction and gap.stretch.from <= tie.at <= gap.stretch.to)
+}
+
+test "an :if_consistent value cites enough to work it out, and a whole tie that's undecided" {
+  set_time_limit(120s)
+  limit = each(0, 20)
+  for world in damaged_worlds(2) {
+    past = world.past(limit)
+    undecided = past.ties.filter(tie => may_be_undecided(tie, past))
+    for tick in -1..world.ticks() {
+      answer = past.value_at(stock, moment(tick))
+      :unknown(:if_consistent(value)) = answer.verdict else continue
+      expect undecided.any(tie => tie.entries.all(entry => answer.evidence.has(entry)))
+
+      // What's cited allows no other value, and is enough for the same answer by itself.
+      alone = World { ..world, fragments: answer.evidence }
+      expect alone.possible()[tick + 1].all(possible => possible == value)
+      expect alone.past(limit).value_at(stock, moment(tick)).verdict == answer.verdict
+    }
+  }
 }

@@ -120,6 +120,74 @@ pub fn World.possible(self) -> List<Set<Value>> {
 
 pub fn World.is_consistent(self) -> Bool { not @possible()[0].is_empty() }
 
+// Returns the values that undisputed backups and lone entries give before each tick and after the
+// last, by adding up net changes across complete ticks. It never asks whether a tie connects.
+pub fn World.added_up(self) -> List<Set<Value>> {
+  var forward = List.filled(@ticks() + 1, Set<Value>())
+  for tick in 0..@ticks() {
+    if @is_complete[tick] {
+      entries = @entries_at(tick)
+      forward[tick + 1] = moved(forward[tick], entries, 1)
+      if entries is [:changed(_, value) | :set(value)] { forward[tick + 1].put(value) }
+    }
+
+    if @backed_up(tick) is some(values) { forward[tick + 1] = values }
+  }
+
+  var backward = List.filled(@ticks() + 1, Set<Value>())
+  for tick in reverse 0..@ticks() {
+    if @backed_up(tick) is some(values) { backward[tick + 1] = values }
+    if @is_complete[tick] {
+      entries = @entries_at(tick)
+      backward[tick] = moved(backward[tick + 1], entries, -1)
+      if entries is [:changed(value, _)] { backward[tick].put(value) }
+    }
+  }
+
+  List.filled_by(@ticks() + 1, point => forward[point].union(backward[point]))
+}
+
+fn World.facts_at(self, tick: Int) -> List<Fact> {
+  @fragments.filter(fragment => fragment.at == moment(tick)).map(fragment => fragment.fact)
+}
+
+fn World.entries_at(self, tick: Int) -> List<Fact> {
+  @facts_at(tick).filter(fact => fact is not :held(_))
+}
+
+// If a tick has backups, returns their value, or no values if they disagree.
+fn World.backed_up(self, tick: Int) -> Set<Value>? {
+  var stated = Set<Value>()
+  for fact in @facts_at(tick) {
+    if fact is :held(value) { stated.put(value) }
+  }
+
+  match stated.size {
+    0 => none
+    1 => stated
+    else => Set<Value>()
+  }
+}
+
+// Nothing is carried over an entry that doesn't tell how far a number moved.
+fn moved(values: Set<Value>, entries: [Fact], direction: Int) -> Set<Value> {
+  if entries.is_empty() { return values }
+  var net: i128 = 0, found = Set<Value>()
+  for entry in entries {
+    match entry {
+      :added(amount) => net += amount
+      :changed(:number(before), :number(after)) => net += after - before
+      else => return found
+    }
+  }
+
+  for value in values {
+    if value is :number(number) { found.put(:number(number + net * direction)) }
+  }
+
+  found
+}
+
 // Each way to settle the disputes, by believing one backup of each moment.
 pub fn World.resolutions(self) -> List<World> {
   var found: List<World> = [self]
@@ -147,8 +215,7 @@ fn furthest_stated(fact: Fact) -> Int {
 }
 
 fn World.after(self, tick: Int, before: [Value]) -> Set<Value> {
-  facts = @fragments.filter(fragment => fragment.at == moment(tick)).map(fragment => fragment.fact)
-  entries = facts.filter(fact => fact is not :held(_))
+  (facts, entries) = (@facts_at(tick), @entries_at(tick))
   ends = if @is_complete[tick] {
     before.flat_map(value => by_hand.replays(entries, value).map(replay => replay.end))
   } else {
