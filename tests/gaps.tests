@@ -97,6 +97,13 @@ test "a backup in dispute doesn't order a tie to give an amount" {
   expect gap.missing == :ambiguous and gap.before is none
 }
 
+test "later backups in dispute don't order a tie to give an amount" {
+  facts = [(1, held(10)), (3, changed(1, 2)), (3, changed(2, 1)), (5, held(1)), (5, held(7))]
+  gap = only_gap(facts, [(1, 5)])
+  expect gap.stretch == between(1, 3) and gap.missing == :ambiguous
+  expect gap.before == :number(10) and gap.after is none
+}
+
 test "a counter is still a counter, however many entries its ambiguous gap has" {
   amounts = List.filled_by(each(0..6), index => (2 + index, Fact.added(1)))
   expect only_gap([(1, set(1)), (1, set(2)), (9, held(50))].list() + amounts).missing == :ambiguous

@@ -54,26 +54,56 @@ fn Story.had(self, value: Value, tick: Int) -> Bool {
   value == :number(@values[tick]) or value == :number(@values[tick + 1])
 }
 
+// Checks each gap against what really happened, and counts the amounts that span several losses.
+fn Story.check_gaps(self, search_limit: Size) -> Int {
+  var amounts_found = 0
+  for gap in @world.past(search_limit).gaps {
+    (from, to) = (gap.stretch.from.micros(), gap.stretch.to.micros())
+    if gap.before is some(value) { expect @had(value, from) }
+    if gap.after is some(value) { expect @had(value, to) }
+    :amount(amount) = gap.missing else continue
+    lost = @lost_ticks.filter(tick => from < tick <= to)
+    expect amount == lost.sum(tick => @values[tick + 1] - @values[tick])
+    for tick in lost {
+      expect gap.look_in.any(each => each.from <= moment(tick) <= each.to)
+    }
+
+    if lost.size > 1 { amounts_found += 1 }
+  }
+
+  amounts_found
+}
+
 test "a gap's sides are real, and its amount is what was lost from its places to look" {
   set_time_limit(120s)
   var rng = random.new(1), amounts_found = 0
   limit = each(0, fragments.default_search_limit)
-  for _ in 0..10_000 {
-    told = story(edit rng)
-    for gap in told.world.past(limit).gaps {
-      (from, to) = (gap.stretch.from.micros(), gap.stretch.to.micros())
-      if gap.before is some(value) { expect told.had(value, from) }
-      if gap.after is some(value) { expect told.had(value, to) }
-      :amount(amount) = gap.missing else continue
-      lost = told.lost_ticks.filter(tick => from < tick <= to)
-      expect amount == lost.sum(tick => told.values[tick + 1] - told.values[tick])
-      for tick in lost {
-        expect gap.look_in.any(each => each.from <= moment(tick) <= each.to)
-      }
+  for _ in 0..10_000 { amounts_found += story(edit rng).check_gaps(limit) }
+  expect amounts_found > 2000
+}
 
-      if lost.size > 1 { amounts_found += 1 }
+// If one backup in a dispute is true, the side that fits the trail is the right one, so picking it
+// wouldn't show. Here both are false.
+test "a gap's sides and amount rest on neither side of a dispute" {
+  set_time_limit(120s)
+  var rng = random.new(2), amounts_found = 0
+  limit = each(0, fragments.default_search_limit)
+  for _ in 0..10_000 {
+    var told = story(edit rng)
+    for tick in 0..ticks {
+      if rng.below(4) > 0 { continue }
+      told.world.fragments.retain(each => each.at != moment(tick) or each.fact is not :held(_))
+      for wrong in [(told.values[tick + 1] + 1 + rng.below(3)) % 4, 99] {
+        told.world.fragments.push(Fragment {
+          id: "{tick} {wrong}",
+          at: moment(tick),
+          fact: held(wrong),
+        })
+      }
     }
+
+    amounts_found += told.check_gaps(limit)
   }
 
-  expect amounts_found > 2000
+  expect amounts_found > 500
 }
