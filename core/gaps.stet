@@ -174,6 +174,11 @@ fn can_settle_side(survey: Survey, index: Size) -> Bool {
 fn out_to_settled(run: Run, connects: [Bool], reading: Reading) -> Run {
   claim result.contains(run)
 
+  // It takes in no step of another gap.
+  claim every index in result.start..result.end {
+    run.start <= index < run.end or connects.get(index) == true
+  }
+
   var start = run.start, end = run.end
   while connects.get(start - 1) == true and reading.values_at(start).only() is none { start -= 1 }
   while connects.get(end) == true and reading.values_at(end).only() is none { end += 1 }

@@ -104,6 +104,12 @@ test "later backups in dispute don't order a tie to give an amount" {
   expect gap.before == :number(10) and gap.after is none
 }
 
+test "a gap doesn't take in the next one to get an amount" {
+  past = past_of([(1, held(10)), (3, changed(1, 2)), (3, changed(2, 1)), (5, held(20))], [(1, 5)])
+  expect past.gaps.map(gap => gap.stretch) == [between(1, 3), between(3, 5)]
+  expect past.gaps.map(gap => gap.missing) == [:ambiguous, :ambiguous]
+}
+
 test "a counter is still a counter, however many entries its ambiguous gap has" {
   amounts = List.filled_by(each(0..6), index => (2 + index, Fact.added(1)))
   expect only_gap([(1, set(1)), (1, set(2)), (9, held(50))].list() + amounts).missing == :ambiguous

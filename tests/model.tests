@@ -112,6 +112,17 @@ test "each gap needs a missing change, and none is needed outside the places to 
   }
 }
 
+test "a gap's stretch takes in no other gap" {
+  set_time_limit(120s)
+  limit = each(0, fragments.default_search_limit)
+  for world in damaged_worlds(13) + disputed_worlds(13) {
+    gaps = world.past(limit).gaps
+    for index in 1..gaps.size {
+      expect gaps[index - 1].stretch.to <= gaps[index].stretch.from
+    }
+  }
+}
+
 test "when one entry is lost, a gap has its time and its amount" {
   set_time_limit(120s)
   var rng = random.new(6), amounts_found = 0
