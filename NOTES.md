@@ -48,7 +48,8 @@
   lone entry's stated value reaches the moment, either way, across stretches declared complete, over
   nothing but amounts and entries with old and new numbers.
 - Past the search limit, a gap that a full search would pin on one tie may be reported over a longer
-  stretch, and then all of that is contradicted if it's declared complete.
+  stretch, and then all of that is contradicted if it's declared complete. A tie in it is marked
+  `:none_fits` even if it wasn't searched, and then still puts the moments around it in doubt.
 - Gaps that overlap are reported as one, with their net amount, as are those that meet inside a tie
   that doesn't connect. Two that only share a stated value at their ends stay apart.
 - Where a tie or a dispute leaves a gap's side open, its stretch reaches out to the nearest settled

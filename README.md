@@ -134,9 +134,9 @@ core/history.stet defines that, and the claims are on `Evidence.reconstruct` in 
 
 These are proved for calls that return, at every search limit:
 
-- **A known value is the real one.** If `past.value_at` says known, every such history has that
-  value. If it depends on an order, the real value is among those listed. And if any history fits,
-  nothing is called contradicted.
+- **A known value is the real one, and so is an `:if_consistent` one.** If `past.value_at` gives
+  either, every such history has that value. If it depends on an order, the real value is among those
+  listed. And if any history fits, nothing is called contradicted.
 - **No gap is false.** Every history that matches the backups has a change missing from the gap's
   stretch. If it fits the declarations too, one is missing from `look_in`, and the gap isn't called
   a contradiction.
@@ -157,11 +157,13 @@ The proofs stop there, and assume the claims of Stet's own libraries. These are 
 
 - **A field whose evidence can't all be true.** No history fits it, so the claims about its values
   and its ties' orders say nothing. If its backups disagree, nor does "no gap is false". That it's
-  called contradicted, where, and what's still known around it are all tested.
-- That a value is known, and a tie settled, whenever it can be. Always answering "unknown" or
-  "ambiguous" would meet the claims about them.
-- Finding the gaps that the claim leaves out, and each gap's two sides, and so its amount. That its
-  `stretch` and `look_in` are no wider than they need to be.
+  called contradicted, where, and what's still known around it are all tested. An undecided tie may
+  hide that a field is like this, and then its `:if_consistent` values may be wrong.
+- That a value is known or `:if_consistent`, and a tie settled, whenever it should be. Always
+  answering "unknown" or "ambiguous" would meet the claims about them.
+- Finding the gaps that the claim leaves out, and each gap's two sides, and so its amount. That those
+  pick no side in a dispute. That its `stretch` and `look_in` are no wider than they need to be, and
+  take in no other gap.
 - Which answers a tie beyond the search limit puts in doubt. Low limits are compared with a full
   search, on consistent and contradictory evidence alike.
 - The evidence that's cited, disputes, `record_at`, printing, and that no answer depends on ids or
@@ -170,4 +172,6 @@ The proofs stop there, and assume the claims of Stet's own libraries. These are 
 Small ties are compared with trying every order. The package as a whole is compared with slow models
 on over 100,000 random histories, of 6 to 60 ticks, some with many disputes, and some with several
 fields under declarations of every scope. Gaps' amounts are compared with what was really lost, and
-test/scale.stet times awkward evidence against plain. Indexes and sums are checked at run time.
+`:if_consistent` values with adding up by hand. Both sides of each contradiction are worked out again
+from the evidence that it cites, and test/scale.stet times awkward evidence against plain. Indexes
+and sums are checked at run time.
