@@ -1,29 +1,38 @@
 # Notes
 
 ## Open questions
-- **Is an `:if_consistent` value carried over a contradiction that's already been found?** Its net
-  change could be added up, but the declaration is known to be wrong there, and the sum would pick a
-  side (rule 6). Taken as no: like a known value, it has to come from this side of the contradiction.
+- **Is a value known if a higher search limit could set another field against it?** A tie that's past
+  the limit might settle an opposite order. Taken as no, by rule 7: it's `:if_consistent`. So beside
+  such a tie, unnumbered rows can leave a value in doubt that the same entries given singly don't.
+- **Is the lender contradicted too, if a field can't follow its order but settles none of its own?**
+  Taken as no: only the borrower's tie is `:none_fits`, and the order is still lent to other fields.
 
 ## Rules that must always hold
 1. A value is called known only when it follows from the evidence across stretches declared complete.
-2. A known value comes with evidence that's enough to work it out again.
+2. A known value can be worked out again from what it cites and the declarations alone. Whatever
+   rests on an order also cites what settled it, even from another field.
 3. Entries that fail to connect are reported as a gap, and entries that connect never are (see 7).
 4. The missing amount that's given for a counter is exact, and picks no side in a dispute. Beside a
    tie whose timestamp isn't declared complete, it supposes that nothing was lost inside the tie, so
    matching values order it (`:settled_if_complete`). After a backup of 100, a tie of 120 to 125 and
    125 to 130 is missing 20, though the other order, with a second loss inside it, would make it 15.
-5. Entries whose order is ambiguous are never silently ordered. The order in which I hand over the
-   evidence changes no answer.
+5. Entries whose order is ambiguous are never silently ordered. No answer depends on how ids or
+   field names sort, or on the order in which I hand over fragments, rows or a row's entries.
 6. Evidence that can't all be true is called contradicted, and no side is picked for me (see 7). A
    contradiction cites what conflicts, enough to work out both its sides.
 7. Rules 3 and 6 are only ever left undecided by the search limit, and never silently. If it stops
    before it can tell whether a tie connects, that tie is marked `:search_limit_reached`, and no
    value that a full search could overturn is called known. It makes up no gap or contradiction.
    `reconstruct` doesn't fail for such a tie, and answers the rest.
-8. If a field's evidence and declarations are all true, a value given as `:if_consistent` is the real
-   one. Its evidence is enough to work it out, and includes the undecided tie.
+8. An `:if_consistent` value cites enough to work it out, and the undecided tie. It isn't carried
+   over a contradiction that's been found.
 9. A gap's stretch takes in no other gap, so no loss is reported twice.
+10. If a record's evidence, numbers and declarations are all true, each known or `:if_consistent`
+    value and each `:settled` order is the real one, no gap is false, and nothing is contradicted.
+    For a field that's in no row, only its own evidence and declarations have to be true.
+11. No field outranks another. Where two settle opposite orders, both ties are `:none_fits`, and no
+    value is known on the strength of either order.
+12. A row that's refused stores nothing.
 
 ## Other rules that a user would notice
 - A backup includes the entries that share its timestamp. A caller who can't tell gives it as
@@ -55,7 +64,11 @@
 - Where a tie or a dispute leaves a gap's side open, its stretch reaches out to the nearest settled
   value, if that gives it an exact amount and takes in no other gap. Otherwise it's `:ambiguous`.
 - Two identical entries in a tie make its order ambiguous, since their ids could be swapped.
-- Each field has its own history. A backup that leaves a field out says nothing about it, and the
-  order of one field's tie isn't used for another's, even if they share ids.
+- A backup that leaves a field out says nothing about it.
+- Numbers and lent orders chain together, even through rows that a field isn't in. If three or more
+  fields settle orders that make a circle, all of those ties are `:none_fits`.
+- A tie that's declared complete is `:none_fits` if its lent order doesn't connect with the values that
+  reach it. Numbers are believed, so a numbered tie stays `:settled` if the loss is plainly outside it.
+- A tie that numbers or lending put wholly in order keeps that order beside an undecided tie.
 - Gaps, ties and disputes are listed by record, then field name, then time.
 - A text value prints as a JSON string. In an id or a field, a control character prints as U+FFFD.
