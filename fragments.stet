@@ -18,6 +18,7 @@ pub type Value = facts.Value
 pub type Field = facts.Field
 pub type Fact = facts.Fact
 pub type Fragment = facts.Fragment
+pub type Source = facts.Source
 pub type Stretch = facts.Stretch
 
 pub type Answer = answers.Answer
@@ -37,11 +38,15 @@ pub const default_search_limit = 1_000_000
 // The fields that a declaration is about. `fields_named` means that field of every record.
 pub type Scope = everything | record(Text) | fields_named(Text) | field(Field)
 
-// The first two hold the field and the id of the fragment that was refused.
+// All but `ends_before_start` hold the field or the record, and then the id that was refused.
 pub type Refusal =
   | duplicate_id(Field, Text)
   | number_too_large(Field, Text)
   | ends_before_start(Stretch)
+  | empty_row(Text, Text)
+  | duplicate_row(Text, Text)
+  | repeated_field(Field, Text)
+  | backup_in_row(Field, Text)
 
 pub Refusal is Shown {
   fn text(self) -> Text {
@@ -51,11 +56,22 @@ pub Refusal is Shown {
       :number_too_large(field, id) =>
         "{replace_control_chars(id)} gives {field} a number that doesn't fit in an Int"
       :ends_before_start(stretch) => "the stretch from {stretch} ends before it starts"
+      :empty_row(record, id) => replace_control_chars("row {id} of {record} has no entries")
+      :duplicate_row(record, id) =>
+        replace_control_chars("{record} already has a row with the id {id}")
+      :repeated_field(field, id) => "row {replace_control_chars(id)} names {field} twice"
+      :backup_in_row(field, id) =>
+        "row {replace_control_chars(id)} gives {field} a backup's value, and not a change"
     }
   }
 }
 
-pub type Evidence { fragments: Map<Field, Map<Text, Fragment>>, declared: Map<Scope, List<Span>> }
+// `row_ids` has the ids of each record's rows.
+pub type Evidence {
+  fragments: Map<Field, Map<Text, Fragment>>,
+  row_ids: Map<Text, Set<Text>>,
+  declared: Map<Scope, List<Span>>,
+}
 
 spec fn Evidence.about(self, field: Field) -> [Fragment] {
   if @fragments.get(field) is some(by_id) {
@@ -91,7 +107,7 @@ pub fn Evidence.new() -> Evidence {
     result.about(field).is_empty() and every time: Int { not result.is_declared(field, time) }
   }
 
-  Evidence { fragments: Map(), declared: Map() }
+  Evidence { fragments: Map(), row_ids: Map(), declared: Map() }
 }
 
 // Adds an entry of the trail, or a value from a backup or today's records, in any order.
@@ -99,10 +115,7 @@ pub fn Evidence.new() -> Evidence {
 // Fields may share an id, as those of one backup do. One field can't have it twice, since an amount
 // that was imported twice would be counted twice.
 pub fn Evidence.add(edit self, id: Str, at: Moment, field: Field, take fact: Fact) fails Refusal {
-  claim fails
-    == (is_too_large((old fact).old_value())
-      or is_too_large((old fact).new_value())
-      or ((old @fragments).get(field) is some(by_id) and by_id.has(id)))
+  claim fails == (old self).refuses(id, field, old fact)
   claim if succeeds {
     @about(field) == (old self).about(field) + [Fragment { id, at, fact: old fact }]
       and every other: Field { other == field or @about(other) == (old self).about(other) }
@@ -111,12 +124,61 @@ pub fn Evidence.add(edit self, id: Str, at: Moment, field: Field, take fact: Fac
   claim identical(@declared, old @declared)
   claim if fails { identical(self, old self) }
 
+  @check(id, field, fact)
+  @store(field, Fragment { id, at, fact })
+}
+
+// Adds an audit row, which has an entry for each field of the record that it names. A record's rows
+// that share a timestamp happened in one order, and a lower sequence number comes first.
+pub fn Evidence.add_row(
+  edit self,
+  id: Str,
+  at: Moment,
+  record: Str,
+  entries: [(Text, Fact)],
+  sequence: Int? = none,
+) fails Refusal {
+  if entries.is_empty() { fail :empty_row(record, id) }
+  if @has_row(record, id) { fail :duplicate_row(record, id) }
+  var names = Set<Text>()
+  for (name, fact) in entries {
+    field = Field { record, name }
+    if names.has(name) { fail :repeated_field(field, id) }
+    if fact is :held(_) { fail :backup_in_row(field, id) }
+    @check(id, field, fact)
+    names.add(name)
+  }
+
+  source: Source = if sequence is some(number) { :numbered_row(number) } else { :row }
+  for (name, fact) in entries {
+    @store(Field { record, name }, Fragment { id, at, fact, source })
+  }
+
+  @row_ids.get_or_insert(record, Set()).add(id)
+}
+
+fn Evidence.has_row(self, record: Str, id: Str) -> Bool {
+  @row_ids.get(record) is some(ids) and ids.has(id)
+}
+
+spec fn Evidence.refuses(self, id: Str, field: Field, fact: Fact) -> Bool {
+  is_too_large(fact.old_value())
+    or is_too_large(fact.new_value())
+    or (@fragments.get(field) is some(by_id) and by_id.has(id))
+}
+
+fn Evidence.check(self, id: Str, field: Field, fact: Fact) fails Refusal {
+  claim fails == @refuses(id, field, fact)
+
   if is_too_large(fact.old_value()) or is_too_large(fact.new_value()) {
     fail :number_too_large(field, id)
   }
 
   if @fragments.get(field) is some(by_id) and by_id.has(id) { fail :duplicate_id(field, id) }
-  @fragments.get_or_insert(field, Map())[id] = Fragment { id, at, fact }
+}
+
+fn Evidence.store(edit self, field: Field, take fragment: Fragment) {
+  @fragments.get_or_insert(field, Map()).put(copy fragment.id, fragment)
 }
 
 fn is_too_large(value: Value?) -> Bool { value is some(:number(number)) and Int.of(number) is none }

@@ -76,11 +76,21 @@ pub fn Fact.amount(self) -> i128? {
   }
 }
 
+// How a fragment was given: by itself, or in an audit row, which may have a sequence number.
+pub type Source = single | row | numbered_row(Int)
+
 // One piece of evidence. The id is yours, such as a row number or the name of a backup.
-pub data Fragment { id: Text, at: Moment, fact: Fact }
+pub data Fragment { id: Text, at: Moment, fact: Fact, source: Source = :single }
+
+pub fn Fragment.sequence(self) -> Int? {
+  if @source is :numbered_row(number) { number } else { none }
+}
 
 pub Fragment is Shown {
-  fn text(self) -> Text { "{replace_control_chars(@id)}: {@fact} at {@at}" }
+  fn text(self) -> Text {
+    text = "{replace_control_chars(@id)}: {@fact} at {@at}"
+    if @sequence() is some(number) { "{text}, number {number}" } else { text }
+  }
 }
 
 // A stretch of time, which includes both of its ends.
