@@ -19,10 +19,10 @@ pub fn Budget.spend(edit self, steps: Size) {
 }
 
 // What an order needs of the value before the tie.
-type Start = anything | any_number | exactly(Value)
+pub type Start = anything | any_number | exactly(Value)
 
 // An order's values are open until it comes to an entry that states one.
-type Progress = not_begun | only_added(i128) | reached(Start, Value)
+pub type Progress = not_begun | only_added(i128) | reached(Start, Value)
 
 // Orders that have used the same entries and come to the same value are followed as one.
 // `left` counts the unused copies of each distinct entry.
@@ -88,7 +88,7 @@ fn is_too_far_apart(entries: [Fact]) -> Bool {
 }
 
 // Any subset of the amounts can come first, which is often enough to use up the budget.
-fn is_hopeless(kinds: [Fact], budget: Budget) -> Bool {
+pub fn is_hopeless(kinds: [Fact], budget: Budget) -> Bool {
   subsets = 2.checked_pow(kinds.count(kind => kind is :added(_))) else return true
   i128(subsets - 1) * kinds.size > budget.steps
 }
@@ -150,7 +150,7 @@ fn next_states(states: Set<State>, kinds: [Fact], edit budget: Budget) -> Set<St
 }
 
 // Returns none if the entry can't come next.
-fn advance(progress: Progress, entry: Fact) -> Progress? {
+pub fn advance(progress: Progress, entry: Fact) -> Progress? {
   claim every first: Value {
     every current: Value {
       every after: Value {
@@ -176,7 +176,7 @@ fn advance(progress: Progress, entry: Fact) -> Progress? {
   }
 }
 
-fn route_of(progress: Progress) -> Route {
+pub fn route_of(progress: Progress) -> Route {
   claim every first: Value {
     every last: Value {
       if progress.describes(first, last) { result.before.has(first) and result.after.has(last) }

@@ -3,11 +3,17 @@
 
 import random { Rng }
 import ./by_hand
-import ./facts { Fact, Fragment, Source }
+import ./facts { Fact, Fragment, Source, Value }
 import ./precedence { Row, RowOrder }
 
 // Each order in `remaining` is a list of positions among the entries.
 pub data SmallTie { entries: List<Fragment>, lent: List<RowOrder>, remaining: Set<List<Int>> }
+
+// The remaining orders that connect from this value.
+pub fn SmallTie.replays(self, start: Value) -> List<by_hand.Replay> {
+  by_hand.replays(@entries.map(entry => entry.fact), start)
+    .filter(each => @remaining.has(each.order))
+}
 
 pub fn samples(seed: u64) -> List<SmallTie> {
   var rng = random.new(seed)

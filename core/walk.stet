@@ -4,11 +4,21 @@
 // that's too large to search.
 
 import ./facts { Fact, Value }
+import ./partial { Kind }
 import ./search { Budget }
 
-pub fn connects(entries: [Fact], first: Value, last: Value, edit budget: Budget) -> Bool {
+// If only some orders remain, `remaining` says which.
+pub fn connects(
+  entries: [Fact],
+  first: Value,
+  last: Value,
+  edit budget: Budget,
+  remaining: [Kind]? = none,
+) -> Bool {
   var walk = Walk.of(entries, first), untried = 0
-  while walk.path.size < entries.size or walk.value != last {
+  while walk.path.size < entries.size
+      or walk.value != last
+      or not walk.keeps_to(remaining, edit budget) {
     if walk.next_kind(untried, edit budget) is some(kind) {
       walk.advance(kind)
       untried = 0
@@ -72,6 +82,11 @@ fn Walk.of(entries: [Fact], take value: Value) -> Walk {
     path: [],
     value,
   }
+}
+
+fn Walk.keeps_to(self, remaining: [Kind]?, edit budget: Budget) -> Bool {
+  kinds = remaining else return true
+  partial.has_order_like(@path.map(turn => @kinds[turn.kind]), kinds, edit budget)
 }
 
 // An order to try entries in that doesn't depend on their ids.
