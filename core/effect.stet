@@ -165,6 +165,31 @@ pub fn Effect.backward(self, after: Possible) -> Possible {
   }
 }
 
+// What this does, followed by the other.
+pub fn Effect.then(self, next: Effect) -> Effect {
+  match (self, next) {
+    (:unchanged, _) => next
+    (_, :unchanged) => self
+    (:shift(first), :shift(second)) => :shift(first + second)
+    (:shift(_), :routes(later)) => @leading_to(later)
+    (:routes(_), :routes(later)) if later.size == 1 => @leading_to(later)
+    (:routes(earlier), _) => next.following(earlier)
+  }
+}
+
+fn Effect.leading_to(self, later: [Route]) -> Effect {
+  passable(later.map(route => Route { before: @backward(route.before), after: route.after }))
+}
+
+fn Effect.following(self, earlier: [Route]) -> Effect {
+  passable(earlier.map(route => Route { before: route.before, after: @forward(route.after) }))
+}
+
+fn passable(take routes: List<Route>) -> Effect {
+  routes.retain(route => not route.before.is_empty() and not route.after.is_empty())
+  :routes(routes)
+}
+
 fn shifted(values: Possible, amount: i128) -> Possible {
   claim every first: Value {
     every last: Value {

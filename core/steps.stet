@@ -141,7 +141,7 @@ fn held_effect(backups: [Fact]) -> (Effect, Caveat) {
   (:routes(routes), if stated.size > 1 { :disputed } else { :clear })
 }
 
-fn tie_effect(entries: [Fact], search_limit: Size) -> (Effect, Caveat) {
+pub fn tie_effect(entries: [Fact], search_limit: Size) -> (Effect, Caveat) {
   // Whether or not the search runs out, no order that connects is left out.
   claim result.0.allows_all(entries) and result.1 != :disputed
   claim is_tight(result.0, entries)
@@ -169,7 +169,7 @@ pub fn exact_effect(entries: [Fact], edit budget: Budget) -> Effect {
 }
 
 // Allows all that the entries do in any order, without asking whether that order connects.
-fn rough_effect(entries: [Fact]) -> Effect {
+pub fn rough_effect(entries: [Fact]) -> Effect {
   claim entries.is_empty() or result.allows_all(entries)
   claim is_tight(result, entries) or entries is [:changed(_, _) | :set(_) | :held(_)]
 
