@@ -7,6 +7,10 @@ import ./replay { Replay }
 // Any of the values before can lead to any of the values after.
 pub data Route { before: Possible, after: Possible }
 
+pub fn Route.open() -> Route {
+  Route { before: Possible.anything(), after: Possible.anything() }
+}
+
 pub fn Route.staying_at(value: Value) -> Route {
   Route { before: Possible.one_of([value]), after: Possible.one_of([value]) }
 }

@@ -6,7 +6,7 @@ import ./partial { Outcome }
 import ./possible { Possible }
 import ./precedence { Precedence }
 import ./search { Budget, OverBudget }
-import ./steps
+import ./steps { Caveat }
 import ./ties { Order }
 import ./walk
 
@@ -28,6 +28,23 @@ pub type Cluster {
 // Which of a cluster's orders remain.
 type Orders = all | listed(List<Outcome>) | unlisted(Precedence)
 
+// One field's lineups, by their timestamps.
+pub type Lineups = Map<Int, Frozen<Lineup>>
+
+// Adds a lineup for each other tie that has two different numbers. The fragments are in order.
+pub fn with_numbered(take lineups: Lineups, fragments: [Fragment], search_limit: Size) -> Lineups {
+  for tie in fragments.chunks_by(steps.place) {
+    numbered = tie.first_where(entry => entry.source is :numbered_row(_)) else continue
+    if lineups.has(numbered.at.micros()) { continue }
+    if tie.any(entry => entry.source is :numbered_row(_) and entry.source != numbered.source) {
+      lineups[numbered.at.micros()] =
+        Frozen.of(Lineup.of(tie, Precedence.of(tie, []), search_limit))
+    }
+  }
+
+  lineups
+}
+
 pub fn Lineup.of(entries: [Fragment], rule: Precedence, search_limit: Size) -> Lineup {
   stages = rule.stages(entries).map(stage => {
     if stage.end - stage.start == 1 { return Stage.lone(rule.positions[stage.start]) }
@@ -41,6 +58,10 @@ pub fn Lineup.of(entries: [Fragment], rule: Precedence, search_limit: Size) -> L
   }
 
   Lineup { stages, effect, bounds, is_searched }
+}
+
+pub fn Lineup.caveat(self) -> Caveat {
+  if @is_searched { :clear } else { :unsearched }
 }
 
 pub fn Lineup.is_whole(self) -> Bool { @stages.all(stage => stage is :lone(_)) }
@@ -156,7 +177,17 @@ fn matched(entries: [Fragment], rule: Precedence, search_limit: Size) -> Orders 
 
 // Looks for the remaining orders that lead from one of the values before to one of the values
 // after.
-pub fn Lineup.order(self, entries: [Fragment], around: Route, search_limit: Size) -> Order {
+pub fn order_of(
+  entries: [Fragment],
+  narrowed: Frozen<Lineup>?,
+  around: Route,
+  search_limit: Size,
+) -> Order {
+  if narrowed is some(tie) { return tie.order(entries, around, search_limit) }
+  ties.order_of(entries, around.before, around.after, search_limit)
+}
+
+fn Lineup.order(self, entries: [Fragment], around: Route, search_limit: Size) -> Order {
   claim result is not :settled_if_complete(_)
 
   if not @effect.forward(around.before).overlaps(around.after) { return :none_fits }
@@ -175,6 +206,14 @@ pub fn Lineup.order(self, entries: [Fragment], around: Route, search_limit: Size
   }
 
   :settled(ids)
+}
+
+// The same, where changes may be missing on either side of the entries, or between them.
+pub fn Lineup.order_if_complete(self, entries: [Fragment], search_limit: Size) -> Order {
+  claim result is not :settled(_)
+
+  order = @order(entries, Route.open(), search_limit)
+  if order is :settled(ids) { :settled_if_complete(ids) } else { order }
 }
 
 fn Cluster.order(self, entries: [Fragment], around: Route, search_limit: Size) -> Order {

@@ -6,6 +6,7 @@ import ./coverage { Span }
 import ./effect { Effect, Route }
 import ./facts { Fact, Fragment, Value }
 import ./history { History }
+import ./lineup { Lineup, Lineups }
 import ./matching
 import ./possible { Possible }
 import ./replay { Replay }
@@ -21,7 +22,7 @@ pub type Caveat = clear | unsearched | disputed
 
 // `effect` holds if nothing is missing during `span`, and `bounds` holds whatever is missing. The
 // step's fragments are those in `start..end`. It leads from the value at the first of `instants` to
-// the value at the last.
+// the value at the last. A tie has a `lineup` if numbers or lending rule out some of its orders.
 pub data Step {
   kind: Kind,
   span: Span,
@@ -31,12 +32,15 @@ pub data Step {
   effect: Effect,
   bounds: Route,
   caveat: Caveat = :clear,
+  lineup: Frozen<Lineup>? = none,
 }
 
 // The moment at which a lull ends belongs to the next step, unless it's the lull's only one.
 pub fn Step.moments(self) -> Span {
   Span { first: @span.first, last: max(@span.last - 1, @span.first) }
 }
+
+pub fn Step.is_wholly_ordered(self) -> Bool { @lineup is some(tie) and tie.is_whole() }
 
 // Puts fragments in the order that `lay_out` needs. Their ids only make it repeatable, since
 // nothing is concluded from the order within a step.
@@ -46,9 +50,11 @@ pub fn sort(edit fragments: List<Fragment>) {
   fragments.sort_by(fragment => (place(fragment), fragment.id[..]))
 }
 
-fn place(fragment: Fragment) -> (Int, Bool) { (fragment.at.micros(), fragment.fact is :held(_)) }
+pub fn place(fragment: Fragment) -> (Int, Bool) {
+  (fragment.at.micros(), fragment.fact is :held(_))
+}
 
-pub fn lay_out(fragments: [Fragment], search_limit: Size) -> List<Step> {
+pub fn lay_out(fragments: [Fragment], search_limit: Size, lineups: Lineups = Map()) -> List<Step> {
   claim if is_in_order(fragments) { is_row(result, fragments) }
 
   var steps = List<Step>(), quiet_from = Int.min_value(), start = 0
@@ -57,7 +63,7 @@ pub fn lay_out(fragments: [Fragment], search_limit: Size) -> List<Step> {
     invariant 0 <= start <= fragments.size
     invariant if is_in_order(fragments) { is_begun(steps, fragments, start, quiet_from, since) }
 
-    step = step_of(fragments, start, end_of_group(fragments, start), search_limit)
+    step = step_of(fragments, start, end_of_group(fragments, start), search_limit, lineups)
     span = Span { first: quiet_from, last: step.span.first }
     quiet = lull(span, proof_only(Span { first: since, last: step.instants.first }), start)
     prove if is_in_order(fragments) { step.is_group_in(fragments) }
@@ -103,11 +109,17 @@ fn end_of_group(fragments: [Fragment], start: Size) -> Size {
 }
 
 fn lull(span: Span, instants: ProofOnly<Span>, position: Size) -> Step {
-  bounds = Route { before: Possible.anything(), after: Possible.anything() }
+  bounds = Route.open()
   Step { kind: :lull, span, instants, start: position, end: position, effect: :unchanged, bounds }
 }
 
-fn step_of(fragments: [Fragment], start: Size, end: Size, search_limit: Size) -> Step {
+fn step_of(
+  fragments: [Fragment],
+  start: Size,
+  end: Size,
+  search_limit: Size,
+  lineups: Lineups,
+) -> Step {
   require start < end <= fragments.size
   claim result.start == start and result.end == end and result.kind != :lull
   claim rank(fragments[start]) == result.rank()
@@ -118,13 +130,39 @@ fn step_of(fragments: [Fragment], start: Size, end: Size, search_limit: Size) ->
   group = fragments[start..end]
   (time, is_held) = place(group[0])
   facts = group.map(fragment => fragment.fact)
-  bounds = Route.around(facts)
-  (effect, caveat) = if is_held { held_effect(facts) } else { tie_effect(facts, search_limit) }
+  narrowed = if is_held { none } else { lineup_of(group, lineups) }
+
+  // Order makes no difference to amounts alone.
+  (bounds, (effect, caveat)) = if narrowed is some(tie)
+      and facts.any(fact => fact is not :added(_)) {
+    (copy tie.bounds, (copy tie.effect, tie.caveat()))
+  } else {
+    (
+      Route.around(facts),
+      if is_held { held_effect(facts) } else { tie_effect(facts, search_limit) },
+    )
+  }
+
   kind: Kind = if is_held { :held } else { :entries }
   span = Span { first: time, last: time }
   spec instants = Span { first: if is_held { time } else { time - 1 }, last: time }
 
-  Step { kind, span, instants: proof_only(instants), start, end, effect, bounds, caveat }
+  Step {
+    kind,
+    span,
+    instants: proof_only(instants),
+    start,
+    end,
+    effect,
+    bounds,
+    caveat,
+    lineup: narrowed,
+  }
+}
+
+fn lineup_of(group: [Fragment], lineups: Lineups) -> Frozen<Lineup>? {
+  if group.size == 1 or group.all(each => each.source == :single) { return none }
+  copy lineups.get(group[0].at.micros())
 }
 
 // Whichever backup is right, taking it changed nothing.

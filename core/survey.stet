@@ -2,8 +2,10 @@
 
 import ./chain { Mismatch, Reading, Run }
 import ./coverage { Coverage }
+import ./effect { Route }
 import ./facts { Fragment }
 import ./history { History }
+import ./lineup { Lineups }
 import ./steps { Step }
 
 // `refuted` has the breaks that are declared complete, which show that the declaration is wrong
@@ -40,11 +42,16 @@ spec fn marks_declared(is_declared: [Bool], row: [Step], coverage: Coverage) -> 
   }
 }
 
-pub fn Survey.of(fragments: [Fragment], coverage: Coverage, search_limit: Size) -> Survey {
+pub fn Survey.of(
+  fragments: [Fragment],
+  coverage: Coverage,
+  search_limit: Size,
+  lineups: Lineups,
+) -> Survey {
   proved require steps.is_in_order(fragments)
   claim result.is_of(fragments, coverage)
 
-  row = steps.lay_out(fragments, search_limit)
+  row = steps.lay_out(fragments, search_limit, lineups)
   breaks = chain.breaks(row)
 
   // A held value needs no declaration, since no change can be missing from inside it.
@@ -72,4 +79,12 @@ pub fn Survey.of(fragments: [Fragment], coverage: Coverage, search_limit: Size) 
   }
 
   Survey { row, breaks, refuted, is_declared, is_trusted, reading }
+}
+
+// The values that reach a step from each side, without taking a side in a dispute.
+pub fn Survey.around(self, index: Size) -> Route {
+  Route {
+    before: @reading.earlier[index].undisputed(),
+    after: @reading.later[index + 1].undisputed(),
+  }
 }

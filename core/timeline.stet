@@ -9,6 +9,7 @@ import ./coverage { Coverage, Span }
 import ./facts { Field, Fragment }
 import ./gaps { Gap }
 import ./history { History }
+import ./lineup
 import ./possible { Possible }
 import ./steps { Step }
 import ./survey { Survey }
@@ -86,7 +87,8 @@ pub fn Timeline.of(
     history.listing_is_ignored(past, given, fragments)
   }
 
-  survey = Survey.of(fragments, coverage, search_limit)
+  lineups = lineup.with_numbered(Map(), fragments, search_limit)
+  survey = Survey.of(fragments, coverage, search_limit, lineups)
   doubts = undecided.find(fragments, survey, coverage, search_limit)
   findings = Findings {
     gaps: gaps.describe(field, fragments, survey, coverage),
@@ -127,11 +129,13 @@ fn ties_in(
     if step.kind != :entries or group.size == 1 { continue }
     order = if survey.is_declared[index] and not survey.is_trusted[index] {
       :none_fits
-    } else if step.caveat == :unsearched or undecided.has_step(doubts, index) {
+    } else if step.caveat == :unsearched
+        or (undecided.has_step(doubts, index) and not step.is_wholly_ordered()) {
       :search_limit_reached
     } else if survey.is_declared[index] {
-      (before, after) = (survey.reading.earlier[index], survey.reading.later[index + 1])
-      ties.order_of(group, before.undisputed(), after.undisputed(), search_limit)
+      lineup.order_of(group, step.lineup, survey.around(index), search_limit)
+    } else if step.lineup is some(narrowed) {
+      narrowed.order_if_complete(group, search_limit)
     } else {
       ties.order_if_complete(group, search_limit)
     }

@@ -4,6 +4,7 @@
 
 import ./chain { Run }
 import ./coverage { Coverage, Span }
+import ./effect { Route }
 import ./facts { Fragment }
 import ./search { Budget }
 import ./steps { Step }
@@ -62,9 +63,18 @@ fn has_order(fragments: [Fragment], survey: Survey, index: Size, search_limit: S
     return false
   }
 
-  first = survey.reading.values_at(index).only() else return false
-  last = survey.reading.values_at(index + 1).only() else return false
-  entries = fragments[survey.row[index].start..survey.row[index].end].map(entry => entry.fact)
+  step = survey.row[index]
+  tie = fragments[step.start..step.end]
+  around = Route {
+    before: survey.reading.values_at(index),
+    after: survey.reading.values_at(index + 1),
+  }
+
+  if step.lineup is some(lineup) { return lineup.connects(tie, around, search_limit) }
+
+  first = around.before.only() else return false
+  last = around.after.only() else return false
+  entries = tie.map(entry => entry.fact)
   var budget = Budget { steps: search_limit }
   walk.connects(entries, first, last, edit budget) catch search.OverBudget {} { false }
 }
