@@ -4,9 +4,11 @@ part proofs/gaps
 
 import ./chain { Mismatch, Reading, Run }
 import ./coverage { Coverage, Span }
+import ./effect { Route }
 import ./facts { Fact, Field, Fragment, Stretch, Value }
 import ./history { History }
 import ./possible { Possible }
+import ./spread { Spread }
 import ./steps { Step }
 import ./survey { Survey }
 
@@ -125,23 +127,10 @@ pub fn describe(
   proof mismatches_are_breaks(fragments, survey.row, survey.breaks)
   if survey.breaks.is_empty() { return [] }
   row = survey.row
-  broken = chain.joined(survey.breaks)
-  connects = chain.without(List.filled(row.size, true), broken)
-  is_trusted = List.filled_by(row.size, index => connects[index] and can_settle_side(survey, index))
-  reading = Reading.of(row, is_trusted)
-
-  // An amount that depends on a tie's order can still be exact over a longer stretch.
-  runs = broken.map(run => {
-    wider = out_to_settled(run, connects, reading)
-    if wider != run and missing_over(wider, fragments, row, reading) is :amount(_) {
-      wider
-    } else {
-      run
-    }
-  })
-
-  found = runs.map(run => {
-    gap_of(field, fragments, row, run, reading, starts_within(survey.refuted, run), coverage)
+  measured = measure(survey.breaks, fragments, row, survey.is_declared)
+  spec runs = measured.map(each => each.run)
+  found = measured.map(each => {
+    gap_of(field, fragments, row, each, starts_within(survey.refuted, each.run), coverage)
   })
 
   prove every opening in fragments {
@@ -163,14 +152,91 @@ pub fn describe(
   found
 }
 
-// A gap's sides rest on nothing from beyond a hole, or from backups that disagree.
-fn can_settle_side(survey: Survey, index: Size) -> Bool {
-  if survey.row[index].kind != :lull { return true }
-  survey.is_declared[index]
-    and [index - 1, index + 1].all(beside => survey.row.get(beside)?.caveat != :disputed)
+// What's missing from a run, which rests on the fragments in `start..end`.
+data Measured { run: Run, before: Value?, after: Value?, missing: Missing, start: Size, end: Size }
+
+fn measure(
+  breaks: [Run],
+  fragments: [Fragment],
+  row: [Step],
+  is_declared: [Bool],
+) -> List<Measured> {
+  // No break is lost, and none is made up.
+  claim every run in breaks {
+    any each in result { each.run.contains(run) }
+  }
+
+  claim every each in result {
+    any run in breaks { each.run.contains(run) }
+  }
+
+  broken = chain.joined(breaks)
+  connects = chain.without(List.filled(row.size, true), broken)
+  is_trusted =
+    List.filled_by(row.size, index => connects[index] and can_settle_side(row, is_declared, index))
+  reading = Reading.of(row, is_trusted)
+  broken.map(run => {
+    narrow = measure_run(run, fragments, row, is_declared, reading)
+    if narrow.missing is :amount(_) { return narrow }
+
+    // An amount that depends on a tie's order can still be exact over a longer stretch.
+    wider = out_to_settled(run, connects, reading)
+    if wider == run { return narrow }
+    wide = measure_run(wider, fragments, row, is_declared, reading)
+    if wide.missing is :amount(_) { wide } else { narrow }
+  })
 }
 
-// Takes in the steps that connect on each side of a run, up to the nearest settled value.
+fn measure_run(
+  run: Run,
+  fragments: [Fragment],
+  row: [Step],
+  is_declared: [Bool],
+  reading: Reading,
+) -> Measured {
+  claim result.run == run
+
+  around = Route { before: reading.values_at(run.start), after: reading.values_at(run.end) }
+  (start, end) = (reading.earlier[run.start].origin, reading.later[run.end].origin)
+  if row[run.start..run.end].any(step => step.lineup is not none) {
+    apart = Spread.of(run, around, fragments, row, is_declared)
+    parts = measure(chain.breaks(apart.row), apart.fragments, apart.row, apart.is_declared)
+    if parts.first() is some(first) and parts.last() is some(last) {
+      return Measured {
+        run,
+        before: first.before,
+        after: last.after,
+        missing: net(parts),
+        start,
+        end,
+      }
+    }
+  }
+
+  facts = fragments[row[run.start].start..row[run.end - 1].end].map(each => each.fact)
+  missing = missing_between(around.before, facts.filter(fact => fact is not :held(_)), around.after)
+  Measured { run, before: around.before.only(), after: around.after.only(), missing, start, end }
+}
+
+fn net(parts: [Measured]) -> Missing {
+  if parts.any(part => part.missing == :not_a_counter) { return :not_a_counter }
+  var total: i128 = 0
+  for part in parts {
+    :amount(amount) = part.missing else return :ambiguous
+    total += amount
+  }
+
+  :amount(total)
+}
+
+// A gap's sides rest on nothing from beyond a hole, or from backups that disagree.
+fn can_settle_side(row: [Step], is_declared: [Bool], index: Size) -> Bool {
+  if row[index].kind != :lull { return true }
+  is_declared[index] and [index - 1, index + 1].all(beside => row.get(beside)?.caveat != :disputed)
+}
+
+// Takes in the steps that connect on each side of a run, up to the nearest settled value. A side
+// that reaches none stays as it was, since the next gap may need those steps.
 fn out_to_settled(run: Run, connects: [Bool], reading: Reading) -> Run {
   claim result.contains(run)
 
@@ -182,6 +248,8 @@ fn out_to_settled(run: Run, connects: [Bool], reading: Reading) -> Run {
   var start = run.start, end = run.end
   while connects.get(start - 1) == true and reading.values_at(start).only() is none { start -= 1 }
   while connects.get(end) == true and reading.values_at(end).only() is none { end += 1 }
+  if reading.values_at(start).only() is none { start = run.start }
+  if reading.values_at(end).only() is none { end = run.end }
   Run { start, end }
 }
 
@@ -189,16 +257,18 @@ fn gap_of(
   field: Field,
   fragments: [Fragment],
   row: [Step],
-  run: Run,
-  reading: Reading,
+  measured: Measured,
   is_contradiction: Bool,
   coverage: Coverage,
 ) -> Gap {
   proved require steps.is_row(row, fragments),
-    any inner: Run { run.contains(inner) and inner.is_broken(row) }
+    any inner: Run { measured.run.contains(inner) and inner.is_broken(row) }
   proved require not is_contradiction or every past: History { not past.fits(fragments, coverage) }
-  claim result.field == field and is_real(result, fragments, coverage) and spans(result, run, row)
+  claim result.field == field
+    and is_real(result, fragments, coverage)
+    and spans(result, measured.run, row)
 
+  run = measured.run
   (first, last) = (row[run.start], row[run.end - 1])
   stretch = stretch_of(row[run.start - 1].span.last, last.span.last)
   holes = coverage.holes(Span { first: first.span.first, last: last.span.last })
@@ -218,24 +288,18 @@ fn gap_of(
   Gap {
     field,
     stretch,
-    before: reading.values_at(run.start).only(),
-    after: reading.values_at(run.end).only(),
-    missing: missing_over(run, fragments, row, reading),
+    before: measured.before,
+    after: measured.after,
+    missing: measured.missing,
     is_contradiction,
     look_in,
-    evidence: fragments[reading.earlier[run.start].origin..reading.later[run.end].origin],
+    evidence: fragments[measured.start..measured.end],
   }
 }
 
 fn starts_within(runs: [Run], outer: Run) -> Bool {
   runs.get(runs.partition_point(run => run.start < outer.start)) is some(next)
     and next.start < outer.end
-}
-
-fn missing_over(run: Run, fragments: [Fragment], row: [Step], reading: Reading) -> Missing {
-  facts = fragments[row[run.start].start..row[run.end - 1].end].map(each => each.fact)
-  entries = facts.filter(fact => fact is not :held(_))
-  missing_between(reading.values_at(run.start), entries, reading.values_at(run.end))
 }
 
 fn missing_between(before: Possible, entries: [Fact], after: Possible) -> Missing {

@@ -57,7 +57,20 @@ pub fn Lineup.of(entries: [Fragment], rule: Precedence, search_limit: Size) -> L
     after: stages[stages.size - 1].bounds(entries).after,
   }
 
-  Lineup { stages, effect, bounds, is_searched }
+  found = Lineup { stages, effect, bounds, is_searched }
+  if found.effect is :routes([]) { found.ruled_out(entries, search_limit) } else { found }
+}
+
+// The same tie, once none of its orders can be right. Each of its ends is worked out from the
+// nearest stated value, so that a loss inside the tie doesn't hide another beside it.
+pub fn Lineup.ruled_out(take self, entries: [Fragment], search_limit: Size) -> Lineup {
+  first = @stages.find_where(stage => stage.states_value(entries)) else @stages.size - 1
+  last = @stages.find_last_where(stage => stage.states_value(entries)) else 0
+  before = effect_of(@stages[..=first], entries, search_limit).0.backward(Possible.anything())
+  after = effect_of(@stages[last..], entries, search_limit).0.forward(Possible.anything())
+  if before.overlaps(@bounds.before) { @bounds.before = before.intersection(@bounds.before) }
+  if after.overlaps(@bounds.after) { @bounds.after = after.intersection(@bounds.after) }
+  Lineup { ..self, effect: :routes([]), is_searched: true }
 }
 
 pub fn Lineup.caveat(self) -> Caveat {
@@ -97,6 +110,10 @@ fn is_too_costly(first: Effect, second: Effect, search_limit: Size) -> Bool {
     and second is :routes(later)
     and min(earlier.size, later.size) > 1
     and i128(earlier.size) * later.size > search_limit
+}
+
+fn Stage.states_value(self, entries: [Fragment]) -> Bool {
+  self is :lone(position) and entries[position].fact is not :added(_)
 }
 
 pub fn Stage.entries(self, tie: [Fragment]) -> List<Fragment> {

@@ -113,6 +113,12 @@ fn lull(span: Span, instants: ProofOnly<Span>, position: Size) -> Step {
   Step { kind: :lull, span, instants, start: position, end: position, effect: :unchanged, bounds }
 }
 
+// For a row in which only the order of the steps matters.
+pub fn timeless_lull() -> Step {
+  span = Span { first: 0, last: 0 }
+  lull(span, proof_only(span), 0)
+}
+
 fn step_of(
   fragments: [Fragment],
   start: Size,

@@ -3,9 +3,9 @@
 import fragments { Fact, Order }
 import ./accounts {
   Row, account, balance, known_as, late_and_held, on_day, orders_of, row, set_to, status,
-  undeclared,
+  undeclared, went,
 }
-import ./helpers { at, changed, if_consistent, known, set }
+import ./helpers { at, changed, held, if_consistent, known, set }
 
 fn numbered(facts: [Fact]) -> List<Row> {
   List.filled_by(facts.size, index => row("{index}", [("balance", facts[index])], index))
@@ -53,6 +53,7 @@ test "consecutive numbers declare nothing complete" {
   expect past.ties.map(tie => tie.order) == [:none_fits, :settled_if_complete(["a", "b"])]
   expect on_day(past, each(balance, status), each(2, 3, 4)) == :unknown(:out_of_reach)
   expect past.gaps.map(gap => (gap.field, gap.is_contradiction)) == [(balance, false)]
+  expect past.gaps[0].missing == :amount(-10)
 }
 
 test "ten thousand numbered rows need no search" {
@@ -93,4 +94,29 @@ test "numbers settle a tie beside one that's undecided" {
   undecided = [row("c", [("balance", :added(1))], day: 4), row("d", [("balance", set(0))], day: 4)]
   past = account(add_and_reset() + undecided).reconstruct(0)
   expect orders_of(past, balance) == [:settled(["a", "b"]), :search_limit_reached]
+}
+
+test "a row that's lost from among numbered rows has its exact amount" {
+  opening = each(changed(105, 110), set(110))
+  rows = numbered([:added(5), opening, :added(2), changed(119, 120), set(3), :added(1)])
+  past = each(account(rows), undeclared(rows)).reconstruct(0)
+  expect past.gaps.map(gap => (gap.stretch.from, gap.stretch.to, gap.missing))
+    == [(at(3), at(3), :amount(7))]
+  expect past.gaps[0].before == :number(110) and past.gaps[0].after == :number(119)
+}
+
+test "a loss among numbered rows doesn't hide one on either side of them" {
+  var evidence = undeclared(numbered([:added(5), changed(115, 120), changed(127, 130), :added(1)]))
+  evidence.add("today", at(5), balance, held(231))
+  expect evidence.reconstruct().gaps.map(gap => gap.missing) == [:amount(10 + 7 + 100)]
+}
+
+test "a gap among numbered texts gives the values on each side" {
+  rows = [
+    row("a", [("status", went("open", "held"))], 1),
+    row("b", [("status", went("late", "shut"))], 2),
+  ]
+  gaps = account(rows).reconstruct().gaps
+  expect gaps.map(gap => gap.missing) == [:not_a_counter]
+  expect gaps[0].before == :text("held") and gaps[0].after == :text("late")
 }
