@@ -1,0 +1,127 @@
+// The evidence that a lent order rests on, in any of a record's fields.
+//
+// One order can rest on a million earlier ones, so evidence is kept by position, and never copied.
+
+import ./facts { Field, Fragment }
+
+// One field's fragments, in order.
+pub data Trail { field: Field, fragments: List<Fragment> }
+
+// The fragments in `start..end` of one of a record's trails.
+data Part { trail: Int, start: Size, end: Size }
+
+// There's at most one part of each trail, since a declaration would deny any entry that's skipped.
+pub type Grounds { parts: List<Part> }
+
+pub fn Grounds.new() -> Grounds { Grounds { parts: [] } }
+
+pub fn Grounds.of(trail: Int, start: Size, end: Size) -> Grounds {
+  Grounds { parts: [Part { trail, start, end }] }
+}
+
+pub fn Grounds.is_empty(self) -> Bool { @parts.is_empty() }
+
+pub fn Grounds.add(edit self, other: Grounds) {
+  for part in other.parts {
+    index = @parts.partition_point(each => each.trail < part.trail)
+    if edit @parts.get(index) is some(same) and same.trail == part.trail {
+      same.start = min(same.start, part.start)
+      same.end = max(same.end, part.end)
+    } else {
+      @parts.insert(index, part)
+    }
+  }
+}
+
+// Some of one field's fragments, in order of time.
+pub type Excerpt { trails: Frozen<List<Trail>>, part: Part }
+
+pub fn Excerpt.field(self) -> read Field { @trails.value[@part.trail].field }
+
+pub fn Excerpt.fragments(self) -> [Fragment] {
+  @trails.value[@part.trail].fragments[@part.start..@part.end]
+}
+
+pub Excerpt is Equal {
+  fn equals(self, other: Excerpt) -> Bool {
+    @field() == other.field() and @fragments() == other.fragments()
+  }
+}
+
+// What one field's ties have borrowed. `starts` has the position of each tie that can borrow.
+//
+// `tree` is a segment tree: its second half has each tie's grounds, and item n joins 2n and 2n + 1.
+// `for_order_only` has those of ties whose order changes no value, by their positions.
+pub type Debts {
+  trails: Frozen<List<Trail>>,
+  trail: Int,
+  starts: List<Size>,
+  tree: List<Grounds>,
+  for_order_only: Map<Size, Grounds>,
+}
+
+pub fn Debts.new(take trails: Frozen<List<Trail>>, trail: Int, take starts: List<Size>) -> Debts {
+  tree = List.filled(2 * starts.size, Grounds())
+  Debts { trails, trail, starts, tree, for_order_only: Map() }
+}
+
+pub fn Debts.add(edit self, start: Size, grounds: Grounds) {
+  var node = @leaf_from(start)
+  while node > 0 {
+    @tree[node].add(grounds)
+    node /= 2
+  }
+}
+
+pub fn Debts.add_for_order(edit self, start: Size, take grounds: Grounds) {
+  @for_order_only[start] = grounds
+}
+
+pub fn Debts.for_order(self, start: Size) -> read Grounds? { @for_order_only.get(start) }
+
+fn Debts.leaf_from(self, position: Size) -> Int {
+  @starts.size + @starts.partition_point(start => start < position)
+}
+
+// What the ties among the fragments in `start..end` have borrowed.
+fn Debts.within(self, start: Size, end: Size) -> Grounds {
+  var found = Grounds(), low = @leaf_from(start), high = @leaf_from(end)
+  while low < high {
+    if low % 2 == 1 { found.add(@tree[low]) }
+    if high % 2 == 1 { found.add(@tree[high - 1]) }
+    low = (low + 1) / 2
+    high /= 2
+  }
+
+  found
+}
+
+// The fragments in `start..end`, and all that their ties have borrowed.
+pub fn Debts.grounds_of(self, start: Size, end: Size) -> Grounds {
+  var found = @within(start, end)
+  found.add(Grounds.of(@trail, start, end))
+  found
+}
+
+// What a finding has to cite besides its own fragments, which are those in `start..end`.
+pub fn ordered_by(debts: Frozen<Debts>?, start: Size, end: Size) -> List<Excerpt> {
+  owed = debts else return []
+  owed.excerpts(owed.within(start, end), start, end)
+}
+
+// Leaves out this field's fragments in `start..end`, and everything if no other field has a part.
+pub fn Debts.excerpts(self, grounds: Grounds, start: Size, end: Size) -> List<Excerpt> {
+  if grounds.parts.all(part => part.trail == @trail) { return [] }
+  var parts = List<Part>()
+  for part in grounds.parts {
+    if part.trail != @trail {
+      parts.push(part)
+      continue
+    }
+
+    if part.start < start { parts.push(Part { ..part, end: start }) }
+    if part.end > end { parts.push(Part { ..part, start: end }) }
+  }
+
+  parts.map(part => Excerpt { trails: @trails, part })
+}
