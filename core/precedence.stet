@@ -53,12 +53,49 @@ fn RowGraph.of(entries: [Fragment], orders: [RowOrder]) -> RowGraph {
   RowGraph { graph: Graph.from_edges(node_count, edges) else panic("too many rows at once"), paths }
 }
 
+// Says which of these orders can't be true together. Where two oppose each other outright, they
+// alone are blamed for the circles that they're in.
+pub fn opposed(orders: [RowOrder]) -> List<Bool> {
+  suspects = in_circles(orders, List.filled_by(orders.size, index => index))
+  var is_opposed = List.filled(orders.size, false)
+  for one in suspects {
+    is_opposed[one] = suspects.any(other => not in_circles(orders, [one, other]).is_empty())
+  }
+
+  for index in in_circles(orders, suspects.filter(each => not is_opposed[each])) {
+    is_opposed[index] = true
+  }
+
+  is_opposed
+}
+
+// Returns those of the chosen orders that help to put a row before itself.
+fn in_circles(orders: [RowOrder], chosen: [Int]) -> List<Int> {
+  // Each order agrees with the numbers by itself.
+  if chosen.size < 2 { return [] }
+  rows = RowGraph.of([], chosen.map(index => orders[index]))
+  circles = rows.graph.strongly_connected_components().labels
+  rows.orders_with((row, next) => circles[row] == circles[next]).map(index => chosen[index])
+}
+
+// Returns the orders that go from one row straight to another in this way.
+fn RowGraph.orders_with(self, is_wanted: fn(Int, Int) -> Bool) -> List<Int> {
+  var found = List<Int>()
+  for index, path in @paths {
+    if any turn in 1..path.size { is_wanted(path[turn - 1], path[turn]) } { found.push(index) }
+  }
+
+  found
+}
+
 // `positions` lists the entries in one of the orders that remain, and an entry's place in that list
 // is its turn. Which order it is depends on the ids, so nothing may be concluded from it.
+// `used_orders` has the lent orders that help to put one entry before another.
 //
 // `spots` has each turn's node. The edges are sorted, and each leads to a higher node.
 pub type Precedence {
   pub readonly positions: List<Int>,
+  pub readonly used_orders: List<Int>,
   spots: List<Int>,
   node_count: Size,
   edges: List<(Int, Int)>,
@@ -66,8 +103,8 @@ pub type Precedence {
 
 // The orders must agree with each other, and with the numbers.
 pub fn Precedence.of(entries: [Fragment], orders: [RowOrder]) -> Precedence {
-  rows = RowGraph.of(entries, orders).graph
-  var nodes = rows.reverse_toposort() catch _ { panic("orders that oppose aren't lent") }
+  rows = RowGraph.of(entries, orders)
+  var nodes = rows.graph.reverse_toposort() catch _ { panic("orders that oppose aren't lent") }
   nodes.reverse()
   var ranks = List.filled(nodes.size, 0)
   for rank, node in nodes { ranks[node] = rank }
@@ -75,11 +112,14 @@ pub fn Precedence.of(entries: [Fragment], orders: [RowOrder]) -> Precedence {
   var positions = List<Int>(), edges = List<(Int, Int)>()
   for rank, node in nodes {
     if node < entries.size { positions.push(node) }
-    for next in rows.successors(node) { edges.push((rank, ranks[next])) }
+    for next in rows.graph.successors(node) { edges.push((rank, ranks[next])) }
   }
 
   spots = positions.map(position => ranks[position])
-  Precedence { positions, spots, node_count: nodes.size, edges }
+  is_entry = List.filled(entries.size, true)
+  (follows, precedes) = (rows.graph.descendants(is_entry), rows.graph.ancestors(is_entry))
+  used_orders = rows.orders_with((row, next) => follows[row] and precedes[next])
+  Precedence { positions, used_orders, spots, node_count: nodes.size, edges }
 }
 
 pub fn Precedence.size(self) -> Size { @positions.size }
@@ -163,6 +203,7 @@ pub fn Precedence.within(self, stage: Run) -> Precedence {
   inside = @edges[start..end].filter(edge => edge.1 <= last)
   Precedence {
     positions: @positions[stage.start..stage.end],
+    used_orders: [],
     spots: @spots[stage.start..stage.end].map(spot => spot - first),
     node_count: last + 1 - first,
     edges: inside.map(edge => (edge.0 - first, edge.1 - first)),
