@@ -10,7 +10,10 @@ import ./core/answers
 import ./core/coverage { Coverage, Layer, Span }
 import ./core/facts
 import ./core/gaps
+import ./core/grounds { Trail }
 import ./core/history { History }
+import ./core/lending
+import ./core/party { Borrowed }
 import ./core/ties
 import ./core/timeline { Findings, Timeline }
 
@@ -22,6 +25,7 @@ pub type Source = facts.Source
 pub type Stretch = facts.Stretch
 
 pub type Answer = answers.Answer
+pub type Excerpt = grounds.Excerpt
 pub type Verdict = answers.Verdict
 pub type Doubt = answers.Doubt
 pub type Conflict = answers.Conflict
@@ -263,6 +267,7 @@ pub fn Evidence.reconstruct(self, search_limit: Size = default_search_limit) -> 
 
   var timelines = Map<Field, Timeline>(), findings = Findings {}
   fields = @fragments.keys().sorted()
+  var borrowings = @borrowings(fields, layers, search_limit)
   for index, field in fields {
     invariant every gap in findings.gaps { @bears_out_gap(gap) }
     invariant every done in fields[..index] {
@@ -285,7 +290,8 @@ pub fn Evidence.reconstruct(self, search_limit: Size = default_search_limit) -> 
     fragments = @fragments[field].values()
     prove fragments == @about(field)
     prove every real: History { @allows(field, real) == real.fits(fragments, covered) }
-    (timeline, found) = Timeline.of(field, fragments, covered, search_limit)
+    borrowed = borrowings.swap_remove(field) else Borrowed {}
+    (timeline, found) = Timeline.of(field, fragments, covered, search_limit, borrowed)
     prove every gap in found.gaps { @bears_out_gap(gap) }
     prove every tie in found.ties { @bears_out_tie(tie) }
     timelines[field] = timeline
@@ -295,6 +301,30 @@ pub fn Evidence.reconstruct(self, search_limit: Size = default_search_limit) -> 
   }
 
   Past { fields, gaps: findings.gaps, ties: findings.ties, disputes: findings.disputes, timelines }
+}
+
+// What each field takes from the order of its rows in the others. The fields are in order.
+fn Evidence.borrowings(
+  self,
+  fields: [Field],
+  layers: Map<Scope, Frozen<Layer>>,
+  search_limit: Size,
+) -> Map<Field, Borrowed> {
+  var found = Map<Field, Borrowed>()
+  if @row_ids.is_empty() { return found }
+  for record in fields.chunks_by(field => field.record[..]) {
+    if record.size == 1 or not @row_ids.has(record[0].record) { continue }
+    trails = record.map(field => Trail { field, fragments: @fragments[field].values() })
+    for field, borrowed in take lending.work_out(
+      trails,
+      each => coverage_of(each, layers),
+      search_limit,
+    ) {
+      found.put(field, borrowed)
+    }
+  }
+
+  found
 }
 
 fn coverage_of(field: Field, layers: Map<Scope, Frozen<Layer>>) -> Coverage {

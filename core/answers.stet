@@ -2,6 +2,7 @@
 
 import ./chain { Carried }
 import ./facts { Fragment, Value }
+import ./grounds { Excerpt }
 import ./possible { Possible }
 
 // - `out_of_reach`: no stated value reaches the moment across stretches declared complete.
@@ -43,7 +44,10 @@ fn alternatives(values: [Value]) -> Text {
 // between, or the nearest there is to an unknown value. An `if_consistent` value has what it
 // follows from, and the undecided tie. Entries that share a timestamp are listed by id, which says
 // nothing of their order.
-pub data Answer { verdict: Verdict, evidence: [Fragment] }
+//
+// `ordered_by` has the rest of the evidence, if any of those entries took an order from another
+// field.
+pub data Answer { verdict: Verdict, evidence: [Fragment], ordered_by: List<Excerpt> = [] }
 
 // Whether a verdict can be right, if this is the value that the field really had.
 pub spec fn admits(verdict: Verdict, real: Value) -> Bool {

@@ -75,6 +75,43 @@ pub fn Reading.values_at(self, point: Size) -> Possible {
   @earlier[point].values.intersection(@later[point].values)
 }
 
+// Carries values outward from some steps, given in order, that now allow less than they did. It
+// stops where nothing changes or nothing connects, and returns the steps that have new values
+// beside them.
+pub fn Reading.narrow(edit self, steps: [Step], is_trusted: [Bool], narrowed: [Size]) -> List<Int> {
+  var reached = List<Int>()
+  for start in narrowed {
+    var index = Int(start)
+    while is_trusted[index] {
+      next = carry_forward(steps[index], @earlier[index])
+      if not @earlier[index + 1].narrow_to(next) { break }
+      index += 1
+      reached.push(index)
+    }
+  }
+
+  for start in reverse narrowed {
+    var index = Int(start)
+    while is_trusted[index] {
+      next = carry_backward(steps[index], @later[index + 1])
+      if not @later[index].narrow_to(next) { break }
+      index -= 1
+      reached.push(index)
+    }
+  }
+
+  reached
+}
+
+fn Carried.narrow_to(edit self, take next: Carried) -> Bool {
+  if next.values.is_empty() or (next.values == @values and next.is_disputed == @is_disputed) {
+    return false
+  }
+
+  self = next
+  true
+}
+
 fn forward(steps: [Step], is_trusted: [Bool]) -> List<Carried> {
   claim result.size == steps.size + 1
   claim is_disputed(steps, is_trusted) or every each in result { not each.is_disputed }

@@ -6,6 +6,7 @@ import ./chain { Mismatch, Reading, Run }
 import ./coverage { Coverage, Span }
 import ./effect { Route }
 import ./facts { Fact, Field, Fragment, Stretch, Value }
+import ./grounds { Debts, Excerpt }
 import ./history { History }
 import ./possible { Possible }
 import ./spread { Spread }
@@ -33,6 +34,9 @@ pub data Gap {
   // The parts of the stretch that lie between declarations, or all of it in a contradiction.
   look_in: List<Stretch>,
   evidence: List<Fragment>,
+
+  // The rest of the evidence, if any of those entries took an order from another field.
+  ordered_by: List<Excerpt> = [],
 }
 
 pub Gap is Shown {
@@ -119,6 +123,7 @@ pub fn describe(
   fragments: [Fragment],
   survey: Survey,
   coverage: Coverage,
+  debts: Frozen<Debts>?,
 ) -> List<Gap> {
   proved require survey.is_of(fragments, coverage)
   claim every gap in result { gap.field == field and is_real(gap, fragments, coverage) }
@@ -130,7 +135,7 @@ pub fn describe(
   measured = measure(survey.breaks, fragments, row, survey.is_declared)
   spec runs = measured.map(each => each.run)
   found = measured.map(each => {
-    gap_of(field, fragments, row, each, starts_within(survey.refuted, each.run), coverage)
+    gap_of(field, fragments, row, each, starts_within(survey.refuted, each.run), coverage, debts)
   })
 
   prove every opening in fragments {
@@ -260,6 +265,7 @@ fn gap_of(
   measured: Measured,
   is_contradiction: Bool,
   coverage: Coverage,
+  debts: Frozen<Debts>?,
 ) -> Gap {
   proved require steps.is_row(row, fragments),
     any inner: Run { measured.run.contains(inner) and inner.is_broken(row) }
@@ -294,6 +300,7 @@ fn gap_of(
     is_contradiction,
     look_in,
     evidence: fragments[measured.start..measured.end],
+    ordered_by: grounds.ordered_by(debts, measured.start, measured.end),
   }
 }
 

@@ -19,8 +19,6 @@ pub fn Grounds.of(trail: Int, start: Size, end: Size) -> Grounds {
   Grounds { parts: [Part { trail, start, end }] }
 }
 
-pub fn Grounds.is_empty(self) -> Bool { @parts.is_empty() }
-
 pub fn Grounds.add(edit self, other: Grounds) {
   for part in other.parts {
     index = @parts.partition_point(each => each.trail < part.trail)
@@ -77,7 +75,7 @@ pub fn Debts.add_for_order(edit self, start: Size, take grounds: Grounds) {
   @for_order_only[start] = grounds
 }
 
-pub fn Debts.for_order(self, start: Size) -> read Grounds? { @for_order_only.get(start) }
+pub fn Debts.clear(edit self) { self = Debts(@trails, @trail, @starts) }
 
 fn Debts.leaf_from(self, position: Size) -> Int {
   @starts.size + @starts.partition_point(start => start < position)
@@ -107,6 +105,14 @@ pub fn Debts.grounds_of(self, start: Size, end: Size) -> Grounds {
 pub fn ordered_by(debts: Frozen<Debts>?, start: Size, end: Size) -> List<Excerpt> {
   owed = debts else return []
   owed.excerpts(owed.within(start, end), start, end)
+}
+
+// The same for the order of a tie, which has the fragments in `start..end`, and rests on those in
+// `around`.
+pub fn Debts.for_order(self, start: Size, end: Size, around: (Size, Size)) -> List<Excerpt> {
+  var found = @grounds_of(around.0, around.1)
+  if @for_order_only.get(start) is some(more) { found.add(more) }
+  @excerpts(found, start, end)
 }
 
 // Leaves out this field's fragments in `start..end`, and everything if no other field has a part.

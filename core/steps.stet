@@ -40,6 +40,13 @@ pub fn Step.moments(self) -> Span {
   Span { first: @span.first, last: max(@span.last - 1, @span.first) }
 }
 
+pub fn Step.narrow_to(edit self, take tie: Frozen<Lineup>) {
+  @effect = tie.effect
+  @bounds = tie.bounds
+  @caveat = tie.caveat()
+  @lineup = tie
+}
+
 pub fn Step.is_wholly_ordered(self) -> Bool { @lineup is some(tie) and tie.is_whole() }
 
 // Puts fragments in the order that `lay_out` needs. Their ids only make it repeatable, since

@@ -6,6 +6,7 @@ import ./effect { Route }
 import ./facts { Fragment }
 import ./history { History }
 import ./lineup { Lineups }
+import ./possible { Possible }
 import ./steps { Step }
 
 // `refuted` has the breaks that are declared complete, which show that the declaration is wrong
@@ -87,4 +88,29 @@ pub fn Survey.around(self, index: Size) -> Route {
     before: @reading.earlier[index].undisputed(),
     after: @reading.later[index + 1].undisputed(),
   }
+}
+
+// The start and end of the fragments that a finding about a tie's order rests on.
+pub fn Survey.grounds_for_order(self, index: Size) -> (Size, Size) {
+  if @refuted.get(@refuted.partition_point(run => run.end <= index)) is some(run)
+      and run.start <= index {
+    return (@reading.earlier[run.start].origin, @reading.later[run.end].origin)
+  }
+
+  step = @row[index]
+  if not @is_declared[index] or step.is_wholly_ordered() { return (step.start, step.end) }
+  :routes(routes) = step.effect else return (step.start, step.end)
+
+  // A side isn't needed if it rules out nothing that's left without it.
+  around = @around(index)
+  needs_later =
+    around.after.unlisted != :anything and step.effect.forward(around.before).only() is none
+  starts = step.effect.backward(if needs_later { around.after } else { Possible.anything() })
+  needs_earlier = around.before.unlisted != :anything
+    and starts.only() is none
+    and routes.any(route => route.before.unlisted != :anything)
+  (
+    if needs_earlier { @reading.earlier[index].origin } else { step.start },
+    if needs_later { @reading.later[index + 1].origin } else { step.end },
+  )
 }

@@ -6,6 +6,7 @@ import printf { replace_control_chars }
 import ./coverage { Coverage }
 import ./effect { Effect }
 import ./facts { Fact, Field, Fragment, Value }
+import ./grounds { Excerpt }
 import ./history { History }
 import ./possible { Possible }
 import ./replay { Replay }
@@ -26,8 +27,15 @@ pub type Order =
   | none_fits
   | search_limit_reached
 
-// Two or more entries for one field with the same timestamp. They're listed by id.
-pub data Tie { field: Field, at: Moment, entries: List<Fragment>, order: Order }
+// Two or more entries for one field with the same timestamp. They're listed by id. If the finding
+// rests on an order from another field, `ordered_by` has the rest of its evidence.
+pub data Tie {
+  field: Field,
+  at: Moment,
+  entries: List<Fragment>,
+  order: Order,
+  ordered_by: List<Excerpt> = [],
+}
 
 pub Tie is Shown {
   fn text(self) -> Text {

@@ -3,13 +3,15 @@
 part proofs/timeline
 
 import printf { replace_control_chars }
-import ./answers { Answer }
+import ./answers { Answer, Doubt, Verdict }
 import ./chain { Carried, Reading, Run }
 import ./coverage { Coverage, Span }
 import ./facts { Field, Fragment }
 import ./gaps { Gap }
+import ./grounds { Debts }
 import ./history { History }
 import ./lineup
+import ./party { Borrowed }
 import ./possible { Possible }
 import ./steps { Step }
 import ./survey { Survey }
@@ -35,6 +37,7 @@ pub type Timeline {
   lulls: List<Lull>,
   clashes: List<Clash>,
   doubts: List<Undecided>,
+  debts: Frozen<Debts>?,
 }
 
 // Backups that give one field different values at the same moment, which no missing change
@@ -72,6 +75,7 @@ pub fn Timeline.of(
   take fragments: List<Fragment>,
   take coverage: Coverage,
   search_limit: Size,
+  take borrowed: Borrowed = Borrowed {},
 ) -> (Timeline, Findings) {
   claim every past: History {
     if past.fits(old fragments, old coverage) { result.0.allows(past) }
@@ -87,19 +91,20 @@ pub fn Timeline.of(
     history.listing_is_ignored(past, given, fragments)
   }
 
-  lineups = lineup.with_numbered(Map(), fragments, search_limit)
+  lineups = lineup.with_numbered(take borrowed.lineups, fragments, search_limit)
   survey = Survey.of(fragments, coverage, search_limit, lineups)
   doubts = undecided.find(fragments, survey, coverage, search_limit)
+  debts = take borrowed.debts
   findings = Findings {
-    gaps: gaps.describe(field, fragments, survey, coverage),
-    ties: ties_in(field, fragments, survey, proof_only(coverage), doubts, search_limit),
+    gaps: gaps.describe(field, fragments, survey, coverage, debts),
+    ties: ties_in(field, fragments, survey, proof_only(coverage), doubts, debts, search_limit),
     disputes: disputes_in(field, fragments, survey.row),
   }
 
   proof listing_changes_no_finding(findings, field, given, fragments, coverage)
   lulls = lulls_of(survey.row, survey.reading, proof_only(fragments))
   clashes = survey.refuted.flat_map(run => clashes_in(run, survey.row, survey.reading))
-  (Timeline { fragments, coverage, lulls, clashes, doubts }, findings)
+  (Timeline { fragments, coverage, lulls, clashes, doubts, debts }, findings)
 }
 
 fn ties_in(
@@ -108,6 +113,7 @@ fn ties_in(
   survey: Survey,
   coverage: ProofOnly<Coverage>,
   doubts: [Undecided],
+  debts: Frozen<Debts>?,
   search_limit: Size,
 ) -> List<Tie> {
   proved require survey.is_of(fragments, coverage)
@@ -140,7 +146,9 @@ fn ties_in(
       ties.order_if_complete(group, search_limit)
     }
 
-    tie = Tie { field, at: group[0].at, entries: group, order }
+    ordered_by =
+      debts.map(owed => owed.for_order(step.start, step.end, survey.grounds_for_order(index)))
+    tie = Tie { field, at: group[0].at, entries: group, order, ordered_by: ordered_by else [] }
     proof steps.group_is_entries(step, fragments)
     prove every past: History {
       if past.fits(fragments, coverage) { ties.is_true_of(tie, past) }
@@ -232,7 +240,7 @@ pub fn Timeline.value_at(self, at: Moment) -> Answer {
   time = at.micros()
   if @clash_at(time) is some(clash) {
     conflict = answers.conflict_between(clash.forward, clash.backward)
-    return Answer { verdict: :contradicted(conflict), evidence: @fragments[clash.start..clash.end] }
+    return @answer(:contradicted(conflict), clash.start, clash.end)
   }
 
   index = @lulls.partition_point(each => each.span.last <= time)
@@ -252,14 +260,15 @@ pub fn Timeline.value_at(self, at: Moment) -> Answer {
   verdict = answers.judge(earlier, later)
   if verdict is not :contradicted(_) and undecided.at(@doubts, time) is some(doubt) {
     (start, end) = @nearest_evidence(index)
-    evidence = @fragments[min(start, doubt.start)..max(end, doubt.end)]
 
     // The tie's effect allows all that its orders do, so a value can only be wrong if none fits.
-    if verdict is :known(value) {
-      return Answer { verdict: :unknown(:if_consistent(value)), evidence }
+    why: Doubt = if verdict is :known(value) {
+      :if_consistent(value)
+    } else {
+      :search_limit_reached
     }
 
-    return Answer { verdict: :unknown(:search_limit_reached), evidence }
+    return @answer(:unknown(why), min(start, doubt.start), max(end, doubt.end))
   }
 
   (start, end) = match verdict {
@@ -270,7 +279,15 @@ pub fn Timeline.value_at(self, at: Moment) -> Answer {
     )
   }
 
-  Answer { verdict, evidence: @fragments[start..end] }
+  @answer(verdict, start, end)
+}
+
+fn Timeline.answer(self, take verdict: Verdict, start: Size, end: Size) -> Answer {
+  Answer {
+    verdict,
+    evidence: @fragments[start..end],
+    ordered_by: grounds.ordered_by(@debts, start, end),
+  }
 }
 
 // What reaches a lull's ends, and at least the step on each side of it.

@@ -1,6 +1,6 @@
 // Short ways to write rows about one account. A second stands for a day.
 
-import fragments { Evidence, Fact, Field, Order, Past, Verdict }
+import fragments { Evidence, Excerpt, Fact, Field, Order, Past, Verdict }
 import ./helpers { at, changed, held }
 
 pub const balance = Field { record: "account", name: "balance" }
@@ -52,4 +52,10 @@ pub fn on_day(past: Past, field: Field, day: Int) -> Verdict {
 
 pub fn orders_of(past: Past, field: Field) -> List<Order> {
   past.ties.filter(tie => tie.field == field).map(tie => tie.order)
+}
+
+pub fn listed(excerpts: [Excerpt]) -> List<Text> {
+  excerpts.map(
+    each => "{each.field().name}: " + each.fragments().map(fragment => fragment.id).join(" ")
+  )
 }

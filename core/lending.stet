@@ -1,0 +1,137 @@
+// Lends the order that one field's tie settles to the same rows in the record's other fields.
+//
+// In each round every field offers before any borrows, so none outranks another. If that shows that
+// the evidence can't all be true, the ties at fault are ruled out and lending starts again, so that
+// nothing is left resting on them. Each new start follows a change that's never undone.
+
+import ./coverage { Coverage }
+import ./facts { Field, Fragment }
+import ./grounds { Trail }
+import ./loans { Loans }
+import ./party { Borrowed, Party }
+import ./steps
+
+// The fields whose ties at one timestamp share rows, by their index, and what they've lent.
+data Meeting { parties: List<Int>, loans: Loans }
+
+type Lending { parties: Map<Int, Party>, meetings: Map<Int, Meeting> }
+
+// Takes all of a record's fields, and returns what each borrows, if it shares rows with another.
+pub fn work_out(
+  take given: List<Trail>,
+  coverage_of: fn(Field) -> Coverage,
+  search_limit: Size,
+) -> Map<Field, Borrowed> {
+  for edit trail in given { steps.sort(edit trail.fragments) }
+  trails = Frozen.of(given)
+  var lending = Lending { parties: Map(), meetings: meetings_of(trails.value) }
+  var times = Map<Int, Set<Int>>()
+  for time, meeting in lending.meetings {
+    for index in meeting.parties { times.get_or_insert(index, Set()).add(time) }
+  }
+
+  for index, linked in times {
+    covered = coverage_of(trails.value[index].field)
+    lending.parties[index] = Party(trails, index, linked, covered, search_limit)
+  }
+
+  lending.lend()
+  while lending.find_fault() {
+    for _, edit each in lending.parties { each.start_again() }
+    for _, edit meeting in lending.meetings { meeting.loans.forget_unopposed() }
+    lending.lend()
+  }
+
+  var borrowed = Map<Field, Borrowed>()
+  for index, each in take lending.parties { borrowed[trails.value[index].field] = each.borrowed() }
+  borrowed
+}
+
+fn meetings_of(trails: [Trail]) -> Map<Int, Meeting> {
+  var open_ties = Map<Int, List<(Int, List<Text>)>>()
+  for index, trail in trails {
+    for tie in trail.fragments.chunks_by(steps.place) {
+      if not has_unordered_rows(tie) { continue }
+      ids = tie.filter_map(entry => if entry.source == :single { none } else { copy entry.id })
+      open_ties.get_or_insert(tie[0].at.micros(), []).push((index, ids))
+    }
+  }
+
+  var meetings = Map<Int, Meeting>()
+  for time, ties in open_ties {
+    var uses = Map<Text, Int>()
+    for (_, ids) in ties {
+      for id in ids { uses.increment(id) }
+    }
+
+    parties =
+      ties.filter_map(((index, ids)) => if ids.any(id => uses[id] > 1) { index } else { none })
+    if not parties.is_empty() { meetings[time] = Meeting { parties, loans: Loans() } }
+  }
+
+  meetings
+}
+
+// Whether a tie has two rows that their numbers don't put in order.
+fn has_unordered_rows(tie: [Fragment]) -> Bool {
+  rows = tie.count(entry => entry.source != :single)
+  rows > 1 and Set.of(tie.filter_map(entry => entry.sequence())).size < rows
+}
+
+// A round only looks at the ties that the last one reached, since there may be a round for each
+// tie.
+fn Lending.lend(edit self) {
+  var due = @parties.map((index, each) => (index, Set.of(each.times())))
+  while not due.is_empty() {
+    var news = Set<Int>()
+    for (index, times) in due {
+      for time in times {
+        if @parties[index].offer(time) is some(loan) and @meetings[time].loans.add(loan) {
+          news.add(time)
+        }
+      }
+    }
+
+    var narrowed = Map<Int, List<Int>>()
+    for time in news {
+      edit meeting = @meetings[time]
+      meeting.loans.mark_opposed()
+      offered = meeting.loans.unopposed()
+      for index in meeting.parties {
+        if @parties[index].borrow(time, offered) { narrowed.get_or_insert(index, []).push(time) }
+      }
+    }
+
+    due = narrowed.map((index, times) => (index, @parties[index].carry_from(times)))
+  }
+}
+
+// Deals with the first kind of fault that this attempt has, since the others may follow from it.
+// Returns whether there was one.
+fn Lending.find_fault(edit self) -> Bool {
+  @rule_out_opposed()
+    or @ask_all(each => each.rule_out_misfits())
+    or @ask_all(each => each.silence_unsettled())
+}
+
+fn Lending.rule_out_opposed(edit self) -> Bool {
+  var is_found = false
+  for time, meeting in @meetings {
+    (opponents, sides) = meeting.loans.opponents()
+    for index in opponents {
+      if @parties[index].rule_out_opposed(time, sides) { is_found = true }
+    }
+  }
+
+  is_found
+}
+
+// Unlike `any`, this doesn't stop at the first.
+fn Lending.ask_all(edit self, finds: fn(edit Party) -> Bool) -> Bool {
+  var is_found = false
+  for _, edit each in @parties {
+    if finds(edit each) { is_found = true }
+  }
+
+  is_found
+}

@@ -1,0 +1,233 @@
+// One field's part in lending: the orders that it offers, and what it makes of those that it's
+// lent.
+
+import ./chain
+import ./coverage { Coverage }
+import ./effect { Route }
+import ./facts { Fragment }
+import ./grounds { Debts, Grounds, Trail }
+import ./lineup { Lineup, Lineups }
+import ./loans { Loan }
+import ./precedence { Precedence, Row }
+import ./steps { Step }
+import ./survey { Survey }
+import ./undecided
+
+// What a field's timeline takes from lending.
+pub data Borrowed { lineups: Lineups = Map(), debts: Frozen<Debts>? = none }
+
+// What an attempt at lending has done with a tie that shares rows with another field's.
+data Link {
+  step: Size,
+  has_lent: Bool = false,
+  has_borrowed: Bool = false,
+  is_settled: Bool = false,
+}
+
+// What lasts from one attempt to the next, by timestamp. `lineups` owes nothing to a loan that's in
+// use. `ruled_out` has the ties that lending has shown no order to fit, and why. Those in
+// `silenced` turned out not to be settled.
+data Standing { lineups: Lineups, ruled_out: Map<Int, Grounds> = Map(), silenced: Set<Int> = Set() }
+
+// A loan changes the survey's steps and its reading, but not its breaks or what it trusts.
+pub type Party {
+  trails: Frozen<List<Trail>>,
+  trail: Int,
+  coverage: Coverage,
+  search_limit: Size,
+  standing: Standing,
+  survey: Survey,
+  links: Map<Int, Link>,
+  debts: Debts,
+}
+
+// `times` has the timestamps of the ties that share rows with another field's.
+pub fn Party.new(
+  trails: Frozen<List<Trail>>,
+  trail: Int,
+  times: Set<Int>,
+  take coverage: Coverage,
+  search_limit: Size,
+) -> Party {
+  fragments = trails.value[trail].fragments
+  standing = Standing { lineups: lineup.with_numbered(Map(), fragments, search_limit) }
+  found = Survey.of(fragments, coverage, search_limit, standing.lineups)
+  var links = Map<Int, Link>()
+  for index, step in found.row {
+    if step.kind == :entries and times.has(step.span.first) {
+      links[step.span.first] = Link { step: index }
+    }
+  }
+
+  debts = Debts(trails, trail, links.map((_, link) => found.row[link.step].start))
+  Party { trails, trail, coverage, search_limit, standing, survey: found, links, debts }
+}
+
+// Gives back every loan.
+pub fn Party.start_again(edit self) {
+  @survey = Survey.of(@fragments(), @coverage, @search_limit, @standing.lineups)
+  @debts.clear()
+  for _, edit link in @links { link = Link { step: link.step } }
+  for time, reason in @standing.ruled_out { @debts.add(@step_at(time).start, reason) }
+}
+
+pub fn Party.borrowed(take self) -> Borrowed {
+  var lineups = Lineups()
+  for step in @survey.row {
+    if step.lineup is some(tie) { lineups[step.span.first] = tie }
+  }
+
+  Borrowed { lineups, debts: Frozen.of(take @debts) }
+}
+
+pub fn Party.times(self) -> List<Int> { @links.keys() }
+
+fn Party.fragments(self) -> [Fragment] { @trails.value[@trail].fragments }
+
+fn Party.step_at(self, time: Int) -> read Step { @survey.row[@links[time].step] }
+
+fn Party.entries_at(self, time: Int) -> [Fragment] {
+  @fragments()[@step_at(time).start..@step_at(time).end]
+}
+
+// Returns the order that a tie settles, if that may be news to the other fields.
+pub fn Party.offer(edit self, time: Int) -> Loan? {
+  link = copy @links[time]
+  step = @step_at(time)
+  if not @survey.is_trusted[link.step]
+      or step.caveat == :unsearched
+      or @standing.silenced.has(time) {
+    return none
+  }
+
+  order = lineup.order_of(@entries_at(time), step.lineup, @survey.around(link.step), @search_limit)
+  is_news = not link.has_lent and not step.is_wholly_ordered()
+  @links[time].is_settled = order is :settled(_)
+  match order {
+    :settled(ids) if is_news => {
+      @links[time].has_lent = true
+      @loan(time, ids, @survey.grounds_for_order(link.step))
+    }
+    :none_fits if link.has_borrowed => @objection(time)
+    else => none
+  }
+}
+
+// A tie that can't follow a lent order may have settled another by itself.
+fn Party.objection(self, time: Int) -> Loan? {
+  index = @links[time].step
+  unlent = copy @standing.lineups.get(time)
+  :settled(ids) = lineup.order_of(@entries_at(time), unlent, @survey.around(index), @search_limit)
+    else return none
+  @loan(time, ids, (@survey.reading.earlier[index].origin, @survey.reading.later[index + 1].origin))
+}
+
+fn Party.loan(self, time: Int, ids: [Text], rests_on: (Size, Size)) -> Loan {
+  var sequences = Map<Text, Int?>()
+  for entry in @entries_at(time) {
+    if entry.source != :single { sequences[entry.id] = entry.sequence() }
+  }
+
+  rows = ids.filter(id => sequences.has(id)).map(id => Row { id, sequence: sequences[id] })
+  Loan {
+    rows: Frozen.of(rows),
+    lenders: [@trail],
+    grounds: @debts.grounds_of(rests_on.0, rests_on.1),
+  }
+}
+
+// Narrows a tie by these loans, and returns whether they bear on it. One that's settled has no need
+// of them.
+pub fn Party.borrow(edit self, time: Int, offered: [Loan]) -> Bool {
+  link = copy @links[time]
+  if link.has_lent or @standing.ruled_out.has(time) or @step_at(time).is_wholly_ordered() {
+    return false
+  }
+
+  entries = @entries_at(time)
+  rule = Precedence.of(entries, offered.map(loan => loan.rows))
+  if rule.used_orders.is_empty() { return false }
+
+  narrowed = Frozen.of(Lineup.of(entries, rule, @search_limit))
+  var owed = Grounds()
+  for index in rule.used_orders { owed.add(offered[index].grounds) }
+  start = @step_at(time).start
+  if is_indifferent(entries) { @debts.add_for_order(start, owed) } else { @debts.add(start, owed) }
+  @survey.row[link.step].narrow_to(narrowed)
+  @links[time].has_borrowed = true
+  true
+}
+
+// Whether every order of these entries plainly does the same.
+fn is_indifferent(entries: [Fragment]) -> Bool {
+  entries.all(entry => entry.fact is :added(_))
+    or entries.all(entry => entry.fact == entries[0].fact)
+}
+
+// Carries values outward from ties that have borrowed, and returns the ties to look at again.
+pub fn Party.carry_from(edit self, times: [Int]) -> Set<Int> {
+  narrowed = times.sorted().map(time => @links[time].step)
+  var due = Set.of(times)
+  for index in @survey.reading.narrow(@survey.row, @survey.is_trusted, narrowed) {
+    step = @survey.row[index]
+    if step.kind == :entries and @links.has(step.span.first) { due.add(step.span.first) }
+  }
+
+  due
+}
+
+// Rules out a tie whose order is opposed, and returns whether that's new.
+pub fn Party.rule_out_opposed(edit self, time: Int, sides: Grounds) -> Bool {
+  if @standing.ruled_out.has(time) { return false }
+  bounds = Route.around(@entries_at(time).map(entry => entry.fact))
+  @standing.lineups[time] =
+    Frozen.of(Lineup { stages: [], effect: :routes([]), bounds, is_searched: true })
+  @standing.ruled_out[time] = sides
+  true
+}
+
+// Rules out the ties whose lent orders don't connect, and returns whether there are any.
+pub fn Party.rule_out_misfits(edit self) -> Bool {
+  found = @misfits()
+  for time, reason in found {
+    tie = @step_at(time).lineup else panic("a tie that has borrowed has a lineup")
+    @standing.lineups[time] = Frozen.of(tie.value.ruled_out(@entries_at(time), @search_limit))
+    @standing.ruled_out[time] = reason
+  }
+
+  not found.is_empty()
+}
+
+// The ties that have borrowed, in or beside a contradiction that wasn't there before, and its
+// grounds.
+fn Party.misfits(self) -> Map<Int, Grounds> {
+  var found = Map<Int, Grounds>()
+  if not @links.any((_, link) => link.has_borrowed) { return found }
+  (row, known) = (@survey.row[..], Set.of(@survey.breaks))
+  for run in chain.breaks(row) {
+    if known.has(run) or @survey.is_declared[run.start..run.end].has(false) { continue }
+    reason = @debts.grounds_of(row[run.start - 1].start, row[run.end].end)
+    for step in row[run.start - 1..=run.end] {
+      time = step.span.first
+      if step.kind == :entries
+          and @links.get(time)?.has_borrowed == true
+          and not is_indifferent(@entries_at(time)) {
+        found.get_or_insert(time, Grounds()).add(reason)
+      }
+    }
+  }
+
+  found
+}
+
+// Silences each tie that has lent, but won't be called settled, and returns whether there are any.
+pub fn Party.silence_unsettled(edit self) -> Bool {
+  if not @links.any((_, link) => link.has_lent) { return false }
+  doubts = undecided.find(@fragments(), @survey, @coverage, @search_limit)
+  unsettled = @links.filter((_, link) => {
+    link.has_lent and (not link.is_settled or undecided.has_step(doubts, link.step))
+  })
+
+  @standing.silenced.extend(unsettled.keys())
+  not unsettled.is_empty()
+}
