@@ -16,7 +16,12 @@ pub table Shape | ticks: Int | largest_tie: Int | amount_odds: Int {
 // A tick is a microsecond, so that being off by one shows.
 pub fn moment(tick: Int) -> Moment { Moment.epoch() + 1us * tick }
 
-pub data World { fragments: List<Fragment>, is_complete: List<Bool> }
+// If the record has rows, `row_orders` has the orders of their ids that remain at each tick.
+pub data World {
+  fragments: List<Fragment>,
+  is_complete: List<Bool>,
+  row_orders: List<List<List<Text>>> = [],
+}
 
 // Every change of a history that really could have happened, and a few backups.
 pub fn true_world(shape: Shape, edit rng: Rng) -> World {
@@ -215,12 +220,41 @@ fn furthest_stated(fact: Fact) -> Int {
 }
 
 fn World.after(self, tick: Int, before: [Value]) -> Set<Value> {
-  (facts, entries) = (@facts_at(tick), @entries_at(tick))
+  facts = @facts_at(tick)
   ends = if @is_complete[tick] {
-    before.flat_map(value => by_hand.replays(entries, value).map(replay => replay.end))
+    @replays(tick, before).map(replay => replay.end)
   } else {
     @universe()
   }
 
   Set.of(ends.filter(end => facts.all(fact => fact is not :held(_) or fact == :held(end))))
+}
+
+fn World.tie_at(self, tick: Int) -> List<Fragment> {
+  @fragments.filter(each => each.at == moment(tick) and each.fact is not :held(_))
+}
+
+// Returns each remaining order in which a tick's entries connect from one of these values.
+fn World.replays(self, tick: Int, before: [Value]) -> List<by_hand.Replay> {
+  entries = @entries_at(tick)
+  found = before.flat_map(value => by_hand.replays(entries, value))
+  orders = @row_orders.get(tick) else return found
+  tie = @tie_at(tick)
+  rows = tie.filter(each => each.source != :single).map(each => each.id)
+  remaining = Set.of(orders.map(order => order.filter(id => rows.has(id))))
+  found.filter(
+    replay => remaining.has(replay.order.map(index => tie[index].id).filter(id => rows.has(id)))
+  )
+}
+
+// Returns the ids of each order of a tick's entries that fits, given what `possible` returned.
+pub fn World.orders(self, tick: Int, possible: [Set<Value>]) -> List<List<Text>> {
+  fitting = if @is_complete[tick] {
+    @replays(tick, possible[tick].keys()).filter(replay => possible[tick + 1].has(replay.end))
+  } else {
+    @replays(tick, @universe())
+  }
+
+  tie = @tie_at(tick)
+  Set.of(fitting.map(replay => replay.order.map(index => tie[index].id))).keys()
 }
