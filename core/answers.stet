@@ -7,8 +7,8 @@ import ./possible { Possible }
 
 // - `out_of_reach`: no stated value reaches the moment across stretches declared complete.
 // - `depends_on_order`: it's one of these, by the order of entries that share a timestamp.
-// - `if_consistent`: it's this if all the field's evidence and declarations are true, but a tie
-//   nearby had too many orders to tell whether it connects.
+// - `if_consistent`: it's this if all the record's evidence and declarations are true, but a tie
+//   nearby had too many orders to tell whether it connects, or agrees with the other fields.
 // - `search_limit_reached`: there's such a tie, and no single value follows without searching it.
 pub type Doubt =
   | out_of_reach

@@ -205,6 +205,8 @@ fn measure_run(
   (start, end) = (reading.earlier[run.start].origin, reading.later[run.end].origin)
   if row[run.start..run.end].any(step => step.lineup is not none) {
     apart = Spread.of(run, around, fragments, row, is_declared)
+
+    // allow(may-not-terminate): the steps of a spread have no lineups.
     parts = measure(chain.breaks(apart.row), apart.fragments, apart.row, apart.is_declared)
     if parts.first() is some(first) and parts.last() is some(last) {
       return Measured {

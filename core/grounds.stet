@@ -112,12 +112,18 @@ pub fn ordered_by(debts: Frozen<Debts>?, start: Size, end: Size) -> List<Excerpt
 pub fn Debts.for_order(self, start: Size, end: Size, around: (Size, Size)) -> List<Excerpt> {
   var found = @grounds_of(around.0, around.1)
   if @for_order_only.get(start) is some(more) { found.add(more) }
+  if found.parts.size == 1 { [] } else { @excerpts(found, start, end) }
+}
+
+// The same for a value that these other ties put in doubt.
+pub fn Debts.for_doubt(self, start: Size, end: Size, undecided: Grounds) -> List<Excerpt> {
+  var found = @within(start, end)
+  found.add(undecided)
   @excerpts(found, start, end)
 }
 
-// Leaves out this field's fragments in `start..end`, and everything if no other field has a part.
-pub fn Debts.excerpts(self, grounds: Grounds, start: Size, end: Size) -> List<Excerpt> {
-  if grounds.parts.all(part => part.trail == @trail) { return [] }
+// Leaves out this field's fragments in `start..end`.
+fn Debts.excerpts(self, grounds: Grounds, start: Size, end: Size) -> List<Excerpt> {
   var parts = List<Part>()
   for part in grounds.parts {
     if part.trail != @trail {

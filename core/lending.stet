@@ -9,6 +9,7 @@ import ./facts { Field, Fragment }
 import ./grounds { Trail }
 import ./loans { Loans }
 import ./party { Borrowed, Party }
+import ./shaken
 import ./steps
 
 // The fields whose ties at one timestamp share rows, by their index, and what they've lent.
@@ -42,8 +43,12 @@ pub fn work_out(
     lending.lend()
   }
 
+  var in_doubt = shaken.find(lending.parties.map((_, each) => each.exposed_ties()).join([]))
   var borrowed = Map<Field, Borrowed>()
-  for index, each in take lending.parties { borrowed[trails.value[index].field] = each.borrowed() }
+  for index, each in take lending.parties {
+    borrowed[trails.value[index].field] = each.borrowed(in_doubt.swap_remove(index) else [])
+  }
+
   borrowed
 }
 

@@ -298,7 +298,7 @@ fn Lineup.sides_of_clusters(self, entries: [Fragment], around: Route) -> Map<Int
   var values = copy around.before
   for index, stage in @stages {
     before = replace(edit values, stage.effect(entries).forward(values))
-    if stage is :several(_) { sides[index] = Route { before, after: values } }
+    if stage is :several(_) { sides[index] = Route { before, after: copy values } }
   }
 
   values = around.after

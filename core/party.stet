@@ -9,33 +9,49 @@ import ./grounds { Debts, Grounds, Trail }
 import ./lineup { Lineup, Lineups }
 import ./loans { Loan }
 import ./precedence { Precedence, Row }
+import ./shaken { Exposed, Risk, Shaken, Stance }
 import ./steps { Step }
 import ./survey { Survey }
+import ./ties { Order }
 import ./undecided
 
-// What a field's timeline takes from lending.
-pub data Borrowed { lineups: Lineups = Map(), debts: Frozen<Debts>? = none }
+// What a field's timeline takes from lending. `unheard` has the timestamps of the ties that weren't
+// allowed to lend, because an undecided tie put them in doubt.
+pub data Borrowed {
+  lineups: Lineups = Map(),
+  debts: Frozen<Debts>? = none,
+  shaken: List<Shaken> = [],
+  unheard: Set<Int> = Set(),
+}
 
-// What an attempt at lending has done with a tie that shares rows with another field's.
+// A tie that shares rows with another field's. If lending has shown that no order fits it,
+// `ruled_out` says why. Only `attempt` is forgotten when lending starts again.
 data Link {
   step: Size,
+  ruled_out: Grounds? = none,
+  silenced: Silence? = none,
+  was_past_limit: Bool = false,
+  attempt: Attempt = Attempt {},
+}
+
+data Attempt {
   has_lent: Bool = false,
   has_borrowed: Bool = false,
   is_settled: Bool = false,
+  is_past_limit: Bool = false,
 }
 
-// What lasts from one attempt to the next, by timestamp. `lineups` owes nothing to a loan that's in
-// use. `ruled_out` has the ties that lending has shown no order to fit, and why. Those in
-// `silenced` turned out not to be settled.
-data Standing { lineups: Lineups, ruled_out: Map<Int, Grounds> = Map(), silenced: Set<Int> = Set() }
+// Why a tie that once lent its order can't be called settled.
+type Silence = in_doubt | unsettled
 
 // A loan changes the survey's steps and its reading, but not its breaks or what it trusts.
+// `lineups` has those that the survey starts from.
 pub type Party {
   trails: Frozen<List<Trail>>,
   trail: Int,
   coverage: Coverage,
   search_limit: Size,
-  standing: Standing,
+  lineups: Lineups,
   survey: Survey,
   links: Map<Int, Link>,
   debts: Debts,
@@ -50,8 +66,8 @@ pub fn Party.new(
   search_limit: Size,
 ) -> Party {
   fragments = trails.value[trail].fragments
-  standing = Standing { lineups: lineup.with_numbered(Map(), fragments, search_limit) }
-  found = Survey.of(fragments, coverage, search_limit, standing.lineups)
+  lineups = lineup.with_numbered(Map(), fragments, search_limit)
+  found = Survey.of(fragments, coverage, search_limit, lineups)
   var links = Map<Int, Link>()
   for index, step in found.row {
     if step.kind == :entries and times.has(step.span.first) {
@@ -60,24 +76,27 @@ pub fn Party.new(
   }
 
   debts = Debts(trails, trail, links.map((_, link) => found.row[link.step].start))
-  Party { trails, trail, coverage, search_limit, standing, survey: found, links, debts }
+  Party { trails, trail, coverage, search_limit, lineups, survey: found, links, debts }
 }
 
 // Gives back every loan.
 pub fn Party.start_again(edit self) {
-  @survey = Survey.of(@fragments(), @coverage, @search_limit, @standing.lineups)
+  @survey = Survey.of(@fragments(), @coverage, @search_limit, @lineups)
   @debts.clear()
-  for _, edit link in @links { link = Link { step: link.step } }
-  for time, reason in @standing.ruled_out { @debts.add(@step_at(time).start, reason) }
+  for _, edit link in @links {
+    link.attempt = Attempt {}
+    if link.ruled_out is some(reason) { @debts.add(@survey.row[link.step].start, reason) }
+  }
 }
 
-pub fn Party.borrowed(take self) -> Borrowed {
+pub fn Party.borrowed(take self, take in_doubt: List<Shaken>) -> Borrowed {
   var lineups = Lineups()
   for step in @survey.row {
     if step.lineup is some(tie) { lineups[step.span.first] = tie }
   }
 
-  Borrowed { lineups, debts: Frozen.of(take @debts) }
+  unheard = Set.of(@times().filter(time => @links[time].silenced == :in_doubt))
+  Borrowed { lineups, debts: Frozen.of(take @debts), shaken: in_doubt, unheard }
 }
 
 pub fn Party.times(self) -> List<Int> { @links.keys() }
@@ -94,31 +113,39 @@ fn Party.entries_at(self, time: Int) -> [Fragment] {
 pub fn Party.offer(edit self, time: Int) -> Loan? {
   link = copy @links[time]
   step = @step_at(time)
-  if not @survey.is_trusted[link.step]
-      or step.caveat == :unsearched
-      or @standing.silenced.has(time) {
+  if step.caveat == :unsearched {
+    @links[time].note(:search_limit_reached)
     return none
   }
 
+  if not @survey.is_trusted[link.step] or link.silenced is not none { return none }
+
   order = lineup.order_of(@entries_at(time), step.lineup, @survey.around(link.step), @search_limit)
-  is_news = not link.has_lent and not step.is_wholly_ordered()
-  @links[time].is_settled = order is :settled(_)
+  is_news = not link.attempt.has_lent and not step.is_wholly_ordered()
+  @links[time].note(order)
   match order {
     :settled(ids) if is_news => {
-      @links[time].has_lent = true
-      @loan(time, ids, @survey.grounds_for_order(link.step))
+      @links[time].attempt.has_lent = true
+      @loan(time, ids, @survey.grounds_for_order(link.step, @fragments()))
     }
-    :none_fits if link.has_borrowed => @objection(time)
+    :none_fits if link.attempt.has_borrowed => @objection(time)
     else => none
   }
 }
 
+fn Link.note(edit self, order: Order) {
+  @attempt.is_settled = order is :settled(_)
+  @attempt.is_past_limit = order == :search_limit_reached
+  if @attempt.is_past_limit { @was_past_limit = true }
+}
+
 // A tie that can't follow a lent order may have settled another by itself.
-fn Party.objection(self, time: Int) -> Loan? {
+fn Party.objection(edit self, time: Int) -> Loan? {
   index = @links[time].step
-  unlent = copy @standing.lineups.get(time)
-  :settled(ids) = lineup.order_of(@entries_at(time), unlent, @survey.around(index), @search_limit)
-    else return none
+  unlent = copy @lineups.get(time)
+  order = lineup.order_of(@entries_at(time), unlent, @survey.around(index), @search_limit)
+  if order == :search_limit_reached { @links[time].was_past_limit = true }
+  :settled(ids) = order else return none
   @loan(time, ids, (@survey.reading.earlier[index].origin, @survey.reading.later[index + 1].origin))
 }
 
@@ -140,7 +167,9 @@ fn Party.loan(self, time: Int, ids: [Text], rests_on: (Size, Size)) -> Loan {
 // of them.
 pub fn Party.borrow(edit self, time: Int, offered: [Loan]) -> Bool {
   link = copy @links[time]
-  if link.has_lent or @standing.ruled_out.has(time) or @step_at(time).is_wholly_ordered() {
+  if link.attempt.has_lent
+      or @links[time].ruled_out is not none
+      or @step_at(time).is_wholly_ordered() {
     return false
   }
 
@@ -154,7 +183,7 @@ pub fn Party.borrow(edit self, time: Int, offered: [Loan]) -> Bool {
   start = @step_at(time).start
   if is_indifferent(entries) { @debts.add_for_order(start, owed) } else { @debts.add(start, owed) }
   @survey.row[link.step].narrow_to(narrowed)
-  @links[time].has_borrowed = true
+  @links[time].attempt.has_borrowed = true
   true
 }
 
@@ -178,11 +207,10 @@ pub fn Party.carry_from(edit self, times: [Int]) -> Set<Int> {
 
 // Rules out a tie whose order is opposed, and returns whether that's new.
 pub fn Party.rule_out_opposed(edit self, time: Int, sides: Grounds) -> Bool {
-  if @standing.ruled_out.has(time) { return false }
+  if @links[time].ruled_out is not none { return false }
   bounds = Route.around(@entries_at(time).map(entry => entry.fact))
-  @standing.lineups[time] =
-    Frozen.of(Lineup { stages: [], effect: :routes([]), bounds, is_searched: true })
-  @standing.ruled_out[time] = sides
+  @lineups[time] = Frozen.of(Lineup { stages: [], effect: :routes([]), bounds, is_searched: true })
+  @links[time].ruled_out = sides
   true
 }
 
@@ -191,8 +219,8 @@ pub fn Party.rule_out_misfits(edit self) -> Bool {
   found = @misfits()
   for time, reason in found {
     tie = @step_at(time).lineup else panic("a tie that has borrowed has a lineup")
-    @standing.lineups[time] = Frozen.of(tie.value.ruled_out(@entries_at(time), @search_limit))
-    @standing.ruled_out[time] = reason
+    @lineups[time] = Frozen.of(tie.value.ruled_out(@entries_at(time), @search_limit))
+    @links[time].ruled_out = reason
   }
 
   not found.is_empty()
@@ -202,7 +230,7 @@ pub fn Party.rule_out_misfits(edit self) -> Bool {
 // grounds.
 fn Party.misfits(self) -> Map<Int, Grounds> {
   var found = Map<Int, Grounds>()
-  if not @links.any((_, link) => link.has_borrowed) { return found }
+  if not @links.any((_, link) => link.attempt.has_borrowed) { return found }
   (row, known) = (@survey.row[..], Set.of(@survey.breaks))
   for run in chain.breaks(row) {
     if known.has(run) or @survey.is_declared[run.start..run.end].has(false) { continue }
@@ -210,7 +238,7 @@ fn Party.misfits(self) -> Map<Int, Grounds> {
     for step in row[run.start - 1..=run.end] {
       time = step.span.first
       if step.kind == :entries
-          and @links.get(time)?.has_borrowed == true
+          and @links.get(time)?.attempt.has_borrowed == true
           and not is_indifferent(@entries_at(time)) {
         found.get_or_insert(time, Grounds()).add(reason)
       }
@@ -222,12 +250,54 @@ fn Party.misfits(self) -> Map<Int, Grounds> {
 
 // Silences each tie that has lent, but won't be called settled, and returns whether there are any.
 pub fn Party.silence_unsettled(edit self) -> Bool {
-  if not @links.any((_, link) => link.has_lent) { return false }
+  if not @links.any((_, link) => link.attempt.has_lent) { return false }
   doubts = undecided.find(@fragments(), @survey, @coverage, @search_limit)
   unsettled = @links.filter((_, link) => {
-    link.has_lent and (not link.is_settled or undecided.has_step(doubts, link.step))
+    link.attempt.has_lent and (not link.attempt.is_settled or undecided.has_step(doubts, link.step))
   })
 
-  @standing.silenced.extend(unsettled.keys())
+  for time, link in unsettled {
+    @links[time].silenced = if undecided.has_step(doubts, link.step) {
+      :in_doubt
+    } else {
+      :unsettled
+    }
+  }
+
   not unsettled.is_empty()
+}
+
+pub fn Party.exposed_ties(self) -> List<Exposed> {
+  doubts = undecided.find(@fragments(), @survey, @coverage, @search_limit)
+  zones = shaken.zones(@fragments(), @survey)
+  is_disputed =
+    zones.map(run => @survey.row[run.start..run.end].any(step => step.caveat == :disputed))
+  @links.filter_map((time, link) => {
+    if not @survey.is_declared[link.step] or is_indifferent(@entries_at(time)) { return none }
+    step = @step_at(time)
+    doubt = undecided.with_step(doubts, link.step)
+    zone = zones.partition_point(each => each.end <= link.step)
+    Exposed {
+      trail: @trail,
+      time,
+      zone: undecided.moments_of(zones[zone], @survey.row, @coverage),
+      stance: @stance_of(link),
+      risk: if doubt is none { risk_of(link, is_disputed[zone]) } else { :may_oppose },
+      was_past_limit: link.was_past_limit,
+      grounds: Grounds.of(@trail, doubt?.start else step.start, doubt?.end else step.end),
+    }
+  })
+}
+
+fn Party.stance_of(self, link: Link) -> Stance {
+  if link.ruled_out is not none { return :ruled_out }
+  if link.attempt.is_settled { return :settled }
+  is_unchecked = @survey.around(link.step).after.unlisted == :anything
+  if is_unchecked and @survey.row[link.step].overwrites(@fragments()) { :passive } else { :open }
+}
+
+fn risk_of(link: Link, is_disputed: Bool) -> Risk {
+  // A tie that settles by itself borrows nothing, and a dispute may then reach further over it.
+  if link.silenced == :in_doubt or (link.was_past_limit and is_disputed) { return :may_oppose }
+  if link.attempt.is_past_limit { :may_settle } else { :nothing }
 }

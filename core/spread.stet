@@ -54,7 +54,8 @@ fn Spread.add_stage(
 // Keeps a lull between each two other steps.
 fn Spread.add(edit self, take group: List<Fragment>, take step: Step, is_declared: Bool) {
   if step.kind != :lull and @row.last() is some(latest) and latest.kind != :lull {
-    @add([], steps.timeless_lull(), true)
+    @row.push(Step { ..steps.timeless_lull(), start: @fragments.size, end: @fragments.size })
+    @is_declared.push(true)
   }
 
   step.start = @fragments.size

@@ -47,6 +47,11 @@ pub fn Step.narrow_to(edit self, take tie: Frozen<Lineup>) {
   @lineup = tie
 }
 
+// Whether it has only new values, so that nothing about it depends on the value before.
+pub fn Step.overwrites(self, fragments: [Fragment]) -> Bool {
+  @kind == :entries and fragments[@start..@end].all(entry => entry.fact is :set(_))
+}
+
 pub fn Step.is_wholly_ordered(self) -> Bool { @lineup is some(tie) and tie.is_whole() }
 
 // Puts fragments in the order that `lay_out` needs. Their ids only make it repeatable, since

@@ -91,24 +91,24 @@ pub fn Survey.around(self, index: Size) -> Route {
 }
 
 // The start and end of the fragments that a finding about a tie's order rests on.
-pub fn Survey.grounds_for_order(self, index: Size) -> (Size, Size) {
+pub fn Survey.grounds_for_order(self, index: Size, fragments: [Fragment]) -> (Size, Size) {
   if @refuted.get(@refuted.partition_point(run => run.end <= index)) is some(run)
       and run.start <= index {
     return (@reading.earlier[run.start].origin, @reading.later[run.end].origin)
   }
 
   step = @row[index]
-  if not @is_declared[index] or step.is_wholly_ordered() { return (step.start, step.end) }
-  :routes(routes) = step.effect else return (step.start, step.end)
+  if not @is_declared[index] or step.is_wholly_ordered() or step.effect is :shift(_) {
+    return (step.start, step.end)
+  }
 
   // A side isn't needed if it rules out nothing that's left without it.
   around = @around(index)
   needs_later =
     around.after.unlisted != :anything and step.effect.forward(around.before).only() is none
   starts = step.effect.backward(if needs_later { around.after } else { Possible.anything() })
-  needs_earlier = around.before.unlisted != :anything
-    and starts.only() is none
-    and routes.any(route => route.before.unlisted != :anything)
+  needs_earlier =
+    around.before.unlisted != :anything and starts.only() is none and not step.overwrites(fragments)
   (
     if needs_earlier { @reading.earlier[index].origin } else { step.start },
     if needs_later { @reading.later[index + 1].origin } else { step.end },

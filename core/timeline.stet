@@ -13,6 +13,7 @@ import ./history { History }
 import ./lineup
 import ./party { Borrowed }
 import ./possible { Possible }
+import ./shaken { Shaken }
 import ./steps { Step }
 import ./survey { Survey }
 import ./ties { Tie }
@@ -37,6 +38,7 @@ pub type Timeline {
   lulls: List<Lull>,
   clashes: List<Clash>,
   doubts: List<Undecided>,
+  shaken: List<Shaken>,
   debts: Frozen<Debts>?,
 }
 
@@ -97,14 +99,26 @@ pub fn Timeline.of(
   debts = take borrowed.debts
   findings = Findings {
     gaps: gaps.describe(field, fragments, survey, coverage, debts),
-    ties: ties_in(field, fragments, survey, proof_only(coverage), doubts, debts, search_limit),
+    ties: ties_in(
+      field,
+      fragments,
+      survey,
+      proof_only(coverage),
+      doubts,
+      borrowed.unheard,
+      debts,
+      search_limit,
+    ),
     disputes: disputes_in(field, fragments, survey.row),
   }
 
   proof listing_changes_no_finding(findings, field, given, fragments, coverage)
   lulls = lulls_of(survey.row, survey.reading, proof_only(fragments))
   clashes = survey.refuted.flat_map(run => clashes_in(run, survey.row, survey.reading))
-  (Timeline { fragments, coverage, lulls, clashes, doubts, debts }, findings)
+  (
+    Timeline { fragments, coverage, lulls, clashes, doubts, shaken: take borrowed.shaken, debts },
+    findings,
+  )
 }
 
 fn ties_in(
@@ -113,6 +127,7 @@ fn ties_in(
   survey: Survey,
   coverage: ProofOnly<Coverage>,
   doubts: [Undecided],
+  unheard: Set<Int>,
   debts: Frozen<Debts>?,
   search_limit: Size,
 ) -> List<Tie> {
@@ -133,10 +148,10 @@ fn ties_in(
 
     group = fragments[step.start..step.end]
     if step.kind != :entries or group.size == 1 { continue }
+    is_in_doubt = undecided.has_step(doubts, index) or unheard.has(step.span.first)
     order = if survey.is_declared[index] and not survey.is_trusted[index] {
       :none_fits
-    } else if step.caveat == :unsearched
-        or (undecided.has_step(doubts, index) and not step.is_wholly_ordered()) {
+    } else if step.caveat == :unsearched or (is_in_doubt and not step.is_wholly_ordered()) {
       :search_limit_reached
     } else if survey.is_declared[index] {
       lineup.order_of(group, step.lineup, survey.around(index), search_limit)
@@ -146,8 +161,9 @@ fn ties_in(
       ties.order_if_complete(group, search_limit)
     }
 
-    ordered_by =
-      debts.map(owed => owed.for_order(step.start, step.end, survey.grounds_for_order(index)))
+    ordered_by = debts.map(
+      owed => owed.for_order(step.start, step.end, survey.grounds_for_order(index, fragments))
+    )
     tie = Tie { field, at: group[0].at, entries: group, order, ordered_by: ordered_by else [] }
     proof steps.group_is_entries(step, fragments)
     prove every past: History {
@@ -277,6 +293,16 @@ pub fn Timeline.value_at(self, at: Moment) -> Answer {
       if is_needed(earlier, later) { earlier.origin } else { lull.position },
       if is_needed(later, earlier) { later.origin } else { lull.position },
     )
+  }
+
+  if @debts is some(debts)
+      and verdict is :known(value)
+      and shaken.at(@shaken, time) is some(doubt) {
+    return Answer {
+      verdict: :unknown(:if_consistent(value)),
+      evidence: @fragments[start..end],
+      ordered_by: debts.for_doubt(start, end, doubt.grounds),
+    }
   }
 
   @answer(verdict, start, end)

@@ -50,7 +50,7 @@ fn around_unsearched(row: [Step], is_declared: [Bool]) -> List<Run> {
 
 // No break includes an undisputed backup or a lone entry that states its new value, since the value
 // that follows one doesn't depend on the value before it.
-fn is_anchor(step: Step) -> Bool {
+pub fn is_anchor(step: Step) -> Bool {
   if step.kind == :held { return step.caveat != :disputed }
   step.end - step.start == 1 and step.effect is :routes(_)
 }
@@ -80,7 +80,7 @@ fn has_order(fragments: [Fragment], survey: Survey, index: Size, search_limit: S
 }
 
 // A run reaches into a lull beside it as far as that's declared complete.
-fn moments_of(run: Run, row: [Step], coverage: Coverage) -> Span {
+pub fn moments_of(run: Run, row: [Step], coverage: Coverage) -> Span {
   var moments = Span { first: row[run.start].span.first, last: row[run.end - 1].moments().last }
   (previous, next) = (row[run.start - 1], row[run.end])
   if previous.kind == :lull and coverage.last_hole(previous.span) is some(hole) {
@@ -91,9 +91,13 @@ fn moments_of(run: Run, row: [Step], coverage: Coverage) -> Span {
   moments
 }
 
+pub fn with_step(undecided: [Undecided], index: Size) -> Undecided? {
+  next = try undecided.get(undecided.partition_point(each => each.run.end <= index))
+  if next.run.start <= index { next } else { none }
+}
+
 pub fn has_step(undecided: [Undecided], index: Size) -> Bool {
-  undecided.get(undecided.partition_point(each => each.run.end <= index)) is some(next)
-    and next.run.start <= index
+  with_step(undecided, index) is not none
 }
 
 pub fn at(undecided: [Undecided], time: Int) -> Undecided? {

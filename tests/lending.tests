@@ -148,3 +148,35 @@ test "a sum doesn't cite the order of its amounts, though their tie does" {
   expect past.ties[0].order == b_then_a and listed(past.ties[0].ordered_by) == ["status: a b"]
   expect past.value_at(balance, at(3)).ordered_by.is_empty()
 }
+
+test "a value isn't known while another field's undecided tie may oppose its order" {
+  evidence = account([
+    row("a", [("balance", changed(100, 110)), ("status", went("held", "late"))]),
+    row("b", [("balance", :added(5)), ("status", went("open", "held"))]),
+  ])
+  expect on_day(evidence.reconstruct(), status, 3) is :contradicted(_)
+
+  answer = evidence.reconstruct(0).value_at(status, at(3))
+  expect answer.verdict == :unknown(:if_consistent(:text("late")))
+  expect listed(answer.ordered_by) == ["balance: a b"]
+}
+
+test "a tie lends nothing while its neighbor is undecided" {
+  var evidence = account(late_and_held())
+  evidence.add("x", at(4), balance, changed(121, 130))
+  evidence.add("y", at(4), balance, :added(1))
+  expect on_day(evidence.reconstruct(), status, 3) == known_as("late")
+  expect on_day(evidence.reconstruct(0), status, 3) == held_or_late
+  expect on_day(evidence.reconstruct(0), status, 2) == known_as("open")
+}
+
+test "a lent order cites the earlier value that settled it" {
+  past = account([
+    row("a", [("status", set_to("held")), ("branch", set_to("north"))], 1),
+    row("b", [("status", went("held", "late")), ("branch", set_to("south"))], 1),
+    row("c", [("status", set_to("shut"))], 2),
+  ]).reconstruct()
+  answer = past.value_at(branch, at(3))
+  expect answer.verdict == known_as("south")
+    and listed(answer.ordered_by) == ["status: backup a b c"]
+}

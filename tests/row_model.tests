@@ -178,3 +178,21 @@ test "no answer depends on how ids or names sort, or on the order of rows and th
     }
   }
 }
+
+test "no value that's known at a low limit is overturned by a full search" {
+  set_time_limit(120s)
+  for record in damaged_records(8, 2000) {
+    exact = record.past()
+    for limit in [0, 8, 20, 60] {
+      past = record.past(limit)
+      for field in record.fields {
+        for tick in -1..ticks {
+          verdict = past.value_at(field, moment(tick)).verdict
+          if verdict is :known(_) {
+            expect exact.value_at(field, moment(tick)).verdict == verdict
+          }
+        }
+      }
+    }
+  }
+}
