@@ -38,8 +38,7 @@ pub fn work_out(
 
   lending.lend()
   while lending.find_fault() {
-    for _, edit each in lending.parties { each.start_again() }
-    for _, edit meeting in lending.meetings { meeting.loans.forget_unopposed() }
+    lending.start_again()
     lending.lend()
   }
 
@@ -111,10 +110,18 @@ fn Lending.lend(edit self) {
   }
 }
 
+fn Lending.start_again(edit self) {
+  for _, edit each in @parties { each.start_again() }
+  for time, edit meeting in @meetings {
+    meeting.loans.start_again(index => @parties[index].is_ruled_out(time))
+  }
+}
+
 // Deals with the first kind of fault that this attempt has, since the others may follow from it.
 // Returns whether there was one.
 fn Lending.find_fault(edit self) -> Bool {
-  @rule_out_opposed()
+  @ask_all(each => each.search_the_rest())
+    or @rule_out_opposed()
     or @ask_all(each => each.rule_out_misfits())
     or @ask_all(each => each.silence_unsettled())
 }

@@ -31,7 +31,11 @@ pub fn Loans.mark_opposed(edit self) {
 
 pub fn Loans.unopposed(self) -> List<Loan> { @all.filter(loan => not loan.is_opposed) }
 
-pub fn Loans.forget_unopposed(edit self) { @all.retain(loan => loan.is_opposed) }
+// Forgets every loan but the opposed ones that have had their lenders ruled out.
+pub fn Loans.start_again(edit self, is_ruled_out: fn(Int) -> Bool) {
+  for edit loan in @all { loan.lenders.retain(lender => is_ruled_out(lender)) }
+  @all.retain(loan => loan.is_opposed and not loan.lenders.is_empty())
+}
 
 // Returns the fields whose orders are opposed, and the grounds of every side.
 pub fn Loans.opponents(self) -> (List<Int>, Grounds) {

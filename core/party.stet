@@ -25,9 +25,11 @@ pub data Borrowed {
 }
 
 // A tie that shares rows with another field's. If lending has shown that no order fits it,
-// `ruled_out` says why. Only `attempt` is forgotten when lending starts again.
+// `ruled_out` says why. Its search is put off in the hope that a loan will make it needless.
+// Only `attempt` is forgotten when lending starts again.
 data Link {
   step: Size,
+  is_put_off: Bool,
   ruled_out: Grounds? = none,
   silenced: Silence? = none,
   was_past_limit: Bool = false,
@@ -66,17 +68,32 @@ pub fn Party.new(
   search_limit: Size,
 ) -> Party {
   fragments = trails.value[trail].fragments
-  lineups = lineup.with_numbered(Map(), fragments, search_limit)
+  put_off = if search_limit > 0 { without_searching(fragments, times) } else { Lineups() }
+  lineups = lineup.with_numbered(put_off, fragments, search_limit)
   found = Survey.of(fragments, coverage, search_limit, lineups)
   var links = Map<Int, Link>()
   for index, step in found.row {
     if step.kind == :entries and times.has(step.span.first) {
-      links[step.span.first] = Link { step: index }
+      links[step.span.first] = Link { step: index, is_put_off: put_off.has(step.span.first) }
     }
   }
 
   debts = Debts(trails, trail, links.map((_, link) => found.row[link.step].start))
   Party { trails, trail, coverage, search_limit, lineups, survey: found, links, debts }
+}
+
+// Returns a rough lineup for each of these ties that mixes amounts with other entries.
+fn without_searching(fragments: [Fragment], times: Set<Int>) -> Lineups {
+  var found = Lineups()
+  for tie in fragments.chunks_by(steps.place) {
+    amounts = tie.count(entry => entry.fact is :added(_))
+    if 0 < amounts < tie.size and times.has(tie[0].at.micros()) {
+      rough = Lineup.of(tie, Precedence.of(tie, []), 0)
+      if not rough.is_searched { found[tie[0].at.micros()] = Frozen.of(rough) }
+    }
+  }
+
+  found
 }
 
 // Gives back every loan.
@@ -136,7 +153,7 @@ pub fn Party.offer(edit self, time: Int) -> Loan? {
 fn Link.note(edit self, order: Order) {
   @attempt.is_settled = order is :settled(_)
   @attempt.is_past_limit = order == :search_limit_reached
-  if @attempt.is_past_limit { @was_past_limit = true }
+  if @attempt.is_past_limit and not @is_put_off { @was_past_limit = true }
 }
 
 // A tie that can't follow a lent order may have settled another by itself.
@@ -167,9 +184,7 @@ fn Party.loan(self, time: Int, ids: [Text], rests_on: (Size, Size)) -> Loan {
 // of them.
 pub fn Party.borrow(edit self, time: Int, offered: [Loan]) -> Bool {
   link = copy @links[time]
-  if link.attempt.has_lent
-      or @links[time].ruled_out is not none
-      or @step_at(time).is_wholly_ordered() {
+  if link.attempt.has_lent or @is_ruled_out(time) or @step_at(time).is_wholly_ordered() {
     return false
   }
 
@@ -177,7 +192,7 @@ pub fn Party.borrow(edit self, time: Int, offered: [Loan]) -> Bool {
   rule = Precedence.of(entries, offered.map(loan => loan.rows))
   if rule.used_orders.is_empty() { return false }
 
-  narrowed = Frozen.of(Lineup.of(entries, rule, @search_limit))
+  narrowed = Frozen.of(Lineup.of(entries, rule, if link.is_put_off { 0 } else { @search_limit }))
   var owed = Grounds()
   for index in rule.used_orders { owed.add(offered[index].grounds) }
   start = @step_at(time).start
@@ -205,9 +220,31 @@ pub fn Party.carry_from(edit self, times: [Int]) -> Set<Int> {
   due
 }
 
+// Stops putting off the search of each tie that wasn't lent a whole order that fits, and returns
+// whether there are any.
+pub fn Party.search_the_rest(edit self) -> Bool {
+  if not @links.any((_, link) => link.is_put_off) { return false }
+  misfits = @misfits()
+  rest = @times().filter(time => {
+    link = @links[time]
+    fits = link.attempt.is_settled or not @survey.is_declared[link.step]
+    link.is_put_off and (not @step_at(time).is_wholly_ordered() or not fits or misfits.has(time))
+  })
+
+  for time in rest {
+    @links[time] = Link { step: @links[time].step, is_put_off: false }
+    _ = @lineups.swap_remove(time)
+  }
+
+  @lineups = lineup.with_numbered(@lineups, @fragments(), @search_limit)
+  not rest.is_empty()
+}
+
+pub fn Party.is_ruled_out(self, time: Int) -> Bool { @links[time].ruled_out is not none }
+
 // Rules out a tie whose order is opposed, and returns whether that's new.
 pub fn Party.rule_out_opposed(edit self, time: Int, sides: Grounds) -> Bool {
-  if @links[time].ruled_out is not none { return false }
+  if @is_ruled_out(time) { return false }
   bounds = Route.around(@entries_at(time).map(entry => entry.fact))
   @lineups[time] = Frozen.of(Lineup { stages: [], effect: :routes([]), bounds, is_searched: true })
   @links[time].ruled_out = sides

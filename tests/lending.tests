@@ -180,3 +180,17 @@ test "a lent order cites the earlier value that settled it" {
   expect answer.verdict == known_as("south")
     and listed(answer.ordered_by) == ["status: backup a b c"]
 }
+
+test "a tie that's lent its whole order isn't searched, whatever the limit" {
+  var rows = List<Row>(), total = 100
+  for number in 1..=each(40, 5000) {
+    fact: Fact = if number % 4 == 0 { changed(total, total + number) } else { :added(number) }
+    before = if number == 1 { "open" } else { "s{number - 1}" }
+    rows.push(row("{number}", [("balance", fact), ("status", went(before, "s{number}"))]))
+    total += number
+  }
+
+  past = account(rows).reconstruct(each(0, 1 << 50))
+  expect orders_of(past, balance) == [:settled(rows.map(each => each.id))]
+  expect on_day(past, balance, 3) == known(total)
+}
