@@ -1,6 +1,8 @@
-// Times the package on a million entries, in each of several shapes, and checks its answers.
+// Times the package on a million entries or rows, in each of several shapes, and checks its
+// answers.
 
 import fragments { Evidence, Fact, Field }
+import ./rows
 
 const entries = 1_000_000
 
@@ -51,5 +53,11 @@ fn main() {
 
     if not past.gaps.is_empty() { panic("false gap") }
     Console.print("{shape.name}: built in {built - started}, asked in {Clock.monotonic() - built}")
+  }
+
+  for shape in rows.Shape.all {
+    started = Clock.monotonic()
+    shape.check(shape.gather(entries).reconstruct(), entries)
+    Console.print("{shape.name}: built in {Clock.monotonic() - started}")
   }
 }

@@ -236,7 +236,7 @@ pub fn Party.search_the_rest(edit self) -> Bool {
     _ = @lineups.swap_remove(time)
   }
 
-  @lineups = lineup.with_numbered(@lineups, @fragments(), @search_limit)
+  @lineups = lineup.with_numbered(replace(edit @lineups, Map()), @fragments(), @search_limit)
   not rest.is_empty()
 }
 

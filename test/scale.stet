@@ -2,8 +2,12 @@
 // That only shows on a real clock, which tests don't have.
 
 import fragments { Evidence, Fact, Field }
+import ../bench/rows
 
 const size = 10_000
+
+// A row has two entries, and lending goes over each a few times.
+const row_count = 1200
 
 // Each shape takes a few times as long as the plain one at most, so this leaves room for noise.
 const slowdown_limit = 12
@@ -59,6 +63,14 @@ fn shapes() -> List<(Text, Evidence)> {
   ]
 }
 
+fn row_shapes() -> List<(Text, Evidence)> {
+  rows.Shape.all.map(shape => {
+    evidence = shape.gather(row_count)
+    shape.check(evidence.reconstruct(), row_count)
+    (copy shape.name, evidence)
+  })
+}
+
 fn best_time(evidence: Evidence) -> Duration {
   times = List.filled_by(5, _ => {
     started = Clock.monotonic()
@@ -72,7 +84,7 @@ fn best_time(evidence: Evidence) -> Duration {
 fn main() {
   plain = counter([held(0)], [held(size)])
   var slow = List<Text>()
-  for (name, evidence) in shapes() {
+  for (name, evidence) in shapes() + row_shapes() {
     (usual, taken) = (best_time(plain), best_time(evidence))
     Console.print("{name}: {taken}, against {usual}")
     if taken > usual * slowdown_limit { slow.push(name) }
