@@ -151,3 +151,24 @@ test "an unknown value cites the nearest fragment on each side, and skips none b
     }
   }
 }
+
+test "numbered rows that share timestamps are missing as much as the ledger is" {
+  for world in ledgers(4) {
+    // A backup ends its timestamp, since it includes the entries that share it.
+    var tied = copy world, tick = 0
+    for index, edit fragment in tied.fragments {
+      fragment.at = moment(tick)
+      if fragment.fact is not :held(_) { fragment.source = :numbered_row(index) }
+      if fragment.fact is :held(_) or index % 7 == 6 { tick += 1 }
+    }
+
+    expect total_missing(tied.past(0).gaps) == total_missing(expected_gaps(world))
+  }
+}
+
+fn total_missing(gaps: [Gap]) -> i128 {
+  gaps.sum(gap => {
+    :amount(amount) = gap.missing else panic("a gap has no amount: {gap}")
+    amount
+  })
+}

@@ -100,7 +100,14 @@ pub fn World.past(
   field: Field = stock,
 ) -> Past {
   var evidence = Evidence()
-  for fragment in @fragments { evidence.add(fragment.id, fragment.at, field, fragment.fact) }
+  for each in @fragments {
+    if each.source == :single {
+      evidence.add(each.id, each.at, field, each.fact)
+    } else {
+      evidence.add_row(each.id, each.at, field.record, [(field.name, each.fact)], each.sequence())
+    }
+  }
+
   for tick, is_complete in @is_complete {
     if is_complete { evidence.declare_complete(moment(tick), moment(tick)) }
   }
