@@ -99,9 +99,10 @@ spec fn Evidence.is_declared(self, field: Field, time: Int) -> Bool {
 }
 
 // Whether a field could really have had this history: it has the backups' values, and nothing is
-// missing from the trail where that's declared complete.
+// missing from the trail where that's declared complete. This is never said of a field with a row's
+// entry in a tie, so the claims that use it leave such a field to the tests.
 spec fn Evidence.allows(self, field: Field, real: History) -> Bool {
-  real.matches_backups(@about(field)) and every time: Int {
+  real.is_candidate(@about(field)) and every time: Int {
     if @is_declared(field, time) { real.is_recorded(@about(field), time) }
   }
 }
@@ -142,10 +143,50 @@ pub fn Evidence.add_row(
   entries: [(Text, Fact)],
   sequence: Int? = none,
 ) fails Refusal {
+  claim fails
+    == (entries.is_empty() or (old self).has_row(record, id) or any index, (name, fact) in entries {
+      fact is :held(_)
+        or (old self).refuses(id, Field { record, name }, fact)
+        or any earlier in entries[..index] { earlier.0 == name }
+    })
+
+  claim if fails { identical(self, old self) }
+  claim identical(@declared, old @declared)
+  claim every owner: Text {
+    every other: Text {
+      @has_row(owner, other)
+        == ((old self).has_row(owner, other) or (succeeds and owner == record and other == id))
+    }
+  }
+
+  // Each field that it names gets its entry, with the row's id and number, and no other changes.
+  claim if succeeds {
+    every (name, fact) in entries {
+      field = Field { record, name }
+      @about(field)
+        == (old self).about(field) + [Fragment { id, at, fact, source: facts.row_source(sequence) }]
+    }
+  }
+
+  claim every other: Field {
+    @about(other) == (old self).about(other)
+      or (other.record == record and any entry in entries { entry.0 == other.name })
+  }
+
   if entries.is_empty() { fail :empty_row(record, id) }
   if @has_row(record, id) { fail :duplicate_row(record, id) }
   var names = Set<Text>()
-  for (name, fact) in entries {
+  for index, (name, fact) in entries {
+    invariant every each: Text {
+      names.has(each) == any earlier in entries[..index] { earlier.0 == each }
+    }
+
+    invariant every done in 0..index {
+      entries[done].1 is not :held(_)
+        and not @refuses(id, Field { record, name: entries[done].0 }, entries[done].1)
+        and every earlier in 0..done { entries[earlier].0 != entries[done].0 }
+    }
+
     field = Field { record, name }
     if names.has(name) { fail :repeated_field(field, id) }
     if fact is :held(_) { fail :backup_in_row(field, id) }
@@ -153,8 +194,19 @@ pub fn Evidence.add_row(
     names.add(name)
   }
 
-  source: Source = if sequence is some(number) { :numbered_row(number) } else { :row }
-  for (name, fact) in entries {
+  source = facts.row_source(sequence)
+  for index, (name, fact) in entries {
+    invariant every other: Field {
+      identical(@fragments.get(other), (old @fragments).get(other))
+        or (other.record == record and any done in 0..index { entries[done].0 == other.name })
+    }
+
+    invariant every done in 0..index {
+      field = Field { record, name: entries[done].0 }
+      @about(field)
+        == (old self).about(field) + [Fragment { id, at, fact: entries[done].1, source }]
+    }
+
     @store(Field { record, name }, Fragment { id, at, fact, source })
   }
 
@@ -166,9 +218,11 @@ fn Evidence.has_row(self, record: Str, id: Str) -> Bool {
 }
 
 spec fn Evidence.refuses(self, id: Str, field: Field, fact: Fact) -> Bool {
-  is_too_large(fact.old_value())
-    or is_too_large(fact.new_value())
-    or (@fragments.get(field) is some(by_id) and by_id.has(id))
+  is_too_large(fact.old_value()) or is_too_large(fact.new_value()) or @has_id(field, id)
+}
+
+spec fn Evidence.has_id(self, field: Field, id: Str) -> Bool {
+  @fragments.get(field) is some(by_id) and by_id.has(id)
 }
 
 fn Evidence.check(self, id: Str, field: Field, fact: Fact) fails Refusal {
@@ -182,6 +236,15 @@ fn Evidence.check(self, id: Str, field: Field, fact: Fact) fails Refusal {
 }
 
 fn Evidence.store(edit self, field: Field, take fragment: Fragment) {
+  claim identical(@declared, old @declared)
+  claim every other: Field {
+    other == field or identical(@fragments.get(other), (old @fragments).get(other))
+  }
+
+  claim if not (old self).has_id(field, (old fragment).id) {
+    @about(field) == (old self).about(field) + [old fragment]
+  }
+
   @fragments.get_or_insert(field, Map()).put(copy fragment.id, fragment)
 }
 
@@ -210,7 +273,7 @@ pub fn Evidence.declare_complete(edit self, from: Moment, to: Moment, scope: Sco
 spec fn Evidence.bears_out_gap(self, gap: Gap) -> Bool {
   given = @about(gap.field)
   every real: History {
-    (if real.matches_backups(given) { gaps.is_missing_change(real, given, gap.stretch) })
+    (if real.is_candidate(given) { gaps.is_missing_change(real, given, gap.stretch) })
       and if @allows(gap.field, real) {
         not gap.is_contradiction
           and any place in gap.look_in { gaps.is_missing_change(real, given, place) }
@@ -314,7 +377,7 @@ fn Evidence.borrowings(
   if @row_ids.is_empty() { return found }
   for record in fields.chunks_by(field => field.record[..]) {
     if record.size == 1 or not @row_ids.has(record[0].record) { continue }
-    trails = record.map(field => Trail { field, fragments: @fragments[field].values() })
+    trails = record.map(field => Trail(field, @fragments[field].values()))
     for field, borrowed in take lending.work_out(
       trails,
       each => coverage_of(each, layers),

@@ -171,6 +171,15 @@ pub fn Effect.backward(self, after: Possible) -> Possible {
 
 // What this does, followed by the other.
 pub fn Effect.then(self, next: Effect) -> Effect {
+  // Nothing that they can do in turn is left out.
+  claim every first: Value {
+    every middle: Value {
+      every last: Value {
+        if @allows(first, middle) and next.allows(middle, last) { result.allows(first, last) }
+      }
+    }
+  }
+
   match (self, next) {
     (:unchanged, _) => next
     (_, :unchanged) => self

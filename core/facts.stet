@@ -26,7 +26,7 @@ pub Value is Shown {
   }
 }
 
-// One field of one record. Each has a history of its own.
+// One field of one record. Each has a history of its own, and only rows link them.
 pub data Field { record: Text, name: Text }
 
 pub Field is Ordered
@@ -78,6 +78,10 @@ pub fn Fact.amount(self) -> i128? {
 
 // How a fragment was given: by itself, or in an audit row, which may have a sequence number.
 pub type Source = single | row | numbered_row(Int)
+
+pub fn row_source(sequence: Int?) -> Source {
+  if sequence is some(number) { :numbered_row(number) } else { :row }
+}
 
 // One piece of evidence. The id is yours, such as a row number or the name of a backup.
 pub data Fragment { id: Text, at: Moment, fact: Fact, source: Source = :single }

@@ -75,7 +75,7 @@ pub spec fn is_true_of(gap: Gap, past: History, fragments: [Fragment], coverage:
 
 pub spec fn is_real(gap: Gap, fragments: [Fragment], coverage: Coverage) -> Bool {
   every past: History {
-    if past.matches_backups(fragments) { is_true_of(gap, past, fragments, coverage) }
+    if past.is_candidate(fragments) { is_true_of(gap, past, fragments, coverage) }
   }
 }
 

@@ -3,9 +3,16 @@
 // One order can rest on a million earlier ones, so evidence is kept by position, and never copied.
 
 import ./facts { Field, Fragment }
+import ./steps
 
 // One field's fragments, in order.
-pub data Trail { field: Field, fragments: List<Fragment> }
+pub type Trail { pub readonly field: Field, pub readonly fragments: List<Fragment> }
+  claim steps.is_in_order(@fragments)
+
+pub fn Trail.new(take field: Field, take fragments: List<Fragment>) -> Trail {
+  steps.sort(edit fragments)
+  Trail { field, fragments }
+}
 
 // The fragments in `start..end` of one of a record's trails.
 data Part { trail: Int, start: Size, end: Size }

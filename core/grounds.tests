@@ -1,12 +1,11 @@
 fn trail(name: Str) -> Trail {
-  Trail {
-    field: Field { record: "", name },
-    fragments: List.filled_by(20, index => Fragment {
-      id: "{index}",
-      at: Moment.epoch(),
-      fact: :added(1),
-    }),
-  }
+  fragments = List.filled_by(20, index => Fragment {
+    id: "{index}",
+    at: Moment.from_seconds(index),
+    fact: :added(1),
+  })
+
+  Trail(Field { record: "", name }, fragments)
 }
 
 fn shown(excerpts: [Excerpt]) -> List<Text> {

@@ -42,9 +42,25 @@ pub spec fn History.is_recorded_during(self, fragments: [Fragment], span: Span) 
   every time in span.first..=span.last { @is_recorded(fragments, time) }
 }
 
-// Whether it has the backups' values, and nothing is missing where the trail is declared complete.
+// Whether no entry of an audit row is in a tie. A history says nothing of numbers or of other
+// fields, so the claims leave out a field whose ties those may have narrowed.
+pub spec fn has_no_tied_rows(fragments: [Fragment]) -> Bool {
+  // Evidence with no rows is never left out.
+  claim result or any fragment in fragments { fragment.source != :single }
+
+  every fragment in fragments {
+    fragment.source == :single or entries_at(fragments, fragment.at.micros()).size <= 1
+  }
+}
+
+// Whether it has the backups' values, and no row could rule it out.
+pub spec fn History.is_candidate(self, fragments: [Fragment]) -> Bool {
+  @matches_backups(fragments) and has_no_tied_rows(fragments)
+}
+
+// Whether it's a candidate, and nothing is missing where the trail is declared complete.
 pub spec fn History.fits(self, fragments: [Fragment], coverage: Coverage) -> Bool {
-  @matches_backups(fragments) and every time: Int {
+  @is_candidate(fragments) and every time: Int {
     if coverage.has(time) { @is_recorded(fragments, time) }
   }
 }
@@ -70,6 +86,14 @@ pub proof fn stays_while_quiet(history: History, fragments: [Fragment], after: I
 pub proof fn listing_is_ignored(history: History, given: [Fragment], listed: [Fragment]) {
   require is_permutation(listed, given)
   claim if history.matches_backups(given) { history.matches_backups(listed) }
+  claim if has_no_tied_rows(given) { has_no_tied_rows(listed) } by {
+    prove every time: Int {
+      entries_at(given, time).size == entries_at(listed, time).size
+    } by {
+      permutation_filter(listed, given, fragment => is_entry_at(fragment, time))
+    }
+  }
+
   claim every time: Int {
     if history.is_recorded(given, time) { history.is_recorded(listed, time) }
   } by {

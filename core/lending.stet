@@ -23,7 +23,6 @@ pub fn work_out(
   coverage_of: fn(Field) -> Coverage,
   search_limit: Size,
 ) -> Map<Field, Borrowed> {
-  for edit trail in given { steps.sort(edit trail.fragments) }
   trails = Frozen.of(given)
   var lending = Lending { parties: Map(), meetings: meetings_of(trails.value) }
   var times = Map<Int, Set<Int>>()

@@ -5,6 +5,7 @@ import ./facts { Fact, Fragment, Value }
 import ./partial { Outcome }
 import ./possible { Possible }
 import ./precedence { Precedence }
+import ./replay { Replay }
 import ./search { Budget, OverBudget }
 import ./steps { Caveat }
 import ./ties { Order }
@@ -79,20 +80,45 @@ pub fn Lineup.caveat(self) -> Caveat {
 
 pub fn Lineup.is_whole(self) -> Bool { @stages.all(stage => stage is :lone(_)) }
 
+// Whether each stage is a lone entry that leads from one of these values to the next.
+spec fn is_replayed(values: [Value], stages: [Stage], entries: [Fragment]) -> Bool {
+  values.size == stages.size + 1
+    and every index, stage in stages { stage.leads(values[index], values[index + 1], entries) }
+}
+
+spec fn Stage.leads(self, before: Value, after: Value, entries: [Fragment]) -> Bool {
+  self is :lone(position)
+    and entries.get(position) is some(entry)
+    and replay.follows(entry.fact, before, after)
+}
+
 // Returns what the stages do in turn, and whether that's exact.
 fn effect_of(stages: [Stage], entries: [Fragment], search_limit: Size) -> (Effect, Bool) {
+  // If the entries are wholly in order, nothing that they can do in that order is left out.
+  claim every values: List<Value> {
+    if is_replayed(values, stages, entries) { result.0.allows(values[0], values[stages.size]) }
+  }
+
   var is_searched = stages.all(stage => stage is not :several(cluster) or cluster.is_searched)
 
   // Amounts are added up first, so that many routes don't each meet many amounts.
   var whole = Effect.unchanged, amounts = Effect.unchanged
-  for stage in stages {
+  for index, stage in stages {
+    invariant every values: List<Value> {
+      if is_replayed(values, stages, entries) {
+        any middle: Value {
+          whole.allows(values[0], middle) and amounts.allows(middle, values[index])
+        }
+      }
+    }
+
     var next = stage.effect(entries)
     if next is :shift(_) {
       amounts = amounts.then(next)
       continue
     }
 
-    if is_too_costly(whole, next, search_limit) {
+    if stage is :several(_) and is_too_costly(whole, next, search_limit) {
       next = steps.rough_effect(stage.entries(entries).map(entry => entry.fact))
       is_searched = false
     }
@@ -124,6 +150,19 @@ pub fn Stage.entries(self, tie: [Fragment]) -> List<Fragment> {
 }
 
 pub fn Stage.effect(self, entries: [Fragment]) -> Effect {
+  claim every before: Value {
+    every after: Value {
+      if @leads(before, after, entries) { result.allows(before, after) }
+    }
+  } by {
+    if self is :lone(position) {
+      spec order = Replay { entries: [entries[position].fact], values: [before, after] }
+      prove order.is_of([entries[position].fact])
+        and order.first() == before
+        and order.last() == after
+    }
+  }
+
   match self {
     :lone(position) => steps.tie_effect([entries[position].fact], 0).0
     :several(cluster) => cluster.effect

@@ -32,7 +32,7 @@ pub spec fn is_recorded(past: History, fragments: [Fragment], step: Step) -> Boo
 }
 
 pub proof fn break_has_change_missing(past: History, fragments: [Fragment], row: [Step], run: Run) {
-  require steps.is_row(row, fragments), run.is_broken(row), past.matches_backups(fragments)
+  require steps.is_row(row, fragments), run.is_broken(row), past.is_candidate(fragments)
   claim any index in run.start..run.end { not is_recorded(past, fragments, row[index]) }
 
   if every index in run.start..run.end { is_recorded(past, fragments, row[index]) } {
@@ -57,7 +57,7 @@ proof fn neighbor_is_bounded(past: History, fragments: [Fragment], neighbor: Ste
   require neighbor.is_in(fragments),
     step.is_in(fragments),
     neighbor.precedes(step) or step.precedes(neighbor)
-  require past.matches_backups(fragments), is_recorded(past, fragments, step)
+  require past.is_candidate(fragments), is_recorded(past, fragments, step)
   claim neighbor.is_bounded(past)
 
   if neighbor.kind != :lull { steps.step_allows_history(neighbor, fragments, past) }

@@ -8,7 +8,7 @@ proof fn run_has_change_missing(fragments: [Fragment], row: [Step], run: Run) {
 
   spec span = Span { first: row[run.start].span.first, last: row[run.end - 1].span.last }
   claim every past: History {
-    if past.matches_backups(fragments) { not past.is_recorded_during(fragments, span) }
+    if past.is_candidate(fragments) { not past.is_recorded_during(fragments, span) }
   }
 
   prove every index in run.start..run.end {
@@ -19,7 +19,7 @@ proof fn run_has_change_missing(fragments: [Fragment], row: [Step], run: Run) {
 
   prove every past: History {
     every inner: Run {
-      if past.matches_backups(fragments) and run.contains(inner) and inner.is_broken(row) {
+      if past.is_candidate(fragments) and run.contains(inner) and inner.is_broken(row) {
         not past.is_recorded_during(fragments, span)
       }
     }

@@ -74,11 +74,16 @@ pub spec fn Step.is_made_of(self, group: [Fragment]) -> Bool {
         })
         and (@caveat != :disputed or states_two_values(facts))
     } else {
-      @effect.allows_all(facts) and @caveat != :disputed and every order: Replay {
-        if order.is_of(facts) {
-          @bounds.before.has(order.first()) and @bounds.after.has(order.last())
+      @caveat != :disputed
+        and if @lineup is none {
+          @effect.allows_all(facts) and every order: Replay {
+            if order.is_of(facts) {
+              @bounds.before.has(order.first()) and @bounds.after.has(order.last())
+            }
+          }
+        } else {
+          group.size > 1 and any entry in group { entry.source != :single }
         }
-      }
     }
 }
 
@@ -161,7 +166,7 @@ pub spec fn Step.allows(self, past: History) -> Bool {
 }
 
 pub proof fn step_allows_history(step: Step, fragments: [Fragment], past: History) {
-  require step.is_in(fragments), past.matches_backups(fragments)
+  require step.is_in(fragments), past.is_candidate(fragments)
   require step.kind == :held or past.is_recorded_during(fragments, step.span)
   claim step.allows(past)
 
@@ -179,6 +184,7 @@ pub proof fn group_is_entries(step: Step, fragments: [Fragment]) {
   spec group = fragments[step.start..step.end]
   claim fragments.filter(fragment => history.is_entry_at(fragment, time)) == group
   claim history.entries_at(fragments, time) == group.map(fragment => fragment.fact)
+  claim step.lineup is none or not history.has_no_tied_rows(fragments)
 
   prove fragments[..step.start].filter(fragment => history.is_entry_at(fragment, time)).size == 0
   prove fragments[step.end..].filter(fragment => history.is_entry_at(fragment, time)).size == 0

@@ -61,7 +61,7 @@ proof fn listing_changes_no_finding(
 
   prove every gap in findings.gaps {
     every past: History {
-      if past.matches_backups(given) { gaps.is_true_of(gap, past, given, coverage) }
+      if past.is_candidate(given) { gaps.is_true_of(gap, past, given, coverage) }
     }
   } by {
     history.listing_is_ignored(past, given, listed)
