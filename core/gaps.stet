@@ -287,11 +287,6 @@ fn gap_of(
   }
 
   proof run_has_change_missing(fragments, row, run)
-  prove every time in first.span.first..=last.span.last {
-    is_contradiction
-      or coverage.has(time)
-      or any place in look_in { place.from.micros() <= time <= place.to.micros() }
-  }
 
   Gap {
     field,

@@ -154,13 +154,6 @@ pub fn Stage.effect(self, entries: [Fragment]) -> Effect {
     every after: Value {
       if @leads(before, after, entries) { result.allows(before, after) }
     }
-  } by {
-    if self is :lone(position) {
-      spec order = Replay { entries: [entries[position].fact], values: [before, after] }
-      prove order.is_of([entries[position].fact])
-        and order.first() == before
-        and order.last() == after
-    }
   }
 
   match self {

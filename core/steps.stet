@@ -99,9 +99,6 @@ pub fn lay_out(fragments: [Fragment], search_limit: Size, lineups: Lineups = Map
 
   prove if is_in_order(fragments) and steps.size > 0 {
     every fragment in fragments { fragment.at.micros() <= since }
-  } by {
-    spec latest = steps[steps.size - 1]
-    prove latest.is_in(fragments)
   }
 
   span = Span { first: quiet_from, last: Int.max_value() }

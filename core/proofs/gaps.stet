@@ -111,10 +111,7 @@ proof fn has_own_step(fragments: [Fragment], row: [Step], position: Int) {
 
   steps.fragment_has_step(row, fragments, position, row.size - 1)
   spec step = row[index]
-  spec rank = steps.rank(fragments[position])
   prove step.is_in(fragments)
-  prove every at, other in fragments { at == position or steps.rank(other) != rank }
-  prove steps.rank(fragments[step.start]) == rank and steps.rank(fragments[step.end - 1]) == rank
 }
 
 proof fn is_mismatch(fragments: [Fragment], row: [Step], first: Int, last: Int) {
