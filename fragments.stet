@@ -10,10 +10,10 @@ import ./core/answers
 import ./core/coverage { Coverage, Layer, Span }
 import ./core/facts
 import ./core/gaps
-import ./core/grounds { Trail }
+import ./core/grounds
 import ./core/history { History }
 import ./core/lending
-import ./core/party { Borrowed }
+import ./core/party { Borrowed, Trail }
 import ./core/ties
 import ./core/timeline { Findings, Timeline }
 
@@ -430,6 +430,13 @@ pub fn Past.value_at(self, field: Field, at: Moment) -> Answer {
   timeline = @timelines.get(field)
     else return Answer { verdict: :unknown(:out_of_reach), evidence: [] }
   timeline.value_at(at)
+}
+
+// Returns the fragments of an excerpt that one of this past's answers, gaps or ties cites.
+pub fn Past.fragments_in(self, excerpt: Excerpt) -> [Fragment] {
+  from self
+
+  @timelines[excerpt.field].fragments[excerpt.start..excerpt.end]
 }
 
 // Answers for each field of a record that there's evidence about, in order of their names.

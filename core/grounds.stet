@@ -2,19 +2,10 @@
 //
 // One order can rest on a million earlier ones, so evidence is kept by position, and never copied.
 
-import ./facts { Field, Fragment }
-import ./steps
+import ./facts { Field }
 
-// One field's fragments, in order.
-pub type Trail { pub readonly field: Field, pub readonly fragments: List<Fragment> }
-  claim steps.is_in_order(@fragments)
-
-pub fn Trail.new(take field: Field, take fragments: List<Fragment>) -> Trail {
-  steps.sort(edit fragments)
-  Trail { field, fragments }
-}
-
-// The fragments in `start..end` of one of a record's trails.
+// The fragments in `start..end` of one field's trail, which is given by the field's index in
+// its record.
 data Part { trail: Int, start: Size, end: Size }
 
 // There's at most one part of each trail, since a declaration would deny any entry that's skipped.
@@ -38,36 +29,24 @@ pub fn Grounds.add(edit self, other: Grounds) {
   }
 }
 
-// Some of one field's fragments, in order of time.
-pub type Excerpt { trails: Frozen<List<Trail>>, part: Part }
-
-pub fn Excerpt.field(self) -> read Field { @trails.value[@part.trail].field }
-
-pub fn Excerpt.fragments(self) -> [Fragment] {
-  @trails.value[@part.trail].fragments[@part.start..@part.end]
-}
-
-pub Excerpt is Equal {
-  fn equals(self, other: Excerpt) -> Bool {
-    @field() == other.field() and @fragments() == other.fragments()
-  }
-}
+// Those in `start..end` of one field's fragments, in order of time.
+pub data Excerpt { field: Field, start: Size, end: Size }
 
 // What one field's ties have borrowed. `starts` has the position of each tie that can borrow.
 //
 // `tree` is a segment tree: its second half has each tie's grounds, and item n joins 2n and 2n + 1.
 // `for_order_only` has those of ties whose order changes no value, by their positions.
 pub type Debts {
-  trails: Frozen<List<Trail>>,
+  fields: Frozen<List<Field>>,
   trail: Int,
   starts: List<Size>,
   tree: List<Grounds>,
   for_order_only: Map<Size, Grounds>,
 }
 
-pub fn Debts.new(take trails: Frozen<List<Trail>>, trail: Int, take starts: List<Size>) -> Debts {
+pub fn Debts.new(take fields: Frozen<List<Field>>, trail: Int, take starts: List<Size>) -> Debts {
   tree = List.filled(2 * starts.size, Grounds())
-  Debts { trails, trail, starts, tree, for_order_only: Map() }
+  Debts { fields, trail, starts, tree, for_order_only: Map() }
 }
 
 pub fn Debts.add(edit self, start: Size, grounds: Grounds) {
@@ -82,7 +61,7 @@ pub fn Debts.add_for_order(edit self, start: Size, take grounds: Grounds) {
   @for_order_only[start] = grounds
 }
 
-pub fn Debts.clear(edit self) { self = Debts(@trails, @trail, @starts) }
+pub fn Debts.clear(edit self) { self = Debts(@fields, @trail, @starts) }
 
 fn Debts.leaf_from(self, position: Size) -> Int {
   @starts.size + @starts.partition_point(start => start < position)
@@ -142,5 +121,5 @@ fn Debts.excerpts(self, grounds: Grounds, start: Size, end: Size) -> List<Excerp
     if part.end > end { parts.push(Part { ..part, start: end }) }
   }
 
-  parts.map(part => Excerpt { trails: @trails, part })
+  parts.map(part => Excerpt { field: @fields.value[part.trail], start: part.start, end: part.end })
 }

@@ -6,9 +6,8 @@
 
 import ./coverage { Coverage }
 import ./facts { Field, Fragment }
-import ./grounds { Trail }
 import ./loans { Loans }
-import ./party { Borrowed, Party }
+import ./party { Borrowed, Party, Trail }
 import ./shaken
 import ./steps
 
@@ -19,20 +18,21 @@ type Lending { parties: Map<Int, Party>, meetings: Map<Int, Meeting> }
 
 // Takes all of a record's fields, and returns what each borrows, if it shares rows with another.
 pub fn work_out(
-  take given: List<Trail>,
+  take trails: List<Trail>,
   coverage_of: fn(Field) -> Coverage,
   search_limit: Size,
 ) -> Map<Field, Borrowed> {
-  trails = Frozen.of(given)
-  var lending = Lending { parties: Map(), meetings: meetings_of(trails.value) }
+  fields = Frozen.of(trails.map(trail => trail.field))
+  var lending = Lending { parties: Map(), meetings: meetings_of(trails) }
   var times = Map<Int, Set<Int>>()
   for time, meeting in lending.meetings {
     for index in meeting.parties { times.get_or_insert(index, Set()).add(time) }
   }
 
-  for index, linked in times {
-    covered = coverage_of(trails.value[index].field)
-    lending.parties[index] = Party(trails, index, linked, covered, search_limit)
+  for index, trail in take trails {
+    linked = times.get(index) else continue
+    covered = coverage_of(trail.field)
+    lending.parties[index] = Party(trail, fields, index, linked, covered, search_limit)
   }
 
   lending.lend()
@@ -44,7 +44,7 @@ pub fn work_out(
   var in_doubt = shaken.find(lending.parties.map((_, each) => each.exposed_ties()).join([]))
   var borrowed = Map<Field, Borrowed>()
   for index, each in take lending.parties {
-    borrowed[trails.value[index].field] = each.borrowed(in_doubt.swap_remove(index) else [])
+    borrowed[fields.value[index]] = each.borrowed(in_doubt.swap_remove(index) else [])
   }
 
   borrowed

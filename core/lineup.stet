@@ -34,6 +34,7 @@ pub type Lineups = Map<Int, Frozen<Lineup>>
 
 // Adds a lineup for each other tie that has two different numbers. The fragments are in order.
 pub fn with_numbered(take lineups: Lineups, fragments: [Fragment], search_limit: Size) -> Lineups {
+  if fragments.all(fragment => fragment.source is not :numbered_row(_)) { return lineups }
   for tie in fragments.chunks_by(steps.place) {
     numbered = tie.first_where(entry => entry.source is :numbered_row(_)) else continue
     if lineups.has(numbered.at.micros()) { continue }

@@ -4,8 +4,8 @@
 import ./chain
 import ./coverage { Coverage }
 import ./effect { Route }
-import ./facts { Fragment }
-import ./grounds { Debts, Grounds, Trail }
+import ./facts { Field, Fragment }
+import ./grounds { Debts, Grounds }
 import ./lineup { Lineup, Lineups }
 import ./loans { Loan }
 import ./precedence { Precedence, Row }
@@ -14,6 +14,15 @@ import ./steps { Step }
 import ./survey { Survey }
 import ./ties { Order }
 import ./undecided
+
+// One field's fragments, in order.
+pub type Trail { pub readonly field: Field, pub readonly fragments: List<Fragment> }
+  claim steps.is_in_order(@fragments)
+
+pub fn Trail.new(take field: Field, take fragments: List<Fragment>) -> Trail {
+  steps.sort(edit fragments)
+  Trail { field, fragments }
+}
 
 // What a field's timeline takes from lending. `unheard` has the timestamps of the ties that weren't
 // allowed to lend, because an undecided tie put them in doubt.
@@ -49,7 +58,7 @@ type Silence = in_doubt | unsettled
 // A loan changes the survey's steps and its reading, but not its breaks or what it trusts.
 // `lineups` has those that the survey starts from.
 pub type Party {
-  trails: Frozen<List<Trail>>,
+  own: Trail,
   trail: Int,
   coverage: Coverage,
   search_limit: Size,
@@ -59,15 +68,17 @@ pub type Party {
   debts: Debts,
 }
 
-// `times` has the timestamps of the ties that share rows with another field's.
+// `trail` is this field's index among the record's `fields`. `times` has the timestamps of the ties
+// that share rows with another field's.
 pub fn Party.new(
-  trails: Frozen<List<Trail>>,
+  take own: Trail,
+  fields: Frozen<List<Field>>,
   trail: Int,
   times: Set<Int>,
   take coverage: Coverage,
   search_limit: Size,
 ) -> Party {
-  fragments = trails.value[trail].fragments
+  fragments = own.fragments
   put_off = if search_limit > 0 { without_searching(fragments, times) } else { Lineups() }
   lineups = lineup.with_numbered(put_off, fragments, search_limit)
   found = Survey.of(fragments, coverage, search_limit, lineups)
@@ -78,8 +89,8 @@ pub fn Party.new(
     }
   }
 
-  debts = Debts(trails, trail, links.map((_, link) => found.row[link.step].start))
-  Party { trails, trail, coverage, search_limit, lineups, survey: found, links, debts }
+  debts = Debts(fields, trail, links.map((_, link) => found.row[link.step].start))
+  Party { own, trail, coverage, search_limit, lineups, survey: found, links, debts }
 }
 
 // Returns a rough lineup for each of these ties that mixes amounts with other entries.
@@ -118,7 +129,7 @@ pub fn Party.borrowed(take self, take in_doubt: List<Shaken>) -> Borrowed {
 
 pub fn Party.times(self) -> List<Int> { @links.keys() }
 
-fn Party.fragments(self) -> [Fragment] { @trails.value[@trail].fragments }
+fn Party.fragments(self) -> [Fragment] { @own.fragments }
 
 fn Party.step_at(self, time: Int) -> read Step { @survey.row[@links[time].step] }
 

@@ -33,7 +33,7 @@ data Lull {
 data Clash { moments: Span, forward: Possible, backward: Possible, start: Size, end: Size }
 
 pub type Timeline {
-  fragments: List<Fragment>,
+  pub readonly fragments: List<Fragment>,
   coverage: Coverage,
   lulls: List<Lull>,
   clashes: List<Clash>,

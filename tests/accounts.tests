@@ -54,8 +54,8 @@ pub fn orders_of(past: Past, field: Field) -> List<Order> {
   past.ties.filter(tie => tie.field == field).map(tie => tie.order)
 }
 
-pub fn listed(excerpts: [Excerpt]) -> List<Text> {
+pub fn listed(past: Past, excerpts: [Excerpt]) -> List<Text> {
   excerpts.map(
-    each => "{each.field().name}: " + each.fragments().map(fragment => fragment.id).join(" ")
+    each => "{each.field.name}: " + past.fragments_in(each).map(fragment => fragment.id).join(" ")
   )
 }

@@ -21,9 +21,9 @@ fn round_trip() -> List<Row> {
 test "the balances put the statuses in order, and are cited" {
   past = account(late_and_held()).reconstruct(each(0, fragments.default_search_limit))
   expect past.ties.map(tie => tie.order) == [b_then_a, b_then_a]
-  expect past.ties.map(tie => listed(tie.ordered_by)) == [[], ["balance: a b"]]
+  expect past.ties.map(tie => listed(past, tie.ordered_by)) == [[], ["balance: a b"]]
   answer = past.value_at(status, at(3))
-  expect answer.verdict == known_as("late") and listed(answer.ordered_by) == ["balance: a b"]
+  expect answer.verdict == known_as("late") and listed(past, answer.ordered_by) == ["balance: a b"]
   expect past.value_at(balance, at(3)).ordered_by.is_empty()
 }
 
@@ -59,7 +59,8 @@ test "a lent order settles a later tie, which lends in turn" {
   expect orders_of(past, branch) == [:settled(["d", "c"])]
   expect on_day(past, status, 4) == known_as("late")
     and on_day(past, branch, 4) == known_as("north")
-  expect listed(past.value_at(branch, at(4)).ordered_by) == ["balance: a b", "status: a b c d"]
+  expect listed(past, past.value_at(branch, at(4)).ordered_by)
+    == ["balance: a b", "status: a b c d"]
 }
 
 test "a lent order settles an earlier tie, which lends in turn" {
@@ -82,7 +83,7 @@ test "a lent order can show a gap" {
   [gap] = past.gaps else panic("there's one gap")
   expect gap.field == status and gap.stretch == Stretch { from: at(3), to: at(5) }
   expect gap.before == :text("late") and gap.after == :text("held") and not gap.is_contradiction
-  expect listed(gap.ordered_by) == ["balance: a b"]
+  expect listed(past, gap.ordered_by) == ["balance: a b"]
 }
 
 test "two fields that settle opposite orders are both contradicted" {
@@ -104,7 +105,7 @@ test "two fields that settle opposite orders are both contradicted" {
     == [(balance, true), (status, true)]
   expect on_day(past, balance, 1) == known(100) and on_day(past, status, 1) == known_as("open")
   expect on_day(past, branch, 3) == :unknown(:depends_on_order([:text("north"), :text("south")]))
-  expect listed(past.value_at(balance, at(3)).ordered_by) == ["status: a b"]
+  expect listed(past, past.value_at(balance, at(3)).ordered_by) == ["status: a b"]
 }
 
 test "an order is opposed even by one that takes longer to settle" {
@@ -126,7 +127,8 @@ test "a tie that can't follow a lent order is contradicted" {
   expect on_day(past, status, each(3, 4)) is :contradicted(_)
   [gap] = past.gaps else panic("there's one gap")
   expect gap.is_contradiction and gap.before == :text("shut") and gap.after == :text("held")
-  expect listed(past.ties[1].ordered_by) == ["balance: a b c", "status: backup", "status: today"]
+  expect listed(past, past.ties[1].ordered_by)
+    == ["balance: a b c", "status: backup", "status: today"]
 }
 
 test "orders chain together through a row that the field isn't in" {
@@ -137,7 +139,7 @@ test "orders chain together through a row that the field isn't in" {
   ]).reconstruct(0)
   answer = past.value_at(branch, at(3))
   expect answer.verdict == known_as("south")
-  expect listed(answer.ordered_by) == ["balance: a b", "status: b c"]
+  expect listed(past, answer.ordered_by) == ["balance: a b", "status: b c"]
 }
 
 test "a sum doesn't cite the order of its amounts, though their tie does" {
@@ -145,7 +147,7 @@ test "a sum doesn't cite the order of its amounts, though their tie does" {
     row("a", [("balance", :added(1)), ("status", went("held", "late"))]),
     row("b", [("balance", :added(2)), ("status", went("open", "held"))]),
   ]).reconstruct()
-  expect past.ties[0].order == b_then_a and listed(past.ties[0].ordered_by) == ["status: a b"]
+  expect past.ties[0].order == b_then_a and listed(past, past.ties[0].ordered_by) == ["status: a b"]
   expect past.value_at(balance, at(3)).ordered_by.is_empty()
 }
 
@@ -156,9 +158,10 @@ test "a value isn't known while another field's undecided tie may oppose its ord
   ])
   expect on_day(evidence.reconstruct(), status, 3) is :contradicted(_)
 
-  answer = evidence.reconstruct(0).value_at(status, at(3))
+  past = evidence.reconstruct(0)
+  answer = past.value_at(status, at(3))
   expect answer.verdict == :unknown(:if_consistent(:text("late")))
-  expect listed(answer.ordered_by) == ["balance: a b"]
+  expect listed(past, answer.ordered_by) == ["balance: a b"]
 }
 
 test "a tie lends nothing while its neighbor is undecided" {
@@ -178,7 +181,7 @@ test "a lent order cites the earlier value that settled it" {
   ]).reconstruct()
   answer = past.value_at(branch, at(3))
   expect answer.verdict == known_as("south")
-    and listed(answer.ordered_by) == ["status: backup a b c"]
+    and listed(past, answer.ordered_by) == ["status: backup a b c"]
 }
 
 test "a tie that's lent its whole order isn't searched, whatever the limit" {
@@ -193,4 +196,10 @@ test "a tie that's lent its whole order isn't searched, whatever the limit" {
   past = account(rows).reconstruct(each(0, 1 << 50))
   expect orders_of(past, balance) == [:settled(rows.map(each => each.id))]
   expect on_day(past, balance, 3) == known(total)
+}
+
+test "findings that cite another field can still be printed, and kept in a set" {
+  past = account(late_and_held()).reconstruct()
+  expect "{past.value_at(status, at(3))}".contains("account.balance")
+  expect Set.of(past.ties).size == 2 and Set.of(past.gaps).is_empty()
 }

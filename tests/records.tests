@@ -141,12 +141,12 @@ pub fn Record.index_of(self, field: Field) -> Int {
 }
 
 // The same declarations, with nothing but what an answer about one field cites.
-pub fn Record.cited_by(self, field: Int, answer: Answer) -> Record {
+pub fn Record.cited_by(self, past: Past, field: Int, answer: Answer) -> Record {
   var cited = copy self
   for edit world in cited.worlds { world.fragments.clear() }
   cited.worlds[field].fragments.extend(answer.evidence)
   for each in answer.ordered_by {
-    cited.worlds[@index_of(each.field())].fragments.extend(each.fragments())
+    cited.worlds[@index_of(each.field)].fragments.extend(past.fragments_in(each))
   }
 
   cited

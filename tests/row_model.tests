@@ -111,7 +111,7 @@ test "a known value or a contradiction can be worked out again from what it cite
       for tick in -1..ticks {
         answer = past.value_at(field, moment(tick))
         if answer.verdict is :unknown(_) { continue }
-        again = record.cited_by(index, answer).past()
+        again = record.cited_by(past, index, answer).past()
         if answer.verdict is :known(_) {
           expect again.value_at(field, moment(tick)).verdict == answer.verdict
         } else {
@@ -135,7 +135,7 @@ fn findings(past: Past, name: Str, rename: fn(Str) -> Text) -> List<Text> {
   var lines = List<Text>()
   for tick in -1..ticks {
     answer = past.value_at(field, moment(tick))
-    cited = answer.ordered_by.map(each => (rename(each.field().name), each.fragments().size))
+    cited = answer.ordered_by.map(each => (rename(each.field.name), past.fragments_in(each).size))
     lines.push("{answer.verdict} {answer.evidence.size} {cited.sorted()}")
   }
 
