@@ -63,6 +63,8 @@
   that doesn't connect. Two that only share a stated value at their ends stay apart.
 - Where a tie or a dispute leaves a gap's side open, its stretch reaches out to the nearest settled
   value, if that gives it an exact amount and takes in no other gap. Otherwise it's `:ambiguous`.
+- A gap among ordered rows runs from the stated value before its first loss to the one after its last.
+  Its amount is 0 if the field's entries add up, and only their order is opposed.
 - Two identical entries in a tie make its order ambiguous, since their ids could be swapped.
 - A backup that leaves a field out says nothing about it.
 - Numbers and lent orders chain together, even through rows that a field isn't in. If three or more

@@ -81,7 +81,7 @@ Time is counted in microseconds, so let stretches that are meant to join share a
 | `:known(value)` | It follows across stretches declared complete. | What it follows from |
 | `:unknown(:out_of_reach)` | No stated value reaches this moment. | The nearest on each side |
 | `:unknown(:depends_on_order(values))` | It's one of these, by the order of a tie. | The same |
-| `:unknown(:if_consistent(value))` | It's this if all the field's evidence and declarations are true, but a tie nearby had too many orders to tell whether it connects. | Enough to work it out, and that tie |
+| `:unknown(:if_consistent(value))` | It's this if all the record's evidence and declarations are true, but a tie had too many orders to tell whether it connects, or agrees with the other fields. | Enough to work it out, and that tie |
 | `:unknown(:search_limit_reached)` | There's such a tie, and no single value follows without searching it. | The nearest on each side, and that tie |
 | `:contradicted(conflict)` | The evidence can't all be true. `conflict.forward` and `conflict.backward` are what each direction comes to. | What conflicts |
 
@@ -99,12 +99,87 @@ These lists say what's missing or in doubt, and each item prints as a line of te
   `:ambiguous`, `:none_fits` or `:search_limit_reached`.
 - **`past.disputes`** has backups of the same moment that disagree.
 
+## Whole audit rows
+
+`evidence.add_row(id, at, record, entries)` adds a row that changed several of a record's fields at
+once. It may have a `sequence` number, which is any Int. This is demo/rows.stet:
+
+```stet
+import audit/fragments { Evidence, Fact, Field }
+
+fn day(number: Int) -> Moment { Moment.epoch() + 24h * number }
+
+fn entries(before: Int, after: Int, status: Str) -> List<(Text, Fact)> {
+  [("balance", :changed(:number(before), :number(after))), ("status", :set(:text(status)))]
+}
+
+fn main() {
+  var evidence = Evidence()
+
+  // The balances put these two rows in order, and sequence numbers the next two.
+  evidence.add_row("a", day(3), "account 7", entries(110, 120, "late"))
+  evidence.add_row("b", day(3), "account 7", entries(100, 110, "held"))
+  evidence.add_row("c", day(4), "account 7", entries(120, 120, "open"), sequence: 19)
+  evidence.add_row("d", day(4), "account 7", entries(120, 120, "shut"), sequence: 12)
+  evidence.declare_complete(day(1), day(5))
+
+  past = evidence.reconstruct()
+  status = Field { record: "account 7", name: "status" }
+  for number in [3, 4] {
+    answer = past.value_at(status, day(number))
+    Console.print("day {number}: {answer.verdict}")
+    for fragment in answer.evidence { Console.print("  status, {fragment}") }
+    for excerpt in answer.ordered_by {
+      for fragment in past.fragments_in(excerpt) {
+        Console.print("  {excerpt.field.name}, {fragment}")
+      }
+    }
+  }
+}
+```
+
+```text
+day 3: known to be "late"
+  status, a: was set to "late" at 1970-01-04T00:00:00.000Z
+  status, b: was set to "held" at 1970-01-04T00:00:00.000Z
+  balance, a: changed from 110 to 120 at 1970-01-04T00:00:00.000Z
+  balance, b: changed from 100 to 110 at 1970-01-04T00:00:00.000Z
+day 4: known to be "open"
+  status, c: was set to "open" at 1970-01-05T00:00:00.000Z, number 19
+  status, d: was set to "shut" at 1970-01-05T00:00:00.000Z, number 12
+```
+
+A row is refused, and nothing is stored, if it's empty, names a field twice, has a `:held`, repeats
+the id of a row of that record, or has an entry that `add` would refuse.
+
+A record's rows that share a timestamp happened in one order, the same in all its fields. Entries
+given by `add` aren't linked, even if they share ids.
+
+- **Numbers.** A lower number comes first. Equal numbers say nothing of each other, and unnumbered
+  rows and single entries may fall anywhere. Numbers say nothing across timestamps or records, and
+  nothing about what's missing. Like stated values, they're believed before declarations.
+- **Lending.** Where one field's tie is `:settled`, its rows have that order in the record's other
+  fields. That may settle further ties, earlier or later, which lend in turn. No other tie lends, so
+  **an order that only shows by searching several fields together isn't found.**
+- **Conflicts.** Where two fields settle opposite orders, both ties are `:none_fits` and
+  contradicted, and neither order is used. So is a complete tie that can't follow what it's lent.
+- **A gap that rests on a lent order supposes that the lending fields' evidence and declarations
+  are true.** Such a gap has something in `ordered_by`.
+
+An answer, a gap or a tie that rests on a lent order cites in two parts. Its `evidence` or `entries`
+are all of its own field. Its `ordered_by` has the rest, which is whatever settled that order, as
+excerpts. Each has a `field`, and `past.fragments_in(excerpt)` returns its fragments. A fragment's
+`source` says whether it came from a row, and `fragment.sequence()` is its number, if it has one.
+
 ## Size and speed
 
 A million entries take a second or two and up to 1.5 GB to reconstruct, and then a question takes
 about a microsecond or less (bench/main.stet), unless its answer lists many values. Declarations of
 one scope are merged. Where a stretch is pieced together from different scopes in turn, each field
 has to cross every piece, so 5,000 pieces and 5,000 fields take a second.
+
+A million rows of two fields take 2 to 7 seconds and up to 2 GB if they're numbered, and 5 to 15
+seconds and about 3 GB if their order has to be lent.
 
 A tie that mixes `:added` with other entries has to be searched, which can take exponential time. So
 `reconstruct(search_limit: n)` bounds the work on each tie. The default is a few milliseconds, and is
@@ -126,13 +201,21 @@ is declared complete and isn't contradicted. A higher limit may make that value 
 the evidence can't all be true. Where no single value follows, as after a tie of a `:set` and some
 amounts, the answer is `:unknown(:search_limit_reached)`.
 
+A tie that numbers or lending put wholly in order needs no search, whatever its size and the limit.
+Where they only split it into parts, the limit applies to each part, and lending may search a tie
+more than once. A tie past the limit lends nothing, but a higher limit might find that it opposes
+another field's order. So the values that this could overturn are `:if_consistent` in those fields
+too, and have that tie in `ordered_by`.
+
 ## What's proved, and what's tested
 
 The proofs are about every *history* that a field's evidence allows: any values at all, so long as
 they match the backups, and the entries account for each microsecond that's declared complete.
 core/history.stet defines that, and the claims are on `Evidence.reconstruct` in fragments.stet.
 
-These are proved for calls that return, at every search limit:
+These are proved for calls that return, at every search limit. **Whatever is said of histories leaves
+out a field that has a row's entry in a tie.** It covers every other field, and the rest covers all
+evidence.
 
 - **A known value is the real one, and so is an `:if_consistent` one.** If `past.value_at` gives
   either, every such history has that value. If it depends on an order, the real value is among those
@@ -147,7 +230,10 @@ These are proved for calls that return, at every search limit:
   all of them in it. If it's given an order, no such history has another, and it's only `:settled`
   if its timestamp is declared complete.
 - **Evidence is kept as it's given.** `add` stores its fragment or changes nothing, and a
-  declaration covers exactly its stretch, for exactly the fields in its scope.
+  declaration covers exactly its stretch, for exactly the fields in its scope. `add_row` refuses a
+  row exactly for the reasons above, and then changes nothing. Otherwise it stores each entry.
+- Given a tie's entries wholly in order, what they're worked out to do leaves out nothing that they
+  can do in that order.
 - Given a moment's two sides, it's contradicted exactly when one is disputed or they share no value.
   Otherwise it's known exactly when they share just one.
 - Given a gap's two sides, it has an amount whenever each is one number and the entries between
@@ -155,6 +241,8 @@ These are proved for calls that return, at every search limit:
 
 The proofs stop there, and assume the claims of Stet's own libraries. These are only tested:
 
+- **The order of rows.** That's all that numbers and lending do, and so that a field with a row in a
+  tie gets real values and orders, no false gap and no false contradiction.
 - **A field whose evidence can't all be true.** No history fits it, so the claims about its values
   and its ties' orders say nothing. If its backups disagree, nor does "no gap is false". That it's
   called contradicted, where, and what's still known around it are all tested. An undecided tie may
@@ -166,8 +254,8 @@ The proofs stop there, and assume the claims of Stet's own libraries. These are 
   take in no other gap.
 - Which answers a tie beyond the search limit puts in doubt. Low limits are compared with a full
   search, on consistent and contradictory evidence alike.
-- The evidence that's cited, disputes, `record_at`, printing, and that no answer depends on ids or
-  on the order in which evidence is added.
+- The evidence that's cited, disputes, `record_at`, printing, and that no answer depends on ids, on
+  field names or on the order in which evidence is added.
 
 Small ties are compared with trying every order. The package as a whole is compared with slow models
 on over 100,000 random histories, of 6 to 60 ticks, some with many disputes, and some with several
@@ -175,3 +263,7 @@ fields under declarations of every scope. Gaps' amounts are compared with what w
 `:if_consistent` values with adding up by hand. Both sides of each contradiction are worked out again
 from the evidence that it cites, and test/scale.stet times awkward evidence against plain. Indexes
 and sums are checked at run time.
+
+Rows are tried on over 10,000 random records of two to four fields. Their answers are compared with
+what really happened, with a slow model that lists every order of the rows, with what the cited
+evidence gives alone, and with a full search.
