@@ -178,7 +178,7 @@ about a microsecond or less (bench/main.stet), unless its answer lists many valu
 one scope are merged. Where a stretch is pieced together from different scopes in turn, each field
 has to cross every piece, so 5,000 pieces and 5,000 fields take a second.
 
-A million rows of two fields take 2 to 7 seconds and up to 2 GB if they're numbered, and 5 to 15
+A million rows of two fields take 2 to 7 seconds and up to 2 GB if they're numbered, and 5 to 16
 seconds and about 3 GB if their order has to be lent.
 
 A tie that mixes `:added` with other entries has to be searched, which can take exponential time. So

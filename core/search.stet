@@ -149,8 +149,9 @@ fn next_states(states: Set<State>, kinds: [Fact], edit budget: Budget) -> Set<St
   next
 }
 
-// Returns none if the entry can't come next.
-pub fn advance(progress: Progress, entry: Fact) -> Progress? {
+// Returns none if the entry can't come next. A long search takes a third more work unless it's
+// inlined.
+pub inline fn advance(progress: Progress, entry: Fact) -> Progress? {
   claim every first: Value {
     every current: Value {
       every after: Value {
