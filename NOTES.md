@@ -1,11 +1,14 @@
 # Notes
 
 ## Open questions
-- **Is a value known if a higher search limit could set another field against it?** A tie that's past
-  the limit might settle an opposite order. Taken as no, by rule 7: it's `:if_consistent`. So beside
-  such a tie, unnumbered rows can leave a value in doubt that the same entries given singly don't.
-- **Is the lender contradicted too, if a field can't follow its order but settles none of its own?**
-  Taken as no: only the borrower's tie is `:none_fits`, and the order is still lent to other fields.
+- **Should a timestamp's last line have the moment's answer, even where that may not be the value
+  just after its entry?** Taken as no, since rules 1, 5, 7 and 10 outrank it. It does everywhere but:
+  - Where no one entry is found to come last. After 100, a tie of +5 and +7 has the lines "105 or 112"
+    and "107 or 112", both marked `:ambiguous`, though the moment is known to be 112.
+  - Where the timestamp isn't declared complete, so a lost change could follow the entry. If the
+    moment has a value, as from a backup, then a line whose entry doesn't state it is `:out_of_reach`.
+  - Where amounts were lent an order that a higher search limit could overturn. Their lines are
+    `:if_consistent`, though their sum is known.
 
 ## Rules that must always hold
 1. A value is called known only when it follows from the evidence across stretches declared complete.
@@ -33,6 +36,15 @@
 11. No field outranks another. Where two settle opposite orders, both ties are `:none_fits`, and no
     value is known on the strength of either order.
 12. A row that's refused stores nothing.
+13. A value isn't known if a higher search limit could set another field's order against it. It's
+    `:if_consistent`, even where the same entries given singly would leave it known.
+14. If a field can't follow a lent order, but settles none of its own, only its own tie is
+    `:none_fits`. The lender stands, and its order is still lent to other fields.
+15. Each entry in a statement's stretch has exactly one line, and nothing else has any.
+16. An entry's line is the same whichever stretch is asked for.
+
+Rules 3, 6 and 7 have one limit, which stays: a conflict that only shows by searching several fields
+together isn't found.
 
 ## Other rules that a user would notice
 - A backup includes the entries that share its timestamp. A caller who can't tell gives it as
@@ -72,5 +84,9 @@
 - A tie that's declared complete is `:none_fits` if its lent order doesn't connect with the values that
   reach it. Numbers are believed, so a numbered tie stays `:settled` if the loss is plainly outside it.
 - A tie that numbers or lending put wholly in order keeps that order beside an undecided tie.
+- An earlier line of a contradicted moment gives what each direction comes to just after its entry. If
+  its place is open, or the conflict doesn't reach it, it has the moment's own answer.
+- Backups that disagree contradict a tie's lines up to its first stated value, and every amount among
+  unordered entries that they reach, even if the moment is known.
 - Gaps, ties and disputes are listed by record, then field name, then time.
 - A text value prints as a JSON string. In an id or a field, a control character prints as U+FFFD.
