@@ -164,7 +164,7 @@ fn backward(steps: [Step], is_trusted: [Bool]) -> List<Carried> {
 
 // A step starts afresh if what leads up to it makes no difference. So does a dispute, since that
 // would otherwise have a side picked.
-fn carry_forward(step: Step, earlier: Carried) -> Carried {
+pub fn carry_forward(step: Step, earlier: Carried) -> Carried {
   values = step.effect.forward(earlier.values)
   if step.effect is :routes(_) {
     (alone, is_dispute) = (step.effect.forward(Possible.anything()), step.caveat == :disputed)
@@ -176,7 +176,7 @@ fn carry_forward(step: Step, earlier: Carried) -> Carried {
   Carried { values, origin: earlier.origin, is_disputed: earlier.is_disputed }
 }
 
-fn carry_backward(step: Step, later: Carried) -> Carried {
+pub fn carry_backward(step: Step, later: Carried) -> Carried {
   values = step.effect.backward(later.values)
   if step.effect is :routes(_) {
     (alone, is_dispute) = (step.effect.backward(Possible.anything()), step.caveat == :disputed)

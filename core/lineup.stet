@@ -19,7 +19,7 @@ pub data Lineup { stages: List<Stage>, effect: Effect, bounds: Route, is_searche
 pub type Stage = lone(Int) | several(Box<Cluster>)
 
 pub type Cluster {
-  positions: List<Int>,
+  pub readonly rule: Precedence,
   effect: Effect,
   bounds: Route,
   is_searched: Bool,
@@ -27,7 +27,7 @@ pub type Cluster {
 }
 
 // Which of a cluster's orders remain.
-type Orders = all | listed(List<Outcome>) | unlisted(Precedence)
+type Orders = all | listed(List<Outcome>) | unlisted
 
 // One field's lineups, by their timestamps.
 pub type Lineups = Map<Int, Frozen<Lineup>>
@@ -146,7 +146,7 @@ fn Stage.states_value(self, entries: [Fragment]) -> Bool {
 pub fn Stage.entries(self, tie: [Fragment]) -> List<Fragment> {
   match self {
     :lone(position) => [tie[position]]
-    :several(cluster) => cluster.positions.map(position => tie[position])
+    :several(cluster) => cluster.rule.positions.map(position => tie[position])
   }
 }
 
@@ -170,7 +170,7 @@ pub fn Stage.bounds(self, entries: [Fragment]) -> Route {
   }
 }
 
-fn Cluster.of(entries: [Fragment], rule: Precedence, search_limit: Size) -> Cluster {
+fn Cluster.of(entries: [Fragment], take rule: Precedence, search_limit: Size) -> Cluster {
   facts = rule.positions.map(position => entries[position].fact)
   (before, after) = (rule.latest_before(), rule.earliest_after())
   var openers = List<Fact>(), closers = List<Fact>()
@@ -194,13 +194,13 @@ fn Cluster.of(entries: [Fragment], rule: Precedence, search_limit: Size) -> Clus
   (effect, is_searched) = match orders {
     :listed(_) if facts.all(fact => fact is :set(_)) => (Effect.routes([bounds]), true)
     :listed(outcomes) => (Effect.routes(outcomes.map(outcome => outcome.route)), true)
-    :all | :unlisted(_) => {
+    :all | :unlisted => {
       (of_all, caveat) = steps.tie_effect(facts, search_limit)
       (of_all, caveat == :clear and orders is :all)
     }
   }
 
-  Cluster { positions: rule.positions, effect, bounds, is_searched, orders }
+  Cluster { rule, effect, bounds, is_searched, orders }
 }
 
 fn searched(entries: [Fragment], rule: Precedence, search_limit: Size) -> Orders {
@@ -221,7 +221,7 @@ fn matched(entries: [Fragment], rule: Precedence, search_limit: Size) -> Orders 
       :listed([Outcome { route, order }])
     }
     :none_fits => :listed([])
-    :ambiguous | :search_limit_reached => :unlisted(rule)
+    :ambiguous | :search_limit_reached => :unlisted
   }
 }
 
@@ -272,7 +272,7 @@ fn Cluster.order(self, entries: [Fragment], around: Route, search_limit: Size) -
   match @orders {
     :all => {
       ties.order_of(
-        @positions.map(position => entries[position]),
+        @rule.positions.map(position => entries[position]),
         around.before,
         around.after,
         search_limit,
@@ -286,11 +286,11 @@ fn Cluster.order(self, entries: [Fragment], around: Route, search_limit: Size) -
       match fitting {
         [] => :none_fits
         [Outcome { order: some(turns), .. }] =>
-          :settled(turns.map(turn => entries[@positions[turn]].id))
+          :settled(turns.map(turn => entries[@rule.positions[turn]].id))
         else => :ambiguous
       }
     }
-    :unlisted(_) => :search_limit_reached
+    :unlisted => :search_limit_reached
   }
 }
 
@@ -317,9 +317,9 @@ fn Cluster.connects(
   search_limit: Size,
 ) -> Bool {
   var budget = Budget { steps: search_limit }
-  facts = @positions.map(position => entries[position].fact)
-  :unlisted(rule) = @orders else return walk.connects(facts, first, last, edit budget)
-  kinds = partial.kinds_of(entries, rule, search_limit)
+  facts = @rule.positions.map(position => entries[position].fact)
+  if @orders is not :unlisted { return walk.connects(facts, first, last, edit budget) }
+  kinds = partial.kinds_of(entries, @rule, search_limit)
   walk.connects(facts, first, last, edit budget, kinds)
 }
 
