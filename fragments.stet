@@ -30,6 +30,9 @@ pub type Verdict = answers.Verdict
 pub type Doubt = answers.Doubt
 pub type Conflict = answers.Conflict
 
+pub type Line = timeline.Line
+pub type Place = timeline.Place
+
 pub type Gap = gaps.Gap
 pub type Missing = gaps.Missing
 pub type Tie = ties.Tie
@@ -432,7 +435,20 @@ pub fn Past.value_at(self, field: Field, at: Moment) -> Answer {
   timeline.value_at(at)
 }
 
-// Returns the fragments of an excerpt that one of this past's answers, gaps or ties cites.
+// Lists a field's entries from one moment to another, including both, with the value that each
+// left. They're in the order that they happened, as far as each line's `place` is settled.
+pub fn Past.statement(self, field: Field, from: Moment, to: Moment) -> List<Line> fails Refusal {
+  from self
+
+  stretch = Stretch { from, to }
+  if to < from { fail :ends_before_start(stretch) }
+  timeline = @timelines.get(field) else return []
+  start = @ties.partition_point(tie => tie.field < field)
+  end = @ties.partition_point(tie => tie.field <= field)
+  timeline.statement(stretch, @ties[start..end])
+}
+
+// Returns the fragments of an excerpt that one of this past's answers, lines, gaps or ties cites.
 pub fn Past.fragments_in(self, excerpt: Excerpt) -> [Fragment] {
   from self
 

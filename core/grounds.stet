@@ -61,6 +61,9 @@ pub fn Debts.add_for_order(edit self, start: Size, take grounds: Grounds) {
   @for_order_only[start] = grounds
 }
 
+// What the tie at `start` has borrowed, if its order changes no moment's value.
+pub fn Debts.only_for_order(self, start: Size) -> Grounds? { copy @for_order_only.get(start) }
+
 pub fn Debts.clear(edit self) { self = Debts(@fields, @trail, @starts) }
 
 fn Debts.leaf_from(self, position: Size) -> Int {
@@ -101,10 +104,10 @@ pub fn Debts.for_order(self, start: Size, end: Size, around: (Size, Size)) -> Li
   if found.parts.size == 1 { [] } else { @excerpts(found, start, end) }
 }
 
-// The same for a value that these other ties put in doubt.
-pub fn Debts.for_doubt(self, start: Size, end: Size, undecided: Grounds) -> List<Excerpt> {
+// The same for a value that rests on more, such as the other ties that put it in doubt.
+pub fn Debts.along_with(self, start: Size, end: Size, more: Grounds) -> List<Excerpt> {
   var found = @within(start, end)
-  found.add(undecided)
+  found.add(more)
   @excerpts(found, start, end)
 }
 

@@ -106,7 +106,7 @@ pub fn lay_out(fragments: [Fragment], search_limit: Size, lineups: Lineups = Map
   steps
 }
 
-fn end_of_group(fragments: [Fragment], start: Size) -> Size {
+pub fn end_of_group(fragments: [Fragment], start: Size) -> Size {
   require start < fragments.size
   claim start < result <= fragments.size
   claim every index in start..result { rank(fragments[index]) == rank(fragments[start]) }

@@ -1,22 +1,23 @@
 // One field's history, worked out once so that each question is a binary search.
 
-part proofs/timeline
+part statement, proofs/timeline
 
 import printf { replace_control_chars }
 import ./answers { Answer, Doubt, Verdict }
 import ./chain { Carried, Reading, Run }
 import ./coverage { Coverage, Span }
-import ./facts { Field, Fragment }
+import ./facts { Field, Fragment, Stretch }
 import ./gaps { Gap }
-import ./grounds { Debts }
+import ./grounds { Debts, Excerpt, Grounds }
 import ./history { History }
-import ./lineup
+import ./lineup { Lineups }
 import ./party { Borrowed }
 import ./possible { Possible }
+import ./running { Sides, Turn }
 import ./shaken { Shaken }
 import ./steps { Step }
 import ./survey { Survey }
-import ./ties { Tie }
+import ./ties { Order, Tie }
 import ./undecided { Undecided }
 
 // `earlier` is the value at the lull's start, `later` is the value at its end, and `position`
@@ -27,10 +28,19 @@ data Lull {
   position: Size,
   earlier: Carried,
   later: Carried,
+  is_trusted: Bool,
 }
 
-// Moments that are declared complete, where the fragments in `start..end` fail to connect.
-data Clash { moments: Span, forward: Possible, backward: Possible, start: Size, end: Size }
+// Moments that are declared complete, where the fragments in `start..end` fail to connect. The
+// values are those after the first `position` fragments.
+data Clash {
+  moments: Span,
+  position: Size,
+  forward: Possible,
+  backward: Possible,
+  start: Size,
+  end: Size,
+}
 
 pub type Timeline {
   pub readonly fragments: List<Fragment>,
@@ -40,6 +50,7 @@ pub type Timeline {
   doubts: List<Undecided>,
   shaken: List<Shaken>,
   debts: Frozen<Debts>?,
+  lineups: Lineups,
 }
 
 // Backups that give one field different values at the same moment, which no missing change
@@ -113,10 +124,19 @@ pub fn Timeline.of(
   }
 
   proof listing_changes_no_finding(findings, field, given, fragments, coverage)
-  lulls = lulls_of(survey.row, survey.reading, proof_only(fragments))
+  lulls = lulls_of(survey.row, survey.reading, survey.is_trusted, proof_only(fragments))
   clashes = survey.refuted.flat_map(run => clashes_in(run, survey.row, survey.reading))
   (
-    Timeline { fragments, coverage, lulls, clashes, doubts, shaken: take borrowed.shaken, debts },
+    Timeline {
+      fragments,
+      coverage,
+      lulls,
+      clashes,
+      doubts,
+      shaken: take borrowed.shaken,
+      debts,
+      lineups,
+    },
     findings,
   )
 }
@@ -193,7 +213,12 @@ fn disputes_in(field: Field, fragments: [Fragment], row: [Step]) -> List<Dispute
   })
 }
 
-fn lulls_of(row: [Step], reading: Reading, fragments: ProofOnly<List<Fragment>>) -> List<Lull> {
+fn lulls_of(
+  row: [Step],
+  reading: Reading,
+  is_trusted: [Bool],
+  fragments: ProofOnly<List<Fragment>>,
+) -> List<Lull> {
   proved require steps.is_row(row, fragments)
   claim are_lulls_in(result, fragments)
   claim every past: History {
@@ -218,6 +243,7 @@ fn lulls_of(row: [Step], reading: Reading, fragments: ProofOnly<List<Fragment>>)
       position: step.start,
       earlier,
       later,
+      is_trusted: is_trusted[index],
     })
   }
 
@@ -238,6 +264,7 @@ fn clashes_in(run: Run, row: [Step], reading: Reading) -> List<Clash> {
     forward = row[index].effect.forward(forward)
     clashes.push(Clash {
       moments: row[index].moments(),
+      position: row[index].end,
       forward,
       backward: backward[run.end - 1 - index],
       start: earlier.origin,
@@ -276,14 +303,7 @@ pub fn Timeline.value_at(self, at: Moment) -> Answer {
   verdict = answers.judge(earlier, later)
   if verdict is not :contradicted(_) and undecided.at(@doubts, time) is some(doubt) {
     (start, end) = @nearest_evidence(index)
-
-    // The tie's effect allows all that its orders do, so a value can only be wrong if none fits.
-    why: Doubt = if verdict is :known(value) {
-      :if_consistent(value)
-    } else {
-      :search_limit_reached
-    }
-
+    why = beside_undecided(verdict)
     return @answer(:unknown(why), min(start, doubt.start), max(end, doubt.end))
   }
 
@@ -301,11 +321,16 @@ pub fn Timeline.value_at(self, at: Moment) -> Answer {
     return Answer {
       verdict: :unknown(:if_consistent(value)),
       evidence: @fragments[start..end],
-      ordered_by: debts.for_doubt(start, end, doubt.grounds),
+      ordered_by: debts.along_with(start, end, doubt.grounds),
     }
   }
 
   @answer(verdict, start, end)
+}
+
+// The tie's effect allows all that its orders do, so a value can only be wrong if none fits.
+fn beside_undecided(verdict: Verdict) -> Doubt {
+  if verdict is :known(value) { :if_consistent(value) } else { :search_limit_reached }
 }
 
 fn Timeline.answer(self, take verdict: Verdict, start: Size, end: Size) -> Answer {

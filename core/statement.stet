@@ -1,0 +1,185 @@
+// A field's entries, each with the value that it left.
+
+part of timeline
+
+// Whether an entry happened where its line stands among those of its timestamp. The cases are those
+// of a tie's order, but one entry's place can be settled while others of its tie are open.
+pub table Place        | remark: Str {
+  settled              | ""
+  settled_if_complete  | " (in this place if nothing is missing)"
+  ambiguous            | " (its tie fits in more than one order)"
+  none_fits            | " (its tie fits in no order)"
+  search_limit_reached | " (ordering its tie needs a higher search_limit)"
+}
+
+table place_in(order: Order, is_fixed: Bool, is_declared: Bool) -> Place {
+  :none_fits            | _     | _     => :none_fits
+  :ambiguous            | false | _     => :ambiguous
+  :search_limit_reached | false | _     => :search_limit_reached
+  _                     | _     | true  => :settled
+  _                     | _     | false => :settled_if_complete
+}
+
+// `answer` is about the value just after the entry, wherever in its tie that really came. If it's
+// in a tie, `placed_by` has the tie, and all that its order rests on.
+pub data Line {
+  entry: Fragment,
+  answer: Answer,
+  place: Place = :settled,
+  placed_by: List<Excerpt> = [],
+}
+
+pub Line is Shown {
+  fn text(self) -> Text { "{@entry}; then {@answer.verdict}{@place.remark}" }
+}
+
+// `found` has this field's ties, in order.
+pub fn Timeline.statement(self, stretch: Stretch, found: [Tie]) -> List<Line> {
+  from self
+
+  var lines = List<Line>(), start = @fragments.partition_point(each => each.at < stretch.from)
+  while @fragments.get(start) is some(first) and first.at <= stretch.to {
+    end = steps.end_of_group(@fragments, start)
+    if first.fact is not :held(_) { lines += @lines_of(start, end, found) }
+    start = end
+  }
+
+  lines
+}
+
+// What a tie's lines share. Its order rests on this field's fragments in `start..end`, on what
+// their ties have borrowed, and on `lent`.
+data Setting { time: Int, start: Size, end: Size, lent: Grounds }
+
+// Takes the entries of one timestamp, which are the fragments in `start..end`.
+fn Timeline.lines_of(self, start: Size, end: Size, found: [Tie]) -> List<Line> {
+  from self
+
+  entries = @fragments[start..end]
+  at = entries[0].at
+  moment = @value_at(at)
+  is_declared = @coverage.covers(Span { first: at.micros(), last: at.micros() })
+  if entries is [entry] {
+    return [Line { entry, answer: if is_declared { moment } else { @undeclared(entry, moment) } }]
+  }
+
+  tie = found[found.partition_point(each => each.at < at)]
+  sides = @sides_of_tie(start, end, tie.order)
+  setting = @setting_of(sides, at.micros())
+  placed_by = [Excerpt { field: tie.field, start: setting.start, end: setting.end }].list()
+    + @lenders(setting.start, setting.end, setting.lent)
+
+  var lines = List<Line>()
+  for index, turn in running.turns(tie, copy @lineups.get(at.micros()), sides) {
+    entry = entries[turn.position]
+    answer = if not is_declared {
+      @undeclared(entry, moment)
+    } else if shares_answer(turn, index == entries.size - 1, moment.verdict) {
+      moment
+    } else {
+      @running_value(turn, setting)
+    }
+
+    lines.push(Line {
+      entry,
+      answer,
+      place: place_in(tie.order, turn.is_fixed, is_declared),
+      placed_by,
+    })
+  }
+
+  lines
+}
+
+// Whether an entry of a tie that's declared complete has the answer about its moment.
+fn shares_answer(turn: Turn, is_last: Bool, moment: Verdict) -> Bool {
+  if moment is not :contradicted(_) { return is_last and turn.is_fixed }
+  is_last or not turn.is_fixed or answers.judge(turn.earlier, turn.later) is not :contradicted(_)
+}
+
+// A lost change could follow an entry whose timestamp isn't declared complete, so the moment's
+// value is only the entry's if the entry states it.
+fn Timeline.undeclared(self, entry: Fragment, take moment: Answer) -> Answer {
+  from self, moment
+
+  stands = match moment.verdict {
+    :known(value) | :unknown(:if_consistent(value)) => entry.fact.new_value() == value
+    :unknown(:depends_on_order(values)) => values.any(value => entry.fact.new_value() == value)
+    :unknown(:out_of_reach | :search_limit_reached) | :contradicted(_) => true
+  }
+
+  if stands { return moment }
+  (start, end) =
+    @nearest_evidence(@lulls.partition_point(each => each.span.last <= entry.at.micros()))
+  @answer(:unknown(:out_of_reach), start, end)
+}
+
+// What reaches the fragments in `start..end`. Inside a contradiction, that's worked out as if the
+// declaration were right.
+fn Timeline.sides_of_tie(self, start: Size, end: Size, order: Order) -> Sides {
+  index = @lulls.partition_point(each => each.position < start)
+  (previous, next) = (@lulls[index], @lulls[index + 1])
+  earlier = if previous.is_trusted {
+    previous.earlier
+  } else if order == :none_fits
+      and @coverage.covers(previous.span)
+      and @clash_after(start) is some(clash) {
+    Carried { values: clash.forward, origin: clash.start }
+  } else {
+    Carried.silent(start)
+  }
+
+  later = if next.is_trusted {
+    next.later
+  } else if @clash_after(end) is some(clash) {
+    Carried { values: clash.backward, origin: clash.end }
+  } else {
+    Carried.silent(end)
+  }
+
+  Sides { earlier, later, start, end }
+}
+
+fn Timeline.clash_after(self, position: Size) -> read Clash? {
+  clash = try @clashes.get(@clashes.partition_point(each => each.position < position))
+  if clash.position == position { clash } else { none }
+}
+
+// Unless numbers or lending give the whole order, the undisputed values around a tie may help to.
+fn Timeline.setting_of(self, sides: Sides, time: Int) -> Setting {
+  is_whole = @lineups.get(time) is some(tie) and tie.is_whole()
+  Setting {
+    time,
+    start: if is_whole or sides.earlier.is_disputed { sides.start } else { sides.earlier.origin },
+    end: if is_whole or sides.later.is_disputed { sides.end } else { sides.later.origin },
+    lent: @debts?.only_for_order(sides.start) else Grounds(),
+  }
+}
+
+// Answers for a point inside a tie, as `value_at` does for a moment.
+fn Timeline.running_value(self, turn: Turn, setting: Setting) -> Answer {
+  from self
+
+  var verdict = answers.judge(turn.earlier, turn.later)
+  var start = setting.start, end = setting.end, more = copy setting.lent
+  is_known = verdict is :known(_)
+  if not is_known or is_needed(turn.earlier, turn.later) { start = min(start, turn.earlier.origin) }
+  if not is_known or is_needed(turn.later, turn.earlier) { end = max(end, turn.later.origin) }
+
+  if verdict is not :contradicted(_) and undecided.at(@doubts, setting.time) is some(doubt) {
+    verdict = :unknown(beside_undecided(verdict))
+    start = min(start, doubt.start)
+    end = max(end, doubt.end)
+  } else if verdict is :known(value) and shaken.at(@shaken, setting.time) is some(doubt) {
+    verdict = :unknown(:if_consistent(value))
+    more.add(doubt.grounds)
+  } else if verdict is :unknown(_) and turn.is_past_limit {
+    verdict = :unknown(:search_limit_reached)
+  }
+
+  Answer { verdict, evidence: @fragments[start..end], ordered_by: @lenders(start, end, more) }
+}
+
+fn Timeline.lenders(self, start: Size, end: Size, more: Grounds) -> List<Excerpt> {
+  if @debts is some(debts) { debts.along_with(start, end, more) } else { [] }
+}
