@@ -39,7 +39,7 @@ pub fn kinds_of(entries: [Fragment], rule: Precedence, search_limit: Size) -> Li
 }
 
 // `left` counts each kind's unused entries. This uses one, or returns none if it can't come next.
-fn after_using(index: Int, kinds: [Kind], left: [Int]) -> List<Int>? {
+pub fn after_using(index: Int, kinds: [Kind], left: [Int]) -> List<Int>? {
   if left[index] == 0 or kinds[index].needs.any(earlier => left[earlier] > 0) { return none }
   var rest = copy left
   rest[index] -= 1

@@ -1,10 +1,13 @@
 // Carries values through a tie, to the point just after each of its entries.
 
 import ./chain { Carried }
+import ./effect { Route }
 import ./facts { Fragment }
 import ./lineup { Lineup, Stage }
+import ./places
 import ./possible { Possible }
 import ./precedence { Precedence }
+import ./search { OverBudget }
 import ./steps { Step }
 import ./ties { Tie }
 
@@ -23,26 +26,26 @@ pub data Turn {
 }
 
 // Returns a tie's entries in one of the orders that remain.
-pub fn turns(tie: Tie, narrowed: Frozen<Lineup>?, sides: Sides) -> List<Turn> {
+pub fn turns(tie: Tie, narrowed: Frozen<Lineup>?, sides: Sides, search_limit: Size) -> List<Turn> {
   if narrowed is some(found) and found.is_whole() and not found.stages.is_empty() {
-    return through_stages(found.stages, tie, sides)
+    return through_stages(found.stages, tie, sides, search_limit)
   }
 
   if tie.order is :settled(ids) | :settled_if_complete(ids) {
     listed = Set.of(tie.entries.map(entry => entry.id))
     stages = ids.map(id => Stage.lone(listed.position(id) else panic("an order has the tie's ids")))
-    return through_stages(stages, tie, sides)
+    return through_stages(stages, tie, sides, search_limit)
   }
 
   // A tie whose order is opposed has no stages, but its numbers still hold.
   if narrowed is some(found) and not found.stages.is_empty() {
-    return through_stages(found.stages, tie, sides)
+    return through_stages(found.stages, tie, sides, search_limit)
   }
 
-  through_cluster(Precedence.of(tie.entries, []), tie, sides)
+  through_cluster(Precedence.of(tie.entries, []), tie, sides, search_limit)
 }
 
-fn through_stages(stages: [Stage], tie: Tie, sides: Sides) -> List<Turn> {
+fn through_stages(stages: [Stage], tie: Tie, sides: Sides, search_limit: Size) -> List<Turn> {
   var backward: List<Carried> = [sides.later]
   for stage in reverse stages[1..] {
     step = sides.step_of(stage, tie.entries)
@@ -55,8 +58,12 @@ fn through_stages(stages: [Stage], tie: Tie, sides: Sides) -> List<Turn> {
     before = replace(edit earlier, chain.carry_forward(sides.step_of(stage, tie.entries), earlier))
     match stage {
       :lone(position) => found.push(Turn { position, earlier, later, is_fixed: true })
-      :several(cluster) =>
-        found += through_cluster(cluster.rule, tie, Sides { ..sides, earlier: before, later })
+      :several(cluster) => found += through_cluster(
+        cluster.rule,
+        tie,
+        Sides { ..sides, earlier: before, later },
+        search_limit,
+      )
     }
   }
 
@@ -68,7 +75,20 @@ fn Sides.step_of(self, stage: Stage, entries: [Fragment]) -> Step {
   Step { ..steps.timeless_lull(), effect: stage.effect(entries), start: @start, end: @end }
 }
 
-fn through_cluster(rule: Precedence, tie: Tie, sides: Sides) -> List<Turn> {
+fn through_cluster(rule: Precedence, tie: Tie, sides: Sides, search_limit: Size) -> List<Turn> {
+  if tie.order != :ambiguous { return unsearched(rule, tie, sides) }
+  around = Route { before: sides.earlier.undisputed(), after: sides.later.undisputed() }
+  found = places.find(tie.entries, rule, around, search_limit) catch OverBudget {} {
+    return unsearched(rule, tie, sides)
+  }
+
+  found.map(each => Turn {
+    ..sides.open_turn(each.position, tie.entries, each.sums),
+    is_fixed: each.is_fixed,
+  })
+}
+
+fn unsearched(rule: Precedence, tie: Tie, sides: Sides) -> List<Turn> {
   is_in_reach = sides.earlier.values.is_finite()
     or sides.later.values.is_finite()
     or rule.positions.any(position => tie.entries[position].fact is not :added(_))

@@ -17,7 +17,7 @@ fn run(rows: [(Int, Fact)], order: Order, before: Int?, after: Int?) -> List<Tex
   tie = Tie { field: Field { record: "a", name: "b" }, at, entries, order }
   narrowed = Frozen.of(Lineup.of(entries, Precedence.of(entries, []), 1000))
   sides = Sides { earlier: reaching(before), later: reaching(after), start: 0, end: rows.size }
-  turns(tie, narrowed, sides).map(turn => {
+  turns(tie, narrowed, sides, 10_000).map(turn => {
     mark = if turn.is_fixed { ":" } else { "?" }
     "{turn.position}{mark} {answers.judge(turn.earlier, turn.later)}"
   })
@@ -35,8 +35,12 @@ test "a value runs through an order that the values settle" {
   expect run(rows, :settled(["1", "0"]), 100, none) == ["1: known to be 105", "0: known to be 9"]
 }
 
-test "a value runs over unordered amounts, and gives them none" {
+test "a value runs over unordered amounts, and gives each its possible sums" {
   rows: List<(Int, Fact)> = [(1, :added(1)), (2, :added(2)), (2, :added(4)), (3, :added(8))]
-  expect run(rows, :ambiguous, 100, none).sorted()
-    == ["0: known to be 101", "1? unknown", "2? unknown", "3: known to be 115"]
+  expect run(rows, :ambiguous, 100, none).sorted() == [
+    "0: known to be 101",
+    "1? unknown: 103 or 107, by the order of a tie",
+    "2? unknown: 105 or 107, by the order of a tie",
+    "3: known to be 115",
+  ]
 }

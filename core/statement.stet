@@ -70,7 +70,7 @@ fn Timeline.lines_of(self, start: Size, end: Size, found: [Tie]) -> List<Line> {
     + @lenders(setting.start, setting.end, setting.lent)
 
   var lines = List<Line>()
-  for index, turn in running.turns(tie, copy @lineups.get(at.micros()), sides) {
+  for index, turn in running.turns(tie, copy @lineups.get(at.micros()), sides, @search_limit) {
     entry = entries[turn.position]
     answer = if not is_declared {
       @undeclared(entry, moment)

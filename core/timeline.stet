@@ -51,6 +51,7 @@ pub type Timeline {
   shaken: List<Shaken>,
   debts: Frozen<Debts>?,
   lineups: Lineups,
+  search_limit: Size,
 }
 
 // Backups that give one field different values at the same moment, which no missing change
@@ -136,6 +137,7 @@ pub fn Timeline.of(
       shaken: take borrowed.shaken,
       debts,
       lineups,
+      search_limit,
     },
     findings,
   )

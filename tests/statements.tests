@@ -174,3 +174,30 @@ test "a line prints as one line of text, which says if its place is open" {
       + " (its tie fits in more than one order)",
   ]
 }
+
+fn one_of(numbers: [Int]) -> Verdict {
+  :unknown(:depends_on_order(numbers.map(each => fragments.Value.number(each))))
+}
+
+test "no entry of an ambiguous tie is taken to be its last" {
+  past = past_of([(1, held(100)), (3, :added(7)), (3, :added(5))])
+  expect values(whole(past)) == [("1", one_of([107, 112])), ("2", one_of([105, 112]))]
+  expect whole(past).all(line => line.place == :ambiguous) and verdict(past, 3) == known(112)
+}
+
+test "an entry that has to come last has the moment's answer, though the rest are unordered" {
+  past = past_of([(1, held(100)), (3, changed(112, 0)), (3, :added(5)), (3, :added(7))])
+  lines = whole(past)
+  expect lines.map(line => line.place) == [:ambiguous, :ambiguous, :settled]
+  expect lines[2].entry.id == "1" and lines[2].answer == past.value_at(stock, at(3))
+}
+
+test "amounts with too many sums to list say so, unless no value reaches them" {
+  amounts = List.filled_by(12, index => (3, Fact.added(1 << index)))
+  facts = amounts + [(1, held(100))]
+  expect whole(past_of(facts)).all(line => line.answer.verdict == :unknown(:search_limit_reached))
+  expect whole(past_of(amounts)).all(line => line.answer.verdict == out_of_reach)
+  for line in whole(past_of(facts, search_limit: 10_000_000)) {
+    expect line.answer.verdict is :unknown(:depends_on_order(sums)) and sums.size == 2048
+  }
+}
