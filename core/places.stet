@@ -35,7 +35,8 @@ pub fn find(
   moves = moves_from(around.before, kinds, effects, edit budget)
 
   // Every order ends in the last state, where no entry is left.
-  var needed = List.filled(moves[moves.size - 1].to, Possible {})
+  ending = moves.last_where(move => move.left == 0) else panic("an ambiguous tie has an order")
+  var needed = List.filled(ending.to, Possible {})
   needed.push(around.after)
   var sums = List.filled(kinds.size, Possible {}), turns = List.filled(kinds.size, Set<Int>())
   for move in reverse moves {

@@ -1,5 +1,6 @@
 // Carries values through a tie, to the point just after each of its entries.
 
+import ./answers { Verdict }
 import ./chain { Carried }
 import ./effect { Route }
 import ./facts { Fragment }
@@ -24,6 +25,8 @@ pub data Turn {
   is_fixed: Bool,
   is_past_limit: Bool = false,
 }
+
+pub fn Turn.verdict(self) -> Verdict { answers.judge(@earlier, @later) }
 
 // Returns a tie's entries in one of the orders that remain.
 pub fn turns(tie: Tie, narrowed: Frozen<Lineup>?, sides: Sides, search_limit: Size) -> List<Turn> {

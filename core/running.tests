@@ -1,4 +1,3 @@
-import ./answers
 import ./facts { Fact, Field }
 import ./ties { Order }
 
@@ -19,7 +18,7 @@ fn run(rows: [(Int, Fact)], order: Order, before: Int?, after: Int?) -> List<Tex
   sides = Sides { earlier: reaching(before), later: reaching(after), start: 0, end: rows.size }
   turns(tie, narrowed, sides, 10_000).map(turn => {
     mark = if turn.is_fixed { ":" } else { "?" }
-    "{turn.position}{mark} {answers.judge(turn.earlier, turn.later)}"
+    "{turn.position}{mark} {turn.verdict()}"
   })
 }
 

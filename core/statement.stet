@@ -93,8 +93,12 @@ fn Timeline.lines_of(self, start: Size, end: Size, found: [Tie]) -> List<Line> {
 
 // Whether an entry of a tie that's declared complete has the answer about its moment.
 fn shares_answer(turn: Turn, is_last: Bool, moment: Verdict) -> Bool {
-  if moment is not :contradicted(_) { return is_last and turn.is_fixed }
-  is_last or not turn.is_fixed or answers.judge(turn.earlier, turn.later) is not :contradicted(_)
+  if is_last and turn.is_fixed { return true }
+  match moment {
+    :contradicted(_) => not turn.is_fixed or turn.verdict() is not :contradicted(_)
+    :unknown(:out_of_reach) => turn.verdict() == moment
+    :known(_) | :unknown(_) => false
+  }
 }
 
 // A lost change could follow an entry whose timestamp isn't declared complete, so the moment's
@@ -115,7 +119,7 @@ fn Timeline.undeclared(self, entry: Fragment, take moment: Answer) -> Answer {
 }
 
 // What reaches the fragments in `start..end`. Inside a contradiction, that's worked out as if the
-// declaration were right.
+// declaration were right, and is called disputed so that it orders no entries.
 fn Timeline.sides_of_tie(self, start: Size, end: Size, order: Order) -> Sides {
   index = @lulls.partition_point(each => each.position < start)
   (previous, next) = (@lulls[index], @lulls[index + 1])
@@ -124,7 +128,7 @@ fn Timeline.sides_of_tie(self, start: Size, end: Size, order: Order) -> Sides {
   } else if order == :none_fits
       and @coverage.covers(previous.span)
       and @clash_after(start) is some(clash) {
-    Carried { values: clash.forward, origin: clash.start }
+    Carried { values: clash.forward, origin: clash.start, is_disputed: true }
   } else {
     Carried.silent(start)
   }
@@ -132,7 +136,7 @@ fn Timeline.sides_of_tie(self, start: Size, end: Size, order: Order) -> Sides {
   later = if next.is_trusted {
     next.later
   } else if @clash_after(end) is some(clash) {
-    Carried { values: clash.backward, origin: clash.end }
+    Carried { values: clash.backward, origin: clash.end, is_disputed: true }
   } else {
     Carried.silent(end)
   }
@@ -160,7 +164,7 @@ fn Timeline.setting_of(self, sides: Sides, time: Int) -> Setting {
 fn Timeline.running_value(self, turn: Turn, setting: Setting) -> Answer {
   from self
 
-  var verdict = answers.judge(turn.earlier, turn.later)
+  var verdict = turn.verdict()
   var start = setting.start, end = setting.end, more = copy setting.lent
   is_known = verdict is :known(_)
   if not is_known or is_needed(turn.earlier, turn.later) { start = min(start, turn.earlier.origin) }

@@ -201,3 +201,9 @@ test "amounts with too many sums to list say so, unless no value reaches them" {
     expect line.answer.verdict is :unknown(:depends_on_order(sums)) and sums.size == 2048
   }
 }
+
+test "an ambiguous tie keeps all its lines beside a contradiction" {
+  lines = whole(past_of([(3, set(1)), (3, set(2)), (5, held(9))]))
+  expect lines.map(line => line.answer.verdict) == List.filled(2, contradicted([1, 2], [9]))
+  expect lines.all(line => line.place == :ambiguous)
+}

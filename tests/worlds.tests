@@ -265,3 +265,21 @@ pub fn World.orders(self, tick: Int, possible: [Set<Value>]) -> List<List<Text>>
   tie = @tie_at(tick)
   Set.of(fitting.map(replay => replay.order.map(index => tie[index].id))).keys()
 }
+
+// Returns the values that each entry of a complete tick can leave, by its id, given what `possible`
+// returned.
+pub fn World.left_by(self, tick: Int, possible: [Set<Value>]) -> Map<Text, Set<Value>> {
+  tie = @tie_at(tick)
+  var found = Map<Text, Set<Value>>()
+  for start in possible[tick] {
+    for replay in @replays(tick, [start]).filter(each => possible[tick + 1].has(each.end)) {
+      var value = copy start
+      for index in replay.order {
+        value = by_hand.apply(tie[index].fact, value) else panic("a replay connects")
+        found.get_or_insert(tie[index].id, Set()).add(value)
+      }
+    }
+  }
+
+  found
+}
