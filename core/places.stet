@@ -77,8 +77,8 @@ fn kinds_of(
   // New values alone connect in any order, so all that matters is which of them can come last.
   are_all_sets = rule.positions.all(position => entries[position].fact is :set(_))
   var alike = Map<Fact, List<Int>>(), stand_ins = Map<Bool, Fact>()
-  for turn, position in rule.positions {
-    var fact = copy entries[position].fact
+  for turn in rule.by_facts(entries) {
+    var fact = copy entries[rule.positions[turn]].fact
     if are_all_sets and fact is :set(value) {
       fact = stand_ins.get_or_insert(after.has(value), fact)
     }

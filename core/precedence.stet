@@ -3,6 +3,7 @@
 import graph { Graph }
 import ./chain { Run }
 import ./facts { Fragment }
+import ./walk
 
 // An audit row, as the record's other fields know it.
 pub data Row { id: Text, sequence: Int? }
@@ -147,6 +148,20 @@ pub fn Precedence.earliest_after(self) -> List<Int> {
   }
 
   @spots.map(spot => earliest[spot])
+}
+
+// Returns the turns in an order that remains, and in which ids only decide between equal facts.
+pub fn Precedence.by_facts(self, entries: [Fragment]) -> List<Int> {
+  var is_entry = List.filled(@node_count, false), depths = List.filled(@node_count, 0)
+  for spot in @spots { is_entry[spot] = true }
+  for (node, next) in @edges {
+    depths[next] = max(depths[next], depths[node] + Int(is_entry[node]))
+  }
+
+  List.filled_by(@size(), turn => turn).sorted_by(turn => {
+    position = @positions[turn]
+    (depths[@spots[turn]], walk.sort_key(entries[position].fact), position)
+  })
 }
 
 // Whether this order of all the turns is one of those that remain.

@@ -95,8 +95,8 @@ fn unsearched(rule: Precedence, tie: Tie, sides: Sides) -> List<Turn> {
   is_in_reach = sides.earlier.values.is_finite()
     or sides.later.values.is_finite()
     or rule.positions.any(position => tie.entries[position].fact is not :added(_))
-  rule.positions.map(position => {
-    turn = sides.open_turn(position, tie.entries, Possible.anything())
+  rule.by_facts(tie.entries).map(index => {
+    turn = sides.open_turn(rule.positions[index], tie.entries, Possible.anything())
     Turn { ..turn, is_past_limit: is_in_reach and not turn.earlier.values.is_finite() }
   })
 }

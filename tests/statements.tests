@@ -207,3 +207,10 @@ test "an ambiguous tie keeps all its lines beside a contradiction" {
   expect lines.map(line => line.answer.verdict) == List.filled(2, contradicted([1, 2], [9]))
   expect lines.all(line => line.place == :ambiguous)
 }
+
+test "the ids don't choose how unordered entries are listed" {
+  facts = [set(1), set(2), each(set(3), Fact.added(3))].map(fact => (3, fact))
+  limit = each(0, fragments.default_search_limit)
+  expect whole(past_of(facts, search_limit: limit)).map(line => line.entry.fact)
+    == whole(past_of(facts.reversed(), search_limit: limit)).map(line => line.entry.fact)
+}
