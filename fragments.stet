@@ -445,7 +445,7 @@ pub fn Past.statement(self, field: Field, from: Moment, to: Moment) -> List<Line
   timeline = @timelines.get(field) else return []
   start = @ties.partition_point(tie => tie.field < field)
   end = @ties.partition_point(tie => tie.field <= field)
-  timeline.statement(stretch, @ties[start..end])
+  timeline.statement(stretch, @ties[start..end], @timelines)
 }
 
 // Returns the fragments of an excerpt that one of this past's answers, lines, gaps or ties cites.

@@ -33,14 +33,19 @@ pub Line is Shown {
   fn text(self) -> Text { "{@entry}; then {@answer.verdict}{@place.remark}" }
 }
 
-// `found` has this field's ties, in order.
-pub fn Timeline.statement(self, stretch: Stretch, found: [Tie]) -> List<Line> {
+// `found` has this field's ties, in order, and `others` has every field's timeline.
+pub fn Timeline.statement(
+  self,
+  stretch: Stretch,
+  found: [Tie],
+  others: Map<Field, Timeline>,
+) -> List<Line> {
   from self
 
   var lines = List<Line>(), start = @fragments.partition_point(each => each.at < stretch.from)
   while @fragments.get(start) is some(first) and first.at <= stretch.to {
     end = steps.end_of_group(@fragments, start)
-    if first.fact is not :held(_) { lines += @lines_of(start, end, found) }
+    if first.fact is not :held(_) { lines += @lines_of(start, end, found, others) }
     start = end
   }
 
@@ -48,11 +53,17 @@ pub fn Timeline.statement(self, stretch: Stretch, found: [Tie]) -> List<Line> {
 }
 
 // What a tie's lines share. Its order rests on this field's fragments in `start..end`, on what
-// their ties have borrowed, and on `lent`.
-data Setting { time: Int, start: Size, end: Size, lent: Grounds }
+// their ties have borrowed, and on `lent`. `shaken_by` has the undecided ties that may oppose it.
+data Setting { time: Int, start: Size, end: Size, lent: Grounds, shaken_by: Grounds? }
 
 // Takes the entries of one timestamp, which are the fragments in `start..end`.
-fn Timeline.lines_of(self, start: Size, end: Size, found: [Tie]) -> List<Line> {
+fn Timeline.lines_of(
+  self,
+  start: Size,
+  end: Size,
+  found: [Tie],
+  others: Map<Field, Timeline>,
+) -> List<Line> {
   from self
 
   entries = @fragments[start..end]
@@ -60,12 +71,13 @@ fn Timeline.lines_of(self, start: Size, end: Size, found: [Tie]) -> List<Line> {
   moment = @value_at(at)
   is_declared = @coverage.covers(Span { first: at.micros(), last: at.micros() })
   if entries is [entry] {
-    return [Line { entry, answer: if is_declared { moment } else { @undeclared(entry, moment) } }]
+    stands = is_declared or stands_undeclared(entry, moment.verdict)
+    return [Line { entry, answer: if stands { moment } else { @out_of_reach(at) } }]
   }
 
   tie = found[found.partition_point(each => each.at < at)]
   sides = @sides_of_tie(start, end, tie.order)
-  setting = @setting_of(sides, at.micros())
+  setting = @setting_of(sides, at.micros(), others)
   placed_by = [Excerpt { field: tie.field, start: setting.start, end: setting.end }].list()
     + @lenders(setting.start, setting.end, setting.lent)
 
@@ -73,8 +85,8 @@ fn Timeline.lines_of(self, start: Size, end: Size, found: [Tie]) -> List<Line> {
   for index, turn in running.turns(tie, copy @lineups.get(at.micros()), sides, @search_limit) {
     entry = entries[turn.position]
     answer = if not is_declared {
-      @undeclared(entry, moment)
-    } else if shares_answer(turn, index == entries.size - 1, moment.verdict) {
+      if stands_undeclared(entry, moment.verdict) { moment } else { @out_of_reach(at) }
+    } else if shares_answer(turn, index == entries.size - 1, moment.verdict, setting) {
       moment
     } else {
       @running_value(turn, setting)
@@ -92,8 +104,9 @@ fn Timeline.lines_of(self, start: Size, end: Size, found: [Tie]) -> List<Line> {
 }
 
 // Whether an entry of a tie that's declared complete has the answer about its moment.
-fn shares_answer(turn: Turn, is_last: Bool, moment: Verdict) -> Bool {
-  if is_last and turn.is_fixed { return true }
+fn shares_answer(turn: Turn, is_last: Bool, moment: Verdict, setting: Setting) -> Bool {
+  // A sum stays known while the order of its amounts is in doubt, but not which of them left it.
+  if is_last and turn.is_fixed { return moment is not :known(_) or setting.shaken_by is none }
   match moment {
     :contradicted(_) => not turn.is_fixed or turn.verdict() is not :contradicted(_)
     :unknown(:out_of_reach) => turn.verdict() == moment
@@ -103,18 +116,16 @@ fn shares_answer(turn: Turn, is_last: Bool, moment: Verdict) -> Bool {
 
 // A lost change could follow an entry whose timestamp isn't declared complete, so the moment's
 // value is only the entry's if the entry states it.
-fn Timeline.undeclared(self, entry: Fragment, take moment: Answer) -> Answer {
-  from self, moment
-
-  stands = match moment.verdict {
+fn stands_undeclared(entry: Fragment, moment: Verdict) -> Bool {
+  match moment {
     :known(value) | :unknown(:if_consistent(value)) => entry.fact.new_value() == value
     :unknown(:depends_on_order(values)) => values.any(value => entry.fact.new_value() == value)
     :unknown(:out_of_reach | :search_limit_reached) | :contradicted(_) => true
   }
+}
 
-  if stands { return moment }
-  (start, end) =
-    @nearest_evidence(@lulls.partition_point(each => each.span.last <= entry.at.micros()))
+fn Timeline.out_of_reach(self, at: Moment) -> Answer {
+  (start, end) = @nearest_evidence(@lulls.partition_point(each => each.span.last <= at.micros()))
   @answer(:unknown(:out_of_reach), start, end)
 }
 
@@ -150,14 +161,29 @@ fn Timeline.clash_after(self, position: Size) -> read Clash? {
 }
 
 // Unless numbers or lending give the whole order, the undisputed values around a tie may help to.
-fn Timeline.setting_of(self, sides: Sides, time: Int) -> Setting {
+fn Timeline.setting_of(self, sides: Sides, time: Int, others: Map<Field, Timeline>) -> Setting {
   is_whole = @lineups.get(time) is some(tie) and tie.is_whole()
   Setting {
     time,
     start: if is_whole or sides.earlier.is_disputed { sides.start } else { sides.earlier.origin },
     end: if is_whole or sides.later.is_disputed { sides.end } else { sides.later.origin },
     lent: @debts?.only_for_order(sides.start) else Grounds(),
+    shaken_by: @shaken_by(sides.start, time, others),
   }
+}
+
+// No moment's value rests on the order of amounts alone, so only their lenders show it's in doubt.
+fn Timeline.shaken_by(self, start: Size, time: Int, others: Map<Field, Timeline>) -> Grounds? {
+  if shaken.at(@shaken, time) is some(doubt) { return doubt.grounds }
+  if @fragments[start].fact is not :added(_) { return none }
+  lent = try @debts?.only_for_order(start)
+  doubts =
+    @lenders(0, 0, lent).filter_map(lender => copy shaken.at(others[lender.field].shaken, time))
+  if doubts.is_empty() { return none }
+
+  var found = Grounds()
+  for doubt in doubts { found.add(doubt.grounds) }
+  found
 }
 
 // Answers for a point inside a tie, as `value_at` does for a moment.
@@ -174,9 +200,9 @@ fn Timeline.running_value(self, turn: Turn, setting: Setting) -> Answer {
     verdict = :unknown(beside_undecided(verdict))
     start = min(start, doubt.start)
     end = max(end, doubt.end)
-  } else if verdict is :known(value) and shaken.at(@shaken, setting.time) is some(doubt) {
+  } else if verdict is :known(value) and setting.shaken_by is some(opponents) {
     verdict = :unknown(:if_consistent(value))
-    more.add(doubt.grounds)
+    more.add(opponents)
   } else if verdict is :unknown(_) and turn.is_past_limit {
     verdict = :unknown(:search_limit_reached)
   }

@@ -214,3 +214,19 @@ test "the ids don't choose how unordered entries are listed" {
   expect whole(past_of(facts, search_limit: limit)).map(line => line.entry.fact)
     == whole(past_of(facts.reversed(), search_limit: limit)).map(line => line.entry.fact)
 }
+
+test "amounts' lines aren't known while an undecided tie may oppose the order that they're lent" {
+  evidence = account([
+    row("a", [("balance", :added(1)), ("status", went("held", "late")), ("fee", changed(0, 10))]),
+    row("b", [("balance", :added(2)), ("status", went("open", "held")), ("fee", :added(5))]),
+    row("c", [("fee", set(0))], day: 2),
+  ])
+  expect values(whole(evidence.reconstruct(), balance))
+    == [("b", one_of([102, 103])), ("a", one_of([101, 103]))]
+
+  past = evidence.reconstruct(0)
+  lines = whole(past, balance)
+  expect values(lines) == [("b", if_consistent(102)), ("a", if_consistent(103))]
+  expect lines.all(line => listed(past, line.answer.ordered_by) == ["fee: a b", "status: a b"])
+  expect past.value_at(balance, at(3)).verdict == known(103)
+}
