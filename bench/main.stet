@@ -57,7 +57,10 @@ fn main() {
 
   for shape in rows.Shape.all {
     started = Clock.monotonic()
-    shape.check(shape.gather(entries).reconstruct(), entries)
-    Console.print("{shape.name}: built in {Clock.monotonic() - started}")
+    past = shape.gather(entries).reconstruct()
+    shape.check(past, entries)
+    built = Clock.monotonic()
+    shape.check_statements(past, entries)
+    Console.print("{shape.name}: built in {built - started}, listed in {Clock.monotonic() - built}")
   }
 }

@@ -1,6 +1,6 @@
 // Rows about one account, in shapes that could be slow. Each changes a balance and a status.
 
-import fragments { Evidence, Fact, Field, Past }
+import fragments { Evidence, Fact, Field, Line, Past }
 
 // `tie_size` rows share each second. In a relay, each field's order settles the other's next tie.
 pub table Shape    | tie_size: Int | is_numbered: Bool | is_consistent: Bool {
@@ -16,6 +16,7 @@ pub table Shape    | tie_size: Int | is_numbered: Bool | is_consistent: Bool {
   opposed_ties     | 2             | false             | false
 }
 
+const balance = Field { record: "account", name: "balance" }
 const status = Field { record: "account", name: "status" }
 
 fn changed(before: Int, after: Int) -> Fact { :changed(:number(before), :number(after)) }
@@ -78,4 +79,19 @@ pub fn Shape.check(self, past: Past, rows: Int) {
   }
 
   if not is_right or past.gaps.is_empty() != @is_consistent { panic("wrong answer") }
+}
+
+pub fn Shape.check_statements(self, past: Past, rows: Int) {
+  for field in [balance, status] {
+    lines = past.statement(field, Moment.epoch(), Moment.from_seconds(rows))
+    if lines.size != rows - Int(self == :one_lost_row) { panic("wrong number of lines") }
+    if field == status and @is_consistent and lines.any(line => not leaves_new_value(line)) {
+      panic("wrong line")
+    }
+  }
+}
+
+fn leaves_new_value(line: Line) -> Bool {
+  line.answer.verdict is :known(value) | :unknown(:if_consistent(value))
+    and line.entry.fact.new_value() == value
 }

@@ -71,23 +71,32 @@ fn row_shapes() -> List<(Text, Evidence)> {
   })
 }
 
-fn best_time(evidence: Evidence) -> Duration {
+fn best_time<E>(work: fn() fails E) -> Duration {
   times = List.filled_by(5, _ => {
     started = Clock.monotonic()
-    _ = evidence.reconstruct()
+    work()
     Clock.monotonic() - started
   })
 
   times.sorted()[0]
 }
 
+fn is_slow<E>(name: Str, plain: Evidence, work: fn() fails E) -> Bool {
+  (usual, taken) = (best_time(() => { _ = plain.reconstruct() }), best_time(work))
+  Console.print("{name}: {taken}, against {usual}")
+  taken > usual * slowdown_limit
+}
+
 fn main() {
   plain = counter([held(0)], [held(size)])
   var slow = List<Text>()
   for (name, evidence) in shapes() + row_shapes() {
-    (usual, taken) = (best_time(plain), best_time(evidence))
-    Console.print("{name}: {taken}, against {usual}")
-    if taken > usual * slowdown_limit { slow.push(name) }
+    if is_slow(name, plain, () => { _ = evidence.reconstruct() }) { slow.push(name) }
+  }
+
+  for shape in rows.Shape.all {
+    (name, past) = ("statements of {shape.name}", shape.gather(row_count).reconstruct())
+    if is_slow(name, plain, () => shape.check_statements(past, row_count)) { slow.push(name) }
   }
 
   if not slow.is_empty() { fail TooSlow { shapes: slow } }
