@@ -318,6 +318,28 @@ pub fn Evidence.reconstruct(self, search_limit: Size = default_search_limit) -> 
   // Entries that share a timestamp are always reported as a tie.
   claim every field: Field { ties.are_all_listed(result.ties, field, @about(field)) }
 
+  // A statement has exactly one line for each entry in its stretch, and no others.
+  claim every field: Field {
+    every stretch: Stretch {
+      if result.statement(field, stretch.from, stretch.to) returns lines {
+        timeline.lists_entries(lines, @about(field), stretch)
+      }
+    }
+  }
+
+  // The line of an entry that's in no tie is as true to every history as its moment's answer is.
+  claim every field: Field {
+    every real: History {
+      every stretch: Stretch {
+        if result.statement(field, stretch.from, stretch.to) returns lines {
+          if @allows(field, real) {
+            every line in lines { timeline.admits(line, real, @about(field)) }
+          }
+        }
+      }
+    }
+  }
+
   var layers = Map<Scope, Frozen<Layer>>()
   for scope, spans in @declared {
     invariant every each: Scope {
@@ -345,6 +367,15 @@ pub fn Evidence.reconstruct(self, search_limit: Size = default_search_limit) -> 
       ties.are_all_listed(findings.ties, done, @about(done))
     }
 
+    invariant every done in fields[..index] { timelines.has(done) }
+    invariant every done, built in timelines { is_permutation(built.fragments, @about(done)) }
+    invariant every done, built in timelines {
+      every time: Int {
+        history.entries_at(built.fragments, time).size
+          == history.entries_at(@about(done), time).size
+      }
+    }
+
     invariant every done, built in timelines {
       every real: History {
         if @allows(done, real) { built.allows(real) }
@@ -352,6 +383,7 @@ pub fn Evidence.reconstruct(self, search_limit: Size = default_search_limit) -> 
     }
 
     covered = coverage_of(field, layers)
+    proof layers_are_declarations(self, layers, field)
     prove every time: Int { covered.has(time) == @is_declared(field, time) }
     fragments = @fragments[field].values()
     prove fragments == @about(field)
@@ -367,6 +399,25 @@ pub fn Evidence.reconstruct(self, search_limit: Size = default_search_limit) -> 
   }
 
   Past { fields, gaps: findings.gaps, ties: findings.ties, disputes: findings.disputes, timelines }
+}
+
+// `reconstruct` knows so much else that it takes a minute to find this without a lemma.
+proof fn layers_are_declarations(
+  evidence: Evidence,
+  layers: Map<Scope, Frozen<Layer>>,
+  field: Field,
+) {
+  require every scope: Scope { layers.has(scope) == evidence.declared.has(scope) }
+  require every scope, layer in layers {
+    every time: Int {
+      layer.has(time) == coverage.includes(evidence.declared[scope], time)
+    }
+  }
+
+  claim every time: Int {
+    evidence.is_declared(field, time)
+      == any scope, layer in layers { is_in_scope(field, scope) and layer.has(time) }
+  }
 }
 
 // What each field takes from the order of its rows in the others. The fields are in order.
@@ -423,6 +474,10 @@ spec fn Past.allows(self, field: Field, real: History) -> Bool {
   if @timelines.get(field) is some(timeline) { timeline.allows(real) } else { true }
 }
 
+spec fn Past.about(self, field: Field) -> [Fragment] {
+  if @timelines.get(field) is some(timeline) { timeline.fragments } else { [] }
+}
+
 // Says what a field held after every change that's stamped at or before a moment.
 pub fn Past.value_at(self, field: Field, at: Moment) -> Answer {
   from self
@@ -440,12 +495,17 @@ pub fn Past.value_at(self, field: Field, at: Moment) -> Answer {
 pub fn Past.statement(self, field: Field, from: Moment, to: Moment) -> List<Line> fails Refusal {
   from self
 
+  claim fails == (to < from)
+  claim if succeeds {
+    timeline.lists_entries(result, @about(field), Stretch { from, to })
+  }
+
   stretch = Stretch { from, to }
   if to < from { fail :ends_before_start(stretch) }
-  timeline = @timelines.get(field) else return []
+  own = @timelines.get(field) else return []
   start = @ties.partition_point(tie => tie.field < field)
   end = @ties.partition_point(tie => tie.field <= field)
-  timeline.statement(stretch, @ties[start..end], @timelines)
+  own.statement(stretch, @ties[start..end], @timelines)
 }
 
 // Returns the fragments of an excerpt that one of this past's answers, lines, gaps or ties cites.

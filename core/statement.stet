@@ -33,6 +33,30 @@ pub Line is Shown {
   fn text(self) -> Text { "{@entry}; then {@answer.verdict}{@place.remark}" }
 }
 
+pub spec fn is_entry_in(fragment: Fragment, stretch: Stretch) -> Bool {
+  fragment.fact is not :held(_) and stretch.from <= fragment.at <= stretch.to
+}
+
+// Whether each entry in a stretch has exactly one of these lines, and there are no others.
+pub spec fn lists_entries(lines: [Line], fragments: [Fragment], stretch: Stretch) -> Bool {
+  every fragment: Fragment {
+    lines.count(line => line.entry == fragment)
+      == if is_entry_in(fragment, stretch) { fragments.count_of(fragment) } else { 0 }
+  }
+}
+
+// Whether a line can be right about a history. This says nothing of an entry in a tie.
+pub spec fn admits(line: Line, past: History, fragments: [Fragment]) -> Bool {
+  time = line.entry.at.micros()
+  history.entries_at(fragments, time).size > 1 or answers.admits(line.answer.verdict, past.at(time))
+}
+
+spec fn Timeline.bears_out(self, line: Line) -> Bool {
+  every past: History {
+    if @allows(past) { admits(line, past, @fragments) }
+  }
+}
+
 // `found` has this field's ties, in order, and `others` has every field's timeline.
 pub fn Timeline.statement(
   self,
@@ -42,8 +66,15 @@ pub fn Timeline.statement(
 ) -> List<Line> {
   from self
 
+  claim lists_entries(result, @fragments, stretch)
+  claim every line in result { @bears_out(line) }
+
   var lines = List<Line>(), start = @fragments.partition_point(each => each.at < stretch.from)
   while @fragments.get(start) is some(first) and first.at <= stretch.to {
+    invariant 0 <= start <= @fragments.size and lists_entries(lines, @fragments[..start], stretch)
+    invariant every line in lines { @bears_out(line) }
+    invariant every later in @fragments[start..] { stretch.from <= later.at }
+
     end = steps.end_of_group(@fragments, start)
     if first.fact is not :held(_) { lines += @lines_of(start, end, found, others) }
     start = end
@@ -66,6 +97,16 @@ fn Timeline.lines_of(
 ) -> List<Line> {
   from self
 
+  proved require start < end <= @fragments.size
+  proved require every each in @fragments[start..end] {
+    history.is_entry_at(each, @fragments[start].at.micros())
+  }
+
+  claim every line in result { @bears_out(line) }
+  claim every fragment: Fragment {
+    result.count(line => line.entry == fragment) == @fragments[start..end].count_of(fragment)
+  }
+
   entries = @fragments[start..end]
   at = entries[0].at
   moment = @value_at(at)
@@ -75,14 +116,24 @@ fn Timeline.lines_of(
     return [Line { entry, answer: if stands { moment } else { @out_of_reach(at) } }]
   }
 
+  prove history.entries_at(@fragments, at.micros()).size > 1
   tie = found[found.partition_point(each => each.at < at)]
   sides = @sides_of_tie(start, end, tie.order)
   setting = @setting_of(sides, at.micros(), others)
   placed_by = [Excerpt { field: tie.field, start: setting.start, end: setting.end }].list()
     + @lenders(setting.start, setting.end, setting.lent)
 
+  turns = running.turns(tie, copy @lineups.get(at.micros()), sides, @search_limit)
+  if not has_each_once(turns, entries) { panic("each entry of a tie has one turn") }
+
   var lines = List<Line>()
-  for index, turn in running.turns(tie, copy @lineups.get(at.micros()), sides, @search_limit) {
+  for index, turn in turns {
+    invariant every line in lines { line.entry.at == at }
+    invariant every fragment: Fragment {
+      lines.count(line => line.entry == fragment)
+        == turns[..index].count(done => entries.get(done.position) == fragment)
+    }
+
     entry = entries[turn.position]
     answer = if not is_declared {
       if stands_undeclared(entry, moment.verdict) { moment } else { @out_of_reach(at) }
@@ -101,6 +152,33 @@ fn Timeline.lines_of(
   }
 
   lines
+}
+
+fn has_each_once(turns: [Turn], entries: [Fragment]) -> Bool {
+  claim if result {
+    every fragment: Fragment {
+      turns.count(turn => entries.get(turn.position) == fragment) == entries.count_of(fragment)
+    }
+  }
+
+  spec taken = turns.map(turn => turn.position)
+  all = List.filled_by(entries.size, position => position)
+  if turns.map(turn => turn.position).sorted() != all { return false }
+
+  prove every fragment: Fragment {
+    turns.count(turn => entries.get(turn.position) == fragment) == entries.count_of(fragment)
+  } by {
+    permutation_filter(taken, all, position => entries.get(position) == fragment)
+    permutation_size(
+      taken.filter(position => entries.get(position) == fragment),
+      all.filter(position => entries.get(position) == fragment),
+    )
+    prove turns.count(turn => entries.get(turn.position) == fragment)
+      == taken.count(position => entries.get(position) == fragment)
+    prove all.count(position => entries.get(position) == fragment) == entries.count_of(fragment)
+  }
+
+  true
 }
 
 // Whether an entry of a tie that's declared complete has the answer about its moment.

@@ -53,6 +53,7 @@ pub type Timeline {
   lineups: Lineups,
   search_limit: Size,
 }
+  claim steps.is_in_order(@fragments)
 
 // Backups that give one field different values at the same moment, which no missing change
 // explains.
@@ -93,6 +94,14 @@ pub fn Timeline.of(
 ) -> (Timeline, Findings) {
   claim every past: History {
     if past.fits(old fragments, old coverage) { result.0.allows(past) }
+  }
+
+  claim is_permutation(result.0.fragments, old fragments)
+  claim every time: Int {
+    history.entries_at(result.0.fragments, time).size
+      == history.entries_at(old fragments, time).size
+  } by {
+    permutation_filter(result.0.fragments, old fragments, each => history.is_entry_at(each, time))
   }
 
   claim result.1.is_true_to(field, old fragments, old coverage)
