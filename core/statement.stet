@@ -128,7 +128,6 @@ fn Timeline.lines_of(
 
   var lines = List<Line>()
   for index, turn in turns {
-    invariant every line in lines { line.entry.at == at }
     invariant every fragment: Fragment {
       lines.count(line => line.entry == fragment)
         == turns[..index].count(done => entries.get(done.position) == fragment)
@@ -161,20 +160,12 @@ fn has_each_once(turns: [Turn], entries: [Fragment]) -> Bool {
     }
   }
 
-  spec taken = turns.map(turn => turn.position)
   all = List.filled_by(entries.size, position => position)
   if turns.map(turn => turn.position).sorted() != all { return false }
 
   prove every fragment: Fragment {
     turns.count(turn => entries.get(turn.position) == fragment) == entries.count_of(fragment)
   } by {
-    permutation_filter(taken, all, position => entries.get(position) == fragment)
-    permutation_size(
-      taken.filter(position => entries.get(position) == fragment),
-      all.filter(position => entries.get(position) == fragment),
-    )
-    prove turns.count(turn => entries.get(turn.position) == fragment)
-      == taken.count(position => entries.get(position) == fragment)
     prove all.count(position => entries.get(position) == fragment) == entries.count_of(fragment)
   }
 
