@@ -139,7 +139,7 @@ fn Timeline.lines_of(
     } else if shares_answer(turn, index == entries.size - 1, moment.verdict, setting) {
       moment
     } else {
-      @running_value(turn, setting)
+      @running_value(turn, sides, setting)
     }
 
     lines.push(Line {
@@ -256,14 +256,23 @@ fn Timeline.shaken_by(self, start: Size, time: Int, others: Map<Field, Timeline>
 }
 
 // Answers for a point inside a tie, as `value_at` does for a moment.
-fn Timeline.running_value(self, turn: Turn, setting: Setting) -> Answer {
+fn Timeline.running_value(self, turn: Turn, sides: Sides, setting: Setting) -> Answer {
   from self
 
   var verdict = turn.verdict()
-  var start = setting.start, end = setting.end, more = copy setting.lent
+  var start = sides.start, end = sides.end, more = copy setting.lent
+
+  // A value that the entry states rests on nothing around its tie.
   is_known = verdict is :known(_)
-  if not is_known or is_needed(turn.earlier, turn.later) { start = min(start, turn.earlier.origin) }
-  if not is_known or is_needed(turn.later, turn.earlier) { end = max(end, turn.later.origin) }
+  if not is_known or @fragments[sides.start + turn.position].fact is :added(_) {
+    start = setting.start
+    end = setting.end
+    if not is_known or is_needed(turn.earlier, turn.later) {
+      start = min(start, turn.earlier.origin)
+    }
+
+    if not is_known or is_needed(turn.later, turn.earlier) { end = max(end, turn.later.origin) }
+  }
 
   if verdict is not :contradicted(_) and undecided.at(@doubts, setting.time) is some(doubt) {
     verdict = :unknown(beside_undecided(verdict))

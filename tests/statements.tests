@@ -230,3 +230,10 @@ test "amounts' lines aren't known while an undecided tie may oppose the order th
   expect lines.all(line => listed(past, line.answer.ordered_by) == ["fee: a b", "status: a b"])
   expect past.value_at(balance, at(3)).verdict == known(103)
 }
+
+test "a value that an entry states cites only its tie, and its place cites the rest" {
+  past = past_of([(1, held(1)), (3, changed(2, 1)), (3, changed(1, 2))])
+  first = whole(past)[0]
+  expect first.answer.verdict == known(2) and cited(first) == "1 2"
+  expect listed(past, first.placed_by) == ["stock: 0 1 2"]
+}
