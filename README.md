@@ -163,6 +163,7 @@ given by `add` aren't linked, even if they share ids.
   **an order that only shows by searching several fields together isn't found.**
 - **Conflicts.** Where two fields settle opposite orders, both ties are `:none_fits` and
   contradicted, and neither order is used. So is a complete tie that can't follow what it's lent.
+  **A conflict that only shows by searching several fields together isn't found.**
 - **A gap that rests on a lent order supposes that the lending fields' evidence and declarations
   are true.** Such a gap has something in `ordered_by`.
 
@@ -170,6 +171,65 @@ An answer, a gap or a tie that rests on a lent order cites in two parts. Its `ev
 are all of its own field. Its `ordered_by` has the rest, which is whatever settled that order, as
 excerpts. Each has a `field`, and `past.fragments_in(excerpt)` returns its fragments. A fragment's
 `source` says whether it came from a row, and `fragment.sequence()` is its number, if it has one.
+
+## Statements
+
+`past.statement(field, from, to)` has a line for each of a field's entries in that stretch, including
+both ends, from first to last. It fails if the stretch ends before it starts. This is
+demo/statement.stet:
+
+```stet
+import audit/fragments { Evidence, Field }
+
+fn day(number: Int) -> Moment { Moment.epoch() + 24h * number }
+
+fn main() {
+  balance = Field { record: "account 7", name: "balance" }
+  var evidence = Evidence()
+  evidence.add_row("pay", day(2), "account 7", [("balance", :added(50))], sequence: 1)
+  evidence.add_row("fee", day(2), "account 7", [("balance", :added(-3))], sequence: 2)
+
+  // Nothing says which of these came first.
+  evidence.add("tea", day(3), balance, :added(-2))
+  evidence.add("bus", day(3), balance, :added(-5))
+
+  evidence.add("today", day(5), balance, :held(:number(140)))
+  evidence.declare_complete(day(1), day(5))
+
+  past = evidence.reconstruct()
+  for line in past.statement(balance, day(1), day(3)) { Console.print("{line}") }
+  Console.print("closing balance: {past.value_at(balance, day(3)).verdict}")
+}
+```
+
+```text
+pay: had 50 added at 1970-01-03T00:00:00.000Z, number 1; then known to be 150
+fee: had -3 added at 1970-01-03T00:00:00.000Z, number 2; then known to be 147
+bus: had -5 added at 1970-01-04T00:00:00.000Z; then unknown: 140 or 142, by the order of a tie (its tie fits in more than one order)
+tea: had -2 added at 1970-01-04T00:00:00.000Z; then unknown: 140 or 145, by the order of a tie (its tie fits in more than one order)
+closing balance: known to be 140
+```
+
+| A line's | Holds |
+|-|-|
+| `entry` | The fragment, given singly or in a row. |
+| `answer` | The field's value just after that entry, with its evidence. |
+| `place` | `:settled` if the entry happened just where its line stands, even if others in its tie are open. Otherwise it's `:settled_if_complete`, `:ambiguous`, `:none_fits` or `:search_limit_reached`, as for a tie, and the line prints that. |
+| `placed_by` | If the entry is in a tie, excerpts with the tie and all that its order rests on. |
+
+A timestamp's last line has the answer that `value_at` gives, and its earlier lines have the running
+value. If the moment is contradicted, so are all its lines. But a line is never given a value that
+may not be the one just after its entry, so **ask `value_at` for a closing balance.** The two can
+differ in three cases:
+
+- **No one entry is found to come last.** An entry whose place is open has the value that it states.
+  An amount has the values that it can leave, as `:depends_on_order`, or `:search_limit_reached` if
+  there are too many, which by default is past nine different amounts. Such lines keep to their
+  numbers, and come in an order that fits if the limit lets one be found.
+- **The timestamp isn't declared complete,** so a lost change could follow the entry. If the moment
+  has a value, as from a backup, then a line whose entry doesn't state it is `:out_of_reach`.
+- **Amounts were lent an order that a higher search limit could overturn.** Their lines are
+  `:if_consistent`, though their sum is known.
 
 ## Size and speed
 
@@ -180,6 +240,11 @@ has to cross every piece, so 5,000 pieces and 5,000 fields take a second.
 
 A million rows of two fields take 2 to 7 seconds and up to 2 GB if they're numbered, and 5 to 16
 seconds and about 3 GB if their order has to be lent.
+
+A statement of a million numbered rows takes one to three seconds more. It only works out the
+timestamps that it lists. Unordered entries are searched then, within the limit that `reconstruct`
+was given, and each line holds its own list of values. So a million amounts take 6 seconds if they're
+unordered in fours. In nines, where each line lists 256 values, 50,000 take as long.
 
 A tie that mixes `:added` with other entries has to be searched, which can take exponential time. So
 `reconstruct(search_limit: n)` bounds the work on each tie. The default is a few milliseconds, and is
@@ -232,6 +297,10 @@ evidence.
 - **Evidence is kept as it's given.** `add` stores its fragment or changes nothing, and a
   declaration covers exactly its stretch, for exactly the fields in its scope. `add_row` refuses a
   row exactly for the reasons above, and then changes nothing. Otherwise it stores each entry.
+- **A statement has exactly one line for each entry in its stretch,** and no others. Inside a tie,
+  that's checked on every call. It's refused exactly when the stretch ends before it starts.
+- If an entry shares its timestamp with no other, any value that its line gives is the real one at
+  that moment, in the same sense as for `value_at`.
 - Given a tie's entries wholly in order, what they're worked out to do leaves out nothing that they
   can do in that order.
 - Given a moment's two sides, it's contradicted exactly when one is disputed or they share no value.
@@ -243,6 +312,8 @@ The proofs stop there, and assume the claims of Stet's own libraries. These are 
 
 - **The order of rows.** That's all that numbers and lending do, and so that a field with a row in a
   tie gets real values and orders, no false gap and no false contradiction.
+- **The rest of a statement.** That's the order of its lines, the values and places inside a tie, that
+  a line has its moment's answer when it should, and that it's the same in every stretch.
 - **A field whose evidence can't all be true.** No history fits it, so the claims about its values
   and its ties' orders say nothing. If its backups disagree, nor does "no gap is false". That it's
   called contradicted, where, and what's still known around it are all tested. An undecided tie may
@@ -266,4 +337,5 @@ and sums are checked at run time.
 
 Rows are tried on over 10,000 random records of two to four fields. Their answers are compared with
 what really happened, with a slow model that lists every order of the rows, with what the cited
-evidence gives alone, and with a full search.
+evidence gives alone, and with a full search. Statements are compared in the same ways, on over 5,000
+records.
