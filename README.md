@@ -224,7 +224,7 @@ differ in three cases:
 
 - **No one entry is found to come last.** An entry whose place is open has the value that it states.
   An amount has the values that it can leave, as `:depends_on_order`, or `:search_limit_reached` if
-  there are too many, which by default is past nine different amounts. Such lines keep to their
+  there are too many, as with ten different amounts at the default limit. Such lines keep to their
   numbers, and come in an order that fits if the limit lets one be found.
 - **The timestamp isn't declared complete,** so a lost change could follow the entry. If the moment
   has a value, as from a backup, then a line whose entry doesn't state it is `:out_of_reach`.
@@ -244,7 +244,9 @@ seconds and about 3 GB if their order has to be lent.
 A statement of a million numbered rows takes one to three seconds more. It only works out the
 timestamps that it lists. Unordered entries are searched then, within the limit that `reconstruct`
 was given, and each line holds its own list of values. So a million amounts take 6 seconds if they're
-unordered in fours. In nines, where each line lists 256 values, 50,000 take as long.
+unordered in fours. In nines, where each line lists 256 values, 50,000 take as long. The unordered
+lines of a contradicted moment each repeat its conflict, so thousands of different `:set` values in
+one such tie take memory by the square of their number.
 
 A tie that mixes `:added` with other entries has to be searched, which can take exponential time. So
 `reconstruct(search_limit: n)` bounds the work on each tie. The default is a few milliseconds, and is
