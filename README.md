@@ -276,54 +276,46 @@ too, and have that tie in `ordered_by`.
 
 ## What's proved, and what's tested
 
-The proofs are about every *history* that a field's evidence allows: any values at all, so long as
-they match the backups, and the entries account for each microsecond that's declared complete.
-core/history.stet defines that, and the claims are on `Evidence.reconstruct` in fragments.stet.
+The claims are in fragments.stet, mostly on `Evidence.reconstruct`. They hold at every search limit,
+for calls that return, and assume the claims of Stet's own libraries.
 
-These are proved for calls that return, at every search limit. **Whatever is said of histories leaves
-out a field that has a row's entry in a tie.** It covers every other field, and the rest covers all
-evidence.
+These are proved for all evidence:
 
-- **A known value is the real one, and so is an `:if_consistent` one.** If `past.value_at` gives
-  either, every such history has that value. If it depends on an order, the real value is among those
-  listed. And if any history fits, nothing is called contradicted.
-- **No gap is false.** Every history that matches the backups has a change missing from the gap's
-  stretch. If it fits the declarations too, one is missing from `look_in`, and the gap isn't called
-  a contradiction.
-- **A gap is found** wherever two fragments state values, with only amounts between them, and those
-  don't add up. Some gap's stretch then overlaps or touches theirs, so a neighboring gap would meet
-  the claim. This leaves out a value that's stated in a tie, or by several backups of one moment.
-- **No tie is silently ordered.** Entries that share a timestamp are always listed as a tie, with
-  all of them in it. If it's given an order, no such history has another, and it's only `:settled`
-  if its timestamp is declared complete.
-- **Evidence is kept as it's given.** `add` stores its fragment or changes nothing, and a
-  declaration covers exactly its stretch, for exactly the fields in its scope. `add_row` refuses a
-  row exactly for the reasons above, and then changes nothing. Otherwise it stores each entry.
+- **Evidence is kept as it's given.** `add` and `add_row` refuse exactly for the reasons above, and
+  then change nothing. Otherwise they store all that they're given. A declaration covers exactly its
+  stretch, for exactly the fields in its scope.
+- **Every tie is listed,** with all of its entries.
+- **Two stated values that don't add up always have a gap at or beside them,** if only amounts lie
+  between them. This leaves out a value that's stated in a tie, or by several backups of one moment.
+  The gap is only proved to overlap or touch the time between the two.
 - **A statement has exactly one line for each entry in its stretch,** and no others. Inside a tie,
   that's checked on every call. It's refused exactly when the stretch ends before it starts.
-- If an entry shares its timestamp with no other, any value that its line gives is the real one at
-  that moment, in the same sense as for `value_at`.
-- Given a tie's entries wholly in order, what they're worked out to do leaves out nothing that they
-  can do in that order.
-- Given a moment's two sides, it's contradicted exactly when one is disputed or they share no value.
-  Otherwise it's known exactly when they share just one.
-- Given a gap's two sides, it has an amount whenever each is one number and the entries between
-  tell how far they moved, and that amount balances them exactly.
 
-The proofs stop there, and assume the claims of Stet's own libraries. These are only tested:
+The next four are proved for a field **only if its evidence and declarations are all true, and none
+of its ties has an entry from `add_row`.** One wrong backup or one such tie, at any time, leaves the
+whole field to the tests.
 
-- **The order of rows.** That's all that numbers and lending do, and so that a field with a row in a
-  tie gets real values and orders, no false gap and no false contradiction.
+- **A known value is the real one, and so is an `:if_consistent` one.** If `value_at` lists several
+  values, the real one is among them. It calls nothing contradicted.
+- **No gap is false.** A change really is missing from its `stretch` and from `look_in`, and it isn't
+  called a contradiction. The part about `stretch` holds even if a declaration is wrong.
+- **A `:settled` order is the real one,** and its timestamp is declared complete. A
+  `:settled_if_complete` order is the real one if nothing was lost at that timestamp.
+- **A statement gives no wrong value for an entry that's in no tie.** That's proved of the value at
+  the end of its timestamp, which is the one just after the entry if nothing was lost then.
+
+The rest is only tested, and REVIEWS.md has cases where some of it fails:
+
+- **A gap's missing amount.** Only the subtraction is proved. Finding the values on the gap's two
+  sides is tested, and so is picking no side in a dispute.
+- **The order of rows,** which is all that numbers and lending do.
+- **That evidence which can't all be true is called contradicted,** where, and what's still known
+  around it. An undecided tie may hide such a conflict, and then `:if_consistent` values may be wrong.
+- **That you get a value or an order whenever one follows.** Always answering "unknown" or
+  "ambiguous" would meet the claims above.
 - **The rest of a statement.** That's the order of its lines, the values and places inside a tie, that
   a line has its moment's answer when it should, and that it's the same in every stretch.
-- **A field whose evidence can't all be true.** No history fits it, so the claims about its values
-  and its ties' orders say nothing. If its backups disagree, nor does "no gap is false". That it's
-  called contradicted, where, and what's still known around it are all tested. An undecided tie may
-  hide that a field is like this, and then its `:if_consistent` values may be wrong.
-- That a value is known or `:if_consistent`, and a tie settled, whenever it should be. Always
-  answering "unknown" or "ambiguous" would meet the claims about them.
-- Finding the gaps that the claim leaves out, and each gap's two sides, and so its amount. That those
-  pick no side in a dispute. That its `stretch` and `look_in` are no wider than they need to be, and
+- Finding every other gap. That a gap's `stretch` and `look_in` are no wider than they need to be, and
   take in no other gap.
 - Which answers a tie beyond the search limit puts in doubt. Low limits are compared with a full
   search, on consistent and contradictory evidence alike.
