@@ -76,3 +76,72 @@ should give that too, but it's contradicted. One of my own damaged records did t
 - **A conflict between fields can pass with no warning.** Row a takes f and g from 0 to 1, and rows b
   and c each have f 1 to 1 and g 0 to 0, at one complete moment. No order fits both fields, but there's
   no gap, and f is known to be 1. The owner has already accepted this.
+
+## 2027-01-08, at bae2cc9
+
+This is a second review of the same code, so the bugs above still stand. The notation is the same.
+Through a caller that isn't committed, I tried these:
+- About 780,000 counters with lost rows, to see that their gaps add up to what's missing between two
+  backups. Their rows were numbered, partly numbered, equally numbered or lent an order.
+- About 75,000 records again with a field copied, a note added to each row, the backups doubled or the
+  rows split into single entries.
+- Statements, worked out again from what they cite, with their ids renamed, and compared with what
+  really happened in ties of up to 40 rows. Gaps were worked out again from what they cite too.
+- 25 more shapes for time and memory, among them records of up to 800 fields.
+
+Nothing panicked, and true evidence gave no wrong value and no wrong `:settled` place.
+
+### Bugs, worst first
+
+**6. A loss is in no gap, so a counter's missing amounts don't add up.** Days 1 to 5 are declared
+complete, and backups have a balance of 100 on day 1 and 170 on day 5.
+- On day 3, row a, number 1, is 100 to 110. Rows b and c, both number 2, are 120 to 130 and 130 to 180.
+- On day 4, row d, number 1, is 130 to 140, and row e, number 2, is 160 to 170.
+
+The entries add 90 and the balance rises by 70, so -20 is missing, in any order. That's what it says
+if c is number 3. But at the default limit and at 10,000,000,000 it gives just two gaps, `:amount(10)`
+on day 3 and `:amount(20)` on day 4. An auditor is told that exactly 30 came in unrecorded, and never
+hears of the 50 that went out. That's against SPEC.md's exact amount, and rules 3 and 4.
+
+One tie is enough. Leave out day 4, make the last backup 130, and declare only days 1 to 3 complete.
+Then -40 is missing, as it says with no numbers at all, but the only gap is `:amount(10)`. It's the same
+if there are no numbers, and other fields lend a before b, and a before c. About 1 in 300 of my random
+counters with up to 25 rows a day didn't add up, and about 1 in 12,000 with up to 5 or 6.
+
+**7. A small tie with no amounts reaches the search limit, and known values are lost.** README.md says
+that such a tie reaches it "at about a thousand entries", "and then only its order is left open".
+In both of these, days 1 to 5 are declared complete, backups on day 1 have each field as 0, the rows
+are on day 3, and everything is true.
+- There are 24 rows. Row i, counting from 0, changes f from item i to item i + 1 of 0 1 2 3 4 0 2 4 1 3
+  0 3 1 4 2 0 4 3 2 1 0 1 2 3 4. Where i is a multiple of 3, it also has g i to i + 3. On day 4, f should
+  be known to be 4 and g to be 24, as they are if the entries are given singly. But both fields are only
+  `:if_consistent`, on day 2 as well. With 30 random rows over four or six values of f, about a third
+  of which also moved g, that happened to 143 records of 200.
+- There are 13 rows. Number 1 has f 0 to 100, number 2 sets it to 200, and eleven with no number set it
+  to 1, 2 and so on to 11. Day 2 should be known to be 0, and day 4 should list the values that it may
+  have, as without the two numbers. But day 2 is `:if_consistent`, and day 4 is
+  `:search_limit_reached`, with no values.
+
+**8. 730 rows of a wide record take 4 GB, if one column opposes the others.** There are two rows a day
+for 365 days, all declared complete. Row i changes each of 199 fields from i to i + 1. One more field
+has its old and new values swapped, so it's i + 1 to i. That's 146,000 entries, and README.md gives
+about 3 GB for two million. Without the swap it takes 1 second and 200 MB. With it, `reconstruct` took
+10 seconds and 4.1 GB, and memory grows by the square of the fields: 300 MB for 50 and 1.1 GB for 100.
+
+**9. The order of a statement's lines depends on the ids** (rule 5). A backup has 100 on day 1, and days
+1 to 5 are declared complete. On day 3, row m, number 1, is +5; row n, number 2, is +7; and row a, with
+no number, is +5. The lines are m, n, a. Renaming a should change nothing, but as z the lines are z, m,
+n, so a different amount comes last. The lines are marked `:ambiguous`, and their values are right.
+
+**10. A gap's amount rests on a lent order that it doesn't cite** (rule 2). Days 1 to 5 are declared
+complete. On day 3, rows a and b both have f 100 to 110, and g is 0 to 1 in a and 1 to 2 in b. f's gap is
+`:amount(-10)`, and its `ordered_by` is empty. What it cites should give that amount alone, but without
+g it's `:ambiguous`.
+
+### Named limits that could hurt a user, for the owner to decide
+
+- **Losses among one timestamp's numbered rows are netted, even where each is plain to see.** After a
+  backup of 100, rows 1 to 4 of a complete day are 100 to 110, 610 to 620, 620 to 630 and 130 to 140. So
+  500 came in and went out unrecorded, but the one gap "is missing a net change of 0", and no line's
+  conflict shows either amount. On four different days, they have gaps of 500 and -500. Likewise,
+  128,000 numbered rows with every seventh lost have a single gap.
