@@ -1,14 +1,7 @@
 # Notes
 
 ## Open questions
-- **Should a timestamp's last line have the moment's answer, even where that may not be the value
-  just after its entry?** Taken as no, since rules 1, 5, 7 and 10 outrank it. It does everywhere but:
-  - Where no one entry is found to come last. After 100, a tie of +5 and +7 has the lines "105 or 112"
-    and "107 or 112", both marked `:ambiguous`, though the moment is known to be 112.
-  - Where the timestamp isn't declared complete, so a lost change could follow the entry. If the
-    moment has a value, as from a backup, then a line whose entry doesn't state it is `:out_of_reach`.
-  - Where amounts were lent an order that a higher search limit could overturn. Their lines are
-    `:if_consistent`, though their sum is known.
+None.
 
 ## Rules that must always hold
 1. A value is called known only when it follows from the evidence across stretches declared complete.
@@ -42,6 +35,14 @@
     `:none_fits`. The lender stands, and its order is still lent to other fields.
 15. Each entry in a statement's stretch has exactly one line, and nothing else has any.
 16. An entry's line is the same whichever stretch is asked for.
+17. A timestamp's last line has the moment's answer, except where that may not be the value just
+    after its entry:
+    - Where no one entry is found to come last. After 100, a tie of +5 and +7 has the lines "105 or
+      112" and "107 or 112", both marked `:ambiguous`, though the moment is known to be 112.
+    - Where the timestamp isn't declared complete, so a lost change could follow the entry. If the
+      moment has a value, as from a backup, a line whose entry doesn't state it is `:out_of_reach`.
+    - Where amounts were lent an order that a higher search limit could overturn. Their lines are
+      `:if_consistent`, though their sum is known.
 
 Rules 3, 6 and 7 have one limit, which stays: a conflict that only shows by searching several fields
 together isn't found.
