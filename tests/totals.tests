@@ -1,8 +1,11 @@
 // A counter's gaps account for all that's missing from it.
 
-import fragments { Fact, Missing, Past }
+import fragments { Fact, Field, Fragment, Missing, Past, Source }
+import random { Rng }
 import ./accounts { Row, balance, row, undeclared }
 import ./helpers { at, changed, held }
+import ./records { Record }
+import ./worlds { World, moment }
 
 // The balance is 100 on day 1 and `closing` on day 5, and the trail is complete up to `last_day`.
 fn between_backups(rows: [Row], closing: Int, last_day: Int) -> Past {
@@ -51,4 +54,58 @@ test "a loss in the hole after a tie that's lent part of its order is counted" {
 test "a gap stays inside a partly numbered tie if that accounts for everything" {
   expect losses(between_backups(third_day(), 180, 3)) == [(3, 3, :amount(10))]
   expect losses(between_backups(third_day(), 130, 5)) == [(3, 3, :amount(-40))]
+}
+
+// Returns a counter between two backups, and what's missing from it. Its rows are put in some order
+// by their numbers, and by a second field that counts a few of them.
+fn lossy_counter(edit rng: Rng) -> (Record, Int) {
+  var counter = [Fragment { id: "backup", at: moment(0), fact: held(0) }].list()
+  var lender = List<Fragment>(), value = 0, lost = 0
+  (last_tick, number_odds) = (3 + 2 * rng.below(3), [0, 8, 10, 10][rng.below(4)])
+  for tick in 2..last_tick by 2 {
+    var sequence = 0
+    for index in 0..2 + rng.below(6) {
+      sequence += rng.below(2)
+      before = replace(edit value, rng.below(5))
+      if rng.below(4) == 0 {
+        lost += value - before
+        continue
+      }
+
+      source: Source = if rng.below(10) < number_odds { :numbered_row(sequence) } else { :row }
+      fact: Fact = if rng.below(6) == 0 { :added(value - before) } else { changed(before, value) }
+      entry = Fragment { id: "{tick} {index}", at: moment(tick), fact, source }
+      if rng.below(4) == 0 {
+        lender.push(Fragment { ..entry, fact: changed(lender.size, lender.size + 1) })
+      }
+
+      counter.push(entry)
+    }
+  }
+
+  counter.push(Fragment { id: "today", at: moment(last_tick), fact: held(value) })
+  is_complete = List.filled_by(last_tick + 1, _ => rng.below(3) > 0)
+  record = Record {
+    fields: ["counter", "lender"].map(name => Field { record: "r", name }),
+    worlds: [counter, lender].map(entries => World { fragments: entries, is_complete }),
+    values: [],
+    lost: [],
+  }
+
+  (record, lost)
+}
+
+test "a counter's amounts add up to what's missing between its backups" {
+  set_time_limit(120s)
+  var rng = random.new(each(1, 2)), checked = 0
+  for _ in 0..4000 {
+    (record, lost) = lossy_counter(edit rng)
+    gaps = record.past().gaps
+    amounts = gaps.filter_map(gap => if gap.missing is :amount(amount) { amount } else { none })
+    if amounts.size < gaps.size { continue }
+    expect amounts.sum() == lost
+    checked += 1
+  }
+
+  expect checked > 3600
 }
