@@ -43,6 +43,9 @@ None.
       moment has a value, as from a backup, a line whose entry doesn't state it is `:out_of_reach`.
     - Where amounts were lent an order that a higher search limit could overturn. Their lines are
       `:if_consistent`, though their sum is known.
+18. Take a counter whose entries all lie between two backups, and are all amounts or old and new
+    numbers, with no backups that disagree and no undecided tie. If each of its gaps has an amount,
+    they add up to exactly what's missing between those backups.
 
 Rules 3, 6 and 7 have one limit, which stays: a conflict that only shows by searching several fields
 together isn't found.
@@ -78,6 +81,8 @@ together isn't found.
   value, if that gives it an exact amount and takes in no other gap. Otherwise it's `:ambiguous`.
 - A gap among ordered rows runs from the stated value before its first loss to the one after its last.
   Its amount is 0 if the field's entries add up, and only their order is opposed.
+- If a partly ordered tie's losses leave it at a value that the trail beside it can't have, its gap
+  reaches out to the nearest settled value. If another gap comes first, the two are reported as one.
 - Two identical entries in a tie make its order ambiguous, since their ids could be swapped.
 - A backup that leaves a field out says nothing about it.
 - Numbers and lent orders chain together, even through rows that a field isn't in. If three or more

@@ -157,8 +157,17 @@ pub fn describe(
   found
 }
 
-// What's missing from a run, which rests on the fragments in `start..end`.
-data Measured { run: Run, before: Value?, after: Value?, missing: Missing, start: Size, end: Size }
+// What's missing from a run, which rests on the fragments in `start..end`. `ends` has the values
+// that this supposes the run to start and end at.
+data Measured {
+  run: Run,
+  before: Value?,
+  after: Value?,
+  missing: Missing,
+  ends: Route,
+  start: Size,
+  end: Size,
+}
 
 fn measure(
   breaks: [Run],
@@ -176,53 +185,133 @@ fn measure(
   }
 
   broken = chain.joined(breaks)
-  connects = chain.without(List.filled(row.size, true), broken)
-  is_trusted =
-    List.filled_by(row.size, index => connects[index] and can_settle_side(row, is_declared, index))
-  reading = Reading.of(row, is_trusted)
-  broken.map(run => {
-    narrow = measure_run(run, fragments, row, is_declared, reading)
-    if narrow.missing is :amount(_) { return narrow }
+  gauge = Gauge.of(broken, fragments, row, is_declared)
+  apart = broken.map(run => gauge.measure(run))
 
-    // An amount that depends on a tie's order can still be exact over a longer stretch.
-    wider = out_to_settled(run, connects, reading)
-    if wider == run { return narrow }
-    wide = measure_run(wider, fragments, row, is_declared, reading)
-    if wide.missing is :amount(_) { wide } else { narrow }
-  })
+  // Two gaps are one if what each supposes would leave a loss between them.
+  joined = chain.joined(List.filled_by(broken.size, index => {
+    if apart.get(index + 1) is some(next) and gauge.has_loss_between(apart[index], next) {
+      return Run { ..broken[index], end: max(broken[index].end, broken[index + 1].start) }
+    }
+
+    broken[index]
+  }))
+
+  if joined == broken { apart } else { joined.map(run => gauge.measure(run)) }
 }
 
-fn measure_run(
-  run: Run,
+// A row of steps, which of them are in no gap, and the values that they give the gaps' sides.
+type Gauge {
   fragments: [Fragment],
   row: [Step],
   is_declared: [Bool],
+  connects: List<Bool>,
   reading: Reading,
-) -> Measured {
+}
+
+fn Gauge.of(broken: [Run], fragments: [Fragment], row: [Step], is_declared: [Bool]) -> Gauge {
+  connects = chain.without(List.filled(row.size, true), broken)
+  is_trusted =
+    List.filled_by(row.size, index => connects[index] and can_settle_side(row, is_declared, index))
+  Gauge { fragments, row, is_declared, connects, reading: Reading.of(row, is_trusted) }
+}
+
+fn Gauge.measure(self, run: Run) -> Measured {
+  claim result.run.contains(run)
+
+  narrow = @measure_within(run)
+  if narrow.missing is :amount(_) { return narrow }
+
+  // An amount that depends on a tie's order can still be exact over a longer stretch.
+  wider = out_to_settled(run, @connects, @reading)
+  if wider == run { return narrow }
+  wide = @measure_within(wider)
+  if wide.missing is :amount(_) { wide } else { narrow }
+}
+
+fn Gauge.measure_within(self, run: Run) -> Measured {
   claim result.run == run
 
-  around = Route { before: reading.values_at(run.start), after: reading.values_at(run.end) }
-  (start, end) = (reading.earlier[run.start].origin, reading.later[run.end].origin)
-  if row[run.start..run.end].any(step => step.lineup is not none) {
-    apart = Spread.of(run, around, fragments, row, is_declared)
-
-    // allow(may-not-terminate): the steps of a spread have no lineups.
-    parts = measure(chain.breaks(apart.row), apart.fragments, apart.row, apart.is_declared)
-    if parts.first() is some(first) and parts.last() is some(last) {
-      return Measured {
-        run,
-        before: first.before,
-        after: last.after,
-        missing: net(parts),
-        start,
-        end,
-      }
-    }
+  around = Route { before: @reading.values_at(run.start), after: @reading.values_at(run.end) }
+  (start, end) = (@reading.earlier[run.start].origin, @reading.later[run.end].origin)
+  (first, last) = (@row[run.start], @row[run.end - 1])
+  facts = @fragments[first.start..last.end].map(each => each.fact)
+  missing = missing_between(around.before, facts.filter(fact => fact is not :held(_)), around.after)
+  if @measure_by_stages(run, around) is some(found)
+      and (found.missing is :amount(_) or missing is not :amount(_)) {
+    return Measured { ..found, run, start, end }
   }
 
-  facts = fragments[row[run.start].start..row[run.end - 1].end].map(each => each.fact)
-  missing = missing_between(around.before, facts.filter(fact => fact is not :held(_)), around.after)
-  Measured { run, before: around.before.only(), after: around.after.only(), missing, start, end }
+  ends = Route {
+    before: around.before.intersection(first.bounds.before),
+    after: around.after.intersection(last.bounds.after),
+  }
+
+  (before, after) = (around.before.only(), around.after.only())
+  Measured { run, before, after, missing, ends, start, end }
+}
+
+// Finds the losses among the stages of a run's ties, if they have any.
+fn Gauge.measure_by_stages(self, run: Run, around: Route) -> Measured? {
+  if @row[run.start..run.end].all(step => step.lineup is none) { return none }
+  apart = Spread.of(run, around, @fragments, @row, @is_declared)
+  broken = chain.joined(chain.breaks(apart.row))
+  inner = Gauge.of(broken, apart.fragments, apart.row, apart.is_declared)
+
+  // allow(may-not-terminate): the steps of a spread have no lineups.
+  var found = try together(broken.map(part => inner.measure(part)))
+  opening = backward_over(apart.row[1..found.run.start], found.ends.before)
+  closing = forward_over(apart.row[found.run.end..apart.row.size - 1], found.ends.after)
+  found.ends = Route {
+    before: opening.intersection(around.before),
+    after: closing.intersection(around.after),
+  }
+
+  // Stages can pick a value for an open side. If the trail beyond can't have it, more is missing.
+  if found.missing is :amount(_) and not @leads_on(run, found.ends) { found.missing = :ambiguous }
+  found
+}
+
+// Whether these ends of a run connect with the steps on each side of it, up to the next gap.
+fn Gauge.leads_on(self, run: Run, ends: Route) -> Bool {
+  var start = run.start, end = run.end
+  while @connects.get(start - 1) == true { start -= 1 }
+  while @connects.get(end) == true { end += 1 }
+  not backward_over(@row[start..run.start], ends.before).is_empty()
+    and not forward_over(@row[run.end..end], ends.after).is_empty()
+}
+
+fn forward_over(row: [Step], take values: Possible) -> Possible {
+  for step in row { values = step.effect.forward(values) }
+  values
+}
+
+fn backward_over(row: [Step], take values: Possible) -> Possible {
+  for step in reverse row { values = step.effect.backward(values) }
+  values
+}
+
+// Takes two neighboring gaps. If a value between them is settled, each has been held to that.
+fn Gauge.has_loss_between(self, earlier: Measured, later: Measured) -> Bool {
+  (start, end) = (earlier.run.end, later.run.start)
+  earlier.missing != :not_a_counter
+    and later.missing != :not_a_counter
+    and (every point in start..=end { @reading.values_at(point).only() is none })
+    and not forward_over(@row[start..end], earlier.ends.after).overlaps(later.ends.before)
+}
+
+// Makes one measure of these, which are in order.
+fn together(parts: [Measured]) -> Measured? {
+  (first, last) = (try parts.first(), try parts.last())
+  Measured {
+    run: Run { start: first.run.start, end: last.run.end },
+    before: first.before,
+    after: last.after,
+    missing: net(parts),
+    ends: Route { before: first.ends.before, after: last.ends.after },
+    start: first.start,
+    end: last.end,
+  }
 }
 
 fn net(parts: [Measured]) -> Missing {
