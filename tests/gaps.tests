@@ -60,6 +60,31 @@ test "matching values settle the amount beside a tie" {
   expect gap.missing == :amount(20) and gap.stretch == between(1, 2)
 }
 
+test "the known values on each side of a hole give its amount, whatever tie they come from" {
+  (facts, before, after) = each(
+    ([(1, held(100)), (8, changed(120, 100)), (8, changed(100, 90))], 100, 120),
+    ([(1, held(100)), (8, changed(120, 125)), (8, set(0))], 100, 120),
+    ([(2, Fact.changed(:absent, :number(100))), (2, Fact.added(10)), (9, held(130))], 110, 130),
+  )
+  gap = only_gap(facts, [(1, 4), (6, 9)])
+  expect gap.missing == :amount(20)
+    and gap.before == :number(before)
+    and gap.after == :number(after)
+  expect gap.look_in == [between(4, 6)] and not gap.is_contradiction and gap.evidence.size == 3
+}
+
+test "a gap over two holes adds up what the known values show to be missing from each" {
+  facts = [(1, held(100)), (5, changed(120, 125)), (5, set(0)), (9, held(125))]
+  gap = only_gap(facts, [(1, 2), (4, 6), (8, 9)])
+  expect gap.missing == :amount(20 + 125) and gap.look_in == [between(2, 4), between(6, 8)]
+}
+
+test "a tie in one gap's stretch still gives the next gap its known side" {
+  ties = [(5, changed(120, 125)), (5, set(0)), (6, changed(0, 1)), (6, changed(1, 0))]
+  past = past_of(ties.list() + [(1, held(100)), (9, held(7))], [(1, 2), (4, each(6, 9))])
+  expect past.gaps.map(gap => gap.missing) == [:amount(20), :amount(7)]
+}
+
 test "a gap can be inside a tie" {
   facts = [(1, held(100)), (2, changed(100, 110)), (2, changed(115, 120)), (3, held(120))]
   gap = only_gap(facts, [(1, 3)])
