@@ -147,6 +147,36 @@ test "when one entry is lost, a gap has its time and its amount" {
   expect amounts_found > rounds / 2
 }
 
+// How far a known number moves across a hole that has no entries.
+fn moved_across(hole: Stretch, world: World, past: Past) -> i128? {
+  // A place to look has a complete tick at each end, if the gap reaches that far.
+  first = if world.is_complete[hole.from.micros()] { hole.from + 1us } else { hole.from }
+  last = if world.is_complete[hole.to.micros()] { hole.to - 1us } else { hole.to }
+  if world.fragments.any(each => first <= each.at <= last and each.fact is not :held(_)) {
+    return none
+  }
+
+  :known(:number(before)) = past.value_at(stock, hole.from).verdict else return none
+  :known(:number(after)) = past.value_at(stock, last).verdict else return none
+  after - before
+}
+
+test "a gap has the amount that the known numbers around its holes give" {
+  set_time_limit(120s)
+  var checked = 0
+  for world in damaged_worlds(14) + damaged_worlds(15) {
+    past = world.past()
+    for gap in past.gaps.filter(each => not each.is_contradiction) {
+      amounts = gap.look_in.filter_map(hole => moved_across(hole, world, past))
+      if amounts.size < gap.look_in.size { continue }
+      expect gap.missing == :amount(amounts.sum())
+      checked += 1
+    }
+  }
+
+  expect checked > 100
+}
+
 test "a gap among numbers is a counter's, and one beside a text isn't" {
   for gap in damaged_worlds(9).flat_map(world => world.past().gaps) {
     if gap.evidence.all(fragment => is_about_numbers(fragment.fact)) {
