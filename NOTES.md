@@ -78,7 +78,10 @@ together isn't found.
 - Gaps that overlap are reported as one, with their net amount, as are those that meet inside a tie
   that doesn't connect. Two that only share a stated value at their ends stay apart.
 - Where a tie or a dispute leaves a gap's side open, its stretch reaches out to the nearest settled
-  value, if that gives it an exact amount and takes in no other gap. Otherwise it's `:ambiguous`.
+  value, if that gives it an exact amount and takes in no other gap. Failing that, it has the
+  amount that the known values on each side of its holes give. Otherwise it's `:ambiguous`.
+- A gap's `before` and `after` are at the ends of its stretch, so one can be open though the values
+  beside its holes give it an amount.
 - A gap among ordered rows runs from the stated value before its first loss to the one after its last.
   Its amount is 0 if the field's entries add up, and only their order is opposed.
 - If a partly ordered tie's losses leave it at a value that the trail beside it can't have, its gap

@@ -132,7 +132,7 @@ pub fn describe(
   proof mismatches_are_breaks(fragments, survey.row, survey.breaks)
   if survey.breaks.is_empty() { return [] }
   row = survey.row
-  measured = measure(survey.breaks, fragments, row, survey.is_declared)
+  measured = measure(survey, fragments)
   spec runs = measured.map(each => each.run)
   found = measured.map(each => {
     gap_of(field, fragments, row, each, starts_within(survey.refuted, each.run), coverage, debts)
@@ -169,24 +169,20 @@ data Measured {
   end: Size,
 }
 
-fn measure(
-  breaks: [Run],
-  fragments: [Fragment],
-  row: [Step],
-  is_declared: [Bool],
-) -> List<Measured> {
+fn measure(survey: Survey, fragments: [Fragment]) -> List<Measured> {
   // No break is lost, and none is made up.
-  claim every run in breaks {
+  claim every run in survey.breaks {
     any each in result { each.run.contains(run) }
   }
 
   claim every each in result {
-    any run in breaks { each.run.contains(run) }
+    any run in survey.breaks { each.run.contains(run) }
   }
 
-  broken = chain.joined(breaks)
-  gauge = Gauge.of(broken, fragments, row, is_declared)
-  apart = broken.map(run => gauge.measure(run))
+  broken = chain.joined(survey.breaks)
+  gauge = Gauge.of(broken, fragments, survey.row, survey.is_declared)
+  trusting = gauge.trusting(survey.is_trusted)
+  apart = broken.map(run => measure_gap(run, gauge, trusting))
 
   // Two gaps are one if what each supposes would leave a loss between them.
   joined = chain.joined(List.filled_by(broken.size, index => {
@@ -197,15 +193,25 @@ fn measure(
     broken[index]
   }))
 
-  if joined == broken { apart } else { joined.map(run => gauge.measure(run)) }
+  if joined == broken { apart } else { joined.map(run => measure_gap(run, gauge, trusting)) }
 }
 
-// A row of steps, which of them are in no gap, and the values that they give the gaps' sides.
+fn measure_gap(run: Run, gauge: Gauge, trusting: Gauge?) -> Measured {
+  claim result.run.contains(run)
+
+  whole = gauge.measure(run)
+  if whole.missing is :amount(_) { return whole }
+  pieces = trusting?.measure_in_pieces(run) else return whole
+  if pieces.missing is :amount(_) { pieces } else { whole }
+}
+
+// A row of steps, which of them are in no gap, and the values that the trusted ones give.
 type Gauge {
   fragments: [Fragment],
   row: [Step],
   is_declared: [Bool],
   connects: List<Bool>,
+  is_trusted: List<Bool>,
   reading: Reading,
 }
 
@@ -213,7 +219,61 @@ fn Gauge.of(broken: [Run], fragments: [Fragment], row: [Step], is_declared: [Boo
   connects = chain.without(List.filled(row.size, true), broken)
   is_trusted =
     List.filled_by(row.size, index => connects[index] and can_settle_side(row, is_declared, index))
-  Gauge { fragments, row, is_declared, connects, reading: Reading.of(row, is_trusted) }
+  Gauge { fragments, row, is_declared, connects, is_trusted, reading: Reading.of(row, is_trusted) }
+}
+
+// A gap can take in a tie that's declared complete and isn't contradicted, and so gives known
+// values. If any does, this returns a gauge that trusts all such steps too.
+fn Gauge.trusting(self, is_believed: [Bool]) -> Gauge? {
+  from self
+
+  has_tie = any index, step in @row {
+    is_believed[index] and not @connects[index] and step.effect is :routes(_)
+  }
+
+  if not has_tie { return none }
+  is_trusted = List.filled_by(@row.size, index => {
+    (@connects[index] or is_believed[index]) and can_settle_side(@row, @is_declared, index)
+  })
+
+  Gauge { ..self, is_trusted, reading: Reading.of(@row, is_trusted) }
+}
+
+// Cuts a run at each settled value, and measures the pieces from which changes can be missing.
+fn Gauge.measure_in_pieces(self, run: Run) -> Measured {
+  claim result.run.contains(run)
+
+  var pieces = List<Measured>(), start = run.start
+  for end in run.start + 1..=run.end {
+    if end < run.end and @reading.values_at(end).only() is none { continue }
+    if @is_trusted[start..end].has(false) { pieces.push(@measure(Run { start, end })) }
+    start = end
+  }
+
+  var found = together(pieces) else panic("trusted steps connect")
+
+  // Trusted steps at either end open or close the gap, as stated values beside it would.
+  if run.start < found.run.start {
+    found.before = @number_at(run.start + 1)
+    found.ends.before = @reading.values_at(run.start)
+  }
+
+  if found.run.end < run.end {
+    found.after = @number_at(run.end - 1)
+    found.ends.after = @reading.values_at(run.end)
+  }
+
+  Measured {
+    ..found,
+    run: Run { start: min(run.start, found.run.start), end: max(run.end, found.run.end) },
+    start: min(found.start, @reading.earlier[run.start].origin),
+    end: max(found.end, @reading.later[run.end].origin),
+  }
+}
+
+fn Gauge.number_at(self, point: Size) -> Value? {
+  value = try @reading.values_at(point).only()
+  if value is :number(_) { value } else { none }
 }
 
 fn Gauge.measure(self, run: Run) -> Measured {

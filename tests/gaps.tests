@@ -85,6 +85,13 @@ test "a tie in one gap's stretch still gives the next gap its known side" {
   expect past.gaps.map(gap => gap.missing) == [:amount(20), :amount(7)]
 }
 
+test "a hole's amount is given even if the value where its gap's stretch starts is open" {
+  // The first tie ends at 1 or 2, and that's enough to make the second end at 2.
+  ties = [(2, set(1)), (2, set(2)), (3, set(0)), (3, changed(0, 2))]
+  gap = only_gap(ties.list() + [(9, held(0))], [(1, 4), (6, 9)])
+  expect gap.stretch == between(2, 9) and gap.missing == :amount(-2) and gap.before is none
+}
+
 test "a gap can be inside a tie" {
   facts = [(1, held(100)), (2, changed(100, 110)), (2, changed(115, 120)), (3, held(120))]
   gap = only_gap(facts, [(1, 3)])
