@@ -196,3 +196,20 @@ test "no value that's known at a low limit is overturned by a full search" {
     }
   }
 }
+
+test "a low limit makes up no gap or contradiction in any field" {
+  set_time_limit(120s)
+  for record in damaged_records(each(9, 10), 2000) {
+    exact = record.past()
+    for limit in [0, 8, 20, 60] {
+      for gap in record.past(limit).gaps {
+        expect exact.gaps.any(real => {
+          real.field == gap.field
+            and real.stretch.from <= gap.stretch.to
+            and gap.stretch.from <= real.stretch.to
+            and (real.is_contradiction or not gap.is_contradiction)
+        })
+      }
+    }
+  }
+}
