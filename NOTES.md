@@ -18,8 +18,8 @@ None.
    contradiction cites what conflicts, enough to work out both its sides.
 7. Rules 3 and 6 are only ever left undecided by the search limit, and never silently. If it stops
    before it can tell whether a tie connects, that tie is marked `:search_limit_reached`, and no
-   value that a full search could overturn is called known. It makes up no gap or contradiction.
-   `reconstruct` doesn't fail for such a tie, and answers the rest.
+   value that a full search could overturn is called known. It makes up no gap or contradiction, in
+   any of a record's fields. `reconstruct` doesn't fail for such a tie, and answers the rest.
 8. An `:if_consistent` value cites enough to work it out, and the undecided tie. It isn't carried
    over a contradiction that's been found.
 9. A gap's stretch takes in no other gap, so no loss is reported twice.
@@ -92,6 +92,9 @@ together isn't found.
   fields settle orders that make a circle, all of those ties are `:none_fits`.
 - A tie that's declared complete is `:none_fits` if its lent order doesn't connect with the values that
   reach it. Numbers are believed, so a numbered tie stays `:settled` if the loss is plainly outside it.
+- No gap rests on an order that a full search might not lend. A tie that such an order would break,
+  or that opposes another by such an order, is marked `:search_limit_reached`. But if only the tie
+  itself could overturn what it's lent, it has a gap either way, and that's reported.
 - A tie that numbers or lending put wholly in order keeps that order beside an undecided tie.
 - An earlier line of a contradicted moment gives what each direction comes to just after its entry. If
   its place is open, or the conflict doesn't reach it, it has the moment's own answer.

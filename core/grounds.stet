@@ -6,10 +6,10 @@ import ./facts { Field }
 
 // The fragments in `start..end` of one field's trail, which is given by the field's index in
 // its record.
-data Part { trail: Int, start: Size, end: Size }
+pub data Part { trail: Int, start: Size, end: Size }
 
 // There's at most one part of each trail, since a declaration would deny any entry that's skipped.
-pub type Grounds { parts: List<Part> }
+pub type Grounds { pub readonly parts: List<Part> }
 
 pub fn Grounds.new() -> Grounds { Grounds { parts: [] } }
 

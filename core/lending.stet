@@ -8,8 +8,9 @@ import ./coverage { Coverage }
 import ./facts { Field, Fragment }
 import ./loans { Loans }
 import ./party { Borrowed, Party, Trail }
-import ./shaken
+import ./shaken { Exposed }
 import ./steps
+import ./threats { Threats }
 
 // The fields whose ties at one timestamp share rows, by their index, and what they've lent.
 data Meeting { parties: List<Int>, loans: Loans }
@@ -41,7 +42,7 @@ pub fn work_out(
     lending.lend()
   }
 
-  var in_doubt = shaken.find(lending.parties.map((_, each) => each.exposed_ties()).join([]))
+  var in_doubt = shaken.find(lending.exposed_ties())
   var borrowed = Map<Field, Borrowed>()
   for index, each in take lending.parties {
     borrowed[fields.value[index]] = each.borrowed(in_doubt.swap_remove(index) else [])
@@ -120,9 +121,53 @@ fn Lending.start_again(edit self) {
 // Returns whether there was one.
 fn Lending.find_fault(edit self) -> Bool {
   @ask_all(each => each.search_the_rest())
+    or @silence_threatened()
     or @rule_out_opposed()
+    or @withdraw_threatened(true)
     or @ask_all(each => each.rule_out_misfits())
     or @ask_all(each => each.silence_unsettled())
+    or @withdraw_threatened(false)
+}
+
+fn Lending.has_met_limit(self) -> Bool { @parties.any((_, each) => each.has_met_limit()) }
+
+fn Lending.exposed_ties(self) -> List<Exposed> {
+  @parties.map((_, each) => each.exposed_ties()).join([])
+}
+
+fn Lending.silence_threatened(edit self) -> Bool {
+  if @meetings.all((_, meeting) => meeting.loans.count_opposed() == 0) or not @has_met_limit() {
+    return false
+  }
+
+  found = Threats.in_conflict(@exposed_ties())
+  var is_found = false
+  for time, meeting in @meetings {
+    // More than two orders may only be opposed by making a circle.
+    is_outright = meeting.loans.count_opposed() == 2
+    for index in meeting.loans.opponents().0 {
+      if @parties[index].silence_threatened(time, is_outright, found) { is_found = true }
+    }
+  }
+
+  is_found
+}
+
+fn Lending.withdraw_threatened(edit self, is_declared: Bool) -> Bool {
+  if not @has_met_limit() { return false }
+  blamed = @parties.map((index, each) => (index, each.lent_breaks(is_declared)))
+  if blamed.all(((_, blames)) => blames.is_empty()) { return false }
+
+  ties = @exposed_ties()
+  found = if is_declared { Threats.in_conflict(ties) } else { Threats.of(ties) }
+  var is_found = false
+  for (index, blames) in blamed {
+    for blame in blames {
+      if @parties[index].withdraw_threatened(blame, found) { is_found = true }
+    }
+  }
+
+  is_found
 }
 
 fn Lending.rule_out_opposed(edit self) -> Bool {

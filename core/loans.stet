@@ -31,6 +31,8 @@ pub fn Loans.mark_opposed(edit self) {
 
 pub fn Loans.unopposed(self) -> List<Loan> { @all.filter(loan => not loan.is_opposed) }
 
+pub fn Loans.count_opposed(self) -> Size { @all.count(loan => loan.is_opposed) }
+
 // Forgets every loan but the opposed ones that have had their lenders ruled out.
 pub fn Loans.start_again(edit self, is_ruled_out: fn(Int) -> Bool) {
   for edit loan in @all { loan.lenders.retain(lender => is_ruled_out(lender)) }

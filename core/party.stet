@@ -12,6 +12,7 @@ import ./precedence { Precedence, Row }
 import ./shaken { Exposed, Risk, Shaken, Stance }
 import ./steps { Step }
 import ./survey { Survey }
+import ./threats { Threats }
 import ./ties { Order }
 import ./undecided
 
@@ -25,7 +26,7 @@ pub fn Trail.new(take field: Field, take fragments: List<Fragment>) -> Trail {
 }
 
 // What a field's timeline takes from lending. `unheard` has the timestamps of the ties that weren't
-// allowed to lend, because an undecided tie put them in doubt.
+// allowed to lend, or to borrow, because the search limit put them in doubt.
 pub data Borrowed {
   lineups: Lineups = Map(),
   debts: Frozen<Debts>? = none,
@@ -42,18 +43,28 @@ data Link {
   ruled_out: Grounds? = none,
   silenced: Silence? = none,
   was_past_limit: Bool = false,
+  was_refuted: Bool = false,
   attempt: Attempt = Attempt {},
 }
 
+// If the tie has offered an order, `rests_on` has the start and end of the fragments that settle
+// it.
 data Attempt {
+  rests_on: (Size, Size)? = none,
   has_lent: Bool = false,
   has_borrowed: Bool = false,
   is_settled: Bool = false,
   is_past_limit: Bool = false,
 }
 
-// Why a tie that once lent its order can't be called settled.
-type Silence = in_doubt | unsettled
+// Why a tie can't be called settled, and so doesn't lend. One that's `withdrawn` is in doubt, and
+// doesn't borrow either.
+type Silence = in_doubt | withdrawn | unsettled
+
+fn Link.is_unheard(self) -> Bool { @silenced is some(:in_doubt | :withdrawn) }
+
+// A break that lending has caused. `times` has the ties in or beside it that have borrowed.
+pub data Blame { times: List<Int>, reason: Grounds }
 
 // A loan changes the survey's steps and its reading, but not its breaks or what it trusts.
 // `lineups` has those that the survey starts from.
@@ -123,7 +134,7 @@ pub fn Party.borrowed(take self, take in_doubt: List<Shaken>) -> Borrowed {
     if step.lineup is some(tie) { lineups[step.span.first] = tie }
   }
 
-  unheard = Set.of(@times().filter(time => @links[time].silenced == :in_doubt))
+  unheard = Set.of(@times().filter(time => @links[time].is_unheard()))
   Borrowed { lineups, debts: Frozen.of(take @debts), shaken: in_doubt, unheard }
 }
 
@@ -140,6 +151,7 @@ fn Party.entries_at(self, time: Int) -> [Fragment] {
 // Returns the order that a tie settles, if that may be news to the other fields.
 pub fn Party.offer(edit self, time: Int) -> Loan? {
   link = copy @links[time]
+  if not @survey.is_trusted[link.step] { @links[time].was_refuted = true }
   step = @step_at(time)
   if step.caveat == :unsearched {
     @links[time].note(:search_limit_reached)
@@ -177,7 +189,8 @@ fn Party.objection(edit self, time: Int) -> Loan? {
   @loan(time, ids, (@survey.reading.earlier[index].origin, @survey.reading.later[index + 1].origin))
 }
 
-fn Party.loan(self, time: Int, ids: [Text], rests_on: (Size, Size)) -> Loan {
+fn Party.loan(edit self, time: Int, ids: [Text], rests_on: (Size, Size)) -> Loan {
+  @links[time].attempt.rests_on = rests_on
   var sequences = Map<Text, Int?>()
   for entry in @entries_at(time) {
     if entry.source != :single { sequences[entry.id] = entry.sequence() }
@@ -195,6 +208,7 @@ fn Party.loan(self, time: Int, ids: [Text], rests_on: (Size, Size)) -> Loan {
 // of them.
 pub fn Party.borrow(edit self, time: Int, offered: [Loan]) -> Bool {
   link = copy @links[time]
+  if link.silenced == :withdrawn { return false }
   if link.attempt.has_lent or @is_ruled_out(time) or @step_at(time).is_wholly_ordered() {
     return false
   }
@@ -253,6 +267,27 @@ pub fn Party.search_the_rest(edit self) -> Bool {
 
 pub fn Party.is_ruled_out(self, time: Int) -> Bool { @links[time].ruled_out is not none }
 
+// Whether the search limit has stopped any of this field's ties from being worked out.
+pub fn Party.has_met_limit(self) -> Bool {
+  @links.any((_, link) => link.was_past_limit or link.is_unheard())
+    or @survey.row.any(step => step.caveat == :unsearched)
+}
+
+// Silences an opposed tie if a full search might not settle its order, and returns whether it did.
+// Another field could only add to a conflict that's outright, unless the tie has borrowed.
+pub fn Party.silence_threatened(edit self, time: Int, is_outright: Bool, threats: Threats) -> Bool {
+  (start, end) = @links[time].attempt.rests_on else return false
+  is_threatened = threats.reach(@debts.grounds_of(start, end), threat => {
+    threat.tie.is_in_doubt
+      or threat.tie.has_borrowed
+      or threat.tie.trail != @trail
+      or not is_outright
+  })
+
+  if is_threatened { @links[time].silenced = :in_doubt }
+  is_threatened
+}
+
 // Rules out a tie whose order is opposed, and returns whether that's new.
 pub fn Party.rule_out_opposed(edit self, time: Int, sides: Grounds) -> Bool {
   if @is_ruled_out(time) { return false }
@@ -278,22 +313,53 @@ pub fn Party.rule_out_misfits(edit self) -> Bool {
 // grounds.
 fn Party.misfits(self) -> Map<Int, Grounds> {
   var found = Map<Int, Grounds>()
-  if not @links.any((_, link) => link.attempt.has_borrowed) { return found }
+  for blame in @lent_breaks(true) {
+    for time in blame.times { found.get_or_insert(time, Grounds()).add(blame.reason) }
+  }
+
+  found
+}
+
+// Returns the breaks that weren't there before lending, among either those that are declared
+// complete or the others.
+pub fn Party.lent_breaks(self, is_declared: Bool) -> List<Blame> {
+  if not @links.any((_, link) => link.attempt.has_borrowed) { return [] }
   (row, known) = (@survey.row[..], Set.of(@survey.breaks))
-  for run in chain.breaks(row) {
-    if known.has(run) or @survey.is_declared[run.start..run.end].has(false) { continue }
-    reason = @debts.grounds_of(row[run.start - 1].start, row[run.end].end)
+  chain.breaks(row).filter_map(run => {
+    if known.has(run) or @survey.is_declared[run.start..run.end].has(false) == is_declared {
+      return none
+    }
+
+    var times = List<Int>()
     for step in row[run.start - 1..=run.end] {
       time = step.span.first
       if step.kind == :entries
           and @links.get(time)?.attempt.has_borrowed == true
           and not is_indifferent(@entries_at(time)) {
-        found.get_or_insert(time, Grounds()).add(reason)
+        times.push(time)
       }
     }
-  }
 
-  found
+    Blame { times, reason: @debts.grounds_of(row[run.start - 1].start, row[run.end].end) }
+  })
+}
+
+// Withdraws the ties of a break that a full search might not find, and returns whether it did.
+pub fn Party.withdraw_threatened(edit self, blame: Blame, threats: Threats) -> Bool {
+  times = Set.of(blame.times)
+  is_one_gap = times.size == 1 or times.all(time => @step_at(time).is_wholly_ordered())
+  is_threatened = threats.reach(blame.reason, threat => {
+    tie = threat.tie
+    if tie.trail == @trail { return @links[tie.time].attempt.has_lent }
+
+    // If only these ties could oppose their lender, they would have a gap either way.
+    is_moot = is_one_gap and threat.only_from == @trail and times.has(tie.time)
+    tie.is_in_doubt or tie.has_borrowed or not is_moot
+  })
+
+  if not is_threatened { return false }
+  for time in times { @links[time].silenced = :withdrawn }
+  not times.is_empty()
 }
 
 // Silences each tie that has lent, but won't be called settled, and returns whether there are any.
@@ -320,6 +386,7 @@ pub fn Party.exposed_ties(self) -> List<Exposed> {
   zones = shaken.zones(@fragments(), @survey)
   is_disputed =
     zones.map(run => @survey.row[run.start..run.end].any(step => step.caveat == :disputed))
+  is_decided_by_loan = zones.map(run => any index in run.start..run.end { @needs_loan(index) })
   @links.filter_map((time, link) => {
     if not @survey.is_declared[link.step] or is_indifferent(@entries_at(time)) { return none }
     step = @step_at(time)
@@ -328,13 +395,34 @@ pub fn Party.exposed_ties(self) -> List<Exposed> {
     Exposed {
       trail: @trail,
       time,
+      position: step.start,
       zone: undecided.moments_of(zones[zone], @survey.row, @coverage),
       stance: @stance_of(link),
       risk: if doubt is none { risk_of(link, is_disputed[zone]) } else { :may_oppose },
+      is_in_doubt: doubt is not none or link.was_refuted,
+      is_decided_by_loan: is_decided_by_loan[zone],
       was_past_limit: link.was_past_limit,
+      has_borrowed: link.attempt.has_borrowed,
+      is_open: not link.attempt.is_settled
+        and link.attempt.rests_on is none
+        and link.ruled_out is none,
       grounds: Grounds.of(@trail, doubt?.start else step.start, doubt?.end else step.end),
     }
   })
+}
+
+// Whether a step is past the limit, and lending has narrowed it or the values around it.
+fn Party.needs_loan(self, index: Size) -> Bool {
+  step = @survey.row[index]
+  if step.caveat == :unsearched {
+    (earlier, later) = (@survey.reading.earlier[index], @survey.reading.later[index + 1])
+    return @debts.grounds_of(earlier.origin, later.origin).parts.size > 1
+  }
+
+  step.kind == :entries
+    and @links.get(step.span.first) is some(link)
+    and link.was_past_limit
+    and (link.attempt.has_borrowed or link.ruled_out is not none)
 }
 
 fn Party.stance_of(self, link: Link) -> Stance {
@@ -346,6 +434,6 @@ fn Party.stance_of(self, link: Link) -> Stance {
 
 fn risk_of(link: Link, is_disputed: Bool) -> Risk {
   // A tie that settles by itself borrows nothing, and a dispute may then reach further over it.
-  if link.silenced == :in_doubt or (link.was_past_limit and is_disputed) { return :may_oppose }
+  if link.is_unheard() or (link.was_past_limit and is_disputed) { return :may_oppose }
   if link.attempt.is_past_limit { :may_settle } else { :nothing }
 }

@@ -15,13 +15,21 @@ pub data Shaken { moments: Span, grounds: Grounds }
 
 // A tie that shares rows with another field's, and whose order matters. `zone` has the moments that
 // a contradiction in it could reach.
+// - `is_in_doubt`: an undecided tie reaches it, or it was contradicted until another was ruled out.
+// - `is_decided_by_loan`: its zone has a tie past the limit that may be undecided without lending.
+// - `is_open`: it isn't settled or ruled out, and hasn't offered an order.
 pub data Exposed {
   trail: Int,
   time: Int,
+  position: Size,
   zone: Span,
   stance: Stance,
   risk: Risk,
+  is_in_doubt: Bool,
+  is_decided_by_loan: Bool,
   was_past_limit: Bool,
+  has_borrowed: Bool,
+  is_open: Bool,
   grounds: Grounds,
 }
 

@@ -1,8 +1,10 @@
 // What the search limit may leave undecided among a record's fields, and what it may not make up.
 
 import fragments { Evidence, Fact }
-import ./accounts { Row, account, balance, on_day, orders_of, known_as, row, status, went }
-import ./helpers { at, changed, known }
+import ./accounts {
+  Row, account, balance, branch, set_to, on_day, orders_of, known_as, row, status, went,
+}
+import ./helpers { at, changed, held, known }
 
 // On day 2, the balance has this change and the amounts 10, 20 and so on, given singly.
 fn after_busy_day(change: Fact, amounts: Int, rows: [Row]) -> Evidence {
@@ -37,4 +39,77 @@ test "a full search finds just that loss" {
   expect on_day(past, balance, 3) == known(126) and on_day(past, status, 3) == known_as("late")
   expect past.gaps.map(gap => (gap.field, gap.stretch.from, gap.stretch.to, gap.missing))
     == [(balance, at(1), at(2), :amount(-5))]
+}
+
+// The statuses put a first. The balances fit either way, and the branches are these.
+fn with_branches(first: Fact, second: Fact) -> List<Row> {
+  var rows = round_trip(126)
+  rows[0].entries.push(("branch", first))
+  rows[1].entries.push(("branch", second))
+  rows
+}
+
+test "no gap rests on a lent order that an undecided tie may oppose" {
+  var evidence = account([
+    row("a", [
+      ("balance", :added(5)),
+      ("status", went("open", "held")),
+      ("branch", set_to("north")),
+    ]),
+    row("b", [
+      ("balance", changed(100, 110)),
+      ("status", went("held", "late")),
+      ("branch", set_to("south")),
+    ]),
+    row("c", [("status", went("late", "shut")), ("branch", set_to("east"))]),
+  ])
+  evidence.add("today", at(each(5, 9)), branch, :held(:text("north")))
+  expect evidence.reconstruct().gaps.map(gap => gap.field) == [balance, status]
+
+  past = evidence.reconstruct(0)
+  expect past.gaps.all(gap => gap.field == balance)
+  expect orders_of(past, branch) == [:search_limit_reached]
+}
+
+test "an undecided tie doesn't hide a conflict between two other fields of its rows" {
+  rows = with_branches(went("east", "west"), went("north", "east"))
+  past = after_busy_day(changed(95, 96), 2, rows).reconstruct(0)
+  expect past.gaps.map(gap => gap.field) == [branch, status]
+}
+
+test "a tie that's past the limit doesn't hide a conflict once it's decided, or beyond a backup" {
+  var evidence = after_busy_day(changed(100, 101), 16, round_trip(1456))
+  if each(false, true) {
+    evidence = after_busy_day(changed(95, 96), 16, round_trip(1456))
+    evidence.add("nightly", at(2), balance, held(1461))
+  }
+
+  past = evidence.reconstruct()
+  expect orders_of(past, balance) == [:search_limit_reached, :none_fits]
+  expect orders_of(past, status) == [:none_fits]
+}
+
+test "a lent order still shows a loss among busy days that are all past the limit" {
+  var rows = List<Row>(), total = 100
+  for number in 1..=120 {
+    amount = 7919 * number * number % 10_007 - 5000
+    fact: Fact = if number % 4 == 0 { changed(total, total + amount) } else { :added(amount) }
+    before = if number == 1 { "open" } else { "s{number - 1}" }
+    day = 2 + (number - 1) / 40
+    rows.push(
+      row(
+        "{number}",
+        [
+          ("balance", fact),
+          ("status", went(before, "s{number}")),
+          ("flag", changed(number % 2, 1 - number % 2)),
+        ],
+        day: day,
+      )
+    )
+    total += amount + if number == 62 { 7 } else { 0 }
+  }
+
+  expect account(rows).reconstruct().gaps.map(gap => (gap.field, gap.stretch.to, gap.missing))
+    == [(balance, at(3), :amount(7))]
 }
