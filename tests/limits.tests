@@ -84,6 +84,18 @@ test "one order of a tie doesn't stop a dispute that a full search carries over 
   expect verdict(past_of(facts, search_limit: 100), 15) == if_consistent(62)
 }
 
+test "the limit doesn't carry a dispute over a tie that a full search stops it at" {
+  facts: List<(Int, Fact)> = [
+    (0, held(1)),
+    (0, held(-4)),
+    (10, changed(1, 2)),
+    (10, :added(5)),
+    (20, held(7)),
+  ]
+  expect verdict(past_of(facts), 15) == known(7)
+  expect verdict(past_of(facts, search_limit: 0), 15) == if_consistent(7)
+}
+
 test "a contradiction elsewhere doesn't put a tie in doubt once its order is found" {
   chained: List<(Int, Fact)> = [(20, changed(700, 1)), (20, changed(1, 2)), (30, held(3))]
   past = past_of(large_tie([changed(165, 175)]) + [(0, held(144))] + chained, search_limit: 10_000)
@@ -104,7 +116,12 @@ test "a low limit gives the full search's verdict, or says why not, or finds a c
     for tick in -1..world.ticks() {
       searched = exact.value_at(stock, moment(tick)).verdict
       match past.value_at(stock, moment(tick)).verdict {
-        :contradicted(_) => expect not world.is_consistent()
+        :contradicted(_) => {
+          expect not world.is_consistent()
+
+          // Only a gap that a full search would find or narrow down can move a contradiction.
+          expect searched is :contradicted(_) or exact.gaps.any(gap => gap.is_contradiction)
+        }
         :unknown(:if_consistent(value)) =>
           expect searched == :known(value) or not world.is_consistent()
         :unknown(:search_limit_reached) => {}
