@@ -1,7 +1,10 @@
 # Notes
 
 ## Open questions
-None.
+- **Does the limit make up a contradiction (rule 7) if it lets a real dispute reach further?** Taken
+  as no, as with a real gap that's reported over a longer stretch. A dispute never reaches over a tie
+  that wasn't searched. But it can reach over another, which a full search would have lent an order
+  or ruled out, and so contradict a moment that a full search wouldn't.
 
 ## Rules that must always hold
 1. A value is called known only when it follows from the evidence across stretches declared complete.

@@ -163,8 +163,12 @@ fn backward(steps: [Step], is_trusted: [Bool]) -> List<Carried> {
 }
 
 // A step starts afresh if what leads up to it makes no difference. So does a dispute, since that
-// would otherwise have a side picked.
+// would otherwise have a side picked. Only a search can tell whether a dispute reaches over a tie.
 pub fn carry_forward(step: Step, earlier: Carried) -> Carried {
+  if step.caveat == :unsearched and earlier.is_disputed {
+    return Carried { values: step.effect.forward(Possible.anything()), origin: step.start }
+  }
+
   values = step.effect.forward(earlier.values)
   if step.effect is :routes(_) {
     (alone, is_dispute) = (step.effect.forward(Possible.anything()), step.caveat == :disputed)
@@ -177,6 +181,10 @@ pub fn carry_forward(step: Step, earlier: Carried) -> Carried {
 }
 
 pub fn carry_backward(step: Step, later: Carried) -> Carried {
+  if step.caveat == :unsearched and later.is_disputed {
+    return Carried { values: step.effect.backward(Possible.anything()), origin: step.end }
+  }
+
   values = step.effect.backward(later.values)
   if step.effect is :routes(_) {
     (alone, is_dispute) = (step.effect.backward(Possible.anything()), step.caveat == :disputed)
