@@ -2,12 +2,16 @@
 // That only shows on a real clock, which tests don't have.
 
 import fragments { Evidence, Fact, Field }
+import ../bench/cascades { Cascade }
 import ../bench/rows
 
 const size = 10_000
 
 // A row has two entries, and lending goes over each a few times.
 const row_count = 1200
+
+// A cascade has two or three rows a day, and lending goes over each many times.
+const last_day = 300
 
 // Each shape takes a few times as long as the plain one at most, so this leaves room for noise.
 const slowdown_limit = 12
@@ -71,6 +75,14 @@ fn row_shapes() -> List<(Text, Evidence)> {
   })
 }
 
+fn cascade_shapes() -> List<(Text, Evidence)> {
+  Cascade.all.map(shape => {
+    evidence = shape.gather(last_day)
+    shape.check(evidence.reconstruct(), last_day)
+    (copy shape.name, evidence)
+  })
+}
+
 fn best_time<E>(work: fn() fails E) -> Duration {
   times = List.filled_by(5, _ => {
     started = Clock.monotonic()
@@ -90,7 +102,7 @@ fn is_slow<E>(name: Str, plain: Evidence, work: fn() fails E) -> Bool {
 fn main() {
   plain = counter([held(0)], [held(size)])
   var slow = List<Text>()
-  for (name, evidence) in shapes() + row_shapes() {
+  for (name, evidence) in shapes() + row_shapes() + cascade_shapes() {
     if is_slow(name, plain, () => { _ = evidence.reconstruct() }) { slow.push(name) }
   }
 
