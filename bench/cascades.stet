@@ -2,25 +2,40 @@
 
 import fragments { Evidence, Fact, Past }
 
-// The rows repeat every `period` days, and each period has this many gaps.
-pub table Cascade | period: Int | gaps: Int {
-  lost_resets     | 2           | 1
+// The rows repeat every `period` days, and each period has this many gaps. The faults are lent
+// orders that don't fit, orders that oppose, or ties whose search can't be put off any longer. They
+// come to light going forward in time, or backward.
+pub table Cascade      | period: Int | gaps: Int {
+  lost_resets          | 2           | 1
+  opposed_forward      | 1           | 2
+  opposed_backward     | 1           | 2
+  opposed_and_searched | 1           | 2
 }
 
-data Row { facts: List<Fact>, sequence: Int? = none }
+data Row { facts: List<Fact>, sequence: Int? }
+
+fn Row.new(facts: [Fact], sequence: Int? = none) -> Row { Row { facts, sequence } }
 
 fn changed(before: Int, after: Int) -> Fact { :changed(:number(before), :number(after)) }
 
 fn set(value: Int) -> Fact { :set(:number(value)) }
 
 fn Cascade.rows(self, day: Int) -> List<Row> {
-  (up, down) = (changed(0, 1), changed(1, 0))
+  (up, down, stay) = (changed(0, 1), changed(1, 0), changed(1, 1))
   match self {
-    :lost_resets if day % 2 == 0 => [
-      Row { facts: [up, up] },
-      Row { facts: [set(0), changed(1, 1)] },
+    :lost_resets if day % 2 == 0 => [Row([up, up]), Row([set(0), stay])]
+    :lost_resets => [Row([up, up]), Row([down, down])]
+    :opposed_forward => [
+      Row([:added(2), set(1)], 1),
+      Row([changed(2, 1), set(2)], 2),
+      Row([set(1), changed(1, 2)], 2),
     ]
-    :lost_resets => [Row { facts: [up, up] }, Row { facts: [down, down] }]
+    :opposed_backward => [Row([stay, stay], 1), Row([down, up], 2), Row([changed(0, 0), down])]
+    :opposed_and_searched => [
+      Row([stay, down, stay], 1),
+      Row([stay, down, down], 2),
+      Row([:added(0), up, up], 2),
+    ]
   }
 }
 

@@ -10,8 +10,8 @@ const size = 10_000
 // A row has two entries, and lending goes over each a few times.
 const row_count = 1200
 
-// A cascade has two or three rows a day, and lending goes over each many times.
-const last_day = 300
+// A cascade is timed over this many days, and over eight times as many.
+const days = 100
 
 // Each shape takes a few times as long as the plain one at most, so this leaves room for noise.
 const slowdown_limit = 12
@@ -75,14 +75,6 @@ fn row_shapes() -> List<(Text, Evidence)> {
   })
 }
 
-fn cascade_shapes() -> List<(Text, Evidence)> {
-  Cascade.all.map(shape => {
-    evidence = shape.gather(last_day)
-    shape.check(evidence.reconstruct(), last_day)
-    (copy shape.name, evidence)
-  })
-}
-
 fn best_time<E>(work: fn() fails E) -> Duration {
   times = List.filled_by(5, _ => {
     started = Clock.monotonic()
@@ -99,16 +91,31 @@ fn is_slow<E>(name: Str, plain: Evidence, work: fn() fails E) -> Bool {
   taken > usual * slowdown_limit
 }
 
+// Eight times the days would take 64 times as long if the work grew by their square.
+fn grows_too_fast(shape: Cascade) -> Bool {
+  times = [days, 8 * days].map(last_day => {
+    evidence = shape.gather(last_day)
+    best_time(() => shape.check(evidence.reconstruct(), last_day))
+  })
+
+  Console.print("{shape.name}: {times[1]}, against {times[0]} for an eighth of the days")
+  times[1] > times[0] * 24
+}
+
 fn main() {
   plain = counter([held(0)], [held(size)])
   var slow = List<Text>()
-  for (name, evidence) in shapes() + row_shapes() + cascade_shapes() {
+  for (name, evidence) in shapes() + row_shapes() {
     if is_slow(name, plain, () => { _ = evidence.reconstruct() }) { slow.push(name) }
   }
 
   for shape in rows.Shape.all {
     (name, past) = ("statements of {shape.name}", shape.gather(row_count).reconstruct())
     if is_slow(name, plain, () => shape.check_statements(past, row_count)) { slow.push(name) }
+  }
+
+  for shape in Cascade.all {
+    if grows_too_fast(shape) { slow.push(shape.name) }
   }
 
   if not slow.is_empty() { fail TooSlow { shapes: slow } }
