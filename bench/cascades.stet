@@ -55,5 +55,7 @@ pub fn Cascade.gather(self, last_day: Int) -> Evidence {
 }
 
 pub fn Cascade.check(self, past: Past, last_day: Int) {
+  require last_day % @period == 0
+
   if past.gaps.size != (last_day + 1) / @period * @gaps { panic("wrong number of gaps") }
 }

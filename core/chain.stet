@@ -103,10 +103,12 @@ pub fn Reading.narrow(edit self, steps: [Step], is_trusted: [Bool], narrowed: [S
   reached
 }
 
+pub fn Carried.says_same_as(self, other: Carried) -> Bool {
+  @values == other.values and @is_disputed == other.is_disputed
+}
+
 fn Carried.narrow_to(edit self, take next: Carried) -> Bool {
-  if next.values.is_empty() or (next.values == @values and next.is_disputed == @is_disputed) {
-    return false
-  }
+  if next.values.is_empty() or @says_same_as(next) { return false }
 
   self = next
   true
@@ -196,6 +198,17 @@ pub fn carry_backward(step: Step, later: Carried) -> Carried {
   Carried { values, origin: later.origin, is_disputed: later.is_disputed }
 }
 
+// Carries values over some steps, as if nothing were missing from them.
+pub fn forward_over(row: [Step], take values: Possible) -> Possible {
+  for step in row { values = step.effect.forward(values) }
+  values
+}
+
+pub fn backward_over(row: [Step], take values: Possible) -> Possible {
+  for step in reverse row { values = step.effect.backward(values) }
+  values
+}
+
 // The steps in `start..end`.
 pub data Run { start: Size, end: Size }
 
@@ -269,7 +282,7 @@ fn end_of_break(steps: [Step], start: Size) -> Size? {
   none
 }
 
-fn start_of_break(steps: [Step], end: Size) -> Size {
+pub fn start_of_break(steps: [Step], end: Size) -> Size {
   require 0 < end <= steps.size
   claim result < end
   claim if is_linked(steps) {
@@ -295,7 +308,7 @@ fn allowed_before(steps: [Step], index: Size) -> Possible {
   if index == 0 { Possible.anything() } else { steps[index - 1].bounds.after }
 }
 
-fn allowed_after(steps: [Step], index: Size) -> Possible {
+pub fn allowed_after(steps: [Step], index: Size) -> Possible {
   if index + 1 == steps.size { Possible.anything() } else { steps[index + 1].bounds.before }
 }
 

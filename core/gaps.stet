@@ -320,8 +320,8 @@ fn Gauge.measure_by_stages(self, run: Run, around: Route) -> Measured? {
 
   // allow(may-not-terminate): the steps of a spread have no lineups.
   var found = try together(broken.map(part => inner.measure(part)))
-  opening = backward_over(apart.row[1..found.run.start], found.ends.before)
-  closing = forward_over(apart.row[found.run.end..apart.row.size - 1], found.ends.after)
+  opening = chain.backward_over(apart.row[1..found.run.start], found.ends.before)
+  closing = chain.forward_over(apart.row[found.run.end..apart.row.size - 1], found.ends.after)
   found.ends = Route {
     before: opening.intersection(around.before),
     after: closing.intersection(around.after),
@@ -337,18 +337,8 @@ fn Gauge.leads_on(self, run: Run, ends: Route) -> Bool {
   var start = run.start, end = run.end
   while @connects.get(start - 1) == true { start -= 1 }
   while @connects.get(end) == true { end += 1 }
-  not backward_over(@row[start..run.start], ends.before).is_empty()
-    and not forward_over(@row[run.end..end], ends.after).is_empty()
-}
-
-fn forward_over(row: [Step], take values: Possible) -> Possible {
-  for step in row { values = step.effect.forward(values) }
-  values
-}
-
-fn backward_over(row: [Step], take values: Possible) -> Possible {
-  for step in reverse row { values = step.effect.backward(values) }
-  values
+  not chain.backward_over(@row[start..run.start], ends.before).is_empty()
+    and not chain.forward_over(@row[run.end..end], ends.after).is_empty()
 }
 
 // Takes two neighboring gaps. If a value between them is settled, each has been held to that.
@@ -357,7 +347,7 @@ fn Gauge.has_loss_between(self, earlier: Measured, later: Measured) -> Bool {
   earlier.missing != :not_a_counter
     and later.missing != :not_a_counter
     and (every point in start..=end { @reading.values_at(point).only() is none })
-    and not forward_over(@row[start..end], earlier.ends.after).overlaps(later.ends.before)
+    and not chain.forward_over(@row[start..end], earlier.ends.after).overlaps(later.ends.before)
 }
 
 // Makes one measure of these, which are in order.

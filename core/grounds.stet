@@ -64,7 +64,8 @@ pub fn Debts.add_for_order(edit self, start: Size, take grounds: Grounds) {
 // What the tie at `start` has borrowed, if its order changes no moment's value.
 pub fn Debts.only_for_order(self, start: Size) -> Grounds? { copy @for_order_only.get(start) }
 
-pub fn Debts.clear(edit self) { self = Debts(@fields, @trail, @starts) }
+// The same field with no debts, and with ties that can borrow at these positions.
+pub fn Debts.afresh(self, take starts: List<Size>) -> Debts { Debts(@fields, @trail, starts) }
 
 fn Debts.leaf_from(self, position: Size) -> Int {
   @starts.size + @starts.partition_point(start => start < position)

@@ -4,10 +4,14 @@
 // the evidence can't all be true, the ties at fault are ruled out and lending starts again, so that
 // nothing is left resting on them. Each new start follows a change that's never undone.
 
-import ./coverage { Coverage }
+part windows
+
+import ./chain { Run }
+import ./coverage { Coverage, Span }
 import ./facts { Field, Fragment }
 import ./loans { Loans }
 import ./party { Borrowed, Party, Trail }
+import ./revision { Revision }
 import ./shaken { Exposed }
 import ./steps
 import ./threats { Threats }
@@ -15,7 +19,27 @@ import ./threats { Threats }
 // The fields whose ties at one timestamp share rows, by their index, and what they've lent.
 data Meeting { parties: List<Int>, loans: Loans }
 
-type Lending { parties: Map<Int, Party>, meetings: Map<Int, Meeting> }
+// In a window, `at_risk` has the ties that the whole record shows a full search could change, by
+// trail and timestamp. It says whether each is in doubt.
+type Lending {
+  parties: Map<Int, Party>,
+  meetings: Map<Int, Meeting>,
+  at_risk: Map<(Int, Int), Bool> = Map(),
+}
+
+// An attempt only has the first kind of fault that it shows dealt with, since the others may follow
+// from it. One that's threatened rests on an order that a full search might not lend.
+type Fault =
+  | put_off
+  | threatened_opposition
+  | opposition
+  | threatened_misfit
+  | misfit
+  | unsettled_lender
+  | threatened_gap
+
+// One kind of fault seldom ends this many attempts, unless the faults bring each other to light.
+const repeats_to_follow = 4
 
 // Takes all of a record's fields, and returns what each borrows, if it shares rows with another.
 pub fn work_out(
@@ -36,12 +60,7 @@ pub fn work_out(
     lending.parties[index] = Party(trail, fields, index, linked, covered, search_limit)
   }
 
-  lending.lend()
-  while lending.find_fault() {
-    lending.start_again()
-    lending.lend()
-  }
-
+  lending.lend_until_faultless()
   var in_doubt = shaken.find(lending.exposed_ties())
   var borrowed = Map<Field, Borrowed>()
   for index, each in take lending.parties {
@@ -82,6 +101,17 @@ fn has_unordered_rows(tie: [Fragment]) -> Bool {
   rows > 1 and Set.of(tie.filter_map(entry => entry.sequence())).size < rows
 }
 
+fn Lending.lend_until_faultless(edit self) {
+  var repeats = Map<Fault, Int>()
+  @lend()
+  while @mend_first_kind() is some((kind, faults)) {
+    repeats.increment(kind)
+    if repeats[kind] >= repeats_to_follow { @follow(faults, kind) }
+    @start_again()
+    @lend()
+  }
+}
+
 // A round only looks at the ties that the last one reached, since there may be a round for each
 // tie.
 fn Lending.lend(edit self) {
@@ -112,82 +142,106 @@ fn Lending.lend(edit self) {
 
 fn Lending.start_again(edit self) {
   for _, edit each in @parties { each.start_again() }
-  for time, edit meeting in @meetings {
-    meeting.loans.start_again(index => @parties[index].is_ruled_out(time))
+  for time in @meetings.keys() { @forget_loans(time) }
+}
+
+fn Lending.forget_loans(edit self, time: Int) {
+  @meetings[time].loans.start_again(index => @parties[index].is_ruled_out(time))
+}
+
+fn Lending.mend_first_kind(edit self) -> (Fault, List<Int>)? {
+  for kind in Fault.all {
+    faults = @mend(kind)
+    if not faults.is_empty() { return (kind, faults) }
+  }
+
+  none
+}
+
+// Deals with every fault of one kind, and returns their timestamps.
+fn Lending.mend(edit self, kind: Fault) -> List<Int> {
+  match kind {
+    :put_off => @ask_all(each => each.search_the_rest())
+    :threatened_opposition => @silence_threatened()
+    :opposition => @rule_out_opposed()
+    :threatened_misfit => @withdraw_threatened(true)
+    :misfit => @ask_all(each => each.rule_out_misfits())
+    :unsettled_lender => @ask_all(each => each.silence_unsettled())
+    :threatened_gap => @withdraw_threatened(false)
   }
 }
 
-// Deals with the first kind of fault that this attempt has, since the others may follow from it.
-// Returns whether there was one.
-fn Lending.find_fault(edit self) -> Bool {
-  @ask_all(each => each.search_the_rest())
-    or @silence_threatened()
-    or @rule_out_opposed()
-    or @withdraw_threatened(true)
-    or @ask_all(each => each.rule_out_misfits())
-    or @ask_all(each => each.silence_unsettled())
-    or @withdraw_threatened(false)
+fn Lending.ask_all(edit self, mends: fn(edit Party) -> List<Int>) -> List<Int> {
+  var found = List<Int>()
+  for _, edit each in @parties { found += mends(edit each) }
+  found
 }
 
-fn Lending.has_met_limit(self) -> Bool { @parties.any((_, each) => each.has_met_limit()) }
+fn Lending.rule_out_opposed(edit self) -> List<Int> {
+  var found = List<Int>()
+  for time, meeting in @meetings {
+    (opponents, sides) = meeting.loans.opponents()
+    for index in opponents {
+      if @parties[index].rule_out_opposed(time, sides) { found.push(time) }
+    }
+  }
+
+  found
+}
+
+fn Lending.has_met_limit(self) -> Bool {
+  not @at_risk.is_empty() or @parties.any((_, each) => each.has_met_limit())
+}
 
 fn Lending.exposed_ties(self) -> List<Exposed> {
-  @parties.map((_, each) => each.exposed_ties()).join([])
-}
-
-fn Lending.silence_threatened(edit self) -> Bool {
-  if @meetings.all((_, meeting) => meeting.loans.count_opposed() == 0) or not @has_met_limit() {
-    return false
+  var ties = @parties.map((_, each) => each.exposed_ties()).join([])
+  for edit tie in ties {
+    is_in_doubt = @at_risk.get((tie.trail, tie.time)) else continue
+    tie.is_at_risk = true
+    if is_in_doubt {
+      tie.is_in_doubt = true
+      tie.risk = :may_oppose
+    }
   }
 
-  found = Threats.in_conflict(@exposed_ties())
-  var is_found = false
+  ties
+}
+
+fn Lending.ties_at_risk(self) -> List<Exposed> {
+  if @has_met_limit() { threats.at_risk(threats.in_conflict(@exposed_ties())) } else { [] }
+}
+
+fn Lending.silence_threatened(edit self) -> List<Int> {
+  var found = List<Int>()
+  if @meetings.all((_, meeting) => meeting.loans.count_opposed() == 0) or not @has_met_limit() {
+    return found
+  }
+
+  risks = Threats.of(threats.in_conflict(@exposed_ties()))
   for time, meeting in @meetings {
     // More than two orders may only be opposed by making a circle.
     is_outright = meeting.loans.count_opposed() == 2
     for index in meeting.loans.opponents().0 {
-      if @parties[index].silence_threatened(time, is_outright, found) { is_found = true }
+      if @parties[index].silence_threatened(time, is_outright, risks) { found.push(time) }
     }
   }
 
-  is_found
+  found
 }
 
-fn Lending.withdraw_threatened(edit self, is_declared: Bool) -> Bool {
-  if not @has_met_limit() { return false }
+fn Lending.withdraw_threatened(edit self, is_declared: Bool) -> List<Int> {
+  var found = List<Int>()
+  if not @has_met_limit() { return found }
   blamed = @parties.map((index, each) => (index, each.lent_breaks(is_declared)))
-  if blamed.all(((_, blames)) => blames.is_empty()) { return false }
+  if blamed.all(((_, blames)) => blames.is_empty()) { return found }
 
   ties = @exposed_ties()
-  found = if is_declared { Threats.in_conflict(ties) } else { Threats.of(ties) }
-  var is_found = false
+  risks = Threats.of(if is_declared { threats.in_conflict(ties) } else { ties })
   for (index, blames) in blamed {
     for blame in blames {
-      if @parties[index].withdraw_threatened(blame, found) { is_found = true }
+      if @parties[index].withdraw_threatened(blame, risks) { found += blame.times }
     }
   }
 
-  is_found
-}
-
-fn Lending.rule_out_opposed(edit self) -> Bool {
-  var is_found = false
-  for time, meeting in @meetings {
-    (opponents, sides) = meeting.loans.opponents()
-    for index in opponents {
-      if @parties[index].rule_out_opposed(time, sides) { is_found = true }
-    }
-  }
-
-  is_found
-}
-
-// Unlike `any`, this doesn't stop at the first.
-fn Lending.ask_all(edit self, finds: fn(edit Party) -> Bool) -> Bool {
-  var is_found = false
-  for _, edit each in @parties {
-    if finds(edit each) { is_found = true }
-  }
-
-  is_found
+  found
 }

@@ -2,13 +2,14 @@
 // lent.
 
 import ./chain
-import ./coverage { Coverage }
+import ./coverage { Coverage, Span }
 import ./effect { Route }
 import ./facts { Field, Fragment }
 import ./grounds { Debts, Grounds }
 import ./lineup { Lineup, Lineups }
 import ./loans { Loan }
 import ./precedence { Precedence, Row }
+import ./revision { Revision }
 import ./shaken { Exposed, Risk, Shaken, Stance }
 import ./steps { Step }
 import ./survey { Survey }
@@ -69,7 +70,7 @@ pub data Blame { times: List<Int>, reason: Grounds }
 // A loan changes the survey's steps and its reading, but not its breaks or what it trusts.
 // `lineups` has those that the survey starts from.
 pub type Party {
-  own: Trail,
+  own: Frozen<Trail>,
   trail: Int,
   coverage: Coverage,
   search_limit: Size,
@@ -101,7 +102,7 @@ pub fn Party.new(
   }
 
   debts = Debts(fields, trail, links.map((_, link) => found.row[link.step].start))
-  Party { own, trail, coverage, search_limit, lineups, survey: found, links, debts }
+  Party { own: Frozen.of(own), trail, coverage, search_limit, lineups, survey: found, links, debts }
 }
 
 // Returns a rough lineup for each of these ties that mixes amounts with other entries.
@@ -121,10 +122,60 @@ fn without_searching(fragments: [Fragment], times: Set<Int>) -> Lineups {
 // Gives back every loan.
 pub fn Party.start_again(edit self) {
   @survey = Survey.of(@fragments(), @coverage, @search_limit, @lineups)
-  @debts.clear()
+  @forget_attempt()
+}
+
+fn Party.forget_attempt(edit self) {
+  @debts = @debts.afresh(@links.map((_, link) => @survey.row[link.step].start))
   for _, edit link in @links {
     link.attempt = Attempt {}
     if link.ruled_out is some(reason) { @debts.add(@survey.row[link.step].start, reason) }
+  }
+}
+
+// The same field with only the steps in a span, and only the links at these timestamps. It mustn't
+// have borrowed yet.
+pub fn Party.window(self, times: [Int], span: Span) -> Party {
+  run = @survey.steps_during(span)
+  var lineups = Lineups(), links = Map<Int, Link>()
+  for time in times {
+    link = @links.get(time) else continue
+    links[time] = Link { ..link, step: link.step - run.start }
+    if @lineups.get(time) is some(tie) { lineups[time] = tie }
+  }
+
+  var found = Party {
+    own: @own,
+    trail: @trail,
+    coverage: @coverage,
+    search_limit: @search_limit,
+    lineups,
+    survey: @survey.within(run),
+    links,
+    debts: @debts.afresh([]),
+  }
+
+  found.forget_attempt()
+  found
+}
+
+// Keeps what outlasts a window's attempt. `revisions` has those that are under way, by their
+// trails.
+pub fn Party.learn_from(edit self, window: Party, edit revisions: Map<Int, Revision>) {
+  for time, link in window.links {
+    index = @links[time].step
+    was = replace(edit @links[time], Link { ..link, step: index, attempt: Attempt {} })
+    if was.is_put_off == link.is_put_off and (was.ruled_out is none) == (link.ruled_out is none) {
+      continue
+    }
+
+    _ = @lineups.swap_remove(time)
+    if window.lineups.get(time) is some(tie) { @lineups[time] = tie }
+    (start, end) = (@survey.row[index].start, @survey.row[index].end)
+    step = steps.step_of(@fragments(), start, end, @search_limit, @lineups)
+    revisions
+      .get_or_insert_by(@trail, () => Revision.of(@survey))
+      .replace_step(edit @survey, index, step)
   }
 }
 
@@ -246,9 +297,9 @@ pub fn Party.carry_from(edit self, times: [Int]) -> Set<Int> {
 }
 
 // Stops putting off the search of each tie that wasn't lent a whole order that fits, and returns
-// whether there are any.
-pub fn Party.search_the_rest(edit self) -> Bool {
-  if not @links.any((_, link) => link.is_put_off) { return false }
+// their timestamps.
+pub fn Party.search_the_rest(edit self) -> List<Int> {
+  if not @links.any((_, link) => link.is_put_off) { return [] }
   misfits = @misfits()
   rest = @times().filter(time => {
     link = @links[time]
@@ -259,10 +310,10 @@ pub fn Party.search_the_rest(edit self) -> Bool {
   for time in rest {
     @links[time] = Link { step: @links[time].step, is_put_off: false }
     _ = @lineups.swap_remove(time)
+    @lineups = lineup.with_numbered(replace(edit @lineups, Map()), @entries_at(time), @search_limit)
   }
 
-  @lineups = lineup.with_numbered(replace(edit @lineups, Map()), @fragments(), @search_limit)
-  not rest.is_empty()
+  rest
 }
 
 pub fn Party.is_ruled_out(self, time: Int) -> Bool { @links[time].ruled_out is not none }
@@ -297,8 +348,8 @@ pub fn Party.rule_out_opposed(edit self, time: Int, sides: Grounds) -> Bool {
   true
 }
 
-// Rules out the ties whose lent orders don't connect, and returns whether there are any.
-pub fn Party.rule_out_misfits(edit self) -> Bool {
+// Rules out the ties whose lent orders don't connect, and returns their timestamps.
+pub fn Party.rule_out_misfits(edit self) -> List<Int> {
   found = @misfits()
   for time, reason in found {
     tie = @step_at(time).lineup else panic("a tie that has borrowed has a lineup")
@@ -306,7 +357,7 @@ pub fn Party.rule_out_misfits(edit self) -> Bool {
     @links[time].ruled_out = reason
   }
 
-  not found.is_empty()
+  found.keys()
 }
 
 // The ties that have borrowed, in or beside a contradiction that wasn't there before, and its
@@ -362,9 +413,9 @@ pub fn Party.withdraw_threatened(edit self, blame: Blame, threats: Threats) -> B
   not times.is_empty()
 }
 
-// Silences each tie that has lent, but won't be called settled, and returns whether there are any.
-pub fn Party.silence_unsettled(edit self) -> Bool {
-  if not @links.any((_, link) => link.attempt.has_lent) { return false }
+// Silences each tie that has lent, but won't be called settled, and returns their timestamps.
+pub fn Party.silence_unsettled(edit self) -> List<Int> {
+  if not @links.any((_, link) => link.attempt.has_lent) { return [] }
   doubts = undecided.find(@fragments(), @survey, @coverage, @search_limit)
   unsettled = @links.filter((_, link) => {
     link.attempt.has_lent and (not link.attempt.is_settled or undecided.has_step(doubts, link.step))
@@ -378,7 +429,7 @@ pub fn Party.silence_unsettled(edit self) -> Bool {
     }
   }
 
-  not unsettled.is_empty()
+  unsettled.keys()
 }
 
 pub fn Party.exposed_ties(self) -> List<Exposed> {

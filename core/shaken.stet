@@ -18,6 +18,7 @@ pub data Shaken { moments: Span, grounds: Grounds }
 // - `is_in_doubt`: an undecided tie reaches it, or it was contradicted until another was ruled out.
 // - `is_decided_by_loan`: its zone has a tie past the limit that may be undecided without lending.
 // - `is_open`: it isn't settled or ruled out, and hasn't offered an order.
+// - `is_at_risk`: a tie that isn't listed with it is known to shake it.
 pub data Exposed {
   trail: Int,
   time: Int,
@@ -31,6 +32,7 @@ pub data Exposed {
   has_borrowed: Bool,
   is_open: Bool,
   grounds: Grounds,
+  is_at_risk: Bool = false,
 }
 
 // An `open` tie could be settled with a loan's help, and lend in turn. A `passive` one fits any

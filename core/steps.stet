@@ -128,7 +128,7 @@ pub fn timeless_lull() -> Step {
   lull(span, proof_only(span), 0)
 }
 
-fn step_of(
+pub fn step_of(
   fragments: [Fragment],
   start: Size,
   end: Size,

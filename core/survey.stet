@@ -1,7 +1,7 @@
 // One field's steps, which of them to trust, and what the trusted ones say.
 
 import ./chain { Mismatch, Reading, Run }
-import ./coverage { Coverage }
+import ./coverage { Coverage, Span }
 import ./effect { Route }
 import ./facts { Fragment }
 import ./history { History }
@@ -80,6 +80,34 @@ pub fn Survey.of(
   }
 
   Survey { row, breaks, refuted, is_declared, is_trusted, reading }
+}
+
+// The steps with a timestamp in this span, and the lull on each side of them. Lulls and other steps
+// take turns, from a lull at each end of the row.
+pub fn Survey.steps_during(self, span: Span) -> Run {
+  first = @row.partition_point(step => step.span.last < span.first)
+  last = @row.partition_point(step => step.span.first <= span.last) - 1
+  Run { start: first - first % 2, end: last + last % 2 + 1 }
+}
+
+// Keeps only a run of steps, with the values that reach it. The lulls at its ends aren't taken to
+// be declared, as at the ends of any row.
+pub fn Survey.within(self, run: Run) -> Survey {
+  row = @row[run.start..run.end]
+  ends = [Run { start: 0, end: 1 }, Run { start: row.size - 1, end: row.size }]
+  is_declared = chain.without(copy @is_declared[run.start..run.end], ends)
+  breaks = chain.breaks(row)
+  Survey {
+    row,
+    breaks,
+    refuted: chain.joined(breaks.filter(each => not is_declared[each.start..each.end].has(false))),
+    is_declared,
+    is_trusted: chain.without(copy @is_trusted[run.start..run.end], ends),
+    reading: Reading {
+      earlier: @reading.earlier[run.start..=run.end],
+      later: @reading.later[run.start..=run.end],
+    },
+  }
 }
 
 // The values that reach a step from each side, without taking a side in a dispute.

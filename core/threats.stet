@@ -12,14 +12,9 @@ pub type Threats { by_trail: Map<Int, List<Threat>> }
 
 // Takes each trail's ties in order.
 pub fn Threats.of(ties: [Exposed]) -> Threats {
-  found = shaken.find(copy ties)
-  at_risk = ties.filter(tie => {
-    tie.risk != :nothing
-      or (found.get(tie.trail) is some(own) and shaken.at(own, tie.time) is not none)
-  })
-
-  by_zone = at_risk.group_by(tie => (tie.trail, tie.zone))
-  rivals = at_risk
+  risky = at_risk(ties)
+  by_zone = risky.group_by(tie => (tie.trail, tie.zone))
+  rivals = risky
     .filter(tie => may_lend_anew(tie, by_zone[(tie.trail, tie.zone)].size > 1))
     .group_by(tie => tie.time)
 
@@ -44,15 +39,24 @@ pub fn Threats.of(ties: [Exposed]) -> Threats {
   Threats { by_trail }
 }
 
-// The same, where the lent orders can't all be right. Then they decide no tie that's past the
-// limit.
-pub fn Threats.in_conflict(take ties: List<Exposed>) -> Threats {
+// Returns the ties that a full search could change.
+pub fn at_risk(ties: [Exposed]) -> List<Exposed> {
+  found = shaken.find(copy ties)
+  ties.filter(tie => {
+    tie.is_at_risk
+      or tie.risk != :nothing
+      or (found.get(tie.trail) is some(own) and shaken.at(own, tie.time) is not none)
+  })
+}
+
+// Where the lent orders can't all be right, they decide no tie that's past the limit.
+pub fn in_conflict(take ties: List<Exposed>) -> List<Exposed> {
   for edit tie in ties {
     if tie.is_decided_by_loan { tie.is_in_doubt = true }
     if tie.is_decided_by_loan or tie.was_past_limit { tie.risk = :may_oppose }
   }
 
-  Threats.of(ties)
+  ties
 }
 
 fn rivals_of(tie: Exposed, rivals: Map<Int, List<Exposed>>) -> List<Int> {

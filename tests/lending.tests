@@ -1,6 +1,7 @@
 // One field's order, used in another.
 
 import fragments { Fact, Order, Stretch, Verdict }
+import ../bench/cascades { Cascade }
 import ./accounts {
   Row, account, balance, branch, known_as, late_and_held, listed, on_day, orders_of, row, set_to,
   status, undeclared, went,
@@ -202,4 +203,14 @@ test "findings that cite another field can still be printed, and kept in a set" 
   past = account(late_and_held()).reconstruct()
   expect "{past.value_at(status, at(3))}".contains("account.balance")
   expect Set.of(past.ties).size == 2 and Set.of(past.gaps).is_empty()
+}
+
+test "ten years that lose a row every other day have a gap for each" {
+  set_time_limit(120s)
+  gaps = Cascade.lost_resets.gather(3650).reconstruct().gaps
+  expect gaps.size == 1825
+  for index, gap in gaps {
+    expect gap.field.name == "g" and gap.missing == :amount(-1) and gap.is_contradiction
+    expect gap.stretch == Stretch { from: at(2 * index), to: at(2 * index + 1) }
+  }
 }
