@@ -6,7 +6,7 @@ import ./chain { Mismatch, Reading, Run }
 import ./coverage { Coverage, Span }
 import ./effect { Route }
 import ./facts { Fact, Field, Fragment, Stretch, Value }
-import ./grounds { Debts, Excerpt }
+import ./grounds { Debts, Excerpt, Grounds }
 import ./history { History }
 import ./possible { Possible }
 import ./spread { Spread }
@@ -436,8 +436,20 @@ fn gap_of(
     is_contradiction,
     look_in,
     evidence: fragments[measured.start..measured.end],
-    ordered_by: grounds.ordered_by(debts, measured.start, measured.end),
+    ordered_by: debts.map(own => lenders(own, measured, row)) else [],
   }
+}
+
+// The order of identical entries changes no value, but it shows what's missing between them.
+fn lenders(debts: Debts, measured: Measured, row: [Step]) -> List<Excerpt> {
+  var more = Grounds()
+  for step in row[measured.run.start..measured.run.end] {
+    if step.effect is :routes([]) and debts.only_for_order(step.start) is some(lent) {
+      more.add(lent)
+    }
+  }
+
+  debts.along_with(measured.start, measured.end, more, false)
 }
 
 fn starts_within(runs: [Run], outer: Run) -> Bool {

@@ -32,24 +32,24 @@ pub fn Grounds.add(edit self, other: Grounds) {
 // Those in `start..end` of one field's fragments, in order of time.
 pub data Excerpt { field: Field, start: Size, end: Size }
 
-// What one field's ties have borrowed. `starts` has the position of each tie that can borrow.
+// Whether citing both lists would skip some of a field's fragments. The others are in order.
+pub fn skips_between(excerpts: [Excerpt], others: [Excerpt]) -> Bool {
+  excerpts.any(excerpt => {
+    same = others.filter(other => other.field == excerpt.field)
+    not same.is_empty() and (excerpt.end < same[0].start or same[same.size - 1].end < excerpt.start)
+  })
+}
+
+// Grounds for some of one field's ties. `starts` has their positions, in order.
 //
 // `tree` is a segment tree: its second half has each tie's grounds, and item n joins 2n and 2n + 1.
-// `for_order_only` has those of ties whose order changes no value, by their positions.
-pub type Debts {
-  fields: Frozen<List<Field>>,
-  trail: Int,
-  starts: List<Size>,
-  tree: List<Grounds>,
-  for_order_only: Map<Size, Grounds>,
+type Ledger { starts: List<Size>, tree: List<Grounds> }
+
+fn Ledger.new(take starts: List<Size>) -> Ledger {
+  Ledger { tree: List.filled(2 * starts.size, Grounds()), starts }
 }
 
-pub fn Debts.new(take fields: Frozen<List<Field>>, trail: Int, take starts: List<Size>) -> Debts {
-  tree = List.filled(2 * starts.size, Grounds())
-  Debts { fields, trail, starts, tree, for_order_only: Map() }
-}
-
-pub fn Debts.add(edit self, start: Size, grounds: Grounds) {
+fn Ledger.add(edit self, start: Size, grounds: Grounds) {
   var node = @leaf_from(start)
   while node > 0 {
     @tree[node].add(grounds)
@@ -57,22 +57,12 @@ pub fn Debts.add(edit self, start: Size, grounds: Grounds) {
   }
 }
 
-pub fn Debts.add_for_order(edit self, start: Size, take grounds: Grounds) {
-  @for_order_only[start] = grounds
-}
-
-// What the tie at `start` has borrowed, if its order changes no moment's value.
-pub fn Debts.only_for_order(self, start: Size) -> Grounds? { copy @for_order_only.get(start) }
-
-// The same field with no debts, and with ties that can borrow at these positions.
-pub fn Debts.afresh(self, take starts: List<Size>) -> Debts { Debts(@fields, @trail, starts) }
-
-fn Debts.leaf_from(self, position: Size) -> Int {
+fn Ledger.leaf_from(self, position: Size) -> Int {
   @starts.size + @starts.partition_point(start => start < position)
 }
 
-// What the ties among the fragments in `start..end` have borrowed.
-fn Debts.within(self, start: Size, end: Size) -> Grounds {
+// Joins the grounds of the ties among the fragments in `start..end`.
+fn Ledger.within(self, start: Size, end: Size) -> Grounds {
   var found = Grounds(), low = @leaf_from(start), high = @leaf_from(end)
   while low < high {
     if low % 2 == 1 { found.add(@tree[low]) }
@@ -84,32 +74,114 @@ fn Debts.within(self, start: Size, end: Size) -> Grounds {
   found
 }
 
+// A finding that cites the tie at this position can only be worked out again with these grounds.
+pub data Need { trail: Int, position: Size, grounds: Grounds }
+
+// All of a record's needs.
+pub type Needs { by_trail: Map<Int, Ledger> }
+
+pub fn Needs.of(all: [Need]) -> Needs {
+  var by_trail = Map<Int, Ledger>()
+  for trail, own in all.group_by(need => need.trail) {
+    var ledger = Ledger(own.map(need => need.position).sorted())
+    for need in own { ledger.add(need.position, need.grounds) }
+    by_trail[trail] = ledger
+  }
+
+  Needs { by_trail }
+}
+
+// Adds what the ties among these grounds need, and then what those that this takes in do.
+fn Needs.meet(self, edit grounds: Grounds) {
+  loop {
+    before = copy grounds.parts
+    for part in before {
+      if @by_trail.get(part.trail) is some(own) { grounds.add(own.within(part.start, part.end)) }
+    }
+
+    if grounds.parts == before { return }
+  }
+}
+
+// What one field's ties have borrowed. `for_order_only` has the grounds of ties whose order changes
+// no value, by their positions.
+pub type Debts {
+  fields: Frozen<List<Field>>,
+  trail: Int,
+  owed: Ledger,
+  for_order_only: Map<Size, Grounds> = Map(),
+  pub needs: Frozen<Needs>? = none,
+}
+
+// `starts` has the position of each tie that can borrow.
+pub fn Debts.new(take fields: Frozen<List<Field>>, trail: Int, take starts: List<Size>) -> Debts {
+  Debts { fields, trail, owed: Ledger(starts) }
+}
+
+pub fn Debts.add(edit self, start: Size, grounds: Grounds) { @owed.add(start, grounds) }
+
+pub fn Debts.add_for_order(edit self, start: Size, take grounds: Grounds) {
+  @for_order_only[start] = grounds
+}
+
+// What the tie at `start` has borrowed, if its order changes no moment's value.
+pub fn Debts.only_for_order(self, start: Size) -> Grounds? { copy @for_order_only.get(start) }
+
+// The same field with no debts, and with ties that can borrow at these positions.
+pub fn Debts.afresh(self, take starts: List<Size>) -> Debts { Debts(@fields, @trail, starts) }
+
 // The fragments in `start..end`, and all that their ties have borrowed.
 pub fn Debts.grounds_of(self, start: Size, end: Size) -> Grounds {
-  var found = @within(start, end)
+  var found = @owed.within(start, end)
   found.add(Grounds.of(@trail, start, end))
   found
 }
 
-// What a finding has to cite besides its own fragments, which are those in `start..end`.
-pub fn ordered_by(debts: Frozen<Debts>?, start: Size, end: Size) -> List<Excerpt> {
-  owed = debts else return []
-  owed.excerpts(owed.within(start, end), start, end)
-}
-
-// The same for the order of a tie, which has the fragments in `start..end`, and rests on those in
-// `around`.
-pub fn Debts.for_order(self, start: Size, end: Size, around: (Size, Size)) -> List<Excerpt> {
+// What a tie's order has to cite besides its own fragments, which are those in `start..end`. It
+// rests on those in `around`.
+pub fn Debts.for_order(
+  self,
+  start: Size,
+  end: Size,
+  around: (Size, Size),
+  is_settled: Bool,
+) -> List<Excerpt> {
   var found = @grounds_of(around.0, around.1)
   if @for_order_only.get(start) is some(more) { found.add(more) }
-  if found.parts.size == 1 { [] } else { @excerpts(found, start, end) }
+  if found.parts.size == 1 { return [] }
+  if is_settled { @meet_needs(edit found, start, end) }
+  @excerpts(found, start, end)
 }
 
-// The same for a value that rests on more, such as the other ties that put it in doubt.
-pub fn Debts.along_with(self, start: Size, end: Size, more: Grounds) -> List<Excerpt> {
-  var found = @within(start, end)
+// The same for any other finding. It may rest on more, such as the ties that put it in doubt.
+pub fn Debts.along_with(
+  self,
+  start: Size,
+  end: Size,
+  more: Grounds,
+  is_known: Bool,
+) -> List<Excerpt> {
+  var found = @owed.within(start, end)
   found.add(more)
+  if is_known and not found.parts.is_empty() { @meet_needs(edit found, start, end) }
   @excerpts(found, start, end)
+}
+
+pub fn Debts.grounds_in(self, excerpts: [Excerpt]) -> Grounds {
+  var found = Grounds()
+  for excerpt in excerpts {
+    trail = @fields.value.partition_point(field => field < excerpt.field)
+    found.add(Grounds.of(trail, excerpt.start, excerpt.end))
+  }
+
+  found
+}
+
+// Adds what it takes to work a finding out again, along with the fragments in `start..end`.
+fn Debts.meet_needs(self, edit grounds: Grounds, start: Size, end: Size) {
+  needs = @needs else return
+  grounds.add(Grounds.of(@trail, start, end))
+  needs.meet(edit grounds)
 }
 
 // Leaves out this field's fragments in `start..end`.

@@ -9,7 +9,9 @@ part windows
 import ./chain { Run }
 import ./coverage { Coverage, Span }
 import ./facts { Field, Fragment }
+import ./grounds { Needs }
 import ./loans { Loans }
+import ./needs
 import ./party { Borrowed, Party, Trail }
 import ./revision { Revision }
 import ./shaken { Exposed }
@@ -62,9 +64,10 @@ pub fn work_out(
 
   lending.lend_until_faultless()
   var in_doubt = shaken.find(lending.exposed_ties())
+  all_needs = lending.needs()
   var borrowed = Map<Field, Borrowed>()
   for index, each in take lending.parties {
-    borrowed[fields.value[index]] = each.borrowed(in_doubt.swap_remove(index) else [])
+    borrowed[fields.value[index]] = each.borrowed(in_doubt.swap_remove(index) else [], all_needs)
   }
 
   borrowed
@@ -187,6 +190,15 @@ fn Lending.rule_out_opposed(edit self) -> List<Int> {
   }
 
   found
+}
+
+fn Lending.needs(self) -> Frozen<Needs>? {
+  var found = @parties.map((_, each) => each.needs_of_large_ties()).join([])
+  if @parties.any((_, each) => each.has_muted_tie()) {
+    found += needs.of_muted(@parties.map((_, each) => each.zones()).join([]))
+  }
+
+  if found.is_empty() { none } else { Frozen.of(Needs.of(found)) }
 }
 
 fn Lending.has_met_limit(self) -> Bool {

@@ -5,9 +5,10 @@ import ./chain
 import ./coverage { Coverage, Span }
 import ./effect { Route }
 import ./facts { Field, Fragment }
-import ./grounds { Debts, Grounds }
+import ./grounds { Debts, Grounds, Need, Needs }
 import ./lineup { Lineup, Lineups }
 import ./loans { Loan }
+import ./needs { Zone }
 import ./precedence { Precedence, Row }
 import ./revision { Revision }
 import ./shaken { Exposed, Risk, Shaken, Stance }
@@ -179,7 +180,12 @@ pub fn Party.learn_from(edit self, window: Party, edit revisions: Map<Int, Revis
   }
 }
 
-pub fn Party.borrowed(take self, take in_doubt: List<Shaken>) -> Borrowed {
+pub fn Party.borrowed(
+  take self,
+  take in_doubt: List<Shaken>,
+  take all_needs: Frozen<Needs>?,
+) -> Borrowed {
+  @debts.needs = all_needs
   var lineups = Lineups()
   for step in @survey.row {
     if step.lineup is some(tie) { lineups[step.span.first] = tie }
@@ -487,4 +493,49 @@ fn risk_of(link: Link, is_disputed: Bool) -> Risk {
   // A tie that settles by itself borrows nothing, and a dispute may then reach further over it.
   if link.is_unheard() or (link.was_past_limit and is_disputed) { return :may_oppose }
   if link.attempt.is_past_limit { :may_settle } else { :nothing }
+}
+
+pub fn Party.has_muted_tie(self) -> Bool { @links.any((_, link) => @is_muted(link)) }
+
+fn Party.is_muted(self, link: Link) -> Bool {
+  if link.ruled_out is not none or link.silenced is not none { return true }
+  if link.attempt.has_lent { return false }
+
+  // Without a dispute, the steps between it and the tie might give values that order the tie.
+  row = @survey.row
+  reading = @survey.reading
+  (reading.earlier[link.step].is_disputed and row[link.step - 2].caveat != :disputed)
+    or (reading.later[link.step + 1].is_disputed and row[link.step + 2].caveat != :disputed)
+}
+
+pub fn Party.zones(self) -> List<Zone> {
+  shaken.zones(@fragments(), @survey).filter_map(run => {
+    ties = @survey.row[run.start..run.end].filter_map(step => {
+      if step.kind == :entries and @links.has(step.span.first) { step.span.first } else { none }
+    })
+
+    (earlier, later) = (@survey.reading.earlier[run.start], @survey.reading.later[run.end])
+    Zone {
+      trail: @trail,
+      times: Span { first: try ties.first(), last: try ties.last() },
+      grounds: Grounds.of(@trail, earlier.origin, later.origin),
+      muted: ties.filter(time => @is_muted(@links[time])).map(time => @step_at(time).start),
+    }
+  })
+}
+
+// Without what it has borrowed, a large tie could be undecided, and put its neighbors in doubt.
+pub fn Party.needs_of_large_ties(self) -> List<Need> {
+  @links.filter_map((_, link) => {
+    if not link.attempt.has_borrowed or not @may_be_past_limit(link) { return none }
+    step = @survey.row[link.step]
+    Need { trail: @trail, position: step.start, grounds: @debts.grounds_of(step.start, step.end) }
+  })
+}
+
+// A search that was put off would take at most about 4^n steps for n entries.
+fn Party.may_be_past_limit(self, link: Link) -> Bool {
+  if not link.is_put_off { return link.was_past_limit }
+  step = @survey.row[link.step]
+  Int(4).checked_pow(step.end - step.start) is not some(most) or most > @search_limit
 }

@@ -120,9 +120,7 @@ fn Timeline.lines_of(
   tie = found[found.partition_point(each => each.at < at)]
   sides = @sides_of_tie(start, end, tie.order)
   setting = @setting_of(sides, at.micros(), others)
-  placed_by = [Excerpt { field: tie.field, start: setting.start, end: setting.end }].list()
-    + @lenders(setting.start, setting.end, setting.lent)
-
+  placed_by = @placed_by(tie, setting, Grounds())
   turns = running.turns(tie, copy @lineups.get(at.micros()), sides, @search_limit)
   if not has_each_once(turns, entries) { panic("each entry of a tie has one turn") }
 
@@ -146,11 +144,38 @@ fn Timeline.lines_of(
       entry,
       answer,
       place: place_in(tie.order, turn.is_fixed, is_declared),
-      placed_by,
+      placed_by: if index == entries.size - 1 {
+        @last_placed_by(placed_by, answer, tie, setting)
+      } else {
+        placed_by
+      },
     })
   }
 
   lines
+}
+
+fn Timeline.placed_by(self, tie: Tie, setting: Setting, take more: Grounds) -> List<Excerpt> {
+  more.add(setting.lent)
+  [Excerpt { field: tie.field, start: setting.start, end: setting.end }].list()
+    + @lenders(setting.start, setting.end, more, tie.order != :none_fits)
+}
+
+// A last line's value is worked out again from both its place and its moment's answer.
+fn Timeline.last_placed_by(
+  self,
+  usual: [Excerpt],
+  answer: Answer,
+  tie: Tie,
+  setting: Setting,
+) -> List<Excerpt> {
+  if @debts is some(debts)
+      and answer.verdict is :known(_)
+      and grounds.skips_between(usual.filter(each => each.field != tie.field), answer.ordered_by) {
+    return @placed_by(tie, setting, debts.grounds_in(answer.ordered_by))
+  }
+
+  usual
 }
 
 fn has_each_once(turns: [Turn], entries: [Fragment]) -> Bool {
@@ -285,9 +310,16 @@ fn Timeline.running_value(self, turn: Turn, sides: Sides, setting: Setting) -> A
     verdict = :unknown(:search_limit_reached)
   }
 
-  Answer { verdict, evidence: @fragments[start..end], ordered_by: @lenders(start, end, more) }
+  ordered_by = @lenders(start, end, more, verdict is :known(_))
+  Answer { verdict, evidence: @fragments[start..end], ordered_by }
 }
 
-fn Timeline.lenders(self, start: Size, end: Size, more: Grounds) -> List<Excerpt> {
-  if @debts is some(debts) { debts.along_with(start, end, more) } else { [] }
+fn Timeline.lenders(
+  self,
+  start: Size,
+  end: Size,
+  more: Grounds,
+  is_known: Bool = false,
+) -> List<Excerpt> {
+  if @debts is some(debts) { debts.along_with(start, end, more, is_known) } else { [] }
 }

@@ -193,7 +193,12 @@ fn ties_in(
     }
 
     ordered_by = debts.map(
-      owed => owed.for_order(step.start, step.end, survey.grounds_for_order(index, fragments))
+      owed => owed.for_order(
+        step.start,
+        step.end,
+        survey.grounds_for_order(index, fragments),
+        order is :settled(_),
+      )
     )
     tie = Tie { field, at: group[0].at, entries: group, order, ordered_by: ordered_by else [] }
     proof steps.group_is_entries(step, fragments)
@@ -332,7 +337,7 @@ pub fn Timeline.value_at(self, at: Moment) -> Answer {
     return Answer {
       verdict: :unknown(:if_consistent(value)),
       evidence: @fragments[start..end],
-      ordered_by: debts.along_with(start, end, doubt.grounds),
+      ordered_by: debts.along_with(start, end, doubt.grounds, false),
     }
   }
 
@@ -345,11 +350,8 @@ fn beside_undecided(verdict: Verdict) -> Doubt {
 }
 
 fn Timeline.answer(self, take verdict: Verdict, start: Size, end: Size) -> Answer {
-  Answer {
-    verdict,
-    evidence: @fragments[start..end],
-    ordered_by: grounds.ordered_by(@debts, start, end),
-  }
+  ordered_by = @lenders(start, end, Grounds(), verdict is :known(_))
+  Answer { verdict, evidence: @fragments[start..end], ordered_by }
 }
 
 // What reaches a lull's ends, and at least the step on each side of it.
