@@ -193,12 +193,12 @@ fn Lending.rule_out_opposed(edit self) -> List<Int> {
 }
 
 fn Lending.needs(self) -> Frozen<Needs>? {
-  var found = @parties.map((_, each) => each.needs_of_large_ties()).join([])
-  if @parties.any((_, each) => each.has_muted_tie()) {
-    found += needs.of_muted(@parties.map((_, each) => each.zones()).join([]))
-  }
+  of_large = @parties.map((_, each) => each.needs_of_large_ties()).join([])
+  has_muted = @parties.any((_, each) => each.has_muted_tie())
+  if of_large.is_empty() and not has_muted { return none }
 
-  if found.is_empty() { none } else { Frozen.of(Needs.of(found)) }
+  zones = if has_muted { @parties.map((_, each) => each.zones()).join([]) } else { [] }
+  Frozen.of(Needs.of(of_large, needs.of_muted(zones)))
 }
 
 fn Lending.has_met_limit(self) -> Bool {
