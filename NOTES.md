@@ -100,7 +100,8 @@ together isn't found.
   itself could overturn what it's lent, it has a gap either way, and that's reported.
 - A tie that numbers or lending put wholly in order keeps that order beside an undecided tie.
 - If what a known value or a settled order cites takes in a tie that a conflict, a dispute or the
-  limit kept from lending, it cites all the linked fields out to where no conflict can cross.
+  limit kept from lending, it cites all the linked fields out to where no conflict can cross. If it
+  takes in a large tie that was lent an order, it cites what settled that too.
 - An earlier line of a contradicted moment gives what each direction comes to just after its entry. If
   its place is open, or the conflict doesn't reach it, it has the moment's own answer.
 - Backups that disagree contradict a tie's lines up to its first stated value, and every amount among

@@ -171,6 +171,8 @@ An answer, a gap or a tie that rests on a lent order cites in two parts. Its `ev
 are all of its own field. Its `ordered_by` has the rest, which is whatever settled that order, as
 excerpts. Each has a `field`, and `past.fragments_in(excerpt)` returns its fragments. A fragment's
 `source` says whether it came from a row, and `fragment.sequence()` is its number, if it has one.
+You can work a known value or a settled order out again from just those fragments, in their rows,
+and the same declarations. Near a conflict, that can take much of the record.
 
 ## Statements
 
@@ -239,7 +241,8 @@ one scope are merged. Where a stretch is pieced together from different scopes i
 has to cross every piece, so 5,000 pieces and 5,000 fields take a second.
 
 A million rows of two fields take 2 to 7 seconds and up to 2 GB if they're numbered, and 5 to 16
-seconds and about 3 GB if their order has to be lent.
+seconds and about 3 GB if their order has to be lent. Where each day's conflict only shows once the
+day before's is dealt with, 10,000 rows take half a second to two, and the time grows in proportion.
 
 A statement of a million numbered rows takes one to three seconds more. It only works out the
 timestamps that it lists. Unordered entries are searched then, within the limit that `reconstruct`
@@ -272,7 +275,8 @@ A tie that numbers or lending put wholly in order needs no search, whatever its 
 Where they only split it into parts, the limit applies to each part, and lending may search a tie
 more than once. A tie past the limit lends nothing, but a higher limit might find that it opposes
 another field's order. So the values that this could overturn are `:if_consistent` in those fields
-too, and have that tie in `ordered_by`.
+too, and have that tie in `ordered_by`. No gap rests on an order that it could overturn. A tie that
+such an order would break is marked `:search_limit_reached` instead, however small it is.
 
 ## What's proved, and what's tested
 
@@ -307,7 +311,8 @@ whole field to the tests.
 The rest is only tested, and REVIEWS.md has cases where some of it fails:
 
 - **A gap's missing amount.** Only the subtraction is proved. Finding the values on the gap's two
-  sides is tested, and so is picking no side in a dispute.
+  sides is tested. So is picking no side in a dispute, and that a counter's gaps add up to what's
+  missing between its backups.
 - **The order of rows,** which is all that numbers and lending do.
 - **That evidence which can't all be true is called contradicted,** where, and what's still known
   around it. An undecided tie may hide such a conflict, and then `:if_consistent` values may be wrong.
@@ -317,8 +322,8 @@ The rest is only tested, and REVIEWS.md has cases where some of it fails:
   a line has its moment's answer when it should, and that it's the same in every stretch.
 - Finding every other gap. That a gap's `stretch` and `look_in` are no wider than they need to be, and
   take in no other gap.
-- Which answers a tie beyond the search limit puts in doubt. Low limits are compared with a full
-  search, on consistent and contradictory evidence alike.
+- Which answers a tie beyond the search limit puts in doubt, and that it makes up no gap in a linked
+  field. Low limits are compared with a full search, on consistent and contradictory evidence alike.
 - The evidence that's cited, disputes, `record_at`, printing, and that no answer depends on ids, on
   field names or on the order in which evidence is added.
 

@@ -1,5 +1,7 @@
 # Reviews
 
+Bugs 1, 2, 3, 5, 6 and 10 have since been mended. Bugs 4, 7, 8 and 9 are open.
+
 ## 2027-01-08, at 1392c7a
 
 I tried the package through a caller that isn't committed. About 260,000 random records, true and
