@@ -4,7 +4,7 @@ import fragments { Evidence, Fact }
 import ./accounts {
   Row, account, balance, branch, set_to, on_day, orders_of, known_as, row, status, went,
 }
-import ./helpers { at, changed, held, known }
+import ./helpers { at, changed, held, known, set }
 
 // On day 2, the balance has this change and the amounts 10, 20 and so on, given singly.
 fn after_busy_day(change: Fact, amounts: Int, rows: [Row]) -> Evidence {
@@ -112,4 +112,56 @@ test "a lent order still shows a loss among busy days that are all past the limi
 
   expect account(rows).reconstruct().gaps.map(gap => (gap.field, gap.stretch.to, gap.missing))
     == [(balance, at(3), :amount(7))]
+}
+
+// With every field but the branch declared complete, checks that no limit gives the branch a gap.
+fn expect_sound_branch(rows: [Row]) {
+  var evidence = Evidence()
+  for each in rows {
+    evidence.add_row(each.id, at(each.day), "account", each.entries)
+  }
+
+  for name in ["balance", "status", "count"] {
+    evidence.declare_complete(at(1), at(5), :fields_named(name))
+  }
+
+  for limit in [0, 8, 20, 60, fragments.default_search_limit] {
+    expect evidence.reconstruct(limit).gaps.all(gap => gap.field != branch)
+  }
+}
+
+test "no gap rests on an order that a tie which couldn't follow it might have opposed" {
+  (up, down, back) = (changed(0, 1), changed(1, 5), changed(5, 0))
+  expect_sound_branch([
+    row("a", [("balance", :added(4)), ("status", changed(0, 3))]),
+    row("b", [("balance", changed(1, 0)), ("status", changed(3, 1))]),
+    row("c", [("balance", :added(-4)), ("status", changed(1, 2))]),
+    row("d", [("balance", up), ("status", changed(2, 5)), ("branch", changed(4, 4))], day: 4),
+    row("e", [("balance", down), ("status", changed(0, 3)), ("branch", changed(4, 1))], day: 4),
+    row("f", [("balance", back), ("status", changed(5, 0)), ("branch", changed(1, 3))], day: 4),
+  ])
+}
+
+test "no gap rests on an order whose tie a neighbor's break might take in" {
+  (stay, up) = (changed(0, 0), changed(0, 1))
+  expect_sound_branch([
+    row("a", [("balance", changed(0, 2)), ("status", changed(2, 2))]),
+    row("b", [("balance", :added(0)), ("status", set(1))]),
+    row("c", [("balance", changed(1, 2)), ("status", changed(1, 0))]),
+    row("d", [("balance", changed(2, 1)), ("status", up)]),
+    row("e", [("balance", stay), ("branch", stay)], day: 4),
+    row("f", [("balance", :added(-2)), ("branch", up)], day: 4),
+    row("g", [("balance", up)], day: 5),
+  ])
+}
+
+test "no gap rests on an order that its borrower might have come to object to" {
+  (stay, down) = (changed(1, 1), changed(1, 0))
+  expect_sound_branch([
+    row("a", [("count", changed(1, 3)), ("status", down), ("branch", stay)]),
+    row("b", [("count", stay), ("status", set(1)), ("branch", down)]),
+    row("c", [("balance", set(0)), ("status", stay)], day: 4),
+    row("d", [("balance", :added(3)), ("status", set(1))], day: 4),
+    row("e", [("balance", changed(3, 0))], day: 5),
+  ])
 }
