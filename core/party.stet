@@ -55,6 +55,7 @@ data Attempt {
   rests_on: (Size, Size)? = none,
   has_lent: Bool = false,
   has_borrowed: Bool = false,
+  has_relayed: Bool = false,
   is_settled: Bool = false,
   is_past_limit: Bool = false,
 }
@@ -254,11 +255,9 @@ fn Party.loan(edit self, time: Int, ids: [Text], rests_on: (Size, Size)) -> Loan
   }
 
   rows = ids.filter(id => sequences.has(id)).map(id => Row { id, sequence: sequences[id] })
-  Loan {
-    rows: Frozen.of(rows),
-    lenders: [@trail],
-    grounds: @debts.grounds_of(rests_on.0, rests_on.1),
-  }
+  reason = @debts.grounds_of(rests_on.0, rests_on.1)
+  @links[time].attempt.has_relayed = reason.parts.size > 1
+  Loan { rows: Frozen.of(rows), lenders: [@trail], grounds: reason }
 }
 
 // Narrows a tie by these loans, and returns whether they bear on it. One that's settled has no need
@@ -460,9 +459,11 @@ pub fn Party.exposed_ties(self) -> List<Exposed> {
       is_decided_by_loan: is_decided_by_loan[zone],
       was_past_limit: link.was_past_limit,
       has_borrowed: link.attempt.has_borrowed,
+      has_relayed: link.attempt.has_relayed,
       is_open: not link.attempt.is_settled
         and link.attempt.rests_on is none
         and link.ruled_out is none,
+      passes_values: step.effect is not :routes([] | [_]),
       grounds: Grounds.of(@trail, doubt?.start else step.start, doubt?.end else step.end),
     }
   })

@@ -17,7 +17,9 @@ pub data Shaken { moments: Span, grounds: Grounds }
 // a contradiction in it could reach.
 // - `is_in_doubt`: an undecided tie reaches it, or it was contradicted until another was ruled out.
 // - `is_decided_by_loan`: its zone has a tie past the limit that may be undecided without lending.
+// - `has_relayed`: it has offered an order that rests on a loan.
 // - `is_open`: it isn't settled or ruled out, and hasn't offered an order.
+// - `passes_values`: the value after it can depend on the value before.
 // - `is_at_risk`: a tie that isn't listed with it is known to shake it.
 pub data Exposed {
   trail: Int,
@@ -30,7 +32,9 @@ pub data Exposed {
   is_decided_by_loan: Bool,
   was_past_limit: Bool,
   has_borrowed: Bool,
+  has_relayed: Bool,
   is_open: Bool,
+  passes_values: Bool,
   grounds: Grounds,
   is_at_risk: Bool = false,
 }

@@ -12,23 +12,19 @@ pub type Threats { by_trail: Map<Int, List<Threat>> }
 
 // Takes each trail's ties in order.
 pub fn Threats.of(ties: [Exposed]) -> Threats {
-  risky = at_risk(ties)
-  by_zone = risky.group_by(tie => (tie.trail, tie.zone))
-  rivals = risky
-    .filter(tie => may_lend_anew(tie, by_zone[(tie.trail, tie.zone)].size > 1))
-    .group_by(tie => tie.time)
+  zones = at_risk(ties).group_by(tie => (tie.trail, tie.zone)).values()
+  var rivals = Map<Int, List<Int>>()
+  for zone in zones {
+    for index, tie in zone {
+      if may_lend_anew(index, zone) { rivals.get_or_insert(tie.time, []).push(tie.trail) }
+    }
+  }
 
   var by_trail = Map<Int, List<Threat>>()
-  for _, zone in by_zone {
+  for zone in zones {
+    may_be_refuted = in_reach_of_breaks(zone, rivals)
     for index, tie in zone {
-      // A neighbor may not follow an order that it's newly lent, and that break can take in this
-      // tie.
-      is_unsteady = may_lend_anew(tie, false)
-        or tie.is_in_doubt
-        or [index - 1, index + 1].any(beside => {
-          zone.get(beside) is some(next) and next.is_open and not rivals_of(next, rivals).is_empty()
-        })
-
+      is_unsteady = may_be_refuted[index] or is_unsearched(tie) or tie.is_in_doubt
       others = rivals_of(tie, rivals)
       if others.is_empty() and not is_unsteady { continue }
       only_from = if others is [only] and not is_unsteady { some(only) } else { none }
@@ -59,14 +55,45 @@ pub fn in_conflict(take ties: List<Exposed>) -> List<Exposed> {
   ties
 }
 
-fn rivals_of(tie: Exposed, rivals: Map<Int, List<Exposed>>) -> List<Int> {
-  found = rivals.get(tie.time) else return []
-  found.map(rival => rival.trail).filter(trail => trail != tie.trail)
+// `rivals` has the trails that may lend anew, by timestamp.
+fn rivals_of(tie: Exposed, rivals: Map<Int, List<Int>>) -> List<Int> {
+  trails = rivals.get(tie.time) else return []
+  trails.filter(trail => trail != tie.trail)
+}
+
+fn is_unsearched(tie: Exposed) -> Bool { tie.risk != :nothing or tie.was_past_limit }
+
+// Says which ties could be in a break that starts at another, if that didn't follow a loan.
+fn in_reach_of_breaks(zone: [Exposed], rivals: Map<Int, List<Int>>) -> List<Bool> {
+  var found = List.filled(zone.size, false)
+  forward = List.filled_by(zone.size, index => index)
+  for direction in [forward, forward.reversed()] {
+    var is_reached = false
+    for index in direction {
+      if is_reached { found[index] = true }
+      is_reached = (is_reached and zone[index].passes_values) or may_not_follow(index, zone, rivals)
+    }
+  }
+
+  found
+}
+
+// Whether a full search might rule a tie out for not following what it's lent.
+fn may_not_follow(index: Int, zone: [Exposed], rivals: Map<Int, List<Int>>) -> Bool {
+  tie = zone[index]
+  (tie.has_borrowed and may_lend_anew(index, zone))
+    or (tie.is_open and (tie.risk == :may_oppose or not rivals_of(tie, rivals).is_empty()))
 }
 
 // A tie could come to lend another order by being searched, or if its neighbors' values changed.
-fn may_lend_anew(tie: Exposed, has_neighbors: Bool) -> Bool {
-  tie.risk != :nothing or tie.was_past_limit or (tie.is_open and has_neighbors)
+// One that a loan has settled could only object to it if a neighbor took another order.
+fn may_lend_anew(index: Int, zone: [Exposed]) -> Bool {
+  tie = zone[index]
+  if is_unsearched(tie) { return true }
+  if tie.is_open or tie.stance == :ruled_out { return zone.size > 1 }
+  tie.has_borrowed and [index - 1, index + 1].any(beside => {
+    zone.get(beside) is some(next) and (next.is_open or next.has_relayed)
+  })
 }
 
 // Whether a tie among these grounds has a threat that counts.
