@@ -1,10 +1,7 @@
 # Notes
 
 ## Open questions
-- **Does the limit make up a contradiction (rule 7) if it lets a real dispute reach further?** Taken
-  as no, as with a real gap that's reported over a longer stretch. A dispute never reaches over a tie
-  that wasn't searched. But it can reach over another, which a full search would have lent an order
-  or ruled out, and so contradict a moment that a full search wouldn't.
+None.
 
 ## Rules that must always hold
 1. A value is called known only when it follows from the evidence across stretches declared complete.
@@ -22,7 +19,7 @@
 7. Rules 3 and 6 are only ever left undecided by the search limit, and never silently. If it stops
    before it can tell whether a tie connects, that tie is marked `:search_limit_reached`, and no
    value that a full search could overturn is called known. It makes up no gap or contradiction, in
-   any of a record's fields. `reconstruct` doesn't fail for such a tie, and answers the rest.
+   any of a record's fields (see 19). `reconstruct` doesn't fail for such a tie, and answers the rest.
 8. An `:if_consistent` value cites enough to work it out, and the undecided tie. It isn't carried
    over a contradiction that's been found.
 9. A gap's stretch takes in no other gap, so no loss is reported twice.
@@ -49,6 +46,9 @@
 18. Take a counter whose entries all lie between two backups, and are all amounts or old and new
     numbers, with no backups that disagree and no undecided tie. If each of its gaps has an amount,
     they add up to exactly what's missing between those backups.
+19. Past the search limit, a real dispute may contradict moments that a full search wouldn't. It never
+    reaches over a tie that wasn't searched. But it can reach over another, which a full search would
+    have lent an order or ruled out.
 
 Rules 3, 6 and 7 have one limit, which stays: a conflict that only shows by searching several fields
 together isn't found.

@@ -278,6 +278,9 @@ another field's order. So the values that this could overturn are `:if_consisten
 too, and have that tie in `ordered_by`. No gap rests on an order that it could overturn. A tie that
 such an order would break is marked `:search_limit_reached` instead, however small it is.
 
+**Past the limit, backups that disagree may contradict moments that a full search wouldn't.** The
+dispute is real, but it can reach over a tie that a full search would have lent an order or ruled out.
+
 ## What's proved, and what's tested
 
 The claims are in fragments.stet, mostly on `Evidence.reconstruct`. They hold at every search limit,
