@@ -1,8 +1,10 @@
 // A limit that's high enough to search every tie leaves nothing undecided.
 
-import fragments { Evidence, Field, Past, Stretch }
+import fragments { Evidence, Field, Past, Stretch, Verdict }
 import ./accounts { Row, on_day, orders_of, row }
 import ./helpers { at, changed, known, set }
+import ./records { damaged_records, discordant_records, ticks }
+import ./worlds { moment }
 
 const x = Field { record: "r", name: "x" }
 const y = Field { record: "r", name: "y" }
@@ -79,4 +81,26 @@ test "a tie that's really past the limit still leaves such a conflict undecided"
   expect past.gaps.is_empty() and orders_of(past, y)[0] == :search_limit_reached
   expect on_day(past, z, 1) == :unknown(:if_consistent(:number(7)))
   expect_y_against_z_on_day_1(past_of(rows, fragments.default_search_limit))
+}
+
+fn blames_limit(verdict: Verdict) -> Bool {
+  verdict is :unknown(:if_consistent(_) | :search_limit_reached)
+}
+
+// No tie in these records has more than four entries.
+test "no tie, line or answer blames a limit that's high enough to search every tie" {
+  set_time_limit(120s)
+  for record in each(discordant_records(1, 10_000), damaged_records(11, 2000)) {
+    past = record.past()
+    expect past.ties.all(tie => tie.order != :search_limit_reached)
+    for field in record.fields {
+      for tick in -1..ticks {
+        expect not blames_limit(past.value_at(field, moment(tick)).verdict)
+      }
+
+      for line in past.statement(field, moment(0), moment(ticks)) {
+        expect line.place != :search_limit_reached and not blames_limit(line.answer.verdict)
+      }
+    }
+  }
 }

@@ -50,6 +50,36 @@ pub fn damaged_records(seed: u64, count: Size) -> List<Record> {
   found
 }
 
+// Three counters that each connect, and are declared complete. At the first tick, each has some of
+// the rows in an order of its own. At the second they agree, which can settle those orders.
+pub fn discordant_records(seed: u64, count: Size) -> List<Record> {
+  var rng = random.new(seed)
+  fields = List.filled_by(3, index => Field { record: "r", name: "{index}" })
+  List.filled_by(count, _ => {
+    Record { fields, worlds: fields.map(_ => discordant_world(edit rng)), values: [], lost: [] }
+  })
+}
+
+fn discordant_world(edit rng: Rng) -> World {
+  var world = World { fragments: [], is_complete: List.filled(ticks, true) }, value = 0
+  var shuffled = [0, 1, 2, 3].filter(_ => rng.below(10) < 7)
+  rng.shuffle(edit shuffled)
+  for tick, rows in [shuffled, [0, 1].list()] {
+    for row in rows {
+      before = replace(edit value, rng.below(9))
+      fact: Fact = if rng.below(2) == 0 {
+        :added(value - before)
+      } else {
+        :changed(:number(before), :number(value))
+      }
+
+      world.fragments.push(Fragment { id: "{tick} {row}", at: moment(tick), fact, source: :row })
+    }
+  }
+
+  world
+}
+
 fn any_value(edit rng: Rng) -> Value { by_hand.stated[rng.below(by_hand.stated.size)] }
 
 fn true_record(edit rng: Rng) -> Record {
