@@ -49,6 +49,8 @@ None.
 19. Past the search limit, a real dispute may contradict moments that a full search wouldn't. It never
     reaches over a tie that wasn't searched. But it can reach over another, which a full search would
     have lent an order or ruled out.
+20. If the search limit is high enough to search every tie in full, no tie, line or answer is
+    `:search_limit_reached`, and no value is `:if_consistent`.
 
 Rules 3, 6 and 7 have one limit, which stays: a conflict that only shows by searching several fields
 together isn't found.

@@ -50,12 +50,13 @@ data Link {
 }
 
 // If the tie has offered an order, `rests_on` has the start and end of the fragments that settle
-// it.
+// it. `could_not_object` says that it didn't follow a loan while its search was put off.
 data Attempt {
   rests_on: (Size, Size)? = none,
   has_lent: Bool = false,
   has_borrowed: Bool = false,
   has_relayed: Bool = false,
+  could_not_object: Bool = false,
   is_settled: Bool = false,
   is_past_limit: Bool = false,
 }
@@ -242,7 +243,11 @@ fn Party.objection(edit self, time: Int) -> Loan? {
   index = @links[time].step
   unlent = copy @lineups.get(time)
   order = lineup.order_of(@entries_at(time), unlent, @survey.around(index), @search_limit)
-  if order == :search_limit_reached { @links[time].was_past_limit = true }
+  if order == :search_limit_reached {
+    edit link = @links[time]
+    if link.is_put_off { link.attempt.could_not_object = true } else { link.was_past_limit = true }
+  }
+
   :settled(ids) = order else return none
   @loan(time, ids, (@survey.reading.earlier[index].origin, @survey.reading.later[index + 1].origin))
 }
@@ -318,7 +323,23 @@ pub fn Party.search_the_rest(edit self) -> List<Int> {
     @lineups = lineup.with_numbered(replace(edit @lineups, Map()), @entries_at(time), @search_limit)
   }
 
+  // A tie that's still put off has only met the limit if that would have stopped its search too.
+  for time in @times() {
+    link = @links[time]
+    if link.attempt.could_not_object and not link.was_past_limit and @is_too_large(time) {
+      @links[time].was_past_limit = true
+    }
+  }
+
   rest
+}
+
+// Whether the limit stops a search for a tie's order, with nothing lent.
+fn Party.is_too_large(self, time: Int) -> Bool {
+  entries = @entries_at(time)
+  unlent = copy lineup.with_numbered(Map(), entries, @search_limit).get(time)
+  around = @survey.around(@links[time].step)
+  lineup.order_of(entries, unlent, around, @search_limit) == :search_limit_reached
 }
 
 pub fn Party.is_ruled_out(self, time: Int) -> Bool { @links[time].ruled_out is not none }
