@@ -51,6 +51,8 @@ None.
     have lent an order or ruled out.
 20. If the search limit is high enough to search every tie in full, no tie, line or answer is
     `:search_limit_reached`, and no value is `:if_consistent`.
+21. Backups that disagree never reach back over a timestamp whose entries all give only a new value,
+    whether those are ordered or not.
 
 Rules 3, 6 and 7 have one limit, which stays: a conflict that only shows by searching several fields
 together isn't found.
@@ -68,6 +70,8 @@ together isn't found.
 - Backups that disagree contradict the moments that they reach across complete stretches, up to the
   next stated value on each side, and they order no tie. There's a gap as well only if the trail
   connects with none of them.
+- They only reach back over any other tie if, between them, they rule out a value that the tie could
+  start from.
 - No value is carried over a tie that may hide a contradiction's missing change.
 - An undecided tie puts in doubt the moments and the other ties around it, as far as the trail is
   declared complete, up to the nearest undisputed backup or lone entry with a new value on each

@@ -190,7 +190,9 @@ pub fn carry_backward(step: Step, later: Carried) -> Carried {
   values = step.effect.backward(later.values)
   if step.effect is :routes(_) {
     (alone, is_dispute) = (step.effect.backward(Possible.anything()), step.caveat == :disputed)
-    if is_dispute or values == alone {
+
+    // Going backward, the values can be endless, and then the same ones may be listed differently.
+    if is_dispute or values == alone or (later.is_disputed and values.has_all(alone)) {
       return Carried { values: alone, origin: step.end, is_disputed: is_dispute }
     }
   }

@@ -78,6 +78,10 @@ pub fn Possible.overlaps(self, other: Possible) -> Bool {
   @may_share(other).any(value => @has(value) and other.has(value))
 }
 
+pub fn Possible.has_all(self, other: Possible) -> Bool {
+  Int(other.unlisted) <= Int(@unlisted) and other.listed.values().all(value => @has(value))
+}
+
 // Whether the other has all of these values, if that shows without going through them.
 fn Possible.is_plainly_within(self, other: Possible) -> Bool {
   other.unlisted == :anything

@@ -18,12 +18,14 @@ test "sets combine as their members do" (first: Sample, second: Sample) {
   b = second.possible()
   var union = copy a
   union.add_all(b)
-  for value in samples + [:number(-1), :number(2), :number(9), :text("z")] {
+  values = samples + [:number(-1), :number(2), :number(9), :text("z")]
+  for value in values {
     expect a.intersection(b).has(value) == (a.has(value) and b.has(value))
     expect union.has(value) == (a.has(value) or b.has(value))
   }
 
   expect a.overlaps(b) == not a.intersection(b).is_empty()
+  expect a.has_all(b) == values.all(value => a.has(value) or not b.has(value))
 }
 
 expect Possible.one_of([:absent]).only() == :absent
