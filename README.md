@@ -97,7 +97,8 @@ These lists say what's missing or in doubt, and each item prints as a line of te
 - **`past.ties`** has each *tie*: entries for one field that share a timestamp. Its `order` is
   `:settled(ids)`, `:settled_if_complete(ids)` where that timestamp isn't declared complete,
   `:ambiguous`, `:none_fits` or `:search_limit_reached`.
-- **`past.disputes`** has backups of the same moment that disagree.
+- **`past.disputes`** has backups of the same moment that disagree. They contradict the moments that
+  they reach, which never go back past a timestamp whose entries are all `:set`.
 
 ## Whole audit rows
 
@@ -277,6 +278,8 @@ more than once. A tie past the limit lends nothing, but a higher limit might fin
 another field's order. So the values that this could overturn are `:if_consistent` in those fields
 too, and have that tie in `ordered_by`. No gap rests on an order that it could overturn. A tie that
 such an order would break is marked `:search_limit_reached` instead, however small it is.
+If the limit is high enough to search every tie in full, nothing is `:search_limit_reached` or
+`:if_consistent`.
 
 **Past the limit, backups that disagree may contradict moments that a full search wouldn't.** The
 dispute is real, but it can reach over a tie that a full search would have lent an order or ruled out.
@@ -327,8 +330,9 @@ The rest is only tested, and REVIEWS.md has cases where some of it fails:
   take in no other gap.
 - Which answers a tie beyond the search limit puts in doubt, and that it makes up no gap in a linked
   field. Low limits are compared with a full search, on consistent and contradictory evidence alike.
-- The evidence that's cited, disputes, `record_at`, printing, and that no answer depends on ids, on
-  field names or on the order in which evidence is added.
+- That a limit which searches every tie leaves nothing undecided.
+- The evidence that's cited, disputes and how far they reach, `record_at`, printing, and that no
+  answer depends on ids, on field names or on the order in which evidence is added.
 
 Small ties are compared with trying every order. The package as a whole is compared with slow models
 on over 100,000 random histories, of 6 to 60 ticks, some with many disputes, and some with several
