@@ -70,8 +70,8 @@ together isn't found.
 - Backups that disagree contradict the moments that they reach across complete stretches, up to the
   next stated value on each side, and they order no tie. There's a gap as well only if the trail
   connects with none of them.
-- They only reach back over any other tie if, between them, they rule out a value that the tie could
-  start from.
+- Backups that disagree only reach back over a tie if, between them, they rule out a value that the
+  tie could start from.
 - No value is carried over a tie that may hide a contradiction's missing change.
 - An undecided tie puts in doubt the moments and the other ties around it, as far as the trail is
   declared complete, up to the nearest undisputed backup or lone entry with a new value on each
