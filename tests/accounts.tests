@@ -6,6 +6,9 @@ import ./helpers { at, changed, held }
 pub const balance = Field { record: "account", name: "balance" }
 pub const status = Field { record: "account", name: "status" }
 pub const branch = Field { record: "account", name: "branch" }
+pub const x = Field { record: "account", name: "x" }
+pub const y = Field { record: "account", name: "y" }
+pub const z = Field { record: "account", name: "z" }
 
 pub fn set_to(text: Str) -> Fact { :set(:text(text)) }
 
@@ -19,15 +22,27 @@ pub fn row(id: Str, entries: [(Text, Fact)], sequence: Int? = none, day: Int = 3
   Row { id, entries, sequence, day }
 }
 
-// These rows, after a backup on day 1. Nothing is declared complete.
-pub fn undeclared(rows: [Row]) -> Evidence {
+fn evidence_of_rows(rows: [Row]) -> Evidence {
   var evidence = Evidence()
-  evidence.add("backup", at(1), balance, held(100))
-  evidence.add("backup", at(1), status, :held(:text("open")))
   for each in rows {
     evidence.add_row(each.id, at(each.day), "account", each.entries, each.sequence)
   }
 
+  evidence
+}
+
+// These rows alone, with days 1 to 5 declared complete.
+pub fn without_backups(rows: [Row]) -> Evidence {
+  var evidence = evidence_of_rows(rows)
+  evidence.declare_complete(at(1), at(5))
+  evidence
+}
+
+// These rows, after a backup on day 1. Nothing is declared complete.
+pub fn undeclared(rows: [Row]) -> Evidence {
+  var evidence = evidence_of_rows(rows)
+  evidence.add("backup", at(1), balance, held(100))
+  evidence.add("backup", at(1), status, :held(:text("open")))
   evidence
 }
 

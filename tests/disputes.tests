@@ -1,4 +1,4 @@
-// How far back the backups that disagree reach.
+// How far the backups that disagree reach.
 
 import fragments { Conflict, Fact, Fragment, Past, Value }
 import random
@@ -53,6 +53,30 @@ test "a sum before those new values is known, and so is its line" {
   expect verdict(past, 2) == known(105) and cited(past, 2) == "0 1"
   expect past.statement(stock, at(1), at(2)).map(line => line.answer.verdict) == [known(105)]
   expect_dispute_from_day_3(past)
+}
+
+test "a dispute doesn't reach forward over unordered new values" {
+  past = past_of(
+    [(1, text_held("open")), (1, text_held("shut")), (3, set_to("open")), (3, set_to("late"))],
+    [(1, 5)],
+  )
+  expect [1, 2].all(day => verdict(past, day) is :contradicted(_))
+  for day in 3..=5 {
+    expect verdict(past, day) == :unknown(:depends_on_order([:text("late"), :text("open")]))
+    expect cited(past, day) == "2 3"
+  }
+
+  expect past.ties.map(tie => tie.order) == [:ambiguous]
+  expect past.disputes.size == 1 and past.gaps.is_empty()
+}
+
+test "an undisputed backup is still cited before the new values that it puts in order" {
+  past = past_of([(3, set_to("open")), (3, set_to("late")), (5, text_held("open"))], [(1, 5)])
+  expect past.ties.map(tie => tie.order) == [:settled(["1", "0"])]
+  expect [3, 4, 5].all(day => verdict(past, day) == known_as("open"))
+  for day in [1, 2] {
+    expect verdict(past, day) == :unknown(:out_of_reach) and cited(past, day) == "0 1 2"
+  }
 }
 
 test "a dispute reaches back over unordered amounts" {

@@ -1,10 +1,11 @@
 // What the search limit may leave undecided among a record's fields, and what it may not make up.
 
-import fragments { Evidence, Fact }
+import fragments { Evidence, Fact, Value }
 import ./accounts {
   Row, account, balance, branch, set_to, on_day, orders_of, known_as, row, status, went,
+  without_backups,
 }
-import ./helpers { at, changed, held, known, set }
+import ./helpers { at, changed, held, if_consistent, known, set }
 
 // On day 2, the balance has this change and the amounts 10, 20 and so on, given singly.
 fn after_busy_day(change: Fact, amounts: Int, rows: [Row]) -> Evidence {
@@ -164,4 +165,25 @@ test "no gap rests on an order that its borrower might have come to object to" {
     row("d", [("balance", :added(3)), ("status", set(1))], day: 4),
     row("e", [("balance", changed(3, 0))], day: 5),
   ])
+}
+
+test "thirteen partly numbered rows with no amounts can reach the default limit" {
+  var rows: List<Row> = [
+    row("a", [("balance", changed(0, 100))], 1),
+    row("b", [("balance", set(200))], 2),
+  ]
+  for number in 1..=11 { rows.push(row("{number}", [("balance", set(number))])) }
+  var evidence = without_backups(rows)
+  evidence.add("backup", at(1), balance, held(0))
+
+  past = evidence.reconstruct()
+  expect orders_of(past, balance) == [:search_limit_reached] and past.gaps.is_empty()
+  expect on_day(past, balance, 2) == if_consistent(0)
+  expect on_day(past, balance, 4) == :unknown(:search_limit_reached)
+
+  searched = evidence.reconstruct(10_000_000_000)
+  endings = List.filled_by(11, index => Value.number(index + 1)) + [:number(200)]
+  expect orders_of(searched, balance) == [:ambiguous] and searched.gaps.is_empty()
+  expect on_day(searched, balance, 2) == known(0)
+  expect on_day(searched, balance, 4) == :unknown(:depends_on_order(endings))
 }

@@ -2,7 +2,7 @@
 
 import fragments { Fact, Field, Fragment, Missing, Past, Source }
 import random { Rng }
-import ./accounts { Row, balance, row, undeclared }
+import ./accounts { Row, balance, orders_of, row, undeclared }
 import ./helpers { at, changed, held }
 import ./records { Record }
 import ./worlds { World, moment }
@@ -54,6 +54,29 @@ test "a loss in the hole after a tie that's lent part of its order is counted" {
 test "a gap stays inside a partly numbered tie if that accounts for everything" {
   expect losses(between_backups(third_day(), 180, 3)) == [(3, 3, :amount(10))]
   expect losses(between_backups(third_day(), 130, 5)) == [(3, 3, :amount(-40))]
+}
+
+// 500 comes in unrecorded after the first of these numbered rows, and goes out before the last.
+fn in_and_out(days: [Int]) -> Past {
+  facts = [changed(100, 110), changed(610, 620), changed(620, 630), changed(130, 140)]
+  var evidence = undeclared(
+    List.filled_by(4, index => row("{index}", [("balance", facts[index])], index + 1, days[index]))
+  )
+  evidence.declare_complete(at(1), at(9))
+  evidence.reconstruct()
+}
+
+test "losses among one timestamp's numbered rows are netted" {
+  past = in_and_out([3, 3, 3, 3])
+  expect orders_of(past, balance) == [:none_fits] and losses(past) == [(3, 3, :amount(0))]
+  gap = past.gaps[0]
+  expect gap.before == :number(110) and gap.after == :number(130) and gap.is_contradiction
+}
+
+test "the same losses on different days each have a gap" {
+  past = in_and_out([3, 4, 5, 6])
+  expect losses(past) == [(3, 4, :amount(500)), (5, 6, :amount(-500))]
+  expect past.gaps.all(gap => gap.is_contradiction)
 }
 
 // Returns a counter between two backups, and what's missing from it. Its rows are put in some order
