@@ -164,7 +164,11 @@ fn Lending.mend_first_kind(edit self) -> (Fault, List<Int>)? {
 // Deals with every fault of one kind, and returns their timestamps.
 fn Lending.mend(edit self, kind: Fault) -> List<Int> {
   match kind {
-    :put_off => @ask_all(each => each.search_the_rest())
+    :put_off => {
+      searched = @ask_all(each => each.search_the_rest())
+      for _, edit each in @parties { each.check_against_limit() }
+      searched
+    }
     :threatened_opposition => @silence_threatened()
     :opposition => @rule_out_opposed()
     :threatened_misfit => @withdraw_threatened(true)

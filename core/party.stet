@@ -7,6 +7,7 @@ import ./effect { Route }
 import ./facts { Field, Fragment }
 import ./grounds { Debts, Grounds, Need, Needs }
 import ./lineup { Lineup, Lineups }
+import ./link { Attempt, Link, Offer, Search }
 import ./loans { Loan }
 import ./needs { Zone }
 import ./precedence { Precedence, Row }
@@ -35,37 +36,6 @@ pub data Borrowed {
   shaken: List<Shaken> = [],
   unheard: Set<Int> = Set(),
 }
-
-// A tie that shares rows with another field's. If lending has shown that no order fits it,
-// `ruled_out` says why. Its search is put off in the hope that a loan will make it needless.
-// Only `attempt` is forgotten when lending starts again.
-data Link {
-  step: Size,
-  is_put_off: Bool,
-  ruled_out: Grounds? = none,
-  silenced: Silence? = none,
-  was_past_limit: Bool = false,
-  was_refuted: Bool = false,
-  attempt: Attempt = Attempt {},
-}
-
-// If the tie has offered an order, `rests_on` has the start and end of the fragments that settle
-// it. `could_not_object` says that it didn't follow a loan while its search was put off.
-data Attempt {
-  rests_on: (Size, Size)? = none,
-  has_lent: Bool = false,
-  has_borrowed: Bool = false,
-  has_relayed: Bool = false,
-  could_not_object: Bool = false,
-  is_settled: Bool = false,
-  is_past_limit: Bool = false,
-}
-
-// Why a tie can't be called settled, and so doesn't lend. One that's `withdrawn` is in doubt, and
-// doesn't borrow either.
-type Silence = in_doubt | withdrawn | unsettled
-
-fn Link.is_unheard(self) -> Bool { @silenced is some(:in_doubt | :withdrawn) }
 
 // A break that lending has caused. `times` has the ties in or beside it that have borrowed.
 pub data Blame { times: List<Int>, reason: Grounds }
@@ -100,7 +70,8 @@ pub fn Party.new(
   var links = Map<Int, Link>()
   for index, step in found.row {
     if step.kind == :entries and times.has(step.span.first) {
-      links[step.span.first] = Link { step: index, is_put_off: put_off.has(step.span.first) }
+      search: Search = if put_off.has(step.span.first) { :put_off } else { :within_limit }
+      links[step.span.first] = Link { step: index, search }
     }
   }
 
@@ -168,7 +139,8 @@ pub fn Party.learn_from(edit self, window: Party, edit revisions: Map<Int, Revis
   for time, link in window.links {
     index = @links[time].step
     was = replace(edit @links[time], Link { ..link, step: index, attempt: Attempt {} })
-    if was.is_put_off == link.is_put_off and (was.ruled_out is none) == (link.ruled_out is none) {
+    if was.search.is_put_off == link.search.is_put_off
+        and (was.ruled_out is none) == (link.ruled_out is none) {
       continue
     }
 
@@ -193,7 +165,7 @@ pub fn Party.borrowed(
     if step.lineup is some(tie) { lineups[step.span.first] = tie }
   }
 
-  unheard = Set.of(@times().filter(time => @links[time].is_unheard()))
+  unheard = Set.of(@times().filter(time => @links[time].is_silenced_by_limit()))
   Borrowed { lineups, debts: Frozen.of(take @debts), shaken: in_doubt, unheard }
 }
 
@@ -232,36 +204,26 @@ pub fn Party.offer(edit self, time: Int) -> Loan? {
   }
 }
 
-fn Link.note(edit self, order: Order) {
-  @attempt.is_settled = order is :settled(_)
-  @attempt.is_past_limit = order == :search_limit_reached
-  if @attempt.is_past_limit and not @is_put_off { @was_past_limit = true }
-}
-
 // A tie that can't follow a lent order may have settled another by itself.
 fn Party.objection(edit self, time: Int) -> Loan? {
   index = @links[time].step
   unlent = copy @lineups.get(time)
   order = lineup.order_of(@entries_at(time), unlent, @survey.around(index), @search_limit)
-  if order == :search_limit_reached {
-    edit link = @links[time]
-    if link.is_put_off { link.attempt.could_not_object = true } else { link.was_past_limit = true }
-  }
-
+  if order == :search_limit_reached { @links[time].note_objection_cut_short() }
   :settled(ids) = order else return none
   @loan(time, ids, (@survey.reading.earlier[index].origin, @survey.reading.later[index + 1].origin))
 }
 
 fn Party.loan(edit self, time: Int, ids: [Text], rests_on: (Size, Size)) -> Loan {
-  @links[time].attempt.rests_on = rests_on
   var sequences = Map<Text, Int?>()
   for entry in @entries_at(time) {
     if entry.source != :single { sequences[entry.id] = entry.sequence() }
   }
 
   rows = ids.filter(id => sequences.has(id)).map(id => Row { id, sequence: sequences[id] })
-  reason = @debts.grounds_of(rests_on.0, rests_on.1)
-  @links[time].attempt.has_relayed = reason.parts.size > 1
+  (start, end) = rests_on
+  reason = @debts.grounds_of(start, end)
+  @links[time].attempt.offer = Offer { start, end, is_relayed: reason.parts.size > 1 }
   Loan { rows: Frozen.of(rows), lenders: [@trail], grounds: reason }
 }
 
@@ -278,7 +240,8 @@ pub fn Party.borrow(edit self, time: Int, offered: [Loan]) -> Bool {
   rule = Precedence.of(entries, offered.map(loan => loan.rows))
   if rule.used_orders.is_empty() { return false }
 
-  narrowed = Frozen.of(Lineup.of(entries, rule, if link.is_put_off { 0 } else { @search_limit }))
+  narrowed =
+    Frozen.of(Lineup.of(entries, rule, if link.search.is_put_off { 0 } else { @search_limit }))
   var owed = Grounds()
   for index in rule.used_orders { owed.add(offered[index].grounds) }
   start = @step_at(time).start
@@ -309,52 +272,52 @@ pub fn Party.carry_from(edit self, times: [Int]) -> Set<Int> {
 // Stops putting off the search of each tie that wasn't lent a whole order that fits, and returns
 // their timestamps.
 pub fn Party.search_the_rest(edit self) -> List<Int> {
-  if not @links.any((_, link) => link.is_put_off) { return [] }
+  if not @links.any((_, link) => link.search.is_put_off) { return [] }
   misfits = @misfits()
   rest = @times().filter(time => {
     link = @links[time]
-    fits = link.attempt.is_settled or not @survey.is_declared[link.step]
-    link.is_put_off and (not @step_at(time).is_wholly_ordered() or not fits or misfits.has(time))
+    fits = link.is_settled() or not @survey.is_declared[link.step]
+    link.search.is_put_off
+      and (not @step_at(time).is_wholly_ordered() or not fits or misfits.has(time))
   })
 
   for time in rest {
-    @links[time] = Link { step: @links[time].step, is_put_off: false }
+    @links[time] = Link { step: @links[time].step, search: :within_limit }
     _ = @lineups.swap_remove(time)
     @lineups = lineup.with_numbered(replace(edit @lineups, Map()), @entries_at(time), @search_limit)
-  }
-
-  // A tie that's still put off has only met the limit if that would have stopped its search too.
-  for time in @times() {
-    link = @links[time]
-    if link.attempt.could_not_object and not link.was_past_limit and @is_too_large(time) {
-      @links[time].was_past_limit = true
-    }
   }
 
   rest
 }
 
-// Whether the limit stops a search for a tie's order, with nothing lent.
-fn Party.is_too_large(self, time: Int) -> Bool {
-  entries = @entries_at(time)
-  unlent = copy lineup.with_numbered(Map(), entries, @search_limit).get(time)
-  around = @survey.around(@links[time].step)
-  lineup.order_of(entries, unlent, around, @search_limit) == :search_limit_reached
+// Finds out, for each `unchecked` tie, whether the limit would stop its search with nothing lent.
+// If it wouldn't, the tie was only put off, and mustn't be taken to have met the limit.
+pub fn Party.check_against_limit(edit self) {
+  for time in @links.filter_map((time, link) => if link.search == :unchecked {
+    time
+  } else {
+    none
+  }) {
+    entries = @entries_at(time)
+    unlent = copy lineup.with_numbered(Map(), entries, @search_limit).get(time)
+    order = lineup.order_of(entries, unlent, @survey.around(@links[time].step), @search_limit)
+    @links[time].search = if order == :search_limit_reached { :too_large } else { :put_off }
+  }
 }
 
 pub fn Party.is_ruled_out(self, time: Int) -> Bool { @links[time].ruled_out is not none }
 
 // Whether the search limit has stopped any of this field's ties from being worked out.
 pub fn Party.has_met_limit(self) -> Bool {
-  @links.any((_, link) => link.was_past_limit or link.is_unheard())
+  @links.any((_, link) => link.search.has_met_limit or link.is_silenced_by_limit())
     or @survey.row.any(step => step.caveat == :unsearched)
 }
 
 // Silences an opposed tie if a full search might not settle its order, and returns whether it did.
 // Another field could only add to a conflict that's outright, unless the tie has borrowed.
 pub fn Party.silence_threatened(edit self, time: Int, is_outright: Bool, threats: Threats) -> Bool {
-  (start, end) = @links[time].attempt.rests_on else return false
-  is_threatened = threats.reach(@debts.grounds_of(start, end), threat => {
+  offer = @links[time].attempt.offer else return false
+  is_threatened = threats.reach(@debts.grounds_of(offer.start, offer.end), threat => {
     threat.tie.is_in_doubt
       or threat.tie.has_borrowed
       or threat.tie.trail != @trail
@@ -444,7 +407,7 @@ pub fn Party.silence_unsettled(edit self) -> List<Int> {
   if not @links.any((_, link) => link.attempt.has_lent) { return [] }
   doubts = undecided.find(@fragments(), @survey, @coverage, @search_limit)
   unsettled = @links.filter((_, link) => {
-    link.attempt.has_lent and (not link.attempt.is_settled or undecided.has_step(doubts, link.step))
+    link.attempt.has_lent and (not link.is_settled() or undecided.has_step(doubts, link.step))
   })
 
   for time, link in unsettled {
@@ -478,12 +441,10 @@ pub fn Party.exposed_ties(self) -> List<Exposed> {
       risk: if doubt is none { risk_of(link, is_disputed[zone]) } else { :may_oppose },
       is_in_doubt: doubt is not none or link.was_refuted,
       is_decided_by_loan: is_decided_by_loan[zone],
-      was_past_limit: link.was_past_limit,
+      was_past_limit: link.search.has_met_limit,
       has_borrowed: link.attempt.has_borrowed,
-      has_relayed: link.attempt.has_relayed,
-      is_open: not link.attempt.is_settled
-        and link.attempt.rests_on is none
-        and link.ruled_out is none,
+      has_relayed: link.attempt.offer?.is_relayed == true,
+      is_open: not link.is_settled() and link.attempt.offer is none and link.ruled_out is none,
       passes_values: step.effect is not :routes([] | [_]),
       grounds: Grounds.of(@trail, doubt?.start else step.start, doubt?.end else step.end),
     }
@@ -500,21 +461,24 @@ fn Party.needs_loan(self, index: Size) -> Bool {
 
   step.kind == :entries
     and @links.get(step.span.first) is some(link)
-    and link.was_past_limit
+    and link.search.has_met_limit
     and (link.attempt.has_borrowed or link.ruled_out is not none)
 }
 
 fn Party.stance_of(self, link: Link) -> Stance {
   if link.ruled_out is not none { return :ruled_out }
-  if link.attempt.is_settled { return :settled }
+  if link.is_settled() { return :settled }
   is_unchecked = @survey.around(link.step).after.unlisted == :anything
   if is_unchecked and @survey.row[link.step].overwrites(@fragments()) { :passive } else { :open }
 }
 
 fn risk_of(link: Link, is_disputed: Bool) -> Risk {
   // A tie that settles by itself borrows nothing, and a dispute may then reach further over it.
-  if link.is_unheard() or (link.was_past_limit and is_disputed) { return :may_oppose }
-  if link.attempt.is_past_limit { :may_settle } else { :nothing }
+  if link.is_silenced_by_limit() or (link.search.has_met_limit and is_disputed) {
+    return :may_oppose
+  }
+
+  if link.attempt.finding == :cut_short { :may_settle } else { :nothing }
 }
 
 pub fn Party.has_muted_tie(self) -> Bool { @links.any((_, link) => @is_muted(link)) }
@@ -549,15 +513,16 @@ pub fn Party.zones(self) -> List<Zone> {
 // Without what it has borrowed, a large tie could be undecided, and put its neighbors in doubt.
 pub fn Party.needs_of_large_ties(self) -> List<Need> {
   @links.filter_map((_, link) => {
-    if not link.attempt.has_borrowed or not @may_be_past_limit(link) { return none }
+    if not link.attempt.has_borrowed or not @is_large(link) { return none }
     step = @survey.row[link.step]
     Need { trail: @trail, position: step.start, grounds: @debts.grounds_of(step.start, step.end) }
   })
 }
 
-// A search that was put off would take at most about 4^n steps for n entries.
-fn Party.may_be_past_limit(self, link: Link) -> Bool {
-  if not link.is_put_off { return link.was_past_limit }
+// Whether the limit might stop a tie's search. One that was put off would take at most about 4^n
+// steps for n entries.
+fn Party.is_large(self, link: Link) -> Bool {
+  if not link.search.is_put_off { return link.search.has_met_limit }
   step = @survey.row[link.step]
   Int(4).checked_pow(step.end - step.start) is not some(most) or most > @search_limit
 }
