@@ -8,25 +8,29 @@ part windows
 
 import ./chain { Run }
 import ./coverage { Coverage, Span }
+import ./exposure { Exposed, Premise }
 import ./facts { Field, Fragment }
 import ./grounds { Needs }
 import ./loans { Loans }
 import ./needs
 import ./party { Borrowed, Party, Trail }
 import ./revision { Revision }
-import ./shaken { Exposed }
+import ./shaken
 import ./steps
 import ./threats { Threats }
 
 // The fields whose ties at one timestamp share rows, by their index, and what they've lent.
 data Meeting { parties: List<Int>, loans: Loans }
 
-// In a window, `at_risk` has the ties that the whole record shows a full search could change, by
-// trail and timestamp. It says whether each is in doubt.
+// What the whole record tells a window about a tie that a full search could change. It's either
+// `in_doubt`, as an `Exposed` tie can be, or only `changeable`.
+type Warning = changeable | in_doubt
+
+// Only a window has `warnings`, which are by trail and timestamp.
 type Lending {
   parties: Map<Int, Party>,
   meetings: Map<Int, Meeting>,
-  at_risk: Map<(Int, Int), Bool> = Map(),
+  warnings: Map<(Int, Int), Warning> = Map(),
 }
 
 // An attempt only has the first kind of fault that it shows dealt with, since the others may follow
@@ -63,7 +67,7 @@ pub fn work_out(
   }
 
   lending.lend_until_faultless()
-  var in_doubt = shaken.find(lending.exposed_ties())
+  var in_doubt = shaken.find(lending.exposed_ties(:loans_agree))
   all_needs = lending.needs()
   var borrowed = Map<Field, Borrowed>()
   for index, each in take lending.parties {
@@ -201,30 +205,30 @@ fn Lending.needs(self) -> Frozen<Needs>? {
   has_muted = @parties.any((_, each) => each.has_muted_tie())
   if of_large.is_empty() and not has_muted { return none }
 
-  zones = if has_muted { @parties.map((_, each) => each.zones()).join([]) } else { [] }
+  zones = if has_muted { @parties.map((_, each) => each.zone_citations()).join([]) } else { [] }
   Frozen.of(Needs.of(of_large, needs.of_muted(zones)))
 }
 
 fn Lending.has_met_limit(self) -> Bool {
-  not @at_risk.is_empty() or @parties.any((_, each) => each.has_met_limit())
+  not @warnings.is_empty() or @parties.any((_, each) => each.has_met_limit())
 }
 
-fn Lending.exposed_ties(self) -> List<Exposed> {
-  var ties = @parties.map((_, each) => each.exposed_ties()).join([])
+fn Lending.exposed_ties(self, premise: Premise) -> List<Exposed> {
+  var ties = @parties.map((_, each) => exposure.of(each, premise)).join([])
   for edit tie in ties {
-    is_in_doubt = @at_risk.get((tie.trail, tie.time)) else continue
-    tie.is_at_risk = true
-    if is_in_doubt {
+    warning = @warnings.get((tie.zone.trail, tie.time)) else continue
+    tie.has_warning = true
+    if warning == :in_doubt {
       tie.is_in_doubt = true
-      tie.risk = :may_oppose
+      tie.prospect = :may_oppose
     }
   }
 
   ties
 }
 
-fn Lending.ties_at_risk(self) -> List<Exposed> {
-  if @has_met_limit() { threats.at_risk(threats.in_conflict(@exposed_ties())) } else { [] }
+fn Lending.changeable_ties(self) -> List<Exposed> {
+  if @has_met_limit() { threats.changeable(@exposed_ties(:loans_conflict)) } else { [] }
 }
 
 fn Lending.silence_threatened(edit self) -> List<Int> {
@@ -233,12 +237,12 @@ fn Lending.silence_threatened(edit self) -> List<Int> {
     return found
   }
 
-  risks = Threats.of(threats.in_conflict(@exposed_ties()))
+  looming = Threats.of(@exposed_ties(:loans_conflict))
   for time, meeting in @meetings {
     // More than two orders may only be opposed by making a circle.
     is_outright = meeting.loans.count_opposed() == 2
     for index in meeting.loans.opponents().0 {
-      if @parties[index].silence_threatened(time, is_outright, risks) { found.push(time) }
+      if @parties[index].silence_threatened(time, is_outright, looming) { found.push(time) }
     }
   }
 
@@ -251,11 +255,10 @@ fn Lending.withdraw_threatened(edit self, is_declared: Bool) -> List<Int> {
   blamed = @parties.map((index, each) => (index, each.lent_breaks(is_declared)))
   if blamed.all(((_, blames)) => blames.is_empty()) { return found }
 
-  ties = @exposed_ties()
-  risks = Threats.of(if is_declared { threats.in_conflict(ties) } else { ties })
+  looming = Threats.of(@exposed_ties(if is_declared { :loans_conflict } else { :loans_agree }))
   for (index, blames) in blamed {
     for blame in blames {
-      if @parties[index].withdraw_threatened(blame, risks) { found += blame.times }
+      if @parties[index].withdraw_threatened(blame, looming) { found += blame.times }
     }
   }
 

@@ -8,10 +8,10 @@ import ./grounds { Grounds, SharedNeed }
 // A run of one field's steps that no contradiction can cross. `times` is from the first of its
 // ties that shares rows to the last. `muted` has the positions of those that alone might lend an
 // order which the rest of the record stops them from lending.
-pub data Zone { trail: Int, times: Span, grounds: Grounds, muted: List<Size> }
+pub data ZoneCitation { trail: Int, times: Span, grounds: Grounds, muted: List<Size> }
 
 // Only all the zones that overlap in turn are sure to mute a tie again.
-pub fn of_muted(take zones: List<Zone>) -> List<SharedNeed> {
+pub fn of_muted(take zones: List<ZoneCitation>) -> List<SharedNeed> {
   zones.sort_by_int(zone => zone.times.first)
   var found = List<SharedNeed>(), start = 0, last = Int.min_value(), all = Grounds()
   for index, zone in zones {

@@ -9,15 +9,16 @@ import ./grounds { Debts, Grounds, Need, Needs }
 import ./lineup { Lineup, Lineups }
 import ./link { Attempt, Link, Offer, Search }
 import ./loans { Loan }
-import ./needs { Zone }
+import ./needs
 import ./precedence { Precedence, Row }
 import ./revision { Revision }
-import ./shaken { Exposed, Risk, Shaken, Stance }
+import ./shaken { Shaken }
 import ./steps { Step }
 import ./survey { Survey }
 import ./threats { Threats }
 import ./ties { Order }
-import ./undecided
+import ./undecided { Undecided }
+import ./zones { Zone }
 
 // One field's fragments, in order.
 pub type Trail { pub readonly field: Field, pub readonly fragments: List<Fragment> }
@@ -44,13 +45,13 @@ pub data Blame { times: List<Int>, reason: Grounds }
 // `lineups` has those that the survey starts from.
 pub type Party {
   own: Frozen<Trail>,
-  trail: Int,
+  pub readonly trail: Int,
   coverage: Coverage,
   search_limit: Size,
   lineups: Lineups,
-  survey: Survey,
+  pub readonly survey: Survey,
   links: Map<Int, Link>,
-  debts: Debts,
+  pub readonly debts: Debts,
 }
 
 // `trail` is this field's index among the record's `fields`. `times` has the timestamps of the ties
@@ -171,7 +172,19 @@ pub fn Party.borrowed(
 
 pub fn Party.times(self) -> List<Int> { @links.keys() }
 
-fn Party.fragments(self) -> [Fragment] { @own.fragments }
+pub fn Party.fragments(self) -> [Fragment] { @own.fragments }
+
+pub fn Party.zones(self) -> List<Zone> { zones.of(@trail, @fragments(), @survey, @coverage) }
+
+pub fn Party.undecided(self) -> List<Undecided> {
+  undecided.find(@fragments(), @survey, @coverage, @search_limit)
+}
+
+pub fn Party.link_of(self, step: Step) -> read Link? {
+  from self
+
+  if step.kind == :entries { @links.get(step.span.first) } else { none }
+}
 
 fn Party.step_at(self, time: Int) -> read Step { @survey.row[@links[time].step] }
 
@@ -245,14 +258,15 @@ pub fn Party.borrow(edit self, time: Int, offered: [Loan]) -> Bool {
   var owed = Grounds()
   for index in rule.used_orders { owed.add(offered[index].grounds) }
   start = @step_at(time).start
-  if is_indifferent(entries) { @debts.add_for_order(start, owed) } else { @debts.add(start, owed) }
+  if @is_indifferent(time) { @debts.add_for_order(start, owed) } else { @debts.add(start, owed) }
   @survey.row[link.step].narrow_to(narrowed)
   @links[time].attempt.has_borrowed = true
   true
 }
 
-// Whether every order of these entries plainly does the same.
-fn is_indifferent(entries: [Fragment]) -> Bool {
+// Whether every order of a tie plainly does the same.
+pub fn Party.is_indifferent(self, time: Int) -> Bool {
+  entries = @entries_at(time)
   entries.all(entry => entry.fact is :added(_))
     or entries.all(entry => entry.fact == entries[0].fact)
 }
@@ -263,7 +277,7 @@ pub fn Party.carry_from(edit self, times: [Int]) -> Set<Int> {
   var due = Set.of(times)
   for index in @survey.reading.narrow(@survey.row, @survey.is_trusted, narrowed) {
     step = @survey.row[index]
-    if step.kind == :entries and @links.has(step.span.first) { due.add(step.span.first) }
+    if @link_of(step) is not none { due.add(step.span.first) }
   }
 
   due
@@ -319,8 +333,8 @@ pub fn Party.silence_threatened(edit self, time: Int, is_outright: Bool, threats
   offer = @links[time].attempt.offer else return false
   is_threatened = threats.reach(@debts.grounds_of(offer.start, offer.end), threat => {
     threat.tie.is_in_doubt
-      or threat.tie.has_borrowed
-      or threat.tie.trail != @trail
+      or threat.tie.attempt.has_borrowed
+      or threat.tie.zone.trail != @trail
       or not is_outright
   })
 
@@ -373,9 +387,7 @@ pub fn Party.lent_breaks(self, is_declared: Bool) -> List<Blame> {
     var times = List<Int>()
     for step in row[run.start - 1..=run.end] {
       time = step.span.first
-      if step.kind == :entries
-          and @links.get(time)?.attempt.has_borrowed == true
-          and not is_indifferent(@entries_at(time)) {
+      if @link_of(step)?.attempt.has_borrowed == true and not @is_indifferent(time) {
         times.push(time)
       }
     }
@@ -390,11 +402,11 @@ pub fn Party.withdraw_threatened(edit self, blame: Blame, threats: Threats) -> B
   is_one_gap = times.size == 1 or times.all(time => @step_at(time).is_wholly_ordered())
   is_threatened = threats.reach(blame.reason, threat => {
     tie = threat.tie
-    if tie.trail == @trail { return @links[tie.time].attempt.has_lent }
+    if tie.zone.trail == @trail { return @links[tie.time].attempt.has_lent }
 
     // If only these ties could oppose their lender, they would have a gap either way.
     is_moot = is_one_gap and threat.only_from == @trail and times.has(tie.time)
-    tie.is_in_doubt or tie.has_borrowed or not is_moot
+    tie.is_in_doubt or tie.attempt.has_borrowed or not is_moot
   })
 
   if not is_threatened { return false }
@@ -405,7 +417,7 @@ pub fn Party.withdraw_threatened(edit self, blame: Blame, threats: Threats) -> B
 // Silences each tie that has lent, but won't be called settled, and returns their timestamps.
 pub fn Party.silence_unsettled(edit self) -> List<Int> {
   if not @links.any((_, link) => link.attempt.has_lent) { return [] }
-  doubts = undecided.find(@fragments(), @survey, @coverage, @search_limit)
+  doubts = @undecided()
   unsettled = @links.filter((_, link) => {
     link.attempt.has_lent and (not link.is_settled() or undecided.has_step(doubts, link.step))
   })
@@ -421,66 +433,6 @@ pub fn Party.silence_unsettled(edit self) -> List<Int> {
   unsettled.keys()
 }
 
-pub fn Party.exposed_ties(self) -> List<Exposed> {
-  doubts = undecided.find(@fragments(), @survey, @coverage, @search_limit)
-  zones = shaken.zones(@fragments(), @survey)
-  is_disputed =
-    zones.map(run => @survey.row[run.start..run.end].any(step => step.caveat == :disputed))
-  is_decided_by_loan = zones.map(run => any index in run.start..run.end { @needs_loan(index) })
-  @links.filter_map((time, link) => {
-    if not @survey.is_declared[link.step] or is_indifferent(@entries_at(time)) { return none }
-    step = @step_at(time)
-    doubt = undecided.with_step(doubts, link.step)
-    zone = zones.partition_point(each => each.end <= link.step)
-    Exposed {
-      trail: @trail,
-      time,
-      position: step.start,
-      zone: undecided.moments_of(zones[zone], @survey.row, @coverage),
-      stance: @stance_of(link),
-      risk: if doubt is none { risk_of(link, is_disputed[zone]) } else { :may_oppose },
-      is_in_doubt: doubt is not none or link.was_refuted,
-      is_decided_by_loan: is_decided_by_loan[zone],
-      was_past_limit: link.search.has_met_limit,
-      has_borrowed: link.attempt.has_borrowed,
-      has_relayed: link.attempt.offer?.is_relayed == true,
-      is_open: not link.is_settled() and link.attempt.offer is none and link.ruled_out is none,
-      passes_values: step.effect is not :routes([] | [_]),
-      grounds: Grounds.of(@trail, doubt?.start else step.start, doubt?.end else step.end),
-    }
-  })
-}
-
-// Whether a step is past the limit, and lending has narrowed it or the values around it.
-fn Party.needs_loan(self, index: Size) -> Bool {
-  step = @survey.row[index]
-  if step.caveat == :unsearched {
-    (earlier, later) = (@survey.reading.earlier[index], @survey.reading.later[index + 1])
-    return @debts.grounds_of(earlier.origin, later.origin).parts.size > 1
-  }
-
-  step.kind == :entries
-    and @links.get(step.span.first) is some(link)
-    and link.search.has_met_limit
-    and (link.attempt.has_borrowed or link.ruled_out is not none)
-}
-
-fn Party.stance_of(self, link: Link) -> Stance {
-  if link.ruled_out is not none { return :ruled_out }
-  if link.is_settled() { return :settled }
-  is_unchecked = @survey.around(link.step).after.unlisted == :anything
-  if is_unchecked and @survey.row[link.step].overwrites(@fragments()) { :passive } else { :open }
-}
-
-fn risk_of(link: Link, is_disputed: Bool) -> Risk {
-  // A tie that settles by itself borrows nothing, and a dispute may then reach further over it.
-  if link.is_silenced_by_limit() or (link.search.has_met_limit and is_disputed) {
-    return :may_oppose
-  }
-
-  if link.attempt.finding == :cut_short { :may_settle } else { :nothing }
-}
-
 pub fn Party.has_muted_tie(self) -> Bool { @links.any((_, link) => @is_muted(link)) }
 
 fn Party.is_muted(self, link: Link) -> Bool {
@@ -494,14 +446,15 @@ fn Party.is_muted(self, link: Link) -> Bool {
     or (reading.later[link.step + 1].is_disputed and row[link.step + 2].caveat != :disputed)
 }
 
-pub fn Party.zones(self) -> List<Zone> {
-  shaken.zones(@fragments(), @survey).filter_map(run => {
+pub fn Party.zone_citations(self) -> List<needs.ZoneCitation> {
+  @zones().filter_map(zone => {
+    run = zone.run
     ties = @survey.row[run.start..run.end].filter_map(step => {
-      if step.kind == :entries and @links.has(step.span.first) { step.span.first } else { none }
+      if @link_of(step) is not none { step.span.first } else { none }
     })
 
     (earlier, later) = (@survey.reading.earlier[run.start], @survey.reading.later[run.end])
-    Zone {
+    needs.ZoneCitation {
       trail: @trail,
       times: Span { first: try ties.first(), last: try ties.last() },
       grounds: Grounds.of(@trail, earlier.origin, later.origin),

@@ -1,7 +1,8 @@
 // Finds the orders that a full search might not lend, so that no gap is left resting on one.
 
+import ./exposure { Exposed }
 import ./grounds { Grounds }
-import ./shaken { Exposed }
+import ./shaken
 
 // A tie whose order a full search might not settle, or might find opposed. If nothing could cause
 // that but one other field's tie of the same timestamp, `only_from` has its trail.
@@ -12,11 +13,11 @@ pub type Threats { by_trail: Map<Int, List<Threat>> }
 
 // Takes each trail's ties in order.
 pub fn Threats.of(ties: [Exposed]) -> Threats {
-  zones = at_risk(ties).group_by(tie => (tie.trail, tie.zone)).values()
+  zones = changeable(ties).group_by(tie => tie.zone).values()
   var rivals = Map<Int, List<Int>>()
   for zone in zones {
     for index, tie in zone {
-      if may_lend_anew(index, zone) { rivals.get_or_insert(tie.time, []).push(tie.trail) }
+      if may_lend_anew(index, zone) { rivals.get_or_insert(tie.time, []).push(tie.zone.trail) }
     }
   }
 
@@ -28,7 +29,7 @@ pub fn Threats.of(ties: [Exposed]) -> Threats {
       others = rivals_of(tie, rivals)
       if others.is_empty() and not is_unsteady { continue }
       only_from = if others is [only] and not is_unsteady { some(only) } else { none }
-      by_trail.get_or_insert(tie.trail, []).push(Threat { tie, only_from })
+      by_trail.get_or_insert(tie.zone.trail, []).push(Threat { tie, only_from })
     }
   }
 
@@ -36,32 +37,22 @@ pub fn Threats.of(ties: [Exposed]) -> Threats {
 }
 
 // Returns the ties that a full search could change.
-pub fn at_risk(ties: [Exposed]) -> List<Exposed> {
+pub fn changeable(ties: [Exposed]) -> List<Exposed> {
   found = shaken.find(copy ties)
   ties.filter(tie => {
-    tie.is_at_risk
-      or tie.risk != :nothing
-      or (found.get(tie.trail) is some(own) and shaken.at(own, tie.time) is not none)
+    tie.has_warning
+      or tie.prospect != :nothing_new
+      or (found.get(tie.zone.trail) is some(own) and shaken.at(own, tie.time) is not none)
   })
-}
-
-// Where the lent orders can't all be right, they decide no tie that's past the limit.
-pub fn in_conflict(take ties: List<Exposed>) -> List<Exposed> {
-  for edit tie in ties {
-    if tie.is_decided_by_loan { tie.is_in_doubt = true }
-    if tie.is_decided_by_loan or tie.was_past_limit { tie.risk = :may_oppose }
-  }
-
-  ties
 }
 
 // `rivals` has the trails that may lend anew, by timestamp.
 fn rivals_of(tie: Exposed, rivals: Map<Int, List<Int>>) -> List<Int> {
   trails = rivals.get(tie.time) else return []
-  trails.filter(trail => trail != tie.trail)
+  trails.filter(trail => trail != tie.zone.trail)
 }
 
-fn is_unsearched(tie: Exposed) -> Bool { tie.risk != :nothing or tie.was_past_limit }
+fn is_unsearched(tie: Exposed) -> Bool { tie.prospect != :nothing_new or tie.search.has_met_limit }
 
 // Says which ties could be in a break that starts at another, if that didn't follow a loan.
 fn in_reach_of_breaks(zone: [Exposed], rivals: Map<Int, List<Int>>) -> List<Bool> {
@@ -81,8 +72,9 @@ fn in_reach_of_breaks(zone: [Exposed], rivals: Map<Int, List<Int>>) -> List<Bool
 // Whether a full search might rule a tie out for not following what it's lent.
 fn may_not_follow(index: Int, zone: [Exposed], rivals: Map<Int, List<Int>>) -> Bool {
   tie = zone[index]
-  (tie.has_borrowed and may_lend_anew(index, zone))
-    or (tie.is_open and (tie.risk == :may_oppose or not rivals_of(tie, rivals).is_empty()))
+  (tie.attempt.has_borrowed and may_lend_anew(index, zone))
+    or (tie.is_uncommitted()
+      and (tie.prospect == :may_oppose or not rivals_of(tie, rivals).is_empty()))
 }
 
 // A tie could come to lend another order by being searched, or if its neighbors' values changed.
@@ -90,9 +82,9 @@ fn may_not_follow(index: Int, zone: [Exposed], rivals: Map<Int, List<Int>>) -> B
 fn may_lend_anew(index: Int, zone: [Exposed]) -> Bool {
   tie = zone[index]
   if is_unsearched(tie) { return true }
-  if tie.is_open or tie.stance == :ruled_out { return zone.size > 1 }
-  tie.has_borrowed and [index - 1, index + 1].any(beside => {
-    zone.get(beside) is some(next) and (next.is_open or next.has_relayed)
+  if tie.is_uncommitted() or tie.stance == :ruled_out { return zone.size > 1 }
+  tie.attempt.has_borrowed and [index - 1, index + 1].any(beside => {
+    zone.get(beside) is some(next) and (next.is_uncommitted() or next.has_relayed())
   })
 }
 

@@ -12,7 +12,7 @@ const first_margin = 4
 // Takes the timestamps at which an attempt found faults. That may have left later kinds all over
 // the record, so those wait for the next one.
 fn Lending.follow(edit self, take faults: List<Int>, last_kind: Fault) {
-  at_risk = @ties_at_risk().group_by(tie => tie.time)
+  changeable = @changeable_ties().group_by(tie => tie.time)
   times = @meetings.keys().sorted()
   @start_again()
 
@@ -21,14 +21,16 @@ fn Lending.follow(edit self, take faults: List<Int>, last_kind: Fault) {
     runs = windows_around(faults, times, margin)
     if runs.is_empty() or runs.sum(run => run.end - run.start) > times.size / 2 { return }
 
-    var windows = runs.map(run => @window(times, run, at_risk))
+    var windows = runs.map(run => @window(times, run, changeable))
     for edit window in windows { window.lend() }
     (kind, found) = mend_together(edit windows, last_kind)
     for window in windows { @learn_from(window, edit revisions) }
 
     // Only the whole record shows how far a new doubt reaches.
     if kind != :put_off
-        and windows.any(window => window.ties_at_risk().any(tie => not at_risk.has(tie.time))) {
+        and windows.any(
+          window => window.changeable_ties().any(tie => not changeable.has(tie.time))
+        ) {
       return
     }
 
@@ -50,7 +52,7 @@ fn windows_around(faults: [Int], times: [Int], margin: Int) -> List<Run> {
 }
 
 // It has the meetings at this run of `times`, and each field's steps up to the next on each side.
-fn Lending.window(self, times: [Int], run: Run, at_risk: Map<Int, List<Exposed>>) -> Lending {
+fn Lending.window(self, times: [Int], run: Run, changeable: Map<Int, List<Exposed>>) -> Lending {
   span = Span {
     first: times.get(run.start - 1).map(time => time + 1) else Int.min_value(),
     last: times.get(run.end).map(time => time - 1) else Int.max_value(),
@@ -61,11 +63,15 @@ fn Lending.window(self, times: [Int], run: Run, at_risk: Map<Int, List<Exposed>>
   Lending {
     parties: Map.of(indexes.keys(), index => (index, @parties[index].window(inside, span))),
     meetings: Map.of(inside, time => (time, copy @meetings[time])),
-    at_risk: Map.of(
-      inside.filter_map(time => copy at_risk.get(time)).join([]),
-      tie => ((tie.trail, tie.time), tie.is_in_doubt),
+    warnings: Map.of(
+      inside.filter_map(time => copy changeable.get(time)).join([]),
+      tie => ((tie.zone.trail, tie.time), warning_about(tie)),
     ),
   }
+}
+
+fn warning_about(tie: Exposed) -> Warning {
+  if tie.is_in_doubt { :in_doubt } else { :changeable }
 }
 
 // Deals with the first kind of fault that any window has, and returns it with their timestamps.
