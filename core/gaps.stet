@@ -4,9 +4,10 @@ part proofs/gaps
 
 import ./chain { Mismatch, Reading, Run }
 import ./coverage { Coverage, Span }
+import ./debts { Debts }
 import ./effect { Route }
 import ./facts { Fact, Field, Fragment, Stretch, Value }
-import ./grounds { Debts, Excerpt, Grounds }
+import ./grounds { Excerpt, Grounds }
 import ./history { History }
 import ./possible { Possible }
 import ./spread { Spread }
@@ -449,7 +450,7 @@ fn lenders(debts: Debts, measured: Measured, row: [Step]) -> List<Excerpt> {
     }
   }
 
-  debts.along_with(measured.start, measured.end, more, false)
+  debts.along_with(measured.start, measured.end, more, meets_needs: false)
 }
 
 fn starts_within(runs: [Run], outer: Run) -> Bool {

@@ -7,12 +7,11 @@
 part windows
 
 import ./chain { Run }
+import ./citations
 import ./coverage { Coverage, Span }
 import ./exposure { Exposed, Premise }
 import ./facts { Field, Fragment }
-import ./grounds { Needs }
 import ./loans { Loans }
-import ./needs
 import ./party { Borrowed, Party, Trail }
 import ./revision { Revision }
 import ./shaken
@@ -68,7 +67,7 @@ pub fn work_out(
 
   lending.lend_until_faultless()
   var in_doubt = shaken.find(lending.exposed_ties(:loans_agree))
-  all_needs = lending.needs()
+  all_needs = citations.needs_of(lending.parties)
   var borrowed = Map<Field, Borrowed>()
   for index, each in take lending.parties {
     borrowed[fields.value[index]] = each.borrowed(in_doubt.swap_remove(index) else [], all_needs)
@@ -198,15 +197,6 @@ fn Lending.rule_out_opposed(edit self) -> List<Int> {
   }
 
   found
-}
-
-fn Lending.needs(self) -> Frozen<Needs>? {
-  of_large = @parties.map((_, each) => each.needs_of_large_ties()).join([])
-  has_muted = @parties.any((_, each) => each.has_muted_tie())
-  if of_large.is_empty() and not has_muted { return none }
-
-  zones = if has_muted { @parties.map((_, each) => each.zone_citations()).join([]) } else { [] }
-  Frozen.of(Needs.of(of_large, needs.of_muted(zones)))
 }
 
 fn Lending.has_met_limit(self) -> Bool {

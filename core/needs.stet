@@ -1,31 +1,45 @@
-// Finds the ties that mustn't be cited without more, because they would act differently alone.
+// What else has to be cited with a tie that would act differently alone.
 //
 // What's cited of a field skips nothing, so it can take in a tie that the finding doesn't rest on.
 
-import ./coverage { Span }
-import ./grounds { Grounds, SharedNeed }
+import ./grounds { Grounds, Ledger }
 
-// A run of one field's steps that no contradiction can cross. `times` is from the first of its
-// ties that shares rows to the last. `muted` has the positions of those that alone might lend an
-// order which the rest of the record stops them from lending.
-pub data ZoneCitation { trail: Int, times: Span, grounds: Grounds, muted: List<Size> }
+// A finding that cites the tie at this position can only be worked out again with these grounds.
+pub data Need { trail: Int, position: Size, grounds: Grounds }
 
-// Only all the zones that overlap in turn are sure to mute a tie again.
-pub fn of_muted(take zones: List<ZoneCitation>) -> List<SharedNeed> {
-  zones.sort_by_int(zone => zone.times.first)
-  var found = List<SharedNeed>(), start = 0, last = Int.min_value(), all = Grounds()
-  for index, zone in zones {
-    last = max(last, zone.times.last)
-    all.add(zone.grounds)
-    if zones.get(index + 1) is some(next) and next.times.first <= last { continue }
-    needed = Frozen.of(replace(edit all, Grounds()))
-    for each in zones[start..=index] {
-      if each.muted.is_empty() { continue }
-      found.push(SharedNeed { trail: each.trail, positions: each.muted, grounds: needed })
-    }
+// The same for one or more ties, in order, whose need is shared with other trails.
+pub data SharedNeed { trail: Int, positions: List<Size>, grounds: Frozen<Grounds> }
 
-    start = index + 1
+// All of a record's needs.
+pub type Needs { by_trail: Map<Int, Ledger>, shared: Map<Int, List<SharedNeed>> }
+
+// Each trail's shared needs are in order.
+pub fn Needs.of(all: [Need], shared: [SharedNeed]) -> Needs {
+  var by_trail = Map<Int, Ledger>()
+  for trail, own in all.group_by(need => need.trail) {
+    var ledger = Ledger(own.map(need => need.position).sorted())
+    for need in own { ledger.add(need.position, need.grounds) }
+    by_trail[trail] = ledger
   }
 
-  found
+  Needs { by_trail, shared: shared.group_by(need => need.trail) }
+}
+
+// Adds what the ties among these grounds need, and then what those that this takes in do.
+pub fn Needs.meet(self, edit grounds: Grounds) {
+  loop {
+    before = copy grounds.parts
+    for part in before {
+      if @by_trail.get(part.trail) is some(own) { grounds.add(own.within(part.start, part.end)) }
+      shared = @shared.get(part.trail) else continue
+      start = shared.partition_point(need => need.positions[need.positions.size - 1] < part.start)
+      end = shared.partition_point(need => need.positions[0] < part.end)
+      for need in shared[start..end] {
+        next = need.positions[need.positions.partition_point(position => position < part.start)]
+        if next < part.end { grounds.add(need.grounds.value) }
+      }
+    }
+
+    if grounds.parts == before { return }
+  }
 }

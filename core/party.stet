@@ -3,13 +3,14 @@
 
 import ./chain
 import ./coverage { Coverage, Span }
+import ./debts { Debts }
 import ./effect { Route }
 import ./facts { Field, Fragment }
-import ./grounds { Debts, Grounds, Need, Needs }
+import ./grounds { Grounds }
 import ./lineup { Lineup, Lineups }
 import ./link { Attempt, Link, Offer, Search }
 import ./loans { Loan }
-import ./needs
+import ./needs { Needs }
 import ./precedence { Precedence, Row }
 import ./revision { Revision }
 import ./shaken { Shaken }
@@ -47,10 +48,10 @@ pub type Party {
   own: Frozen<Trail>,
   pub readonly trail: Int,
   coverage: Coverage,
-  search_limit: Size,
+  pub readonly search_limit: Size,
   lineups: Lineups,
   pub readonly survey: Survey,
-  links: Map<Int, Link>,
+  pub readonly links: Map<Int, Link>,
   pub readonly debts: Debts,
 }
 
@@ -431,51 +432,4 @@ pub fn Party.silence_unsettled(edit self) -> List<Int> {
   }
 
   unsettled.keys()
-}
-
-pub fn Party.has_muted_tie(self) -> Bool { @links.any((_, link) => @is_muted(link)) }
-
-fn Party.is_muted(self, link: Link) -> Bool {
-  if link.ruled_out is not none or link.silenced is not none { return true }
-  if link.attempt.has_lent { return false }
-
-  // Without a dispute, the steps between it and the tie might give values that order the tie.
-  row = @survey.row
-  reading = @survey.reading
-  (reading.earlier[link.step].is_disputed and row[link.step - 2].caveat != :disputed)
-    or (reading.later[link.step + 1].is_disputed and row[link.step + 2].caveat != :disputed)
-}
-
-pub fn Party.zone_citations(self) -> List<needs.ZoneCitation> {
-  @zones().filter_map(zone => {
-    run = zone.run
-    ties = @survey.row[run.start..run.end].filter_map(step => {
-      if @link_of(step) is not none { step.span.first } else { none }
-    })
-
-    (earlier, later) = (@survey.reading.earlier[run.start], @survey.reading.later[run.end])
-    needs.ZoneCitation {
-      trail: @trail,
-      times: Span { first: try ties.first(), last: try ties.last() },
-      grounds: Grounds.of(@trail, earlier.origin, later.origin),
-      muted: ties.filter(time => @is_muted(@links[time])).map(time => @step_at(time).start),
-    }
-  })
-}
-
-// Without what it has borrowed, a large tie could be undecided, and put its neighbors in doubt.
-pub fn Party.needs_of_large_ties(self) -> List<Need> {
-  @links.filter_map((_, link) => {
-    if not link.attempt.has_borrowed or not @is_large(link) { return none }
-    step = @survey.row[link.step]
-    Need { trail: @trail, position: step.start, grounds: @debts.grounds_of(step.start, step.end) }
-  })
-}
-
-// Whether the limit might stop a tie's search. One that was put off would take at most about 4^n
-// steps for n entries.
-fn Party.is_large(self, link: Link) -> Bool {
-  if not link.search.is_put_off { return link.search.has_met_limit }
-  step = @survey.row[link.step]
-  Int(4).checked_pow(step.end - step.start) is not some(most) or most > @search_limit
 }

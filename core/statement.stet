@@ -158,7 +158,7 @@ fn Timeline.lines_of(
 fn Timeline.placed_by(self, tie: Tie, setting: Setting, take more: Grounds) -> List<Excerpt> {
   more.add(setting.lent)
   [Excerpt { field: tie.field, start: setting.start, end: setting.end }].list()
-    + @lenders(setting.start, setting.end, more, tie.order != :none_fits)
+    + @lenders(setting.start, setting.end, more, meets_needs: tie.order != :none_fits)
 }
 
 // A last line's value is worked out again from both its place and its moment's answer.
@@ -310,7 +310,7 @@ fn Timeline.running_value(self, turn: Turn, sides: Sides, setting: Setting) -> A
     verdict = :unknown(:search_limit_reached)
   }
 
-  ordered_by = @lenders(start, end, more, verdict is :known(_))
+  ordered_by = @lenders(start, end, more, meets_needs: verdict is :known(_))
   Answer { verdict, evidence: @fragments[start..end], ordered_by }
 }
 
@@ -319,7 +319,7 @@ fn Timeline.lenders(
   start: Size,
   end: Size,
   more: Grounds,
-  is_known: Bool = false,
+  meets_needs: Bool = false,
 ) -> List<Excerpt> {
-  if @debts is some(debts) { debts.along_with(start, end, more, is_known) } else { [] }
+  if @debts is some(debts) { debts.along_with(start, end, more, meets_needs) } else { [] }
 }

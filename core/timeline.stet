@@ -6,9 +6,10 @@ import printf { replace_control_chars }
 import ./answers { Answer, Doubt, Verdict }
 import ./chain { Carried, Reading, Run }
 import ./coverage { Coverage, Span }
+import ./debts { Debts }
 import ./facts { Field, Fragment, Stretch }
 import ./gaps { Gap }
-import ./grounds { Debts, Excerpt, Grounds }
+import ./grounds { Excerpt, Grounds }
 import ./history { History }
 import ./lineup { Lineups }
 import ./party { Borrowed }
@@ -337,7 +338,7 @@ pub fn Timeline.value_at(self, at: Moment) -> Answer {
     return Answer {
       verdict: :unknown(:if_consistent(value)),
       evidence: @fragments[start..end],
-      ordered_by: debts.along_with(start, end, doubt.grounds, false),
+      ordered_by: debts.along_with(start, end, doubt.grounds, meets_needs: false),
     }
   }
 
@@ -350,7 +351,7 @@ fn beside_undecided(verdict: Verdict) -> Doubt {
 }
 
 fn Timeline.answer(self, take verdict: Verdict, start: Size, end: Size) -> Answer {
-  ordered_by = @lenders(start, end, Grounds(), verdict is :known(_))
+  ordered_by = @lenders(start, end, Grounds(), meets_needs: verdict is :known(_))
   Answer { verdict, evidence: @fragments[start..end], ordered_by }
 }
 

@@ -11,7 +11,7 @@ test "some fragments owe what their own ties borrowed, and nothing else" {
   for tie in 0..size { debts.add(2 * tie, Grounds.of(tie, 3, 4)) }
   for start in 0..=size {
     for end in start..=size {
-      expect debts.along_with(2 * start, 2 * end, Grounds(), false)
+      expect debts.along_with(2 * start, 2 * end, Grounds(), meets_needs: false)
         == List.filled_by(end - start, index => excerpt(start + index, 3, 4))
     }
   }
@@ -23,6 +23,6 @@ test "what's cited of a field skips nothing, and repeats nothing" {
     debts.add(4, Grounds.of(index, start, start + 1))
   }
 
-  expect debts.along_with(4, 6, Grounds(), false)
+  expect debts.along_with(4, 6, Grounds(), meets_needs: false)
     == [excerpt(0, 1, 4), excerpt(0, 6, 8), excerpt(1, 2, 6)]
 }
