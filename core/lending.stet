@@ -12,7 +12,7 @@ import ./coverage { Coverage, Span }
 import ./exposure { Exposed, Premise }
 import ./facts { Field, Fragment }
 import ./loans { Loans }
-import ./party { Borrowed, Party, Trail }
+import ./party { Borrowed, Breach, Party, Trail }
 import ./revision { Revision }
 import ./shaken
 import ./steps
@@ -66,11 +66,11 @@ pub fn work_out(
   }
 
   lending.lend_until_faultless()
-  var in_doubt = shaken.find(lending.exposed_ties(:loans_agree))
+  var unsure = shaken.find(lending.exposed_ties(:loans_agree))
   all_needs = citations.needs_of(lending.parties)
   var borrowed = Map<Field, Borrowed>()
   for index, each in take lending.parties {
-    borrowed[fields.value[index]] = each.borrowed(in_doubt.swap_remove(index) else [], all_needs)
+    borrowed[fields.value[index]] = each.borrowed(unsure.swap_remove(index) else [], all_needs)
   }
 
   borrowed
@@ -174,10 +174,10 @@ fn Lending.mend(edit self, kind: Fault) -> List<Int> {
     }
     :threatened_opposition => @silence_threatened()
     :opposition => @rule_out_opposed()
-    :threatened_misfit => @withdraw_threatened(true)
+    :threatened_misfit => @withdraw_threatened(:contradiction)
     :misfit => @ask_all(each => each.rule_out_misfits())
     :unsettled_lender => @ask_all(each => each.silence_unsettled())
-    :threatened_gap => @withdraw_threatened(false)
+    :threatened_gap => @withdraw_threatened(:mere_gap)
   }
 }
 
@@ -239,13 +239,14 @@ fn Lending.silence_threatened(edit self) -> List<Int> {
   found
 }
 
-fn Lending.withdraw_threatened(edit self, is_declared: Bool) -> List<Int> {
+fn Lending.withdraw_threatened(edit self, breach: Breach) -> List<Int> {
   var found = List<Int>()
   if not @has_met_limit() { return found }
-  blamed = @parties.map((index, each) => (index, each.lent_breaks(is_declared)))
+  blamed = @parties.map((index, each) => (index, each.lent_breaks(breach)))
   if blamed.all(((_, blames)) => blames.is_empty()) { return found }
 
-  looming = Threats.of(@exposed_ties(if is_declared { :loans_conflict } else { :loans_agree }))
+  premise: Premise = if breach == :contradiction { :loans_conflict } else { :loans_agree }
+  looming = Threats.of(@exposed_ties(premise))
   for (index, blames) in blamed {
     for blame in blames {
       if @parties[index].withdraw_threatened(blame, looming) { found += blame.times }

@@ -1,6 +1,8 @@
 // One field's part in lending: the orders that it offers, and what it makes of those that it's
 // lent.
 
+part mending, party_window
+
 import ./chain
 import ./coverage { Coverage, Span }
 import ./debts { Debts }
@@ -30,17 +32,14 @@ pub fn Trail.new(take field: Field, take fragments: List<Fragment>) -> Trail {
   Trail { field, fragments }
 }
 
-// What a field's timeline takes from lending. `unheard` has the timestamps of the ties that weren't
-// allowed to lend, or to borrow, because the search limit put them in doubt.
+// What a field's timeline takes from lending. `silenced_by_limit` has the timestamps of the ties
+// that weren't allowed to lend, or to borrow, because a full search might come out differently.
 pub data Borrowed {
   lineups: Lineups = Map(),
   debts: Frozen<Debts>? = none,
   shaken: List<Shaken> = [],
-  unheard: Set<Int> = Set(),
+  silenced_by_limit: Set<Int> = Set(),
 }
-
-// A break that lending has caused. `times` has the ties in or beside it that have borrowed.
-pub data Blame { times: List<Int>, reason: Grounds }
 
 // A loan changes the survey's steps and its reading, but not its breaks or what it trusts.
 // `lineups` has those that the survey starts from.
@@ -109,56 +108,9 @@ fn Party.forget_attempt(edit self) {
   }
 }
 
-// The same field with only the steps in a span, and only the links at these timestamps. It mustn't
-// have borrowed yet.
-pub fn Party.window(self, times: [Int], span: Span) -> Party {
-  run = @survey.steps_during(span)
-  var lineups = Lineups(), links = Map<Int, Link>()
-  for time in times {
-    link = @links.get(time) else continue
-    links[time] = Link { ..link, step: link.step - run.start }
-    if @lineups.get(time) is some(tie) { lineups[time] = tie }
-  }
-
-  var found = Party {
-    own: @own,
-    trail: @trail,
-    coverage: @coverage,
-    search_limit: @search_limit,
-    lineups,
-    survey: @survey.within(run),
-    links,
-    debts: @debts.afresh([]),
-  }
-
-  found.forget_attempt()
-  found
-}
-
-// Keeps what outlasts a window's attempt. `revisions` has those that are under way, by their
-// trails.
-pub fn Party.learn_from(edit self, window: Party, edit revisions: Map<Int, Revision>) {
-  for time, link in window.links {
-    index = @links[time].step
-    was = replace(edit @links[time], Link { ..link, step: index, attempt: Attempt {} })
-    if was.search.is_put_off == link.search.is_put_off
-        and (was.ruled_out is none) == (link.ruled_out is none) {
-      continue
-    }
-
-    _ = @lineups.swap_remove(time)
-    if window.lineups.get(time) is some(tie) { @lineups[time] = tie }
-    (start, end) = (@survey.row[index].start, @survey.row[index].end)
-    step = steps.step_of(@fragments(), start, end, @search_limit, @lineups)
-    revisions
-      .get_or_insert_by(@trail, () => Revision.of(@survey))
-      .replace_step(edit @survey, index, step)
-  }
-}
-
 pub fn Party.borrowed(
   take self,
-  take in_doubt: List<Shaken>,
+  take shaken: List<Shaken>,
   take all_needs: Frozen<Needs>?,
 ) -> Borrowed {
   @debts.needs = all_needs
@@ -167,8 +119,8 @@ pub fn Party.borrowed(
     if step.lineup is some(tie) { lineups[step.span.first] = tie }
   }
 
-  unheard = Set.of(@times().filter(time => @links[time].is_silenced_by_limit()))
-  Borrowed { lineups, debts: Frozen.of(take @debts), shaken: in_doubt, unheard }
+  silenced_by_limit = Set.of(@times().filter(time => @links[time].is_silenced_by_limit()))
+  Borrowed { lineups, debts: Frozen.of(take @debts), shaken, silenced_by_limit }
 }
 
 pub fn Party.times(self) -> List<Int> { @links.keys() }
@@ -191,6 +143,14 @@ fn Party.step_at(self, time: Int) -> read Step { @survey.row[@links[time].step] 
 
 fn Party.entries_at(self, time: Int) -> [Fragment] {
   @fragments()[@step_at(time).start..@step_at(time).end]
+}
+
+pub fn Party.is_ruled_out(self, time: Int) -> Bool { @links[time].ruled_out is not none }
+
+// Whether the search limit has stopped any of this field's ties from being worked out.
+pub fn Party.has_met_limit(self) -> Bool {
+  @links.any((_, link) => link.search.has_met_limit or link.is_silenced_by_limit())
+    or @survey.row.any(step => step.caveat == :unsearched)
 }
 
 // Returns the order that a tie settles, if that may be news to the other fields.
@@ -282,154 +242,4 @@ pub fn Party.carry_from(edit self, times: [Int]) -> Set<Int> {
   }
 
   due
-}
-
-// Stops putting off the search of each tie that wasn't lent a whole order that fits, and returns
-// their timestamps.
-pub fn Party.search_the_rest(edit self) -> List<Int> {
-  if not @links.any((_, link) => link.search.is_put_off) { return [] }
-  misfits = @misfits()
-  rest = @times().filter(time => {
-    link = @links[time]
-    fits = link.is_settled() or not @survey.is_declared[link.step]
-    link.search.is_put_off
-      and (not @step_at(time).is_wholly_ordered() or not fits or misfits.has(time))
-  })
-
-  for time in rest {
-    @links[time] = Link { step: @links[time].step, search: :within_limit }
-    _ = @lineups.swap_remove(time)
-    @lineups = lineup.with_numbered(replace(edit @lineups, Map()), @entries_at(time), @search_limit)
-  }
-
-  rest
-}
-
-// Finds out, for each `unchecked` tie, whether the limit would stop its search with nothing lent.
-// If it wouldn't, the tie was only put off, and mustn't be taken to have met the limit.
-pub fn Party.check_against_limit(edit self) {
-  for time in @links.filter_map((time, link) => if link.search == :unchecked {
-    time
-  } else {
-    none
-  }) {
-    entries = @entries_at(time)
-    unlent = copy lineup.with_numbered(Map(), entries, @search_limit).get(time)
-    order = lineup.order_of(entries, unlent, @survey.around(@links[time].step), @search_limit)
-    @links[time].search = if order == :search_limit_reached { :too_large } else { :put_off }
-  }
-}
-
-pub fn Party.is_ruled_out(self, time: Int) -> Bool { @links[time].ruled_out is not none }
-
-// Whether the search limit has stopped any of this field's ties from being worked out.
-pub fn Party.has_met_limit(self) -> Bool {
-  @links.any((_, link) => link.search.has_met_limit or link.is_silenced_by_limit())
-    or @survey.row.any(step => step.caveat == :unsearched)
-}
-
-// Silences an opposed tie if a full search might not settle its order, and returns whether it did.
-// Another field could only add to a conflict that's outright, unless the tie has borrowed.
-pub fn Party.silence_threatened(edit self, time: Int, is_outright: Bool, threats: Threats) -> Bool {
-  offer = @links[time].attempt.offer else return false
-  is_threatened = threats.reach(@debts.grounds_of(offer.start, offer.end), threat => {
-    threat.tie.is_in_doubt
-      or threat.tie.attempt.has_borrowed
-      or threat.tie.zone.trail != @trail
-      or not is_outright
-  })
-
-  if is_threatened { @links[time].silenced = :in_doubt }
-  is_threatened
-}
-
-// Rules out a tie whose order is opposed, and returns whether that's new.
-pub fn Party.rule_out_opposed(edit self, time: Int, sides: Grounds) -> Bool {
-  if @is_ruled_out(time) { return false }
-  bounds = Route.around(@entries_at(time).map(entry => entry.fact))
-  @lineups[time] = Frozen.of(Lineup { stages: [], effect: :routes([]), bounds, is_searched: true })
-  @links[time].ruled_out = sides
-  true
-}
-
-// Rules out the ties whose lent orders don't connect, and returns their timestamps.
-pub fn Party.rule_out_misfits(edit self) -> List<Int> {
-  found = @misfits()
-  for time, reason in found {
-    tie = @step_at(time).lineup else panic("a tie that has borrowed has a lineup")
-    @lineups[time] = Frozen.of(tie.value.ruled_out(@entries_at(time), @search_limit))
-    @links[time].ruled_out = reason
-  }
-
-  found.keys()
-}
-
-// The ties that have borrowed, in or beside a contradiction that wasn't there before, and its
-// grounds.
-fn Party.misfits(self) -> Map<Int, Grounds> {
-  var found = Map<Int, Grounds>()
-  for blame in @lent_breaks(true) {
-    for time in blame.times { found.get_or_insert(time, Grounds()).add(blame.reason) }
-  }
-
-  found
-}
-
-// Returns the breaks that weren't there before lending, among either those that are declared
-// complete or the others.
-pub fn Party.lent_breaks(self, is_declared: Bool) -> List<Blame> {
-  if not @links.any((_, link) => link.attempt.has_borrowed) { return [] }
-  (row, known) = (@survey.row[..], Set.of(@survey.breaks))
-  chain.breaks(row).filter_map(run => {
-    if known.has(run) or @survey.is_declared[run.start..run.end].has(false) == is_declared {
-      return none
-    }
-
-    var times = List<Int>()
-    for step in row[run.start - 1..=run.end] {
-      time = step.span.first
-      if @link_of(step)?.attempt.has_borrowed == true and not @is_indifferent(time) {
-        times.push(time)
-      }
-    }
-
-    Blame { times, reason: @debts.grounds_of(row[run.start - 1].start, row[run.end].end) }
-  })
-}
-
-// Withdraws the ties of a break that a full search might not find, and returns whether it did.
-pub fn Party.withdraw_threatened(edit self, blame: Blame, threats: Threats) -> Bool {
-  times = Set.of(blame.times)
-  is_one_gap = times.size == 1 or times.all(time => @step_at(time).is_wholly_ordered())
-  is_threatened = threats.reach(blame.reason, threat => {
-    tie = threat.tie
-    if tie.zone.trail == @trail { return @links[tie.time].attempt.has_lent }
-
-    // If only these ties could oppose their lender, they would have a gap either way.
-    is_moot = is_one_gap and threat.only_from == @trail and times.has(tie.time)
-    tie.is_in_doubt or tie.attempt.has_borrowed or not is_moot
-  })
-
-  if not is_threatened { return false }
-  for time in times { @links[time].silenced = :withdrawn }
-  not times.is_empty()
-}
-
-// Silences each tie that has lent, but won't be called settled, and returns their timestamps.
-pub fn Party.silence_unsettled(edit self) -> List<Int> {
-  if not @links.any((_, link) => link.attempt.has_lent) { return [] }
-  doubts = @undecided()
-  unsettled = @links.filter((_, link) => {
-    link.attempt.has_lent and (not link.is_settled() or undecided.has_step(doubts, link.step))
-  })
-
-  for time, link in unsettled {
-    @links[time].silenced = if undecided.has_step(doubts, link.step) {
-      :in_doubt
-    } else {
-      :unsettled
-    }
-  }
-
-  unsettled.keys()
 }

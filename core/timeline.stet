@@ -127,7 +127,7 @@ pub fn Timeline.of(
       survey,
       proof_only(coverage),
       doubts,
-      borrowed.unheard,
+      borrowed.silenced_by_limit,
       debts,
       search_limit,
     ),
@@ -159,7 +159,7 @@ fn ties_in(
   survey: Survey,
   coverage: ProofOnly<Coverage>,
   doubts: [Undecided],
-  unheard: Set<Int>,
+  silenced_by_limit: Set<Int>,
   debts: Frozen<Debts>?,
   search_limit: Size,
 ) -> List<Tie> {
@@ -180,7 +180,7 @@ fn ties_in(
 
     group = fragments[step.start..step.end]
     if step.kind != :entries or group.size == 1 { continue }
-    is_in_doubt = undecided.has_step(doubts, index) or unheard.has(step.span.first)
+    is_in_doubt = undecided.has_step(doubts, index) or silenced_by_limit.has(step.span.first)
     order = if survey.is_declared[index] and not survey.is_trusted[index] {
       :none_fits
     } else if step.caveat == :unsearched or (is_in_doubt and not step.is_wholly_ordered()) {
