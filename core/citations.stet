@@ -53,14 +53,16 @@ data Citation { trail: Int, times: Span, grounds: Grounds, muted: List<Size> }
 
 // Leaves out the zones that have no linked tie.
 fn cite_zones(field: Party) -> List<Citation> {
-  (row, reading) = (field.survey.row[..], field.survey.reading)
+  row = field.survey.row
   field.zones().filter_map(zone => {
-    (start, end) = (zone.run.start, zone.run.end)
-    times = row[start..end].filter_map(step => field.link_of(step).map(_ => step.span.first))
+    (start, end) = field.survey.grounds_around(zone.run)
+    times = row[zone.run.start..zone.run.end].filter_map(
+      step => field.link_of(step).map(_ => step.span.first)
+    )
     Citation {
       trail: field.trail,
       times: Span { first: try times.first(), last: try times.last() },
-      grounds: Grounds.of(field.trail, reading.earlier[start].origin, reading.later[end].origin),
+      grounds: Grounds.of(field.trail, start, end),
       muted: times
         .filter(time => is_muted(field, field.links[time]))
         .map(time => row[field.links[time].step].start),

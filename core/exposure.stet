@@ -2,6 +2,7 @@
 //
 // This looks at one field alone. shaken.stet and threats.stet follow the effects into the others.
 
+import ./chain { Run }
 import ./grounds { Grounds }
 import ./link { Attempt, Finding, Link, Search }
 import ./party { Party }
@@ -99,8 +100,7 @@ table prospect_of(may_oppose: Bool, finding: Finding) -> Prospect {
 fn is_decided_by_loan(field: Party, index: Size) -> Bool {
   step = field.survey.row[index]
   if step.caveat == :unsearched {
-    reading = field.survey.reading
-    (start, end) = (reading.earlier[index].origin, reading.later[index + 1].origin)
+    (start, end) = field.survey.grounds_around(Run { start: index, end: index + 1 })
     return field.debts.grounds_of(start, end).parts.size > 1
   }
 

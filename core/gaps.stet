@@ -12,7 +12,7 @@ import ./history { History }
 import ./possible { Possible }
 import ./spread { Spread }
 import ./steps { Step }
-import ./survey { Survey }
+import ./survey { Breaks, Survey }
 
 // `amount` is the sum of the missing changes. It's `ambiguous` if it depends on the order of
 // entries that share a timestamp, or on which of two backups is right.
@@ -123,25 +123,26 @@ pub fn describe(
   field: Field,
   fragments: [Fragment],
   survey: Survey,
+  breaks: Breaks,
   coverage: Coverage,
   debts: Frozen<Debts>?,
 ) -> List<Gap> {
-  proved require survey.is_of(fragments, coverage)
+  proved require survey.is_of(fragments, coverage), breaks.are_of(survey.row, fragments, coverage)
   claim every gap in result { gap.field == field and is_real(gap, fragments, coverage) }
   claim are_all_listed(result, field, fragments)
 
-  proof mismatches_are_breaks(fragments, survey.row, survey.breaks)
-  if survey.breaks.is_empty() { return [] }
+  proof mismatches_are_breaks(fragments, survey.row, breaks.all)
+  if breaks.all.is_empty() { return [] }
   row = survey.row
-  measured = measure(survey, fragments)
+  measured = measure(breaks.all, survey, fragments)
   spec runs = measured.map(each => each.run)
   found = measured.map(each => {
-    gap_of(field, fragments, row, each, starts_within(survey.refuted, each.run), coverage, debts)
+    gap_of(field, fragments, row, each, starts_within(breaks.refuted, each.run), coverage, debts)
   })
 
   prove every opening in fragments {
     every closing in fragments {
-      every run in survey.breaks {
+      every run in breaks.all {
         if meets(run, row, opening, closing) {
           any gap in found {
             gap.field == field and gap.stretch.from <= closing.at and opening.at <= gap.stretch.to
@@ -170,17 +171,17 @@ data Measured {
   end: Size,
 }
 
-fn measure(survey: Survey, fragments: [Fragment]) -> List<Measured> {
+fn measure(breaks: [Run], survey: Survey, fragments: [Fragment]) -> List<Measured> {
   // No break is lost, and none is made up.
-  claim every run in survey.breaks {
+  claim every run in breaks {
     any each in result { each.run.contains(run) }
   }
 
   claim every each in result {
-    any run in survey.breaks { each.run.contains(run) }
+    any run in breaks { each.run.contains(run) }
   }
 
-  broken = chain.joined(survey.breaks)
+  broken = chain.joined(breaks)
   gauge = Gauge.of(broken, fragments, survey.row, survey.is_declared)
   trusting = gauge.trusting(survey.is_trusted)
   apart = broken.map(run => measure_gap(run, gauge, trusting))

@@ -74,7 +74,7 @@ pub data Blame { times: List<Int>, reason: Grounds }
 // Returns the breaks of one sort that weren't there before lending.
 pub fn Party.lent_breaks(self, wanted: Breach) -> List<Blame> {
   if not @links.any((_, link) => link.attempt.has_borrowed) { return [] }
-  (row, known) = (@survey.row[..], Set.of(@survey.breaks))
+  (row, known) = (@survey.row[..], Set.of(@prior_breaks))
   chain.breaks(row).filter_map(run => {
     if known.has(run) { return none }
     has_hole = @survey.is_declared[run.start..run.end].has(false)

@@ -3,17 +3,17 @@
 import ./effect { Route }
 import ./facts { Fact, Fragment }
 import ./precedence { Precedence }
-import ./search { Budget, OverBudget, Progress }
+import ./search { Budget, OverBudget, State }
 
 // What some orders have in common. If there's only one of them, `order` has its turns. No order is
 // in two outcomes.
 pub data Outcome { route: Route, order: List<Int>? }
 
 // Entries that could be swapped in any order. `needs` has the kinds that come first, latest first.
-pub data Kind { fact: Fact, turns: List<Int>, needs: List<Int> }
+pub data EntryKind { fact: Fact, turns: List<Int>, needs: List<Int> }
 
 // This compares every pair of entries, so it fails for more pairs than the limit.
-pub fn kinds_of(entries: [Fragment], rule: Precedence, search_limit: Size) -> List<Kind> {
+pub fn kinds_of(entries: [Fragment], rule: Precedence, search_limit: Size) -> List<EntryKind> {
   if i128(rule.size()) * rule.size() > search_limit { fail OverBudget {} }
   precedes = List.filled_by(rule.size(), first => {
     rule.highest_before(turn => Int(turn == first)).map(mark => mark == 1)
@@ -25,31 +25,29 @@ pub fn kinds_of(entries: [Fragment], rule: Precedence, search_limit: Size) -> Li
     alike.get_or_insert((entries[position].fact, follows, copy precedes[turn]), []).push(turn)
   }
 
-  var kinds = List<Kind>()
+  var kinds = List<EntryKind>()
   for (fact, follows, _), turns in alike {
     var needs = List<Int>()
     for index, earlier in reverse kinds {
       if follows[earlier.turns[0]] { needs.push(index) }
     }
 
-    kinds.push(Kind { fact, turns, needs })
+    kinds.push(EntryKind { fact, turns, needs })
   }
 
   kinds
 }
 
 // `left` counts each kind's unused entries. This uses one, or returns none if it can't come next.
-pub fn after_using(index: Int, kinds: [Kind], left: [Int]) -> List<Int>? {
+pub fn after_using(index: Int, kinds: [EntryKind], left: [Int]) -> List<Int>? {
   if left[index] == 0 or kinds[index].needs.any(earlier => left[earlier] > 0) { return none }
   var rest = copy left
   rest[index] -= 1
   rest
 }
 
-data State { left: List<Int>, progress: Progress }
-
 // Tries every order that remains. At least one of the entries has to state a value.
-pub fn outcomes(kinds: [Kind], edit budget: Budget) -> List<Outcome> {
+pub fn outcomes(kinds: [EntryKind], edit budget: Budget) -> List<Outcome> {
   leading = kinds.filter(kind => kind.needs.is_empty()).map(kind => kind.fact)
   if search.is_hopeless(leading, budget) { fail OverBudget {} }
 
@@ -63,7 +61,7 @@ pub fn outcomes(kinds: [Kind], edit budget: Budget) -> List<Outcome> {
 // Each state has the order that reaches it, if only one does.
 fn next_states(
   states: Map<State, List<Int>?>,
-  kinds: [Kind],
+  kinds: [EntryKind],
   edit budget: Budget,
 ) -> Map<State, List<Int>?> {
   var next = Map<State, List<Int>?>()
@@ -102,7 +100,7 @@ pub fn outcomes_of_sets(entries: [Fragment], rule: Precedence) -> List<Outcome> 
 
 // Looks for a remaining order that has these facts in turn, apart from swapping amounts that come
 // together. It may miss one where equal amounts aren't alike.
-pub fn has_order_like(facts: [Fact], kinds: [Kind], edit budget: Budget) -> Bool {
+pub fn has_order_like(facts: [Fact], kinds: [EntryKind], edit budget: Budget) -> Bool {
   // Every way to choose among equal facts is followed, since picking one would depend on the ids.
   var ways = Set.of([kinds.map(kind => Int(kind.turns.size))]), pending = copy facts
   while not pending.is_empty() {
@@ -123,7 +121,7 @@ pub fn has_order_like(facts: [Fact], kinds: [Kind], edit budget: Budget) -> Bool
 
 fn ways_after(
   fact: Fact,
-  kinds: [Kind],
+  kinds: [EntryKind],
   ways: Set<List<Int>>,
   edit budget: Budget,
 ) -> Set<List<Int>> {

@@ -3,7 +3,7 @@
 
 part mending, party_window
 
-import ./chain
+import ./chain { Run }
 import ./coverage { Coverage, Span }
 import ./debts { Debts }
 import ./effect { Route }
@@ -41,8 +41,8 @@ pub data Borrowed {
   silenced_by_limit: Set<Int> = Set(),
 }
 
-// A loan changes the survey's steps and its reading, but not its breaks or what it trusts.
-// `lineups` has those that the survey starts from.
+// An attempt at lending starts with a survey of the fragments and `lineups`. `prior_breaks` has the
+// breaks that it had then, so that no loan is blamed for them.
 pub type Party {
   own: Frozen<Trail>,
   pub readonly trail: Int,
@@ -50,6 +50,7 @@ pub type Party {
   pub readonly search_limit: Size,
   lineups: Lineups,
   pub readonly survey: Survey,
+  prior_breaks: List<Run>,
   pub readonly links: Map<Int, Link>,
   pub readonly debts: Debts,
 }
@@ -67,7 +68,7 @@ pub fn Party.new(
   fragments = own.fragments
   put_off = if search_limit > 0 { without_searching(fragments, times) } else { Lineups() }
   lineups = lineup.with_numbered(put_off, fragments, search_limit)
-  found = Survey.of(fragments, coverage, search_limit, lineups)
+  (found, breaks) = Survey.of(fragments, coverage, search_limit, lineups)
   var links = Map<Int, Link>()
   for index, step in found.row {
     if step.kind == :entries and times.has(step.span.first) {
@@ -77,7 +78,17 @@ pub fn Party.new(
   }
 
   debts = Debts(fields, trail, links.map((_, link) => found.row[link.step].start))
-  Party { own: Frozen.of(own), trail, coverage, search_limit, lineups, survey: found, links, debts }
+  Party {
+    own: Frozen.of(own),
+    trail,
+    coverage,
+    search_limit,
+    lineups,
+    survey: found,
+    prior_breaks: breaks.all,
+    links,
+    debts,
+  }
 }
 
 // Returns a rough lineup for each of these ties that mixes amounts with other entries.
@@ -96,7 +107,9 @@ fn without_searching(fragments: [Fragment], times: Set<Int>) -> Lineups {
 
 // Gives back every loan.
 pub fn Party.start_again(edit self) {
-  @survey = Survey.of(@fragments(), @coverage, @search_limit, @lineups)
+  (found, breaks) = Survey.of(@fragments(), @coverage, @search_limit, @lineups)
+  @survey = found
+  @prior_breaks = breaks.all
   @forget_attempt()
 }
 
@@ -185,7 +198,7 @@ fn Party.objection(edit self, time: Int) -> Loan? {
   order = lineup.order_of(@entries_at(time), unlent, @survey.around(index), @search_limit)
   if order == :search_limit_reached { @links[time].note_objection_cut_short() }
   :settled(ids) = order else return none
-  @loan(time, ids, (@survey.reading.earlier[index].origin, @survey.reading.later[index + 1].origin))
+  @loan(time, ids, @survey.grounds_around(Run { start: index, end: index + 1 }))
 }
 
 fn Party.loan(edit self, time: Int, ids: [Text], rests_on: (Size, Size)) -> Loan {

@@ -13,13 +13,15 @@ pub fn Party.window(self, times: [Int], span: Span) -> Party {
     if @lineups.get(time) is some(tie) { lineups[time] = tie }
   }
 
+  inside = @survey.within(run)
   var found = Party {
     own: @own,
     trail: @trail,
     coverage: @coverage,
     search_limit: @search_limit,
     lineups,
-    survey: @survey.within(run),
+    prior_breaks: chain.breaks(inside.row),
+    survey: inside,
     links,
     debts: @debts.afresh([]),
   }

@@ -2,7 +2,7 @@
 
 import ./effect { Effect, Route }
 import ./facts { Fact, Fragment }
-import ./partial { Kind }
+import ./partial { EntryKind }
 import ./possible { Possible }
 import ./precedence { Precedence }
 import ./search { Budget, OverBudget }
@@ -69,7 +69,7 @@ fn kinds_of(
   rule: Precedence,
   after: Possible,
   search_limit: Size,
-) -> List<Kind> {
+) -> List<EntryKind> {
   if rule.latest_before().any(turn => turn >= 0) {
     return partial.kinds_of(entries, rule, search_limit)
   }
@@ -86,7 +86,7 @@ fn kinds_of(
     alike.get_or_insert(fact, []).push(turn)
   }
 
-  alike.map((fact, turns) => Kind { fact, turns, needs: [] })
+  alike.map((fact, turns) => EntryKind { fact, turns, needs: [] })
 }
 
 // Orders that have used the same entries are in one state. Using an entry of this kind leads from
@@ -96,7 +96,7 @@ data Move { from: Int, to: Int, kind: Int, values: Possible, left: Int }
 // Every move into a state is listed before any move out of it.
 fn moves_from(
   before: Possible,
-  kinds: [Kind],
+  kinds: [EntryKind],
   effects: [Effect],
   edit budget: Budget,
 ) -> List<Move> {

@@ -21,8 +21,8 @@ pub fn Revision.of(survey: Survey) -> Revision {
   found
 }
 
-// Replaces a step that isn't a lull. That keeps the survey's reading and what it trusts up to date,
-// but not its lists of breaks. A value that doesn't change may go on citing more than it needs.
+// Replaces a step that isn't a lull. That keeps the survey's reading and what it trusts up to date.
+// A value that doesn't change may go on citing more than it needs.
 pub fn Revision.replace_step(edit self, edit survey: Survey, index: Size, take step: Step) {
   survey.row[index] = step
   changed = @find_breaks_at(index, survey)

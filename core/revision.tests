@@ -32,7 +32,7 @@ test "a survey that has its steps replaced trusts and says what a new one would"
     hole = rng.below(ticks)
     declared = Layer.of([Span { first: 0, last: hole - 1 }, Span { first: hole + 1, last: ticks }])
     covered = Coverage { layers: [Frozen.of(declared)] }
-    var lineups = Lineups(), revised = Survey.of(fragments, covered, 1000, lineups)
+    var lineups = Lineups(), revised = Survey.of(fragments, covered, 1000, lineups).0
     var pass = Revision.of(revised)
     for _ in 0..ticks {
       tick = rng.below(ticks)
@@ -42,7 +42,7 @@ test "a survey that has its steps replaced trusts and says what a new one would"
       lent = Lineup.of(tie, Precedence.of(tie, [Frozen.of(order)]), 1000)
       lineups[tick] = Frozen.of(if rng.below(2) == 0 { lent.ruled_out(tie, 1000) } else { lent })
 
-      afresh = Survey.of(fragments, covered, 1000, lineups)
+      afresh = Survey.of(fragments, covered, 1000, lineups).0
       pass.replace_step(edit revised, 2 * tick + 1, afresh.row[2 * tick + 1])
       expect revised.is_trusted == afresh.is_trusted
       for point in 0..=afresh.row.size {

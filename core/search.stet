@@ -25,8 +25,8 @@ pub type Start = anything | any_number | exactly(Value)
 pub type Progress = not_begun | only_added(i128) | reached(Start, Value)
 
 // Orders that have used the same entries and come to the same value are followed as one.
-// `left` counts the unused copies of each distinct entry.
-data State { left: List<Int>, progress: Progress }
+// `left` counts the unused entries of each kind.
+pub data State { left: List<Int>, progress: Progress }
 
 pub fn routes(entries: [Fact], edit budget: Budget) -> List<Route> {
   // No order that connects is left out.

@@ -14,7 +14,7 @@ import ./search { Budget }
 
 // The entries that share a timestamp are one step, and the values held then are the next. There's
 // a lull before and after each of those, even if it takes no time.
-pub type Kind = lull | entries | held
+pub type StepKind = lull | entries | held
 
 // Why values that depend on a step can't be taken as they stand. `unsearched` means that the effect
 // may allow too much, and `disputed` that backups disagree.
@@ -24,7 +24,7 @@ pub type Caveat = clear | unsearched | disputed
 // step's fragments are those in `start..end`. It leads from the value at the first of `instants` to
 // the value at the last. A tie has a `lineup` if numbers or lending rule out some of its orders.
 pub data Step {
-  kind: Kind,
+  kind: StepKind,
   span: Span,
   instants: ProofOnly<Span>,
   start: Size,
@@ -158,7 +158,7 @@ pub fn step_of(
     )
   }
 
-  kind: Kind = if is_held { :held } else { :entries }
+  kind: StepKind = if is_held { :held } else { :entries }
   span = Span { first: time, last: time }
   spec instants = Span { first: if is_held { time } else { time - 1 }, last: time }
 

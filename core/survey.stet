@@ -9,29 +9,41 @@ import ./lineup { Lineups }
 import ./possible { Possible }
 import ./steps { Step }
 
-// `refuted` has the breaks that are declared complete, which show that the declaration is wrong
-// there. A step is trusted if it's declared complete and isn't in one of those.
+// A step is trusted if it's declared complete, and isn't in a break that refutes the declaration.
+//
+// Lending changes a survey in two ways. A `Revision` replaces a step, and keeps all the rest up to
+// date. A loan narrows a step and then the reading, but leaves what's trusted as it was, since a
+// break that a loan causes is the loan's fault.
 pub data Survey {
   row: List<Step>,
-  breaks: List<Run>,
-  refuted: List<Run>,
   is_declared: List<Bool>,
   is_trusted: List<Bool>,
   reading: Reading,
 }
 
+// Where a new survey's steps fail to connect. They're kept apart from it, since changing its steps
+// would make them stale. `refuted` has those that are declared complete, which show that the
+// declaration is wrong there.
+pub data Breaks { all: List<Run>, refuted: List<Run> }
+
 pub spec fn Survey.is_of(self, fragments: [Fragment], coverage: Coverage) -> Bool {
   steps.is_in_order(fragments)
     and steps.is_row(@row, fragments)
     and marks_declared(@is_declared, @row, coverage)
-    and (every run in @breaks { run.is_broken(@row) })
-    and (every mismatch: Mismatch {
-      if mismatch.is_in(@row) { mismatch.is_found(@breaks) }
-    })
     and every past: History {
       if past.fits(fragments, coverage) {
-        @refuted.is_empty() and @is_trusted == @is_declared and @reading.allows(past, @row)
+        @is_trusted == @is_declared and @reading.allows(past, @row)
       }
+    }
+}
+
+pub spec fn Breaks.are_of(self, row: [Step], fragments: [Fragment], coverage: Coverage) -> Bool {
+  (every run in @all { run.is_broken(row) })
+    and (every mismatch: Mismatch {
+      if mismatch.is_in(row) { mismatch.is_found(@all) }
+    })
+    and every past: History {
+      if past.fits(fragments, coverage) { @refuted.is_empty() }
     }
 }
 
@@ -48,9 +60,9 @@ pub fn Survey.of(
   coverage: Coverage,
   search_limit: Size,
   lineups: Lineups,
-) -> Survey {
+) -> (Survey, Breaks) {
   proved require steps.is_in_order(fragments)
-  claim result.is_of(fragments, coverage)
+  claim result.0.is_of(fragments, coverage) and result.1.are_of(result.0.row, fragments, coverage)
 
   row = steps.lay_out(fragments, search_limit, lineups)
   breaks = chain.breaks(row)
@@ -79,7 +91,7 @@ pub fn Survey.of(
     }
   }
 
-  Survey { row, breaks, refuted, is_declared, is_trusted, reading }
+  (Survey { row, is_declared, is_trusted, reading }, Breaks { all: breaks, refuted })
 }
 
 // The steps with a timestamp in this span, and the lull on each side of them. Lulls and other steps
@@ -95,13 +107,9 @@ pub fn Survey.steps_during(self, span: Span) -> Run {
 pub fn Survey.within(self, run: Run) -> Survey {
   row = @row[run.start..run.end]
   ends = [Run { start: 0, end: 1 }, Run { start: row.size - 1, end: row.size }]
-  is_declared = chain.without(copy @is_declared[run.start..run.end], ends)
-  breaks = chain.breaks(row)
   Survey {
     row,
-    breaks,
-    refuted: chain.joined(breaks.filter(each => not is_declared[each.start..each.end].has(false))),
-    is_declared,
+    is_declared: chain.without(copy @is_declared[run.start..run.end], ends),
     is_trusted: chain.without(copy @is_trusted[run.start..run.end], ends),
     reading: Reading {
       earlier: @reading.earlier[run.start..=run.end],
@@ -118,13 +126,14 @@ pub fn Survey.around(self, index: Size) -> Route {
   }
 }
 
-// The start and end of the fragments that a finding about a tie's order rests on.
-pub fn Survey.grounds_for_order(self, index: Size, fragments: [Fragment]) -> (Size, Size) {
-  if @refuted.get(@refuted.partition_point(run => run.end <= index)) is some(run)
-      and run.start <= index {
-    return (@reading.earlier[run.start].origin, @reading.later[run.end].origin)
-  }
+// The start and end of the fragments that give the values on each side of a run.
+pub fn Survey.grounds_around(self, run: Run) -> (Size, Size) {
+  (@reading.earlier[run.start].origin, @reading.later[run.end].origin)
+}
 
+// The start and end of the fragments that a finding about a tie's order rests on, unless the tie is
+// in a refuted break.
+pub fn Survey.grounds_for_order(self, index: Size, fragments: [Fragment]) -> (Size, Size) {
   step = @row[index]
   if not @is_declared[index] or step.is_wholly_ordered() or step.effect is :shift(_) {
     return (step.start, step.end)
@@ -141,4 +150,9 @@ pub fn Survey.grounds_for_order(self, index: Size, fragments: [Fragment]) -> (Si
     if needs_earlier { @reading.earlier[index].origin } else { step.start },
     if needs_later { @reading.later[index + 1].origin } else { step.end },
   )
+}
+
+pub fn Breaks.refuted_at(self, index: Size) -> Run? {
+  next = try @refuted.get(@refuted.partition_point(run => run.end <= index))
+  if next.start <= index { next } else { none }
 }

@@ -17,7 +17,7 @@ import ./possible { Possible }
 import ./running { Sides, Turn }
 import ./shaken { Shaken }
 import ./steps { Step }
-import ./survey { Survey }
+import ./survey { Breaks, Survey }
 import ./ties { Order, Tie }
 import ./undecided { Undecided }
 
@@ -116,15 +116,16 @@ pub fn Timeline.of(
   }
 
   lineups = lineup.with_numbered(take borrowed.lineups, fragments, search_limit)
-  survey = Survey.of(fragments, coverage, search_limit, lineups)
+  (survey, breaks) = Survey.of(fragments, coverage, search_limit, lineups)
   doubts = undecided.find(fragments, survey, coverage, search_limit)
   debts = take borrowed.debts
   findings = Findings {
-    gaps: gaps.describe(field, fragments, survey, coverage, debts),
+    gaps: gaps.describe(field, fragments, survey, breaks, coverage, debts),
     ties: ties_in(
       field,
       fragments,
       survey,
+      breaks,
       proof_only(coverage),
       doubts,
       borrowed.silenced_by_limit,
@@ -136,7 +137,7 @@ pub fn Timeline.of(
 
   proof listing_changes_no_finding(findings, field, given, fragments, coverage)
   lulls = lulls_of(survey.row, survey.reading, survey.is_trusted, proof_only(fragments))
-  clashes = survey.refuted.flat_map(run => clashes_in(run, survey.row, survey.reading))
+  clashes = breaks.refuted.flat_map(run => clashes_in(run, survey.row, survey.reading))
   (
     Timeline {
       fragments,
@@ -157,6 +158,7 @@ fn ties_in(
   field: Field,
   fragments: [Fragment],
   survey: Survey,
+  breaks: Breaks,
   coverage: ProofOnly<Coverage>,
   doubts: [Undecided],
   silenced_by_limit: Set<Int>,
@@ -193,14 +195,16 @@ fn ties_in(
       ties.order_if_complete(group, search_limit)
     }
 
-    ordered_by = debts.map(
-      owed => owed.for_order(
-        step.start,
-        step.end,
-        survey.grounds_for_order(index, fragments),
-        order is :settled(_),
-      )
-    )
+    ordered_by = debts.map(owed => {
+      around = if breaks.refuted_at(index) is some(run) {
+        survey.grounds_around(run)
+      } else {
+        survey.grounds_for_order(index, fragments)
+      }
+
+      owed.for_order(step.start, step.end, around, is_settled: order is :settled(_))
+    })
+
     tie = Tie { field, at: group[0].at, entries: group, order, ordered_by: ordered_by else [] }
     proof steps.group_is_entries(step, fragments)
     prove every past: History {

@@ -4,7 +4,7 @@
 // that's too large to search.
 
 import ./facts { Fact, Value }
-import ./partial { Kind }
+import ./partial { EntryKind }
 import ./search { Budget }
 
 // If only some orders remain, `remaining` says which.
@@ -13,7 +13,7 @@ pub fn connects(
   first: Value,
   last: Value,
   edit budget: Budget,
-  remaining: [Kind]? = none,
+  remaining: [EntryKind]? = none,
 ) -> Bool {
   var walk = Walk.of(entries, first), untried = 0
   while walk.path.size < entries.size
@@ -31,10 +31,11 @@ pub fn connects(
   true
 }
 
-data Turn { kind: Int, before: Value }
+// An entry that the walk has taken, by its kind, and the value to go back to if that's undone.
+data Choice { kind: Int, before: Value }
 
-// A turn takes about as long as this many steps of a search.
-const turn_cost = 10
+// A choice takes about as long as this many steps of a search.
+const choice_cost = 10
 
 // The most that some amounts can take off a number, and add to it.
 data Reach { down: i128 = 0, up: i128 = 0 }
@@ -53,7 +54,7 @@ type Walk {
 
   changes_left: Int,
   sets_left: Int,
-  path: List<Turn>,
+  path: List<Choice>,
   value: Value,
 }
 
@@ -84,9 +85,9 @@ fn Walk.of(entries: [Fact], take value: Value) -> Walk {
   }
 }
 
-fn Walk.keeps_to(self, remaining: [Kind]?, edit budget: Budget) -> Bool {
+fn Walk.keeps_to(self, remaining: [EntryKind]?, edit budget: Budget) -> Bool {
   kinds = remaining else return true
-  partial.has_order_like(@path.map(turn => @kinds[turn.kind]), kinds, edit budget)
+  partial.has_order_like(@path.map(choice => @kinds[choice.kind]), kinds, edit budget)
 }
 
 // An order to try entries in that doesn't depend on their ids.
@@ -101,7 +102,7 @@ pub fn sort_key(entry: Fact) -> (Int, (Int, i128, Str), (Int, i128, Str)) {
 
 // Returns the first kind, from `untried` on, that can come next.
 fn Walk.next_kind(self, untried: Int, edit budget: Budget) -> Int? {
-  budget.spend(turn_cost)
+  budget.spend(choice_cost)
   if untried < @first_amount {
     if @unused_change(@value, @value, untried, edit budget) is some(kind) { return kind }
     if @unused(max(@first_set, untried), @first_amount, edit budget) is some(kind) { return kind }
@@ -158,12 +159,12 @@ fn Walk.advance(edit self, kind: Int) {
   }
 
   @put_back(kind, -1)
-  @path.push(Turn { kind, before: replace(edit @value, after) })
+  @path.push(Choice { kind, before: replace(edit @value, after) })
 }
 
-// Undoes the last turn, and returns its kind.
+// Undoes the last choice, and returns its kind.
 fn Walk.retreat(edit self) -> Int? {
-  Turn { kind, before } = try @path.pop()
+  Choice { kind, before } = try @path.pop()
   @put_back(kind, 1)
   @value = before
   kind

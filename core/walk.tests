@@ -36,7 +36,7 @@ test "a long chain with a few amounts in it takes one turn for each entry" {
     if index % 100 == 0 { Fact.added(1) } else { :changed(:number(index), :number(index + 1)) }
   })
 
-  expect leads(entries.reversed(), :number(0), :number(50_000), 50_000 * turn_cost)
+  expect leads(entries.reversed(), :number(0), :number(50_000), 50_000 * choice_cost)
 }
 
 test "a walk finds which of a thousand different amounts came before a change" {
