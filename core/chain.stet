@@ -83,7 +83,7 @@ pub fn Reading.narrow(edit self, steps: [Step], is_trusted: [Bool], narrowed: [S
   for start in narrowed {
     var index = Int(start)
     while is_trusted[index] {
-      next = carry_forward(steps[index], @earlier[index])
+      next = carry(:forward, steps[index], @earlier[index])
       if not @earlier[index + 1].narrow_to(next) { break }
       index += 1
       reached.push(index)
@@ -93,7 +93,7 @@ pub fn Reading.narrow(edit self, steps: [Step], is_trusted: [Bool], narrowed: [S
   for start in reverse narrowed {
     var index = Int(start)
     while is_trusted[index] {
-      next = carry_backward(steps[index], @later[index + 1])
+      next = carry(:backward, steps[index], @later[index + 1])
       if not @later[index].narrow_to(next) { break }
       index -= 1
       reached.push(index)
@@ -132,7 +132,7 @@ fn forward(steps: [Step], is_trusted: [Bool]) -> List<Carried> {
     }
 
     next = if is_trusted[index] {
-      carry_forward(step, carried[index])
+      carry(:forward, step, carried[index])
     } else {
       Carried.silent(step.end)
     }
@@ -155,7 +155,7 @@ fn backward(steps: [Step], is_trusted: [Bool]) -> List<Carried> {
   var carried = List.filled(steps.size + 1, Carried.silent(steps.last()?.end else 0))
   for index, step in reverse steps {
     carried[index] = if is_trusted[index] {
-      carry_backward(step, carried[index + 1])
+      carry(:backward, step, carried[index + 1])
     } else {
       Carried.silent(step.start)
     }
@@ -164,40 +164,40 @@ fn backward(steps: [Step], is_trusted: [Bool]) -> List<Carried> {
   carried
 }
 
+pub type Direction = forward | backward
+
+// Takes what reaches one side of a step, and returns what that says of its other side.
+//
 // A step starts afresh if what leads up to it makes no difference. So does a dispute, since that
 // would otherwise have a side picked. Only a search can tell whether a dispute reaches over a tie.
-pub fn carry_forward(step: Step, earlier: Carried) -> Carried {
-  if step.caveat == :unsearched and earlier.is_disputed {
-    return Carried { values: step.effect.forward(Possible.anything()), origin: step.start }
+pub inline fn carry(direction: Direction, step: Step, reaching: Carried) -> Carried {
+  origin = if direction == :forward { step.start } else { step.end }
+  if step.caveat == :unsearched and reaching.is_disputed {
+    return Carried { values: over(direction, step, Possible.anything()), origin }
   }
 
-  values = step.effect.forward(earlier.values)
+  values = over(direction, step, reaching.values)
   if step.effect is :routes(_) {
-    (alone, is_dispute) = (step.effect.forward(Possible.anything()), step.caveat == :disputed)
-    if is_dispute or values == alone {
-      return Carried { values: alone, origin: step.start, is_disputed: is_dispute }
+    (alone, is_dispute) = (over(direction, step, Possible.anything()), step.caveat == :disputed)
+
+    // Going backward, the values can be endless, and then `==` misses the same ones listed
+    // differently. A dispute has to stop here all the same, or it would contradict earlier moments.
+    // Anything else loses nothing by going on, and stays cited: the moments before "set to open"
+    // and "set to late" cite a later backup of "open", which is what puts those two in order.
+    ends_dispute = direction == :backward and reaching.is_disputed and values.has_all(alone)
+    if is_dispute or ends_dispute or values == alone {
+      return Carried { values: alone, origin, is_disputed: is_dispute }
     }
   }
 
-  Carried { values, origin: earlier.origin, is_disputed: earlier.is_disputed }
+  Carried { values, origin: reaching.origin, is_disputed: reaching.is_disputed }
 }
 
-pub fn carry_backward(step: Step, later: Carried) -> Carried {
-  if step.caveat == :unsearched and later.is_disputed {
-    return Carried { values: step.effect.backward(Possible.anything()), origin: step.end }
+inline fn over(direction: Direction, step: Step, values: Possible) -> Possible {
+  match direction {
+    :forward => step.effect.forward(values)
+    :backward => step.effect.backward(values)
   }
-
-  values = step.effect.backward(later.values)
-  if step.effect is :routes(_) {
-    (alone, is_dispute) = (step.effect.backward(Possible.anything()), step.caveat == :disputed)
-
-    // Going backward, the values can be endless, and then the same ones may be listed differently.
-    if is_dispute or values == alone or (later.is_disputed and values.has_all(alone)) {
-      return Carried { values: alone, origin: step.end, is_disputed: is_dispute }
-    }
-  }
-
-  Carried { values, origin: later.origin, is_disputed: later.is_disputed }
 }
 
 // Carries values over some steps, as if nothing were missing from them.

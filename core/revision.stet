@@ -32,7 +32,7 @@ pub fn Revision.replace_step(edit self, edit survey: Survey, index: Size, take s
 
   for each in changed.start..survey.row.size {
     next = if survey.is_trusted[each] {
-      chain.carry_forward(survey.row[each], survey.reading.earlier[each])
+      chain.carry(:forward, survey.row[each], survey.reading.earlier[each])
     } else {
       Carried.silent(survey.row[each].end)
     }
@@ -43,7 +43,7 @@ pub fn Revision.replace_step(edit self, edit survey: Survey, index: Size, take s
 
   for each in reverse 0..changed.end {
     next = if survey.is_trusted[each] {
-      chain.carry_backward(survey.row[each], survey.reading.later[each + 1])
+      chain.carry(:backward, survey.row[each], survey.reading.later[each + 1])
     } else {
       Carried.silent(survey.row[each].start)
     }

@@ -52,13 +52,14 @@ fn through_stages(stages: [Stage], tie: Tie, sides: Sides, search_limit: Size) -
   var backward: List<Carried> = [sides.later]
   for stage in reverse stages[1..] {
     step = sides.step_of(stage, tie.entries)
-    backward.push(chain.carry_backward(step, backward[backward.size - 1]))
+    backward.push(chain.carry(:backward, step, backward[backward.size - 1]))
   }
 
   var found = List<Turn>(), earlier = copy sides.earlier
   for stage in stages {
     later = backward.pop() else panic("each stage has a later side")
-    before = replace(edit earlier, chain.carry_forward(sides.step_of(stage, tie.entries), earlier))
+    before =
+      replace(edit earlier, chain.carry(:forward, sides.step_of(stage, tie.entries), earlier))
     match stage {
       :lone(position) => found.push(Turn { position, earlier, later, is_fixed: true })
       :several(cluster) => found += through_cluster(
@@ -107,7 +108,7 @@ fn Sides.open_turn(self, position: Int, entries: [Fragment], sums: Possible) -> 
   earlier = if entries[position].fact.new_value() is some(value) {
     Carried { values: Possible.one_of([value]), origin: @start }
   } else if @earlier.is_disputed {
-    chain.carry_forward(@step_of(:lone(position), entries), @earlier)
+    chain.carry(:forward, @step_of(:lone(position), entries), @earlier)
   } else {
     Carried { values: sums, origin: @earlier.origin }
   }
