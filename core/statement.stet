@@ -285,7 +285,7 @@ fn Timeline.running_value(self, turn: Turn, sides: Sides, setting: Setting) -> A
   from self
 
   var verdict = turn.verdict()
-  var start = sides.start, end = sides.end, more = copy setting.lent
+  var start = sides.start, end = sides.end
 
   // A value that the entry states rests on nothing around its tie.
   is_known = verdict is :known(_)
@@ -299,27 +299,7 @@ fn Timeline.running_value(self, turn: Turn, sides: Sides, setting: Setting) -> A
     if not is_known or is_needed(turn.later, turn.earlier) { end = max(end, turn.later.origin) }
   }
 
-  if verdict is not :contradicted(_) and undecided.at(@doubts, setting.time) is some(doubt) {
-    verdict = :unknown(beside_undecided(verdict))
-    start = min(start, doubt.start)
-    end = max(end, doubt.end)
-  } else if verdict is :known(value) and setting.shaken_by is some(opponents) {
-    verdict = :unknown(:if_consistent(value))
-    more.add(opponents)
-  } else if verdict is :unknown(_) and turn.is_past_limit {
-    verdict = :unknown(:search_limit_reached)
-  }
-
-  ordered_by = @lenders(start, end, more, meets_needs: verdict is :known(_))
-  Answer { verdict, evidence: @fragments[start..end], ordered_by }
-}
-
-fn Timeline.lenders(
-  self,
-  start: Size,
-  end: Size,
-  more: Grounds,
-  meets_needs: Bool = false,
-) -> List<Excerpt> {
-  if @debts is some(debts) { debts.along_with(start, end, more, meets_needs) } else { [] }
+  if verdict is :unknown(_) and turn.is_past_limit { verdict = :unknown(:search_limit_reached) }
+  doubt = undecided.at(@doubts, setting.time)
+  @answer_despite(doubt, setting.shaken_by, verdict, start, end, setting.lent)
 }

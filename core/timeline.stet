@@ -7,7 +7,7 @@ import ./answers { Answer, Doubt, Verdict }
 import ./chain { Carried, Reading, Run }
 import ./coverage { Coverage, Span }
 import ./debts { Debts }
-import ./facts { Field, Fragment, Stretch }
+import ./facts { Field, Fragment, Stretch, Value }
 import ./gaps { Gap }
 import ./grounds { Excerpt, Grounds }
 import ./history { History }
@@ -322,41 +322,78 @@ pub fn Timeline.value_at(self, at: Moment) -> Answer {
   }
 
   verdict = answers.judge(earlier, later)
-  if verdict is not :contradicted(_) and undecided.at(@doubts, time) is some(doubt) {
-    (start, end) = @nearest_evidence(index)
-    why = beside_undecided(verdict)
-    return @answer(:unknown(why), min(start, doubt.start), max(end, doubt.end))
-  }
-
-  (start, end) = match verdict {
-    :unknown(_) => @nearest_evidence(index)
-    :known(_) | :contradicted(_) => (
+  doubt = undecided.at(@doubts, time)
+  (start, end) = if verdict is :unknown(_) or (verdict is :known(_) and doubt is not none) {
+    @nearest_evidence(index)
+  } else {
+    (
       if is_needed(earlier, later) { earlier.origin } else { lull.position },
       if is_needed(later, earlier) { later.origin } else { lull.position },
     )
   }
 
-  if @debts is some(debts)
-      and verdict is :known(value)
-      and shaken.at(@shaken, time) is some(doubt) {
-    return Answer {
-      verdict: :unknown(:if_consistent(value)),
-      evidence: @fragments[start..end],
-      ordered_by: debts.along_with(start, end, doubt.grounds, meets_needs: false),
-    }
+  shaken_by = if verdict is :known(_) { copy shaken.at(@shaken, time)?.grounds } else { none }
+  @answer_despite(doubt, shaken_by, verdict, start, end, Grounds())
+}
+
+// Weakens a verdict that a full search could overturn, and cites the ties that could do it as well.
+// Those are an undecided tie of this field, or else the ties of others that have shaken it.
+fn Timeline.answer_despite(
+  self,
+  doubt: Undecided?,
+  shaken_by: Grounds?,
+  take verdict: Verdict,
+  start: Size,
+  end: Size,
+  take more: Grounds,
+) -> Answer {
+  from self
+
+  claim every real: Value {
+    if answers.admits(old verdict, real) { answers.admits(result.verdict, real) }
   }
 
-  @answer(verdict, start, end)
+  if verdict is not :contradicted(_) and doubt is some(tie) {
+    // The tie's effect allows all that its orders do, so a value can only be wrong if none fits.
+    why: Doubt = if verdict is :known(value) {
+      :if_consistent(value)
+    } else {
+      :search_limit_reached
+    }
+
+    return @answer(:unknown(why), min(start, tie.start), max(end, tie.end), more)
+  }
+
+  if verdict is :known(value) and shaken_by is some(opponents) {
+    more.add(opponents)
+    return @answer(:unknown(:if_consistent(value)), start, end, more)
+  }
+
+  @answer(verdict, start, end, more)
 }
 
-// The tie's effect allows all that its orders do, so a value can only be wrong if none fits.
-fn beside_undecided(verdict: Verdict) -> Doubt {
-  if verdict is :known(value) { :if_consistent(value) } else { :search_limit_reached }
-}
+// Cites the fragments in `start..end`, what their ties have borrowed, and `more`.
+fn Timeline.answer(
+  self,
+  take verdict: Verdict,
+  start: Size,
+  end: Size,
+  more: Grounds = Grounds(),
+) -> Answer {
+  from self
 
-fn Timeline.answer(self, take verdict: Verdict, start: Size, end: Size) -> Answer {
-  ordered_by = @lenders(start, end, Grounds(), meets_needs: verdict is :known(_))
+  ordered_by = @lenders(start, end, more, meets_needs: verdict is :known(_))
   Answer { verdict, evidence: @fragments[start..end], ordered_by }
+}
+
+fn Timeline.lenders(
+  self,
+  start: Size,
+  end: Size,
+  more: Grounds,
+  meets_needs: Bool = false,
+) -> List<Excerpt> {
+  if @debts is some(debts) { debts.along_with(start, end, more, meets_needs) } else { [] }
 }
 
 // What reaches a lull's ends, and at least the step on each side of it.
