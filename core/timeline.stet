@@ -338,7 +338,8 @@ pub fn Timeline.value_at(self, at: Moment) -> Answer {
 
 // Weakens a verdict that a full search could overturn, and cites the ties that could do it as well.
 // Those are an undecided tie of this field, or else the ties of others that have shaken it.
-fn Timeline.answer_despite(
+// It's inlined since every question comes through it.
+inline fn Timeline.answer_despite(
   self,
   doubt: Undecided?,
   shaken_by: Grounds?,
