@@ -1,6 +1,7 @@
 // Damaged records in which ruling out one tie brings the next fault to light, day after day.
 
 import fragments { Evidence, Fact, Past }
+import ./shorthand { at, changed, set }
 
 // The rows repeat every `period` days, and each period has this many gaps. The faults are lent
 // orders that don't fit, orders that oppose, or ties whose search can't be put off any longer. They
@@ -15,10 +16,6 @@ pub table Cascade      | period: Int | gaps: Int {
 data Row { facts: List<Fact>, sequence: Int? }
 
 fn Row.new(facts: [Fact], sequence: Int? = none) -> Row { Row { facts, sequence } }
-
-fn changed(before: Int, after: Int) -> Fact { :changed(:number(before), :number(after)) }
-
-fn set(value: Int) -> Fact { :set(:number(value)) }
 
 fn Cascade.rows(self, day: Int) -> List<Row> {
   (up, down, stay) = (changed(0, 1), changed(1, 0), changed(1, 1))
@@ -46,11 +43,11 @@ pub fn Cascade.gather(self, last_day: Int) -> Evidence {
     for index, row in @rows(day) {
       entries =
         List.filled_by(row.facts.size, field => ("{Char(u8('f' + field))}", row.facts[field]))
-      evidence.add_row("{day} {index}", Moment.from_seconds(day), "record", entries, row.sequence)
+      evidence.add_row("{day} {index}", at(day), "record", entries, row.sequence)
     }
   }
 
-  evidence.declare_complete(Moment.epoch(), Moment.from_seconds(last_day))
+  evidence.declare_complete(Moment.epoch(), at(last_day))
   evidence
 }
 

@@ -3,6 +3,7 @@
 
 import fragments { Evidence, Fact, Field }
 import ./rows
+import ./shorthand { at, changed, held }
 
 const entries = 1_000_000
 
@@ -23,19 +24,14 @@ fn gather(shape: Shape, seconds: Int) -> Evidence {
   for number in 0..shape.fields {
     for count in 0..seconds * shape.tie_size {
       is_stated = count % shape.stated_every == 0
-      fact: Fact = if is_stated { :changed(:number(count), :number(count + 1)) } else { :added(1) }
-      evidence.add("{count}", Moment.from_seconds(count / shape.tie_size), field(number), fact)
+      fact: Fact = if is_stated { changed(count, count + 1) } else { :added(1) }
+      evidence.add("{count}", at(count / shape.tie_size), field(number), fact)
     }
 
-    evidence.add(
-      "today",
-      Moment.from_seconds(seconds),
-      field(number),
-      :held(:number(seconds * shape.tie_size)),
-    )
+    evidence.add("today", at(seconds), field(number), held(seconds * shape.tie_size))
   }
 
-  evidence.declare_complete(Moment.epoch(), Moment.from_seconds(seconds))
+  evidence.declare_complete(Moment.epoch(), at(seconds))
   evidence
 }
 
@@ -47,7 +43,7 @@ fn main() {
     built = Clock.monotonic()
     for question in 0..entries {
       second = question / shape.fields % seconds
-      answer = past.value_at(field(question % shape.fields), Moment.from_seconds(second))
+      answer = past.value_at(field(question % shape.fields), at(second))
       if answer.verdict != :known(:number((second + 1) * shape.tie_size)) { panic("wrong answer") }
     }
 

@@ -1,6 +1,7 @@
 // Rows about one account, in shapes that could be slow. Each changes a balance and a status.
 
 import fragments { Evidence, Fact, Field, Line, Past }
+import ./shorthand { at, changed, held, set }
 
 // `tie_size` rows share each second. In a relay, each field's order settles the other's next tie.
 pub table Shape    | tie_size: Int | is_numbered: Bool | is_consistent: Bool {
@@ -19,11 +20,9 @@ pub table Shape    | tie_size: Int | is_numbered: Bool | is_consistent: Bool {
 const balance = Field { record: "account", name: "balance" }
 const status = Field { record: "account", name: "status" }
 
-fn changed(before: Int, after: Int) -> Fact { :changed(:number(before), :number(after)) }
-
 // A row's entries for the balance and the status.
 fn Shape.entries(self, row: Int) -> (Fact, Fact) {
-  (stated, set) = (changed(row, row + 1), Fact.set(:number(row + 1)))
+  (stated, new_only) = (changed(row, row + 1), set(row + 1))
   mixed = if row % 4 == 0 {
     changed(row * row, (row + 1) * (row + 1))
   } else {
@@ -31,13 +30,13 @@ fn Shape.entries(self, row: Int) -> (Fact, Fact) {
   }
 
   match self {
-    :numbered_ties | :one_numbered_tie | :one_lost_row | :one_stray_row => (mixed, set)
-    :equal_numbers | :lent_ties | :one_lent_tie => (stated, set)
+    :numbered_ties | :one_numbered_tie | :one_lost_row | :one_stray_row => (mixed, new_only)
+    :equal_numbers | :lent_ties | :one_lent_tie => (stated, new_only)
     :lent_to_amounts => (mixed, stated)
     :opposed_ties => (stated, changed(row ^ 1, (row ^ 1) + 1))
     :relay => {
       round_trip = if row % 2 == 0 { changed(row, row - 1) } else { changed(row - 2, row - 1) }
-      if row % 4 < 2 { (set, round_trip) } else { (round_trip, set) }
+      if row % 4 < 2 { (new_only, round_trip) } else { (round_trip, new_only) }
     }
   }
 }
@@ -49,21 +48,15 @@ fn Shape.sequence(self, row: Int) -> Int? {
 
 pub fn Shape.gather(self, rows: Int) -> Evidence {
   var evidence = Evidence()
-  evidence.add("backup", Moment.from_seconds(-1), status, :held(:number(0)))
+  evidence.add("backup", at(-1), status, held(0))
   for row in reverse 0..rows {
     if self == :one_lost_row and row == rows / 2 { continue }
     (first, second) = @entries(row)
-    at = Moment.from_seconds(row / @tie_size)
-    evidence.add_row(
-      "{row}",
-      at,
-      "account",
-      [("balance", first), ("status", second)],
-      @sequence(row),
-    )
+    entries: List<(Text, Fact)> = [("balance", first), ("status", second)]
+    evidence.add_row("{row}", at(row / @tie_size), "account", entries, @sequence(row))
   }
 
-  evidence.declare_complete(Moment.from_seconds(-1), Moment.from_seconds(rows))
+  evidence.declare_complete(at(-1), at(rows))
   evidence
 }
 
@@ -71,7 +64,7 @@ pub fn Shape.check(self, past: Past, rows: Int) {
   // A relay only sets the status in every other tie.
   require rows % 4 == 0
 
-  verdict = past.value_at(status, Moment.from_seconds((rows - 1) / @tie_size)).verdict
+  verdict = past.value_at(status, at((rows - 1) / @tie_size)).verdict
   is_right = match self {
     :opposed_ties => verdict is :contradicted(_)
     :one_stray_row => verdict == :unknown(:depends_on_order([:number(2), :number(rows)]))
@@ -83,7 +76,7 @@ pub fn Shape.check(self, past: Past, rows: Int) {
 
 pub fn Shape.check_statements(self, past: Past, rows: Int) {
   for field in [balance, status] {
-    lines = past.statement(field, Moment.epoch(), Moment.from_seconds(rows))
+    lines = past.statement(field, Moment.epoch(), at(rows))
     if lines.size != rows - Int(self == :one_lost_row) { panic("wrong number of lines") }
     if field == status and @is_consistent and lines.any(line => not leaves_new_value(line)) {
       panic("wrong line")

@@ -1,8 +1,7 @@
+import ../bench/shorthand { at }
 import ./answers { Conflict }
 import ./coverage { Layer }
 import ./facts { Fact }
-
-fn at(second: Int) -> Moment { Moment.from_seconds(second) }
 
 fn complete_between(first: Int, last: Int, facts: [(Int, Fact)]) -> Timeline {
   layer = Layer.of([Span { first: at(first).micros(), last: at(last).micros() }])

@@ -4,6 +4,7 @@
 import fragments { Evidence, Fact, Field }
 import ../bench/cascades { Cascade }
 import ../bench/rows
+import ../bench/shorthand { at, changed, held, set }
 
 const size = 10_000
 
@@ -17,10 +18,6 @@ const days = 100
 const slowdown_limit = 12
 
 data TooSlow { shapes: List<Text> }
-
-fn at(second: Int) -> Moment { Moment.from_seconds(second) }
-
-fn held(number: Int) -> Fact { :held(:number(number)) }
 
 // A counter that goes up by one at a time, between some facts that open it and some that close it.
 fn counter(opening: [Fact], closing: [Fact], tie_size: Int = 1) -> Evidence {
@@ -51,9 +48,9 @@ fn back_to_back() -> Evidence {
 
 fn shapes() -> List<(Text, Evidence)> {
   // This tie can end at any number from 0 to 255.
-  reset = List.filled_by(8, index => Fact.added(1 << index)) + [:set(:number(0))]
-  sets = List.filled_by(500, index => Fact.set(:number(index)))
-  cycle = List.filled_by(500, index => Fact.changed(:number(index), :number((index + 1) % 500)))
+  reset = List.filled_by(8, index => Fact.added(1 << index)) + [set(0)]
+  sets = List.filled_by(500, index => set(index))
+  cycle = List.filled_by(500, index => changed(index, (index + 1) % 500))
   [
     ("amounts after a reset", counter(reset, [held(size)])),
     ("amounts after many sets", counter(sets, [])),

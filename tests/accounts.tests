@@ -1,7 +1,7 @@
 // Short ways to write rows about one account. A second stands for a day.
 
 import fragments { Evidence, Excerpt, Fact, Field, Order, Past, Verdict }
-import ./helpers { at, changed, held }
+import ../bench/shorthand { at, changed, held }
 
 pub const balance = Field { record: "account", name: "balance" }
 pub const status = Field { record: "account", name: "status" }

@@ -2,8 +2,9 @@
 
 import fragments { Fact, Field, Fragment }
 import random
+import ../bench/shorthand { changed, held, set }
 import ./accounts { Row, listed, row }
-import ./helpers { changed, held, known, set }
+import ./helpers { known }
 import ./records { Record, damaged_records }
 import ./worlds { World, moment }
 

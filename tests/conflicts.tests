@@ -1,8 +1,9 @@
 // Works out both sides of each contradiction by hand, from nothing but the evidence that it cites.
 
 import fragments { Conflict, Evidence, Fact, Fragment, Value }
+import ../bench/shorthand { at, changed, held }
 import ../core/by_hand
-import ./helpers { at, changed, cited, held, stock, verdict }
+import ./helpers { cited, stock, verdict }
 import ./worlds { damaged_worlds, disputed_worlds, moment, rounds }
 
 test "a contradiction cites the whole of the tie that one of its sides comes from" {

@@ -2,9 +2,10 @@
 
 import fragments { Conflict, Fact, Fragment, Past, Value }
 import random
+import ../bench/shorthand { at, held, set }
 import ../core/by_hand
 import ./accounts { known_as, set_to }
-import ./helpers { at, cited, held, known, past_of, set, stock, verdict }
+import ./helpers { cited, known, past_of, stock, verdict }
 import ./records { damaged_records, ticks }
 import ./worlds { moment }
 

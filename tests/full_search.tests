@@ -1,8 +1,9 @@
 // A limit that's high enough to search every tie leaves nothing undecided.
 
 import fragments { Evidence, Field, Past, Stretch, Verdict }
+import ../bench/shorthand { at, changed, set }
 import ./accounts { Row, on_day, orders_of, row }
-import ./helpers { at, changed, known, set }
+import ./helpers { known }
 import ./records { damaged_records, discordant_records, ticks }
 import ./worlds { moment }
 

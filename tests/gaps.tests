@@ -1,5 +1,6 @@
 import fragments { Evidence, Fact, Field, Gap, Refusal, Stretch }
-import ./helpers { at, changed, held, known, past_of, set, stock, verdict }
+import ../bench/shorthand { at, changed, held, set }
+import ./helpers { known, past_of, stock, verdict }
 
 fn between(first: Int, last: Int) -> Stretch { Stretch { from: at(first), to: at(last) } }
 

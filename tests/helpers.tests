@@ -1,16 +1,9 @@
 // Short ways to write evidence about one field.
 
 import fragments { Answer, Evidence, Fact, Field, Past, Verdict }
+import ../bench/shorthand { at }
 
 pub const stock = Field { record: "bolts", name: "stock" }
-
-pub fn at(second: Int) -> Moment { Moment.from_seconds(second) }
-
-pub fn held(number: Int) -> Fact { :held(:number(number)) }
-
-pub fn set(number: Int) -> Fact { :set(:number(number)) }
-
-pub fn changed(before: Int, after: Int) -> Fact { :changed(:number(before), :number(after)) }
 
 pub fn known(number: Int) -> Verdict { :known(:number(number)) }
 

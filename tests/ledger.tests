@@ -3,7 +3,8 @@
 
 import fragments { Conflict, Fact, Fragment, Gap, Stretch, Value }
 import random { Rng }
-import ./helpers { changed, held, set, stock }
+import ../bench/shorthand { changed, held, set }
+import ./helpers { stock }
 import ./worlds { World, moment }
 
 const ticks = 60

@@ -2,11 +2,12 @@
 
 import fragments { Fact, Order, Stretch, Verdict }
 import ../bench/cascades { Cascade }
+import ../bench/shorthand { at, changed }
 import ./accounts {
   Row, account, balance, branch, known_as, late_and_held, listed, on_day, orders_of, row, set_to,
   status, undeclared, went,
 }
-import ./helpers { at, changed, known }
+import ./helpers { known }
 
 const b_then_a: Order = :settled(["b", "a"])
 const held_or_late: Verdict = :unknown(:depends_on_order([:text("held"), :text("late")]))

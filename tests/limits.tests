@@ -1,7 +1,8 @@
 // What happens when a tie is beyond the search limit, whether or not the evidence is consistent.
 
 import fragments { Fact, Past, Verdict }
-import ./helpers { at, changed, cited, held, if_consistent, known, past_of, set, stock, verdict }
+import ../bench/shorthand { at, changed, held, set }
+import ./helpers { cited, if_consistent, known, past_of, stock, verdict }
 import ./worlds { World, damaged_worlds, disputed_worlds, moment }
 
 const limit_reached: Verdict = :unknown(:search_limit_reached)

@@ -3,7 +3,7 @@
 
 import fragments { Fact, Fragment, Value }
 import random { Rng }
-import ./helpers { changed, held, set }
+import ../bench/shorthand { changed, held, set }
 import ./worlds { World, moment }
 
 const ticks = 12

@@ -1,11 +1,12 @@
 // Rows that have sequence numbers.
 
 import fragments { Fact, Order }
+import ../bench/shorthand { at, changed, held, set }
 import ./accounts {
   Row, account, balance, known_as, late_and_held, on_day, orders_of, row, set_to, status,
   undeclared, went,
 }
-import ./helpers { at, changed, held, if_consistent, known, set }
+import ./helpers { if_consistent, known }
 
 fn numbered(facts: [Fact]) -> List<Row> {
   List.filled_by(facts.size, index => row("{index}", [("balance", facts[index])], index))

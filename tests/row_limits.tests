@@ -1,11 +1,12 @@
 // What the search limit may leave undecided among a record's fields, and what it may not make up.
 
 import fragments { Evidence, Fact, Value }
+import ../bench/shorthand { at, changed, held, set }
 import ./accounts {
   Row, account, balance, branch, set_to, on_day, orders_of, known_as, row, status, went,
   without_backups,
 }
-import ./helpers { at, changed, held, if_consistent, known, set }
+import ./helpers { if_consistent, known }
 
 // On day 2, the balance has this change and the amounts 10, 20 and so on, given singly.
 fn after_busy_day(change: Fact, amounts: Int, rows: [Row]) -> Evidence {

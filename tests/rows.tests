@@ -1,6 +1,7 @@
 import fragments { Fact, Field, Refusal }
+import ../bench/shorthand { at }
 import ./accounts { account, balance, branch, late_and_held, on_day, row, set_to, status }
-import ./helpers { at, known }
+import ./helpers { known }
 
 test "a row's entries take its id and number, and count like any others" {
   var evidence =

@@ -2,7 +2,8 @@
 
 import fragments { Evidence, Field, Scope }
 import random { Rng }
-import ./helpers { at, held, known, stock, verdict }
+import ../bench/shorthand { at, held }
+import ./helpers { known, stock, verdict }
 import ./worlds { Shape, World, damaged_world, moment }
 
 // Each word is both a record and a name, so that mixing them up shows.

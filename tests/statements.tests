@@ -1,10 +1,11 @@
 // A field's entries, each with the value that it left.
 
 import fragments { Conflict, Evidence, Fact, Field, Line, Past, Stretch, Verdict }
+import ../bench/shorthand { at, changed, held, set }
 import ./accounts {
   account, balance, known_as, late_and_held, listed, row, set_to, status, undeclared, went,
 }
-import ./helpers { at, changed, held, if_consistent, known, past_of, set, stock, verdict }
+import ./helpers { if_consistent, known, past_of, stock, verdict }
 
 const out_of_reach: Verdict = :unknown(:out_of_reach)
 

@@ -1,8 +1,9 @@
 // Three rows of one day, which no one order can fit in all of their fields.
 
 import fragments { Order }
+import ../bench/shorthand { at, changed, held, set }
 import ./accounts { listed, on_day, orders_of, row, without_backups, x, y, z }
-import ./helpers { at, changed, held, known, set }
+import ./helpers { known }
 
 test "three fields whose orders make a circle are all contradicted" {
   past = without_backups([

@@ -1,5 +1,6 @@
 import fragments { Fact, Order, Past }
-import ./helpers { at, changed, held, known, past_of, set, stock, verdict }
+import ../bench/shorthand { at, changed, held, set }
+import ./helpers { known, past_of, stock, verdict }
 
 fn orders(past: Past) -> List<Order> { past.ties.map(tie => tie.order) }
 

@@ -2,8 +2,8 @@
 
 import fragments { Fact, Field, Fragment, Missing, Past, Source }
 import random { Rng }
+import ../bench/shorthand { at, changed, held }
 import ./accounts { Row, balance, orders_of, row, undeclared }
-import ./helpers { at, changed, held }
 import ./records { Record }
 import ./worlds { World, moment }
 

@@ -1,7 +1,8 @@
 // The values that are given beside a tie that's beyond the search limit.
 
 import fragments { Fact, Past, Tie, Verdict }
-import ./helpers { at, changed, cited, held, if_consistent, known, past_of, set, stock, verdict }
+import ../bench/shorthand { at, changed, held, set }
+import ./helpers { cited, if_consistent, known, past_of, stock, verdict }
 import ./worlds { World, damaged_worlds, disputed_worlds, moment, rounds }
 
 const limit_reached: Verdict = :unknown(:search_limit_reached)

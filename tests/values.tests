@@ -1,5 +1,6 @@
 import fragments { Conflict, Evidence, Fact, Field, Scope, Value }
-import ./helpers { at, changed, cited, evidence_of, held, known, past_of, set, stock, verdict }
+import ../bench/shorthand { at, changed, held, set }
+import ./helpers { cited, evidence_of, known, past_of, stock, verdict }
 
 test "working backward from today stops at an entry with only a new value" {
   past = past_of([(10, set(3)), (20, changed(3, 8)), (30, :added(2)), (40, held(10))], [(0, 40)])
