@@ -19,7 +19,6 @@ import ./shaken { Shaken }
 import ./steps { Step }
 import ./survey { Survey }
 import ./threats { Threats }
-import ./ties { Order }
 import ./undecided { Undecided }
 import ./zones { Zone }
 

@@ -64,16 +64,9 @@ test "a gap's amount cites the order that identical entries were lent" {
 // Works out each known value and settled order again, if it rests on lending. Returns their number.
 fn check_citations(record: Record) -> Int {
   past = record.past()
-  var checked = 0
-  for index, field in record.fields {
-    for tick in 0..record.worlds[index].ticks() {
-      answer = past.value_at(field, moment(tick))
-      if answer.verdict is not :known(_) or answer.ordered_by.is_empty() { continue }
-      again = record.cited_by(past, index, answer).past()
-      expect again.value_at(field, moment(tick)).verdict == answer.verdict
-      checked += 1
-    }
-  }
+  var checked = record.rework_answers(past, answer => {
+    answer.verdict is :known(_) and not answer.ordered_by.is_empty()
+  })
 
   for tie in past.ties.filter(
     each => each.order is :settled(_) and not each.ordered_by.is_empty()
@@ -94,7 +87,7 @@ fn check_citations(record: Record) -> Int {
 
 test "findings that rest on lending follow from what they cite, however a record is damaged" {
   set_time_limit(120s)
-  expect damaged_records(25, 5500).sum(record => check_citations(record)) > 3000
+  expect damaged_records(25, 5500).sum(record => check_citations(record)) > 4000
 
   // Few of those cite across a tie that's ruled out, so this varies one that does.
   var rng = random.new(1), checked = 0

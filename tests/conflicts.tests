@@ -1,9 +1,9 @@
 // Works out both sides of each contradiction by hand, from nothing but the evidence that it cites.
 
-import fragments { Conflict, Evidence, Fact, Fragment, Value }
+import fragments { Conflict, Evidence, Fragment, Value }
 import ../bench/shorthand { at, changed, held }
 import ../core/by_hand
-import ./helpers { cited, stock, verdict }
+import ./helpers { cited, place, stock, verdict }
 import ./worlds { damaged_worlds, disputed_worlds, moment, rounds }
 
 test "a contradiction cites the whole of the tie that one of its sides comes from" {
@@ -17,9 +17,6 @@ test "a contradiction cites the whole of the tie that one of its sides comes fro
     == :contradicted(Conflict { forward: [:number(105)], backward: [:number(120)] })
   expect cited(past, 2) == "a b c"
 }
-
-// The entries of a tick come first, and then its backups.
-fn place(fragment: Fragment) -> Int { 2 * fragment.at.micros() + Int(fragment.fact is :held(_)) }
 
 // Returns what a value can become over these fragments, in any order that connects, and whichever
 // backup of each moment is right.
@@ -66,7 +63,7 @@ test "a contradiction cites enough to work out both its sides" {
       :contradicted(conflict) = answer.verdict else continue
 
       // The sides meet before the tick's entries, after them, or after its backups.
-      expect [2 * tick + 2, 2 * tick + 1, 2 * tick].any(meeting => {
+      expect [(tick + 1, false), (tick, true), (tick, false)].any(meeting => {
         split = answer.evidence.count(fragment => place(fragment) < meeting)
         follows_from(conflict, answer.evidence[..split], answer.evidence[split..], universe)
       })

@@ -1,22 +1,11 @@
 // A limit that's high enough to search every tie leaves nothing undecided.
 
-import fragments { Evidence, Field, Past, Stretch, Verdict }
+import fragments { Past, Stretch, Verdict }
 import ../bench/shorthand { at, changed, set }
-import ./accounts { Row, on_day, orders_of, row }
+import ./accounts { Row, on_day, orders_of, row, without_backups, x, y, z }
 import ./helpers { known }
 import ./records { damaged_records, discordant_records, ticks }
 import ./worlds { moment }
-
-const x = Field { record: "r", name: "x" }
-const y = Field { record: "r", name: "y" }
-const z = Field { record: "r", name: "z" }
-
-fn past_of(rows: [Row], search_limit: Size) -> Past {
-  var evidence = Evidence()
-  for each in rows { evidence.add_row(each.id, at(each.day), "r", each.entries) }
-  evidence.declare_complete(at(1), at(5))
-  evidence.reconstruct(search_limit)
-}
 
 fn expect_y_against_z_on_day_1(past: Past) {
   day_1 = Stretch { from: at(1), to: at(1) }
@@ -40,7 +29,8 @@ fn opposed_by_next_day() -> List<Row> {
 }
 
 test "opposite orders are reported, though one rests on the order that the next day was lent" {
-  past = past_of(opposed_by_next_day(), each(fragments.default_search_limit, 10_000_000_000))
+  past = without_backups(opposed_by_next_day())
+    .reconstruct(each(fragments.default_search_limit, 10_000_000_000))
   expect_y_against_z_on_day_1(past)
   expect orders_of(past, each(y, z)) == [:none_fits, :settled(["e", "f"])]
   expect orders_of(past, x) == [:ambiguous] and on_day(past, x, 1) == known(5)
@@ -48,17 +38,14 @@ test "opposite orders are reported, though one rests on the order that the next 
 }
 
 test "opposite orders are reported, and a third field's order stands" {
-  past = past_of(
-    [
-      row("a", [("y", :added(1)), ("z", :added(-1))], day: 1),
-      row("b", [("x", changed(3, 3)), ("y", changed(2, 0)), ("z", changed(2, 0))], day: 1),
-      row("c", [("x", changed(3, 0)), ("y", :added(2))], day: 1),
-      row("d", [("x", changed(0, 0)), ("y", :added(2))], day: 2),
-      row("e", [("x", :added(-1)), ("y", changed(4, 3)), ("z", changed(-1, 2))], day: 3),
-      row("f", [("y", :added(2)), ("z", set(0))], day: 3),
-    ],
-    each(fragments.default_search_limit, 10_000_000_000),
-  )
+  past = without_backups([
+    row("a", [("y", :added(1)), ("z", :added(-1))], day: 1),
+    row("b", [("x", changed(3, 3)), ("y", changed(2, 0)), ("z", changed(2, 0))], day: 1),
+    row("c", [("x", changed(3, 0)), ("y", :added(2))], day: 1),
+    row("d", [("x", changed(0, 0)), ("y", :added(2))], day: 2),
+    row("e", [("x", :added(-1)), ("y", changed(4, 3)), ("z", changed(-1, 2))], day: 3),
+    row("f", [("y", :added(2)), ("z", set(0))], day: 3),
+  ]).reconstruct(each(fragments.default_search_limit, 10_000_000_000))
   expect_y_against_z_on_day_1(past)
   expect orders_of(past, each(y, z)) == [:none_fits, :settled(["e", "f"])]
   expect orders_of(past, x) == [:settled(["b", "c"])] and on_day(past, x, 1) == known(0)
@@ -78,10 +65,10 @@ test "a tie that's really past the limit still leaves such a conflict undecided"
     )
   }
 
-  past = past_of(rows, 300)
+  past = without_backups(rows).reconstruct(300)
   expect past.gaps.is_empty() and orders_of(past, y)[0] == :search_limit_reached
   expect on_day(past, z, 1) == :unknown(:if_consistent(:number(7)))
-  expect_y_against_z_on_day_1(past_of(rows, fragments.default_search_limit))
+  expect_y_against_z_on_day_1(without_backups(rows).reconstruct())
 }
 
 fn blames_limit(verdict: Verdict) -> Bool {

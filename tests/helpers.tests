@@ -1,9 +1,11 @@
-// Short ways to write evidence about one field.
+// Short ways to write evidence about one field, and to read what's found.
 
-import fragments { Answer, Evidence, Fact, Field, Past, Verdict }
+import fragments { Evidence, Fact, Field, Fragment, Line, Past, Stretch, Verdict }
 import ../bench/shorthand { at }
 
 pub const stock = Field { record: "bolts", name: "stock" }
+
+pub const limit_reached: Verdict = :unknown(:search_limit_reached)
 
 pub fn known(number: Int) -> Verdict { :known(:number(number)) }
 
@@ -30,4 +32,19 @@ pub fn verdict(past: Past, second: Int) -> Verdict { past.value_at(stock, at(sec
 
 pub fn cited(past: Past, second: Int) -> Text {
   past.value_at(stock, at(second)).evidence.map(fragment => fragment.id).join(" ")
+}
+
+// A statement that takes in all of a test's times.
+pub fn whole(past: Past, field: Field = stock) -> List<Line> {
+  from past
+
+  past.statement(field, at(-1), at(99))
+}
+
+pub fn includes(stretch: Stretch, time: Moment) -> Bool { stretch.from <= time <= stretch.to }
+
+// A backup comes after the entries with its timestamp. The package has its own function for this,
+// which the tests mustn't rely on.
+pub fn place(fragment: Fragment) -> (Int, Bool) {
+  (fragment.at.micros(), fragment.fact is :held(_))
 }

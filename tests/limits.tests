@@ -1,11 +1,9 @@
 // What happens when a tie is beyond the search limit, whether or not the evidence is consistent.
 
-import fragments { Fact, Past, Verdict }
+import fragments { Fact, Past }
 import ../bench/shorthand { at, changed, held, set }
-import ./helpers { cited, if_consistent, known, past_of, stock, verdict }
+import ./helpers { cited, if_consistent, known, limit_reached, past_of, stock, verdict }
 import ./worlds { World, damaged_worlds, disputed_worlds, moment }
-
-const limit_reached: Verdict = :unknown(:search_limit_reached)
 
 // A tie at second 10 with these changes, and twelve amounts that add up to 546.
 fn large_tie(changes: [Fact]) -> List<(Int, Fact)> {

@@ -3,10 +3,8 @@
 import fragments { Fact, Fragment, Order, Past, Stretch }
 import random
 import ../core/by_hand
-import ./helpers { stock }
+import ./helpers { includes, place, stock }
 import ./worlds { Shape, World, damaged_worlds, disputed_worlds, moment, rounds, true_world }
-
-fn includes(stretch: Stretch, tick: Int) -> Bool { stretch.from <= moment(tick) <= stretch.to }
 
 fn complete_where(world: World, is_complete: fn(Int) -> Bool) -> World {
   World { ..world, is_complete: List.filled_by(world.ticks(), tick => is_complete(tick)) }
@@ -18,9 +16,6 @@ fn can_connect(world: World) -> Bool { world.resolutions().any(each => each.is_c
 fn is_about_numbers(fact: Fact) -> Bool {
   fact is :added(_) | :held(:number(_)) | :set(:number(_)) | :changed(:number(_), :number(_))
 }
-
-// A backup comes after the entries with its timestamp.
-fn place(fragment: Fragment) -> (Int, Bool) { (fragment.at.micros(), fragment.fact is :held(_)) }
 
 fn is_ever_contradicted(past: Past) -> Bool {
   for tick in -1..Shape.long.ticks {
@@ -104,11 +99,13 @@ test "each gap needs a missing change, and none is needed outside the places to 
     gaps = world.past().gaps
     for gap in gaps {
       cited = World { ..world, fragments: gap.evidence }
-      expect not can_connect(complete_where(cited, tick => includes(gap.stretch, tick)))
+      expect not can_connect(complete_where(cited, tick => includes(gap.stretch, moment(tick))))
     }
 
     places = gaps.flat_map(gap => gap.look_in)
-    expect can_connect(complete_where(world, tick => not places.any(each => includes(each, tick))))
+    expect can_connect(
+      complete_where(world, tick => not places.any(each => includes(each, moment(tick))))
+    )
   }
 }
 
@@ -137,7 +134,7 @@ test "when one entry is lost, a gap has its time and its amount" {
     gaps = world.past(limit).gaps
     expect gaps.size <= 1
     gap = gaps.first() else continue
-    expect not gap.is_contradiction and gap.look_in.any(each => includes(each, lost.at.micros()))
+    expect not gap.is_contradiction and gap.look_in.any(each => includes(each, lost.at))
     :amount(amount) = gap.missing else continue
     if lost.fact is :added(added) { expect amount == added }
     if lost.fact is :changed(:number(before), :number(after)) { expect amount == after - before }

@@ -5,7 +5,7 @@ import fragments { Answer, Evidence, Fact, Field, Fragment, Past, Source, Value 
 import random { Rng }
 import ../core/by_hand
 import ../core/small_ties { permutations }
-import ./worlds { World, moment }
+import ./worlds { World, any_value, moment }
 
 pub const ticks = 4
 
@@ -79,8 +79,6 @@ fn discordant_world(edit rng: Rng) -> World {
 
   world
 }
-
-fn any_value(edit rng: Rng) -> Value { by_hand.stated[rng.below(by_hand.stated.size)] }
 
 fn true_record(edit rng: Rng) -> Record {
   fields = List.filled_by(2 + rng.below(3), index => Field { record: "r", name: "{index}" })
@@ -180,6 +178,28 @@ pub fn Record.cited_by(self, past: Past, field: Int, answer: Answer) -> Record {
   }
 
   cited
+}
+
+// Works each wanted answer out again from what it cites, and returns their number. A known value
+// has to come out the same, and a contradiction has to show again.
+pub fn Record.rework_answers(self, past: Past, is_wanted: fn(Answer) -> Bool) -> Int {
+  var checked = 0
+  for index, field in @fields {
+    for tick in -1..@worlds[index].ticks() {
+      answer = past.value_at(field, moment(tick))
+      if not is_wanted(answer) { continue }
+      again = @cited_by(past, index, answer).past()
+      if answer.verdict is :contradicted(_) {
+        expect again.gaps.any(gap => gap.is_contradiction) or not again.disputes.is_empty()
+      } else {
+        expect again.value_at(field, moment(tick)).verdict == answer.verdict
+      }
+
+      checked += 1
+    }
+  }
+
+  checked
 }
 
 // Every order of a tick's rows that keeps to their numbers.

@@ -1,11 +1,10 @@
 // The rules for rows, tried on random records.
 
-import fragments { Order, Past, Stretch }
+import fragments { Order, Past }
 import random
+import ./helpers { includes }
 import ./records { Record, agree, damaged_records, ticks, true_records }
 import ./worlds { moment }
-
-fn includes(stretch: Stretch, at: Moment) -> Bool { stretch.from <= at <= stretch.to }
 
 test "true rows give real values and orders, no false gap, and no contradiction" {
   set_time_limit(120s)
@@ -106,19 +105,7 @@ test "settled orders agree with each other and the numbers, and a tie that none 
 test "a known value or a contradiction can be worked out again from what it cites" {
   set_time_limit(120s)
   for record in each(true_records(6, 1000), damaged_records(6, 1000)) {
-    past = record.past()
-    for index, field in record.fields {
-      for tick in -1..ticks {
-        answer = past.value_at(field, moment(tick))
-        if answer.verdict is :unknown(_) { continue }
-        again = record.cited_by(past, index, answer).past()
-        if answer.verdict is :known(_) {
-          expect again.value_at(field, moment(tick)).verdict == answer.verdict
-        } else {
-          expect again.gaps.any(gap => gap.is_contradiction) or not again.disputes.is_empty()
-        }
-      }
-    }
+    _ = record.rework_answers(record.past(), answer => answer.verdict is not :unknown(_))
   }
 }
 

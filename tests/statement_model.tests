@@ -1,17 +1,11 @@
 // The rules for statements, tried on random records.
 
-import fragments { Answer, Field, Line, Past, Place }
+import fragments { Line, Past, Place }
 import random
 import ../core/by_hand
-import ./helpers { stock }
+import ./helpers { stock, whole }
 import ./records { Record, damaged_records, ticks, true_records }
 import ./worlds { disputed_worlds, moment }
-
-fn whole(past: Past, field: Field) -> List<Line> {
-  from past
-
-  past.statement(field, moment(-1), moment(99))
-}
 
 fn line_of(id: Str, lines: [Line]) -> read Line {
   from lines

@@ -1,11 +1,11 @@
 // A field's entries, each with the value that it left.
 
-import fragments { Conflict, Evidence, Fact, Field, Line, Past, Stretch, Verdict }
+import fragments { Conflict, Evidence, Fact, Line, Verdict }
 import ../bench/shorthand { at, changed, held, set }
 import ./accounts {
   account, balance, known_as, late_and_held, listed, row, set_to, status, undeclared, went,
 }
-import ./helpers { if_consistent, known, past_of, stock, verdict }
+import ./helpers { if_consistent, known, past_of, stock, verdict, whole }
 
 const out_of_reach: Verdict = :unknown(:out_of_reach)
 
@@ -14,12 +14,6 @@ fn contradicted(forward: [Int], backward: [Int]) -> Verdict {
     forward: forward.map(each => fragments.Value.number(each)),
     backward: backward.map(each => fragments.Value.number(each)),
   })
-}
-
-fn whole(past: Past, field: Field = stock) -> List<Line> {
-  from past
-
-  past.statement(field, at(0), at(99))
 }
 
 fn values(lines: [Line]) -> List<(Text, Verdict)> {

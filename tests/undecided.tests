@@ -2,13 +2,11 @@
 
 import fragments { Fact, Past, Tie, Verdict }
 import ../bench/shorthand { at, changed, held, set }
-import ./helpers { cited, if_consistent, known, past_of, stock, verdict }
+import ./helpers { cited, if_consistent, known, limit_reached, past_of, stock, verdict }
 import ./worlds { World, damaged_worlds, disputed_worlds, moment, rounds }
 
-const limit_reached: Verdict = :unknown(:search_limit_reached)
-
 // Five days, with a tie on the third that has this change and two amounts.
-fn account(change: Fact) -> List<(Int, Fact)> {
+fn five_days(change: Fact) -> List<(Int, Fact)> {
   [
     (1, held(100)),
     (2, :added(10)),
@@ -23,7 +21,7 @@ fn account(change: Fact) -> List<(Int, Fact)> {
 fn daily(past: Past) -> List<Verdict> { List.filled_by(5, index => verdict(past, index + 1)) }
 
 test "an undecided tie gives the same balances, whether or not it connects" {
-  past = past_of(account(each(changed(115, 120), changed(114, 119))), [(1, 5)], 0)
+  past = past_of(five_days(each(changed(115, 120), changed(114, 119))), [(1, 5)], 0)
   expect daily(past)
     == [known(100), if_consistent(110), if_consistent(127), if_consistent(125), known(125)]
   expect past.ties.map(tie => tie.order) == [:search_limit_reached] and past.gaps.is_empty()
@@ -32,23 +30,23 @@ test "an undecided tie gives the same balances, whether or not it connects" {
 }
 
 test "a full search makes those balances known, or contradicts them" {
-  connected = past_of(account(changed(115, 120)), [(1, 5)])
+  connected = past_of(five_days(changed(115, 120)), [(1, 5)])
   expect daily(connected) == [known(100), known(110), known(127), known(125), known(125)]
 
-  broken = past_of(account(changed(114, 119)), [(1, 5)])
+  broken = past_of(five_days(changed(114, 119)), [(1, 5)])
   expect broken.ties.map(tie => tie.order) == [:none_fits]
   expect verdict(broken, each(2, 3, 4)) is :contradicted(_)
 }
 
 test "a balance is carried forward over an undecided tie, as far as the trail is complete" {
-  past = past_of(account(changed(115, 120))[..6], [(1, 4)], 0)
+  past = past_of(five_days(changed(115, 120))[..6], [(1, 4)], 0)
   expect daily(past)[1..4] == [if_consistent(110), if_consistent(127), if_consistent(125)]
   expect verdict(past, 5) == :unknown(:out_of_reach)
   expect cited(past, 2) == "0 1 2 3 4 5"
 }
 
 test "a balance is carried backward over an undecided tie" {
-  expect verdict(past_of(account(changed(115, 120))[1..], [(1, 5)], 0), 1) == if_consistent(100)
+  expect verdict(past_of(five_days(changed(115, 120))[1..], [(1, 5)], 0), 1) == if_consistent(100)
 }
 
 test "no balance is carried over an undecided tie that has only a new value" {

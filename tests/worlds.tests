@@ -82,7 +82,7 @@ pub fn disputed_worlds(seed: u64) -> List<World> {
   found
 }
 
-fn any_value(edit rng: Rng) -> Value { by_hand.stated[rng.below(by_hand.stated.size)] }
+pub fn any_value(edit rng: Rng) -> Value { by_hand.stated[rng.below(by_hand.stated.size)] }
 
 fn entry_from(value: Value, shape: Shape, edit rng: Rng) -> Fact {
   match rng.below(5 + shape.amount_odds) {
