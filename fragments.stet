@@ -1,7 +1,7 @@
 // Reconstructs earlier states from present values, backups and an audit trail with holes in it.
 //
 // Collect what you have in an `Evidence`, declare the stretches for which the trail is complete,
-// and call `reconstruct`. The `Past` that it returns answers questions.
+// and call `reconstruct`. The `Past` that it returns answers questions. core/README.md says how.
 
 pub module
 

@@ -34,6 +34,10 @@ type Lending {
 
 // An attempt only has the first kind of fault that it shows dealt with, since the others may follow
 // from it. One that's threatened rests on an order that a full search might not lend.
+// - `put_off`: a tie has to be searched after all.
+// - `opposition`: some fields have settled orders that can't all be true.
+// - `misfit`: a lent order makes a contradiction. A `threatened_gap` is any other break it makes.
+// - `unsettled_lender`: a tie has lent an order that it won't be said to have.
 type Fault =
   | put_off
   | threatened_opposition

@@ -20,8 +20,8 @@ pub data Link {
 
 // A tie's standing with the search limit.
 //
-// One that mixes amounts with other entries starts as `put_off`, in the hope that a loan will make
-// its search needless. Any other starts as `within_limit`, as does that one if the hope fails.
+// One that mixes amounts with other entries can start as `put_off`, in the hope that a loan will
+// make its search needless. Any other starts as `within_limit`, as that one does if the hope fails.
 // - `unchecked`: it didn't follow a loan, and only its search could tell whether it opposes that.
 //   When the attempt ends, it's `too_large` if the limit would stop the search, or else `put_off`.
 // - `past_limit`: the limit has stopped a search for its order, in this attempt or an earlier one.

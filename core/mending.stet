@@ -1,12 +1,12 @@
-// Deals with one field's faults after an attempt at lending. `Fault` has the order they're tried
-// in.
+// Deals with one field's faults after an attempt at lending.
 //
-// What's changed here outlasts the attempt, and takes effect when lending starts again.
+// lending.stet chooses which kind to mend. What's changed here outlasts the attempt, and takes
+// effect when lending starts again.
 
 part of party
 
 // Stops putting off the search of each tie that wasn't lent a whole order that fits, and returns
-// their timestamps.
+// their timestamps. All that was found of those ties without a search is forgotten.
 pub fn Party.search_the_rest(edit self) -> List<Int> {
   if not @links.any((_, link) => link.search.is_put_off) { return [] }
   misfits = @misfits()
@@ -29,11 +29,7 @@ pub fn Party.search_the_rest(edit self) -> List<Int> {
 // Finds out, for each `unchecked` tie, whether the limit would stop its search with nothing lent.
 // If it wouldn't, the tie was only put off, and mustn't be taken to have met the limit.
 pub fn Party.check_against_limit(edit self) {
-  for time in @links.filter_map((time, link) => if link.search == :unchecked {
-    time
-  } else {
-    none
-  }) {
+  for time in @links.filter((_, link) => link.search == :unchecked).keys() {
     entries = @entries_at(time)
     unlent = copy lineup.with_numbered(Map(), entries, @search_limit).get(time)
     order = lineup.order_of(entries, unlent, @survey.around(@links[time].step), @search_limit)

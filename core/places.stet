@@ -100,7 +100,7 @@ fn moves_from(
   effects: [Effect],
   edit budget: Budget,
 ) -> List<Move> {
-  // Kinds are tried by their facts, so that the ids don't choose the order that's shown.
+  // Kinds are tried by their facts, so that the ids only choose between kinds with equal facts.
   by_fact =
     List.filled_by(kinds.size, index => index).sorted_by(index => walk.sort_key(kinds[index].fact))
   var states = Set.of([kinds.map(kind => Int(kind.turns.size))]), reached: List<Possible> = [before]

@@ -32,8 +32,8 @@ pub fn find(take ties: List<Exposed>) -> Map<Int, List<Shaken>> {
   found
 }
 
-// Returns the zones that these ties could change. It goes a round at a time, so that
-// what's cited doesn't depend on the fields' names.
+// Returns the zones that these ties could change. It goes a round at a time, so that what's cited
+// doesn't depend on the fields' names.
 fn reach(take sources: List<Exposed>, ties: [Exposed]) -> Map<Zone, Grounds> {
   by_time = ties.group_by(tie => tie.time)
   by_zone = ties.group_by(tie => tie.zone)

@@ -22,7 +22,8 @@ pub type Caveat = clear | unsearched | disputed
 
 // `effect` holds if nothing is missing during `span`, and `bounds` holds whatever is missing. The
 // step's fragments are those in `start..end`. It leads from the value at the first of `instants` to
-// the value at the last. A tie has a `lineup` if numbers or lending rule out some of its orders.
+// the value at the last. A tie has a `lineup` if numbers or lending rule out some of its orders, or
+// if lending has put off its search.
 pub data Step {
   kind: StepKind,
   span: Span,
@@ -54,8 +55,8 @@ pub fn Step.overwrites(self, fragments: [Fragment]) -> Bool {
 
 pub fn Step.is_wholly_ordered(self) -> Bool { @lineup is some(tie) and tie.is_whole() }
 
-// Puts fragments in the order that `lay_out` needs. Their ids only make it repeatable, since
-// nothing is concluded from the order within a step.
+// Puts fragments in the order that `lay_out` needs. Their ids make it repeatable, and no value or
+// settled order is concluded from the order within a step.
 pub fn sort(edit fragments: List<Fragment>) {
   claim is_permutation(fragments, old fragments) and is_in_order(fragments)
 

@@ -26,7 +26,8 @@ fn Lending.follow(edit self, take faults: List<Int>, last_kind: Fault) {
     (kind, found) = mend_together(edit windows, last_kind)
     for window in windows { @learn_from(window, edit revisions) }
 
-    // Only the whole record shows how far a new doubt reaches.
+    // Only the whole record shows how far a new doubt reaches. This isn't just for speed: without
+    // it, some long records get other answers at low limits.
     if kind != :put_off
         and windows.any(
           window => window.changeable_ties().any(tie => not changeable.has(tie.time))

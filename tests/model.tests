@@ -1,4 +1,4 @@
-// Each rule in NOTES.md, tried on random histories.
+// One field's values, gaps, ties and citations, compared with the slow model on random histories.
 
 import fragments { Fact, Fragment, Order, Past, Stretch }
 import random
