@@ -1,12 +1,15 @@
 # fragments
 
-A Stet package that reconstructs earlier states from today's records, a few backups and an audit
-trail with holes in it. It works forward and backward from known points, answers questions about the
-past as known, unknown or contradicted, and points out where changes must be missing.
+This Stet package works out what an old system's records held in the past. You give it today's
+records, a few backups and an audit trail that may have holes in it. It works forward and backward
+from the values that those state, and tells you whether a value at any moment is known, unknown or
+contradicted, with the evidence for that. It also points out where changes must be missing.
 
-## Start here
+## Find a past value
 
-Add it to your program with `stet add PATH/TO/THIS/FOLDER audit/fragments`. Then:
+Add the package to your program with `stet add PATH/TO/THIS/FOLDER audit/fragments`. Then add what
+you have to an `Evidence`, declare when the trail is complete, and call `reconstruct`. The `Past` that
+it returns answers your questions.
 
 ```stet
 import audit/fragments { Evidence, Field }
@@ -48,20 +51,24 @@ day 7: 150, from row 2, today
 bolts.stock is missing 30
 ```
 
-demo/main.stet is a longer example, with ties and a contradiction. To build it, use
-`stet build demo/main.stet -o tmp/demo`.
+Day 3 follows from the backup, and day 7 from today's record. Day 5 is unknown, since logging was off,
+and the two sides of that hole show that 30 came in unrecorded.
+
+To run this example from the package's folder, use `stet run demo/stock.stet`. demo/main.stet is a
+longer one, with a contradiction. Read the [limits](#limits) before you rely on the answers.
 
 ## Giving evidence
 
-A value is `:number(n)`, `:text(t)` or `:absent`, which stands for a null or a record that doesn't
-exist. Give money in its smallest unit. Call `evidence.add(id, at, field, fact)` in any order:
+A *field* is one named value of one record. A value is `:number(n)`, `:text(t)` or `:absent`,
+which stands for a null or a record that doesn't exist. Give money in its smallest unit. Call
+`evidence.add(id, at, field, fact)` for each of these facts, in any order:
 
 | Fact | What it says |
 |-|-|
-| `:held(value)` | A backup or today's record had this, after every change stamped at or before `at`. |
-| `:changed(old, new)` | An entry with both values. |
-| `:set(new)` | An entry with only the new value. |
-| `:added(amount)` | An entry with only the amount added to a number. |
+| `:held(value)` | A backup or today's record had this value, after every change stamped at or before `at`. |
+| `:changed(old, new)` | An entry of the trail gives both values. |
+| `:set(new)` | An entry gives only the new value. |
+| `:added(amount)` | An entry gives only the amount that was added to a number. |
 
 `add` fails if the field already has that id, or a number doesn't fit in an Int. If you can't tell
 whether a backup came before the entries with its timestamp, give it as `:changed(value, value)`.
@@ -75,6 +82,9 @@ Time is counted in microseconds, so let stretches that are meant to join share a
 
 `past.value_at(field, at)` is about the value after every change stamped at or before `at`.
 `past.record_at(record, at)` answers for each of a record's fields, and `past.fields` lists them all.
+
+A *tie* is two or more entries for one field that share a timestamp, so time doesn't order them.
+The package orders a tie only if just one order fits the evidence.
 
 | `answer.verdict` | Meaning | `answer.evidence` |
 |-|-|-|
@@ -92,13 +102,12 @@ These lists say what's missing or in doubt, and each item prints as a line of te
   `look_in` has the stretches where the missing changes must be, and the amount is their sum over
   all of those. Beside a tie whose timestamp isn't declared complete, it supposes that nothing is
   missing between that tie's entries. `is_contradiction` says whether a change is missing where the
-  trail is declared complete. Lost changes that cancel out, or were overwritten by a `:set`, leave
-  no gap.
-- **`past.ties`** has each *tie*: entries for one field that share a timestamp. Its `order` is
-  `:settled(ids)`, `:settled_if_complete(ids)` where that timestamp isn't declared complete,
-  `:ambiguous`, `:none_fits` or `:search_limit_reached`.
-- **`past.disputes`** has backups of the same moment that disagree. They contradict the moments that
-  they reach, which never go back past a timestamp whose entries are all `:set`.
+  trail is declared complete. Lost changes leave no gap if they cancel out before the next stated
+  value, or were overwritten by a `:set`.
+- **`past.ties`** has each tie. Its `order` is `:settled(ids)`, `:settled_if_complete(ids)` where
+  that timestamp isn't declared complete, `:ambiguous`, `:none_fits` or `:search_limit_reached`.
+- **`past.disputes`** has each *dispute*, where backups of the same moment disagree. They
+  contradict the moments that they reach.
 
 ## Whole audit rows
 
@@ -160,11 +169,10 @@ given by `add` aren't linked, even if they share ids.
   rows and single entries may fall anywhere. Numbers say nothing across timestamps or records, and
   nothing about what's missing. Like stated values, they're believed before declarations.
 - **Lending.** Where one field's tie is `:settled`, its rows have that order in the record's other
-  fields. That may settle further ties, earlier or later, which lend in turn. No other tie lends, so
-  **an order that only shows by searching several fields together isn't found.**
+  fields. That may settle further ties, earlier or later, which lend in turn. No other tie lends.
+  In a damaged record, a settled tie may rarely not lend either.
 - **Conflicts.** Where two fields settle opposite orders, both ties are `:none_fits` and
   contradicted, and neither order is used. So is a complete tie that can't follow what it's lent.
-  **A conflict that only shows by searching several fields together isn't found.**
 - **A gap that rests on a lent order supposes that the lending fields' evidence and declarations
   are true.** Such a gap has something in `ordered_by`.
 
@@ -234,35 +242,19 @@ differ in three cases:
 - **Amounts were lent an order that a higher search limit could overturn.** Their lines are
   `:if_consistent`, though their sum is known.
 
-## Size and speed
+## The search limit
 
-A million entries take a second or two and up to 1.5 GB to reconstruct, and then a question takes
-about a microsecond or less (bench/main.stet), unless its answer lists many values. Declarations of
-one scope are merged. Where a stretch is pieced together from different scopes in turn, each field
-has to cross every piece, so 5,000 pieces and 5,000 fields take a second.
-
-A million rows of two fields take 2 to 7 seconds and up to 2 GB if they're numbered, and 5 to 16
-seconds and about 3 GB if their order has to be lent. Where each day's conflict only shows once the
-day before's is dealt with, 10,000 rows take half a second to two, and the time grows in proportion.
-
-A statement of a million numbered rows takes one to three seconds more. It only works out the
-timestamps that it lists. Unordered entries are searched then, within the limit that `reconstruct`
-was given, and each line holds its own list of values. So a million amounts take 6 seconds if they're
-unordered in fours. In nines, where each line lists 256 values, 50,000 take as long. The unordered
-lines of a contradicted moment each repeat its conflict, so thousands of different `:set` values in
-one such tie take memory by the square of their number.
-
-A tie that mixes `:added` with other entries has to be searched, which can take exponential time. So
-`reconstruct(search_limit: n)` bounds the work on each tie. The default is a few milliseconds, and is
-enough for about nine different amounts in one tie. A million entries in ties of a hundred, which
-all reach it, take 45 seconds. A tie with no amounts can reach it too, at about a thousand entries
-and a tenth of a second, and then only its order is left open.
+Finding a tie's order can take exponential time, above all if it mixes `:added` with other entries. So
+`reconstruct(search_limit: n)` bounds the work on each tie. The default takes a few milliseconds.
+If the limit is high enough to search every tie in full, nothing is `:search_limit_reached` or
+`:if_consistent`. A tie that numbers or lending put wholly in order needs no search, whatever its size.
+Where they only split it into parts, the limit applies to each part, and lending may search a tie more
+than once.
 
 Past the limit, `past.ties` marks the tie `:search_limit_reached`. A value is still carried over it
 if one order is found that connects. That usually works for twenty different amounts, and for many
 more if they're small and the tie has only one `:changed`. Otherwise the tie is *undecided*, and the
-values around it aren't called known, since it may hide a gap that only shows in its order. **So an
-empty `past.gaps` only means that everything connects if no tie has that mark.**
+values around it aren't called known, since it may hide a gap that only shows in its order.
 
 You still get the number wherever it follows without searching the tie, as
 `:unknown(:if_consistent(value))`, which prints as `unknown: 127 if the evidence is consistent`.
@@ -272,17 +264,49 @@ is declared complete and isn't contradicted. A higher limit may make that value 
 the evidence can't all be true. Where no single value follows, as after a tie of a `:set` and some
 amounts, the answer is `:unknown(:search_limit_reached)`.
 
-A tie that numbers or lending put wholly in order needs no search, whatever its size and the limit.
-Where they only split it into parts, the limit applies to each part, and lending may search a tie
-more than once. A tie past the limit lends nothing, but a higher limit might find that it opposes
-another field's order. So the values that this could overturn are `:if_consistent` in those fields
-too, and have that tie in `ordered_by`. No gap rests on an order that it could overturn. A tie that
-such an order would break is marked `:search_limit_reached` instead, however small it is.
-If the limit is high enough to search every tie in full, nothing is `:search_limit_reached` or
-`:if_consistent`.
+A tie past the limit lends nothing, but a higher limit might find that it opposes another field's
+order. So the values that this could overturn are `:if_consistent` in those fields too, and have that
+tie in `ordered_by`. No gap rests on an order that it could overturn. A tie that such an order would
+break is marked `:search_limit_reached` instead, however small it is.
 
-**Past the limit, backups that disagree may contradict moments that a full search wouldn't.** The
-dispute is real, but it can reach over a tie that a full search would have lent an order or ruled out.
+## Limits
+
+- **Small ties can reach the default search limit, and lose known values.** About nine different
+  amounts in a tie with other entries are enough. A partly ordered tie with no amounts can reach it at
+  13 rows. A high enough limit brings those values back.
+- **Past the search limit, a loss can go unreported.** An empty `past.gaps` only means that each field
+  connects if no tie is marked `:search_limit_reached`. A dispute may also contradict moments that a
+  full search wouldn't.
+- **A damaged record has two rare faults.** A settled tie may not lend its order. Very rarely, a value
+  that's known at a low search limit is overturned by a full search.
+- **Fields aren't searched together.** An order or a conflict that only shows that way isn't found.
+- **Losses among one timestamp's numbered rows are netted.** If 500 came in and went out unrecorded
+  among them, there's one gap, of `:amount(0)`.
+- **The order of a statement's lines can follow their ids** where their place is open.
+- **Memory can grow by the square.** Where one field opposes the rest, it grows by the square of the
+  fields, and 730 rows of 100 fields take 1 GB. A statement's memory grows by the square of the
+  different `:set` values in one unordered tie that's contradicted.
+- **Busy days of unnumbered rows are slow if they mix amounts with other entries.** At 20 a day, 7,300
+  rows take about 6 seconds. Sequence numbers cure that.
+
+## Size and speed
+
+These are typical costs, apart from the cases under Limits. bench/main.stet measures the main ones.
+
+| Job | Time | Memory |
+|-|-|-|
+| Reconstruct a million single entries. | 1 to 2 seconds | Up to 1.5 GB |
+| Do the same in ties of a hundred, which all reach the search limit. | 45 seconds | |
+| Reconstruct a million numbered rows of two fields. | 2 to 7 seconds | Up to 2 GB |
+| Do the same where their order has to be lent. | 5 to 16 seconds | About 3 GB |
+| Reconstruct 10,000 rows where each day's conflict brings the next to light. | Up to 2 seconds | |
+| Reconstruct 5,000 fields, over 5,000 declarations whose scopes take turns. | 1 second | |
+| Ask for a value, unless its answer lists many. | About a microsecond | |
+| List a million numbered rows in a statement. | 1 to 3 seconds | |
+| List a million amounts that are unordered in fours, or 50,000 in nines. | 6 seconds | |
+
+A statement only works out the timestamps that it lists. It searches their unordered entries then,
+within the limit that `reconstruct` was given.
 
 ## What's proved, and what's tested
 
@@ -314,7 +338,7 @@ whole field to the tests.
 - **A statement gives no wrong value for an entry that's in no tie.** That's proved of the value at
   the end of its timestamp, which is the one just after the entry if nothing was lost then.
 
-The rest is only tested, and REVIEWS.md has cases where some of it fails:
+The rest is only tested, and holds apart from the [limits](#limits) above:
 
 - **A gap's missing amount.** Only the subtraction is proved. Finding the values on the gap's two
   sides is tested. So is picking no side in a dispute, and that a counter's gaps add up to what's
@@ -326,13 +350,14 @@ The rest is only tested, and REVIEWS.md has cases where some of it fails:
   "ambiguous" would meet the claims above.
 - **The rest of a statement.** That's the order of its lines, the values and places inside a tie, that
   a line has its moment's answer when it should, and that it's the same in every stretch.
-- Finding every other gap. That a gap's `stretch` and `look_in` are no wider than they need to be, and
-  take in no other gap.
-- Which answers a tie beyond the search limit puts in doubt, and that it makes up no gap in a linked
-  field. Low limits are compared with a full search, on consistent and contradictory evidence alike.
-- That a limit which searches every tie leaves nothing undecided.
-- The evidence that's cited, disputes and how far they reach, `record_at`, printing, and that no
-  answer depends on ids, on field names or on the order in which evidence is added.
+- **The other gaps.** The tests check that each is found, and that its `stretch` and `look_in` are no
+  wider than they need to be, and take in no other gap.
+- **The search limit.** Low limits are compared with a full search, on consistent and contradictory
+  evidence alike. That checks which answers are put in doubt, that no gap is made up in another field,
+  and that a limit which searches every tie leaves nothing undecided.
+- **Everything else.** That's the evidence that's cited, disputes and how far they reach, `record_at`
+  and printing. It's also that no value, gap or settled order depends on ids, on field names or on the
+  order in which evidence is added.
 
 Small ties are compared with trying every order. The package as a whole is compared with slow models
 on over 100,000 random histories, of 6 to 60 ticks, some with many disputes, and some with several
@@ -345,3 +370,8 @@ Rows are tried on over 10,000 random records of two to four fields. Their answer
 what really happened, with a slow model that lists every order of the rows, with what the cited
 evidence gives alone, and with a full search. Statements are compared in the same ways, on over 5,000
 records.
+
+## Changing the package
+
+core/README.md says how the code fits together, and NOTES.md has the rules that it must keep. To check
+a change, run `stet prove --thorough` and then `stet test --thorough --scripts`.
